@@ -1,0 +1,71 @@
+// Days, and which of them fall in the rains.
+import time
+
+// A day is counted from 1 January 1970, so that the planner can add and compare days plainly.
+// A span of days includes its `from` and leaves out its `to`.
+pub type Day = Int
+
+// A date that someone enters. The limits catch a year that was mistyped.
+pub type Date = time.Date where 2000 <= it.year <= 2099, "Give a date from 2000 to 2099."
+
+pub const days_in_year = 366
+
+pub fn day_of(date: time.Date) -> Day { date.day_number() }
+
+pub fn date_of(day: Day) -> time.Date { time.Date.from_day_number(day) }
+
+// The first day of the month after this day's.
+pub fn next_month(day: Day) -> Day {
+  date = date_of(day)
+  day - date.day + 1 + time.days_in_month(date.year, date.month)
+}
+
+// Counts the times that the 1st of a month comes after `from`, up to and including `to`.
+pub fn months_between(from: Day, to: Day) -> Int {
+  (first, last) = (date_of(from), date_of(to))
+  (last.year - first.year) * 12 + last.month - first.month
+}
+
+// The months in which it rains, every year.
+pub data Rains { months: List<time.Month> }
+
+pub fn Rains.falls_on(self, day: Day) -> Bool { @months.has(date_of(day).month) }
+
+pub fn Rains.first_between(self, from: Day, to: Day) -> Day? {
+  claim (result is none) == every day in from..to { not @falls_on(day) }
+  claim if result is some(first) { from <= first < to and @falls_on(first) }
+
+  for day in from..to {
+    if @falls_on(day) { return day }
+  }
+
+  none
+}
+
+pub fn Rains.days_between(self, from: Day, to: Day) -> Int {
+  var day = from, count = 0
+  while day < to {
+    next = min(next_month(day), to)
+    if @falls_on(day) { count += next - day }
+    day = next
+  }
+
+  count
+}
+
+// The days in a span that are the first of a dry season.
+pub fn Rains.ends_between(self, from: Day, to: Day) -> List<Day> {
+  var day = next_month(from - 1), ends = List<Day>()
+  while day < to {
+    if @falls_on(day - 1) and not @falls_on(day) { ends.push(day) }
+    day = next_month(day)
+  }
+
+  ends
+}
+
+pub fn Rains.set(edit self, month: time.Month, is_rainy: Bool) {
+  @months.retain(other => other != month)
+  if is_rainy { @months.push(month) }
+  @months.sort()
+}

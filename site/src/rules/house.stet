@@ -1,0 +1,167 @@
+// All that the family enters about its house.
+import json { Json }
+import ./calendar { Date, Day, Rains }
+
+pub type RoomId = distinct Int
+pub type JobId = distinct Int
+pub type MaterialId = distinct Int
+
+// These limits are far beyond a family's house. They keep every total exact.
+pub type Shillings = Int where 0 <= it <= 100_000_000, "Give whole shillings, up to 100 million."
+pub type Quantity = Int where 1 <= it <= 100_000, "Give a whole number from 1 to 100,000."
+pub type Days = Int where 1 <= it <= 730, "Give a number of days from 1 to 730."
+pub type People = Int where 0 <= it <= 30, "Give a number of people from 0 to 30."
+
+pub data Room {
+  key id: RoomId,
+  name: Text,
+  sleeps: People = 0,
+  has_kitchen: Bool = false,
+  has_toilet: Bool = false,
+  // The family won't move in without this room, whatever else is ready.
+  is_required: Bool = false,
+}
+
+// What the finished rooms have to offer before the family can stop renting.
+pub data Needs { beds: People, kitchen: Bool, toilet: Bool }
+
+pub data Material {
+  key id: MaterialId,
+  name: Text,
+  unit: Text,
+  price: Shillings,
+  shelf_life: Days? = none,
+}
+
+// Whether it's still good after being kept for this many days.
+pub fn Material.keeps_for(self, days: Int) -> Bool {
+  if @shelf_life is some(limit) { days <= limit } else { true }
+}
+
+pub data Use { material: MaterialId, quantity: Quantity }
+
+// The part of the house that a job builds. Only the drawing uses it.
+pub table Part | label: Str {
+  foundation   | "Foundation and floor"
+  walls        | "Walls"
+  roof         | "Roof"
+  openings     | "Doors and windows"
+  plaster      | "Plaster"
+  paint        | "Paint"
+  other        | "Something else"
+}
+
+// The record of a finished job. Its cost no longer follows the prices.
+pub data Pin {
+  cost: Int,
+  // The family has protected the work for now, as with a tarpaulin.
+  is_sheltered: Bool = false,
+}
+
+pub data Job {
+  key id: JobId,
+  name: Text,
+  days: Days,
+  // What the job costs apart from the materials that it lists.
+  labour: Shillings,
+  uses: List<Use> = [],
+  rests_on: List<JobId> = [],
+  // Marks the job as vulnerable: once begun, it can't sit in the rain until this other job is done.
+  covered_by: JobId? = none,
+  // A job with no room is shared by the whole house.
+  room: RoomId? = none,
+  // The family can move in without it, unless a job that can't wait depends on it.
+  can_wait: Bool = false,
+  part: Part = :other,
+  pin: Pin? = none,
+}
+
+pub fn Job.is_done(self) -> Bool { @pin is not none }
+
+// The job that has to be done before this one can sit in the rain, if there is one.
+pub fn Job.cover(self) -> JobId? {
+  if @pin is some(pin) and pin.is_sheltered { none } else { @covered_by }
+}
+
+pub table Repeat | label: Str           | months: Int? {
+  once           | "Once"               | none
+  monthly        | "Every month"        | 1
+  quarterly      | "Every three months" | 3
+  yearly         | "Every year"         | 12
+}
+
+pub data Income {
+  key id: Int,
+  name: Text,
+  amount: Shillings,
+  first: Date,
+  repeat: Repeat,
+  until: Date? = none,
+}
+
+pub data House {
+  name: Text,
+  // The plan begins on this date, with `savings` in hand.
+  start: Date,
+  savings: Shillings = 0,
+  incomes: List<Income> = [],
+  rent: Shillings = 0,
+  // After the move, what went on rent goes into the building.
+  builds_with_rent: Bool = true,
+  rains: Rains = Rains { months: [] },
+  needs: Needs = Needs { beds: 0, kitchen: false, toilet: false },
+  rooms: List<Room> = [],
+  materials: List<Material> = [],
+  jobs: List<Job> = [],
+}
+
+pub House is Json
+
+pub fn House.first_day(self) -> Day { calendar.day_of(@start) }
+
+pub fn House.job(self, id: JobId) -> read Job? { @jobs.first_where(job => job.id == id) }
+
+pub fn House.room(self, id: RoomId) -> read Room? { @rooms.first_where(room => room.id == id) }
+
+pub fn House.material(self, id: MaterialId) -> read Material? {
+  @materials.first_where(material => material.id == id)
+}
+
+pub fn House.is_done(self, id: JobId) -> Bool { @jobs.any(job => job.id == id and job.is_done()) }
+
+pub data Supply { material: Material, quantity: Quantity }
+
+pub fn Supply.cost(self) -> Int { @material.price * @quantity }
+
+pub fn House.supplies(self, job: Job) -> List<Supply> {
+  job.uses.filter_map(use => Supply {
+    material: try @material(use.material),
+    quantity: use.quantity,
+  })
+}
+
+// What a job costs at today's prices.
+pub fn House.cost(self, job: Job) -> Int {
+  claim result >= job.labour
+
+  job.labour + @supplies(job).sum(supply => supply.cost())
+}
+
+// The finished jobs that stand open to the weather as the plan begins.
+pub fn House.standing_open(self) -> List<Job> {
+  @jobs.filter(job => job.is_done() and job.cover() is some(cover) and not @is_done(cover))
+}
+
+pub fn House.can_live_in(self, ids: [RoomId]) -> Bool {
+  rooms = @rooms.filter(room => ids.has(room.id))
+  not rooms.is_empty()
+    and @rooms.all(room => not room.is_required or ids.has(room.id))
+    and rooms.sum(room => room.sleeps) >= @needs.beds
+    and (not @needs.kitchen or rooms.any(room => room.has_kitchen))
+    and (not @needs.toilet or rooms.any(room => room.has_toilet))
+}
+
+// Whether the family has to wait for this job before it lives in these rooms.
+pub fn Job.is_needed_for(self, rooms: [RoomId]) -> Bool {
+  not @can_wait and if @room is some(room) { rooms.has(room) } else { true }
+}

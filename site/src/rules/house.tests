@@ -1,0 +1,35 @@
+import ./samples { cottage }
+
+test "a job costs its labour and its materials" {
+  house = cottage()
+  expect house.jobs.map(job => house.cost(job)) == [30_000, 60_000, 40_000, 10_000]
+}
+
+test "finished walls stand open until they're roofed or sheltered" {
+  var house = cottage()
+  expect house.standing_open().is_empty()
+  house.jobs[1].pin = Pin { cost: 1 }
+  expect house.standing_open().map(job => job.name) == ["Walls"]
+  house.jobs[1].pin = Pin { cost: 1, is_sheltered: true }
+  expect house.standing_open().is_empty()
+  house.jobs[1].pin = Pin { cost: 1 }
+  house.jobs[2].pin = Pin { cost: 1 }
+  expect house.standing_open().is_empty()
+}
+
+test "rooms can be lived in only if they meet every need" {
+  var house = cottage()
+  house.needs = Needs { beds: 3, kitchen: true, toilet: true }
+  house.rooms += [
+    Room { id: RoomId(2), name: "Sitting room", sleeps: 1 },
+    Room { id: RoomId(3), name: "Kitchen", has_kitchen: true },
+    Room { id: RoomId(4), name: "Latrine", has_toilet: true },
+    Room { id: RoomId(5), name: "Store", is_required: true },
+  ]
+
+  all = house.rooms.map(room => room.id)
+  expect house.can_live_in(all)
+  for missing in all {
+    expect not house.can_live_in(all.filter(id => id != missing))
+  }
+}
