@@ -1,0 +1,82 @@
+// What to buy for a stage, and when.
+import ./calendar { Day }
+import ./house { House, Material, Supply }
+import ./stage { Stage, Step, can_stay_fresh }
+
+// One material for one job.
+pub data Purchase { day: Day, supply: Supply, step: Step }
+
+// It's on the site when the job begins, and within its shelf life until the job ends.
+pub spec fn is_timely(purchase: Purchase) -> Bool {
+  purchase.day <= purchase.step.from
+    and if purchase.supply.material.shelf_life is some(limit) {
+      purchase.step.to() - purchase.day <= limit
+    } else {
+      true
+    }
+}
+
+// Whatever will keep comes on the stage's first day, to save trips. The rest waits for its job.
+fn purchase_for(stage: Stage, step: Step, supply: Supply) -> Purchase {
+  will_keep = supply.material.keeps_for(step.to() - stage.from)
+  Purchase { day: if will_keep { stage.from } else { step.from }, supply, step }
+}
+
+pub fn purchases(house: House, stage: Stage) -> List<Purchase> {
+  spec can_be_fresh = every step in stage.steps { can_stay_fresh(house, step.job) }
+
+  claim if can_be_fresh {
+    every purchase in result { is_timely(purchase) }
+  }
+
+  // Nothing is bought before the stage begins, which is when its money is known to be there.
+  claim every purchase in result { stage.from <= purchase.day }
+  claim result.map(it => it.supply) == stage.steps.flat_map(step => house.supplies(step.job))
+
+  stage.steps.flat_map(
+    step => house.supplies(step.job).map(supply => purchase_for(stage, step, supply))
+  )
+}
+
+// A line of the materials list, which is all that's bought of one material on one day.
+pub data Line { day: Day, material: Material, quantity: Int }
+
+pub fn Line.cost(self) -> Int { @material.price * @quantity }
+
+fn Line.holds(self, purchase: Purchase) -> Bool {
+  @day == purchase.day and @material == purchase.supply.material
+}
+
+pub fn materials_list(house: House, stage: Stage) -> List<Line> {
+  gather(purchases(house, stage)).sorted_by(line => line.day)
+}
+
+fn gather(bought: [Purchase]) -> List<Line> {
+  // Gathering moves nothing to another day, and neither adds nor loses anything.
+  claim every day: Day {
+    every material: Material {
+      result.sum(line => if line.day == day and line.material == material {
+        line.quantity
+      } else {
+        0
+      })
+        == bought.sum(it => if it.day == day and it.supply.material == material {
+          it.supply.quantity
+        } else {
+          0
+        })
+    }
+  }
+
+  var lines = List<Line>()
+  for purchase in bought {
+    Supply { material, quantity } = purchase.supply
+    if lines.find_where(line => line.holds(purchase)) is some(index) {
+      lines[index].quantity += quantity
+    } else {
+      lines.push(Line { day: purchase.day, material, quantity })
+    }
+  }
+
+  lines
+}

@@ -1,0 +1,38 @@
+// A stage is one burst of work: jobs done one after another, with no idle day between them.
+import ./calendar { Day }
+import ./house { House, Job }
+
+pub data Step { job: Job, from: Day }
+
+pub fn Step.to(self) -> Day { @from + @job.days }
+
+pub type Stage { pub readonly from: Day, pub readonly to: Day, pub readonly steps: List<Step> }
+  claim @from <= @to
+  claim every step in @steps { @from <= step.from and step.to() <= @to }
+  // No pause hides inside a stage.
+  claim every day in @from..@to {
+    any step in @steps { step.from <= day < step.to() }
+  }
+
+pub fn Stage.new(from: Day, jobs: [Job]) -> Stage {
+  claim result.from == from and result.steps.map(step => step.job) == jobs
+
+  var steps = List<Step>(), to = from
+  for job in jobs {
+    steps.push(Step { job, from: to })
+    to += job.days
+  }
+
+  Stage { from, to, steps }
+}
+
+pub fn Stage.cost(self, house: House) -> Int {
+  claim result >= 0
+
+  @steps.sum(step => house.cost(step.job))
+}
+
+// Whether each of a job's materials, bought on its first day, is still good on its last.
+pub fn can_stay_fresh(house: House, job: Job) -> Bool {
+  house.supplies(job).all(supply => supply.material.keeps_for(job.days))
+}
