@@ -1,13 +1,13 @@
 // When money becomes available.
 import ./calendar { Day }
-import ./house { House, Income, Shillings }
+import ./house { House, Income }
 
 // No stage is planned to begin further ahead than this.
 pub const years_ahead = 25
 
 pub fn last_day(house: House) -> Day { house.first_day() + years_ahead * 365 }
 
-pub data Payment { day: Day, amount: Shillings }
+pub data Payment { day: Day, amount: Int } where amount >= 0
 
 // The money in hand on the plan's first day already includes whatever came on or before it, so this
 // has only the payments after that.
@@ -45,6 +45,60 @@ pub fn payments(house: House, move_day: Day?) -> List<Payment> {
   all.sorted_by(payment => payment.day)
 }
 
-pub fn received_by(payments: [Payment], day: Day) -> Int {
+// All that's paid up to and including a day.
+pub spec fn sum_by(payments: [Payment], day: Day) -> Int {
   payments.sum(payment => if payment.day <= day { payment.amount } else { 0 })
+}
+
+pub fn total_by(payments: [Payment], day: Day) -> Int {
+  claim result == sum_by(payments, day)
+
+  var total = 0
+  for payment in payments {
+    if payment.day <= day { total += payment.amount }
+  }
+
+  total
+}
+
+// Whether there's no day by which more has gone out than has come in.
+pub fn can_pay(incoming: [Payment], outgoing: [Payment]) -> Bool {
+  claim result == every day: Day { sum_by(outgoing, day) <= sum_by(incoming, day) }
+
+  for outlay in outgoing {
+    if total_by(outgoing, outlay.day) > total_by(incoming, outlay.day) { return false }
+  }
+
+  prove every day: Day { sum_by(outgoing, day) <= sum_by(incoming, day) } by {
+    is_paid_between_outlays(incoming, outgoing, day)
+  }
+
+  true
+}
+
+// Spending only rises on the day of an outlay, and what has come in never falls. So it's enough to
+// look at the latest outlay.
+proof fn is_paid_between_outlays(incoming: [Payment], outgoing: [Payment], day: Day) {
+  require every outlay in outgoing { sum_by(outgoing, outlay.day) <= sum_by(incoming, outlay.day) }
+  claim sum_by(outgoing, day) <= sum_by(incoming, day)
+
+  if latest_day(outgoing, day) is some(latest) {
+    prove sum_by(outgoing, day) == sum_by(outgoing, latest)
+    prove sum_by(incoming, latest) <= sum_by(incoming, day)
+  }
+}
+
+// The last day with a payment, up to `limit`.
+spec fn latest_day(payments: [Payment], limit: Day) -> Day? {
+  claim if result is some(latest) {
+    latest <= limit
+      and (any it in payments { it.day == latest })
+      and every it in payments { it.day <= latest or it.day > limit }
+  } else {
+    every it in payments { it.day > limit }
+  }
+
+  last = payments.last() else return none
+  others = latest_day(payments[..payments.size - 1], limit)
+  if last.day > limit or (others is some(day) and day > last.day) { others } else { last.day }
 }

@@ -6,9 +6,9 @@ fn dates_of(income: Income) -> List<Text> {
 
 test "money is there on the day that it comes, and not before" {
   all = payments(cottage(), none)
-  expect received_by(all, day("2026-12-31")) == 0
-  expect received_by(all, day("2027-01-31")) == 30_000
-  expect received_by(all, day("2027-02-01")) == 55_000
+  expect total_by(all, day("2026-12-31")) == 0
+  expect total_by(all, day("2027-01-31")) == 30_000
+  expect total_by(all, day("2027-02-01")) == 55_000
 }
 
 test "a payment on or before the first day isn't counted on top of the money in hand" {
@@ -25,8 +25,8 @@ test "a payment at the month's end stays there, up to its last date" {
 
 test "rent joins the funds in the month after the move, if the family wants it to" {
   var house = House { ..cottage(), incomes: [] }
-  expect received_by(payments(house, day("2027-03-01")), day("2027-03-31")) == 30_000
-  expect received_by(payments(house, day("2027-03-01")), day("2027-05-01")) == 40_000
+  expect total_by(payments(house, day("2027-03-01")), day("2027-03-31")) == 30_000
+  expect total_by(payments(house, day("2027-03-01")), day("2027-05-01")) == 40_000
   house.builds_with_rent = false
-  expect received_by(payments(house, day("2027-03-01")), day("2027-05-01")) == 30_000
+  expect total_by(payments(house, day("2027-03-01")), day("2027-05-01")) == 30_000
 }

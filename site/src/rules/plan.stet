@@ -1,0 +1,165 @@
+// The rules that every plan keeps. Only `approve` can make a Plan.
+import time
+import ./calendar { Day }
+import ./funds { sum_by }
+import ./house { House }
+import ./schedule { Schedule, is_exposed, is_pause }
+import ./shopping
+import ./stage { Stage, can_stay_fresh }
+
+pub type Plan { pub readonly schedule: Schedule }
+  claim has_only_unfinished_jobs(@schedule)
+  claim is_one_at_a_time(@schedule)
+  claim never_overspends(@schedule)
+  claim builds_in_order(@schedule)
+  claim ends_stages_covered(@schedule)
+  claim never_pauses_exposed(@schedule)
+  claim can_buy_fresh(@schedule)
+  claim moves_into_finished_rooms(@schedule)
+
+// Every step is one of the house's jobs, just as it was entered, and pinned work isn't done again.
+spec fn has_only_unfinished_jobs(schedule: Schedule) -> Bool {
+  every stage in schedule.stages {
+    every step in stage.steps { schedule.house.jobs.has(step.job) and step.job.pin is none }
+  }
+}
+
+spec fn is_one_at_a_time(schedule: Schedule) -> Bool {
+  every later, stage in schedule.stages {
+    every earlier in 0..later { schedule.stages[earlier].to <= stage.from }
+  }
+}
+
+// On no day has more been spent than has come in.
+spec fn never_overspends(schedule: Schedule) -> Bool {
+  every day: Day {
+    sum_by(schedule.outlays(), day) <= sum_by(schedule.payments(), day)
+  }
+}
+
+// No job begins until all that it rests on is finished.
+spec fn builds_in_order(schedule: Schedule) -> Bool {
+  every stage in schedule.stages {
+    every step in stage.steps {
+      every id in step.job.rests_on { schedule.has_finished(id, step.from) }
+    }
+  }
+}
+
+// Each stage leaves nothing open, so the site is safe even if the next one comes years late.
+spec fn ends_stages_covered(schedule: Schedule) -> Bool {
+  every stage in schedule.stages {
+    every job in schedule.house.jobs { not is_exposed(schedule, job, stage.to) }
+  }
+}
+
+// This includes the wait before the first stage, and all the time after the last.
+spec fn never_pauses_exposed(schedule: Schedule) -> Bool {
+  every day: time.DayNumber {
+    if day >= schedule.house.first_day()
+        and schedule.house.rains.falls_on(day)
+        and is_pause(schedule, day) {
+      every job in schedule.house.jobs { not is_exposed(schedule, job, day) }
+    }
+  }
+}
+
+spec fn can_buy_fresh(schedule: Schedule) -> Bool {
+  every stage in schedule.stages {
+    every step in stage.steps { can_stay_fresh(schedule.house, step.job) }
+  }
+}
+
+// The family isn't told to give up its rented home before the new one is ready.
+spec fn moves_into_finished_rooms(schedule: Schedule) -> Bool {
+  move = schedule.move else return true
+  schedule.house.can_live_in(move.rooms) and every job in schedule.house.jobs {
+    if job.is_needed_for(move.rooms) { schedule.has_finished(job.id, move.day) }
+  }
+}
+
+pub type Breach = stray_job | overlap | money | order | rain | shelf_life | move
+
+pub fn approve(take schedule: Schedule) -> Plan {
+  claim if succeeds { result.schedule == schedule }
+
+  if has_stray_job(schedule) { fail Breach.stray_job }
+  if not is_in_sequence(schedule) { fail Breach.overlap }
+  if not funds.can_pay(schedule.payments(), schedule.outlays()) { fail Breach.money }
+  if not is_in_order(schedule) { fail Breach.order }
+  if not is_weatherproof(schedule) { fail Breach.rain }
+  if not is_fresh(schedule) { fail Breach.shelf_life }
+  if not is_ready_for_move(schedule) { fail Breach.move }
+  Plan { schedule }
+}
+
+fn has_stray_job(schedule: Schedule) -> Bool {
+  schedule.stages.any(stage => {
+    stage.steps.any(step => step.job.is_done() or not schedule.house.jobs.has(step.job))
+  })
+}
+
+fn is_in_sequence(schedule: Schedule) -> Bool {
+  claim result == is_one_at_a_time(schedule)
+
+  stages = schedule.stages
+  for later in 0..stages.size {
+    if stages[..later].any(earlier => earlier.to > stages[later].from) { return false }
+  }
+
+  true
+}
+
+fn is_in_order(schedule: Schedule) -> Bool {
+  schedule.stages.all(stage => {
+    stage.steps.all(step => step.job.rests_on.all(id => schedule.has_finished(id, step.from)))
+  })
+}
+
+fn is_weatherproof(schedule: Schedule) -> Bool {
+  proved require is_one_at_a_time(schedule)
+  claim if result { ends_stages_covered(schedule) }
+  claim if result { never_pauses_exposed(schedule) }
+
+  covers_new_work(schedule) and covers_pinned_work(schedule)
+}
+
+fn covers_new_work(schedule: Schedule) -> Bool {
+  schedule.stages.all(stage => {
+    stage.steps.all(
+      step => step.job.cover().map(id => schedule.has_finished(id, stage.to)) else true
+    )
+  })
+}
+
+// Work that already stands open has to be covered by the first stage, with no rain before that.
+fn covers_pinned_work(schedule: Schedule) -> Bool {
+  house = schedule.house
+  open = house.standing_open()
+  if open.is_empty() { return true }
+  first = schedule.stages.first() else return house.rains.months.is_empty()
+  house.rains.first_between(house.first_day(), first.from) is none
+    and open.all(job => job.cover().map(id => schedule.has_finished(id, first.to)) else true)
+}
+
+fn is_fresh(schedule: Schedule) -> Bool {
+  schedule.stages.all(stage => stage.steps.all(step => can_stay_fresh(schedule.house, step.job)))
+}
+
+fn is_ready_for_move(schedule: Schedule) -> Bool {
+  move = schedule.move else return true
+  house = schedule.house
+  house.can_live_in(move.rooms)
+    and house.jobs.all(
+      job => not job.is_needed_for(move.rooms) or schedule.has_finished(job.id, move.day)
+    )
+}
+
+// Nothing is bought earlier than its shelf life allows, or later than it's needed.
+pub proof fn buys_in_time(plan: Plan) {
+  claim every stage in plan.schedule.stages {
+    every purchase in shopping.purchases(plan.schedule.house, stage) {
+      shopping.is_timely(purchase)
+    }
+  }
+}

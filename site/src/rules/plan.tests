@@ -1,0 +1,63 @@
+import ./house { Pin, RoomId }
+import ./samples { cottage, day }
+import ./schedule { Move }
+
+// Each stage is its first day and its jobs' numbers.
+fn proposal(house: House, stages: [(Str, List<Int>)], move_on: Str? = none) -> Schedule {
+  Schedule {
+    house,
+    stages: stages.map(((from, numbers)) => Stage(day(from), numbers.map(n => house.jobs[n - 1]))),
+    move: move_on.map(text => Move { day: day(text), rooms: [RoomId(1)] }),
+  }
+}
+
+fn rich() -> House { House { ..cottage(), savings: 1_000_000 } }
+
+fn with_walls_up() -> House {
+  var house = rich()
+  for edit job in house.jobs[..2] { job.pin = Pin { cost: 0 } }
+  house
+}
+
+test "a stage can begin on the day that its money comes, and not a day sooner" {
+  _ = approve(proposal(cottage(), [("2027-01-01", [1]), ("2027-05-01", [2, 3])]))
+  expect approve(proposal(cottage(), [("2027-01-01", [1]), ("2027-04-30", [2, 3])])) fails :money
+  expect approve(proposal(rich(), [("2026-12-31", [1])])) fails :money
+}
+
+test "a job can't come before what it rests on, or without it" {
+  expect approve(proposal(rich(), [("2027-01-01", [2, 1, 3])])) fails :order
+  expect approve(proposal(rich(), [("2027-01-01", [2, 3])])) fails :order
+}
+
+test "stages can touch, but not overlap" {
+  _ = approve(proposal(rich(), [("2027-01-01", [1]), ("2027-01-22", [2, 3])]))
+  expect approve(proposal(rich(), [("2027-01-01", [1]), ("2027-01-21", [2, 3])])) fails :overlap
+}
+
+test "a stage can't end with bare walls, even in the dry season" {
+  expect approve(proposal(rich(), [("2027-01-01", [1, 2]), ("2027-02-20", [3])])) fails :rain
+}
+
+test "pinned walls can wait for their roof only until the rains" {
+  _ = approve(proposal(with_walls_up(), [("2027-04-01", [3])]))
+  expect approve(proposal(with_walls_up(), [("2027-04-02", [3])])) fails :rain
+  expect approve(proposal(with_walls_up(), [])) fails :rain
+}
+
+test "a job can't outlast its cement" {
+  var house = rich()
+  house.materials[0].shelf_life = 20
+  expect approve(proposal(house, [("2027-01-01", [1])])) fails :shelf_life
+}
+
+test "the move waits for the roof, but not for the paint" {
+  _ = approve(proposal(with_walls_up(), [("2027-01-01", [3, 4])], move_on: "2027-01-11"))
+  expect approve(
+    proposal(with_walls_up(), [("2027-01-01", [3, 4])], move_on: "2027-01-10")
+  ) fails :move
+}
+
+test "pinned work isn't done again" {
+  expect approve(proposal(with_walls_up(), [("2027-01-01", [2, 3])])) fails :stray_job
+}

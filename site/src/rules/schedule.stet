@@ -1,0 +1,43 @@
+// A schedule is what a planner proposes. It may break any rule, so the page never shows one until
+// plan.stet has approved it.
+import ./calendar { Day }
+import ./funds { Payment }
+import ./house { House, Job, JobId, RoomId }
+import ./stage { Stage }
+
+// The day that the family stops renting, and the rooms that it moves into.
+pub data Move { day: Day, rooms: List<RoomId> }
+
+pub data Schedule { house: House, stages: List<Stage>, move: Move? }
+
+pub fn Schedule.payments(self) -> List<Payment> { funds.payments(@house, @move?.day) }
+
+// A stage's whole cost counts as spent on its first day, so it can't stall for lack of money.
+pub fn Schedule.outlays(self) -> List<Payment> {
+  @stages.map(stage => Payment { day: stage.from, amount: stage.cost(@house) })
+}
+
+// Whether a job is finished as this day dawns.
+pub fn Schedule.has_finished(self, id: JobId, day: Day) -> Bool {
+  @house.is_done(id)
+    or @stages.any(stage => stage.steps.any(step => step.job.id == id and step.to() <= day))
+}
+
+// Whether a job has been begun as this day dawns.
+pub fn Schedule.has_begun(self, job: Job, day: Day) -> Bool {
+  job.is_done()
+    or @stages.any(stage => stage.steps.any(step => step.job == job and step.from < day))
+}
+
+// Whether rain on this day would fall on a job that's marked as vulnerable.
+pub spec fn is_exposed(schedule: Schedule, job: Job, day: Day) -> Bool {
+  cover = job.covered_by else return false
+  if job.pin is some(pin) and pin.is_sheltered { return false }
+  schedule.has_begun(job, day) and not schedule.has_finished(cover, day)
+}
+
+pub spec fn is_pause(schedule: Schedule, day: Day) -> Bool {
+  every stage in schedule.stages {
+    every step in stage.steps { day < step.from or step.to() <= day }
+  }
+}
