@@ -1,0 +1,117 @@
+// Finds the day on which each burst of work can begin.
+import ../rules/calendar { Day, Rains }
+import ../rules/funds { Payment }
+import ../rules/house { House, Job }
+
+// A time when work stands open, in days from the start of its burst.
+data Opening { from: Int, to: Int }
+
+// Jobs to be done without a pause, which have no date yet.
+pub type Burst { pub jobs: List<Job>, pub cost: Int, pub days: Int, openings: List<Opening> }
+
+pub fn Burst.new(house: House, jobs: [Job]) -> Burst {
+  var openings = List<Opening>(), days = 0
+  for index, job in jobs {
+    if jobs[index..].find_where(later => later.id == job.cover()) is some(distance) {
+      openings.push(Opening {
+        from: days,
+        to: days + jobs[index..=index + distance].sum(it => it.days),
+      })
+    }
+
+    days += job.days
+  }
+
+  Burst { jobs: copy jobs, cost: jobs.sum(job => house.cost(job)), days, openings }
+}
+
+// The rainy days that fall on open work, counted once for each job that's open.
+fn Burst.wet_days(self, rains: Rains, start: Day) -> Int {
+  @openings.sum(opening => rains.days_between(start + opening.from, start + opening.to))
+}
+
+// The first day that keeps the open work dry. If no dry season is long enough, this is the day that
+// lets in the least rain, and the builders carry on through it.
+fn Burst.driest_start(self, rains: Rains, earliest: Day) -> Day {
+  if @wet_days(rains, earliest) == 0 { return earliest }
+  var starts: List<Day> = [earliest]
+  for opening in @openings {
+    from = earliest + opening.from
+    for day in rains.ends_between(from, from + calendar.days_in_year) {
+      starts.push(day - opening.from)
+    }
+  }
+
+  starts.min_by(start => (@wet_days(rains, start), start)) else earliest
+}
+
+// What the next burst has to fit in with.
+pub data Site {
+  rains: Rains,
+  payments: List<Payment>,
+  last_day: Day,
+  free_from: Day,
+  spent: Int = 0,
+}
+
+// The first day that the builders are free and there's this much in hand.
+pub fn Site.day_with(self, cost: Int) -> Day? {
+  var received = 0
+  for payment in @payments {
+    received += payment.amount
+    if received >= @spent + cost { return max(@free_from, payment.day) }
+  }
+
+  none
+}
+
+pub data Booking { from: Day, to: Day, wet_days: Int }
+
+// Books the bursts one after another, and stops at the first that can't be paid for.
+pub fn Site.book(self, bursts: [Burst]) -> List<Booking> {
+  var bookings = List<Booking>(), free_from = @free_from, cost = 0
+  for burst in bursts {
+    cost += burst.cost
+    from = burst.driest_start(@rains, max(free_from, @day_with(cost) else break))
+    if from > @last_day { break }
+    free_from = from + burst.days
+    bookings.push(Booking { from, to: free_from, wet_days: burst.wet_days(@rains, from) })
+  }
+
+  bookings
+}
+
+// The day that all of the bursts are finished, if they ever are.
+pub fn Site.finish(self, bursts: [Burst]) -> Day? {
+  bookings = @book(bursts)
+  if bookings.size == bursts.size { bookings.last()?.to else @free_from } else { none }
+}
+
+// It isn't worth calling the builders for less than this, if the work can go with the next burst.
+const worthwhile_days = 21
+const longest_wait_to_join = 120
+
+// Joins neighbouring bursts into stages, without making the last of them end any later.
+pub fn Site.gather(self, house: House, take bursts: List<Burst>) -> List<Burst> {
+  var index = 0, bookings = @book(bursts)
+  while index + 1 < bookings.size {
+    joined = Burst(house, bursts[index].jobs + bursts[index + 1].jobs)
+    trial = bursts[..index] + [joined] + bursts[index + 2..]
+    rebooked = @book(trial)
+    if is_fair_join(bookings, rebooked, index) {
+      (bursts, bookings) = (trial, rebooked)
+    } else {
+      index += 1
+    }
+  }
+
+  bursts
+}
+
+fn is_fair_join(before: [Booking], after: [Booking], index: Int) -> Bool {
+  if after.size != before.size - 1 { return false }
+  is_short = before[index].to - before[index].from < worthwhile_days
+  after[index].from - before[index].from <= (if is_short { longest_wait_to_join } else { 0 })
+    and after[after.size - 1].to <= before[before.size - 1].to
+    and after.sum(it => it.wet_days) <= before.sum(it => it.wet_days)
+}

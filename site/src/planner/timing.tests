@@ -1,0 +1,50 @@
+import ../rules/samples { cottage, day, job }
+
+fn site_of(house: House) -> Site {
+  Site {
+    rains: house.rains,
+    payments: funds.payments(house, none),
+    last_day: funds.last_day(house),
+    free_from: house.first_day(),
+  }
+}
+
+// The walls and the roof take 35 days together.
+fn walls_start(rainy_months: List<Int>, earliest: Str) -> Text {
+  house = cottage()
+  rains = Rains { months: rainy_months.map(month => month) }
+  "{calendar.date_of(Burst(house, house.jobs[1..3]).driest_start(rains, day(earliest)))}"
+}
+
+test "walls go up only if their roof can be on before the rains" {
+  expect walls_start([4, 5], "2027-02-25") == "2027-02-25"
+  expect walls_start([4, 5], "2027-02-26") == "2027-06-01"
+}
+
+test "a dry spell that's too short is passed over" {
+  expect walls_start([4, 6], "2027-03-15") == "2027-07-01"
+}
+
+test "where no dry season is long enough, the work takes the least rain" {
+  expect walls_start([1, 2, 3, 4, 5, 6, 8, 9, 10, 11, 12], "2027-01-01") == "2027-07-01"
+  expect walls_start([1, 2, 3, 4, 5, 6, 7, 8, 9, 10, 11, 12], "2027-01-05") == "2027-01-05"
+}
+
+test "work that rain can't harm is done in the rains, ahead of the walls" {
+  house = cottage()
+  expect Burst(house, house.jobs[..3]).driest_start(house.rains, day("2027-03-01"))
+    == day("2027-05-11")
+}
+
+test "booking stops where the money does" {
+  house = House { ..cottage(), incomes: [] }
+  bursts = [Burst(house, house.jobs[..1]), Burst(house, house.jobs[1..3])]
+  expect site_of(house).book(bursts).map(it => it.from) == [day("2027-01-01")]
+  expect site_of(house).finish(bursts) is none
+}
+
+test "small jobs are gathered into one stage, unless that would hold up the last" {
+  house = House { ..cottage(), savings: 0 }
+  small = [1, 2, 3].map(id => Burst(house, [job(id, "Small", 5, 25_000)]))
+  expect site_of(house).gather(house, small).map(burst => burst.jobs.size) == [2, 1]
+}
