@@ -1,0 +1,83 @@
+// Finds the sets of rooms that are worth finishing first.
+import ../rules/house { House, JobId, Room, RoomId }
+import ./dependencies { Bundle }
+
+// The unfinished jobs that stand between the family and living in these rooms.
+pub fn work_for(house: House, rooms: [RoomId]) -> Set<JobId> {
+  needed = house.jobs.filter(job => job.is_needed_for(rooms))
+  dependencies.commitments(house, needed.map(job => job.id))
+}
+
+// The rooms that can be lived in as things stand.
+pub fn ready_rooms(house: House) -> List<RoomId> {
+  house.rooms.map(room => room.id).filter(id => work_for(house, [id]).is_empty())
+}
+
+// How far some rooms go toward the family's needs. Anything beyond those doesn't count.
+data Comfort { has_room: Bool = false, beds: Int = 0, kitchen: Bool = false, toilet: Bool = false }
+
+data Choice {
+  rooms: List<RoomId> = [],
+  work: Set<JobId> = Set(),
+  cost: Int = 0,
+  comfort: Comfort = Comfort {},
+}
+
+fn Choice.plus(
+  self,
+  house: House,
+  costs: Map<JobId, Int>,
+  room: Room,
+  its_work: Set<JobId>,
+) -> Choice {
+  work = @work.union(its_work)
+  comfort = Comfort {
+    has_room: true,
+    beds: min(@comfort.beds + room.sleeps, house.needs.beds),
+    kitchen: @comfort.kitchen or (room.has_kitchen and house.needs.kitchen),
+    toilet: @comfort.toilet or (room.has_toilet and house.needs.toilet),
+  }
+
+  Choice {
+    rooms: @rooms + [room.id],
+    work,
+    cost: work.keys().sum(id => costs.get(id) else 0),
+    comfort,
+  }
+}
+
+// There are too many sets of rooms to try them all, so only this many are kept at each level of
+// comfort.
+const choices_kept = 6
+
+fn cheapest(choices: [Choice]) -> List<Choice> {
+  var counts = Map<Comfort, Int>(), kept = List<Choice>()
+  for choice in choices.sorted_by(it => (it.cost, it.rooms.size)) {
+    edit count = counts.get_or_insert(choice.comfort, 0)
+    count += 1
+    if count <= choices_kept { kept.push(choice) }
+  }
+
+  kept
+}
+
+// Sets of rooms that meet the family's needs and that the bundles can finish, cheapest first.
+pub fn candidates(house: House, bundles: [Bundle]) -> List<List<RoomId>> {
+  costs = Map.of(bundles.flat_map(it => it.jobs), job => (job.id, house.cost(job)))
+  var choices: List<Choice> = [Choice {}]
+  for room in house.rooms {
+    work = work_for(house, [room.id])
+    is_possible = work.all(id => costs.has(id))
+    var grown = if room.is_required { List<Choice>() } else { copy choices }
+    for choice in choices {
+      larger = choice.plus(house, costs, room, work)
+      if is_possible and (room.is_required or larger.comfort != choice.comfort) {
+        grown.push(larger)
+      }
+    }
+
+    choices = cheapest(grown)
+  }
+
+  choices.map(choice => choice.rooms).filter(rooms => house.can_live_in(rooms))
+}

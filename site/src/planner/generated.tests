@@ -1,0 +1,164 @@
+// Plans generated houses, and lives through each plan a day at a time. The diary shares no code
+// with the planner or with the rules that approve its plans, apart from the list of payments.
+import ../rules/calendar { Rains }
+import ../rules/funds
+import ../rules/house { House, Job, JobId, MaterialId, Needs, Pin, Room, RoomId, Use }
+import ../rules/samples { cottage, income, job }
+import ../rules/schedule { Schedule }
+import ../rules/shopping
+import ./planner
+
+type Few = Int where 0 <= it <= 3
+type Pick = Int where 0 <= it <= 9
+
+data JobSeed {
+  days: Pick,
+  labour: Pick,
+  bags: Few,
+  rests_on: (Pick, Pick),
+  cover: Pick?,
+  room: Few,
+  can_wait: Bool,
+  done: Pick,
+}
+
+data Seed {
+  jobs: [JobSeed; 8],
+  rooms: [(Few, Bool, Bool); 3],
+  needs: (Few, Bool, Bool),
+  rains: Rains,
+  savings: Pick,
+  monthly: Pick,
+  shelf_life: Pick,
+}
+
+fn job_from(seed: JobSeed, id: Int) -> Job {
+  Job {
+    ..job(
+      id,
+      "Job {id}",
+      1 + seed.days * 6,
+      seed.labour * 9_000,
+      [seed.rests_on.0, seed.rests_on.1].filter(it => it < id).map(it => Int(it)),
+    ),
+    uses: if seed.bags > 0 { [Use { material: MaterialId(1), quantity: seed.bags }] } else { [] },
+    covered_by: if seed.cover is some(other) and other < 8 and other != id {
+      JobId(other)
+    } else {
+      none
+    },
+    room: if seed.room < 3 { RoomId(seed.room) } else { none },
+    can_wait: seed.can_wait,
+    pin: if seed.done == 7 { Pin { cost: 0 } } else { none },
+  }
+}
+
+fn house_from(seed: Seed) -> House {
+  var house = House {
+    ..cottage(),
+    savings: seed.savings * 20_000,
+    incomes: [income(seed.monthly * 7_000, "2027-01-28", :monthly)],
+    rains: seed.rains,
+    needs: Needs { beds: seed.needs.0, kitchen: seed.needs.1, toilet: seed.needs.2 },
+    rooms: [],
+    jobs: List.filled_by(8, id => job_from(seed.jobs[id], id)).reversed(),
+  }
+
+  house.materials[0].shelf_life = 90 - seed.shelf_life * 6
+  for id, (sleeps, has_kitchen, has_toilet) in seed.rooms {
+    house.rooms.push(Room { id: RoomId(id), name: "Room {id}", sleeps, has_kitchen, has_toilet })
+  }
+
+  house
+}
+
+fn live_through(schedule: Schedule) {
+  house = schedule.house
+  steps = schedule.stages.flat_map(stage => stage.steps)
+  lines = schedule.stages.flat_map(stage => shopping.materials_list(house, stage))
+  incoming = funds.payments(house, schedule.move?.day)
+  var done = Set.of(house.jobs.filter(it => it.pin is not none).map(it => it.id))
+  var cash = 0, bags = List<Int>()  // Each bag is the day that it was bought.
+
+  for day in house.first_day()..(steps.last()?.from else house.first_day()) + 430 {
+    for payment in incoming {
+      if payment.day == day { cash += payment.amount }
+    }
+
+    for line in lines {
+      if line.day == day {
+        cash -= line.quantity * 1_000
+        bags.grow_by(line.quantity, day)
+      }
+    }
+
+    working = steps.filter(step => step.from <= day < step.from + step.job.days)
+    expect working.size <= 1
+    if working.first() is some(step) {
+      expect step.job.rests_on.all(id => done.has(id))
+      if day == step.from { cash -= step.job.labour }
+      if day == step.from + step.job.days - 1 {
+        expect done.add(step.job.id)
+        for _ in 0..step.job.uses.sum(use => use.quantity) {
+          oldest_good = bags.find_where(
+            bought => bought <= step.from and day - bought < (house.materials[0].shelf_life else 0)
+          )
+          _ = bags.remove(oldest_good else panic("there's no fresh cement"))
+        }
+      }
+    } else if house.rains.months.has(calendar.date_of(day).month) {
+      expect house.jobs.all(it => not done.has(it.id) or done.has(it.covered_by else it.id))
+    }
+
+    expect cash >= 0
+  }
+
+  expect bags.is_empty()
+}
+
+test "every proposal is approved, and can be lived through" (seed: Seed) {
+  set_time_limit(120s)
+  house = house_from(seed)
+  match planner.outlook(house) {
+    :planned(plan) => live_through(plan.schedule)
+    :in_danger(_) => expect not house.standing_open().is_empty()
+    :refused(breach) => panic("the proposal breaks the rule on {breach.name}")
+  }
+}
+
+test "with steady money and cement that keeps, all is built and the family moves in" (seed: Seed) {
+  set_time_limit(120s)
+  house = house_from(Seed { ..seed, monthly: max(1, seed.monthly), shelf_life: 0 })
+  :planned(plan) = planner.outlook(house) else return
+  expect plan.schedule.stages.sum(stage => stage.steps.size)
+    == house.jobs.count(it => it.pin is none)
+  expect (plan.schedule.move is not none) == house.can_live_in(house.rooms.map(room => room.id))
+}
+
+test "where only time counts, no other rooms could be ready sooner" (seed: Seed) {
+  set_time_limit(120s)
+  var house = House {
+    ..house_from(Seed { ..seed, shelf_life: 0 }),
+    savings: 9_000_000,
+    rains: Rains { months: [] },
+  }
+
+  for edit it in house.jobs { (it.covered_by, it.pin) = (none, none) }
+  :planned(plan) = planner.outlook(house) else panic("there's no plan")
+
+  var quickest: Int? = none
+  for bits in 0..8 {
+    rooms = [0, 1, 2].filter(id => (bits >> id) % 2 == 1).map(id => RoomId(id))
+    var needed = Set.of(house.jobs.filter(it => it.is_needed_for(rooms)).map(it => it.id))
+
+    // The jobs are listed last first, so one pass finds all that they rest on.
+    for it in house.jobs {
+      if needed.has(it.id) { needed.extend(it.rests_on) }
+    }
+
+    days = house.jobs.filter(it => needed.has(it.id)).sum(it => it.days)
+    if house.can_live_in(rooms) { quickest = min(days, quickest else days) }
+  }
+
+  expect plan.schedule.move.map(move => move.day - house.first_day()) == quickest
+}

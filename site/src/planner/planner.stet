@@ -1,0 +1,128 @@
+// Proposes the stages. It covers whatever stands open, then heads for the earliest move that it can
+// find, and then finishes the other rooms. Nothing here is trusted: rules/plan.stet has the last
+// word.
+import ../rules/calendar { Day }
+import ../rules/funds
+import ../rules/house { House, JobId, RoomId }
+import ../rules/plan { Breach, Plan }
+import ../rules/schedule { Move, Schedule }
+import ../rules/stage { Stage }
+import ./dependencies { Bundle, workable }
+import ./first_rooms { work_for }
+import ./timing { Burst, Site }
+
+// Pinned work stands open, and no plan can cover it before the rains.
+pub type Danger = short_of_money(rains_on: Day, cost: Int, in_hand: Int) | cannot_be_covered
+
+pub type Outlook = planned(Plan) | in_danger(Danger) | refused(Breach)
+
+pub fn outlook(house: House) -> Outlook {
+  schedule = propose(house) catch danger { return :in_danger(danger) }
+  :planned(plan.approve(schedule) catch breach { return :refused(breach) })
+}
+
+// A schedule in the making.
+type Draft {
+  house: House,
+  site: Site,
+  left: List<Bundle>,
+  stages: List<Stage> = [],
+  move: Move? = none,
+}
+
+fn propose(house: House) -> Schedule {
+  site = Site {
+    rains: house.rains,
+    payments: funds.payments(house, none),
+    last_day: funds.last_day(house),
+    free_from: house.first_day(),
+  }
+
+  var draft = Draft { house, site, left: dependencies.bundles(house) }
+  ready = first_rooms.ready_rooms(house)
+  if house.can_live_in(ready) { draft.move_into(ready) }
+  if draft.cover_open_work() and draft.reach_move() { draft.finish_the_rest() }
+  Schedule { house, stages: draft.stages, move: draft.move }
+}
+
+fn Draft.move_into(edit self, rooms: [RoomId]) {
+  @move = Move { day: @site.free_from, rooms: copy rooms }
+  @site.payments = funds.payments(@house, @site.free_from)
+}
+
+fn Draft.add_stage(edit self, burst: Burst, from: Day) {
+  @stages.push(Stage(from, burst.jobs))
+  @site.free_from = from + burst.days
+  @site.spent += burst.cost
+  built = Set.of(burst.jobs.map(job => job.id))
+  @left.retain(bundle => not bundle.is_in(built))
+}
+
+fn Draft.bursts(self, order: [Bundle]) -> List<Burst> {
+  order.map(bundle => Burst(@house, bundle.jobs))
+}
+
+// Adds as much of this work as can be paid for, and says whether that was all of it.
+fn Draft.build(edit self, order: [Bundle]) -> ignorable Bool {
+  bursts = @site.gather(@house, @bursts(order))
+  bookings = @site.book(bursts)
+  for index, booking in bookings { @add_stage(bursts[index], booking.from) }
+  bookings.size == bursts.size
+}
+
+// Work that's already open can't wait for a dry season, so its cover begins as soon as it's paid
+// for. Returns false if that never happens, which is harmless only where there are no rains.
+fn Draft.cover_open_work(edit self) -> Bool {
+  work = dependencies.commitments(@house, @house.standing_open().filter_map(job => job.cover()))
+  if work.is_empty() { return true }
+  burst = Burst(@house, workable(@left.filter(it => it.is_in(work))).flat_map(it => it.jobs))
+  if burst.jobs.size < work.size { fail Danger.cannot_be_covered }
+
+  today = @house.first_day()
+  if @site.rains.first_between(today, today + calendar.days_in_year) is some(rains_on) {
+    in_hand = funds.total_by(@site.payments, rains_on)
+    if in_hand < burst.cost { fail Danger.short_of_money(rains_on, burst.cost, in_hand) }
+  }
+
+  @add_stage(burst, @site.day_with(burst.cost) else return false)
+  true
+}
+
+data Route { rooms: List<RoomId>, order: List<Bundle>, finish: Day? }
+
+// Returns false if the money runs out first, so that none of it goes on work that could wait.
+fn Draft.reach_move(edit self) -> Bool {
+  if @move is not none { return true }
+  routes = first_rooms.candidates(@house, dependencies.bundles(@house)).flat_map(rooms => {
+    work = work_for(@house, rooms)
+    orders_to_try(@house, @left.filter(it => it.is_in(work)))
+      .map(order => { Route { rooms, order, finish: @site.finish(@bursts(order)) } })
+  })
+
+  // A tie goes to the cheaper rooms, and then to the family's own order.
+  best = routes.min_by(route => route.finish else Int.max_value()) else return true
+  if not @build(best.order) { return false }
+  @move_into(best.rooms)
+  true
+}
+
+// Besides the family's order, it can pay to catch a dry season by leaving all else for later, or to
+// get slow, cheap jobs done while saving for the dear ones.
+fn orders_to_try(house: House, listed: [Bundle]) -> List<List<Bundle>> {
+  vulnerable = listed.filter(bundle => bundle.jobs.any(job => job.cover() is not none))
+  [
+    workable(copy listed),
+    workable(listed.sorted_by(bundle => not vulnerable.any(it => bundle.is_in(it.commitments)))),
+    workable(
+      listed.sorted_by(it => it.jobs.sum(job => house.cost(job)) / it.jobs.sum(job => job.days))
+    ),
+  ]
+}
+
+// The other rooms are finished one at a time, in the family's order, before the jobs that can wait.
+fn Draft.finish_the_rest(edit self) {
+  work = @house.rooms.map(room => work_for(@house, [room.id]))
+  @build(
+    workable(@left.sorted_by(bundle => work.find_where(ids => bundle.is_in(ids)) else work.size))
+  )
+}

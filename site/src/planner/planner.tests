@@ -1,0 +1,94 @@
+import ../rules/house { Job, Needs, Pin, Room }
+import ../rules/samples { cottage, day, income, job }
+
+fn schedule_of(house: House) -> Schedule {
+  :planned(found) = outlook(house) else panic("there's no plan")
+  found.schedule
+}
+
+fn stages_of(house: House) -> List<Text> {
+  schedule_of(house).stages.map(stage => {
+    "{calendar.date_of(stage.from)} {stage.steps.map(step => step.job.name).join(", ")}"
+  })
+}
+
+fn with_walls_up(savings: Int) -> House {
+  var house = House { ..cottage(), savings, incomes: [income(10_000, "2027-02-01", :monthly)] }
+  for edit it in house.jobs[..2] { it.pin = Pin { cost: 0 } }
+  house
+}
+
+fn add_bedroom(edit house: House, id: Int, sleeps: Int, days: Int, labour: Int) {
+  house.rooms.push(Room { id: RoomId(id), name: "Room {id}", sleeps })
+  house.jobs.push(Job { ..job(id, "Floor {id}", days, labour, rests_on: [3]), room: RoomId(id) })
+}
+
+test "the cottage's walls are paid for in May, but wait for June" {
+  expect stages_of(cottage())
+    == ["2027-01-01 Foundation", "2027-06-01 Walls, Roof", "2027-07-06 Paint"]
+  expect schedule_of(cottage()).move == Move { day: day("2027-07-06"), rooms: [RoomId(1)] }
+}
+
+test "with the money in hand, all up to the move is one stage" {
+  expect stages_of(House { ..cottage(), savings: 130_000 })
+    == ["2027-01-01 Foundation, Walls, Roof", "2027-02-26 Paint"]
+}
+
+test "saved rent pays for what comes after the move" {
+  var house = House { ..cottage(), savings: 130_000, incomes: [] }
+  expect stages_of(house).last() == "2027-04-01 Paint"
+  house.builds_with_rent = false
+  expect stages_of(house) == ["2027-01-01 Foundation, Walls, Roof"]
+}
+
+test "walls aren't begun if there will never be money for the roof" {
+  house = House { ..cottage(), savings: 129_999, incomes: [] }
+  expect stages_of(house) == ["2027-01-01 Foundation"]
+  expect schedule_of(house).move is none
+}
+
+test "two cheap rooms come before one dear one" {
+  var house = House {
+    ..cottage(),
+    rooms: [],
+    needs: Needs { beds: 4, kitchen: false, toilet: false },
+  }
+
+  add_bedroom(edit house, 11, 4, 5, 200_000)
+  add_bedroom(edit house, 12, 2, 5, 20_000)
+  add_bedroom(edit house, 13, 2, 5, 20_000)
+  expect schedule_of(house).move?.rooms == [RoomId(12), RoomId(13)]
+
+  house.rooms[0].is_required = true
+  expect schedule_of(house).move?.rooms == [RoomId(11)]
+}
+
+test "a dearer room comes first if it's ready sooner" {
+  var house = House { ..cottage(), rooms: [], savings: 500_000 }
+  add_bedroom(edit house, 11, 2, 60, 20_000)
+  add_bedroom(edit house, 12, 2, 5, 90_000)
+  expect schedule_of(house).move?.rooms == [RoomId(12)]
+}
+
+test "a job that rain can't harm gives way, so that the roof catches the dry season" {
+  var house = House { ..cottage(), savings: 150_000 }
+  house.jobs.insert(0, job(5, "Latrine", 40, 20_000))
+  expect stages_of(house)[0] == "2027-01-01 Foundation, Walls, Roof, Latrine"
+}
+
+test "pinned walls are roofed as soon as there's money" {
+  expect stages_of(with_walls_up(10_000))[0] == "2027-04-01 Roof"
+}
+
+test "there's no plan while pinned walls can't be roofed before the rains" {
+  var house = with_walls_up(9_999)
+  expect outlook(house) == :in_danger(:short_of_money(day("2027-04-01"), 40_000, 39_999))
+  house.jobs[1].pin = Pin { cost: 0, is_sheltered: true }
+  expect stages_of(house)[0] == "2027-05-01 Roof"
+}
+
+test "there's no plan while pinned walls have a roof that can't be built" {
+  var house = with_walls_up(500_000)
+  house.jobs[2].days = 31
+  expect outlook(house) == :in_danger(:cannot_be_covered)
+}
