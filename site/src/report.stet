@@ -1,0 +1,94 @@
+// The figures that the page shows about a plan.
+import ./planner/first_rooms
+import ./rules/calendar { Day }
+import ./rules/funds
+import ./rules/house { House, Job, Room }
+import ./rules/plan { Plan }
+import ./rules/stage { Stage, Step }
+
+// Why a stage doesn't begin as soon as the builders are free.
+pub type Reason = saving | weather
+
+pub data Pause { days: Int, rainy_days: Int, reason: Reason }
+
+pub data StageReport {
+  key number: Int,
+  stage: Stage,
+  cost: Int,
+  // What's in hand on the stage's first day, once the stage has been paid for.
+  left_over: Int,
+  pause_before: Pause?,
+  // The jobs that rain may fall on before the builders have covered them.
+  rained_on: List<Job>,
+  rooms_finished: List<Room>,
+  ends_with_move: Bool,
+}
+
+pub fn stages(plan: Plan) -> List<StageReport> {
+  schedule = plan.schedule
+  house = schedule.house
+  (payments, outlays) = (schedule.payments(), schedule.outlays())
+  work = house.rooms.map(room => (room, first_rooms.work_for(house, [room.id])))
+  var reports = List<StageReport>(), free_from = house.first_day()
+  for index, stage in schedule.stages {
+    spent = funds.total_by(outlays, stage.from)
+    is_saving = funds.total_by(payments, stage.from - 1) < spent
+    pause = Pause {
+      days: stage.from - free_from,
+      rainy_days: house.rains.days_between(free_from, stage.from),
+      reason: if is_saving { :saving } else { :weather },
+    }
+
+    finished = work.filter(((_, ids)) => {
+      ids.all(id => schedule.has_finished(id, stage.to))
+        and stage.steps.any(it => ids.has(it.job.id))
+    })
+
+    reports.push(StageReport {
+      number: index + 1,
+      stage,
+      cost: stage.cost(house),
+      left_over: funds.total_by(payments, stage.from) - spent,
+      pause_before: if pause.days > 0 { pause } else { none },
+      rained_on: rained_on(house, stage),
+      rooms_finished: finished.map(it => it.0),
+      ends_with_move: schedule.move?.day == stage.to,
+    })
+
+    free_from = stage.to
+  }
+
+  reports
+}
+
+fn rained_on(house: House, stage: Stage) -> List<Job> {
+  already_open = house.standing_open().map(job => Step { job, from: stage.from })
+  (already_open + stage.steps).filter_map(step => {
+    cover = try stage.steps.first_where(other => other.job.id == step.job.cover())
+    if house.rains.days_between(step.from, cover.to()) > 0 { step.job } else { none }
+  })
+}
+
+// What the unfinished jobs cost at today's prices.
+pub fn cost_to_finish(house: House) -> Int {
+  house.jobs.filter(job => not job.is_done()).sum(job => house.cost(job))
+}
+
+pub fn cost_so_far(house: House) -> Int { house.jobs.sum(job => job.pin?.cost else 0) }
+
+// The unfinished jobs that have no place in the plan.
+pub fn left_out(plan: Plan) -> List<Job> {
+  schedule = plan.schedule
+  schedule.house.jobs.filter(job => not schedule.has_finished(job.id, Int.max_value()))
+}
+
+// The day that the last job is finished, if the plan gets that far.
+pub fn finish_day(plan: Plan) -> Day? {
+  if not left_out(plan).is_empty() { return none }
+  plan.schedule.stages.last()?.to else plan.schedule.house.first_day()
+}
+
+// How many rent days fall between the move and the end of the building.
+pub fn rents_avoided(plan: Plan) -> Int? {
+  calendar.months_between(try plan.schedule.move?.day, try finish_day(plan))
+}

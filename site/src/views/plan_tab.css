@@ -1,0 +1,6 @@
+.hero { display: grid; grid-template-columns: minmax(0, 5fr) minmax(0, 8fr); gap: 1.25rem 2.5rem; align-items: center; }
+.plan-columns { display: grid; grid-template-columns: minmax(0, 7fr) minmax(0, 5fr); gap: 2rem 2.5rem; align-items: start; }
+
+@media (width < 58rem) {
+  .hero, .plan-columns { grid-template-columns: minmax(0, 1fr); }
+}

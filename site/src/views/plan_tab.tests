@@ -1,0 +1,43 @@
+import test_tabs { css }
+import ../pages { headline, open_with, stage_dates }
+import ../rules/calendar { Rains }
+import ../rules/house { House }
+import ../rules/samples { cottage }
+
+with test_tabs
+
+test "the cottage's plan is as it was worked out by hand" {
+  tab = open_with(cottage())
+  expect headline(tab) == "Move in on 6 July 2027"
+  expect tab.texts(css(".lead"))
+    == ["That's 6 months from 1 Jan 2027, after 2 stages and KSh 130,000."]
+  expect stage_dates(tab) == ["1 – 21 Jan 2027", "1 Jun – 5 Jul 2027", "6 – 10 Jul 2027"]
+  expect tab.texts(css(".price strong")) == ["KSh 30,000", "KSh 100,000", "KSh 10,000"]
+  expect tab.texts(css(".price small"))
+    == ["leaves KSh 0", "leaves KSh 25,000", "leaves KSh 40,000"]
+  expect tab.texts(css("#stage-2 .steps span"))
+    == ["Walls", "1 – 25 Jun 2027", "60,000", "Roof", "26 Jun – 5 Jul 2027", "40,000"]
+  expect tab.texts(css(".pause"))
+    == ["Pause 4 months for drier weather. The site sits safely through 9 weeks of rains."]
+  expect tab.texts(css("#stage-2 .finishes")) == ["Finishes Bedroom"]
+    and tab.count(css(".finishes")) == 1
+  expect tab.texts(css("li:has(#stage-2) .move-note"))
+    == ["Move in on 6 Jul 2027, and stop renting"]
+  expect tab.count(css(".stage .alert")) == 0
+}
+
+test "the figures count the rent that an early move saves" {
+  // The paint is paid for by the rent of March and April.
+  tab = open_with(House { ..cottage(), savings: 130_000, incomes: [] })
+  expect tab.texts(css(".figures dt + dd")) == ["KSh 0", "KSh 140,000", "5 Apr 2027", "KSh 10,000"]
+  expect tab.texts(css(".pause")) == ["Pause 5 weeks to save up."]
+}
+
+test "a stage that can't keep out of the rain says so" {
+  tab = open_with(House {
+    ..cottage(),
+    rains: Rains { months: [1, 2, 3, 4, 5, 6, 8, 9, 10, 11, 12] },
+  })
+
+  expect tab.has_text(css("#stage-2 .alert"), "Rain may fall on Walls during this stage.")
+}

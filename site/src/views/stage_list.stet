@@ -1,0 +1,97 @@
+// The stages in order, with the pauses between them.
+import icons { Icon }
+import ../report { Pause, StageReport }
+import ../rules/house { House }
+import ../wording { shillings }
+
+pub view StageList(house: House, stages: List<StageReport>) {
+  <section aria-labelledby="stages-title">
+    <h2 id="stages-title">"The stages"</h2>
+    <ol class="stages">
+      for summary in stages {
+        <li>
+          if summary.pause_before is some(pause) { <PauseNote pause={pause}/> }
+          <StageCard house={house} summary={summary}/>
+          if summary.ends_with_move {
+            <p class="move-note">
+              <Icon name={icons.key_round}/>
+              "Move in on {wording.date(summary.stage.to)}, and stop renting"
+            </p>
+          }
+        </li>
+      }
+    </ol>
+  </section>
+}
+
+view PauseNote(pause: Pause) {
+  reason = if pause.reason is :saving { "to save up" } else { "for drier weather" }
+
+  <p class="pause" class.wet={pause.rainy_days > 0}>
+    <Icon name={if pause.rainy_days > 0 { icons.cloud_rain } else { icons.piggy_bank }}/>
+    <span>
+      "Pause {wording.duration(pause.days)} {reason}."
+      if pause.rainy_days > 0 {
+        " The site sits safely through {wording.duration(pause.rainy_days)} of rains."
+      }
+    </span>
+  </p>
+}
+
+view StageCard(house: House, summary: StageReport) {
+  stage = summary.stage
+
+  <article
+    class="stage"
+    id="stage-{summary.number}"
+    aria-label="Stage {summary.number}"
+    tabindex="-1"
+  >
+    <header>
+      <span class="stage-number" aria-hidden="true">{summary.number}</span>
+      <h3>
+        <small>"Stage {summary.number}"</small> <span class="dates">
+          {wording.span(stage.from, stage.to)}
+        </span>
+      </h3>
+      <p class="price">
+        <strong>{shillings(summary.cost)}</strong> <small>
+          "leaves {shillings(summary.left_over)}"
+        </small>
+      </p>
+    </header>
+    <ul class="steps">
+      for step in stage.steps key step.job.id {
+        <li>
+          <span class="name">
+            {step.job.name}
+            if step.job.cover() is some(id) and house.job(id) is some(cover) {
+              <Icon
+                name={icons.umbrella}
+                role="img"
+                aria-label="Vulnerable until “{cover.name}” is done"
+                data-tip="Vulnerable until “{cover.name}” is done"
+              />
+            }
+          </span>
+          <span class="when">{wording.span(step.from, step.to())}</span>
+          <span class="cost">{house.cost(step.job).with_commas()}</span>
+        </li>
+      }
+    </ul>
+    if not summary.rained_on.is_empty() {
+      <p class="alert warning">
+        "Rain may fall on {wording.list(summary.rained_on.map(job => job.name))} during this stage. "
+        "Keep tarpaulins ready, and don't stop until it's covered."
+      </p>
+    }
+    <footer>
+      if not summary.rooms_finished.is_empty() {
+        <p class="finishes">
+          <Icon name={icons.door_open}/>
+          "Finishes {wording.list(summary.rooms_finished.map(room => room.name))}"
+        </p>
+      }
+    </footer>
+  </article>
+}
