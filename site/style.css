@@ -19,10 +19,10 @@ body { background: var(--paper); }
 .masthead, main { max-width: 74rem; margin-inline: auto; padding-inline: clamp(1rem, 3vw, 2rem); }
 main { padding-bottom: 5rem; }
 main, .tab-body { display: grid; grid-template-columns: minmax(0, 1fr); gap: 1.75rem; }
-main h2 { font-size: 1.4rem; margin: 0 0 0.75rem; }
+main h2 { font: 700 1.45rem var(--font-heading); margin: 0 0 0.75rem; }
 
 .masthead { display: flex; align-items: center; gap: 0.5rem; padding-block: 0.9rem 0.5rem; }
 .masthead .brand { display: flex; align-items: center; gap: 0.6rem; margin-inline-end: auto; line-height: 1.15; }
-.masthead .brand svg { width: 1.9rem; height: 1.9rem; color: var(--primary-text); }
+.masthead .brand svg { width: 1.4rem; height: 1.4rem; }
 .masthead .brand strong { font: 700 1.25rem / 1.1 var(--font-heading); }
-.masthead .brand small { display: block; font-weight: 400; color: var(--muted-foreground); }
+.masthead .brand small { display: block; font: 400 0.8rem var(--font-sans); color: var(--muted-foreground); }

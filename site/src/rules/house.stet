@@ -165,3 +165,13 @@ pub fn House.can_live_in(self, ids: [RoomId]) -> Bool {
 pub fn Job.is_needed_for(self, rooms: [RoomId]) -> Bool {
   not @can_wait and if @room is some(room) { rooms.has(room) } else { true }
 }
+
+// These jobs and all that they rest on, however indirectly.
+pub fn House.with_supports(self, ids: [JobId]) -> Set<JobId> {
+  var found = Set<JobId>(), waiting: List<JobId> = copy ids
+  while waiting.pop() is some(id) {
+    if found.add(id) and @job(id) is some(job) { waiting.extend(job.rests_on) }
+  }
+
+  found
+}

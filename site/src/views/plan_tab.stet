@@ -3,6 +3,7 @@ import ../report
 import ../rules/plan { Plan }
 import ../state
 import ./headline { Figures, Headline }
+import ./preview { Preview }
 import ./stage_list { StageList }
 
 pub view PlanTab() {
@@ -17,6 +18,7 @@ view PlanView(plan: Plan) {
 
   <section class="hero">
     <Headline plan={plan}/>
+    <Preview plan={plan} stages={@stages}/>
   </section>
   <Figures plan={plan}/>
   <div class="plan-columns">
