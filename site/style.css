@@ -26,3 +26,13 @@ main h2 { font: 700 1.45rem var(--font-heading); margin: 0 0 0.75rem; }
 .masthead .brand svg { width: 1.4rem; height: 1.4rem; }
 .masthead .brand strong { font: 700 1.25rem / 1.1 var(--font-heading); }
 .masthead .brand small { display: block; font: 400 0.8rem var(--font-sans); color: var(--muted-foreground); }
+
+.panel { padding: 1rem 1.1rem; border: 1px solid var(--border); border-radius: 14px; background: var(--card); }
+
+dialog h2 { font: 700 1.4rem var(--font-heading); }
+.wide-dialog { width: min(46rem, 100vw - 1.5rem); max-width: none; }
+.buttons { display: flex; flex-wrap: wrap; justify-content: end; gap: 0.5rem; margin-top: 1.25rem; }
+
+@media print {
+  .buttons, button { display: none; }
+}

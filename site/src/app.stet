@@ -1,6 +1,8 @@
 // A planner for a house that's built a little at a time, as the money comes in.
 import icons { Icon }
 import site
+import widgets/toasts
+import widgets/tooltips
 import ./views/plan_tab { PlanTab }
 
 const config = site.Config { base: "./" }
@@ -13,4 +15,6 @@ view Page() {
     </div>
   </header>
   <main><PlanTab/></main>
+  <tooltips.Tooltips/>
+  <toasts.ToastList/>
 }

@@ -92,3 +92,18 @@ pub fn finish_day(plan: Plan) -> Day? {
 pub fn rents_avoided(plan: Plan) -> Int? {
   calendar.months_between(try plan.schedule.move?.day, try finish_day(plan))
 }
+
+// What's in hand at the end of a day.
+pub data Balance { day: Day, amount: Int }
+
+// The balance on each day that it changes, up to the end of the last stage.
+pub fn balances(plan: Plan) -> List<Balance> {
+  schedule = plan.schedule
+  last_day = schedule.stages.last()?.to else schedule.house.first_day()
+  (payments, outlays) = (schedule.payments().filter(it => it.day < last_day), schedule.outlays())
+  days = Set.of((payments + outlays).map(it => it.day)).keys().sorted() + [last_day]
+  days.map(day => Balance {
+    day,
+    amount: funds.total_by(payments, day) - funds.total_by(outlays, day),
+  })
+}

@@ -4,3 +4,9 @@
 @media (width < 58rem) {
   .hero, .plan-columns { grid-template-columns: minmax(0, 1fr); }
 }
+
+aside { display: grid; gap: 1.5rem; }
+
+@media screen and (width >= 58rem) {
+  aside { position: sticky; top: 1rem; max-height: calc(100dvh - 2rem); overflow: hidden auto; }
+}

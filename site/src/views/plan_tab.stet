@@ -3,6 +3,8 @@ import ../report
 import ../rules/plan { Plan }
 import ../state
 import ./headline { Figures, Headline }
+import ./money_chart { MoneyChart }
+import ./year_planner { YearPlanner }
 import ./preview { Preview }
 import ./stage_list { StageList }
 
@@ -23,5 +25,11 @@ view PlanView(plan: Plan) {
   <Figures plan={plan}/>
   <div class="plan-columns">
     <StageList house={plan.schedule.house} stages={@stages}/>
+    if not @stages.is_empty() {
+      <aside>
+        <YearPlanner plan={plan} stages={@stages}/>
+        <MoneyChart balances={report.balances(plan)}/>
+      </aside>
+    }
   </div>
 }

@@ -2,7 +2,7 @@ import test_tabs { css }
 import ../pages { headline, open_with, stage_dates }
 import ../rules/calendar { Rains }
 import ../rules/house { House }
-import ../rules/samples { cottage }
+import ../rules/samples { cottage, date }
 
 with test_tabs
 
@@ -40,4 +40,31 @@ test "a stage that can't keep out of the rain says so" {
   })
 
   expect tab.has_text(css("#stage-2 .alert"), "Rain may fall on Walls during this stage.")
+}
+
+test "the calendar puts each stage over its own months" {
+  tab = open_with(cottage())
+  bar = "Stage 2, 1 Jun – 5 Jul 2027"
+  expect tab.attribute(bar, "style") is some(style)
+    and style.contains("41.7%")
+    and style.contains("9.7%")
+  expect tab.texts(css(".bar.after")).size == 1 and tab.count(css(".bar")) == 3
+  expect [3, 4, 5, 6, 11].map(n => tab.count(css(".track > .rainy:nth-child({n})")))
+    == [0, 1, 1, 0, 1]
+  tab.click(bar)
+  expect tab.is_focused(css("#stage-2"))
+}
+
+test "a stage that runs into a new year is on both rows" {
+  tab = open_with(House { ..cottage(), start: date("2027-12-20"), savings: 130_000 })
+  expect tab.texts(css("[data-year='2027'] .bar")) == ["1"]
+  expect tab.texts(css("[data-year='2028'] .bar")).first() == "1"
+}
+
+test "the chart follows the money in hand" {
+  // Of the plan's 191 days, the salary comes on the 31st, 59th, 90th, 120th, 151st and 181st.
+  tab = open_with(cottage())
+  expect tab.has_text(css("aside figcaption"), "It peaks at KSh 100,000 on 1 May 2027.")
+  expect tab.attribute(css(".balance"), "d")
+    == "M0 120H0V120H64V90H123V60H188V30H251V0H316V90H379V60H389V72H400V72V120"
 }

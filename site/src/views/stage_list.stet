@@ -3,6 +3,7 @@ import icons { Icon }
 import ../report { Pause, StageReport }
 import ../rules/house { House }
 import ../wording { shillings }
+import ./materials_dialog { MaterialsDialog }
 
 pub view StageList(house: House, stages: List<StageReport>) {
   <section aria-labelledby="stages-title">
@@ -39,6 +40,7 @@ view PauseNote(pause: Pause) {
 }
 
 view StageCard(house: House, summary: StageReport) {
+  var shows_materials = false
   stage = summary.stage
 
   <article
@@ -92,6 +94,16 @@ view StageCard(house: House, summary: StageReport) {
           "Finishes {wording.list(summary.rooms_finished.map(room => room.name))}"
         </p>
       }
+      <button
+        class="small"
+        aria-label="Materials list for stage {summary.number}"
+        on.click={@shows_materials = true}
+      >
+        <Icon name={icons.shopping_basket}/>"Materials list"
+      </button>
     </footer>
   </article>
+  if @shows_materials {
+    <MaterialsDialog house={house} summary={summary} on.close={@shows_materials = false}/>
+  }
 }

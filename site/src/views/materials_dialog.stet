@@ -1,0 +1,89 @@
+// What to buy for one stage, and on which day.
+import fields
+import icons { Icon }
+import extra/data_table
+import widgets/dialog
+import widgets/toasts
+import ../materials { Delivery }
+import ../report { StageReport }
+import ../rules/house { House }
+import ../wording { shillings }
+
+data Row { id: Int, material: Text, amount: Text, use_by: Text, price: Text, cost: Text }
+Row is fields.Fields
+
+const columns = [
+  data_table.column("material", "Material", sortable: false),
+  data_table.column("amount", "Amount", sortable: false),
+  data_table.column("use_by", "Use by", sortable: false),
+  data_table.column("price", "Each (KSh)", sortable: false, numeric: true),
+  data_table.column("cost", "Cost (KSh)", sortable: false, numeric: true),
+]
+
+action copy_list(message: Text) {
+  skip if running
+
+  if await Clipboard.write(message) {
+    toasts.show("Copied. Paste it into a message to your hardware shop.", kind: :success)
+  } else {
+    toasts.show("This browser wouldn't copy the list.", kind: :error)
+  }
+}
+
+pub view MaterialsDialog(house: House, summary: StageReport, on.close) {
+  live deliveries = materials.deliveries(house, summary.stage)
+
+  <dialog.Dialog
+    class="wide-dialog"
+    aria-label="Materials for stage {summary.number}"
+    on.close={on.close()}
+  >
+    <h2>"Materials for stage {summary.number}"</h2>
+    <p class="muted">"{house.name}, {wording.span(summary.stage.from, summary.stage.to)}"</p>
+    if @deliveries.is_empty() {
+      <p class="empty">"There's nothing to buy for this stage."</p>
+    }
+    for delivery in @deliveries {
+      <DeliveryTable delivery={delivery} is_held_back={delivery.day > summary.stage.from}/>
+    }
+    <dl class="totals">
+      <div><dt>"Materials"</dt><dd>{shillings(@deliveries.sum(it => it.cost()))}</dd></div>
+      <div>
+        <dt>"Labour and other costs"</dt><dd>{shillings(materials.labour(summary.stage))}</dd>
+      </div>
+      <div>
+        <dt>"Have in hand on {wording.date(summary.stage.from)}"</dt>
+        <dd>{shillings(summary.cost)}</dd>
+      </div>
+    </dl>
+    <footer class="buttons">
+      <button
+        disabled={@deliveries.is_empty()}
+        on.click={copy_list(materials.as_message(house, summary.number, summary.stage))}
+      >
+        <Icon name={icons.clipboard}/>"Copy as a message"
+      </button>
+      <button on.click={Window.print()}><Icon name={icons.printer}/>"Print"</button>
+      <button class="primary" on.click={on.close()}>"Close"</button>
+    </footer>
+  </dialog.Dialog>
+}
+
+view DeliveryTable(delivery: Delivery, is_held_back: Bool) {
+  live title = "Buy on {wording.date(delivery.day)}"
+  live rows = delivery.lines.map(line => Row {
+    id: Int(line.material.id),
+    material: line.material.name,
+    amount: materials.amount(line),
+    use_by: materials.use_by(line).map(day => wording.date(day)) else "",
+    price: line.material.price.with_commas(),
+    cost: line.cost().with_commas(),
+  })
+
+  live table = data_table.table(@rows, row => "{row.id}", columns, is_paged: false)
+
+  <h3>
+    {@title} if is_held_back { <span class="badge warning">"Held back to stay fresh"</span> }
+  </h3>
+  <data_table.Table table={@table} label={@title}/>
+}

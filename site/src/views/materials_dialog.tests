@@ -1,0 +1,44 @@
+import test_tabs { css }
+import ../pages { open_with }
+import ../rules/samples { cottage }
+
+with test_tabs
+
+test "the roof's cement is listed for a later day, and the list adds up to the stage" {
+  tab = open_with(cottage())
+  tab.click("Materials list for stage 2")
+  expect tab.texts(css("dialog h3"))
+    == ["Buy on 1 Jun 2027", "Buy on 26 Jun 2027 Held back to stay fresh"]
+  expect tab.texts(css("dialog td")).chunks(5).map(row => row.join("|")) == [
+    "Cement|10 × bag|30 Jun 2027|1,000|10,000",
+    "Stone|620 × piece||50|31,000",
+    "Cement|3 × bag|25 Jul 2027|1,000|3,000",
+  ]
+  expect tab.texts(css(".totals dd")) == ["KSh 44,000", "KSh 56,000", "KSh 100,000"]
+}
+
+test "the list can be copied as a message" {
+  tab = open_with(cottage())
+  tab.click("Materials list for stage 2")
+  tab.click("Copy as a message")
+  expect tab.copied() == """
+    Cottage: materials for stage 2
+
+    Buy on 1 Jun 2027
+    - Cement: 10 × bag, KSh 10,000
+    - Stone: 620 × piece, KSh 31,000
+
+    Buy on 26 Jun 2027
+    - Cement: 3 × bag, KSh 3,000
+
+    """
+}
+
+test "a stage of labour alone has nothing to buy" {
+  tab = open_with(cottage())
+  tab.click("Materials list for stage 3")
+  expect tab.is_visible("There's nothing to buy for this stage.")
+    and tab.is_disabled("Copy as a message")
+  tab.click("Close")
+  expect tab.count(css("dialog")) == 0
+}
