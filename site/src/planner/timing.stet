@@ -89,7 +89,10 @@ pub fn Site.finish(self, bursts: [Burst]) -> Day? {
 
 // It isn't worth calling the builders for less than this, if the work can go with the next burst.
 const worthwhile_days = 21
-const longest_wait_to_join = 120
+
+// How many days a burst may be put off, so as to be joined to the next.
+const wait_if_short = 120
+const wait_otherwise = 14
 
 // Joins neighbouring bursts into stages, without making the last of them end any later.
 pub fn Site.gather(self, house: House, take bursts: List<Burst>) -> List<Burst> {
@@ -111,7 +114,7 @@ pub fn Site.gather(self, house: House, take bursts: List<Burst>) -> List<Burst> 
 fn is_fair_join(before: [Booking], after: [Booking], index: Int) -> Bool {
   if after.size != before.size - 1 { return false }
   is_short = before[index].to - before[index].from < worthwhile_days
-  after[index].from - before[index].from <= (if is_short { longest_wait_to_join } else { 0 })
+  after[index].from - before[index].from <= (if is_short { wait_if_short } else { wait_otherwise })
     and after[after.size - 1].to <= before[before.size - 1].to
     and after.sum(it => it.wet_days) <= before.sum(it => it.wet_days)
 }

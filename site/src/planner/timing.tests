@@ -48,3 +48,13 @@ test "small jobs are gathered into one stage, unless that would hold up the last
   small = [1, 2, 3].map(id => Burst(house, [job(id, "Small", 5, 25_000)]))
   expect site_of(house).gather(house, small).map(burst => burst.jobs.size) == [2, 1]
 }
+
+test "a long burst waits a few days to join the next, but not a month" {
+  house = House { ..cottage(), savings: 0 }
+  bursts = [1, 2, 3].map(id => Burst(house, [job(id, "Long", 31, 25_000)]))
+  late = Burst(house, [job(4, "Dear", 1, 200_000)])
+  for (free_from, sizes) in [("2027-02-20", 2), ("2027-02-01", 1)] {
+    site = Site { ..site_of(house), free_from: day(free_from) }
+    expect site.gather(house, bursts + [late])[0].jobs.size == sizes
+  }
+}

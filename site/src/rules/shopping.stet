@@ -16,10 +16,27 @@ pub spec fn is_timely(purchase: Purchase) -> Bool {
     }
 }
 
-// Whatever will keep comes on the stage's first day, to save trips. The rest waits for its job.
+// To save trips, a load comes on the stage's first day and serves each job that it will last for.
+// The next load comes as the first job that it won't last for begins, and so on.
 fn purchase_for(stage: Stage, step: Step, supply: Supply) -> Purchase {
-  will_keep = supply.material.keeps_for(step.to() - stage.from)
-  Purchase { day: if will_keep { stage.from } else { step.from }, supply, step }
+  proved require stage.from <= step.from
+  claim result.supply == supply and stage.from <= result.day
+  claim if supply.material.keeps_for(step.job.days) { is_timely(result) }
+
+  var day = stage.from
+  for earlier in stage.steps {
+    invariant stage.from <= day <= step.from
+
+    if earlier.from < step.from and not supply.material.keeps_for(earlier.to() - day) {
+      day = earlier.from
+    }
+  }
+
+  Purchase {
+    day: if supply.material.keeps_for(step.to() - day) { day } else { step.from },
+    supply,
+    step,
+  }
 }
 
 pub fn purchases(house: House, stage: Stage) -> List<Purchase> {

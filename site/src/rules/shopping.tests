@@ -23,3 +23,9 @@ test "a job can't outlast its own cement" {
   house.jobs[0].days = 31
   expect not can_stay_fresh(house, house.jobs[0])
 }
+
+test "a second load serves the jobs after it too" {
+  house = cottage()
+  stage = Stage(day("2027-06-01"), [house.jobs[1], house.jobs[2], house.jobs[2]])
+  expect materials_list(house, stage).map(line => line.quantity) == [10, 640, 6]
+}

@@ -57,7 +57,7 @@ view YearRow(year: Year, plan: Plan, stages: List<StageReport>) {
     <span>{year.number}</span>
     <div class="months track">
       for month in 1..=12 {
-        <span class.rainy={plan.schedule.house.rains.months.has(month)}></span>
+        <span class.rainy={plan.schedule.house.rains.months.has(time.Month(month))}></span>
       }
       for summary in stages if summary.stage.from < year.to and year.from < summary.stage.to {
         (left, right) = (year.place(summary.stage.from), year.place(summary.stage.to))
