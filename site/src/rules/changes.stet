@@ -1,0 +1,121 @@
+// The changes that the family makes to its house. Each leaves the parts fitting together, or fails
+// with a sentence that says why it can't.
+import ./calendar { Date }
+import ./house { House, Income, Job, JobId, Material, MaterialId, Pin, Room, RoomId, Shillings }
+
+pub data Refusal { reason: Text }
+
+// Fails if the house's parts don't fit together. The forms don't offer such a change, but another
+// tab may have changed the house under a form, and a file may have been edited by hand.
+pub fn verify(house: House) {
+  is_repeated = Set.of(house.jobs.map(it => it.id)).size < house.jobs.size
+    or Set.of(house.rooms.map(it => it.id)).size < house.rooms.size
+    or Set.of(house.materials.map(it => it.id)).size < house.materials.size
+    or Set.of(house.incomes.map(it => it.id)).size < house.incomes.size
+  if is_repeated { fail Refusal { reason: "Two things have the same number." } }
+
+  for job in house.jobs {
+    if has_loose_end(house, job) {
+      fail Refusal { reason: "“{job.name}” refers to something that's no longer there." }
+    }
+
+    if job.covered_by == job.id or house.with_supports(job.rests_on).has(job.id) {
+      fail Refusal { reason: "“{job.name}” can't depend on itself." }
+    }
+  }
+}
+
+fn has_loose_end(house: House, job: Job) -> Bool {
+  job.rests_on.any(id => house.job(id) is none)
+    or job.uses.any(use => house.material(use.material) is none)
+    or (job.covered_by is some(cover) and house.job(cover) is none)
+    or (job.room is some(room) and house.room(room) is none)
+}
+
+// Replaces the item that has the same id, or else adds this one at the end.
+fn put<T: Copy, K: Equal>(edit items: List<T>, item: T, id: fn(T) -> K) {
+  from item
+
+  if items.find_where(other => id(other) == id(item)) is some(index) {
+    items[index] = item
+  } else {
+    items.push(item)
+  }
+}
+
+pub fn put_income(edit house: House, income: Income) {
+  put(edit house.incomes, income, it => it.id)
+}
+
+pub fn put_room(edit house: House, room: Room) { put(edit house.rooms, room, it => it.id) }
+
+pub fn put_material(edit house: House, material: Material) {
+  put(edit house.materials, material, it => it.id)
+}
+
+// Only `record_progress` pins and unpins, so a job keeps the pin that it has.
+pub fn put_job(edit house: House, job: Job) {
+  put(edit house.jobs, Job { ..job, pin: house.job(job.id)?.pin }, it => it.id)
+}
+
+pub fn remove_material(edit house: House, id: MaterialId) {
+  if house.jobs.first_where(job => job.uses.any(use => use.material == id)) is some(user) {
+    fail Refusal { reason: "“{user.name}” still uses it. Take it off that job first." }
+  }
+
+  house.materials.retain(material => material.id != id)
+}
+
+// Whatever rested on a removed job now rests on what that did, so the order isn't lost.
+pub fn remove_jobs(edit house: House, ids: [JobId]) {
+  for job in house.jobs {
+    if not ids.has(job.id) and job.covered_by is some(cover) and ids.has(cover) {
+      fail Refusal {
+        reason: "That would leave “{job.name}” with nothing to cover it from the rain. Give it another cover first.",
+      }
+    }
+  }
+
+  for id in ids {
+    removed = house.jobs.remove(house.jobs.find_where(job => job.id == id) else continue)
+    for edit job in house.jobs {
+      if job.rests_on.has(id) {
+        job.rests_on = Set.of(job.rests_on.filter(other => other != id) + removed.rests_on).keys()
+      }
+    }
+  }
+}
+
+// A room takes its own jobs with it.
+pub fn remove_room(edit house: House, id: RoomId) {
+  remove_jobs(edit house, house.jobs.filter(job => job.room == id).map(job => job.id))
+  house.rooms.retain(room => room.id != id)
+}
+
+pub fn mark_vulnerable(edit house: House, id: JobId, cover: JobId?) {
+  if edit house.jobs.first_where(job => job.id == id) is some(job) { job.covered_by = cover }
+}
+
+// Says whether the work that stands open has been protected for now.
+pub fn set_sheltered(edit house: House, ids: [JobId], is_sheltered: Bool) {
+  for edit job in house.jobs {
+    if ids.has(job.id) and edit job.pin is some(pin) { pin.is_sheltered = is_sheltered }
+  }
+}
+
+// Where the building stands on a date.
+pub data Progress { date: Date, savings: Shillings, done: List<JobId> }
+
+pub fn record_progress(edit house: House, progress: Progress) {
+  house.jobs = house.jobs.map(job => Job { ..job, pin: pin_for(house, job, progress.done) })
+  (house.start, house.savings) = (progress.date, progress.savings)
+}
+
+fn pin_for(house: House, job: Job, done: [JobId]) -> Pin? {
+  claim (result is not none) == done.has(job.id)
+
+  // What was recorded for finished work doesn't change with the prices.
+  claim if job.pin is not none and done.has(job.id) { result == job.pin }
+
+  if done.has(job.id) { job.pin else Pin { cost: house.cost(job) } } else { none }
+}

@@ -1,0 +1,47 @@
+import ./house { Use }
+import ./samples { cottage, date, job }
+
+test "a house whose parts don't fit is refused" {
+  verify(cottage())
+  spare = job(9, "Spare", 1, 1)
+  for odd in [
+    Job { ..spare, id: JobId(1) },
+    Job { ..spare, rests_on: [JobId(8)] },
+    Job { ..spare, covered_by: JobId(8) },
+    Job { ..spare, covered_by: JobId(9) },
+    Job { ..spare, room: RoomId(8) },
+    Job { ..spare, uses: [Use { material: MaterialId(8), quantity: 1 }] },
+  ] {
+    expect verify(House { ..cottage(), jobs: cottage().jobs + [odd] }) fails Refusal { .. }
+  }
+}
+
+test "jobs can't rest on each other in a ring" {
+  var house = cottage()
+  house.jobs[0].rests_on = [JobId(4)]
+  expect verify(house) fails Refusal { reason: "“Foundation” can't depend on itself." }
+}
+
+test "removing a job keeps the order of those around it" {
+  var house = cottage()
+  remove_jobs(edit house, [JobId(2), JobId(3)])
+  expect house.jobs.map(it => it.rests_on) == [[], [JobId(1)]]
+}
+
+test "a roof can't be removed from over vulnerable walls, even with its room" {
+  var house = cottage()
+  house.jobs[2].room = RoomId(1)
+  expect remove_jobs(edit house, [JobId(3)]) fails Refusal { .. }
+  expect remove_room(edit house, RoomId(1)) fails Refusal { .. }
+  expect house.jobs.size == 4 and house.rooms.size == 1
+}
+
+test "a pin keeps its cost through a change of price and an edit" {
+  var house = cottage()
+  progress = Progress { date: date("2027-02-01"), savings: 5, done: [JobId(1)] }
+  record_progress(edit house, progress)
+  house.materials[0].price = 2_000
+  put_job(edit house, Job { ..cottage().jobs[0], name: "Footings" })
+  record_progress(edit house, Progress { ..progress, done: [JobId(1), JobId(2)] })
+  expect house.jobs.map(it => it.pin?.cost else 0) == [30_000, 70_000, 0, 0]
+}
