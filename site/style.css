@@ -36,3 +36,26 @@ dialog h2 { font: 700 1.4rem var(--font-heading); }
 @media print {
   .buttons, button { display: none; }
 }
+
+.tab-bar { display: flex; flex-wrap: wrap; align-items: center; gap: 0.25rem 1rem; border-bottom: 1px solid var(--border); }
+.tab-bar [role="tablist"] { flex: 1 1 20rem; margin: 0; border: 0; box-shadow: none; }
+.tab-body { padding: 0; }
+.move-status { display: flex; align-items: center; gap: 0.5rem; margin: 0; min-height: 2rem; }
+
+.intro { display: flex; flex-wrap: wrap; align-items: end; gap: 0.75rem; margin-bottom: 1rem; }
+.intro > :first-child { flex: 1 1 20rem; }
+.intro h2 { margin-bottom: 0.2rem; }
+.intro p { max-width: 44rem; margin: 0; color: var(--muted-foreground); }
+
+.fields { display: grid; grid-template-columns: repeat(auto-fit, minmax(11rem, 1fr)); gap: 0.9rem 1.25rem; align-items: end; }
+.fields input:not([type="checkbox"]), .fields select { width: 100%; }
+.fields > label:has([type="checkbox"]) { padding-bottom: 0.45rem; }
+
+.form-dialog { width: min(38rem, 100vw - 1.5rem); max-width: none; }
+.form-dialog form { max-width: none; }
+.form-dialog .buttons { margin-top: 0.25rem; }
+.remove { margin-inline-end: auto; color: var(--destructive); }
+
+@media screen {
+  .tab-bar { position: sticky; top: 0; z-index: 5; background: var(--paper); }
+}

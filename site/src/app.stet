@@ -1,20 +1,37 @@
 // A planner for a house that's built a little at a time, as the money comes in.
-import icons { Icon }
 import site
+import widgets/tabs
 import widgets/toasts
 import widgets/tooltips
+import ./navigation { Tab }
+import ./views/masthead { Masthead, MoveStatus }
+import ./views/money_tab { MoneyTab }
 import ./views/plan_tab { PlanTab }
 
 const config = site.Config { base: "./" }
 
 view Page() {
-  <header class="masthead">
-    <div class="brand">
-      <Icon name={icons.brick_wall}/>
-      <div><strong>"Haba na Haba"</strong><small>"House building in stages"</small></div>
+  <Masthead/>
+  <main>
+    <div class="tab-bar">
+      <tabs.Tabs
+        id="sections"
+        aria-label="Sections"
+        items={Tab.all}
+        selected={navigation.tab}
+        on.select={navigation.show(value)}
+      >
+        view label(tab) { {tab.label} }
+      </tabs.Tabs>
+      <MoveStatus/>
     </div>
-  </header>
-  <main><PlanTab/></main>
+    <tabs.Panel id="sections" class="tab-body">
+      match navigation.tab {
+        :plan => <PlanTab/>
+        :money => <MoneyTab/>
+      }
+    </tabs.Panel>
+  </main>
   <tooltips.Tooltips/>
   <toasts.ToastList/>
 }

@@ -14,3 +14,17 @@ pub fn open_with(house: House) -> BrowserTab {
 pub fn headline(tab: BrowserTab) -> Text { tab.texts(css("h1")).join("") }
 
 pub fn stage_dates(tab: BrowserTab) -> List<Text> { tab.texts(css(".stage .dates")) }
+
+pub fn move_status(tab: BrowserTab) -> Text { tab.texts(css(".move-status > *")).join(", ") }
+
+// Types into a field that's saved as it's left.
+pub fn enter(tab: BrowserTab, field: Str, text: Str) {
+  tab.type(field, text)
+  tab.press("tab")
+}
+
+pub fn rows(tab: BrowserTab, columns: Int) -> List<Text> {
+  tab.texts(css("main tbody td"))
+    .chunks(columns)
+    .map(cells => cells.filter(it => not it.is_empty()).join(" | "))
+}

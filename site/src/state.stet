@@ -1,19 +1,87 @@
 // The house, which is saved in the browser, and the plan that follows from it.
+import json
 import locale
 import storage
 import time
+import extra/undo
+import widgets/toasts
 import ./example
 import ./planner/planner
-import ./rules/calendar { Date }
+import ./rules/calendar { Date, Day }
+import ./rules/changes
+import ./rules/house { House }
 
 var opened_on = today()
+var history = undo.History<House>.new(max_steps: 100)
 
-live store = storage.slot("house", example.house(@opened_on))
+// The moving day before the latest change, to show what that change did.
+pub var earlier_move: Day? = none
+
+live store = storage.slot(
+  "house",
+  example.house(@opened_on),
+  from_text: read_house,
+  on.outside_change: forget(),
+)
 
 pub live house = @store.value
 pub live outlook = planner.outlook(@house)
+pub live move_day: Day? = if @outlook is :planned(plan) { plan.schedule.move?.day } else { none }
+pub live can_undo = @history.can_undo()
+pub live can_redo = @history.can_redo()
 
 pub fn today() -> Date {
   date = locale.local_date(Clock.now()) else time.date(Clock.now())
   Date.of(date) else panic("the device's clock is far from the present")
+}
+
+// A random id won't clash with one that another tab is giving out.
+pub fn new_id() -> Int { Random.below(1 << 48) }
+
+pub fn read_house(text: Str) -> House? {
+  found = try json.try_decode<House>(text)
+  changes.verify(found) catch _ { return none }
+  found
+}
+
+// Makes a change as one step that can be undone. If it's refused, this says why and returns false.
+pub fn change(make_change: fn(edit House) fails changes.Refusal) -> ignorable Bool {
+  @store.read_again()
+  var next = copy @house
+  {
+    make_change(edit next)
+    changes.verify(next)
+  } catch refusal {
+    toasts.show(refusal.reason, kind: :error, duration: 10s)
+    return false
+  }
+
+  if next != @house {
+    @history.record(@house)
+    @earlier_move = @move_day
+    @store.set(next)
+  }
+
+  true
+}
+
+pub fn undo_change() {
+  var version = copy @house
+  if @history.undo(edit version) { restore(version) }
+}
+
+pub fn redo_change() {
+  var version = copy @house
+  if @history.redo(edit version) { restore(version) }
+}
+
+fn restore(version: House) {
+  @earlier_move = none
+  @store.set(version)
+}
+
+// Undo would otherwise erase what another tab has done.
+fn forget() {
+  @history.clear()
+  @earlier_move = none
 }

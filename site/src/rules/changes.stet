@@ -80,7 +80,8 @@ pub fn remove_jobs(edit house: House, ids: [JobId]) {
     removed = house.jobs.remove(house.jobs.find_where(job => job.id == id) else continue)
     for edit job in house.jobs {
       if job.rests_on.has(id) {
-        job.rests_on = Set.of(job.rests_on.filter(other => other != id) + removed.rests_on).keys()
+        job.rests_on =
+          Set.of(job.rests_on.filter(other => other != id) + copy removed.rests_on).keys()
       }
     }
   }

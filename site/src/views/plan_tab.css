@@ -8,5 +8,5 @@
 aside { display: grid; gap: 1.5rem; }
 
 @media screen and (width >= 58rem) {
-  aside { position: sticky; top: 1rem; max-height: calc(100dvh - 2rem); overflow: hidden auto; }
+  aside { position: sticky; top: 4rem; max-height: calc(100dvh - 5rem); overflow: hidden auto; }
 }

@@ -1,0 +1,9 @@
+// Which of the page's tabs is showing.
+pub table Tab | label: Str {
+  plan        | "Plan"
+  money       | "Money"
+}
+
+pub var tab = Tab.plan
+
+pub fn show(next: Tab) { @tab = next }
