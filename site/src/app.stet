@@ -7,6 +7,7 @@ import ./navigation { Tab }
 import ./views/masthead { Masthead, MoveStatus }
 import ./views/money_tab { MoneyTab }
 import ./views/plan_tab { PlanTab }
+import ./views/rooms_tab { RoomsTab }
 
 const config = site.Config { base: "./" }
 
@@ -28,6 +29,7 @@ view Page() {
     <tabs.Panel id="sections" class="tab-body">
       match navigation.tab {
         :plan => <PlanTab/>
+        :rooms => <RoomsTab/>
         :money => <MoneyTab/>
       }
     </tabs.Panel>

@@ -1,6 +1,7 @@
 // Which of the page's tabs is showing.
 pub table Tab | label: Str {
   plan        | "Plan"
+  rooms       | "Rooms"
   money       | "Money"
 }
 

@@ -93,6 +93,27 @@ pub fn remove_room(edit house: House, id: RoomId) {
   house.rooms.retain(room => room.id != id)
 }
 
+// Gives a room unfinished copies of another's jobs, whose ids count up from `first_id`.
+pub fn copy_jobs(edit house: House, source: Room, target: Room, first_id: Int) {
+  originals = house.jobs.filter(job => job.room == source.id)
+  var copies = Map<JobId, JobId>()
+  for index, job in originals { copies[job.id] = JobId(first_id + index) }
+
+  house.jobs += originals.map(job => Job {
+    ..job,
+    id: copies.get(job.id) else job.id,
+    name: if job.name.starts_with(source.name) {
+      job.name.replace(source.name, target.name)
+    } else {
+      "{job.name} ({target.name})"
+    },
+    rests_on: job.rests_on.map(id => copies.get(id) else id),
+    covered_by: job.covered_by.map(id => copies.get(id) else id),
+    room: target.id,
+    pin: none,
+  })
+}
+
 pub fn mark_vulnerable(edit house: House, id: JobId, cover: JobId?) {
   if edit house.jobs.first_where(job => job.id == id) is some(job) { job.covered_by = cover }
 }

@@ -45,3 +45,12 @@ test "a pin keeps its cost through a change of price and an edit" {
   record_progress(edit house, Progress { ..progress, done: [JobId(1), JobId(2)] })
   expect house.jobs.map(it => it.pin?.cost else 0) == [30_000, 70_000, 0, 0]
 }
+
+test "copied jobs rest on and cover each other, and not the originals" {
+  var house = cottage()
+  for edit it in house.jobs[1..3] { (it.room, it.pin) = (RoomId(1), Pin { cost: 1 }) }
+  copy_jobs(edit house, copy house.rooms[0], Room { id: RoomId(2), name: "Store" }, 50)
+  expect house.jobs[4..].map(it => it.name) == ["Walls (Store)", "Roof (Store)"]
+  expect house.jobs[4..].map(it => it.rests_on) == [[JobId(1)], [JobId(50)]]
+  expect house.jobs[4].covered_by == JobId(51) and not house.jobs[4].is_done()
+}

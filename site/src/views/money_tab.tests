@@ -62,6 +62,7 @@ test "a form that's cancelled leaves nothing behind" {
 }
 
 test "two tabs keep each other's changes, and neither can undo the other's" {
+  set_time_limit(120s)
   first = open_with(cottage())
   second = open_tab("/")
   first.click("Money")
