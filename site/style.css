@@ -59,3 +59,6 @@ dialog h2 { font: 700 1.4rem var(--font-heading); }
 @media screen {
   .tab-bar { position: sticky; top: 0; z-index: 5; background: var(--paper); }
 }
+
+.titled { padding-block: 0.2rem; overflow-wrap: anywhere; }
+.titled small { display: block; font-weight: 400; color: var(--muted-foreground); }

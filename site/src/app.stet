@@ -8,6 +8,7 @@ import ./views/masthead { Masthead, MoveStatus }
 import ./views/money_tab { MoneyTab }
 import ./views/plan_tab { PlanTab }
 import ./views/rooms_tab { RoomsTab }
+import ./views/jobs_tab { JobsTab }
 
 const config = site.Config { base: "./" }
 
@@ -30,6 +31,7 @@ view Page() {
       match navigation.tab {
         :plan => <PlanTab/>
         :rooms => <RoomsTab/>
+        :jobs => <JobsTab/>
         :money => <MoneyTab/>
       }
     </tabs.Panel>

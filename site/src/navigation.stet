@@ -2,6 +2,7 @@
 pub table Tab | label: Str {
   plan        | "Plan"
   rooms       | "Rooms"
+  jobs | "Jobs"
   money       | "Money"
 }
 

@@ -19,8 +19,13 @@ pub fn verify(house: House) {
       fail Refusal { reason: "“{job.name}” refers to something that's no longer there." }
     }
 
-    if job.covered_by == job.id or house.with_supports(job.rests_on).has(job.id) {
+    beneath = house.with_supports(job.rests_on)
+    if job.covered_by == job.id or beneath.has(job.id) {
       fail Refusal { reason: "“{job.name}” can't depend on itself." }
+    }
+
+    if job.covered_by is some(cover) and beneath.has(cover) {
+      fail Refusal { reason: "“{job.name}” can't be covered by a job that it rests on." }
     }
   }
 }

@@ -9,6 +9,7 @@ test "a house whose parts don't fit is refused" {
     Job { ..spare, rests_on: [JobId(8)] },
     Job { ..spare, covered_by: JobId(8) },
     Job { ..spare, covered_by: JobId(9) },
+    Job { ..spare, rests_on: [JobId(2)], covered_by: JobId(1) },
     Job { ..spare, room: RoomId(8) },
     Job { ..spare, uses: [Use { material: MaterialId(8), quantity: 1 }] },
   ] {

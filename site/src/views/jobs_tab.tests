@@ -1,0 +1,84 @@
+import test_tabs { BrowserTab, css }
+import ../pages { move_status, open_with, rows }
+import ../rules/samples { cottage }
+
+with test_tabs
+
+fn open_jobs() -> BrowserTab {
+  tab = open_with(cottage())
+  tab.click("Jobs")
+  tab
+}
+
+test "each job shows its order, its cost and its stage" {
+  expect rows(open_jobs(), 6) == [
+    "Foundation Shared | 21 | 30,000 | Stage 1",
+    "Walls Shared · vulnerable until Roof | Foundation | 25 | 60,000 | Stage 2",
+    "Roof Shared | Walls | 10 | 40,000 | Stage 2",
+    "Paint Shared | Roof | 5 | 10,000 | Stage 3",
+  ]
+}
+
+test "a new job that the bedroom needs puts off the move" {
+  tab = open_jobs()
+  tab.click("Add a job")
+  tab.type("Name", "Floor")
+  tab.type("Room", "Bedroom")
+  tab.type("Days, including curing", "7")
+  tab.type("Labour and other costs (KSh)", "4000")
+  tab.type("Rests on", "roo")
+  tab.click(css("[role=option]", text: "Roof"))
+  tab.click("Add a material")
+  tab.type("Material 1", "Cement (bag)")
+  tab.click("Save")
+  expect tab.is_visible("New job")  // The cement has no quantity yet.
+  tab.type("Quantity 1", "6")
+  expect tab.texts(css(".job-total strong")) == ["KSh 10,000"]
+  tab.click("Save")
+  expect rows(tab, 6).last() == "Floor Bedroom | Roof | 7 | 10,000 | Stage 2"
+  expect move_status(tab) == "Move in 13 Jul 2027, 7 days later"
+}
+
+test "opening a job and saving it changes nothing" {
+  tab = open_jobs()
+  for name in ["Walls", "Paint"] {
+    tab.click("Edit {name}")
+    tab.click("Save")
+  }
+
+  expect tab.is_disabled("Undo") and tab.count(css("dialog")) == 0
+}
+
+test "taking off one material keeps the other" {
+  tab = open_jobs()
+  tab.click("Edit Walls")
+  tab.click("Take off material 1")
+  expect tab.value("Quantity 1") == "600" and tab.texts(css(".job-total strong")) == ["KSh 50,000"]
+}
+
+test "a job isn't offered anything that rests on it" {
+  tab = open_jobs()
+  tab.click("Edit Walls")
+  tab.type("Rests on", "o")
+  expect tab.count(css("[role=option]", text: "Roof")) == 0 and tab.is_visible("No such job")
+}
+
+test "the roof can't be removed from over the walls, but the paint can go" {
+  tab = open_jobs()
+  tab.click("Edit Roof")
+  tab.click("Remove")
+  expect tab.has_text(css(".toast"), "That would leave “Walls” with nothing to cover it")
+  tab.click("Cancel")
+  tab.click("Edit Paint")
+  tab.click("Remove")
+  expect rows(tab, 6).size == 3
+}
+
+test "a job that outlasts its cement is warned of, and gets no date" {
+  tab = open_jobs()
+  tab.click("Edit Roof")
+  tab.type("Days, including curing", "31")
+  expect tab.has_text(css("dialog .alert"), "Cement won't keep for 31 days.")
+  tab.click("Save")
+  expect tab.texts(css("td .badge")) == ["Stage 1", "No date", "No date", "No date"]
+}
