@@ -9,6 +9,7 @@ import ./views/money_tab { MoneyTab }
 import ./views/plan_tab { PlanTab }
 import ./views/rooms_tab { RoomsTab }
 import ./views/jobs_tab { JobsTab }
+import ./views/prices_tab { PricesTab }
 
 const config = site.Config { base: "./" }
 
@@ -32,6 +33,7 @@ view Page() {
         :plan => <PlanTab/>
         :rooms => <RoomsTab/>
         :jobs => <JobsTab/>
+        :prices => <PricesTab/>
         :money => <MoneyTab/>
       }
     </tabs.Panel>

@@ -2,7 +2,8 @@
 pub table Tab | label: Str {
   plan        | "Plan"
   rooms       | "Rooms"
-  jobs | "Jobs"
+  jobs        | "Jobs"
+  prices      | "Prices"
   money       | "Money"
 }
 

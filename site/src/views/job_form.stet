@@ -11,7 +11,9 @@ import ./forms { FormDialog, NameField }
 // A row of the job's materials, which may be half filled.
 data UseRow { key row: Int, material: Int?, quantity: Quantity? }
 
-fn UseRow.use(self) -> Use? { Use { material: MaterialId(try @material), quantity: try @quantity } }
+fn UseRow.use(self) -> Use? {
+  Use { material: MaterialId(try @material), quantity: try @quantity }
+}
 
 pub view JobForm(id: JobId, saved: Job?, on.close) {
   var name = saved?.name else ""
@@ -37,26 +39,39 @@ pub view JobForm(id: JobId, saved: Job?, on.close) {
     part: @part,
   }
 
-  <FormDialog title={if saved is none { "New job" } else { "Edit job" }} can_remove={saved is not none}
+  <FormDialog
+    title={if saved is none { "New job" } else { "Edit job" }}
+    can_remove={saved is not none}
     on.save={if state.change(it => changes.put_job(edit it, @job)) { on.close() }}
-    on.remove={if state.change(it => changes.remove_jobs(edit it, [id])) { on.close() }} on.close={on.close()}>
+    on.remove={if state.change(it => changes.remove_jobs(edit it, [id])) { on.close() }}
+    on.close={on.close()}
+  >
     <NameField name={edit @name} example="Walls up to the ring beam"/>
     <div class="fields">
       <label>
         "Room"
         <select value={edit @room}>
           <option value="">"Shared by several"</option>
-          for choice in state.house.rooms { <option value="{Int(choice.id)}">{choice.name}</option> }
+          for choice in state.house.rooms {
+            <option value="{Int(choice.id)}">{choice.name}</option>
+          }
         </select>
       </label>
       <label>
         "Drawn as"
-        <select value={edit @part}>for choice in Part.all { <option value={choice.name}>{choice.label}</option> }</select>
+        <select value={edit @part}>
+          for choice in Part.all { <option value={choice.name}>{choice.label}</option> }
+        </select>
       </label>
     </div>
     <div class="fields">
-      <label>"Days, including curing" <input inputmode="numeric" value={edit @days} required/></label>
-      <label>"Labour and other costs (KSh)" <input inputmode="numeric" value={edit @labour} placeholder="0"/></label>
+      <label>
+        "Days, including curing" <input inputmode="numeric" value={edit @days} required/>
+      </label>
+      <label>
+        "Labour and other costs (KSh)"
+        <input inputmode="numeric" value={edit @labour} placeholder="0"/>
+      </label>
     </div>
     <Supports id={id} chosen={edit @rests_on}/>
     <CoverField job={@job} cover={edit @cover}/>
@@ -70,10 +85,16 @@ pub view JobForm(id: JobId, saved: Job?, on.close) {
 }
 
 fn rows_of(uses: [Use]) -> List<UseRow> {
-  List.filled_by(uses.size, row => UseRow { row, material: Int(uses[row].material), quantity: uses[row].quantity })
+  List.filled_by(uses.size, row => UseRow {
+    row,
+    material: Int(uses[row].material),
+    quantity: uses[row].quantity,
+  })
 }
 
-fn option_for(job: Job) -> combobox.Option { combobox.Option { value: "{Int(job.id)}", label: job.name } }
+fn option_for(job: Job) -> combobox.Option {
+  combobox.Option { value: "{Int(job.id)}", label: job.name }
+}
 
 view Supports(id: JobId, edit chosen: List<JobId>) {
   var search = ""
@@ -83,11 +104,15 @@ view Supports(id: JobId, edit chosen: List<JobId>) {
 
   <div class="supports">
     <label for="rests-on">"Rests on"</label>
-    <MultiSelect id="rests-on" placeholder="Find a job" no_options="No such job"
+    <MultiSelect
+      id="rests-on"
+      placeholder="Find a job"
+      no_options="No such job"
       chosen={@chosen.filter_map(it => state.house.job(it).map(job => option_for(job)))}
       options={@possible.filter(job => text_search.contains(job.name, @search)).map(option_for)}
       on.search={@search = value}
-      on.change={@chosen = value.filter_map(option => JobId(try option.value.to_int()))}/>
+      on.change={@chosen = value.filter_map(option => JobId(try option.value.to_int()))}
+    />
   </div>
 }
 
@@ -115,16 +140,33 @@ view Uses(edit rows: List<UseRow>) {
         <select aria-label="Material {i + 1}" value={edit @rows[i].material} required>
           <option value="">"Choose…"</option>
           for material in state.house.materials {
-            <option value="{Int(material.id)}">{material.name} if not material.unit.is_empty() { " ({material.unit})" }</option>
+            <option value="{Int(material.id)}">
+              {material.name} if not material.unit.is_empty() { " ({material.unit})" }
+            </option>
           }
         </select>
-        <input aria-label="Quantity {i + 1}" placeholder="How many" inputmode="numeric" value={edit @rows[i].quantity} required/>
-        <button type="button" class="icon ghost" aria-label="Take off material {i + 1}" on.click={@rows.retain(it => it.row != use.row)}>
+        <input
+          aria-label="Quantity {i + 1}"
+          placeholder="How many"
+          inputmode="numeric"
+          value={edit @rows[i].quantity}
+          required
+        />
+        <button
+          type="button"
+          class="icon ghost"
+          aria-label="Take off material {i + 1}"
+          on.click={@rows.retain(it => it.row != use.row)}
+        >
           <Icon name={icons.x}/>
         </button>
       </div>
     }
-    <button type="button" class="small" on.click={@rows.push(UseRow { row: state.new_id(), material: none, quantity: none })}>
+    <button
+      type="button"
+      class="small"
+      on.click={@rows.push(UseRow { row: state.new_id(), material: none, quantity: none })}
+    >
       <Icon name={icons.plus}/>"Add a material"
     </button>
   </fieldset>
@@ -134,9 +176,14 @@ view Summary(job: Job, pinned_cost: Int?) {
   if pinned_cost is some(cost) {
     <p class="job-total">"It's pinned as finished, at " <strong>{shillings(cost)}</strong></p>
   } else {
-    if state.house.supplies(job).first_where(it => not it.material.keeps_for(job.days)) is some(supply) {
-      <p class="alert warning">"{supply.material.name} won't keep for {job.days} days. Split this into shorter jobs, or it can't be planned."</p>
+    if state.house.supplies(job).first_where(it => not it.material.keeps_for(job.days))
+        is some(supply) {
+      <p class="alert warning">
+        "{supply.material.name} won't keep for {job.days} days. Split this into shorter jobs, or it can't be planned."
+      </p>
     }
-    <p class="job-total">"With its materials, it costs " <strong>{shillings(state.house.cost(job))}</strong></p>
+    <p class="job-total">
+      "With its materials, it costs " <strong>{shillings(state.house.cost(job))}</strong>
+    </p>
   }
 }

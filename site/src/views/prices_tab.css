@@ -1,0 +1,1 @@
+.price-field { width: 7rem; text-align: end; }

@@ -1,0 +1,134 @@
+// The materials, with their prices and shelf lives.
+import fields
+import extra/data_table
+import ../rules/changes
+import ../rules/house { Days, House, Material, MaterialId, Shillings }
+import ../state
+import ./forms { AddButton, EditButton, FormDialog, Intro, NameField }
+
+data Row {
+  id: Int,
+  material: Text,
+  unit: Text,
+  price: Shillings,
+  keeps: Text,
+  needed: Int,
+  cost: Int,
+}
+
+Row is fields.Fields
+
+const columns = [
+  data_table.column("material", "Material"),
+  data_table.column("price", "Price (KSh)", sortable: false, numeric: true),
+  data_table.column("keeps", "Shelf life", sortable: false),
+  data_table.column("needed", "Still to buy", numeric: true),
+  data_table.column("cost", "Cost (KSh)", numeric: true),
+  data_table.actions_column("Edit"),
+]
+
+fn row_for(house: House, material: Material) -> Row {
+  uses = house.jobs.filter(job => not job.is_done()).flat_map(job => job.uses)
+  needed = uses.filter(use => use.material == material.id).sum(use => use.quantity)
+  Row {
+    id: Int(material.id),
+    material: material.name,
+    unit: material.unit,
+    price: material.price,
+    keeps: material.shelf_life.map(days => days.with_noun("day", "days")) else "",
+    needed,
+    cost: needed * material.price,
+  }
+}
+
+fn set_price(id: MaterialId, price: Shillings) {
+  state.change(house => {
+    if edit house.materials.first_where(it => it.id == id) is some(material) {
+      material.price = price
+    }
+  })
+}
+
+pub view PricesTab() {
+  var editing: MaterialId? = none
+  live rows = state.house.materials.map(material => row_for(state.house, material))
+  live table = data_table.table(@rows, row => "{row.id}", columns, is_paged: false)
+
+  <section>
+    <Intro
+      title="Prices"
+      text="Type over a price, and the plan follows. Finished work keeps the cost that it was pinned at."
+    >
+      <AddButton label="Add a material" on.click={@editing = MaterialId(state.new_id())}/>
+    </Intro>
+    <data_table.Table
+      class="panel"
+      table={@table}
+      label="Prices"
+      empty="Add what you'll buy, such as cement and stone."
+    >
+      view cell(row, field) {
+        match field {
+          "material" => <div class="titled">{row.material} <small>{row.unit}</small></div>
+          "price" => <input
+            class="price-field"
+            aria-label="Price of {row.material}"
+            inputmode="numeric"
+            value={row.price}
+            on.change={set_price(MaterialId(row.id), value)}
+          />
+          "needed" => "{row.needed.with_commas()}"
+          "cost" => "{row.cost.with_commas()}"
+          "actions" => <EditButton name={row.material} on.click={@editing = MaterialId(row.id)}/>
+          else => "{@table.cell_text(row, field)}"
+        }
+      }
+    </data_table.Table>
+    if @editing is some(id) {
+      <MaterialForm key={id} id={id} saved={state.house.material(id)} on.close={@editing = none}/>
+    }
+  </section>
+}
+
+view MaterialForm(id: MaterialId, saved: Material?, on.close) {
+  var name = saved?.name else ""
+  var unit = saved?.unit else ""
+  var price: Shillings? = saved?.price
+  var shelf_life: Days? = saved?.shelf_life
+
+  fn save() {
+    material = Material {
+      id,
+      name: @name.trim(),
+      unit: @unit.trim(),
+      price: @price else return,
+      shelf_life: @shelf_life,
+    }
+
+    if state.change(it => changes.put_material(edit it, material)) { on.close() }
+  }
+
+  <FormDialog
+    title={if saved is none { "New material" } else { "Edit material" }}
+    can_remove={saved is not none}
+    on.save={save()}
+    on.remove={if state.change(it => changes.remove_material(edit it, id)) { on.close() }}
+    on.close={on.close()}
+  >
+    <NameField name={edit @name} example="Tile adhesive"/>
+    <div class="fields">
+      <label>
+        "Sold by the" <input value={edit @unit} placeholder="25 kg bag" maxlength="40"/>
+      </label>
+      <label>"Price (KSh)" <input inputmode="numeric" value={edit @price} required/></label>
+    </div>
+    <label>
+      "Shelf life in days"
+      <input
+        inputmode="numeric"
+        value={edit @shelf_life}
+        placeholder="Leave this empty if it doesn't spoil"
+      />
+    </label>
+  </FormDialog>
+}
