@@ -10,6 +10,7 @@
   --paper: light-dark(#faf6ef, #171412);
   --murram: #b4471f;
   --leaf: #2c6e49;
+  --dry-wash: light-dark(#f8efd9, #2c261d);
   --rain-wash: light-dark(#d8e8f4, #1f3446);
   --rain-ink: light-dark(#245d89, #8fc1e8);
 }

@@ -10,6 +10,7 @@ import ./views/plan_tab { PlanTab }
 import ./views/rooms_tab { RoomsTab }
 import ./views/jobs_tab { JobsTab }
 import ./views/prices_tab { PricesTab }
+import ./views/rains_tab { RainsTab }
 
 const config = site.Config { base: "./" }
 
@@ -35,6 +36,7 @@ view Page() {
         :jobs => <JobsTab/>
         :prices => <PricesTab/>
         :money => <MoneyTab/>
+        :rains => <RainsTab/>
       }
     </tabs.Panel>
   </main>

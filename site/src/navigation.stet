@@ -5,6 +5,7 @@ pub table Tab | label: Str {
   jobs        | "Jobs"
   prices      | "Prices"
   money       | "Money"
+  rains | "Rains"
 }
 
 pub var tab = Tab.plan

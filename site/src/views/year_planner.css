@@ -1,7 +1,7 @@
 .year { display: grid; grid-template-columns: 2.6rem 1fr; align-items: center; font-size: 0.8rem; color: var(--muted-foreground); }
 .months { display: grid; grid-template-columns: repeat(12, 1fr); text-align: center; }
 
-.track { position: relative; height: 3.1rem; margin-top: 4px; border-radius: 6px; background: light-dark(#f8efd9, #2c261d); }
+.track { position: relative; height: 3.1rem; margin-top: 4px; border-radius: 6px; background: var(--dry-wash); }
 .track > span + span { border-inline-start: 1px solid var(--card); }
 .rainy { background: var(--rain-wash); }
 
