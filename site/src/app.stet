@@ -11,6 +11,7 @@ import ./views/rooms_tab { RoomsTab }
 import ./views/jobs_tab { JobsTab }
 import ./views/prices_tab { PricesTab }
 import ./views/rains_tab { RainsTab }
+import ./views/progress_form { ProgressForm }
 
 const config = site.Config { base: "./" }
 
@@ -40,6 +41,9 @@ view Page() {
       }
     </tabs.Panel>
   </main>
+  if navigation.pinning is some(ids) {
+    <ProgressForm key={ids} just_finished={ids} on.close={navigation.stop_pinning()}/>
+  }
   <tooltips.Tooltips/>
   <toasts.ToastList/>
 }

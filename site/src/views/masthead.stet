@@ -1,5 +1,6 @@
 // The top of the page, which is the same on every tab.
 import icons { Icon }
+import ../navigation
 import ../state
 import ../wording
 
@@ -26,6 +27,9 @@ pub view Masthead() {
       on.click={state.redo_change()}
     >
       <Icon name={icons.redo_2}/>
+    </button>
+    <button class="record" aria-label="Record progress" on.click={navigation.start_pinning([])}>
+      <Icon name={icons.pin}/><span class="wide-only">"Record progress"</span>
     </button>
   </header>
 }

@@ -45,6 +45,8 @@
 .stage footer { display: flex; flex-wrap: wrap; align-items: center; justify-content: end; gap: 0.5rem; }
 .finishes { margin: 0; flex: 1 1 14rem; display: flex; align-items: center; gap: 0.4rem; color: var(--success); }
 
+.pinned { display: flex; align-items: center; gap: 0.6rem; margin: 0 0 0.75rem; padding: 0.75rem 1.1rem; border-radius: 14px; background: var(--success-soft); }
+
 .pause {
   display: flex;
   align-items: center;
@@ -55,7 +57,7 @@
   color: var(--muted-foreground);
 }
 .pause.wet { color: var(--rain-ink); border-color: currentColor; }
-:is(.pause, .finishes, .move-note) :global(svg) { flex: none; }
+:is(.pause, .pinned, .finishes, .move-note) :global(svg) { flex: none; }
 
 .move-note {
   display: flex;

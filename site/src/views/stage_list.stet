@@ -1,5 +1,6 @@
 // The stages in order, with the pauses between them.
 import icons { Icon }
+import ../navigation
 import ../report { Pause, StageReport }
 import ../rules/house { House }
 import ../wording { shillings }
@@ -8,6 +9,7 @@ import ./materials_dialog { MaterialsDialog }
 pub view StageList(house: House, stages: List<StageReport>) {
   <section aria-labelledby="stages-title">
     <h2 id="stages-title">"The stages"</h2>
+    <PinnedWork house={house}/>
     <ol class="stages">
       for summary in stages {
         <li>
@@ -23,6 +25,17 @@ pub view StageList(house: House, stages: List<StageReport>) {
       }
     </ol>
   </section>
+}
+
+view PinnedWork(house: House) {
+  pinned = house.jobs.filter(job => job.is_done())
+
+  if not pinned.is_empty() {
+    <p class="pinned">
+      <Icon name={icons.pin}/>
+      <span><strong>"Finished: "</strong> {wording.list(pinned.map(job => job.name))}</span>
+    </p>
+  }
 }
 
 view PauseNote(pause: Pause) {
@@ -100,6 +113,13 @@ view StageCard(house: House, summary: StageReport) {
         on.click={@shows_materials = true}
       >
         <Icon name={icons.shopping_basket}/>"Materials list"
+      </button>
+      <button
+        class="small"
+        aria-label="Pin stage {summary.number} as finished"
+        on.click={navigation.start_pinning(stage.steps.map(step => step.job.id))}
+      >
+        <Icon name={icons.pin}/>"Pin as finished"
       </button>
     </footer>
   </article>

@@ -1,0 +1,35 @@
+// Helps the family fill in the form that records its progress.
+import ./planner/first_rooms
+import ./rules/calendar { Date }
+import ./rules/funds
+import ./rules/house { House, JobId, Shillings }
+
+// If a job is finished, so is all that it rests on.
+pub fn with_done(house: House, done: [JobId], ids: [JobId]) -> List<JobId> {
+  house.with_supports(ids).union(Set.of(done)).keys()
+}
+
+// If a job isn't finished, nor is anything that rests on it.
+pub fn without_done(house: House, done: [JobId], id: JobId) -> List<JobId> {
+  done.filter(other => not house.with_supports([other]).has(id))
+}
+
+// What should be in hand on a date, if all the money came as expected and the newly finished jobs
+// cost what they were priced at.
+pub fn expected_savings(house: House, date: Date, done: [JobId]) -> Shillings {
+  spent =
+    house.jobs.filter(job => done.has(job.id) and not job.is_done()).sum(job => house.cost(job))
+  Shillings((before_spending(house, date) - spent).clamp(0, 100_000_000))
+}
+
+fn before_spending(house: House, date: Date) -> Int {
+  if date < house.start {
+    earlier = House { ..house, start: date, savings: 0 }
+    return house.savings - funds.total_by(funds.payments(earlier, none), house.first_day())
+  }
+
+  // Rent is only counted if the family had already moved in.
+  has_moved = house.can_live_in(first_rooms.ready_rooms(house))
+  payments = funds.payments(house, if has_moved { house.first_day() } else { none })
+  funds.total_by(payments, calendar.day_of(date))
+}

@@ -1,0 +1,77 @@
+// Pins the finished work, and starts the plan afresh from a date and the money in hand then.
+import widgets/toasts
+import ../progress
+import ../rules/calendar { Date }
+import ../rules/changes { Progress }
+import ../rules/house { JobId, Shillings }
+import ../state
+import ../wording { shillings }
+import ./forms { FormDialog }
+
+pub view ProgressForm(just_finished: List<JobId>, on.close) {
+  var date: Date? = if state.today() < state.house.start {
+    state.house.start
+  } else {
+    state.today()
+  }
+
+  var done = progress.with_done(
+    state.house,
+    state.house.jobs.filter(it => it.is_done()).map(it => it.id),
+    just_finished,
+  )
+  live expected = progress.expected_savings(state.house, @date else state.house.start, @done)
+
+  // While this is empty, the expected sum is used.
+  var counted: Shillings? = none
+
+  fn tick(id: JobId, is_done: Bool) {
+    @done = if is_done {
+      progress.with_done(state.house, @done, [id])
+    } else {
+      progress.without_done(state.house, @done, id)
+    }
+  }
+
+  fn save() {
+    news = Progress { date: @date else return, savings: @counted else @expected, done: @done }
+    if state.change(it => changes.record_progress(edit it, news)) {
+      toasts.show(
+        "Replanned from {wording.date(calendar.day_of(news.date))}, with {shillings(news.savings)} in hand."
+      )
+      on.close()
+    }
+  }
+
+  <FormDialog
+    title="Record progress"
+    save_label="Pin and replan"
+    on.save={save()}
+    on.close={on.close()}
+  >
+    <div class="fields">
+      <label>"Replan from" <input type="date" value={edit @date} required/></label>
+      <label>
+        "Money in hand that day (KSh)"
+        <input inputmode="numeric" value={edit @counted} placeholder={@expected.with_commas()}/>
+      </label>
+    </div>
+    <p class="muted expected">
+      "If the money came as expected and the jobs cost what you entered, you have {shillings(@expected)}. "
+      "If not, type what you really have."
+    </p>
+    if not state.house.jobs.is_empty() {
+      <fieldset>
+        <legend>"Finished jobs"</legend>
+        <div class="checklist">
+          for job in state.house.jobs {
+            <label>
+              <input type="checkbox" checked={@done.has(job.id)} on.change={tick(job.id, checked)}/>
+              {job.name}
+            </label>
+          }
+        </div>
+      </fieldset>
+    }
+  </FormDialog>
+}
