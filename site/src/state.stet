@@ -26,7 +26,8 @@ live store = storage.slot(
 
 pub live house = @store.value
 pub live outlook = planner.outlook(@house)
-pub live move_day: Day? = if @outlook is :planned(plan) { plan.schedule.move?.day } else { none }
+pub live is_blank = @house.rooms.is_empty() or @house.jobs.is_empty()
+pub live move_day: Day? = if not @is_blank and @outlook is :planned(plan) { plan.schedule.move?.day } else { none }
 pub live can_undo = @history.can_undo()
 pub live can_redo = @history.can_redo()
 

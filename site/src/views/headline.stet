@@ -1,4 +1,5 @@
 // The answer that the family came for, and the figures behind it.
+import ../obstacles
 import ../report
 import ../rules/plan { Plan }
 import ../wording { shillings }
@@ -27,6 +28,7 @@ pub view Headline(plan: Plan) {
       </ul>
     } else {
       <h1>"No moving day yet"</h1>
+      <p class="lead">{obstacles.move_obstacle(house).explain()}</p>
     }
   </div>
 }

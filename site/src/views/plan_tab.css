@@ -5,7 +5,7 @@
   .hero, .plan-columns { grid-template-columns: minmax(0, 1fr); }
 }
 
-aside { display: grid; gap: 1.5rem; }
+aside, .work { display: grid; grid-template-columns: minmax(0, 1fr); gap: 1.5rem; }
 
 @media screen and (width >= 58rem) {
   aside { position: sticky; top: 4rem; max-height: calc(100dvh - 5rem); overflow: hidden auto; }

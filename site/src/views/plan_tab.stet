@@ -5,13 +5,19 @@ import ../state
 import ./headline { Figures, Headline }
 import ./money_chart { MoneyChart }
 import ./year_planner { YearPlanner }
+import ./no_plan { DangerNotice, GettingStarted, LeftOut }
 import ./preview { Preview }
 import ./stage_list { StageList }
 
 pub view PlanTab() {
-  match state.outlook {
-    :planned(plan) => <PlanView plan={plan}/>
-    else => <p class="alert danger" role="alert">"There's no safe plan."</p>
+  if state.is_blank {
+    <GettingStarted house={state.house}/>
+  } else {
+    match state.outlook {
+      :planned(plan) => <PlanView plan={plan}/>
+      :in_danger(danger) => <DangerNotice house={state.house} danger={danger}/>
+      :refused(_) => <p class="alert danger" role="alert">"The stages that were found broke one of the rules, so they aren't shown. That's a fault in this page."</p>
+    }
   }
 }
 
@@ -24,7 +30,10 @@ view PlanView(plan: Plan) {
   </section>
   <Figures plan={plan}/>
   <div class="plan-columns">
-    <StageList house={plan.schedule.house} stages={@stages}/>
+    <div class="work">
+      <StageList house={plan.schedule.house} stages={@stages}/>
+      <LeftOut house={plan.schedule.house} jobs={report.left_out(plan)}/>
+    </div>
     if not @stages.is_empty() {
       <aside>
         <YearPlanner plan={plan} stages={@stages}/>

@@ -2,7 +2,7 @@
 import icons { Icon }
 import ../navigation
 import ../report { Pause, StageReport }
-import ../rules/house { House }
+import ../rules/house { House, Job }
 import ../wording { shillings }
 import ./materials_dialog { MaterialsDialog }
 
@@ -10,6 +10,7 @@ pub view StageList(house: House, stages: List<StageReport>) {
   <section aria-labelledby="stages-title">
     <h2 id="stages-title">"The stages"</h2>
     <PinnedWork house={house}/>
+    if stages.is_empty() and house.jobs.any(job => not job.is_done()) { <p class="muted">"No stage can begin yet."</p> }
     <ol class="stages">
       for summary in stages {
         <li>
@@ -27,13 +28,17 @@ pub view StageList(house: House, stages: List<StageReport>) {
   </section>
 }
 
+fn is_sheltered(house: House, job: Job) -> Bool {
+  job.pin?.is_sheltered == true and job.covered_by is some(cover) and not house.is_done(cover)
+}
+
 view PinnedWork(house: House) {
   pinned = house.jobs.filter(job => job.is_done())
 
   if not pinned.is_empty() {
     <p class="pinned">
       <Icon name={icons.pin}/>
-      <span><strong>"Finished: "</strong> {wording.list(pinned.map(job => job.name))}</span>
+      <span><strong>"Finished: "</strong> {wording.list(pinned.map(job => if is_sheltered(house, job) { "{job.name} (under a temporary cover)" } else { job.name }))}</span>
     </p>
   }
 }

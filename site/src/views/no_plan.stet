@@ -1,0 +1,110 @@
+// What the Plan tab shows when it has no plan, or only a part of one.
+import icons { Icon }
+import ../navigation { Tab }
+import ../obstacles
+import ../planner/planner { Danger }
+import ../rules/changes
+import ../rules/house { House, Job }
+import ../state
+import ../wording { shillings }
+
+pub view GettingStarted(house: House) {
+  <section class="notice panel">
+    <h1>"Haba na haba hujaza kibaba."</h1>
+    <p class="muted">
+      "Little by little fills the measure. Tell the page about your house, and it will divide the work into stages."
+    </p>
+    <ol class="list">
+      <StartStep
+        tab={:rooms}
+        is_done={not house.rooms.is_empty()}
+        text="Add the rooms, and say what you need to move in"
+      />
+      <StartStep
+        tab={:jobs}
+        is_done={not house.jobs.is_empty()}
+        text="Add the jobs, with their costs and order"
+      />
+      <StartStep
+        tab={:money}
+        is_done={house.savings > 0 or not house.incomes.is_empty()}
+        text="Enter the money that you have and expect"
+      />
+      <StartStep
+        tab={:rains}
+        is_done={house.jobs.any(job => job.covered_by is not none)}
+        text="Check the rainy months, and mark what can't get wet"
+      />
+    </ol>
+  </section>
+}
+
+view StartStep(tab: Tab, is_done: Bool, text: Str) {
+  <li class.done={is_done}>
+    <Icon name={if is_done { icons.circle_check } else { icons.circle }}/>
+    <div>{text}</div>
+    <button on.click={navigation.show(tab)}>"Go to {tab.label}"</button>
+  </li>
+}
+
+pub view DangerNotice(house: House, danger: Danger) {
+  open = house.standing_open()
+
+  <section class="notice panel urgent" role="alert">
+    <Icon name={icons.cloud_rain_wind}/>
+    <h1>"Finished work is standing open to the rain"</h1>
+    <ul>
+      for job in open {
+        if job.cover() is some(id) and house.job(id) is some(cover) {
+          <li>"“{job.name}” needs “{cover.name}”."</li>
+        }
+      }
+    </ul>
+    match danger {
+      :short_of_money(rains_on, cost, in_hand) => <p>
+        if rains_on == house.first_day() {
+          "The rains are here. "
+        } else {
+          "The rains begin on {wording.date(rains_on)}. "
+        }
+        "Covering it costs {shillings(cost)}, and you're "
+        <strong>"{shillings(cost - in_hand)} short"</strong> "."
+      </p>
+      :cannot_be_covered => <p>
+        "Covering it takes a job that lasts longer than its materials keep. Split that into shorter jobs."
+      </p>
+    }
+    <p class="muted">
+      "Any plan would leave it exposed, so none is proposed. If you protect it with tarpaulins or the like, the plan can go on."
+    </p>
+    <div class="row">
+      if danger is :cannot_be_covered {
+        <button class="primary" on.click={navigation.show(:jobs)}>"Go to Jobs"</button>
+      } else {
+        <button class="primary" on.click={navigation.show(:money)}>"Go to Money"</button>
+      }
+      <button
+        on.click={state.change(it => changes.set_sheltered(edit it, open.map(job => job.id), true))}
+      >
+        "We've put a temporary cover on it"
+      </button>
+    </div>
+  </section>
+}
+
+pub view LeftOut(house: House, jobs: List<Job>) {
+  if not jobs.is_empty() {
+    <section aria-labelledby="left-out-title">
+      <h2 id="left-out-title">"Not planned yet"</h2>
+      <ul class="panel list left-out">
+        for job in jobs {
+          <li>
+            <div>{job.name} <small>{obstacles.why_left_out(house, job)}</small></div> <span>
+              {house.cost(job).with_commas()}
+            </span>
+          </li>
+        }
+      </ul>
+    </section>
+  }
+}

@@ -1,0 +1,71 @@
+import test_tabs { css }
+import ../pages { headline, move_status, open_with, stage_dates }
+import ../rules/house { House }
+import ../rules/samples { cottage }
+
+with test_tabs
+
+test "walls pinned without money for the roof get a warning in place of a plan" {
+  tab = open_with(cottage())
+  tab.click("Record progress")
+  tab.click("Walls")
+  tab.type("Money in hand that day (KSh)", "1000")
+  tab.click("Pin and replan")
+  expect move_status(tab) == "No safe plan" and stage_dates(tab).is_empty()
+  expect tab.texts(css(".urgent li")) == ["“Walls” needs “Roof”."]
+  expect tab.is_visible(
+    "The rains begin on 1 Apr 2027. Covering it costs KSh 40,000, and you're KSh 14,000 short."
+  )
+
+  tab.click("We've put a temporary cover on it")
+  expect stage_dates(tab)[0] == "1 – 10 May 2027"
+  expect tab.texts(css(".pinned")) == ["Finished: Foundation and Walls (under a temporary cover)"]
+
+  tab.click("Rains")
+  tab.click("Walls has a temporary cover")
+  expect move_status(tab) == "No safe plan"
+}
+
+test "finding exactly the shortfall brings the plan back" {
+  tab = open_with(cottage())
+  tab.click("Record progress")
+  tab.click("Walls")
+  tab.type("Money in hand that day (KSh)", "15000")
+  tab.click("Pin and replan")
+  expect stage_dates(tab)[0] == "1 – 10 Apr 2027"
+  expect tab.has_text(css("#stage-1 .alert"), "Rain may fall on Walls")
+}
+
+test "when the money runs out, the page says by how much" {
+  tab = open_with(House { ..cottage(), savings: 100_000, incomes: [] })
+  expect headline(tab) == "No moving day yet"
+  expect tab.has_text(css(".lead"), "is KSh 30,000 short")
+  expect tab.texts(css(".left-out span")) == ["60,000", "40,000", "10,000"]
+  expect tab.is_visible("Not in sight") and tab.is_visible("3 jobs have no date")
+}
+
+test "a job that outlasts its cement is named as the cause" {
+  var house = cottage()
+  house.jobs[2].days = 31
+  tab = open_with(house)
+  expect tab.has_text(css(".lead"), "a job that can't be planned")
+  expect tab.texts(css(".left-out small")) == [
+    "It can't go ahead without “Roof”.",
+    "Cement won't keep for its 31 days. Split it into shorter jobs.",
+    "It can't go ahead without “Roof”.",
+  ]
+}
+
+test "a house with no kitchen is still planned, but isn't moved into" {
+  var house = cottage()
+  house.needs.kitchen = true
+  tab = open_with(house)
+  expect tab.has_text(css(".lead"), "Even with every room finished") and stage_dates(tab).size == 2
+}
+
+test "a house with no jobs shows how to begin" {
+  tab = open_with(House { ..cottage(), jobs: [] })
+  expect tab.count(css("li.done")) == 2 and move_status(tab) == "No moving day yet"
+  tab.click("Go to Jobs")
+  expect tab.is_visible("Add a job")
+}
