@@ -1,5 +1,6 @@
 // A planner for a house that's built a little at a time, as the money comes in.
 import site
+import widgets/dialog
 import widgets/tabs
 import widgets/toasts
 import widgets/tooltips
@@ -44,6 +45,7 @@ view Page() {
   if navigation.pinning is some(ids) {
     <ProgressForm key={ids} just_finished={ids} on.close={navigation.stop_pinning()}/>
   }
+  <dialog.ConfirmDialog/>
   <tooltips.Tooltips/>
   <toasts.ToastList/>
 }

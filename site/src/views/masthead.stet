@@ -3,8 +3,11 @@ import icons { Icon }
 import ../navigation
 import ../state
 import ../wording
+import ./house_dialog { HouseDialog }
 
 pub view Masthead() {
+  var shows_house = false
+
   <header class="masthead">
     <div class="brand">
       <Icon name={icons.brick_wall}/>
@@ -28,10 +31,14 @@ pub view Masthead() {
     >
       <Icon name={icons.redo_2}/>
     </button>
+    <button class="icon ghost" aria-label="Name, save or open a house" data-tip="Name, save or open a house" on.click={@shows_house = true}>
+      <Icon name={icons.folder_open}/>
+    </button>
     <button class="record" aria-label="Record progress" on.click={navigation.start_pinning([])}>
       <Icon name={icons.pin}/><span class="wide-only">"Record progress"</span>
     </button>
   </header>
+  if @shows_house { <HouseDialog on.close={@shows_house = false}/> }
 }
 
 // Keeps the moving day in sight while the family edits, and says what the last change did to it.

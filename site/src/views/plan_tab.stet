@@ -2,6 +2,7 @@
 import ../report
 import ../rules/plan { Plan }
 import ../state
+import ./banner { Banner }
 import ./headline { Figures, Headline }
 import ./money_chart { MoneyChart }
 import ./year_planner { YearPlanner }
@@ -10,6 +11,7 @@ import ./preview { Preview }
 import ./stage_list { StageList }
 
 pub view PlanTab() {
+  <Banner/>
   if state.is_blank {
     <GettingStarted house={state.house}/>
   } else {

@@ -1,0 +1,72 @@
+import json
+import test_tabs { BrowserTab, css, open_tab }
+import ../pages { enter, headline, open_with }
+import ../rules/house { JobId }
+import ../rules/samples { cottage }
+
+with test_tabs
+
+const opener = "Name, save or open a house"
+
+fn choose_file(tab: BrowserTab, contents: [u8]) {
+  tab.add_file("plan.json", "application/json", contents)
+  tab.type(css("input[type=file]"), "plan.json")
+}
+
+test "a saved copy opens on another phone, with its new name" {
+  tab = open_with(cottage())
+  tab.click(opener)
+  enter(tab, "Name", "Kwetu")
+  tab.click("Save a copy")
+
+  phone = open_tab("/", browser: "phone")
+  phone.click(opener)
+  choose_file(phone, tab.downloads()[0].body)
+  expect phone.texts(css(".eyebrow")) == ["Kwetu"] and headline(phone) == "Move in on 6 July 2027"
+  expect phone.count(css("dialog")) == 0
+}
+
+test "a file that isn't a sound house changes nothing" {
+  var ring = cottage()
+  ring.jobs[0].rests_on = [JobId(4)]
+  for text in ["not a house", json.encode(ring)] {
+    tab = open_with(cottage())
+    tab.click(opener)
+    choose_file(tab, text.bytes)
+    expect tab.has_text(css(".toast"), "That file isn't a house") and tab.is_disabled("Undo")
+    tab.close()
+  }
+}
+
+test "the family's own house is replaced only after asking, and can be brought back" {
+  tab = open_with(cottage())
+  tab.click(opener)
+  tab.click("Start an empty house")
+  tab.click("Cancel")
+  expect headline(tab) == "Move in on 6 July 2027"
+  tab.click("Start an empty house")
+  tab.click("Replace")
+  expect headline(tab) == "Haba na haba hujaza kibaba."
+  tab.click("Undo")
+  expect headline(tab) == "Move in on 6 July 2027"
+}
+
+test "the example is called one, and gives way without a question" {
+  tab = open_tab("/")
+  tab.click("Start our own")
+  expect headline(tab) == "Haba na haba hujaza kibaba." and tab.count(css(".banner")) == 0
+}
+
+test "a plan from two months ago asks to be brought up to date" {
+  tab = open_with(cottage())
+  tab.click("Replan from today")
+  tab.click("Pin and replan")
+  expect tab.count(css(".banner")) == 0
+}
+
+test "a saved house that can't be read is reported" {
+  tab = open_tab("/")
+  tab.store(:local, "house", "\{")
+  tab.reload()
+  expect tab.has_text(css(".banner"), "couldn't be read")
+}
