@@ -15,7 +15,7 @@
   --rain-ink: light-dark(#245d89, #8fc1e8);
 }
 
-body { background: var(--paper); }
+html, body { background: var(--paper); }
 
 .masthead, main { max-width: 74rem; margin-inline: auto; padding-inline: clamp(1rem, 3vw, 2rem); }
 main { padding-bottom: 5rem; }
@@ -28,14 +28,23 @@ main h2 { font: 700 1.45rem var(--font-heading); margin: 0 0 0.75rem; }
 .masthead .brand strong { font: 700 1.25rem / 1.1 var(--font-heading); }
 .masthead .brand small { display: block; font: 400 0.8rem var(--font-sans); color: var(--muted-foreground); }
 
+@media (width < 30rem) {
+  .masthead { gap: 0.25rem; }
+  .masthead .brand small { display: none; }
+}
+
 .panel { padding: 1rem 1.1rem; border: 1px solid var(--border); border-radius: 14px; background: var(--card); }
+.panel tr { --row-background: var(--card); }
+.panel:has(table) { margin-inline: 0; padding-block: 0.4rem; }
+.panel.list small { white-space: normal; }
 
 dialog h2 { font: 700 1.4rem var(--font-heading); }
 .wide-dialog { width: min(46rem, 100vw - 1.5rem); max-width: none; }
 .buttons { display: flex; flex-wrap: wrap; justify-content: end; gap: 0.5rem; margin-top: 1.25rem; }
 
 @media print {
-  .buttons, button { display: none; }
+  html, body { background: none; }
+  .buttons, button:not(.bar), .tab-bar { display: none; }
 }
 
 .tab-bar { display: flex; flex-wrap: wrap; align-items: center; gap: 0.25rem 1rem; border-bottom: 1px solid var(--border); }
@@ -53,7 +62,7 @@ dialog h2 { font: 700 1.4rem var(--font-heading); }
 .fields > label:has([type="checkbox"]) { padding-bottom: 0.45rem; }
 
 .form-dialog { width: min(38rem, 100vw - 1.5rem); max-width: none; }
-.form-dialog form { max-width: none; }
+.form-dialog form { max-width: none; gap: 0.9rem; }
 .form-dialog .buttons { margin-top: 0.25rem; }
 .remove { margin-inline-end: auto; color: var(--destructive); }
 
@@ -61,5 +70,5 @@ dialog h2 { font: 700 1.4rem var(--font-heading); }
   .tab-bar { position: sticky; top: 0; z-index: 5; background: var(--paper); }
 }
 
-.titled { padding-block: 0.2rem; overflow-wrap: anywhere; }
+.titled { padding-block: 0.2rem; white-space: normal; overflow-wrap: anywhere; }
 .titled small { display: block; font-weight: 400; color: var(--muted-foreground); }

@@ -1,4 +1,8 @@
 import test_tabs { css, open_tab }
+import ./example
+import ./pages { enter, headline, open_with }
+import ./rules/house { House, Job, JobId, Room, RoomId }
+import ./rules/samples { date }
 
 with test_tabs
 
@@ -6,4 +10,74 @@ test "a first visit shows the example's plan" {
   tab = open_tab("/")
   expect tab.texts(css(".first-rooms li"))
     == ["Kitchen", "Sitting room", "Main bedroom", "Pit latrine"]
+}
+
+test "a family goes from an empty page to a moving day" {
+  set_time_limit(120s)
+  tab = open_tab("/")
+  tab.click("Start our own")
+  tab.click("Go to Rooms")
+  tab.click("Add a room")
+  tab.type("Name", "Bedsitter")
+  tab.type("People it can sleep", "2")
+  tab.press("enter")
+  tab.click("Jobs")
+  tab.click("Add a job")
+  tab.type("Name", "Everything")
+  tab.type("Days, including curing", "30")
+  tab.type("Labour and other costs (KSh)", "90000")
+  tab.click("Save")
+  tab.click("Plan")
+  expect tab.has_text(css(".lead"), "KSh 90,000 short")
+  tab.click("Money")
+  enter(tab, "In hand on 1 Mar 2027 (KSh)", "90000")
+  tab.click("Plan")
+  expect headline(tab) == "Move in on 31 March 2027"
+}
+
+test "every tab fits a small phone" {
+  set_time_limit(120s)
+  tab = open_tab("/")
+  tab.resize(340, 700)
+  for name in ["Rooms", "Jobs", "Prices", "Money", "Rains", "Plan"] {
+    tab.click(name)
+    expect not tab.overflows_horizontally(css("html"))
+  }
+}
+
+// Five copies of the example, which is 30 rooms and 145 jobs.
+fn compound() -> House {
+  one = example.house(date("2027-03-01"))
+  var house = House { ..one, rooms: [], jobs: [] }
+  house.needs.beds = 14
+  for block in 0..5 {
+    base = block * 100
+    house.rooms += one.rooms.map(room => Room { ..room, id: RoomId(Int(room.id) + base) })
+    house.jobs += one.jobs.map(job => Job {
+      ..job,
+      id: JobId(Int(job.id) + base),
+      name: "{job.name} {block + 1}",
+      rests_on: job.rests_on.map(id => JobId(Int(id) + base)),
+      covered_by: job.covered_by.map(id => JobId(Int(id) + base)),
+      room: job.room.map(id => RoomId(Int(id) + base)),
+    })
+  }
+
+  house
+}
+
+test "a compound of five houses is planned in full, and its last job can be reached" {
+  set_time_limit(120s)
+  tab = open_with(compound())
+  expect tab.count(css(".steps li")) == 145
+  tab.click("Jobs")
+  tab.scroll_by(css("html"), 0.0, 20_000.0)
+  tab.click("Edit Painting 5")
+  expect tab.value("Name") == "Painting 5"
+}
+
+test "clicking and typing at random never breaks the page" {
+  set_time_limit(120s)
+  tab = open_tab("/")
+  tab.run_random_steps(120)
 }

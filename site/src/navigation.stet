@@ -12,7 +12,10 @@ pub table Tab | label: Str {
 
 pub var tab = Tab.plan
 
-pub fn show(next: Tab) { @tab = next }
+pub fn show(next: Tab) {
+  @tab = next
+  Window.scroll_into_view("top")
+}
 
 // While the form for recording progress is open, this has the jobs that it starts by ticking.
 pub var pinning: List<JobId>? = none

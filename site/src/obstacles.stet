@@ -11,7 +11,8 @@ pub type MoveObstacle = too_few_rooms | impossible_job | short_by(Int) | too_far
 // This is for a house whose plan has no moving day.
 pub fn move_obstacle(house: House) -> MoveObstacle {
   if not house.can_live_in(house.rooms.map(room => room.id)) { return :too_few_rooms }
-  rooms = first_rooms.candidates(house, dependencies.bundles(house)).first() else return :impossible_job
+  rooms =
+    first_rooms.candidates(house, dependencies.bundles(house)).first() else return :impossible_job
   covers = house.standing_open().filter_map(job => job.cover())
   work = first_rooms.work_for(house, rooms).union(dependencies.commitments(house, covers))
   cost = house.jobs.filter(job => work.has(job.id)).sum(job => house.cost(job))
@@ -35,7 +36,8 @@ pub fn why_left_out(house: House, job: Job) -> Text {
   }
 
   needed = dependencies.commitments(house, [job.id])
-  if house.jobs.first_where(it => needed.has(it.id) and not can_stay_fresh(house, it)) is some(other) {
+  if house.jobs.first_where(it => needed.has(it.id) and not can_stay_fresh(house, it))
+      is some(other) {
     return "It can't go ahead without “{other.name}”."
   }
 

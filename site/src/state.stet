@@ -27,14 +27,21 @@ live store = storage.slot(
 pub live house = @store.value
 pub live outlook = planner.outlook(@house)
 pub live is_blank = @house.rooms.is_empty() or @house.jobs.is_empty()
-pub live move_day: Day? = if not @is_blank and @outlook is :planned(plan) { plan.schedule.move?.day } else { none }
+
+pub live move_day: Day? = if not @is_blank and @outlook is :planned(plan) {
+  plan.schedule.move?.day
+} else {
+  none
+}
+
 pub live is_example = @store.found is none
 pub live is_unreadable = @store.is_unreadable
 
 // A month has gone by, or the first stage should already have begun.
 pub live is_out_of_date = {
   now = calendar.day_of(@opened_on)
-  now > @house.first_day() + 30 or (@outlook is :planned(plan) and plan.schedule.stages.any(it => it.from < now))
+  now > @house.first_day() + 30
+    or (@outlook is :planned(plan) and plan.schedule.stages.any(it => it.from < now))
 }
 
 pub live can_undo = @history.can_undo()

@@ -64,7 +64,7 @@ pub view Figures(plan: Plan) {
     </div>
     if report.rents_avoided(plan) is some(months) and months * house.rent > 0 {
       <div>
-        <dt>"Rent saved by moving early"</dt>
+        <dt>"Rent saved"</dt>
         <dd>{shillings(months * house.rent)}</dd>
         <dd>"{months.with_noun("month", "months")} while the rest is built"</dd>
       </div>

@@ -11,8 +11,8 @@ data Row { id: Int, job: Text, note: Text, rests_on: Text, days: Int, cost: Int,
 Row is fields.Fields
 
 const columns = [
-  data_table.column("job", "Job", also_shows: ["note"]),
-  data_table.column("rests_on", "Rests on", sortable: false, searchable: false),
+  data_table.column("job", "Job", width: 340, also_shows: ["note"]),
+  data_table.column("rests_on", "Rests on", sortable: false, width: 280, searchable: false),
   data_table.column("days", "Days", numeric: true, searchable: false),
   data_table.column("cost", "Cost (KSh)", numeric: true, searchable: false),
   data_table.column("stage", "Planned for"),
@@ -69,6 +69,7 @@ pub view JobsTab() {
       view cell(row, field) {
         match field {
           "job" => <div class="titled">{row.job} <small>{row.note}</small></div>
+          "rests_on" if not row.rests_on.is_empty() => <div class="titled">{row.rests_on}</div>
           "cost" => "{row.cost.with_commas()}"
           "stage" => <span
             class="badge"

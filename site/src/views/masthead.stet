@@ -8,7 +8,7 @@ import ./house_dialog { HouseDialog }
 pub view Masthead() {
   var shows_house = false
 
-  <header class="masthead">
+  <header class="masthead" id="top">
     <div class="brand">
       <Icon name={icons.brick_wall}/>
       <div><strong>"Haba na Haba"</strong> <small>"House building in stages"</small></div>
@@ -31,7 +31,12 @@ pub view Masthead() {
     >
       <Icon name={icons.redo_2}/>
     </button>
-    <button class="icon ghost" aria-label="Name, save or open a house" data-tip="Name, save or open a house" on.click={@shows_house = true}>
+    <button
+      class="icon ghost"
+      aria-label="Name, save or open a house"
+      data-tip="Name, save or open a house"
+      on.click={@shows_house = true}
+    >
       <Icon name={icons.folder_open}/>
     </button>
     <button class="record" aria-label="Record progress" on.click={navigation.start_pinning([])}>

@@ -3,6 +3,10 @@
 
 @media (width < 58rem) {
   .hero, .plan-columns { grid-template-columns: minmax(0, 1fr); }
+
+  /* In one column, the calendar comes before the stages and the chart after them. */
+  .plan-columns aside { display: contents; }
+  aside > :global(:first-child) { order: -1; }
 }
 
 aside, .work { display: grid; grid-template-columns: minmax(0, 1fr); gap: 1.5rem; }

@@ -18,7 +18,9 @@ pub view PlanTab() {
     match state.outlook {
       :planned(plan) => <PlanView plan={plan}/>
       :in_danger(danger) => <DangerNotice house={state.house} danger={danger}/>
-      :refused(_) => <p class="alert danger" role="alert">"The stages that were found broke one of the rules, so they aren't shown. That's a fault in this page."</p>
+      :refused(_) => <p class="alert danger" role="alert">
+        "The stages that were found broke one of the rules, so they aren't shown. That's a fault in this page."
+      </p>
     }
   }
 }

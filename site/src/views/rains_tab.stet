@@ -11,7 +11,7 @@ pub view RainsTab() {
   <section>
     <Intro
       title="Rainy months"
-      text="Work that rain would harm is planned for the other months. When in doubt, count a month as rainy."
+      text="Work that rain would harm is planned for the other months wherever it can be. When in doubt, count a month as rainy."
     />
     <div class="months" role="group" aria-label="Rainy months">
       for month in 1..=12 { <MonthButton month={time.Month(month)}/> }

@@ -1,4 +1,4 @@
-.rooms { padding-block: 0.3rem; }
+.rooms :global(li) { background: var(--card); }
 .room { display: flex; flex: 1; align-items: center; gap: 0.75rem; min-width: 0; padding-block: 0.3rem; }
 .room > div { flex: 1; overflow-wrap: anywhere; }
 .room small { display: block; color: var(--muted-foreground); }

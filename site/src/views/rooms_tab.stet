@@ -22,7 +22,7 @@ pub view RoomsTab() {
       <p class="panel empty">"Add each room that the finished house will have."</p>
     } else {
       <Sortable
-        class="panel rooms"
+        class="rooms"
         items={state.house.rooms}
         id={room => room.id}
         name={room => room.name}

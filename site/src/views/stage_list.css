@@ -11,7 +11,6 @@
   break-inside: avoid;
 }
 .stage:focus { outline: 2px solid var(--ring); }
-.stages > li + li > .stage:first-child { margin-top: 0.9rem; }
 
 .stage header { display: flex; align-items: center; gap: 0.3rem 0.75rem; flex-wrap: wrap; }
 .stage h3 { margin: 0; flex: 1; font-size: 1.05rem; white-space: nowrap; }
@@ -47,7 +46,7 @@
 
 .pinned { display: flex; align-items: center; gap: 0.6rem; margin: 0 0 0.75rem; padding: 0.75rem 1.1rem; border-radius: 14px; background: var(--success-soft); }
 
-.pause {
+.pause, .straight-on {
   display: flex;
   align-items: center;
   gap: 0.6rem;
@@ -56,6 +55,7 @@
   border-inline-start: 2px dashed var(--input);
   color: var(--muted-foreground);
 }
+.straight-on { padding-block: 0.6rem; border-inline-start-style: solid; }
 .pause.wet { color: var(--rain-ink); border-color: currentColor; }
 :is(.pause, .pinned, .finishes, .move-note) :global(svg) { flex: none; }
 
@@ -75,5 +75,5 @@
   .steps li { grid-template-columns: 1fr auto; }
   .when { grid-area: 2 / 1; }
   .stage-number { display: none; }
-  .pause { margin-inline-start: 1rem; }
+  .pause, .straight-on { margin-inline-start: 1rem; }
 }

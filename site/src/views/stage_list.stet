@@ -10,11 +10,17 @@ pub view StageList(house: House, stages: List<StageReport>) {
   <section aria-labelledby="stages-title">
     <h2 id="stages-title">"The stages"</h2>
     <PinnedWork house={house}/>
-    if stages.is_empty() and house.jobs.any(job => not job.is_done()) { <p class="muted">"No stage can begin yet."</p> }
+    if stages.is_empty() and house.jobs.any(job => not job.is_done()) {
+      <p class="muted">"No stage can begin yet."</p>
+    }
     <ol class="stages">
       for summary in stages {
         <li>
-          if summary.pause_before is some(pause) { <PauseNote pause={pause}/> }
+          if summary.pause_before is some(pause) {
+            <PauseNote pause={pause}/>
+          } else if summary.number > 1 {
+            <p class="straight-on">"No pause is needed."</p>
+          }
           <StageCard house={house} summary={summary}/>
           if summary.ends_with_move {
             <p class="move-note">
@@ -38,7 +44,13 @@ view PinnedWork(house: House) {
   if not pinned.is_empty() {
     <p class="pinned">
       <Icon name={icons.pin}/>
-      <span><strong>"Finished: "</strong> {wording.list(pinned.map(job => if is_sheltered(house, job) { "{job.name} (under a temporary cover)" } else { job.name }))}</span>
+      <span>
+        <strong>"Finished: "</strong> {wording.list(pinned.map(job => if is_sheltered(house, job) {
+          "{job.name} (under a temporary cover)"
+        } else {
+          job.name
+        }))}
+      </span>
     </p>
   }
 }
