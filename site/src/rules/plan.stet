@@ -2,7 +2,6 @@
 import time
 import ./calendar { Day }
 import ./funds { sum_by }
-import ./house { House }
 import ./schedule { Schedule, is_exposed, is_pause }
 import ./shopping
 import ./stage { Stage, can_stay_fresh }

@@ -1,4 +1,4 @@
-import ./house { Pin, RoomId }
+import ./house { House, Pin, RoomId }
 import ./samples { cottage, day }
 import ./schedule { Move }
 

@@ -20,7 +20,7 @@ pub spec fn is_timely(purchase: Purchase) -> Bool {
 // The next load comes as the first job that it won't last for begins, and so on.
 fn purchase_for(stage: Stage, step: Step, supply: Supply) -> Purchase {
   proved require stage.from <= step.from
-  claim result.supply == supply and stage.from <= result.day
+  claim result.supply == supply and result.step == step and stage.from <= result.day
   claim if supply.material.keeps_for(step.job.days) { is_timely(result) }
 
   var day = stage.from
@@ -64,24 +64,25 @@ fn Line.holds(self, purchase: Purchase) -> Bool {
   @day == purchase.day and @material == purchase.supply.material
 }
 
-pub fn materials_list(house: House, stage: Stage) -> List<Line> {
-  gather(purchases(house, stage)).sorted_by(line => line.day)
+spec fn amount_listed(lines: [Line], day: Day, material: Material) -> Int {
+  lines.sum(line => if line.day == day and line.material == material { line.quantity } else { 0 })
 }
+
+spec fn amount_bought(bought: [Purchase], day: Day, material: Material) -> Int {
+  bought.sum(it => if it.day == day and it.supply.material == material {
+    Int(it.supply.quantity)
+  } else {
+    0
+  })
+}
+
+pub fn materials_list(house: House, stage: Stage) -> List<Line> { gather(purchases(house, stage)) }
 
 fn gather(bought: [Purchase]) -> List<Line> {
   // Gathering moves nothing to another day, and neither adds nor loses anything.
   claim every day: Day {
     every material: Material {
-      result.sum(line => if line.day == day and line.material == material {
-        line.quantity
-      } else {
-        0
-      })
-        == bought.sum(it => if it.day == day and it.supply.material == material {
-          it.supply.quantity
-        } else {
-          0
-        })
+      amount_listed(result, day, material) == amount_bought(bought, day, material)
     }
   }
 
@@ -95,5 +96,5 @@ fn gather(bought: [Purchase]) -> List<Line> {
     }
   }
 
-  lines
+  lines.sorted_by(line => line.day)
 }
