@@ -1,8 +1,9 @@
+import clock { FakeClock }
 import test_tabs { css, open_tab }
 import ./example
 import ./pages { enter, headline, open_with }
 import ./rules/house { House, Job, JobId, Room, RoomId }
-import ./rules/samples { date }
+import ./rules/samples { cottage, date }
 
 with test_tabs
 
@@ -80,4 +81,9 @@ test "clicking and typing at random never breaks the page" {
   set_time_limit(120s)
   tab = open_tab("/")
   tab.run_random_steps(120)
+}
+
+test "a phone whose clock has gone back to 1970 still shows the saved house"
+    with Clock = FakeClock { ms: 5_000 } {
+  expect headline(open_with(cottage())) == "Move in on 6 July 2027"
 }

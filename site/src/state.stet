@@ -49,7 +49,9 @@ pub live can_redo = @history.can_redo()
 
 pub fn today() -> Date {
   date = locale.local_date(Clock.now()) else time.date(Clock.now())
-  Date.of(date) else panic("the device's clock is far from the present")
+
+  // A phone whose battery ran flat may think that it's 1970, and should still open the saved house.
+  Date.of(date) else time.Date { year: 2000, month: 1, day: 1 }
 }
 
 // A random id won't clash with one that another tab is giving out.

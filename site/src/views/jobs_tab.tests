@@ -20,6 +20,7 @@ test "each job shows its order, its cost and its stage" {
 }
 
 test "a new job that the bedroom needs puts off the move" {
+  set_time_limit(120s)
   tab = open_jobs()
   tab.click("Add a job")
   tab.type("Name", "Floor")

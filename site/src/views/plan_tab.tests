@@ -51,6 +51,7 @@ test "the calendar puts each stage over its own months" {
   expect tab.texts(css(".bar.after")).size == 1 and tab.count(css(".bar")) == 3
   expect [3, 4, 5, 6, 11].map(n => tab.count(css(".track > .rainy:nth-child({n})")))
     == [0, 1, 1, 0, 1]
+  expect tab.attribute(css(".track .move"), "style") is some(marker) and marker.contains("51.3%")
   tab.click(bar)
   expect tab.is_focused(css("#stage-2"))
 }
