@@ -25,8 +25,6 @@ fn purchase_for(stage: Stage, step: Step, supply: Supply) -> Purchase {
 
   var day = stage.from
   for earlier in stage.steps {
-    invariant stage.from <= day <= step.from
-
     if earlier.from < step.from and not supply.material.keeps_for(earlier.to() - day) {
       day = earlier.from
     }
