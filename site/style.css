@@ -42,11 +42,6 @@ dialog h2 { font: 700 1.4rem var(--font-heading); }
 .wide-dialog { width: min(46rem, 100vw - 1.5rem); max-width: none; }
 .buttons { display: flex; flex-wrap: wrap; justify-content: end; gap: 0.5rem; margin-top: 1.25rem; }
 
-@media print {
-  html, body { background: none; }
-  .buttons, button:not(.bar), .tab-bar { display: none; }
-}
-
 .tab-bar { display: flex; flex-wrap: wrap; align-items: center; gap: 0.25rem 1rem; border-bottom: 1px solid var(--border); }
 .tab-bar [role="tablist"] { flex: 1 1 20rem; margin: 0; border: 0; box-shadow: none; }
 .tab-body { padding: 0; }
@@ -72,3 +67,11 @@ dialog h2 { font: 700 1.4rem var(--font-heading); }
 
 .titled { padding-block: 0.2rem; white-space: normal; overflow-wrap: anywhere; }
 .titled small { display: block; font-weight: 400; color: var(--muted-foreground); }
+
+@media print {
+  html, body { background: none; }
+  .buttons, button:not(.bar), .tab-bar { display: none !important; }
+
+  /* A materials list is printed alone, without blank sheets for the page behind it. */
+  body:has(:modal) :not(:modal, :modal *, :has(:modal)) { display: none !important; }
+}

@@ -15,7 +15,7 @@ const columns = [
   data_table.column("rests_on", "Rests on", sortable: false, width: 280, searchable: false),
   data_table.column("days", "Days", numeric: true, searchable: false),
   data_table.column("cost", "Cost (KSh)", numeric: true, searchable: false),
-  data_table.column("stage", "Planned for"),
+  data_table.column("stage", "Stage"),
   data_table.actions_column("Edit"),
 ]
 

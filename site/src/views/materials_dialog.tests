@@ -42,3 +42,11 @@ test "a stage of labour alone has nothing to buy" {
   tab.click("Close")
   expect tab.count(css("dialog")) == 0
 }
+
+test "the list is printed without the page behind it" {
+  tab = open_with(cottage())
+  tab.click("Materials list for stage 2")
+  expect tab.is_visible(css("#stage-1"))
+  tab.set_printing(true)
+  expect tab.is_visible("Buy on 1 Jun 2027") and not tab.is_visible(css("#stage-1"))
+}
