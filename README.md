@@ -47,9 +47,10 @@ and it's **proved** that a plan which passes that check keeps these rules:
   amounts, on just those days.
 - **The move.** By the moving day, every job that the chosen rooms need is finished.
 
-The proofs are about calls that return. They rest on some things that are **only tested**: adding up
-a job's cost, turning incomes and saved rent into dated payments, finding a day's month, and deciding
-whether rooms meet the family's needs and which jobs they need.
+The proofs are about calls that return. The check and its claims share some helpers that are **only
+tested**: adding up a job's materials and cost, turning incomes and saved rent into dated payments,
+finding a day's month, telling whether a job is finished by a day, and deciding whether rooms meet
+the family's needs and which jobs they need.
 
 These are only tested too:
 
@@ -73,8 +74,8 @@ These are only tested too:
 - A payment dated on or before the plan's first day is taken to be part of the money in hand.
 - Rent can go into the building from the 1st of the month after the move. "Rent saved" counts the
   months from the move to the end of this plan.
-- Until the move is paid for, nothing is spent on work that can wait. The plan stops at the first
-  stage that the money never reaches, and no stage begins more than 25 years ahead.
+- Work that can wait comes after the move, unless no rooms could ever meet the family's needs. The
+  plan stops at the first stage that the money never reaches, and none begins over 25 years ahead.
 - Prices are today's, with no inflation. A pinned job keeps the cost that it was priced at.
 - A stage under three weeks long may wait up to 120 days to join the next, and a longer one up to 14,
   if that delays neither the move nor the end.
