@@ -60,7 +60,12 @@ test "a long burst waits a few days to join the next, but not a month" {
 }
 
 test "two roofs aren't joined in one stage if only one fits the dry season" {
-  house = House { ..cottage(), savings: 500_000, rains: Rains { months: [3, 4, 5, 6, 7, 8, 9, 10, 11, 12] } }
+  house = House {
+    ..cottage(),
+    savings: 500_000,
+    rains: Rains { months: [3, 4, 5, 6, 7, 8, 9, 10, 11, 12] },
+  }
+
   shell = Burst(house, house.jobs[1..3])
   expect site_of(house).gather(house, [shell, shell]).size == 2
 }

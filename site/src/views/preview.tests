@@ -41,5 +41,6 @@ test "watching it go up stops when the slider is moved" {
 test "a room that's ready before the move isn't yet in use" {
   tab = open_tab("/")
   tab.type(slider, "2")
-  expect tab.texts(css(".room-status")) == ["ready", "roofed", "roofed", "to come", "to come", "ready"]
+  expect tab.texts(css(".room-status"))
+    == ["ready", "roofed", "roofed", "to come", "to come", "ready"]
 }
