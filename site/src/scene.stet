@@ -1,7 +1,7 @@
 // How far each room has got on a given day, for the drawing of the house.
 import ./rules/calendar { Day }
 import ./rules/house { House, Job, Part, Room }
-import ./rules/schedule { Schedule }
+import ./rules/schedule { Schedule, is_built }
 
 pub data Bay {
   room: Room,
@@ -17,6 +17,9 @@ pub fn bays(schedule: Schedule, day: Day) -> List<Bay> {
 }
 
 fn bay(schedule: Schedule, room: Room, day: Day) -> Bay {
+  claim result.is_ready == is_built(schedule, room.id, day)
+  claim if result.is_lived_in { result.is_ready }
+
   house = schedule.house
   beneath = house.with_supports(house.jobs.filter(job => job.room == room.id).map(job => job.id))
   own = house.jobs.filter(job => beneath.has(job.id))

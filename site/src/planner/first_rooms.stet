@@ -1,5 +1,5 @@
 // Finds the sets of rooms that are worth finishing first.
-import ../rules/house { House, JobId, Room, RoomId }
+import ../rules/house { House, JobId, Room, RoomId, holds_up }
 import ./dependencies { Bundle }
 
 // The unfinished jobs that stand between the family and living in these rooms.
@@ -10,6 +10,11 @@ pub fn work_for(house: House, rooms: [RoomId]) -> Set<JobId> {
 
 // The rooms that can be lived in as things stand.
 pub fn ready_rooms(house: House) -> List<RoomId> {
+  claim every room in result {
+    (any job in house.jobs { holds_up(job, room) })
+      and every job in house.jobs { if holds_up(job, room) { job.pin is not none } }
+  }
+
   house.rooms.map(room => room.id).filter(id => work_for(house, [id]).is_empty())
 }
 

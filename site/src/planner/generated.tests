@@ -1,11 +1,14 @@
 // Plans generated houses, and lives through each plan a day at a time. The diary shares no code
 // with the planner or with the rules that approve its plans, apart from the list of payments.
+import ../report
 import ../rules/calendar { Rains }
 import ../rules/funds
 import ../rules/house { House, Job, JobId, MaterialId, Needs, Pin, Room, RoomId, Use }
 import ../rules/samples { cottage, income, job }
 import ../rules/schedule { Schedule }
 import ../rules/shopping
+import ../scene
+import ./first_rooms
 import ./planner
 
 type Few = Int where 0 <= it <= 3
@@ -161,4 +164,63 @@ test "where only time counts, no other rooms could be ready sooner" (seed: Seed)
   }
 
   expect plan.schedule.move.map(move => move.day - house.first_day()) == quickest
+}
+
+fn jobs_awaited(house: House, room: RoomId) -> List<Job> {
+  house.jobs.filter(it => not it.can_wait and (it.room else room) == room)
+}
+
+// A shared job that can't wait would make every room count.
+fn without_shared_needs(take house: House) -> House {
+  for edit it in house.jobs {
+    if it.room is none { it.can_wait = true }
+  }
+
+  house
+}
+
+fn expect_built(schedule: Schedule, rooms: [RoomId], day: Int) {
+  steps = schedule.stages.flat_map(stage => stage.steps)
+  finished = steps.filter(step => step.from + step.job.days <= day).map(step => step.job.id)
+  for room in rooms {
+    jobs = jobs_awaited(schedule.house, room)
+    expect not jobs.is_empty() and jobs.all(it => it.pin is not none or finished.has(it.id))
+  }
+}
+
+test "a room is only called ready, finished or in use once its jobs have built it" (seed: Seed) {
+  set_time_limit(120s)
+  house = each(house_from(seed), without_shared_needs(house_from(seed)))
+  :planned(plan) = planner.outlook(house) else return
+  schedule = plan.schedule
+  if schedule.move is some(move) { expect_built(schedule, move.rooms, move.day) }
+  expect_built(schedule, first_rooms.ready_rooms(house), house.first_day())
+  for summary in report.stages(plan) {
+    expect_built(schedule, summary.rooms_finished.map(room => room.id), summary.stage.to)
+  }
+
+  for day in [house.first_day()] + schedule.stages.map(stage => stage.to) {
+    ready = scene.bays(schedule, day).filter(bay => bay.status() is "ready" | "in use")
+    expect_built(schedule, ready.map(bay => bay.room.id), day)
+  }
+}
+
+test "adding a room that doesn't count changes no stage, sum or date" (
+  seed: Seed,
+  offers: (Few, Bool, Bool),
+  place: Few,
+) {
+  set_time_limit(120s)
+  house = without_shared_needs(house_from(seed))
+  (sleeps, has_kitchen, has_toilet) = offers
+  var larger = copy house
+  larger.rooms.insert(place, Room { id: RoomId(9), name: "Spare", sleeps, has_kitchen, has_toilet })
+
+  (before, after) = (planner.outlook(house), planner.outlook(larger))
+  if before is :planned(plan) and after is :planned(other) {
+    expect Schedule { ..other.schedule, house } == plan.schedule
+    expect report.balances(other) == report.balances(plan)
+  } else {
+    expect after == before
+  }
 }

@@ -166,6 +166,11 @@ pub fn Job.is_needed_for(self, rooms: [RoomId]) -> Bool {
   not @can_wait and if @room is some(room) { rooms.has(room) } else { true }
 }
 
+// The jobs that a move into this room waits for, as the claims put it.
+pub spec fn holds_up(job: Job, room: RoomId) -> Bool {
+  not job.can_wait and (job.room is none or job.room == room)
+}
+
 // These jobs and all that they rest on, however indirectly.
 pub fn House.with_supports(self, ids: [JobId]) -> Set<JobId> {
   var found = Set<JobId>(), waiting: List<JobId> = copy ids

@@ -2,7 +2,7 @@
 import time
 import ./calendar { Day }
 import ./funds { sum_by }
-import ./schedule { Schedule, is_exposed, is_pause }
+import ./schedule { Schedule, is_built, is_exposed, is_pause }
 import ./shopping
 import ./stage { Stage, can_stay_fresh }
 
@@ -15,6 +15,7 @@ pub type Plan { pub readonly schedule: Schedule }
   claim never_pauses_exposed(@schedule)
   claim can_buy_fresh(@schedule)
   claim moves_into_finished_rooms(@schedule)
+  claim moves_only_into_built_rooms(@schedule)
 
 // Every step is one of the house's jobs, just as it was entered, and pinned work isn't done again.
 spec fn has_only_unfinished_jobs(schedule: Schedule) -> Bool {
@@ -75,6 +76,12 @@ spec fn moves_into_finished_rooms(schedule: Schedule) -> Bool {
   schedule.house.can_live_in(move.rooms) and every job in schedule.house.jobs {
     if job.is_needed_for(move.rooms) { schedule.has_finished(job.id, move.day) }
   }
+}
+
+// Nor is it sent to a room that's only finished because nothing builds it.
+spec fn moves_only_into_built_rooms(schedule: Schedule) -> Bool {
+  move = schedule.move else return true
+  not move.rooms.is_empty() and every room in move.rooms { is_built(schedule, room, move.day) }
 }
 
 pub type Breach = stray_job | overlap | money | order | rain | shelf_life | move

@@ -2,7 +2,7 @@
 // plan.stet has approved it.
 import ./calendar { Day }
 import ./funds { Payment }
-import ./house { House, Job, JobId, RoomId }
+import ./house { House, Job, JobId, RoomId, holds_up }
 import ./stage { Stage }
 
 // The day that the family stops renting, and the rooms that it moves into.
@@ -27,6 +27,13 @@ pub fn Schedule.has_finished(self, id: JobId, day: Day) -> Bool {
 pub fn Schedule.has_begun(self, job: Job, day: Day) -> Bool {
   job.is_done()
     or @stages.any(stage => stage.steps.any(step => step.job == job and step.from < day))
+}
+
+// What has to be true before the family is told that a room is ready, or to move into it.
+pub spec fn is_built(schedule: Schedule, room: RoomId, day: Day) -> Bool {
+  (any job in schedule.house.jobs { holds_up(job, room) }) and every job in schedule.house.jobs {
+    if holds_up(job, room) { schedule.has_finished(job.id, day) }
+  }
 }
 
 // Whether rain on this day would fall on a job that's marked as vulnerable.
