@@ -30,6 +30,13 @@ It opens on an example, whose prices and quantities are only illustrative. Chang
 
 Every change replans at once, shows what it did to the moving day, and can be undone.
 
+**A room counts only if the move would wait for at least one job for it,** pinned or not. That's a
+job of its own or a shared job, not marked "We can move in without it". A room that doesn't count
+gives no beds, kitchen or toilet, is never called ready, and is marked "Needs a job". If the family
+can't move without it, there's no moving day and no saved rent, and the plan names the room. To enter
+a room that already stands, give it a job and pin that. **The page trusts that the jobs entered are
+all that a room takes,** so one small job is enough to make a room count.
+
 ## The rules that it keeps
 
 The planner only proposes. Each proposal is checked before it's shown (site/src/rules/plan.stet),
@@ -45,12 +52,16 @@ and it's **proved** that a plan which passes that check keeps these rules:
 - **Shelf life.** Each job's materials are bought no later than the day it begins, no earlier than
   its stage, and within their shelf life up to its last day. The materials list has just those
   amounts, on just those days.
-- **The move.** By the moving day, every job that the chosen rooms need is finished.
+- **The move.** It waits for at least one job for each chosen room, and by the moving day all such
+  jobs are finished.
+
+It's also proved that the same holds of each room that's worked out to be ready, for Rooms or for the
+drawing.
 
 The proofs are about calls that return. The check and its claims share some helpers that are **only
 tested**: adding up a job's materials and cost, turning incomes and saved rent into dated payments,
 finding a day's month, telling whether a job is finished by a day, and deciding whether rooms meet
-the family's needs and which jobs they need.
+the family's needs.
 
 These are only tested too:
 
@@ -58,6 +69,8 @@ These are only tested too:
   for generated houses are also lived through a day at a time, by a test that keeps its own cash and
   cement.
 - That vulnerable work is put in dry months.
+- That a stage only "finishes" a room that its jobs have built, and that adding a room that doesn't
+  count, and that the family can move in without, changes no stage, sum or date.
 - That the move is early. The planner tries the six cheapest sets of rooms that it finds, each in
   three orders. An earlier day may exist.
 - All that the page draws, and its forms, saving and undo.

@@ -2,15 +2,29 @@
 import ./planner/dependencies
 import ./planner/first_rooms
 import ./rules/funds
-import ./rules/house { House, Job }
+import ./rules/house { House, Job, Room }
 import ./rules/stage { can_stay_fresh }
 import ./wording { shillings }
 
-pub type MoveObstacle = too_few_rooms | impossible_job | short_by(Int) | too_far_off
+pub type MoveObstacle =
+  | too_few_rooms
+  | rooms_need_jobs(names: List<Text>, would_be_enough: Bool)
+  | impossible_job
+  | short_by(Int)
+  | too_far_off
 
 // This is for a house whose plan has no moving day.
 pub fn move_obstacle(house: House) -> MoveObstacle {
-  if not house.can_live_in(house.rooms.map(room => room.id)) { return :too_few_rooms }
+  ids = house.rooms.map(room => room.id)
+  if not house.can_live_in(ids.filter(id => house.counts(id))) {
+    would_be_enough = house.would_meet_needs(ids)
+    names = house.rooms
+      .filter(room => not house.counts(room.id))
+      .filter(room => room.is_required or (would_be_enough and fills_a_gap(house, room)))
+      .map(room => room.name)
+    return if names.is_empty() { :too_few_rooms } else { :rooms_need_jobs(names, would_be_enough) }
+  }
+
   rooms =
     first_rooms.candidates(house, dependencies.bundles(house)).first() else return :impossible_job
   covers = house.standing_open().filter_map(job => job.cover())
@@ -20,9 +34,25 @@ pub fn move_obstacle(house: House) -> MoveObstacle {
   if shortfall > 0 { :short_by(shortfall) } else { :too_far_off }
 }
 
+// Whether a room offers something that the family would lack, even with the rooms that count and
+// those that it won't move in without.
+fn fills_a_gap(house: House, room: Room) -> Bool {
+  others = house.rooms.filter(it => it.is_required or house.counts(it.id))
+  needs = house.needs
+  (room.sleeps > 0 and others.sum(it => it.sleeps) < needs.beds)
+    or (room.has_kitchen and needs.kitchen and not others.any(it => it.has_kitchen))
+    or (room.has_toilet and needs.toilet and not others.any(it => it.has_toilet))
+    or (others.is_empty() and house.would_meet_needs([room.id]))
+}
+
 pub fn MoveObstacle.explain(self) -> Text {
   match self {
     :too_few_rooms => "Even with every room finished, the house wouldn't have the beds, kitchen or toilet that you need."
+    :rooms_need_jobs(names, would_be_enough) => {
+      verb = if names.size == 1 { "needs a job" } else { "need jobs" }
+      rest = if would_be_enough { "" } else { " {MoveObstacle.too_few_rooms.explain()}" }
+      "{wording.list(names)} {verb}. A room only counts once it has a job that you can't move in without.{rest}"
+    }
     :impossible_job => "The rooms that you need depend on a job that can't be planned."
     :short_by(amount) => "The money that you've entered is {shillings(amount)} short of the cheapest rooms that you could live in."
     :too_far_off => "It would be more than {funds.years_ahead} years away."

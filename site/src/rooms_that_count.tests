@@ -60,6 +60,7 @@ test "a room with no jobs changes nothing in the plan, and is never ready" {
   expect tab.texts(css(".room-status"))
     == ["in use", "in use", "in use", "in use", "in use", "needs a job", "in use"]
   expect badges(tab, name) == ["Needs a job"]
+  expect tab.count(css(".room .hint")) == 1
 }
 
 test "a new room with jobs of its own can be finished first" {

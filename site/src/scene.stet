@@ -6,6 +6,7 @@ import ./rules/schedule { Schedule, is_built }
 pub data Bay {
   room: Room,
   built: List<Part>,
+  counts: Bool,
   is_ready: Bool,
   is_lived_in: Bool,
   // A toilet that doesn't rest on the house's walls is drawn as a hut of its own.
@@ -24,8 +25,11 @@ fn bay(schedule: Schedule, room: Room, day: Day) -> Bay {
   beneath = house.with_supports(house.jobs.filter(job => job.room == room.id).map(job => job.id))
   own = house.jobs.filter(job => beneath.has(job.id))
   shared = house.jobs.filter(job => job.room is none)
-  is_ready =
-    house.jobs.all(job => not job.is_needed_for([room.id]) or schedule.has_finished(job.id, day))
+  counts = house.counts(room.id)
+  is_ready = counts
+    and house.jobs.all(
+      job => not job.is_needed_for([room.id]) or schedule.has_finished(job.id, day)
+    )
 
   // A part that no job builds is drawn once the room is ready.
   built = Part.all.filter(part => {
@@ -40,6 +44,7 @@ fn bay(schedule: Schedule, room: Room, day: Day) -> Bay {
   Bay {
     room,
     built,
+    counts,
     is_ready,
     is_lived_in: is_ready and schedule.move is some(move) and move.day <= day,
     is_outside: room.has_toilet
@@ -52,6 +57,7 @@ fn bay(schedule: Schedule, room: Room, day: Day) -> Bay {
 fn builds(jobs: [Job], part: Part) -> Bool { jobs.any(job => job.part == part) }
 
 pub fn Bay.status(self) -> Str {
+  if not @counts { return "needs a job" }
   if @is_lived_in { return "in use" }
   if @is_ready { return "ready" }
   if @is_outside { return "to come" }

@@ -11,11 +11,14 @@ pub fn work_for(house: House, rooms: [RoomId]) -> Set<JobId> {
 // The rooms that can be lived in as things stand.
 pub fn ready_rooms(house: House) -> List<RoomId> {
   claim every room in result {
-    (any job in house.jobs { holds_up(job, room) })
-      and every job in house.jobs { if holds_up(job, room) { job.pin is not none } }
+    (any job in house.jobs { holds_up(job, room) }) and every job in house.jobs {
+      if holds_up(job, room) { job.pin is not none }
+    }
   }
 
-  house.rooms.map(room => room.id).filter(id => work_for(house, [id]).is_empty())
+  house.rooms.map(room => room.id).filter(id => {
+    house.counts(id) and house.jobs.all(job => job.is_done() or not job.is_needed_for([id]))
+  })
 }
 
 // How far some rooms go toward the family's needs. Anything beyond those doesn't count.
@@ -72,7 +75,7 @@ pub fn candidates(house: House, bundles: [Bundle]) -> List<List<RoomId>> {
   var choices: List<Choice> = [Choice {}]
   for room in house.rooms {
     work = work_for(house, [room.id])
-    is_possible = work.all(id => costs.has(id))
+    is_possible = house.counts(room.id) and work.all(id => costs.has(id))
     var grown = if room.is_required { List<Choice>() } else { copy choices }
     for choice in choices {
       larger = choice.plus(house, costs, room, work)

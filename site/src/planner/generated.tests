@@ -135,7 +135,8 @@ test "with steady money and cement that keeps, all is built and the family moves
   :planned(plan) = planner.outlook(house) else return
   expect plan.schedule.stages.sum(stage => stage.steps.size)
     == house.jobs.count(it => it.pin is none)
-  expect (plan.schedule.move is not none) == house.can_live_in(house.rooms.map(room => room.id))
+  rooms = house.rooms.map(room => room.id).filter(id => not jobs_awaited(house, id).is_empty())
+  expect (plan.schedule.move is not none) == house.would_meet_needs(rooms)
 }
 
 test "where only time counts, no other rooms could be ready sooner" (seed: Seed) {

@@ -152,7 +152,20 @@ pub fn House.standing_open(self) -> List<Job> {
   @jobs.filter(job => job.is_done() and job.cover() is some(cover) and not @is_done(cover))
 }
 
+// The page can't know what a room really takes, so it only counts one that the move would wait for
+// some job for, pinned or not.
+pub fn House.counts(self, room: RoomId) -> Bool {
+  claim result == any job in @jobs { holds_up(job, room) }
+
+  @jobs.any(job => job.is_needed_for([room]))
+}
+
 pub fn House.can_live_in(self, ids: [RoomId]) -> Bool {
+  ids.all(id => @counts(id)) and @would_meet_needs(ids)
+}
+
+// Whether these rooms would be enough, if they all counted.
+pub fn House.would_meet_needs(self, ids: [RoomId]) -> Bool {
   rooms = @rooms.filter(room => ids.has(room.id))
   not rooms.is_empty()
     and @rooms.all(room => not room.is_required or ids.has(room.id))

@@ -58,6 +58,12 @@ test "the move waits for the roof, but not for the paint" {
   ) fails :move
 }
 
+test "there's no move into a room that no job is awaited for" {
+  var house = rich()
+  for edit job in house.jobs { job.can_wait = true }
+  expect approve(proposal(house, [("2027-01-01", [1, 2, 3])], move_on: "2027-06-01")) fails :move
+}
+
 test "pinned work isn't done again" {
   expect approve(proposal(with_walls_up(), [("2027-01-01", [2, 3])])) fails :stray_job
 }

@@ -14,6 +14,8 @@ pub view GettingStarted(house: House) {
     <p class="muted">
       "Little by little fills the measure. Tell the page about your house, and it will divide the work into stages."
     </p>
+    obstacle = obstacles.move_obstacle(house)
+    if obstacle is :rooms_need_jobs(_, _) { <p class="lead">{obstacle.explain()}</p> }
     <ol class="list">
       <StartStep
         tab={:rooms}

@@ -66,6 +66,7 @@ test "a house with no kitchen is still planned, but isn't moved into" {
 test "a house with no jobs shows how to begin" {
   tab = open_with(House { ..cottage(), jobs: [] })
   expect tab.count(css("li.done")) == 2 and move_status(tab) == "No moving day yet"
+  expect tab.has_text(css(".lead"), "Bedroom needs a job.")
   tab.click("Go to Jobs")
   expect tab.is_visible("Add a job")
 }

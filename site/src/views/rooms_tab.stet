@@ -9,6 +9,7 @@ import ./forms { AddButton, EditButton, FormDialog, Intro, NameField }
 
 pub view RoomsTab() {
   var editing: RoomId? = none
+  live ready = first_rooms.ready_rooms(state.house)
 
   <NeedsPanel/>
   <section>
@@ -29,7 +30,9 @@ pub view RoomsTab() {
         label="Rooms"
         on.move={state.change(it => value.apply(edit it.rooms, room => room.id))}
       >
-        view row(room) { <RoomRow room={room} on.edit={@editing = room.id}/> }
+        view row(room) {
+          <RoomRow room={room} is_ready={@ready.has(room.id)} on.edit={@editing = room.id}/>
+        }
       </Sortable>
     }
     if @editing is some(id) {
@@ -86,19 +89,26 @@ fn describe(house: House, room: Room) -> Text {
   facts.join(" · ")
 }
 
-view RoomRow(room: Room, on.edit) {
+view RoomRow(room: Room, is_ready: Bool, on.edit) {
+  counts = state.house.counts(room.id)
+
   <div class="room">
     <div><strong>{room.name}</strong> <small>{describe(state.house, room)}</small></div>
-    if not state.house.jobs.is_empty() {
-      if first_rooms.work_for(state.house, [room.id]).is_empty() {
-        <span class="badge success">"Ready"</span>
-      } else if state.outlook is :planned(plan)
-          and plan.schedule.move is some(move)
-          and move.rooms.has(room.id) {
-        <span class="badge primary">"Finish first"</span>
-      }
+    if not counts {
+      <span class="badge warning">"Needs a job"</span>
+    } else if is_ready {
+      <span class="badge success">"Ready"</span>
+    } else if state.outlook is :planned(plan)
+        and plan.schedule.move is some(move)
+        and move.rooms.has(room.id) {
+      <span class="badge primary">"Finish first"</span>
     }
     <EditButton name={room.name} on.click={on.edit()}/>
+    if not counts {
+      <small class="hint">
+        "Give it a job that you can't move in without. If the room already stands, pin that job."
+      </small>
+    }
   </div>
 }
 

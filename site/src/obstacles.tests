@@ -1,0 +1,43 @@
+import ./rules/house { Needs, RoomId }
+import ./rules/samples { cottage }
+
+// Only the bedroom, which sleeps 2, has jobs.
+fn needing(beds: Int, kitchen: Bool = false, toilet: Bool = false) -> House {
+  var house = House { ..cottage(), needs: Needs { beds, kitchen, toilet } }
+  for edit job in house.jobs { job.room = RoomId(1) }
+  house.rooms += [
+    Room { id: RoomId(2), name: "Boys' room", sleeps: 2 },
+    Room { id: RoomId(3), name: "Girls' room", sleeps: 2 },
+    Room { id: RoomId(4), name: "Kitchen", has_kitchen: true },
+    Room { id: RoomId(5), name: "Latrine", has_toilet: true },
+    Room { id: RoomId(6), name: "Store" },
+  ]
+
+  house
+}
+
+test "only the rooms that would give what's lacking are said to need jobs" {
+  expect move_obstacle(needing(3)) == :rooms_need_jobs(["Boys' room", "Girls' room"], true)
+  expect move_obstacle(needing(2, kitchen: true)) == :rooms_need_jobs(["Kitchen"], true)
+  expect move_obstacle(needing(2, toilet: true)) == :rooms_need_jobs(["Latrine"], true)
+  expect move_obstacle(needing(3)).explain().starts_with("Boys' room and Girls' room need jobs.")
+}
+
+test "a room that's a must is named alone if it would be enough" {
+  var house = needing(4)
+  house.rooms[2].is_required = true
+  expect move_obstacle(house) == :rooms_need_jobs(["Girls' room"], true)
+}
+
+test "the family is told when jobs alone wouldn't give it enough rooms" {
+  var house = needing(7)
+  expect move_obstacle(house) == :too_few_rooms
+  house.rooms[5].is_required = true
+  text = move_obstacle(house).explain()
+  expect text.starts_with("Store needs a job.") and text.contains("Even with every room finished")
+}
+
+test "a family that needs nothing still needs one room that counts" {
+  house = House { ..needing(0), jobs: [] }
+  expect move_obstacle(house) == :rooms_need_jobs(house.rooms.map(room => room.name), true)
+}
