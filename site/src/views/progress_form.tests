@@ -1,4 +1,4 @@
-import test_tabs { css }
+import test_tabs { css, open_tab }
 import ../pages { headline, open_with, stage_dates }
 import ../rules/samples { cottage }
 
@@ -62,4 +62,19 @@ test "once the roof is pinned the family is home, and saves its rent from then o
   expect tab.has_text(css(".expected"), "you have KSh 20,000.")
   tab.click("Pin and replan")
   expect tab.texts(css(".figures dt + dd")) == ["KSh 140,000", "KSh 0", "Done"]
+}
+
+test "jobs that cost more than was expected by that day are said to, and can still be pinned" {
+  tab = open_tab("/")
+  tab.click("Pin stage 1 as finished")
+  expect tab.has_text(css(".expected"), "cost KSh 34,500 more than the money expected by that day")
+  expect tab.has_text(css(".expected"), "Check the date")
+  expect not tab.has_text(css("dialog"), "KSh 0")
+  tab.type("Replan from", "2027-08-04")
+  expect tab.has_text(css(".expected"), "you have KSh 205,500.")
+
+  tab.type("Replan from", "2027-03-01")
+  tab.click("Pin and replan")
+  tab.click("Money")
+  expect tab.value("In hand on 1 Mar 2027 (KSh)") == "0"
 }
