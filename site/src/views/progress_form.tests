@@ -1,6 +1,7 @@
 import test_tabs { css, open_tab }
 import ../pages { headline, open_with, stage_dates }
-import ../rules/samples { cottage }
+import ../rules/house { House }
+import ../rules/samples { cottage, income }
 
 with test_tabs
 
@@ -77,4 +78,42 @@ test "jobs that cost more than was expected by that day are said to, and can sti
   tab.click("Pin and replan")
   tab.click("Money")
   expect tab.value("In hand on 1 Mar 2027 (KSh)") == "0"
+}
+
+type Thousands = Int where 0 <= it <= 150
+type Month = Int where 1 <= it <= 12
+type JobCount = Int where 0 <= it <= 4
+
+// The cottage's salary comes on the 1st of each month, here from before the plan's first day.
+test "the form gives the sum that a cash book would, and saves the nearest that it can" (
+  thousands: Thousands,
+  is_rich: Bool,
+  month: Month,
+  is_year_before: Bool,
+  ticked: JobCount,
+) {
+  set_time_limit(120s)
+  savings = if is_rich { 100_000_000 - thousands * 1_000 } else { thousands * 1_000 }
+  tab = open_with(House { ..cottage(), savings, incomes: [income(25_000, "2025-01-01", :monthly)] })
+  tab.click("Record progress")
+  tab.type("Replan from", "{if is_year_before { 2026 } else { 2027 }}-{month.zero_pad(2)}-15")
+  if ticked > 0 {
+    tab.click(["Foundation", "Walls", "Roof", "Paint"][ticked - 1])
+  }
+
+  salaries = if is_year_before { month - 13 } else { month - 1 }
+  left = savings + salaries * 25_000 - [0, 30_000, 90_000, 130_000, 140_000][ticked]
+  said = if left >= 0 {
+    "you have KSh {left.with_commas()}."
+  } else if ticked > 0 {
+    "cost KSh {(-left).with_commas()} more than"
+  } else {
+    "KSh {(-left).with_commas()} short"
+  }
+
+  expect tab.has_text(css(".expected"), said)
+  expect tab.has_text(css(".expected"), "you have KSh") == (left >= 0)
+  expect tab.has_text(css(".expected"), "up to KSh 100,000,000") == (left > 100_000_000)
+  tab.click("Pin and replan")
+  expect tab.has_text(css(".toast"), "with KSh {left.clamp(0, 100_000_000).with_commas()} in hand")
 }
