@@ -26,7 +26,8 @@ It opens on an example, whose prices and quantities are only illustrative. Chang
 5. **Rains:** choose the rainy months, and mark each job that can't sit in the rain until another
    covers it.
 6. **Plan:** read the stages, and copy or print each one's materials list. When work is finished,
-   **Record progress** pins it and replans from the money that you really have.
+   **Record progress** pins it and replans from the money that you really have. If the ticked jobs
+   cost more than the money expected by that day, it says by how much, and an empty field means KSh 0.
 
 Every change replans at once, shows what it did to the moving day, and can be undone.
 

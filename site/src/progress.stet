@@ -15,12 +15,15 @@ pub fn without_done(house: House, done: [JobId], id: JobId) -> List<JobId> {
 }
 
 // What should be in hand on a date, if all the money came as expected and the newly finished jobs
-// cost what they were priced at.
-pub fn expected_savings(house: House, date: Date, done: [JobId]) -> Shillings {
+// cost what they were priced at. It's below nothing if they cost more than there was.
+pub fn expected_balance(house: House, date: Date, done: [JobId]) -> Int {
   spent =
     house.jobs.filter(job => done.has(job.id) and not job.is_done()).sum(job => house.cost(job))
-  Shillings((before_spending(house, date) - spent).clamp(0, 100_000_000))
+  before_spending(house, date) - spent
 }
+
+// The nearest sum that a plan can begin with.
+pub fn savings_for(balance: Int) -> Shillings { Shillings(balance.clamp(0, 100_000_000)) }
 
 fn before_spending(house: House, date: Date) -> Int {
   if date < house.start {

@@ -20,9 +20,10 @@ pub view ProgressForm(just_finished: List<JobId>, on.close) {
     state.house.jobs.filter(it => it.is_done()).map(it => it.id),
     just_finished,
   )
-  live expected = progress.expected_savings(state.house, @date else state.house.start, @done)
+  live expected = progress.expected_balance(state.house, @date else state.house.start, @done)
+  live suggested = progress.savings_for(@expected)
 
-  // While this is empty, the expected sum is used.
+  // While this is empty, the suggested sum is used.
   var counted: Shillings? = none
 
   fn tick(id: JobId, is_done: Bool) {
@@ -34,7 +35,7 @@ pub view ProgressForm(just_finished: List<JobId>, on.close) {
   }
 
   fn save() {
-    news = Progress { date: @date else return, savings: @counted else @expected, done: @done }
+    news = Progress { date: @date else return, savings: @counted else @suggested, done: @done }
     if state.change(it => changes.record_progress(edit it, news)) {
       toasts.show(
         "Replanned from {wording.date(calendar.day_of(news.date))}, with {shillings(news.savings)} in hand."
@@ -53,13 +54,25 @@ pub view ProgressForm(just_finished: List<JobId>, on.close) {
       <label>"Replan from" <input type="date" value={edit @date} required/></label>
       <label>
         "Money in hand that day (KSh)"
-        <input inputmode="numeric" value={edit @counted} placeholder={@expected.with_commas()}/>
+        <input inputmode="numeric" value={edit @counted} placeholder={@suggested.with_commas()}/>
       </label>
     </div>
-    <p class="muted expected">
-      "If the money came as expected and the jobs cost what you entered, you have {shillings(@expected)}. "
-      "If not, type what you really have."
-    </p>
+    if @expected < 0 {
+      <p class="alert warning expected">
+        if @done.is_empty() {
+          "Taking off the money expected since that day leaves you {shillings(-@expected)} short. "
+        } else {
+          "The ticked jobs cost {shillings(-@expected)} more than the money expected by that day. "
+        }
+        "Check the date and the ticks, or type what you really have. An empty field means nothing in hand."
+      </p>
+    } else {
+      <p class="muted expected">
+        "If the money came as expected and the jobs cost what you entered, you have {shillings(@expected)}. "
+        "If not, type what you really have."
+        if @expected > @suggested { " A plan can only begin with up to {shillings(@suggested)}." }
+      </p>
+    }
     if not state.house.jobs.is_empty() {
       <fieldset>
         <legend>"Finished jobs"</legend>

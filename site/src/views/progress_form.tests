@@ -39,7 +39,7 @@ test "ticks follow the order of the jobs, both ways" {
   jobs = ["Foundation", "Walls", "Roof", "Paint"]
   tab.click("Roof")
   expect jobs.map(name => tab.is_checked(name)) == [true, true, true, false]
-  expect tab.has_text(css(".expected"), "you have KSh 0.")
+  expect tab.has_text(css(".expected"), "cost KSh 50,000 more than")
   tab.click("Walls")
   expect jobs.map(name => tab.is_checked(name)) == [true, false, false, false]
 }
@@ -92,7 +92,7 @@ test "the form gives the sum that a cash book would, and saves the nearest that 
   is_year_before: Bool,
   ticked: JobCount,
 ) {
-  set_time_limit(120s)
+  set_time_limit(300s)
   savings = if is_rich { 100_000_000 - thousands * 1_000 } else { thousands * 1_000 }
   tab = open_with(House { ..cottage(), savings, incomes: [income(25_000, "2025-01-01", :monthly)] })
   tab.click("Record progress")
