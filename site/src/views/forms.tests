@@ -1,5 +1,6 @@
 import test_tabs { BrowserTab, css, open_tab }
-import ../pages { enter }
+import ../pages { enter, open_with }
+import ../rules/samples { cottage }
 
 with test_tabs
 
@@ -37,4 +38,118 @@ test "a refused price says what's wanted, and stays as it was" {
   tab.reload()
   tab.click("Prices")
   expect tab.value("Price of Cement") == "1200"
+}
+
+// What a field says that it takes, the limits that it accepts, and some entries that it refuses.
+data Rule { says: Text, accepts: List<Text>, refuses: List<Text> }
+
+fn number(says: Str, least: Int, most: Int) -> Rule {
+  Rule {
+    says,
+    accepts: ["{least}", most.with_commas()],
+    refuses: ["{least - 1}", "{most + 1}", "1.5", "plenty"],
+  }
+}
+
+fn dates(first_in_words: Str, day_before: Str, first: Str) -> Rule {
+  Rule {
+    says: "a date from {first_in_words} to 31 Dec 2099",
+    accepts: ["2099-12-31", first],
+    refuses: [day_before, "2100-01-01"],
+  }
+}
+
+// The clicks that lead to a screen, the button that saves it if it's a form, and its fields.
+data Screen { clicks: List<Text>, save: Text? = none, fields: List<(Text, Rule)> = [] }
+
+fn screens() -> List<Screen> {
+  money = number(shillings, 0, 100_000_000)
+  people = number("a whole number from 0 to 30", 0, 30)
+  (length, amount) = (number(days, 1, 730), number(quantity, 1, 100_000))
+  date = dates("1 Jan 2000", "1999-12-31", "2000-01-01")
+  [
+    Screen { clicks: ["Plan"] },
+    Screen { clicks: ["Rooms"], fields: [("People who need a place to sleep", people)] },
+    Screen {
+      clicks: ["Rooms", "Edit Bedroom"],
+      save: "Save",
+      fields: [("People it can sleep", people)],
+    },
+    Screen { clicks: ["Jobs"] },
+    Screen {
+      clicks: ["Jobs", "Edit Walls"],
+      save: "Save",
+      fields: [
+        ("Days, including curing", length),
+        ("Labour and other costs (KSh)", money),
+        ("Quantity 1", amount),
+        ("Quantity 2", amount),
+      ],
+    },
+    Screen { clicks: ["Prices"], fields: [("Price of Cement", money), ("Price of Stone", money)] },
+    Screen {
+      clicks: ["Prices", "Edit Cement"],
+      save: "Save",
+      fields: [("Price (KSh)", money), ("Shelf life in days", length)],
+    },
+    Screen {
+      clicks: ["Money"],
+      fields: [("In hand on 1 Jan 2027 (KSh)", money), ("Rent each month (KSh)", money)],
+    },
+    Screen {
+      clicks: ["Money", "Edit Salary"],
+      save: "Save",
+      fields: [
+        ("Amount (KSh)", money),
+        ("Last date, if any", dates("1 Feb 2027", "2027-01-31", "2027-02-01")),
+        ("First date", date),
+      ],
+    },
+    Screen { clicks: ["Rains"] },
+    Screen {
+      clicks: ["Record progress"],
+      save: "Pin and replan",
+      fields: [("Replan from", date), ("Money in hand that day (KSh)", money)],
+    },
+  ]
+}
+
+fn open_screen(screen: Screen) -> BrowserTab {
+  tab = open_with(cottage())
+  for button in screen.clicks { tab.click(button) }
+  tab
+}
+
+fn submit(tab: BrowserTab, screen: Screen, field: Str, text: Str) {
+  tab.type(field, text)
+  if screen.save is some(button) { tab.click(button) } else { tab.press("tab") }
+}
+
+test "no field for a number or a date is left out of these tests" {
+  set_time_limit(300s)
+  screen = screens()[each(0..screens().size)]
+  within = if screen.save is none { "main" } else { "dialog" }
+  found = css("{within} input[inputmode], {within} input[type=number], {within} input[type=date]")
+  expect open_screen(screen).count(found) == screen.fields.size
+}
+
+test "every field for a number or a date says what it takes, and takes just that" {
+  set_time_limit(300s)
+  screen = screens()[each(0..screens().size)]
+  for (field, rule) in screen.fields {
+    for text in rule.refuses {
+      tab = open_screen(screen)
+      expect not shows(tab, rule.says)
+      submit(tab, screen, field, text)
+      expect shows(tab, rule.says) and not shows(tab, "isn't valid") and tab.is_disabled("Undo")
+      tab.close()
+    }
+
+    for text in rule.accepts {
+      tab = open_screen(screen)
+      submit(tab, screen, field, text)
+      expect tab.count(css("dialog")) == 0 and not shows(tab, rule.says)
+      tab.close()
+    }
+  }
 }
