@@ -29,7 +29,8 @@ It opens on an example, whose prices and quantities are only illustrative. Chang
    **Record progress** pins it and replans from the money that you really have. If the ticked jobs
    cost more than the money expected by that day, it says by how much, and an empty field means KSh 0.
 
-Every change replans at once, shows what it did to the moving day, and can be undone.
+Every change replans at once, shows what it did to the moving day, and can be undone. A number
+or a date that's refused gets a sentence that says what its field takes.
 
 **A room counts only if the move would wait for at least one job for it,** pinned or not. That's a
 job of its own or a shared job, not marked "We can move in without it". A room that doesn't count
@@ -100,6 +101,6 @@ In site/src, rules/ has the house and the proved rules, planner/ has the search,
 page. state.stet saves the house, and the other files beside it work out what the views show.
 
 It uses Stet's look, tables, sortable list, undo, tabs, dialogs, toasts, tooltips, MultiSelect, file
-button and icons. It leaves out the menus, since naming, saving and opening a house needed a field
+button, notices and icons. It leaves out the menus, since naming, saving and opening a house needed a field
 and a file button, and so a dialog. The drawing, the calendar and the chart are by hand, as Stet has
 no part for them.

@@ -56,6 +56,14 @@ dialog h2 { font: 700 1.4rem var(--font-heading); }
 .fields input:not([type="checkbox"]), .fields select { width: 100%; }
 .fields > label:has([type="checkbox"]) { padding-bottom: 0.45rem; }
 
+.form-dialog .field-error { font-size: 0.875rem; }
+.fields > .field-error { grid-column: 1 / -1; margin-top: -0.75rem; }
+
+/* Where fields are side by side, a problem goes under their row, so that they stay in line. */
+@media (width >= 28rem) {
+  .fields > .field-error { order: 1; }
+}
+
 .form-dialog { width: min(38rem, 100vw - 1.5rem); max-width: none; }
 .form-dialog form { max-width: none; gap: 0.9rem; }
 .form-dialog .buttons { margin-top: 0.25rem; }

@@ -6,7 +6,7 @@ import time
 pub type Day = Int
 
 // A date that someone enters. The limits catch a year that was mistyped.
-pub type Date = time.Date where 2000 <= it.year <= 2099, "Give a date from 2000 to 2099."
+pub type Date = time.Date where 2000 <= it.year <= 2099
 
 pub const days_in_year = 366
 

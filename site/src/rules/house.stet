@@ -7,10 +7,16 @@ pub type JobId = distinct Int
 pub type MaterialId = distinct Int
 
 // These limits are far beyond a family's house. They keep every total exact.
-pub type Shillings = Int where 0 <= it <= 100_000_000, "Give whole shillings, up to 100 million."
-pub type Quantity = Int where 1 <= it <= 100_000, "Give a whole number from 1 to 100,000."
-pub type Days = Int where 1 <= it <= 730, "Give a number of days from 1 to 730."
-pub type People = Int where 0 <= it <= 30, "Give a number of people from 0 to 30."
+pub type Shillings = Int where 0 <= it <= 100_000_000
+pub type Quantity = Int where 1 <= it <= 100_000
+pub type Days = Int where 1 <= it <= 730
+pub type People = Int where 0 <= it <= 30
+
+// What a field says when it refuses an entry. It wouldn't show a message that followed the `where`.
+pub const shillings_wanted = "Give whole shillings from 0 to 100 million."
+pub const quantity_wanted = "Give a whole number from 1 to 100,000."
+pub const days_wanted = "Give a whole number from 1 to 730."
+pub const people_wanted = "Give a whole number from 0 to 30."
 
 pub data Room {
   key id: RoomId,

@@ -1,6 +1,10 @@
 // What the tabs for entering things have in common.
 import icons { Icon }
+import notices { Notices }
 import widgets/dialog
+import widgets/toasts
+import ../rules/calendar { Date }
+import ../wording
 
 // A heading with a sentence under it. Its children are its buttons.
 pub view Intro(title: Str, text: Str, children: view()) {
@@ -34,6 +38,49 @@ pub view NameField(edit name: Text, example: Str) {
   </label>
 }
 
+// Says what a form's field takes, once the form has refused its entry. `field` is the field's name.
+pub view Wanted(field: Str, text: Str) {
+  <Notices field={field} class="field-error">
+    view show(notice) { "{notice.label}: {text}" }
+  </Notices>
+}
+
+pub fn date_wanted(earliest: Date? = none) -> Text {
+  first = earliest.map(date => wording.date(calendar.day_of(date))) else "1 Jan 2000"
+  "Give a date from {first} to 31 Dec 2099."
+}
+
+// A number outside any form, which is saved as it's left. If `accept` gives none, the field says
+// what's wanted and goes back to the saved number.
+pub view SavedNumber<T: Copy + Owned>(
+  label: Str,
+  saved: Int,
+  accept: fn(Int) -> T?,
+  wanted: Str,
+  on.save: T,
+  ...input,
+) {
+  var typed: Int? = saved
+
+  task follow_saved {
+    restart on saved
+
+    @typed = saved
+  }
+
+  fn leave() {
+    if @typed is some(number) and accept(number) is some(accepted) {
+      on.save(accepted)
+    } else {
+      toasts.show("{label}: {wanted}", kind: :error, duration: 10s)
+    }
+
+    @typed = saved
+  }
+
+  <input aria-label={label} inputmode="numeric" value={edit @typed} on.change={leave()} .../>
+}
+
 // A click outside doesn't close it, since that would throw away a half-filled form.
 pub view FormDialog(
   title: Str,
@@ -44,9 +91,15 @@ pub view FormDialog(
   on.remove,
   on.close,
 ) {
+  // Passing `form` has the fields' problems shown in the page, where `Wanted` can word them, and
+  // not in the browser's bubble. It has to fill some parameter, though the fields are all tied to
+  // vars.
+  fn submit(_unread: Text) { on.save() }
+
   <dialog.AlertDialog class="form-dialog" role="dialog" aria-label={title} on.close={on.close()}>
-    <form on.submit={on.save()}>
+    <form on.submit={submit(form)} data-validate-on-blur="">
       <h2>{title}</h2>
+      <input type="hidden" name="unread"/>
       children()
       <footer class="buttons">
         if can_remove {

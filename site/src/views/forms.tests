@@ -153,3 +153,16 @@ test "every field for a number or a date says what it takes, and takes just that
     }
   }
 }
+
+test "a refused entry can be put right, and its sentence goes" {
+  set_time_limit(120s)
+  tab = open_with(cottage())
+  tab.click("Jobs")
+  tab.click("Edit Walls")
+  enter(tab, "Quantity 2", "1.5")
+  expect tab.texts(css(".field-error")) == ["Quantity 2: Give {quantity}."]
+  tab.type("Quantity 2", "2")
+  expect not shows(tab, quantity)
+  tab.click("Save")
+  expect tab.count(css("dialog")) == 0 and tab.is_visible("30,100")
+}

@@ -3,10 +3,13 @@ import icons { Icon }
 import text_search
 import widgets/combobox { MultiSelect }
 import ../rules/changes
-import ../rules/house { Days, Job, JobId, MaterialId, Part, Quantity, RoomId, Shillings, Use }
+import ../rules/house {
+  Days, Job, JobId, MaterialId, Part, Quantity, RoomId, Shillings, Use, days_wanted,
+  quantity_wanted, shillings_wanted,
+}
 import ../state
 import ../wording { shillings }
-import ./forms { FormDialog, NameField }
+import ./forms { FormDialog, NameField, Wanted }
 
 // A row of the job's materials, which may be half filled.
 data UseRow { key row: Int, material: Int?, quantity: Quantity? }
@@ -66,12 +69,15 @@ pub view JobForm(id: JobId, saved: Job?, on.close) {
     </div>
     <div class="fields">
       <label>
-        "Days, including curing" <input inputmode="numeric" value={edit @days} required/>
+        "Days, including curing"
+        <input name="days" inputmode="numeric" value={edit @days} required/>
       </label>
+      <Wanted field="days" text={days_wanted}/>
       <label>
         "Labour and other costs (KSh)"
-        <input inputmode="numeric" value={edit @labour} placeholder="0"/>
+        <input name="labour" inputmode="numeric" value={edit @labour} placeholder="0"/>
       </label>
+      <Wanted field="labour" text={shillings_wanted}/>
     </div>
     <Supports id={id} chosen={edit @rests_on}/>
     <CoverField job={@job} cover={edit @cover}/>
@@ -135,6 +141,9 @@ view CoverField(job: Job, edit cover: Int?) {
 view Uses(edit rows: List<UseRow>) {
   <fieldset class="uses" tabindex="-1">
     <legend>"Materials"</legend>
+    if not @rows.is_empty() {
+      <small class="muted">"Quantities are whole numbers, so round up any part."</small>
+    }
     for i, use in @rows {
       <div class="use">
         <select aria-label="Material {i + 1}" value={edit @rows[i].material} required>
@@ -146,12 +155,14 @@ view Uses(edit rows: List<UseRow>) {
           }
         </select>
         <input
+          name="quantity-{use.row}"
           aria-label="Quantity {i + 1}"
           placeholder="How many"
           inputmode="numeric"
           value={edit @rows[i].quantity}
           required
         />
+        <Wanted field="quantity-{use.row}" text={quantity_wanted}/>
         <button
           type="button"
           class="icon ghost"

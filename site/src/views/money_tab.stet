@@ -4,10 +4,12 @@ import extra/data_table
 import ../rules/calendar { Date }
 import ../rules/changes
 import ../rules/funds
-import ../rules/house { House, Income, Repeat, Shillings }
+import ../rules/house { House, Income, Repeat, Shillings, shillings_wanted }
 import ../state
 import ../wording
-import ./forms { AddButton, EditButton, FormDialog, Intro, NameField }
+import ./forms {
+  AddButton, EditButton, FormDialog, Intro, NameField, SavedNumber, Wanted, date_wanted,
+}
 
 pub view MoneyTab() {
   house = state.house
@@ -17,18 +19,22 @@ pub view MoneyTab() {
     <div class="panel fields">
       <label>
         "In hand on {wording.date(house.first_day())} (KSh)"
-        <input
-          inputmode="numeric"
-          value={house.savings}
-          on.change={state.change(it => it.savings = value)}
+        <SavedNumber
+          label="In hand on {wording.date(house.first_day())} (KSh)"
+          saved={house.savings}
+          accept={number => Shillings.of(number)}
+          wanted={shillings_wanted}
+          on.save={state.change(it => it.savings = value)}
         />
       </label>
       <label>
         "Rent each month (KSh)"
-        <input
-          inputmode="numeric"
-          value={house.rent}
-          on.change={state.change(it => it.rent = value)}
+        <SavedNumber
+          label="Rent each month (KSh)"
+          saved={house.rent}
+          accept={number => Shillings.of(number)}
+          wanted={shillings_wanted}
+          on.save={state.change(it => it.rent = value)}
         />
       </label>
       <label>
@@ -146,7 +152,10 @@ view IncomeForm(id: Int, saved: Income?, on.close) {
   >
     <NameField name={edit @name} example="Chama payout"/>
     <div class="fields">
-      <label>"Amount (KSh)" <input inputmode="numeric" value={edit @amount} required/></label>
+      <label>
+        "Amount (KSh)" <input name="amount" inputmode="numeric" value={edit @amount} required/>
+      </label>
+      <Wanted field="amount" text={shillings_wanted}/>
       <label>
         "How often"
         <select value={edit @repeat}>
@@ -157,16 +166,19 @@ view IncomeForm(id: Int, saved: Income?, on.close) {
     <div class="fields">
       <label>
         if @repeat is :once { "Date" } else { "First date" } <input
+          name="first"
           type="date"
           value={edit @first}
           required
         />
       </label>
+      <Wanted field="first" text={date_wanted()}/>
       if @repeat is not :once {
         <label>
           "Last date, if any"
-          <input type="date" value={edit @until} min={@first.map(date => "{date}")}/>
+          <input name="until" type="date" value={edit @until} min={@first.map(date => "{date}")}/>
         </label>
+        <Wanted field="until" text={date_wanted(earliest: @first)}/>
       }
     </div>
   </FormDialog>

@@ -2,9 +2,11 @@
 import fields
 import extra/data_table
 import ../rules/changes
-import ../rules/house { Days, House, Material, MaterialId, Shillings }
+import ../rules/house {
+  Days, House, Material, MaterialId, Shillings, days_wanted, shillings_wanted,
+}
 import ../state
-import ./forms { AddButton, EditButton, FormDialog, Intro, NameField }
+import ./forms { AddButton, EditButton, FormDialog, Intro, NameField, SavedNumber, Wanted }
 
 data Row {
   id: Int,
@@ -70,12 +72,13 @@ pub view PricesTab() {
       view cell(row, field) {
         match field {
           "material" => <div class="titled">{row.material} <small>{row.unit}</small></div>
-          "price" => <input
+          "price" => <SavedNumber
             class="price-field"
-            aria-label="Price of {row.material}"
-            inputmode="numeric"
-            value={row.price}
-            on.change={set_price(MaterialId(row.id), value)}
+            label="Price of {row.material}"
+            saved={row.price}
+            accept={number => Shillings.of(number)}
+            wanted={shillings_wanted}
+            on.save={set_price(MaterialId(row.id), value)}
           />
           "needed" => "{row.needed.with_commas()}"
           "cost" => "{row.cost.with_commas()}"
@@ -120,15 +123,20 @@ view MaterialForm(id: MaterialId, saved: Material?, on.close) {
       <label>
         "Sold by the" <input value={edit @unit} placeholder="25 kg bag" maxlength="40"/>
       </label>
-      <label>"Price (KSh)" <input inputmode="numeric" value={edit @price} required/></label>
+      <label>
+        "Price (KSh)" <input name="price" inputmode="numeric" value={edit @price} required/>
+      </label>
+      <Wanted field="price" text={shillings_wanted}/>
     </div>
     <label>
       "Shelf life in days"
       <input
+        name="shelf-life"
         inputmode="numeric"
         value={edit @shelf_life}
         placeholder="Leave this empty if it doesn't spoil"
       />
     </label>
+    <Wanted field="shelf-life" text={days_wanted}/>
   </FormDialog>
 }

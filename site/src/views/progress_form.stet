@@ -3,10 +3,10 @@ import widgets/toasts
 import ../progress
 import ../rules/calendar { Date }
 import ../rules/changes { Progress }
-import ../rules/house { JobId, Shillings }
+import ../rules/house { JobId, Shillings, shillings_wanted }
 import ../state
 import ../wording { shillings }
-import ./forms { FormDialog }
+import ./forms { FormDialog, Wanted, date_wanted }
 
 pub view ProgressForm(just_finished: List<JobId>, on.close) {
   var date: Date? = if state.today() < state.house.start {
@@ -51,11 +51,18 @@ pub view ProgressForm(just_finished: List<JobId>, on.close) {
     on.close={on.close()}
   >
     <div class="fields">
-      <label>"Replan from" <input type="date" value={edit @date} required/></label>
+      <label>"Replan from" <input name="date" type="date" value={edit @date} required/></label>
+      <Wanted field="date" text={date_wanted()}/>
       <label>
         "Money in hand that day (KSh)"
-        <input inputmode="numeric" value={edit @counted} placeholder={@suggested.with_commas()}/>
+        <input
+          name="counted"
+          inputmode="numeric"
+          value={edit @counted}
+          placeholder={@suggested.with_commas()}
+        />
       </label>
+      <Wanted field="counted" text={shillings_wanted}/>
     </div>
     if @expected < 0 {
       <p class="alert warning expected">

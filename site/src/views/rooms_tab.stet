@@ -2,10 +2,10 @@
 import extra/sortable { Sortable }
 import ../planner/first_rooms
 import ../rules/changes
-import ../rules/house { House, People, Room, RoomId }
+import ../rules/house { House, People, Room, RoomId, people_wanted }
 import ../state
 import ../wording
-import ./forms { AddButton, EditButton, FormDialog, Intro, NameField }
+import ./forms { AddButton, EditButton, FormDialog, Intro, NameField, SavedNumber, Wanted }
 
 pub view RoomsTab() {
   var editing: RoomId? = none
@@ -52,10 +52,12 @@ view NeedsPanel() {
     <div class="panel fields">
       <label>
         "People who need a place to sleep"
-        <input
-          inputmode="numeric"
-          value={needs.beds}
-          on.change={state.change(it => it.needs.beds = value)}
+        <SavedNumber
+          label="People who need a place to sleep"
+          saved={needs.beds}
+          accept={number => People.of(number)}
+          wanted={people_wanted}
+          on.save={state.change(it => it.needs.beds = value)}
         />
       </label>
       <label>
@@ -151,7 +153,10 @@ view RoomForm(id: RoomId, saved: Room?, on.close) {
   >
     <div class="fields">
       <NameField name={edit @name} example="Main bedroom"/>
-      <label>"People it can sleep" <input inputmode="numeric" value={edit @sleeps}/></label>
+      <label>
+        "People it can sleep" <input name="sleeps" inputmode="numeric" value={edit @sleeps}/>
+      </label>
+      <Wanted field="sleeps" text={people_wanted}/>
     </div>
     <label><input type="checkbox" checked={edit @has_kitchen}/>"We can cook here"</label>
     <label><input type="checkbox" checked={edit @has_toilet}/>"It has a toilet"</label>
