@@ -27,10 +27,11 @@ It opens on an example, whose prices and quantities are only illustrative. Chang
    covers it.
 6. **Plan:** read the stages, and copy or print each one's materials list. When work is finished,
    **Record progress** pins it and replans from the money that you really have. If the ticked jobs
-   cost more than the money expected by that day, it says by how much, and an empty field means KSh 0.
+   cost more than the money expected by that day, it says by how much. An empty field then means
+   KSh 0.
 
-Every change replans at once, shows what it did to the moving day, and can be undone. A number
-or a date that's refused gets a sentence that says what its field takes.
+Every change replans at once, shows what it did to the moving day, and can be undone. A number or
+a date that's refused gets a sentence that says what its field takes.
 
 **A room counts only if the move would wait for at least one job for it,** pinned or not. That's a
 job of its own or a shared job, not marked "We can move in without it". A room that doesn't count
@@ -57,8 +58,8 @@ and it's **proved** that a plan which passes that check keeps these rules:
 - **The move.** It waits for at least one job for each chosen room, and by the moving day all such
   jobs are finished.
 
-It's also proved that the same holds of each room that's worked out to be ready, for Rooms or for the
-drawing.
+It's also proved that a room is only worked out to be ready, for Rooms or for the drawing, if the
+move would wait for some job for it and all such jobs are finished by that day.
 
 The proofs are about calls that return. The check and its claims share some helpers that are **only
 tested**: adding up a job's materials and cost, turning incomes and saved rent into dated payments,
