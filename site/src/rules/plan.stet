@@ -2,12 +2,14 @@
 import time
 import ./calendar { Day }
 import ./funds { sum_by }
+import ./house { JobId }
 import ./schedule { Schedule, is_built, is_exposed, is_pause }
 import ./shopping
 import ./stage { Stage, can_stay_fresh }
 
 pub type Plan { pub readonly schedule: Schedule }
   claim has_only_unfinished_jobs(@schedule)
+  claim does_no_job_twice(@schedule)
   claim is_one_at_a_time(@schedule)
   claim never_overspends(@schedule)
   claim builds_in_order(@schedule)
@@ -22,6 +24,15 @@ spec fn has_only_unfinished_jobs(schedule: Schedule) -> Bool {
   every stage in schedule.stages {
     every step in stage.steps { schedule.house.jobs.has(step.job) and step.job.pin is none }
   }
+}
+
+// So no job is paid for twice, either.
+spec fn does_no_job_twice(schedule: Schedule) -> Bool {
+  every id: JobId { times_planned(schedule.stages, id) <= 1 }
+}
+
+spec fn times_planned(stages: [Stage], id: JobId) -> Int {
+  stages.sum(stage => stage.steps.count(step => step.job.id == id))
 }
 
 spec fn is_one_at_a_time(schedule: Schedule) -> Bool {
@@ -84,12 +95,13 @@ spec fn moves_only_into_built_rooms(schedule: Schedule) -> Bool {
   not move.rooms.is_empty() and every room in move.rooms { is_built(schedule, room, move.day) }
 }
 
-pub type Breach = stray_job | overlap | money | order | rain | shelf_life | move
+pub type Breach = stray_job | repeated_job | overlap | money | order | rain | shelf_life | move
 
 pub fn approve(take schedule: Schedule) -> Plan {
   claim if succeeds { result.schedule == schedule }
 
   if has_stray_job(schedule) { fail Breach.stray_job }
+  if repeats_a_job(schedule) { fail Breach.repeated_job }
   if not is_in_sequence(schedule) { fail Breach.overlap }
   if not funds.can_pay(schedule.payments(), schedule.outlays()) { fail Breach.money }
   if not is_in_order(schedule) { fail Breach.order }
@@ -103,6 +115,28 @@ fn has_stray_job(schedule: Schedule) -> Bool {
   schedule.stages.any(stage => {
     stage.steps.any(step => step.job.is_done() or not schedule.house.jobs.has(step.job))
   })
+}
+
+fn repeats_a_job(schedule: Schedule) -> Bool {
+  claim result or does_no_job_twice(schedule)
+
+  var seen = Set<JobId>()
+  for index, stage in schedule.stages {
+    invariant every id: JobId {
+      times_planned(schedule.stages[..index], id) == Int(seen.has(id))
+    }
+
+    for at, step in stage.steps {
+      invariant every id: JobId {
+        times_planned(schedule.stages[..index], id) + stage.steps[..at].count(it => it.job.id == id)
+          == Int(seen.has(id))
+      }
+
+      if not seen.add(step.job.id) { return true }
+    }
+  }
+
+  false
 }
 
 fn is_in_sequence(schedule: Schedule) -> Bool {

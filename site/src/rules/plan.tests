@@ -67,3 +67,9 @@ test "there's no move into a room that no job is awaited for" {
 test "pinned work isn't done again" {
   expect approve(proposal(with_walls_up(), [("2027-01-01", [2, 3])])) fails :stray_job
 }
+
+test "a job isn't done and paid for twice, in two stages or in one" {
+  _ = approve(proposal(rich(), [("2027-01-01", [1])]))
+  expect approve(proposal(rich(), [("2027-01-01", [1]), ("2027-02-01", [1])])) fails :repeated_job
+  expect approve(proposal(rich(), [("2027-01-01", [1, 2, 3, 1])])) fails :repeated_job
+}

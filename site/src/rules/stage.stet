@@ -9,6 +9,10 @@ pub fn Step.to(self) -> Day { @from + @job.days }
 pub type Stage { pub readonly from: Day, pub readonly to: Day, pub readonly steps: List<Step> }
   claim @from <= @to
   claim every step in @steps { @from <= step.from and step.to() <= @to }
+  // One job is done at a time.
+  claim every later, step in @steps {
+    every earlier in 0..later { @steps[earlier].to() <= step.from }
+  }
   // No pause hides inside a stage.
   claim every day in @from..@to {
     any step in @steps { step.from <= day < step.to() }
