@@ -26,9 +26,10 @@ pub fn payments_of(house: House, income: Income) -> List<Payment> {
   payments
 }
 
-// Rent is paid on the 1st, so the first that's saved is for the month after the move.
+// Rent is paid on the 1st, so the first that's saved is for the month after the move. What was
+// saved by the plan's first day is already in hand.
 fn rent_saved(house: House, move_day: Day) -> List<Payment> {
-  var payments = List<Payment>(), day = calendar.next_month(move_day)
+  var payments = List<Payment>(), day = calendar.next_month(max(move_day, house.first_day()))
   while house.builds_with_rent and day <= last_day(house) {
     payments.push(Payment { day, amount: house.rent })
     day = calendar.next_month(day)

@@ -12,6 +12,7 @@ pub type Plan { pub readonly schedule: Schedule }
   claim does_no_job_twice(@schedule)
   claim is_one_at_a_time(@schedule)
   claim never_overspends(@schedule)
+  claim keeps_to_its_dates(@schedule)
   claim builds_in_order(@schedule)
   claim ends_stages_covered(@schedule)
   claim never_pauses_exposed(@schedule)
@@ -46,6 +47,13 @@ spec fn never_overspends(schedule: Schedule) -> Bool {
   every day: Day {
     sum_by(schedule.outlays(), day) <= sum_by(schedule.payments(), day)
   }
+}
+
+// Nothing is planned for the past, and no stage begins over 25 years ahead.
+spec fn keeps_to_its_dates(schedule: Schedule) -> Bool {
+  first_day = time.epoch_day(schedule.house.start)
+  (every stage in schedule.stages { first_day <= stage.from <= first_day + 25 * 365 })
+    and if schedule.move is some(move) { first_day <= move.day } else { true }
 }
 
 // No job begins until all that it rests on is finished.
@@ -95,7 +103,16 @@ spec fn moves_only_into_built_rooms(schedule: Schedule) -> Bool {
   not move.rooms.is_empty() and every room in move.rooms { is_built(schedule, room, move.day) }
 }
 
-pub type Breach = stray_job | repeated_job | overlap | money | order | rain | shelf_life | move
+pub type Breach =
+  | stray_job
+  | repeated_job
+  | overlap
+  | money
+  | dates
+  | order
+  | rain
+  | shelf_life
+  | move
 
 pub fn approve(take schedule: Schedule) -> Plan {
   claim if succeeds { result.schedule == schedule }
@@ -104,6 +121,7 @@ pub fn approve(take schedule: Schedule) -> Plan {
   if repeats_a_job(schedule) { fail Breach.repeated_job }
   if not is_in_sequence(schedule) { fail Breach.overlap }
   if not funds.can_pay(schedule.payments(), schedule.outlays()) { fail Breach.money }
+  if has_stray_date(schedule) { fail Breach.dates }
   if not is_in_order(schedule) { fail Breach.order }
   if not is_weatherproof(schedule) { fail Breach.rain }
   if not is_fresh(schedule) { fail Breach.shelf_life }
@@ -148,6 +166,12 @@ fn is_in_sequence(schedule: Schedule) -> Bool {
   }
 
   true
+}
+
+fn has_stray_date(schedule: Schedule) -> Bool {
+  house = schedule.house
+  schedule.stages.any(stage => stage.from < house.first_day() or stage.from > funds.last_day(house))
+    or (schedule.move is some(move) and move.day < house.first_day())
 }
 
 fn is_in_order(schedule: Schedule) -> Bool {

@@ -73,3 +73,28 @@ test "a job isn't done and paid for twice, in two stages or in one" {
   expect approve(proposal(rich(), [("2027-01-01", [1]), ("2027-02-01", [1])])) fails :repeated_job
   expect approve(proposal(rich(), [("2027-01-01", [1, 2, 3, 1])])) fails :repeated_job
 }
+
+// Only the paint is left, and there's no money but the rent.
+fn penniless() -> House {
+  var house = House { ..cottage(), savings: 0, incomes: [], rent: 10_000 }
+  for edit job in house.jobs[..3] { job.pin = Pin { cost: 0 } }
+  house
+}
+
+test "a move that's dated in the past doesn't bring rent to spend" {
+  _ = approve(proposal(penniless(), [("2027-02-01", [4])], move_on: "2027-01-01"))
+  expect approve(proposal(penniless(), [("2027-01-01", [4])], move_on: "2020-01-01")) fails :money
+}
+
+test "neither the move nor a stage comes before the first day, even if it costs nothing" {
+  var house = penniless()
+  house.jobs[3].labour = 0
+  _ = approve(proposal(house, [("2027-01-01", [4])], move_on: "2027-01-01"))
+  expect approve(proposal(house, [("2027-01-01", [4])], move_on: "2026-12-31")) fails :dates
+  expect approve(proposal(house, [("2026-12-31", [4])], move_on: "2027-01-01")) fails :dates
+}
+
+test "no stage begins over 25 years of 365 days ahead" {
+  _ = approve(proposal(rich(), [("2051-12-26", [1])]))
+  expect approve(proposal(rich(), [("2051-12-27", [1])])) fails :dates
+}
