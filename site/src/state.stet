@@ -28,6 +28,13 @@ pub live house = @store.value
 pub live outlook = planner.outlook(@house)
 pub live is_blank = @house.rooms.is_empty() or @house.jobs.is_empty()
 
+// After every event in a page test, the plan is for the house as it now is, and wasn't refused.
+tested claim match @outlook {
+  :planned(plan) => plan.schedule.house == @house
+  :in_danger(_) => not @house.standing_open().is_empty()
+  :refused(_) => false
+}
+
 pub live move_day: Day? = if not @is_blank and @outlook is :planned(plan) {
   plan.schedule.move?.day
 } else {

@@ -17,6 +17,9 @@ pub type Danger = short_of_money(rains_on: Day, cost: Int, in_hand: Int) | canno
 pub type Outlook = planned(Plan) | in_danger(Danger) | refused(Breach)
 
 pub fn outlook(house: House) -> Outlook {
+  // Otherwise a plan could keep every rule by changing the money, the rains or the jobs.
+  claim if result is :planned(found) { found.schedule.house == house }
+
   schedule = propose(house) catch danger { return :in_danger(danger) }
   :planned(plan.approve(schedule) catch breach { return :refused(breach) })
 }

@@ -1,3 +1,4 @@
+import json
 import test_tabs { css }
 import ../pages { headline, open_with, stage_dates }
 import ../rules/calendar { Rains }
@@ -68,4 +69,12 @@ test "the chart follows the money in hand" {
   expect tab.has_text(css("aside figcaption"), "It peaks at KSh 100,000 on 1 May 2027.")
   expect tab.attribute(css(".balance"), "d")
     == "M0 120H0V120H64V90H123V60H188V30H251V0H316V90H379V60H389V72H400V72V120"
+}
+
+test "the plan follows the house when another tab changes it" {
+  tab = open_with(cottage())
+  expect stage_dates(tab) == ["1 – 21 Jan 2027", "1 Jun – 5 Jul 2027", "6 – 10 Jul 2027"]
+  tab.store(:local, "house", json.encode(House { ..cottage(), name: "Kwetu", savings: 130_000 }))
+  expect tab.texts(css(".eyebrow")) == ["Kwetu"]
+  expect stage_dates(tab) == ["1 Jan – 25 Feb 2027", "26 Feb – 2 Mar 2027"]
 }
