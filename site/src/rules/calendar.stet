@@ -10,12 +10,23 @@ pub type Date = time.Date where 2000 <= it.year <= 2099
 
 pub const days_in_year = 366
 
-pub fn day_of(date: time.Date) -> Day { date.day_number() }
+pub fn day_of(date: time.Date) -> Day {
+  claim result == time.epoch_day(date)
+
+  date.day_number()
+}
 
 pub fn date_of(day: Day) -> time.Date { time.Date.from_day_number(day) }
 
+pub spec fn date_on(day: Day) -> time.Date { time.date_of_epoch_day(day) }
+
 // The first day of the month after this day's.
 pub fn next_month(day: Day) -> Day {
+  claim day < result
+  claim every other in day..result { date_on(other).month == date_on(day).month }
+  claim every other in day + 1..result { date_on(other).day != 1 }
+  claim if result <= 2_932_896 { date_on(result).day == 1 }
+
   date = date_of(day)
   day - date.day + 1 + time.days_in_month(date.year, date.month)
 }
@@ -29,7 +40,13 @@ pub fn months_between(from: Day, to: Day) -> Int {
 // The months in which it rains, every year.
 pub data Rains { months: List<time.Month> }
 
-pub fn Rains.falls_on(self, day: Day) -> Bool { @months.has(date_of(day).month) }
+pub spec fn is_rainy(rains: Rains, day: Day) -> Bool { rains.months.has(date_on(day).month) }
+
+pub fn Rains.falls_on(self, day: Day) -> Bool {
+  claim result == is_rainy(self, day)
+
+  @months.has(date_of(day).month)
+}
 
 pub fn Rains.first_between(self, from: Day, to: Day) -> Day? {
   claim (result is none) == every day in from..to { not @falls_on(day) }
@@ -43,6 +60,8 @@ pub fn Rains.first_between(self, from: Day, to: Day) -> Day? {
 }
 
 pub fn Rains.days_between(self, from: Day, to: Day) -> Int {
+  claim result == range_list(from, to).count(day => is_rainy(self, day))
+
   var day = from, count = 0
   while day < to {
     next = min(next_month(day), to)
@@ -64,8 +83,8 @@ pub fn Rains.ends_between(self, from: Day, to: Day) -> List<Day> {
   ends
 }
 
-pub fn Rains.set(edit self, month: time.Month, is_rainy: Bool) {
+pub fn Rains.set(edit self, month: time.Month, is_wet: Bool) {
   @months.retain(other => other != month)
-  if is_rainy { @months.push(month) }
+  if is_wet { @months.push(month) }
   @months.sort()
 }
