@@ -1,10 +1,11 @@
 // Plans generated houses, and lives through each plan a day at a time. The diary shares no code
-// with the planner or with the rules that approve its plans, apart from the list of payments.
+// with the planner or with the rules that approve its plans.
 import ../report
-import ../rules/calendar { Rains }
-import ../rules/funds
-import ../rules/house { House, Job, JobId, MaterialId, Needs, Pin, Room, RoomId, Use }
-import ../rules/samples { cottage, income, job }
+import ../rules/calendar { Date, Day, Rains }
+import ../rules/house {
+  House, Income, Job, JobId, MaterialId, Needs, Pin, Repeat, Room, RoomId, Use,
+}
+import ../rules/samples { cottage, date, income, job }
 import ../rules/schedule { Schedule }
 import ../rules/shopping
 import ../scene
@@ -25,6 +26,8 @@ data JobSeed {
   done: Pick,
 }
 
+data IncomeSeed { amount: Pick, month: Pick, day: Few, repeat: Repeat, until: Pick? }
+
 data Seed {
   jobs: [JobSeed; 8],
   rooms: [(Few, Bool, Bool); 3],
@@ -33,6 +36,28 @@ data Seed {
   savings: Pick,
   monthly: Pick,
   shelf_life: Pick,
+  start: Pick,
+  other_incomes: [IncomeSeed; 2],
+  rent: Pick,
+  builds_with_rent: Bool,
+}
+
+// It first comes on a 1st or near a month's end, which may be before the plan begins.
+fn income_from(seed: IncomeSeed, id: Int) -> Income {
+  month = date("2026-11-01").plus_months(seed.month) else panic("too late")
+  first = month.with_day([1, 29, 30, 31][seed.day])
+  Income {
+    id,
+    name: "Income {id}",
+    amount: seed.amount * 11_000,
+    first,
+    repeat: seed.repeat,
+    until: if seed.until is some(months) {
+      Date.of(first.plus_months(months) else first)
+    } else {
+      none
+    },
+  }
 }
 
 fn job_from(seed: JobSeed, id: Int) -> Job {
@@ -59,8 +84,15 @@ fn job_from(seed: JobSeed, id: Int) -> Job {
 fn house_from(seed: Seed) -> House {
   var house = House {
     ..cottage(),
+    start: date("2027-01-01").plus_days(seed.start * 30) else panic("too late"),
     savings: seed.savings * 20_000,
-    incomes: [income(seed.monthly * 7_000, "2027-01-28", :monthly)],
+    incomes: [
+      income(seed.monthly * 7_000, "2027-01-28", :monthly),
+      income_from(seed.other_incomes[0], 2),
+      income_from(seed.other_incomes[1], 3),
+    ],
+    rent: seed.rent * 2_500,
+    builds_with_rent: seed.builds_with_rent,
     rains: seed.rains,
     needs: Needs { beds: seed.needs.0, kitchen: seed.needs.1, toilet: seed.needs.2 },
     rooms: [],
@@ -75,19 +107,32 @@ fn house_from(seed: Seed) -> House {
   house
 }
 
+// What the family is paid on a day after the first, and what it no longer has to pay its landlord.
+fn money_in(house: House, move_day: Day?, day: Day) -> Int {
+  (today, tomorrow) = (calendar.date_of(day), calendar.date_of(day + 1))
+  paying = house.incomes.filter(it => {
+    is_its_day = today.day == it.first.day or (today.day < it.first.day and tomorrow.day == 1)
+    is_its_day and it.first <= today and today <= (it.until else today) and match it.repeat {
+      :once => today == it.first
+      :monthly => true
+      :quarterly => today.month % 3 == it.first.month % 3
+      :yearly => today.month == it.first.month
+    }
+  })
+
+  saves_rent = house.builds_with_rent and today.day == 1 and day > (move_day else day)
+  paying.sum(it => it.amount) + if saves_rent { house.rent } else { 0 }
+}
+
 fn live_through(schedule: Schedule) {
   house = schedule.house
   steps = schedule.stages.flat_map(stage => stage.steps)
   lines = schedule.stages.flat_map(stage => shopping.materials_list(house, stage))
-  incoming = funds.payments(house, schedule.move?.day)
   var done = Set.of(house.jobs.filter(it => it.pin is not none).map(it => it.id))
-  var cash = 0, bags = List<Int>()  // Each bag is the day that it was bought.
+  var cash: Int = house.savings, bags = List<Int>()  // Each bag is the day that it was bought.
 
   for day in house.first_day()..(steps.last()?.from else house.first_day()) + 430 {
-    for payment in incoming {
-      if payment.day == day { cash += payment.amount }
-    }
-
+    if day > house.first_day() { cash += money_in(house, schedule.move?.day, day) }
     for line in lines {
       if line.day == day {
         cash -= line.quantity * 1_000

@@ -2,6 +2,7 @@
 import time
 import ./calendar { Day }
 import ./funds { sum_by }
+import ./money_due { received_by }
 import ./house { JobId }
 import ./schedule { Schedule, is_built, is_exposed, is_pause }
 import ./shopping
@@ -45,7 +46,7 @@ spec fn is_one_at_a_time(schedule: Schedule) -> Bool {
 // On no day has more been spent than has come in.
 spec fn never_overspends(schedule: Schedule) -> Bool {
   every day: Day {
-    sum_by(schedule.outlays(), day) <= sum_by(schedule.payments(), day)
+    sum_by(schedule.outlays(), day) <= received_by(schedule.house, schedule.move?.day, day)
   }
 }
 
