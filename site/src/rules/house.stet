@@ -140,15 +140,45 @@ pub data Supply { material: Material, quantity: Quantity }
 pub fn Supply.cost(self) -> Int { @material.price * @quantity }
 
 pub fn House.supplies(self, job: Job) -> List<Supply> {
+  // Each use gives its material and its quantity, and there's nothing else.
+  claim every use in job.uses {
+    if @materials.first_where(it => it.id == use.material) is some(material) {
+      result.has(Supply { material, quantity: use.quantity })
+    }
+  }
+
+  claim every material: Material {
+    result.sum(it => if it.material == material { Int(it.quantity) } else { 0 })
+      == quantity_used(self, job, material)
+  }
+
+  claim result.sum(it => it.material.price * it.quantity) == materials_cost(self, job)
+
   job.uses.filter_map(use => Supply {
     material: try @material(use.material),
     quantity: use.quantity,
   })
 }
 
+// How much of a material a job takes, and what they all cost, as the claims put it.
+pub spec fn quantity_used(house: House, job: Job, material: Material) -> Int {
+  job.uses.sum(use => if house.materials.first_where(it => it.id == use.material) == material {
+    Int(use.quantity)
+  } else {
+    0
+  })
+}
+
+pub spec fn materials_cost(house: House, job: Job) -> Int {
+  job.uses.sum(
+    use => use.quantity * (house.materials.first_where(it => it.id == use.material)?.price else 0)
+  )
+}
+
 // What a job costs at today's prices.
 pub fn House.cost(self, job: Job) -> Int {
   claim result >= job.labour
+  claim result == job.labour + materials_cost(self, job)
 
   job.labour + @supplies(job).sum(supply => supply.cost())
 }

@@ -1,10 +1,10 @@
 // The rules that every plan keeps. Only `approve` can make a Plan.
 import time
 import ./calendar { Day }
-import ./funds { sum_by }
+import ./funds
 import ./money_due { received_by }
 import ./house { JobId }
-import ./schedule { Schedule, is_built, is_exposed, is_pause }
+import ./schedule { Schedule, is_built, is_exposed, is_pause, spent_by }
 import ./shopping
 import ./stage { Stage, can_stay_fresh }
 
@@ -46,7 +46,7 @@ spec fn is_one_at_a_time(schedule: Schedule) -> Bool {
 // On no day has more been spent than has come in.
 spec fn never_overspends(schedule: Schedule) -> Bool {
   every day: Day {
-    sum_by(schedule.outlays(), day) <= received_by(schedule.house, schedule.move?.day, day)
+    spent_by(schedule, day) <= received_by(schedule.house, schedule.move?.day, day)
   }
 }
 

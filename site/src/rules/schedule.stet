@@ -1,9 +1,9 @@
 // A schedule is what a planner proposes. It may break any rule, so the page never shows one until
 // plan.stet has approved it.
 import ./calendar { Day }
-import ./funds { Payment }
+import ./funds { Payment, sum_by }
 import ./house { House, Job, JobId, RoomId, holds_up }
-import ./stage { Stage }
+import ./stage { Stage, price_of }
 
 // The day that the family stops renting, and the rooms that it moves into.
 pub data Move { day: Day, rooms: List<RoomId> }
@@ -13,7 +13,13 @@ pub data Schedule { house: House, stages: List<Stage>, move: Move? }
 pub fn Schedule.payments(self) -> List<Payment> { funds.payments(@house, @move?.day) }
 
 // A stage's whole cost counts as spent on its first day, so it can't stall for lack of money.
+pub spec fn spent_by(schedule: Schedule, day: Day) -> Int {
+  schedule.stages.sum(stage => if stage.from <= day { price_of(schedule.house, stage) } else { 0 })
+}
+
 pub fn Schedule.outlays(self) -> List<Payment> {
+  claim every day: Day { sum_by(result, day) == spent_by(self, day) }
+
   @stages.map(stage => Payment { day: stage.from, amount: stage.cost(@house) })
 }
 

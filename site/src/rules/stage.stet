@@ -1,6 +1,6 @@
 // A stage is one burst of work: jobs done one after another, with no idle day between them.
 import ./calendar { Day }
-import ./house { House, Job }
+import ./house { House, Job, materials_cost }
 
 pub data Step { job: Job, from: Day }
 
@@ -30,8 +30,14 @@ pub fn Stage.new(from: Day, jobs: [Job]) -> Stage {
   Stage { from, to, steps }
 }
 
+// What the money rule counts for a stage.
+pub spec fn price_of(house: House, stage: Stage) -> Int {
+  stage.steps.sum(step => step.job.labour + materials_cost(house, step.job))
+}
+
 pub fn Stage.cost(self, house: House) -> Int {
   claim result >= 0
+  claim result == price_of(house, self)
 
   @steps.sum(step => house.cost(step.job))
 }
