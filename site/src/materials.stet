@@ -1,22 +1,52 @@
 // A stage's materials list, as the page shows it and as it's sent to a hardware shop.
 import ./rules/calendar { Day }
 import ./rules/house { House }
-import ./rules/shopping { Line }
-import ./rules/stage { Stage }
+import ./rules/shopping { Line, cost_listed }
+import ./rules/stage { Stage, price_of }
 import ./wording { shillings }
 
 // All that's bought on one day.
 pub data Delivery { key day: Day, lines: List<Line> }
 
 pub fn deliveries(house: House, stage: Stage) -> List<Delivery> {
+  // Each line of the list is there once, under its own day.
+  claim result.flat_map(it => it.lines) == shopping.materials_list(house, stage)
+  claim every delivery in result {
+    every line in delivery.lines { line.day == delivery.day }
+  }
+
+  claim every later in 1..result.size { result[later - 1].day < result[later].day }
+
+  var found = List<Delivery>()
   lines = shopping.materials_list(house, stage)
-  Set.of(lines.map(line => line.day))
-    .map(day => Delivery { day, lines: lines.filter(it => it.day == day) })
+  for index, line in lines {
+    invariant found.flat_map(it => it.lines) == lines[..index]
+    invariant found.last()?.day == lines[..index].last()?.day
+
+    if found.last()?.day == line.day {
+      found[found.size - 1].lines.push(line)
+    } else {
+      found.push(Delivery { day: line.day, lines: [line] })
+    }
+  }
+
+  found
 }
 
-pub fn Delivery.cost(self) -> Int { @lines.sum(line => line.cost()) }
+// The totals under the list.
+pub data Bill { materials: Int, labour: Int }
 
-pub fn labour(stage: Stage) -> Int { stage.steps.sum(step => step.job.labour) }
+pub fn bill(house: House, stage: Stage) -> Bill {
+  claim result.materials == cost_listed(shopping.materials_list(house, stage))
+
+  // The list and the labour come to just what the money rule counts for the stage.
+  claim result.materials + result.labour == price_of(house, stage)
+
+  Bill {
+    materials: shopping.materials_list(house, stage).sum(line => line.cost()),
+    labour: stage.steps.sum(step => step.job.labour),
+  }
+}
 
 pub fn amount(line: Line) -> Text {
   unit = line.material.unit

@@ -1,6 +1,6 @@
 // What to buy for a stage, and when.
 import ./calendar { Day }
-import ./house { House, Material, Supply }
+import ./house { House, Material, Supply, materials_cost, quantity_used }
 import ./stage { Stage, Step, can_stay_fresh }
 
 // One material for one job.
@@ -37,6 +37,14 @@ fn purchase_for(stage: Stage, step: Step, supply: Supply) -> Purchase {
   }
 }
 
+spec fn amount_for(bought: [Purchase], step: Step, material: Material) -> Int {
+  bought.sum(it => if it.step == step and it.supply.material == material {
+    Int(it.supply.quantity)
+  } else {
+    0
+  })
+}
+
 pub fn purchases(house: House, stage: Stage) -> List<Purchase> {
   spec can_be_fresh = every step in stage.steps { can_stay_fresh(house, step.job) }
 
@@ -48,9 +56,53 @@ pub fn purchases(house: House, stage: Stage) -> List<Purchase> {
   claim every purchase in result { stage.from <= purchase.day }
   claim result.map(it => it.supply) == stage.steps.flat_map(step => house.supplies(step.job))
 
-  stage.steps.flat_map(
-    step => house.supplies(step.job).map(supply => purchase_for(stage, step, supply))
-  )
+  // Each job's own materials are bought for it, so it's that job's dates that they have to last
+  // for.
+  claim every step in stage.steps {
+    every material: Material {
+      amount_for(result, step, material) == quantity_used(house, step.job, material)
+    }
+  }
+
+  claim result.sum(it => it.supply.material.price * it.supply.quantity)
+    == stage.steps.sum(step => materials_cost(house, step.job))
+
+  var bought = List<Purchase>()
+  for index, step in stage.steps {
+    invariant every at, it in stage.steps {
+      every material: Material {
+        amount_for(bought, it, material)
+          == if at < index { quantity_used(house, it.job, material) } else { 0 }
+      }
+    }
+
+    invariant bought.sum(it => it.supply.material.price * it.supply.quantity)
+      == stage.steps[..index].sum(it => materials_cost(house, it.job))
+
+    bought.append(purchases_for(house, stage, step))
+  }
+
+  bought
+}
+
+fn purchases_for(house: House, stage: Stage, step: Step) -> List<Purchase> {
+  proved require stage.from <= step.from
+  claim every other: Step {
+    every material: Material {
+      amount_for(result, other, material)
+        == if other == step { quantity_used(house, step.job, material) } else { 0 }
+    }
+  }
+
+  claim result.sum(it => it.supply.material.price * it.supply.quantity)
+    == materials_cost(house, step.job)
+  claim result.map(it => it.supply) == house.supplies(step.job)
+  claim every purchase in result { stage.from <= purchase.day }
+  claim if can_stay_fresh(house, step.job) {
+    every purchase in result { is_timely(purchase) }
+  }
+
+  house.supplies(step.job).map(supply => purchase_for(stage, step, supply))
 }
 
 // A line of the materials list, which is all that's bought of one material on one day.
@@ -74,7 +126,26 @@ spec fn amount_bought(bought: [Purchase], day: Day, material: Material) -> Int {
   })
 }
 
-pub fn materials_list(house: House, stage: Stage) -> List<Line> { gather(purchases(house, stage)) }
+pub spec fn cost_listed(lines: [Line]) -> Int {
+  lines.sum(line => line.material.price * line.quantity)
+}
+
+pub fn materials_list(house: House, stage: Stage) -> List<Line> {
+  claim every day: Day {
+    every material: Material {
+      amount_listed(result, day, material) == amount_bought(purchases(house, stage), day, material)
+    }
+  }
+
+  claim every later, line in result {
+    every earlier in 0..later { result[earlier].day <= line.day }
+  }
+
+  claim every line in result { line.quantity > 0 and stage.from <= line.day }
+  claim cost_listed(result) == stage.steps.sum(step => materials_cost(house, step.job))
+
+  gather(purchases(house, stage))
+}
 
 fn gather(bought: [Purchase]) -> List<Line> {
   // Gathering moves nothing to another day, and neither adds nor loses anything.
@@ -83,6 +154,8 @@ fn gather(bought: [Purchase]) -> List<Line> {
       amount_listed(result, day, material) == amount_bought(bought, day, material)
     }
   }
+
+  claim cost_listed(result) == bought.sum(it => it.supply.material.price * it.supply.quantity)
 
   var lines = List<Line>()
   for purchase in bought {

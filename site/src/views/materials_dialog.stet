@@ -32,6 +32,7 @@ action copy_list(message: Text) {
 
 pub view MaterialsDialog(house: House, summary: StageReport, on.close) {
   live deliveries = materials.deliveries(house, summary.stage)
+  live bill = materials.bill(house, summary.stage)
 
   <dialog.Dialog
     class="wide-dialog"
@@ -47,9 +48,9 @@ pub view MaterialsDialog(house: House, summary: StageReport, on.close) {
       <DeliveryTable delivery={delivery} is_held_back={delivery.day > summary.stage.from}/>
     }
     <dl class="totals">
-      <div><dt>"Materials"</dt><dd>{shillings(@deliveries.sum(it => it.cost()))}</dd></div>
+      <div><dt>"Materials"</dt><dd>{shillings(@bill.materials)}</dd></div>
       <div>
-        <dt>"Labour and other costs"</dt><dd>{shillings(materials.labour(summary.stage))}</dd>
+        <dt>"Labour and other costs"</dt><dd>{shillings(@bill.labour)}</dd>
       </div>
       <div>
         <dt>"Have in hand on {wording.date(summary.stage.from)}"</dt>
