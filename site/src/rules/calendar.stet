@@ -49,8 +49,8 @@ pub fn Rains.falls_on(self, day: Day) -> Bool {
 }
 
 pub fn Rains.first_between(self, from: Day, to: Day) -> Day? {
-  claim (result is none) == every day in from..to { not @falls_on(day) }
-  claim if result is some(first) { from <= first < to and @falls_on(first) }
+  claim (result is none) == every day in from..to { not is_rainy(self, day) }
+  claim if result is some(first) { from <= first < to and is_rainy(self, first) }
 
   for day in from..to {
     if @falls_on(day) { return day }

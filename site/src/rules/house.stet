@@ -202,12 +202,30 @@ pub fn House.can_live_in(self, ids: [RoomId]) -> Bool {
 
 // Whether these rooms would be enough, if they all counted.
 pub fn House.would_meet_needs(self, ids: [RoomId]) -> Bool {
+  claim result == meets_needs(self, ids)
+
   rooms = @rooms.filter(room => ids.has(room.id))
   not rooms.is_empty()
     and @rooms.all(room => not room.is_required or ids.has(room.id))
     and rooms.sum(room => room.sleeps) >= @needs.beds
     and (not @needs.kitchen or rooms.any(room => room.has_kitchen))
     and (not @needs.toilet or rooms.any(room => room.has_toilet))
+}
+
+// The same, as the claims put it.
+pub spec fn meets_needs(house: House, ids: [RoomId]) -> Bool {
+  (any room in house.rooms { ids.has(room.id) })
+    and (every room in house.rooms {
+      if room.is_required { ids.has(room.id) }
+    })
+    and house.needs.beds
+      <= house.rooms.sum(room => if ids.has(room.id) { Int(room.sleeps) } else { 0 })
+    and (if house.needs.kitchen {
+      any room in house.rooms { ids.has(room.id) and room.has_kitchen }
+    })
+    and (if house.needs.toilet {
+      any room in house.rooms { ids.has(room.id) and room.has_toilet }
+    })
 }
 
 // Whether the family has to wait for this job before it lives in these rooms.

@@ -1,12 +1,12 @@
 // The rules that every plan keeps. Only `approve` can make a Plan.
 import time
-import ./calendar { Day }
+import ./calendar { Day, is_rainy }
 import ./funds
 import ./money_due { received_by }
-import ./house { JobId }
-import ./schedule { Schedule, is_built, is_exposed, is_pause, spent_by }
+import ./house { JobId, holds_up, meets_needs }
+import ./schedule { Schedule, is_built, is_exposed, is_finished, is_pause, spent_by }
 import ./shopping
-import ./stage { Stage, can_stay_fresh }
+import ./stage { Stage, can_stay_fresh, fits_shelf_lives }
 
 pub type Plan { pub readonly schedule: Schedule }
   claim has_only_unfinished_jobs(@schedule)
@@ -24,7 +24,11 @@ pub type Plan { pub readonly schedule: Schedule }
 // Every step is one of the house's jobs, just as it was entered, and pinned work isn't done again.
 spec fn has_only_unfinished_jobs(schedule: Schedule) -> Bool {
   every stage in schedule.stages {
-    every step in stage.steps { schedule.house.jobs.has(step.job) and step.job.pin is none }
+    every step in stage.steps {
+      schedule.house.jobs.has(step.job) and every job in schedule.house.jobs {
+        if job.id == step.job.id { job.pin is none }
+      }
+    }
   }
 }
 
@@ -61,7 +65,7 @@ spec fn keeps_to_its_dates(schedule: Schedule) -> Bool {
 spec fn builds_in_order(schedule: Schedule) -> Bool {
   every stage in schedule.stages {
     every step in stage.steps {
-      every id in step.job.rests_on { schedule.has_finished(id, step.from) }
+      every id in step.job.rests_on { is_finished(schedule, id, step.from) }
     }
   }
 }
@@ -76,8 +80,8 @@ spec fn ends_stages_covered(schedule: Schedule) -> Bool {
 // This includes the wait before the first stage, and all the time after the last.
 spec fn never_pauses_exposed(schedule: Schedule) -> Bool {
   every day: time.DayNumber {
-    if day >= schedule.house.first_day()
-        and schedule.house.rains.falls_on(day)
+    if day >= time.epoch_day(schedule.house.start)
+        and is_rainy(schedule.house.rains, day)
         and is_pause(schedule, day) {
       every job in schedule.house.jobs { not is_exposed(schedule, job, day) }
     }
@@ -86,15 +90,15 @@ spec fn never_pauses_exposed(schedule: Schedule) -> Bool {
 
 spec fn can_buy_fresh(schedule: Schedule) -> Bool {
   every stage in schedule.stages {
-    every step in stage.steps { can_stay_fresh(schedule.house, step.job) }
+    every step in stage.steps { fits_shelf_lives(schedule.house, step.job) }
   }
 }
 
 // The family isn't told to give up its rented home before the new one is ready.
 spec fn moves_into_finished_rooms(schedule: Schedule) -> Bool {
   move = schedule.move else return true
-  schedule.house.can_live_in(move.rooms) and every job in schedule.house.jobs {
-    if job.is_needed_for(move.rooms) { schedule.has_finished(job.id, move.day) }
+  meets_needs(schedule.house, move.rooms) and every job in schedule.house.jobs {
+    if any room in move.rooms { holds_up(job, room) } { is_finished(schedule, job.id, move.day) }
   }
 }
 
@@ -132,7 +136,9 @@ pub fn approve(take schedule: Schedule) -> Plan {
 
 fn has_stray_job(schedule: Schedule) -> Bool {
   schedule.stages.any(stage => {
-    stage.steps.any(step => step.job.is_done() or not schedule.house.jobs.has(step.job))
+    stage.steps.any(
+      step => schedule.house.is_done(step.job.id) or not schedule.house.jobs.has(step.job)
+    )
   })
 }
 

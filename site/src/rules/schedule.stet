@@ -25,20 +25,31 @@ pub fn Schedule.outlays(self) -> List<Payment> {
 
 // Whether a job is finished as this day dawns.
 pub fn Schedule.has_finished(self, id: JobId, day: Day) -> Bool {
+  claim result == is_finished(self, id, day)
+
   @house.is_done(id)
     or @stages.any(stage => stage.steps.any(step => step.job.id == id and step.to() <= day))
 }
 
+// The same, as the claims put it.
+pub spec fn is_finished(schedule: Schedule, id: JobId, day: Day) -> Bool {
+  (any job in schedule.house.jobs { job.id == id and job.pin is not none })
+    or any stage in schedule.stages {
+      any step in stage.steps { step.job.id == id and step.from + step.job.days <= day }
+    }
+}
+
 // Whether a job has been begun as this day dawns.
-pub fn Schedule.has_begun(self, job: Job, day: Day) -> Bool {
-  job.is_done()
-    or @stages.any(stage => stage.steps.any(step => step.job == job and step.from < day))
+pub spec fn is_begun(schedule: Schedule, job: Job, day: Day) -> Bool {
+  job.pin is not none or any stage in schedule.stages {
+    any step in stage.steps { step.job == job and step.from < day }
+  }
 }
 
 // What has to be true before the family is told that a room is ready, or to move into it.
 pub spec fn is_built(schedule: Schedule, room: RoomId, day: Day) -> Bool {
   (any job in schedule.house.jobs { holds_up(job, room) }) and every job in schedule.house.jobs {
-    if holds_up(job, room) { schedule.has_finished(job.id, day) }
+    if holds_up(job, room) { is_finished(schedule, job.id, day) }
   }
 }
 
@@ -46,11 +57,11 @@ pub spec fn is_built(schedule: Schedule, room: RoomId, day: Day) -> Bool {
 pub spec fn is_exposed(schedule: Schedule, job: Job, day: Day) -> Bool {
   cover = job.covered_by else return false
   if job.pin is some(pin) and pin.is_sheltered { return false }
-  schedule.has_begun(job, day) and not schedule.has_finished(cover, day)
+  is_begun(schedule, job, day) and not is_finished(schedule, cover, day)
 }
 
 pub spec fn is_pause(schedule: Schedule, day: Day) -> Bool {
   every stage in schedule.stages {
-    every step in stage.steps { day < step.from or step.to() <= day }
+    every step in stage.steps { day < step.from or step.from + step.job.days <= day }
   }
 }

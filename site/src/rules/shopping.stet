@@ -1,7 +1,7 @@
 // What to buy for a stage, and when.
 import ./calendar { Day }
 import ./house { House, Material, Supply, materials_cost, quantity_used }
-import ./stage { Stage, Step, can_stay_fresh }
+import ./stage { Stage, Step, fits_shelf_lives }
 
 // One material for one job.
 pub data Purchase { day: Day, supply: Supply, step: Step }
@@ -10,7 +10,7 @@ pub data Purchase { day: Day, supply: Supply, step: Step }
 pub spec fn is_timely(purchase: Purchase) -> Bool {
   purchase.day <= purchase.step.from
     and if purchase.supply.material.shelf_life is some(limit) {
-      purchase.step.to() - purchase.day <= limit
+      purchase.step.from + purchase.step.job.days - purchase.day <= limit
     } else {
       true
     }
@@ -46,7 +46,7 @@ spec fn amount_for(bought: [Purchase], step: Step, material: Material) -> Int {
 }
 
 pub fn purchases(house: House, stage: Stage) -> List<Purchase> {
-  spec can_be_fresh = every step in stage.steps { can_stay_fresh(house, step.job) }
+  spec can_be_fresh = every step in stage.steps { fits_shelf_lives(house, step.job) }
 
   claim if can_be_fresh {
     every purchase in result { is_timely(purchase) }
@@ -98,7 +98,7 @@ fn purchases_for(house: House, stage: Stage, step: Step) -> List<Purchase> {
     == materials_cost(house, step.job)
   claim result.map(it => it.supply) == house.supplies(step.job)
   claim every purchase in result { stage.from <= purchase.day }
-  claim if can_stay_fresh(house, step.job) {
+  claim if fits_shelf_lives(house, step.job) {
     every purchase in result { is_timely(purchase) }
   }
 

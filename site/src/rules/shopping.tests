@@ -1,4 +1,5 @@
 import ./samples { cottage, day }
+import ./stage { can_stay_fresh }
 
 // The walls take 25 days and the roof 10 more, so the roof's cement would be 35 days old.
 fn list_with(shelf_life: Int) -> List<Text> {

@@ -8,14 +8,14 @@ pub fn Step.to(self) -> Day { @from + @job.days }
 
 pub type Stage { pub readonly from: Day, pub readonly to: Day, pub readonly steps: List<Step> }
   claim @from <= @to
-  claim every step in @steps { @from <= step.from and step.to() <= @to }
+  claim every step in @steps { @from <= step.from and step.from + step.job.days <= @to }
   // One job is done at a time.
   claim every later, step in @steps {
-    every earlier in 0..later { @steps[earlier].to() <= step.from }
+    every earlier in 0..later { @steps[earlier].from + @steps[earlier].job.days <= step.from }
   }
   // No pause hides inside a stage.
   claim every day in @from..@to {
-    any step in @steps { step.from <= day < step.to() }
+    any step in @steps { step.from <= day < step.from + step.job.days }
   }
 
 pub fn Stage.new(from: Day, jobs: [Job]) -> Stage {
@@ -44,5 +44,16 @@ pub fn Stage.cost(self, house: House) -> Int {
 
 // Whether each of a job's materials, bought on its first day, is still good on its last.
 pub fn can_stay_fresh(house: House, job: Job) -> Bool {
+  claim result == fits_shelf_lives(house, job)
+
   house.supplies(job).all(supply => supply.material.keeps_for(job.days))
+}
+
+// The same, as the claims put it.
+pub spec fn fits_shelf_lives(house: House, job: Job) -> Bool {
+  every use in job.uses {
+    if house.materials.first_where(it => it.id == use.material)?.shelf_life is some(limit) {
+      job.days <= limit
+    }
+  }
 }
