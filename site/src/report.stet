@@ -4,7 +4,8 @@ import ./rules/calendar { Day }
 import ./rules/funds
 import ./rules/house { House, Job, Room }
 import ./rules/plan { Plan }
-import ./rules/stage { Stage, Step }
+import ./rules/rain_warning { gets_wet_in, rained_on }
+import ./rules/stage { Stage }
 
 // Why a stage doesn't begin as soon as the builders are free.
 pub type Reason = saving | weather
@@ -25,6 +26,13 @@ pub data StageReport {
 }
 
 pub fn stages(plan: Plan) -> List<StageReport> {
+  claim result.map(it => it.stage) == plan.schedule.stages
+  claim every it in result {
+    every job in plan.schedule.house.jobs {
+      it.rained_on.has(job) == gets_wet_in(plan.schedule, job, it.stage)
+    }
+  }
+
   schedule = plan.schedule
   house = schedule.house
   (payments, outlays) = (schedule.payments(), schedule.outlays())
@@ -50,7 +58,7 @@ pub fn stages(plan: Plan) -> List<StageReport> {
       cost: stage.cost(house),
       left_over: funds.total_by(payments, stage.from) - spent,
       pause_before: if pause.days > 0 { pause } else { none },
-      rained_on: rained_on(house, stage),
+      rained_on: rained_on(plan, stage),
       rooms_finished: finished.map(it => it.0),
       ends_with_move: schedule.move?.day == stage.to,
     })
@@ -59,14 +67,6 @@ pub fn stages(plan: Plan) -> List<StageReport> {
   }
 
   reports
-}
-
-fn rained_on(house: House, stage: Stage) -> List<Job> {
-  already_open = house.standing_open().map(job => Step { job, from: stage.from })
-  (already_open + stage.steps).filter_map(step => {
-    cover = try stage.steps.first_where(other => other.job.id == step.job.cover())
-    if house.rains.days_between(step.from, cover.to()) > 0 { step.job } else { none }
-  })
 }
 
 // What the unfinished jobs cost at today's prices.

@@ -270,3 +270,27 @@ test "adding a room that doesn't count changes no stage, sum or date" (
     expect after == before
   }
 }
+
+test "a stage warns of just the jobs that a day-by-day diary sees rain on" (seed: Seed) {
+  set_time_limit(120s)
+  house = house_from(seed)
+  :planned(plan) = planner.outlook(house) else return
+  var begun = Set.of(house.jobs.filter(it => it.pin is not none).map(it => it.id))
+  var done = copy begun
+  for summary in report.stages(plan) {
+    var wet = Set<JobId>()
+    for step in summary.stage.steps {
+      begun.add(step.job.id)
+      open = house.jobs.filter(
+        it => begun.has(it.id) and it.covered_by is some(cover) and not done.has(cover)
+      )
+      for day in step.from..step.from + step.job.days {
+        if house.rains.months.has(calendar.date_of(day).month) { wet.extend(open.map(it => it.id)) }
+      }
+
+      done.add(step.job.id)
+    }
+
+    expect summary.rained_on.map(it => Int(it.id)).sorted() == wet.map(id => Int(id)).sorted()
+  }
+}

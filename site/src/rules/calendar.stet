@@ -61,6 +61,7 @@ pub fn Rains.first_between(self, from: Day, to: Day) -> Day? {
 
 pub fn Rains.days_between(self, from: Day, to: Day) -> Int {
   claim result == range_list(from, to).count(day => is_rainy(self, day))
+  claim (result > 0) == any day in from..to { is_rainy(self, day) }
 
   var day = from, count = 0
   while day < to {

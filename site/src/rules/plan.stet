@@ -6,7 +6,7 @@ import ./money_due { received_by }
 import ./house { JobId, holds_up, meets_needs }
 import ./schedule { Schedule, is_built, is_exposed, is_finished, is_pause, spent_by }
 import ./shopping
-import ./stage { Stage, can_stay_fresh, fits_shelf_lives }
+import ./stage { Stage, Step, can_stay_fresh, fits_shelf_lives }
 
 pub type Plan { pub readonly schedule: Schedule }
   claim has_only_unfinished_jobs(@schedule)
@@ -232,5 +232,27 @@ pub proof fn buys_in_time(plan: Plan) {
     every purchase in shopping.purchases(plan.schedule.house, stage) {
       shopping.is_timely(purchase)
     }
+  }
+}
+
+// No stage has another step for this step's job.
+pub proof fn is_only_step(plan: Plan, stage: Stage, step: Step, other: Stage) {
+  require plan.schedule.stages.has(stage) and stage.steps.has(step)
+  require plan.schedule.stages.has(other)
+  claim every it in other.steps {
+    if it.job.id == step.job.id { it == step }
+  }
+
+  stages = plan.schedule.stages
+  id = step.job.id
+  prove times_planned(stages, id) <= 1
+  at = stages.find(stage) else return
+  sum_without(stages, at, it => it.steps.count(planned => planned.job.id == id))
+  prove stage.steps.count(it => it.job.id == id) >= 1
+  if stage != other {
+    prove stages.without(at).has(other)
+    prove other.steps.count(it => it.job.id == id) == 0
+  } else {
+    prove stage.steps.count(it => it.job.id == id) <= 1
   }
 }

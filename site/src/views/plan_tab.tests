@@ -2,7 +2,7 @@ import json
 import test_tabs { css }
 import ../pages { headline, open_with, stage_dates }
 import ../rules/calendar { Rains }
-import ../rules/house { House }
+import ../rules/house { House, JobId }
 import ../rules/samples { cottage, date }
 
 with test_tabs
@@ -41,6 +41,21 @@ test "a stage that can't keep out of the rain says so" {
   })
 
   expect tab.has_text(css("#stage-2 .alert"), "Rain may fall on Walls during this stage.")
+}
+
+test "the warning names each job that rain may fall on, and is on their stage alone" {
+  var house = House {
+    ..cottage(),
+    rains: Rains { months: [1, 2, 3, 4, 5, 6, 7, 8, 9, 10, 11, 12] },
+  }
+
+  house.jobs[0].covered_by = JobId(3)
+  tab = open_with(house)
+  expect tab.count(css(".stage")) == 2
+  expect tab.texts(css("#stage-1 .alert")) == [
+    "Rain may fall on Foundation and Walls during this stage. Keep tarpaulins ready, and don't stop until it's covered.",
+  ]
+  expect tab.count(css(".stage .alert")) == 1
 }
 
 test "the calendar puts each stage over its own months" {

@@ -1,0 +1,128 @@
+// A plan never pauses with work open to the rain, but its builders may have to work through some.
+// This finds the jobs that a stage has to warn of.
+import time
+import ./calendar { Day, is_rainy }
+import ./house { Job, JobId }
+import ./plan { Plan, is_only_step }
+import ./schedule { Schedule, is_begun, is_finished }
+import ./stage { Stage, Step }
+
+// Rain falls on vulnerable work that has been begun, even that morning, and isn't yet covered.
+pub spec fn gets_wet(schedule: Schedule, job: Job, day: Day) -> Bool {
+  cover = job.covered_by else return false
+  if job.pin is some(pin) and pin.is_sheltered { return false }
+  is_rainy(schedule.house.rains, day)
+    and is_begun(schedule, job, day + 1)
+    and not is_finished(schedule, cover, day)
+}
+
+pub spec fn gets_wet_in(schedule: Schedule, job: Job, stage: Stage) -> Bool {
+  any day in stage.from..stage.to { gets_wet(schedule, job, day) }
+}
+
+pub fn rained_on(plan: Plan, stage: Stage) -> List<Job> {
+  proved require plan.schedule.stages.has(stage)
+  claim every job in plan.schedule.house.jobs {
+    if gets_wet_in(plan.schedule, job, stage) { result.has(job) }
+  }
+
+  claim every job in result {
+    plan.schedule.house.jobs.has(job) and gets_wet_in(plan.schedule, job, stage)
+  }
+
+  already_open = plan.schedule.house.standing_open().map(job => Step { job, from: stage.from })
+  prove every job in plan.schedule.house.jobs {
+    if gets_wet_in(plan.schedule, job, stage) {
+      any step in already_open + stage.steps { step.job == job }
+    }
+  } by {
+    is_open_or_in_stage(plan, stage, job)
+  }
+
+  var found = List<Job>()
+  steps = already_open + stage.steps
+  for index, step in steps {
+    invariant every job in found {
+      plan.schedule.house.jobs.has(job) and gets_wet_in(plan.schedule, job, stage)
+    }
+
+    invariant every it in steps[..index] {
+      if gets_wet_in(plan.schedule, it.job, stage) { found.has(it.job) }
+    }
+
+    if is_rained_on(plan, stage, step) { found.push(step.job) }
+  }
+
+  found
+}
+
+fn is_rained_on(plan: Plan, stage: Stage, step: Step) -> Bool {
+  proved require plan.schedule.stages.has(stage) and plan.schedule.house.jobs.has(step.job)
+  proved require stage.steps.has(step) or (step.job.pin is not none and step.from == stage.from)
+  claim result == gets_wet_in(plan.schedule, step.job, stage)
+
+  prove every day in stage.from..stage.to {
+    is_begun(plan.schedule, step.job, day + 1) == (step.from <= day)
+  } by {
+    if stage.steps.has(step) { has_only_these_dates(plan, stage, step, day + 1) }
+  }
+
+  id = step.job.cover() else return false
+  prove if gets_wet_in(plan.schedule, step.job, stage) {
+    any other in stage.steps { other.job.id == id }
+  } by {
+    is_covered_in_stage(plan, stage, step.job, id)
+  }
+
+  cover = stage.steps.first_where(other => other.job.id == id) else return false
+  prove every day in stage.from..stage.to {
+    is_finished(plan.schedule, id, day) == (cover.from + cover.job.days <= day)
+  } by {
+    has_only_these_dates(plan, stage, cover, day)
+  }
+
+  prove every day in stage.from..stage.to {
+    gets_wet(plan.schedule, step.job, day)
+      == (is_rainy(plan.schedule.house.rains, day)
+        and step.from <= day < cover.from + cover.job.days)
+  }
+
+  plan.schedule.house.rains.days_between(step.from, cover.to()) > 0
+}
+
+// A plan does no job twice, so one step says when its job is begun and finished.
+proof fn has_only_these_dates(plan: Plan, stage: Stage, step: Step, day: Day) {
+  require plan.schedule.stages.has(stage) and stage.steps.has(step)
+  claim is_begun(plan.schedule, step.job, day) == (step.from < day)
+  claim is_finished(plan.schedule, step.job.id, day) == (step.from + step.job.days <= day)
+
+  prove every other in plan.schedule.stages {
+    every it in other.steps {
+      if it.job.id == step.job.id { it == step }
+    }
+  } by {
+    is_only_step(plan, stage, step, other)
+  }
+}
+
+// Earlier stages left nothing open, and later ones haven't begun.
+proof fn is_open_or_in_stage(plan: Plan, stage: Stage, job: Job) {
+  require plan.schedule.stages.has(stage) and plan.schedule.house.jobs.has(job)
+  require gets_wet_in(plan.schedule, job, stage)
+  claim job.pin is not none or any step in stage.steps { step.job == job }
+}
+
+// The stage leaves nothing open, so it has the cover.
+proof fn is_covered_in_stage(plan: Plan, stage: Stage, job: Job, cover: JobId) {
+  require plan.schedule.stages.has(stage) and plan.schedule.house.jobs.has(job)
+  require gets_wet_in(plan.schedule, job, stage) and job.covered_by == cover
+  claim any step in stage.steps { step.job.id == cover }
+}
+
+// Whenever rain falls on open work, it's during some stage, whose warning then names that work.
+pub proof fn rain_only_harms_during_stages(plan: Plan, job: Job, day: time.DayNumber) {
+  require plan.schedule.house.jobs.has(job) and day >= time.epoch_day(plan.schedule.house.start)
+  claim if gets_wet(plan.schedule, job, day) {
+    any stage in plan.schedule.stages { stage.from <= day < stage.to }
+  }
+}
