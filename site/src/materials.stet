@@ -1,7 +1,7 @@
 // A stage's materials list, as the page shows it and as it's sent to a hardware shop.
 import ./rules/calendar { Day }
 import ./rules/house { House }
-import ./rules/shopping { Line, cost_listed }
+import ./rules/shopping { Line, Purchase, cost_listed, is_timely }
 import ./rules/stage { Stage, price_of }
 import ./wording { shillings }
 
@@ -58,9 +58,47 @@ pub fn amount(line: Line) -> Text {
 }
 
 // The last day on which a perishable can be used.
-pub fn use_by(line: Line) -> Day? { line.day + (try line.material.shelf_life) - 1 }
+pub fn use_by(line: Line) -> Day? {
+  claim (result is none) == (line.material.shelf_life is none)
+
+  // A day is within the date just if the material is no older than its shelf life at that day's
+  // end.
+  claim if result is some(last) and line.material.shelf_life is some(limit) {
+    every day: Day { (day <= last) == (day + 1 - line.day <= limit) }
+  }
+
+  line.day + (try line.material.shelf_life) - 1
+}
+
+// The date on the list never comes before the last day of a job that the line is bought for.
+pub proof fn lasts_for_its_job(purchase: Purchase, line: Line) {
+  require is_timely(purchase)
+    and line.day == purchase.day
+    and line.material == purchase.supply.material
+  claim if use_by(line) returns some(last) {
+    purchase.step.from + purchase.step.job.days - 1 <= last
+  }
+}
+
+spec fn order_for(delivery: Delivery) -> [u8] {
+  "\nBuy on {wording.date(delivery.day)}\n".bytes + delivery.lines.flat_map(line => entry_for(line))
+}
+
+spec fn entry_for(line: Line) -> [u8] {
+  material = line.material
+  "- {material.name}: ".bytes
+    + decimal_with_commas(line.quantity)
+    + (if material.unit.is_empty() { "".bytes } else { " × {material.unit}".bytes })
+    + ", KSh ".bytes
+    + decimal_with_commas(line.quantity * material.price)
+    + "\n".bytes
+}
 
 pub fn as_message(house: House, number: Int, stage: Stage) -> Text {
+  claim result
+    == "{house.name}: materials for stage {number}\n".bytes
+      + deliveries(house, stage).flat_map(it => order_for(it))
+
   var message = "{house.name}: materials for stage {number}\n"
   for delivery in deliveries(house, stage) {
     message.add("\nBuy on {wording.date(delivery.day)}\n")

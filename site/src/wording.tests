@@ -10,3 +10,14 @@ expect [1, 13, 14, 73, 91, 365, 730, 761].map(duration) == [
 ]
 
 expect list([]) == "" and list(["a"]) == "a" and list(["a", "b", "c"]) == "a, b and c"
+
+type Offset = Int where 0 <= it <= 46_000
+
+// The claim on the copied message takes its dates from here.
+test "a date that's written reads back as the same day" (offset: Offset) {
+  written = day("2000-01-01") + offset
+  [number, name, year] = date(written).split(' ').list() else panic("it hasn't three parts")
+  names = ["Jan", "Feb", "Mar", "Apr", "May", "Jun", "Jul", "Aug", "Sep", "Oct", "Nov", "Dec"]
+  found = time.Date.of(year.to_int() else 0, (names.find(name) else -1) + 1, number.to_int() else 0)
+  expect found?.day_number() == written
+}

@@ -1,13 +1,13 @@
 // Plans generated houses, and lives through each plan a day at a time. The diary shares no code
 // with the planner or with the rules that approve its plans.
+import ../materials
 import ../report
 import ../rules/calendar { Date, Day, Rains }
 import ../rules/house {
-  House, Income, Job, JobId, MaterialId, Needs, Pin, Repeat, Room, RoomId, Use,
+  House, Income, Job, JobId, Material, MaterialId, Needs, Pin, Repeat, Room, RoomId, Use,
 }
 import ../rules/samples { cottage, date, income, job }
 import ../rules/schedule { Schedule }
-import ../rules/shopping
 import ../scene
 import ./first_rooms
 import ./planner
@@ -18,7 +18,7 @@ type Pick = Int where 0 <= it <= 9
 data JobSeed {
   days: Pick,
   labour: Pick,
-  bags: Few,
+  uses: [(Few, Few); 3],
   rests_on: (Pick, Pick),
   cover: Pick?,
   room: Few,
@@ -69,7 +69,9 @@ fn job_from(seed: JobSeed, id: Int) -> Job {
       seed.labour * 9_000,
       [seed.rests_on.0, seed.rests_on.1].filter(it => it < id).map(it => Int(it)),
     ),
-    uses: if seed.bags > 0 { [Use { material: MaterialId(1), quantity: seed.bags }] } else { [] },
+    uses: seed.uses
+      .filter(it => it.1 > 0)
+      .map(((kind, quantity)) => Use { material: MaterialId(kind % 3 + 1), quantity }),
     covered_by: if seed.cover is some(other) and other < 8 and other != id {
       JobId(other)
     } else {
@@ -100,6 +102,14 @@ fn house_from(seed: Seed) -> House {
   }
 
   house.materials[0].shelf_life = 90 - seed.shelf_life * 6
+  house.materials.push(Material {
+    id: MaterialId(3),
+    name: "Lime",
+    unit: "",
+    price: 730,
+    shelf_life: 70 - seed.shelf_life * 3,
+  })
+
   for id, (sleeps, has_kitchen, has_toilet) in seed.rooms {
     house.rooms.push(Room { id: RoomId(id), name: "Room {id}", sleeps, has_kitchen, has_toilet })
   }
@@ -124,19 +134,30 @@ fn money_in(house: House, move_day: Day?, day: Day) -> Int {
   paying.sum(it => it.amount) + if saves_rent { house.rent } else { 0 }
 }
 
+// One of anything that's on the site, with the date that the list gave for it.
+data Bag { material: Material, bought: Day, use_by: Day? }
+
+fn Bag.is_good_on(self, day: Day) -> Bool {
+  is_good = day - @bought < (@material.shelf_life else Int.max_value())
+  expect is_good == (day <= (@use_by else day))
+  is_good
+}
+
 fn live_through(schedule: Schedule) {
   house = schedule.house
   steps = schedule.stages.flat_map(stage => stage.steps)
-  lines = schedule.stages.flat_map(stage => shopping.materials_list(house, stage))
+  deliveries = schedule.stages.flat_map(stage => materials.deliveries(house, stage))
   var done = Set.of(house.jobs.filter(it => it.pin is not none).map(it => it.id))
-  var cash: Int = house.savings, bags = List<Int>()  // Each bag is the day that it was bought.
+  var cash: Int = house.savings, bags = List<Bag>()
 
   for day in house.first_day()..(steps.last()?.from else house.first_day()) + 430 {
     if day > house.first_day() { cash += money_in(house, schedule.move?.day, day) }
-    for line in lines {
-      if line.day == day {
-        cash -= line.quantity * 1_000
-        bags.grow_by(line.quantity, day)
+    for delivery in deliveries {
+      if delivery.day != day { continue }
+      for line in delivery.lines {
+        material = house.materials[Int(line.material.id) - 1]
+        cash -= line.quantity * material.price
+        bags.grow_by(line.quantity, Bag { material, bought: day, use_by: materials.use_by(line) })
       }
     }
 
@@ -147,11 +168,15 @@ fn live_through(schedule: Schedule) {
       if day == step.from { cash -= step.job.labour }
       if day == step.from + step.job.days - 1 {
         expect done.add(step.job.id)
-        for _ in 0..step.job.uses.sum(use => use.quantity) {
-          oldest_good = bags.find_where(
-            bought => bought <= step.from and day - bought < (house.materials[0].shelf_life else 0)
-          )
-          _ = bags.remove(oldest_good else panic("there's no fresh cement"))
+        for use in step.job.uses {
+          for _ in 0..use.quantity {
+            oldest_good = bags.find_where(
+              bag => bag.material.id == use.material
+                and bag.bought <= step.from
+                and bag.is_good_on(day)
+            )
+            _ = bags.remove(oldest_good else panic("there's none that's fresh"))
+          }
         }
       }
     } else if house.rains.months.has(calendar.date_of(day).month) {

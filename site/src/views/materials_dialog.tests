@@ -1,4 +1,4 @@
-import test_tabs { css }
+import test_tabs { css, open_tab }
 import ../pages { open_with }
 import ../rules/samples { cottage }
 
@@ -49,4 +49,32 @@ test "the list is printed without the page behind it" {
   expect tab.is_visible(css("#stage-1"))
   tab.set_printing(true)
   expect tab.is_visible("Buy on 1 Jun 2027") and not tab.is_visible(css("#stage-1"))
+}
+
+fn number_in(text: Str) -> Int {
+  text.replace("KSh ", "").replace(",", "").to_int() else panic("not a number")
+}
+
+test "for each of the example's stages, the card, the list and the message agree" {
+  set_time_limit(120s)
+  tab = open_tab("/")
+  prices = tab.texts(css(".price strong"))
+  expect prices.size > 3
+  for index, price in prices {
+    tab.click("Materials list for stage {index + 1}")
+    cells = tab.texts(css("dialog td"))
+    rows = cells.chunks(5).list()
+    totals = tab.texts(css(".totals dd"))
+    expect rows.sum(row => number_in(row[4])) == number_in(totals[0])
+    expect number_in(totals[0]) + number_in(totals[1]) == number_in(price) and totals[2] == price
+
+    tab.click("Copy as a message")
+    message = (tab.copied() else "").lines().map(line => "{line}")
+    expect message[0].ends_with("materials for stage {index + 1}")
+    expect message.filter(line => line.starts_with("- "))
+      == rows.map(row => "- {row[0]}: {row[1]}, KSh {row[4]}")
+    expect message.filter(line => line.starts_with("Buy on"))
+      == tab.texts(css("dialog h3")).map(it => it.replace(" Held back to stay fresh", ""))
+    tab.click("Close")
+  }
 }
