@@ -3,9 +3,11 @@ import ./planner/first_rooms
 import ./rules/calendar { Day }
 import ./rules/funds
 import ./rules/house { House, Job, Room }
+import ./rules/money_due { received_by }
 import ./rules/plan { Plan }
 import ./rules/rain_warning { gets_wet_in, rained_on }
-import ./rules/stage { Stage }
+import ./rules/schedule { spent_by }
+import ./rules/stage { Stage, price_of }
 
 // Why a stage doesn't begin as soon as the builders are free.
 pub type Reason = saving | weather
@@ -27,6 +29,14 @@ pub data StageReport {
 
 pub fn stages(plan: Plan) -> List<StageReport> {
   claim result.map(it => it.stage) == plan.schedule.stages
+  claim every it in result { it.cost == price_of(plan.schedule.house, it.stage) }
+  claim every it in result {
+    it.left_over
+      == received_by(plan.schedule.house, plan.schedule.move?.day, it.stage.from)
+        - spent_by(plan.schedule, it.stage.from)
+  }
+
+  claim every it in result { it.left_over >= 0 }
   claim every it in result {
     every job in plan.schedule.house.jobs {
       it.rained_on.has(job) == gets_wet_in(plan.schedule, job, it.stage)

@@ -28,6 +28,9 @@ pub live house = @store.value
 pub live outlook = planner.outlook(@house)
 pub live is_blank = @house.rooms.is_empty() or @house.jobs.is_empty()
 
+// After every event in a page test, the house's parts fit together.
+tested claim changes.is_sound(@house)
+
 // After every event in a page test, the plan is for the house as it now is, and wasn't refused.
 tested claim match @outlook {
   :planned(plan) => plan.schedule.house == @house
@@ -65,9 +68,10 @@ pub fn today() -> Date {
 pub fn new_id() -> Int { Random.below(1 << 48) }
 
 pub fn read_house(text: Str) -> House? {
+  claim if result is some(found) { changes.fits_together(found) }
+
   found = try json.try_decode<House>(text)
-  changes.verify(found) catch _ { return none }
-  found
+  if changes.is_sound(found) { found } else { none }
 }
 
 // Makes a change as one step that can be undone. If it's refused, this says why and returns false.

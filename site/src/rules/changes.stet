@@ -1,13 +1,39 @@
 // The changes that the family makes to its house. Each leaves the parts fitting together, or fails
 // with a sentence that says why it can't.
 import ./calendar { Date }
-import ./house { House, Income, Job, JobId, Material, MaterialId, Pin, Room, RoomId, Shillings }
+import ./house {
+  House, Income, Job, JobId, Material, MaterialId, Pin, Room, RoomId, Shillings, materials_cost,
+}
 
 pub data Refusal { reason: Text }
+
+// The rules look things up by id. So an id that was shared or missing could hide a material's price
+// or its shelf life, or let one job pass for another.
+pub spec fn fits_together(house: House) -> Bool {
+  house.jobs.all_distinct(it => it.id)
+    and house.rooms.all_distinct(it => it.id)
+    and house.materials.all_distinct(it => it.id)
+    and every job in house.jobs {
+      (every use in job.uses {
+        any it in house.materials { it.id == use.material }
+      })
+        and (every id in job.rests_on {
+          any it in house.jobs { it.id == id }
+        })
+        and (if job.covered_by is some(id) {
+          id != job.id and any it in house.jobs { it.id == id }
+        })
+        and if job.room is some(id) {
+          any it in house.rooms { it.id == id }
+        }
+    }
+}
 
 // Fails if the house's parts don't fit together. The forms don't offer such a change, but another
 // tab may have changed the house under a form, and a file may have been edited by hand.
 pub fn verify(house: House) {
+  claim if succeeds { fits_together(house) }
+
   is_repeated = Set.of(house.jobs.map(it => it.id)).size < house.jobs.size
     or Set.of(house.rooms.map(it => it.id)).size < house.rooms.size
     or Set.of(house.materials.map(it => it.id)).size < house.materials.size
@@ -28,6 +54,13 @@ pub fn verify(house: House) {
       fail Refusal { reason: "“{job.name}” can't be covered by a job that it rests on." }
     }
   }
+}
+
+pub fn is_sound(house: House) -> Bool {
+  claim if result { fits_together(house) }
+
+  verify(house) catch _ { return false }
+  true
 }
 
 fn has_loose_end(house: House, job: Job) -> Bool {
@@ -134,6 +167,23 @@ pub fn set_sheltered(edit house: House, ids: [JobId], is_sheltered: Bool) {
 pub data Progress { date: Date, savings: Shillings, done: List<JobId> }
 
 pub fn record_progress(edit house: House, progress: Progress) {
+  claim house
+    == House { ..old house, start: progress.date, savings: progress.savings, jobs: house.jobs }
+  claim house.jobs.size == old house.jobs.size
+
+  // Just the ticked jobs are pinned, each at the cost that it had when it was first ticked.
+  claim every index, job in old house.jobs {
+    house.jobs[index] == Job { ..job, pin: house.jobs[index].pin } and match house.jobs[index].pin {
+      none => not progress.done.has(job.id)
+      some(pin) => progress.done.has(job.id)
+        and if job.pin is some(earlier) {
+          pin == earlier
+        } else {
+          pin.cost == job.labour + materials_cost(old house, job) and not pin.is_sheltered
+        }
+    }
+  }
+
   house.jobs = house.jobs.map(job => Job { ..job, pin: pin_for(house, job, progress.done) })
   (house.start, house.savings) = (progress.date, progress.savings)
 }
