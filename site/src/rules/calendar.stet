@@ -48,6 +48,18 @@ pub fn Rains.falls_on(self, day: Day) -> Bool {
   @months.has(date_of(day).month)
 }
 
+// If it ever rains, it does so again next year.
+pub proof fn rains_come_again(rains: Rains, date: Date) {
+  claim rains.months.is_empty()
+    or any day: time.DayNumber { day >= time.epoch_day(date) and is_rainy(rains, day) }
+
+  month = rains.months.first() else return
+  later = time.Date { year: date.year + 1, month, day: 1 }
+  time.epoch_day_round_trip(later)
+  time.epoch_day_is_monotonic(date, later)
+  prove is_rainy(rains, time.epoch_day(later))
+}
+
 pub fn Rains.first_between(self, from: Day, to: Day) -> Day? {
   claim (result is none) == every day in from..to { not is_rainy(self, day) }
   claim if result is some(first) { from <= first < to and is_rainy(self, first) }

@@ -122,6 +122,20 @@ pub type Breach =
 pub fn approve(take schedule: Schedule) -> Plan {
   claim if succeeds { result.schedule == schedule }
 
+  // Nor does it refuse a schedule that keeps the rules.
+  claim succeeds
+    == (has_only_unfinished_jobs(schedule)
+      and does_no_job_twice(schedule)
+      and is_one_at_a_time(schedule)
+      and never_overspends(schedule)
+      and keeps_to_its_dates(schedule)
+      and builds_in_order(schedule)
+      and ends_stages_covered(schedule)
+      and never_pauses_exposed(schedule)
+      and can_buy_fresh(schedule)
+      and moves_into_finished_rooms(schedule)
+      and moves_only_into_built_rooms(schedule))
+
   if has_stray_job(schedule) { fail Breach.stray_job }
   if repeats_a_job(schedule) { fail Breach.repeated_job }
   if not is_in_sequence(schedule) { fail Breach.overlap }
@@ -143,7 +157,7 @@ fn has_stray_job(schedule: Schedule) -> Bool {
 }
 
 fn repeats_a_job(schedule: Schedule) -> Bool {
-  claim result or does_no_job_twice(schedule)
+  claim result == not does_no_job_twice(schedule)
 
   var seen = Set<JobId>()
   for index, stage in schedule.stages {
@@ -189,8 +203,10 @@ fn is_in_order(schedule: Schedule) -> Bool {
 
 fn is_weatherproof(schedule: Schedule) -> Bool {
   proved require is_one_at_a_time(schedule)
+  proved require has_only_unfinished_jobs(schedule) and keeps_to_its_dates(schedule)
   claim if result { ends_stages_covered(schedule) }
   claim if result { never_pauses_exposed(schedule) }
+  claim result or not ends_stages_covered(schedule) or not never_pauses_exposed(schedule)
 
   covers_new_work(schedule) and covers_pinned_work(schedule)
 }
@@ -208,6 +224,7 @@ fn covers_pinned_work(schedule: Schedule) -> Bool {
   house = schedule.house
   open = house.standing_open()
   if open.is_empty() { return true }
+  proof calendar.rains_come_again(house.rains, house.start)
   first = schedule.stages.first() else return house.rains.months.is_empty()
   house.rains.first_between(house.first_day(), first.from) is none
     and open.all(job => job.cover().map(id => schedule.has_finished(id, first.to)) else true)
