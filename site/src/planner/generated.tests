@@ -319,3 +319,36 @@ test "a stage warns of just the jobs that a day-by-day diary sees rain on" (seed
     expect summary.rained_on.map(it => Int(it.id)).sorted() == wet.map(id => Int(id)).sorted()
   }
 }
+
+test "the sum that's missing to cover pinned work is just what brings a plan back" (seed: Seed) {
+  set_time_limit(120s)
+  var house = house_from(Seed { ..seed, savings: 0, shelf_life: 0 })
+
+  // Few seeds leave pinned work open by themselves.
+  house.jobs[7].pin = Pin { cost: 0 }
+  house.jobs[7].covered_by = JobId(1)
+  :in_danger(danger) = planner.outlook(house) else return
+  :short_of_money(rains_on, cost, in_hand) = danger else panic("every job can be done")
+
+  var received = 0
+  for day in house.first_day()..=rains_on {
+    expect house.rains.months.has(calendar.date_of(day).month) == (day == rains_on)
+    if day > house.first_day() { received += money_in(house, moved_on(house), day) }
+  }
+
+  expect in_hand == received
+  expect planner.outlook(House { ..house, savings: cost - in_hand - 1 }) is :in_danger(_)
+  :planned(plan) =
+    planner.outlook(House { ..house, savings: cost - in_hand }) else panic("there's still no plan")
+  live_through(plan.schedule)
+}
+
+// The plan's first day, if the family can already live in the house.
+fn moved_on(house: House) -> Day? {
+  ready = house.rooms.map(room => room.id).filter(id => {
+    jobs = jobs_awaited(house, id)
+    not jobs.is_empty() and jobs.all(it => it.pin is not none)
+  })
+
+  if house.would_meet_needs(ready) { house.first_day() } else { none }
+}
