@@ -69,3 +69,24 @@ test "two roofs aren't joined in one stage if only one fits the dry season" {
   shell = Burst(house, house.jobs[1..3])
   expect site_of(house).gather(house, [shell, shell]).size == 2
 }
+
+type Length = Int where 1 <= it <= 90
+type DayOfYear = Int where 0 <= it <= 365
+
+test "walls go up on the first day that keeps them dry, whenever there is one" (
+  rains: Rains,
+  lengths: [Length; 3],
+  offset: DayOfYear,
+) {
+  var house = cottage()
+  for index, days in lengths { house.jobs[index].days = days }
+  earliest = day("2027-01-01") + offset
+
+  // The walls stand open from the end of the foundation to the end of the roof.
+  wet = List.filled_by(640, i => rains.months.has(calendar.date_of(earliest + i).month))
+  wait = List
+      .filled_by(365, i => i)
+      .first_where(i => not wet[i + lengths[0]..i + lengths.sum()].has(true))
+    else return
+  expect Burst(house, house.jobs[..3]).driest_start(rains, earliest) == earliest + wait
+}

@@ -55,3 +55,25 @@ test "copied jobs rest on and cover each other, and not the originals" {
   expect house.jobs[4..].map(it => it.rests_on) == [[JobId(1)], [JobId(50)]]
   expect house.jobs[4].covered_by == JobId(51) and not house.jobs[4].is_done()
 }
+
+type Number = Int where 0 <= it <= 5
+
+test "removing any jobs leaves the others in the order that they had" (
+  links: [(Number, Number)],
+  removed: [Number],
+) {
+  jobs = List.filled_by(
+    6,
+    id => job(id, "Job", 1, 1, links.filter(it => it.0 == id and it.1 < id).map(it => Int(it.1))),
+  )
+  before = House { ..cottage(), jobs }
+  ids = removed.map(number => JobId(number))
+  var after = copy before
+  remove_jobs(edit after, ids)
+  verify(after)
+  expect after.jobs.map(it => it.id) == jobs.map(it => it.id).filter(id => not ids.has(id))
+  for it in after.jobs {
+    kept = before.with_supports([it.id]).keys().filter(id => not ids.has(id))
+    expect after.with_supports([it.id]).same_as(Set.of(kept))
+  }
+}
