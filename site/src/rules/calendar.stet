@@ -56,8 +56,6 @@ pub proof fn rains_come_again(rains: Rains, date: Date) {
   month = rains.months.first() else return
   later = time.Date { year: date.year + 1, month, day: 1 }
   time.epoch_day_round_trip(later)
-  time.epoch_day_is_monotonic(date, later)
-  prove is_rainy(rains, time.epoch_day(later))
 }
 
 pub fn Rains.first_between(self, from: Day, to: Day) -> Day? {

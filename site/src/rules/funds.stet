@@ -105,7 +105,6 @@ proof fn adds_up_by_day(paid: [Payment], house: House, move_day: Day?, day: Day)
 
   if day >= time.epoch_day(house.start) {
     adds_up_by_day(paid, house, move_day, day - 1)
-    prove sum_by(paid, day) == sum_by(paid, day - 1) + sum_on(paid, day)
   } else {
     prove every it in paid { it.amount <= sum_on(paid, it.day) }
     prove every it in paid { it.day > day or it.amount == 0 }

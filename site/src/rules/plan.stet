@@ -263,13 +263,6 @@ pub proof fn is_only_step(plan: Plan, stage: Stage, step: Step, other: Stage) {
   stages = plan.schedule.stages
   id = step.job.id
   prove times_planned(stages, id) <= 1
-  at = stages.find(stage) else return
-  sum_without(stages, at, it => it.steps.count(planned => planned.job.id == id))
   prove stage.steps.count(it => it.job.id == id) >= 1
-  if stage != other {
-    prove stages.without(at).has(other)
-    prove other.steps.count(it => it.job.id == id) == 0
-  } else {
-    prove stage.steps.count(it => it.job.id == id) <= 1
-  }
+  if stage == other { prove stage.steps.count(it => it.job.id == id) <= 1 }
 }

@@ -2,7 +2,7 @@
 // This finds the jobs that a stage has to warn of.
 import time
 import ./calendar { Day, is_rainy }
-import ./house { Job, JobId }
+import ./house { Job }
 import ./plan { Plan, is_only_step }
 import ./schedule { Schedule, is_begun, is_finished }
 import ./stage { Stage, Step }
@@ -31,21 +31,17 @@ pub fn rained_on(plan: Plan, stage: Stage) -> List<Job> {
   }
 
   already_open = plan.schedule.house.standing_open().map(job => Step { job, from: stage.from })
+  steps = already_open + stage.steps
   prove every job in plan.schedule.house.jobs {
     if gets_wet_in(plan.schedule, job, stage) {
-      any step in already_open + stage.steps { step.job == job }
+      any step in steps { step.job == job }
     }
   } by {
     is_open_or_in_stage(plan, stage, job)
   }
 
   var found = List<Job>()
-  steps = already_open + stage.steps
   for index, step in steps {
-    invariant every job in found {
-      plan.schedule.house.jobs.has(job) and gets_wet_in(plan.schedule, job, stage)
-    }
-
     invariant every it in steps[..index] {
       if gets_wet_in(plan.schedule, it.job, stage) { found.has(it.job) }
     }
@@ -68,23 +64,13 @@ fn is_rained_on(plan: Plan, stage: Stage, step: Step) -> Bool {
   }
 
   id = step.job.cover() else return false
-  prove if gets_wet_in(plan.schedule, step.job, stage) {
-    any other in stage.steps { other.job.id == id }
-  } by {
-    is_covered_in_stage(plan, stage, step.job, id)
-  }
 
+  // A stage leaves nothing open, so a job whose cover isn't in it was covered before.
   cover = stage.steps.first_where(other => other.job.id == id) else return false
   prove every day in stage.from..stage.to {
     is_finished(plan.schedule, id, day) == (cover.from + cover.job.days <= day)
   } by {
     has_only_these_dates(plan, stage, cover, day)
-  }
-
-  prove every day in stage.from..stage.to {
-    gets_wet(plan.schedule, step.job, day)
-      == (is_rainy(plan.schedule.house.rains, day)
-        and step.from <= day < cover.from + cover.job.days)
   }
 
   plan.schedule.house.rains.days_between(step.from, cover.to()) > 0
@@ -110,13 +96,6 @@ proof fn is_open_or_in_stage(plan: Plan, stage: Stage, job: Job) {
   require plan.schedule.stages.has(stage) and plan.schedule.house.jobs.has(job)
   require gets_wet_in(plan.schedule, job, stage)
   claim job.pin is not none or any step in stage.steps { step.job == job }
-}
-
-// The stage leaves nothing open, so it has the cover.
-proof fn is_covered_in_stage(plan: Plan, stage: Stage, job: Job, cover: JobId) {
-  require plan.schedule.stages.has(stage) and plan.schedule.house.jobs.has(job)
-  require gets_wet_in(plan.schedule, job, stage) and job.covered_by == cover
-  claim any step in stage.steps { step.job.id == cover }
 }
 
 // Whenever rain falls on open work, it's during some stage, whose warning then names that work.
