@@ -42,40 +42,69 @@ all that a room takes,** so one small job is enough to make a room count.
 
 ## The rules that it keeps
 
-The planner only proposes. Each proposal is checked before it's shown (site/src/rules/plan.stet),
-and it's **proved** that a plan which passes that check keeps these rules:
+The planner only proposes. Each proposal is checked before it's shown (site/src/rules/plan.stet).
+
+### Proved
+
+A schedule passes that check if, and only if, it keeps these rules. They're stated in terms of what
+was entered, and call none of the code that the check uses.
 
 - **Money.** On no day has more been spent than has come in, even counting each stage's whole cost
-  on its first day.
-- **Order.** No job begins until all that it rests on is finished. Stages don't overlap, and pinned
-  work isn't planned again.
+  on its first day. What has come in is the money in hand, each income on its own dates, and the rent
+  from the 1st of the month after the move (rules/money_due.stet). A job costs its labour and its
+  materials at the entered prices.
+- **Order.** No planned job begins until all that it rests on is finished. One job is done at a
+  time, no job is done twice, and pinned work isn't planned again.
+- **Dates.** No stage or move comes before the plan's first day, and no stage begins over 25 years
+  (of 365 days) after it.
 - **Rain.** Every stage ends with nothing vulnerable left open. On a rainy day when nobody is
   working, nothing vulnerable is open, and that includes the wait before the first stage and all the
   time after the last. Pinned work that the family says has a temporary cover counts as covered.
-- **Shelf life.** Each job's materials are bought no later than the day it begins, no earlier than
-  its stage, and within their shelf life up to its last day. The materials list has just those
-  amounts, on just those days.
-- **The move.** It waits for at least one job for each chosen room, and by the moving day all such
-  jobs are finished.
+- **Shelf life.** No planned job lasts longer than its materials keep.
+- **The move.** The chosen rooms meet the family's needs. The move waits for at least one job for
+  each of them, and by the moving day all such jobs are finished.
 
-It's also proved that a room is only worked out to be ready, for Rooms or for the drawing, if the
-move would wait for some job for it and all such jobs are finished by that day.
+These are proved of what goes into a plan, and of what's worked out from it:
 
-The proofs are about calls that return. The check and its claims share some helpers that are **only
-tested**: adding up a job's materials and cost, turning incomes and saved rent into dated payments,
-finding a day's month, telling whether a job is finished by a day, and deciding whether rooms meet
-the family's needs.
+- **The house.** The planner's plan is for the house that it was given, unchanged. A house that's
+  read from a file or from storage has no two jobs, rooms or materials with the same id, and no job
+  that names a missing one. Recording progress pins just the ticked jobs, each at its cost when it
+  was first ticked, and changes nothing else but the date and the money in hand.
+- **The materials list.** Each job's own materials are bought no later than the day it begins, no
+  earlier than its stage, and within their shelf life up to its last day. The list has just those
+  amounts, under just those days.
+- **The sums.** The list plus the labour is the stage's cost, which is what the money rule counts.
+  What a stage "leaves" is what has come in less what has been spent, and is never below nothing.
+- **"Use by"** is the last day of the shelf life, counting the day of buying as the first. It's never
+  before the last day of a job that the line is bought for.
+- **The copied message** is that list, line for line, with each amount and cost. How a date is
+  spelled in it is only tested.
+- **The rain warning.** A stage warns of a job if, and only if, rain falls on it while it's open
+  during that stage. From the plan's first day on, rain falls on open work at no other time.
+- **Ready rooms.** A room is only worked out to be ready, for Rooms or for the drawing, if the move
+  would wait for some job for it and all such jobs are finished by that day.
 
-These are only tested too:
+The proofs are about calls that return, and rest on Stet's own calendar. They stop at the values
+that the views are handed, and they trust what was entered, such as that pinned work is really done.
 
-- That the planner's proposals pass the check, and leave no job out when there's money for it. Plans
-  for generated houses are also lived through a day at a time, by a test that keeps its own cash and
-  cement.
-- That vulnerable work is put in dry months.
+### Only tested
+
+- That the planner's proposals pass the check, and leave no job out when there's money for it. The
+  check runs on every replan, so a bad proposal would give a notice, and no plan. Plans for generated
+  houses are also lived through a day at a time, by a test that works out its own pay days and keeps
+  its own cash and materials.
+- That the page gives the planner the house as it now is, and that each change leaves the house's
+  parts fitting together. Both are checked after every event in every page test. On the page, each
+  change is checked for fit before it's saved.
+- That jobs which rest on each other in a ring are refused, and that removing a job keeps the order
+  of the others.
+- That vulnerable work is put in dry months, and that the sum which is said to be missing for open
+  work is exact.
 - That a stage only "finishes" a room that its jobs have built, and that adding a room that doesn't
   count, and that the family can move in without, changes no stage, sum or date.
 - That the move is early. The planner tries the six cheapest sets of rooms that it finds, each in
   three orders. An earlier day may exist.
+- The page's other figures, such as "Rent saved", the chart and the sum in Record progress.
 - All that the page draws, and its forms, saving and undo.
 
 ## Where the brief was silent
@@ -87,7 +116,8 @@ These are only tested too:
 - One job is done at a time, in calendar days. A job is either finished or not begun, so split one
   that's half done. Materials left over on the site aren't counted.
 - A job that lasts longer than its materials keep isn't planned, nor is work that depends on it.
-- A payment dated on or before the plan's first day is taken to be part of the money in hand.
+- A payment dated on or before the plan's first day is taken to be part of the money in hand, and so
+  is any rent saved by then.
 - Rent can go into the building from the 1st of the month after the move. "Rent saved" counts the
   months from the move to the end of this plan.
 - Work that can wait comes after the move, unless no rooms could ever meet the family's needs. The
