@@ -1,7 +1,9 @@
 // The house may be open in several tabs, and none may quietly undo what another has saved.
+import json
 import test_tabs { css, open_tab }
 import ./pages { enter, open_with }
-import ./rules/samples { cottage }
+import ./rules/house { House, Pin }
+import ./rules/samples { cottage, date }
 
 with test_tabs
 
@@ -25,4 +27,50 @@ test "a progress form that was left open doesn't unpin finished work" {
   second.click("Pin and replan")
   first.click("Pin and replan")
   expect second.texts(css(".pinned")) == ["Finished: Foundation"]
+}
+
+// The clicks that open a form, the button that saves it, and what another tab does meanwhile.
+data Clash { clicks: List<Text>, save: Text = "Save", theirs: House }
+
+fn altered(alter: fn(edit House)) -> House {
+  var house = cottage()
+  alter(edit house)
+  house
+}
+
+fn clashes() -> List<Clash> {
+  [
+    Clash { clicks: ["Rooms", "Edit Bedroom"], theirs: altered(it => it.rooms[0].sleeps = 3) },
+    Clash { clicks: ["Rooms", "Edit Bedroom"], theirs: altered(it => it.rooms.clear()) },
+    Clash { clicks: ["Jobs", "Edit Walls"], theirs: altered(it => it.jobs[1].covered_by = none) },
+    Clash { clicks: ["Jobs", "Edit Paint"], theirs: altered(it => it.jobs.truncate(3)) },
+    Clash {
+      clicks: ["Prices", "Edit Cement"],
+      theirs: altered(it => it.materials[0].shelf_life = 26),
+    },
+    Clash { clicks: ["Money", "Edit Salary"], theirs: altered(it => it.incomes[0].amount = 9_000) },
+    Clash { clicks: ["Money", "Edit Salary"], theirs: altered(it => it.incomes.clear()) },
+    Clash {
+      clicks: ["Record progress"],
+      save: "Pin and replan",
+      theirs: altered(it => it.jobs[0].pin = Pin { cost: 30_000 }),
+    },
+    Clash {
+      clicks: ["Record progress"],
+      save: "Pin and replan",
+      theirs: altered(it => (it.start, it.savings) = (date("2027-04-01"), 7)),
+    },
+  ]
+}
+
+// A tab that's asleep may not hear of a change until it next reads the house.
+test "no form saves over what another tab has changed or removed since it opened" {
+  set_time_limit(300s)
+  clash = clashes()[each(0..clashes().size)]
+  tab = open_with(cottage())
+  for button in clash.clicks { tab.click(button) }
+  tab.store(:local, "house", json.encode(clash.theirs), is_heard: each(true, false))
+  tab.click(clash.save)
+  expect tab.stored(:local, "house") == json.encode(clash.theirs)
+  expect tab.has_text(css(".toast"), "Another tab") and tab.count(css("dialog")) == 1
 }
