@@ -70,30 +70,44 @@ fn has_loose_end(house: House, job: Job) -> Bool {
     or (job.room is some(room) and house.room(room) is none)
 }
 
-// Replaces the item that has the same id, or else adds this one at the end.
-fn put<T: Copy, K: Equal>(edit items: List<T>, item: T, id: fn(T) -> K) {
+// A form saves all of its fields, so it would undo whatever was changed after it opened.
+fn stale_form() -> Refusal {
+  Refusal { reason: "Another tab has changed this. Cancel, and open it again to see what's new." }
+}
+
+// Replaces the item that has the same id, or else adds this one at the end. `opened` is the item as
+// it was when its form opened, or none if it's new.
+fn put<T: Copy + Equal, K: Equal>(edit items: List<T>, item: T, opened: T?, id: fn(T) -> K) {
   from item
 
+  // Nothing is written over but what the form showed.
+  claim every it in old items { items.has(it) or it == opened }
+
   if items.find_where(other => id(other) == id(item)) is some(index) {
+    if items[index] != opened { fail stale_form() }
     items[index] = item
   } else {
+    if opened is not none { fail stale_form() }
     items.push(item)
   }
 }
 
-pub fn put_income(edit house: House, income: Income) {
-  put(edit house.incomes, income, it => it.id)
+pub fn put_income(edit house: House, income: Income, opened: Income?) {
+  put(edit house.incomes, income, opened, it => it.id)
 }
 
-pub fn put_room(edit house: House, room: Room) { put(edit house.rooms, room, it => it.id) }
+pub fn put_room(edit house: House, room: Room, opened: Room?) {
+  put(edit house.rooms, room, opened, it => it.id)
+}
 
-pub fn put_material(edit house: House, material: Material) {
-  put(edit house.materials, material, it => it.id)
+pub fn put_material(edit house: House, material: Material, opened: Material?) {
+  put(edit house.materials, material, opened, it => it.id)
 }
 
 // Only `record_progress` pins and unpins, so a job keeps the pin that it has.
-pub fn put_job(edit house: House, job: Job) {
-  put(edit house.jobs, Job { ..job, pin: house.job(job.id)?.pin }, it => it.id)
+pub fn put_job(edit house: House, job: Job, opened: Job?) {
+  pin = house.job(job.id)?.pin
+  put(edit house.jobs, Job { ..job, pin }, opened.map(it => Job { ..it, pin }), it => it.id)
 }
 
 pub fn remove_material(edit house: House, id: MaterialId) {
@@ -166,13 +180,25 @@ pub fn set_sheltered(edit house: House, ids: [JobId], is_sheltered: Bool) {
 // Where the building stands on a date.
 pub data Progress { date: Date, savings: Shillings, done: List<JobId> }
 
-pub fn record_progress(edit house: House, progress: Progress) {
-  claim house
-    == House { ..old house, start: progress.date, savings: progress.savings, jobs: house.jobs }
+pub fn last_recorded(house: House) -> Progress {
+  done = house.jobs.filter(job => job.is_done()).map(job => job.id)
+  Progress { date: house.start, savings: house.savings, done }
+}
+
+// `opened` is what had last been recorded when the form opened.
+pub fn record_progress(edit house: House, progress: Progress, opened: Progress) {
+  claim succeeds == (opened == last_recorded(old house))
+  claim if fails {
+    house == old house
+  } else {
+    house
+      == House { ..old house, start: progress.date, savings: progress.savings, jobs: house.jobs }
+  }
+
   claim house.jobs.size == old house.jobs.size
 
   // Just the ticked jobs are pinned, each at the cost that it had when it was first ticked.
-  claim every index, job in old house.jobs {
+  claim fails or every index, job in old house.jobs {
     house.jobs[index] == Job { ..job, pin: house.jobs[index].pin } and match house.jobs[index].pin {
       none => not progress.done.has(job.id)
       some(pin) => progress.done.has(job.id)
@@ -184,6 +210,7 @@ pub fn record_progress(edit house: House, progress: Progress) {
     }
   }
 
+  if opened != last_recorded(house) { fail stale_form() }
   house.jobs = house.jobs.map(job => Job { ..job, pin: pin_for(house, job, progress.done) })
   (house.start, house.savings) = (progress.date, progress.savings)
 }

@@ -40,10 +40,10 @@ test "a roof can't be removed from over vulnerable walls, even with its room" {
 test "a pin keeps its cost through a change of price and an edit" {
   var house = cottage()
   progress = Progress { date: date("2027-02-01"), savings: 5, done: [JobId(1)] }
-  record_progress(edit house, progress)
+  record_progress(edit house, progress, last_recorded(cottage()))
   house.materials[0].price = 2_000
-  put_job(edit house, Job { ..cottage().jobs[0], name: "Footings" })
-  record_progress(edit house, Progress { ..progress, done: [JobId(1), JobId(2)] })
+  put_job(edit house, Job { ..cottage().jobs[0], name: "Footings" }, cottage().jobs[0])
+  record_progress(edit house, Progress { ..progress, done: [JobId(1), JobId(2)] }, progress)
   expect house.jobs.map(it => it.pin?.cost else 0) == [30_000, 70_000, 0, 0]
 }
 

@@ -19,6 +19,7 @@ fn UseRow.use(self) -> Use? {
 }
 
 pub view JobForm(id: JobId, saved: Job?, on.close) {
+  var opened = saved
   var name = saved?.name else ""
   var room: Int? = saved?.room.map(it => Int(it))
   var part = saved?.part else :other
@@ -45,7 +46,7 @@ pub view JobForm(id: JobId, saved: Job?, on.close) {
   <FormDialog
     title={if saved is none { "New job" } else { "Edit job" }}
     can_remove={saved is not none}
-    on.save={if state.change(it => changes.put_job(edit it, @job)) { on.close() }}
+    on.save={if state.change(it => changes.put_job(edit it, @job, @opened)) { on.close() }}
     on.remove={if state.change(it => changes.remove_jobs(edit it, [id])) { on.close() }}
     on.close={on.close()}
   >

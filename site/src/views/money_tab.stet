@@ -120,6 +120,7 @@ view Incomes() {
 }
 
 view IncomeForm(id: Int, saved: Income?, on.close) {
+  var opened = saved
   var name = saved?.name else ""
   var amount: Shillings? = saved?.amount
   var repeat = saved?.repeat else :monthly
@@ -136,7 +137,7 @@ view IncomeForm(id: Int, saved: Income?, on.close) {
       until: if @repeat is :once { none } else { @until },
     }
 
-    if state.change(it => changes.put_income(edit it, income)) { on.close() }
+    if state.change(it => changes.put_income(edit it, income, @opened)) { on.close() }
   }
 
   fn remove() {

@@ -94,6 +94,7 @@ pub view PricesTab() {
 }
 
 view MaterialForm(id: MaterialId, saved: Material?, on.close) {
+  var opened = saved
   var name = saved?.name else ""
   var unit = saved?.unit else ""
   var price: Shillings? = saved?.price
@@ -108,7 +109,7 @@ view MaterialForm(id: MaterialId, saved: Material?, on.close) {
       shelf_life: @shelf_life,
     }
 
-    if state.change(it => changes.put_material(edit it, material)) { on.close() }
+    if state.change(it => changes.put_material(edit it, material, @opened)) { on.close() }
   }
 
   <FormDialog

@@ -15,11 +15,8 @@ pub view ProgressForm(just_finished: List<JobId>, on.close) {
     state.today()
   }
 
-  var done = progress.with_done(
-    state.house,
-    state.house.jobs.filter(it => it.is_done()).map(it => it.id),
-    just_finished,
-  )
+  var opened = changes.last_recorded(state.house)
+  var done = progress.with_done(state.house, @opened.done, just_finished)
   live expected = progress.expected_balance(state.house, @date else state.house.start, @done)
   live suggested = progress.savings_for(@expected)
 
@@ -36,7 +33,7 @@ pub view ProgressForm(just_finished: List<JobId>, on.close) {
 
   fn save() {
     news = Progress { date: @date else return, savings: @counted else @suggested, done: @done }
-    if state.change(it => changes.record_progress(edit it, news)) {
+    if state.change(it => changes.record_progress(edit it, news, @opened)) {
       toasts.show(
         "Replanned from {wording.date(calendar.day_of(news.date))}, with {shillings(news.savings)} in hand."
       )

@@ -115,6 +115,7 @@ view RoomRow(room: Room, is_ready: Bool, on.edit) {
 }
 
 view RoomForm(id: RoomId, saved: Room?, on.close) {
+  var opened = saved
   var name = saved?.name else ""
   var sleeps: People? = saved?.sleeps else 0
   var has_kitchen = saved?.has_kitchen else false
@@ -135,7 +136,7 @@ view RoomForm(id: RoomId, saved: Room?, on.close) {
     }
 
     is_saved = state.change(it => {
-      changes.put_room(edit it, room)
+      changes.put_room(edit it, room, @opened)
       if @models.first_where(other => Int(other.id) == @copy_from) is some(model) {
         changes.copy_jobs(edit it, model, room, state.new_id())
       }
