@@ -74,3 +74,20 @@ test "no form saves over what another tab has changed or removed since it opened
   expect tab.stored(:local, "house") == json.encode(clash.theirs)
   expect tab.has_text(css(".toast"), "Another tab") and tab.count(css("dialog")) == 1
 }
+
+test "Undo in a tab that was asleep doesn't erase another tab's work" {
+  theirs = json.encode(House { ..cottage(), name: "Kwetu" })
+  tab = open_with(cottage())
+  tab.click("Rains")
+  tab.click("May")
+  tab.store(:local, "house", theirs, is_heard: false)
+  tab.click("Undo")
+  expect tab.stored(:local, "house") == theirs
+}
+
+test "a tab that slept on the example asks before it replaces the family's house" {
+  tab = open_tab("/")
+  tab.store(:local, "house", json.encode(cottage()), is_heard: false)
+  tab.click("Start our own")
+  expect tab.is_visible("Replace this house?")
+}
