@@ -91,3 +91,30 @@ test "a tab that slept on the example asks before it replaces the family's house
   tab.click("Start our own")
   expect tab.is_visible("Replace this house?")
 }
+
+type Act = change | undo | redo | save_copy | their_save(is_heard: Bool)
+
+// Only the other tab names the house, so its latest name has to outlast all that this one does.
+test "no run of changes, undos and redos loses what another tab has saved" (acts: [Act; 6]) {
+  set_time_limit(120s)
+  tab = open_with(cottage())
+  tab.click("Rains")
+  var name = "Cottage"
+  for index, act in acts {
+    match act {
+      :change => tab.click("May")
+      :undo => if tab.is_enabled("Undo") { tab.click("Undo") }
+      :redo => if tab.is_enabled("Redo") { tab.click("Redo") }
+      :save_copy => {
+        for button in ["Name, save or open a house", "Save a copy", "Close"] { tab.click(button) }
+        expect tab.downloads().last() is some(file) and json.decode<House>(file.text()).name == name
+      }
+      :their_save(is_heard) => {
+        name = "House {index}"
+        tab.store(:local, "house", json.encode(House { ..cottage(), name }), is_heard: is_heard)
+      }
+    }
+
+    expect json.decode<House>(tab.stored(:local, "house") else "").name == name
+  }
+}
