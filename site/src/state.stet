@@ -74,9 +74,13 @@ pub fn read_house(text: Str) -> House? {
   if changes.is_sound(found) { found } else { none }
 }
 
+// A tab that was asleep may not have heard of another's save. So this comes before anything that
+// writes over the house, or relies on its being the latest.
+pub fn catch_up() { @store.read_again() }
+
 // Makes a change as one step that can be undone. If it's refused, this says why and returns false.
 pub fn change(make_change: fn(edit House) fails changes.Refusal) -> ignorable Bool {
-  @store.read_again()
+  catch_up()
   var next = copy @house
   {
     make_change(edit next)
@@ -96,11 +100,13 @@ pub fn change(make_change: fn(edit House) fails changes.Refusal) -> ignorable Bo
 }
 
 pub fn undo_change() {
+  catch_up()
   var version = copy @house
   if @history.undo(edit version) { restore(version) }
 }
 
 pub fn redo_change() {
+  catch_up()
   var version = copy @house
   if @history.redo(edit version) { restore(version) }
 }

@@ -12,6 +12,7 @@ import ../state
 
 // Returns false if the family chooses to keep the house that it has.
 pub fn replace_house(take next: House) -> Bool {
+  state.catch_up()
   if not state.is_example {
     detail = "“{state.house.name}” will be gone from this browser. Save a copy first if you want to keep it."
     if not await dialog.confirm(
@@ -37,6 +38,11 @@ fn open_copy(file: File) -> Bool {
   false
 }
 
+fn save_copy() {
+  state.catch_up()
+  Files.download(File([json.encode(state.house)], "house-plan.json"))
+}
+
 fn rename(name: Str) {
   if not name.is_blank() { state.change(house => house.name = name.trim()) }
 }
@@ -52,7 +58,7 @@ pub view HouseDialog(on.close) {
         "It's kept in this browser, and isn't sent anywhere. Save a copy to back it up, or to share it with the family."
       </p>
       <div class="row">
-        <button on.click={Files.download(File([json.encode(state.house)], "house-plan.json"))}>
+        <button on.click={save_copy()}>
           <Icon name={icons.download}/>"Save a copy"
         </button>
         <uploads.FileButton
