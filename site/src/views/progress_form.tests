@@ -1,7 +1,7 @@
 import test_tabs { css, open_tab }
 import ../pages { headline, open_with, stage_dates }
-import ../rules/house { House }
-import ../rules/samples { cottage, income }
+import ../rules/house { House, Pin }
+import ../rules/samples { cottage, date, income }
 
 with test_tabs
 
@@ -51,6 +51,17 @@ test "going back to an earlier date takes off the money that has come since" {
   tab.click("Record progress")
   tab.type("Replan from", "2027-02-15")
   expect tab.has_text(css(".expected"), "you have KSh 55,000.")
+}
+
+test "going back to an earlier date takes off the rent that has been saved since" {
+  // The family is home, and all that it has is the rent of March and April.
+  var house = House { ..cottage(), start: date("2027-04-10"), savings: 10_000, incomes: [] }
+  for edit job in house.jobs[..3] { job.pin = Pin { cost: 0 } }
+  tab = open_with(house)
+  tab.click("Record progress")
+  tab.type("Replan from", "2027-02-10")
+  tab.click("Pin and replan")
+  expect stage_dates(tab) == ["1 – 5 Apr 2027"]
 }
 
 test "once the roof is pinned the family is home, and saves its rent from then on" {
