@@ -1,8 +1,9 @@
 // Helps the family fill in the form that records its progress.
 import ./planner/first_rooms
 import ./rules/calendar { Date }
+import ./rules/changes { last_recorded }
 import ./rules/funds
-import ./rules/house { House, JobId, Shillings }
+import ./rules/house { House, Job, JobId, Shillings }
 
 // If a job is finished, so is all that it rests on.
 pub fn with_done(house: House, done: [JobId], ids: [JobId]) -> List<JobId> {
@@ -19,20 +20,30 @@ pub fn without_done(house: House, done: [JobId], id: JobId) -> List<JobId> {
 pub fn expected_balance(house: House, date: Date, done: [JobId]) -> Int {
   spent =
     house.jobs.filter(job => done.has(job.id) and not job.is_done()).sum(job => house.cost(job))
-  before_spending(house, date) - spent
+  before_spending(house, date, done) - spent
 }
 
 // The nearest sum that a plan can begin with.
 pub fn savings_for(balance: Int) -> Shillings { Shillings(balance.clamp(0, 100_000_000)) }
 
-fn before_spending(house: House, date: Date) -> Int {
+// The page doesn't know which day the family really moved on, so any doubt about the rent goes
+// against the sum.
+fn before_spending(house: House, date: Date, done: [JobId]) -> Int {
+  (was_home, is_home) = (is_home_with(house, last_recorded(house).done), is_home_with(house, done))
   if date < house.start {
     earlier = House { ..house, start: date, savings: 0 }
-    return house.savings - funds.total_by(funds.payments(earlier, none), house.first_day())
+    return house.savings - received(earlier, was_home or is_home, house.start)
   }
 
-  // Rent is only counted if the family had already moved in.
-  has_moved = house.can_live_in(first_rooms.ready_rooms(house))
-  payments = funds.payments(house, if has_moved { house.first_day() } else { none })
+  received(house, was_home and is_home, date)
+}
+
+fn received(house: House, saves_rent: Bool, date: Date) -> Int {
+  payments = funds.payments(house, if saves_rent { house.first_day() } else { none })
   funds.total_by(payments, calendar.day_of(date))
+}
+
+fn is_home_with(house: House, done: [JobId]) -> Bool {
+  jobs = house.jobs.map(job => Job { ..job, pin: changes.pin_for(house, job, done) })
+  house.can_live_in(first_rooms.ready_rooms(House { ..house, jobs }))
 }

@@ -215,7 +215,7 @@ pub fn record_progress(edit house: House, progress: Progress, opened: Progress) 
   (house.start, house.savings) = (progress.date, progress.savings)
 }
 
-fn pin_for(house: House, job: Job, done: [JobId]) -> Pin? {
+pub fn pin_for(house: House, job: Job, done: [JobId]) -> Pin? {
   claim (result is not none) == done.has(job.id)
 
   // What was recorded for finished work doesn't change with the prices.

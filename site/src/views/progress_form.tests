@@ -113,7 +113,10 @@ test "the form gives the sum that a cash book would, and saves the nearest that 
   }
 
   salaries = if is_year_before { month - 13 } else { month - 1 }
-  left = savings + salaries * 25_000 - [0, 30_000, 90_000, 130_000, 140_000][ticked]
+
+  // A family that had its roof the year before has saved the rent of each month since.
+  rents = if is_year_before and ticked >= 3 { salaries } else { 0 }
+  left = savings + salaries * 25_000 + rents * 5_000 - [0, 30_000, 90_000, 130_000, 140_000][ticked]
   said = if left >= 0 {
     "you have KSh {left.with_commas()}."
   } else if ticked > 0 {
