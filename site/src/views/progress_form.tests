@@ -91,6 +91,24 @@ test "jobs that cost more than was expected by that day are said to, and can sti
   expect tab.value("In hand on 1 Mar 2027 (KSh)") == "0"
 }
 
+test "a family that followed the plan through its move is told that the sum leaves out rent" {
+  // It moves on 26 February, and the rent of March and April pays for the paint.
+  tab = open_with(House { ..cottage(), savings: 130_000, incomes: [] })
+  tab.click("Pin stage 2 as finished")
+  tab.type("Replan from", "2027-04-06")
+  expect tab.has_text(css("dialog"), "leaves out any rent that you've saved since moving in")
+}
+
+test "unticking a pinned job says that its cost isn't added back" {
+  tab = open_with(cottage())
+  tab.click("Pin stage 1 as finished")
+  tab.click("Pin and replan")
+  tab.click("Record progress")
+  tab.click("Foundation")
+  expect tab.has_text(css(".expected"), "you have KSh 50,000.")
+  expect tab.has_text(css("dialog"), "leaves out the KSh 30,000 that the unticked jobs were pinned")
+}
+
 type Thousands = Int where 0 <= it <= 150
 type Month = Int where 1 <= it <= 12
 type JobCount = Int where 0 <= it <= 4
