@@ -149,3 +149,23 @@ test "the form gives the sum that a cash book would, and saves the nearest that 
   tab.click("Pin and replan")
   expect tab.has_text(css(".toast"), "with KSh {left.clamp(0, 100_000_000).with_commas()} in hand")
 }
+
+// Of the cottage's jobs, the first three bring the family home.
+test "the form's sum is all that the family could have, or else it says what's left out" {
+  set_time_limit(300s)
+  (pinned, ticked, months) = (each(0, 2, 3), each(1, 3), each(0, 2))
+  var house = House { ..cottage(), savings: 200_000, incomes: [] }
+  for edit job in house.jobs[..pinned] { job.pin = Pin { cost: 7_000 } }
+  tab = open_with(house)
+  tab.click("Record progress")
+  tab.type("Replan from", "2027-0{1 + months}-15")
+  for index, job in house.jobs {
+    if tab.is_checked(job.name) != (index < ticked) { tab.click(job.name) }
+  }
+
+  var left_out = List<Text>()
+  if pinned > ticked { left_out.push("the KSh {7 * (pinned - ticked)},000 that") }
+  if pinned < 3 and ticked == 3 and months > 0 { left_out.push("any rent") }
+  expect tab.count(css(".left-out-of-sum")) == left_out.size
+  for text in left_out { expect tab.has_text(css("dialog"), "leaves out {text}") }
+}
