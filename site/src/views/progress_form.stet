@@ -18,6 +18,7 @@ pub view ProgressForm(just_finished: List<JobId>, on.close) {
   var opened = changes.last_recorded(state.house)
   var done = progress.with_done(state.house, @opened.done, just_finished)
   live expected = progress.expected_balance(state.house, @date else state.house.start, @done)
+  live unpinned = progress.cost_unpinned(state.house, @done)
   live suggested = progress.savings_for(@expected)
 
   // While this is empty, the suggested sum is used.
@@ -75,6 +76,16 @@ pub view ProgressForm(just_finished: List<JobId>, on.close) {
         "If the money came as expected and the jobs cost what you entered, you have {shillings(@expected)}. "
         "If not, type what you really have."
         if @expected > @suggested { " A plan can only begin with up to {shillings(@suggested)}." }
+      </p>
+    }
+    if progress.may_have_saved_rent(state.house, @date else state.house.start, @done) {
+      <p class="muted left-out-of-sum">
+        "That leaves out any rent that you've saved since moving in."
+      </p>
+    }
+    if @unpinned > 0 {
+      <p class="muted left-out-of-sum">
+        "That leaves out the {shillings(@unpinned)} that the unticked jobs were pinned at, which you may still have."
       </p>
     }
     if not state.house.jobs.is_empty() {
