@@ -70,3 +70,27 @@ test "a house with no jobs shows how to begin" {
   tab.click("Go to Jobs")
   expect tab.is_visible("Add a job")
 }
+
+test "a temporary cover that's no longer needed doesn't protect the work a second time" {
+  tab = open_with(House { ..cottage(), savings: 0, incomes: [], builds_with_rent: false })
+  for button in [
+    "Record progress",
+    "Walls",
+    "Pin and replan",
+    "We've put a temporary cover on it",
+  ] {
+    tab.click(button)
+  }
+
+  // The tarpaulins come off as the roof goes on. Then the walls turn out to need their paint too.
+  for button in [
+    "Record progress", "Roof", "Pin and replan", "Rains", "Unmark Walls", "Mark a job",
+  ] {
+    tab.click(button)
+  }
+
+  tab.type("Rain would harm", "Walls")
+  tab.type("Until this is done", "Paint")
+  tab.click("Save")
+  expect move_status(tab) == "No safe plan" and not tab.is_checked("Walls has a temporary cover")
+}
