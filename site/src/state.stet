@@ -31,6 +31,9 @@ pub live is_blank = @house.rooms.is_empty() or @house.jobs.is_empty()
 // After every event in a page test, the house's parts fit together.
 tested claim changes.is_sound(@house)
 
+// Nor is a temporary cover on record that the family may long since have taken off.
+tested claim changes.has_no_idle_shelter(@house)
+
 // After every event in a page test, the plan is for the house as it now is, and wasn't refused.
 tested claim match @outlook {
   :planned(plan) => plan.schedule.house == @house
@@ -69,6 +72,7 @@ pub fn new_id() -> Int { Random.below(1 << 48) }
 
 pub fn read_house(text: Str) -> House? {
   claim if result is some(found) { changes.fits_together(found) }
+  claim if result is some(found) { changes.has_no_idle_shelter(found) }
 
   found = try json.try_decode<House>(text)
   if changes.is_sound(found) { found } else { none }

@@ -177,6 +177,14 @@ pub fn set_sheltered(edit house: House, ids: [JobId], is_sheltered: Bool) {
   }
 }
 
+// A temporary cover is only on record while its work waits for the real one. So whenever work comes
+// to stand open, the family has to say afresh that it's protected.
+pub fn has_no_idle_shelter(house: House) -> Bool {
+  house.jobs.filter(job => job.pin?.is_sheltered == true).all(job => {
+    job.covered_by is some(cover) and house.jobs.all(it => it.id != cover or it.pin is none)
+  })
+}
+
 // Where the building stands on a date.
 pub data Progress { date: Date, savings: Shillings, done: List<JobId> }
 
