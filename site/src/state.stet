@@ -74,7 +74,8 @@ pub fn read_house(text: Str) -> House? {
   claim if result is some(found) { changes.fits_together(found) }
   claim if result is some(found) { changes.has_no_idle_shelter(found) }
 
-  found = try json.try_decode<House>(text)
+  var found = try json.try_decode<House>(text)
+  changes.drop_idle_shelters(edit found)
   if changes.is_sound(found) { found } else { none }
 }
 
@@ -88,6 +89,7 @@ pub fn change(make_change: fn(edit House) fails changes.Refusal) -> ignorable Bo
   var next = copy @house
   {
     make_change(edit next)
+    changes.drop_idle_shelters(edit next)
     changes.verify(next)
   } catch refusal {
     toasts.show(refusal.reason, kind: :error, duration: 10s)

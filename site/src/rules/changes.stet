@@ -185,6 +185,15 @@ pub fn has_no_idle_shelter(house: House) -> Bool {
   })
 }
 
+pub fn drop_idle_shelters(edit house: House) {
+  claim has_no_idle_shelter(house)
+
+  house.jobs = house.jobs.map(job => {
+    is_waiting = job.covered_by is some(cover) and not house.is_done(cover)
+    Job { ..job, pin: job.pin.map(pin => Pin { ..pin, is_sheltered: pin.is_sheltered and is_waiting }) }
+  })
+}
+
 // Where the building stands on a date.
 pub data Progress { date: Date, savings: Shillings, done: List<JobId> }
 

@@ -2,7 +2,7 @@
 import icons { Icon }
 import ../navigation
 import ../report { Pause, StageReport }
-import ../rules/house { House, Job }
+import ../rules/house { House }
 import ../wording { shillings }
 import ./materials_dialog { MaterialsDialog }
 
@@ -34,10 +34,6 @@ pub view StageList(house: House, stages: List<StageReport>) {
   </section>
 }
 
-fn is_sheltered(house: House, job: Job) -> Bool {
-  job.pin?.is_sheltered == true and job.covered_by is some(cover) and not house.is_done(cover)
-}
-
 view PinnedWork(house: House) {
   pinned = house.jobs.filter(job => job.is_done())
 
@@ -45,7 +41,7 @@ view PinnedWork(house: House) {
     <p class="pinned">
       <Icon name={icons.pin}/>
       <span>
-        <strong>"Finished: "</strong> {wording.list(pinned.map(job => if is_sheltered(house, job) {
+        <strong>"Finished: "</strong> {wording.list(pinned.map(job => if job.pin?.is_sheltered == true {
           "{job.name} (under a temporary cover)"
         } else {
           job.name
