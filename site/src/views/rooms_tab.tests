@@ -1,5 +1,6 @@
 import test_tabs { css, open_tab }
 import ../pages { enter, move_status, open_with }
+import ../rules/house { House, RoomId }
 import ../rules/samples { cottage }
 
 with test_tabs
@@ -39,6 +40,19 @@ test "a new room can take another's jobs, and takes them away when it's removed"
   tab.click("Remove")
   tab.click("Plan")
   expect tab.is_visible("0 of 29 jobs pinned")
+}
+
+test "a new room's walls go up before the shared roof that covers them" {
+  var house = House { ..cottage(), savings: 130_000 }
+  house.jobs[1].room = RoomId(1)
+  tab = open_with(house)
+  tab.click("Rooms")
+  tab.click("Add a room")
+  tab.type("Name", "Store")
+  tab.type("Give it the same jobs as", "Bedroom")
+  tab.click("Save")
+  tab.click("Plan")
+  expect tab.texts(css(".steps .name")) == ["Foundation", "Walls", "Walls (Store)", "Roof", "Paint"]
 }
 
 test "a room needs a name" {
