@@ -190,7 +190,10 @@ pub fn drop_idle_shelters(edit house: House) {
 
   house.jobs = house.jobs.map(job => {
     is_waiting = job.covered_by is some(cover) and not house.is_done(cover)
-    Job { ..job, pin: job.pin.map(pin => Pin { ..pin, is_sheltered: pin.is_sheltered and is_waiting }) }
+    Job {
+      ..job,
+      pin: job.pin.map(pin => Pin { ..pin, is_sheltered: pin.is_sheltered and is_waiting }),
+    }
   })
 }
 

@@ -77,3 +77,49 @@ test "removing any jobs leaves the others in the order that they had" (
     expect after.with_supports([it.id]).same_as(Set.of(kept))
   }
 }
+
+data JobSeed { rests_on: (Number, Number), cover: Number, is_in_room: Bool }
+
+// Each job rests on earlier ones, and is covered by a later one if at all. The first few are
+// pinned.
+fn drawn_house(seeds: [JobSeed], pinned: Int) -> House {
+  jobs = List.filled_by(seeds.size, id => {
+    JobSeed { rests_on, cover, is_in_room } = seeds[id]
+    Job {
+      ..job(id, "Job", 1, 1, [rests_on.0, rests_on.1].filter(it => it < id).map(it => Int(it))),
+      covered_by: if cover > id { JobId(cover) } else { none },
+      room: if is_in_room { RoomId(1) } else { none },
+      pin: if id < pinned { Pin { cost: 0 } } else { none },
+    }
+  })
+
+  House { ..cottage(), jobs }
+}
+
+fn lies_under_its_cover(house: House, it: Job) -> Bool {
+  it.covered_by is some(cover) and house.with_supports([cover]).has(it.id)
+}
+
+test "a copy has to come before its cover just if its original does" (
+  seeds: [JobSeed; 6],
+  pinned: Number,
+) {
+  before = drawn_house(seeds, pinned)
+  originals = before.jobs.filter(it => it.room is not none)
+  var after = copy before
+  store = Room { id: RoomId(2), name: "Store" }
+  after.rooms.push(store)
+
+  // A shared cover that's already finished can't be built over anything new.
+  finished = before.jobs.filter(it => it.room is none and it.is_done()).map(it => it.id)
+  if originals.any(
+    it => lies_under_its_cover(before, it) and finished.has(it.covered_by else it.id)
+  ) {
+    return
+  }
+
+  copy_jobs(edit after, before.rooms[0], store, 50)
+  verify(after)
+  expect after.jobs[6..].map(it => lies_under_its_cover(after, it))
+    == originals.map(it => lies_under_its_cover(before, it))
+}
