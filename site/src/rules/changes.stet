@@ -164,6 +164,26 @@ pub fn copy_jobs(edit house: House, source: Room, target: Room, first_id: Int) {
     room: target.id,
     pin: none,
   })
+
+  // A roof that goes over the original walls goes over their copy too. If it could be built first,
+  // the new walls would count as covered from the start.
+  for job in originals {
+    if job.covered_by is some(cover) and house.with_supports([cover]).has(job.id) {
+      build_over(edit house, copies.get(cover) else cover, copies.get(job.id) else job.id)
+    }
+  }
+}
+
+fn build_over(edit house: House, cover: JobId, beneath: JobId) {
+  if house.with_supports([cover]).has(beneath) { return }
+  edit job = house.jobs.first_where(it => it.id == cover) else panic("a cover is always a job")
+  if job.is_done() {
+    fail Refusal {
+      reason: "“{job.name}” is already finished, so it can't cover the new room. Give that room jobs of its own.",
+    }
+  }
+
+  job.rests_on.push(beneath)
 }
 
 pub fn mark_vulnerable(edit house: House, id: JobId, cover: JobId?) {

@@ -115,6 +115,7 @@ test "a copy has to come before its cover just if its original does" (
   if originals.any(
     it => lies_under_its_cover(before, it) and finished.has(it.covered_by else it.id)
   ) {
+    expect copy_jobs(edit after, before.rooms[0], store, 50) fails Refusal { .. }
     return
   }
 
