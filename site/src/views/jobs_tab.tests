@@ -1,6 +1,7 @@
 import test_tabs { BrowserTab, css }
 import ../pages { move_status, open_with, rows }
-import ../rules/samples { cottage }
+import ../rules/house { Job, Pin }
+import ../rules/samples { cottage, job }
 
 with test_tabs
 
@@ -62,6 +63,20 @@ test "a job isn't offered anything that rests on it" {
   tab.click("Edit Walls")
   tab.type("Rests on", "o")
   expect tab.count(css("[role=option]", text: "Roof")) == 0 and tab.is_visible("No such job")
+}
+
+test "finished work can't be made to rest on a job that isn't finished" {
+  var house = cottage()
+  house.jobs[0].pin = Pin { cost: 30_000 }
+  house.jobs.push(Job { ..job(5, "Drains", 5, 1_000), can_wait: true })
+  tab = open_with(house)
+  tab.click("Jobs")
+  tab.click("Edit Foundation")
+  tab.type("Rests on", "dra")
+  tab.click(css("[role=option]", text: "Drains"))
+  tab.click("Save")
+  expect tab.is_disabled("Undo")
+  expect tab.has_text(css(".toast"), "“Foundation” is finished, but “Drains” isn't.")
 }
 
 test "the roof can't be removed from over the walls, but the paint can go" {
