@@ -23,13 +23,14 @@ pub fn expected_balance(house: House, date: Date, done: [JobId]) -> Int {
   before_spending(house, date, done) - spent
 }
 
-// What the unticked jobs were pinned at. The expected balance doesn't add that back, since the money
-// may have been spent all the same, or may never have been in the plan.
+// What the unticked jobs were pinned at. The expected balance doesn't add that back, since the
+// money may have been spent all the same, or may never have been in the plan.
 pub fn cost_unpinned(house: House, done: [JobId]) -> Int {
   house.jobs.filter(job => not done.has(job.id)).sum(job => job.pin?.cost else 0)
 }
 
-// Whether the family may have moved in and saved some rent, which the expected balance doesn't have.
+// Whether the family may have moved in and saved some rent, which the expected balance doesn't
+// have.
 pub fn may_have_saved_rent(house: House, date: Date, done: [JobId]) -> Bool {
   is_home_with(house, done)
     and not is_home_with(house, last_recorded(house).done)

@@ -41,11 +41,13 @@ view PinnedWork(house: House) {
     <p class="pinned">
       <Icon name={icons.pin}/>
       <span>
-        <strong>"Finished: "</strong> {wording.list(pinned.map(job => if job.pin?.is_sheltered == true {
-          "{job.name} (under a temporary cover)"
-        } else {
-          job.name
-        }))}
+        <strong>"Finished: "</strong> {
+          wording.list(pinned.map(job => if job.pin?.is_sheltered == true {
+            "{job.name} (under a temporary cover)"
+          } else {
+            job.name
+          }))
+        }
       </span>
     </p>
   }
