@@ -104,8 +104,19 @@ pub fn put_material(edit house: House, material: Material, opened: Material?) {
   put(edit house.materials, material, opened, it => it.id)
 }
 
+// The plan looks no deeper than a finished job, so all that's beneath one has to be finished too.
+spec fn pins_are_in_order(house: House) -> Bool {
+  every job in house.jobs {
+    every id in job.rests_on {
+      job.pin is none or any it in house.jobs { it.id == id and it.pin is not none }
+    }
+  }
+}
+
 // Only `record_progress` pins and unpins, so a job keeps the pin that it has.
 pub fn put_job(edit house: House, job: Job, opened: Job?) {
+  claim if succeeds and pins_are_in_order(old house) { pins_are_in_order(house) }
+
   pin = house.job(job.id)?.pin
   put(edit house.jobs, Job { ..job, pin }, opened.map(it => Job { ..it, pin }), it => it.id)
 }
@@ -236,6 +247,7 @@ pub fn record_progress(edit house: House, progress: Progress, opened: Progress) 
   }
 
   claim house.jobs.size == old house.jobs.size
+  claim if succeeds and pins_are_in_order(old house) { pins_are_in_order(house) }
 
   // Just the ticked jobs are pinned, each at the cost that it had when it was first ticked.
   claim fails or every index, job in old house.jobs {
