@@ -113,12 +113,36 @@ spec fn pins_are_in_order(house: House) -> Bool {
   }
 }
 
+// Fails if a change leaves finished work resting on a job that isn't. A house that was saved that
+// way can still be opened and changed.
+fn verify_pins(before: House, after: House) {
+  claim if succeeds and pins_are_in_order(before) { pins_are_in_order(after) }
+  claim if pins_are_in_order(after) { succeeds }
+
+  for job in after.jobs {
+    for id in job.rests_on {
+      if job.is_done() and not after.is_done(id) and not is_pinned_over(before, job.id, id) {
+        name = after.job(id)?.name else "a job that it rests on"
+        fail Refusal { reason: "“{job.name}” is finished, but “{name}” isn't. Pin that first." }
+      }
+    }
+  }
+}
+
+fn is_pinned_over(house: House, id: JobId, unfinished: JobId) -> Bool {
+  not house.is_done(unfinished)
+    and house.jobs.any(job => job.id == id and job.is_done() and job.rests_on.has(unfinished))
+}
+
 // Only `record_progress` pins and unpins, so a job keeps the pin that it has.
 pub fn put_job(edit house: House, job: Job, opened: Job?) {
   claim if succeeds and pins_are_in_order(old house) { pins_are_in_order(house) }
 
   pin = house.job(job.id)?.pin
-  put(edit house.jobs, Job { ..job, pin }, opened.map(it => Job { ..it, pin }), it => it.id)
+  var jobs = copy house.jobs
+  put(edit jobs, Job { ..job, pin }, opened.map(it => Job { ..it, pin }), it => it.id)
+  verify_pins(house, House { ..house, jobs })
+  house.jobs = jobs
 }
 
 pub fn remove_material(edit house: House, id: MaterialId) {
@@ -238,7 +262,16 @@ pub fn last_recorded(house: House) -> Progress {
 
 // `opened` is what had last been recorded when the form opened.
 pub fn record_progress(edit house: House, progress: Progress, opened: Progress) {
-  claim succeeds == (opened == last_recorded(old house))
+  spec are_ticks_in_order = every job in old house.jobs {
+    every id in job.rests_on { progress.done.has(id) or not progress.done.has(job.id) }
+  }
+
+  claim if opened != last_recorded(old house) {
+    fails
+  } else if fits_together(old house) and are_ticks_in_order {
+    succeeds
+  }
+
   claim if fails {
     house == old house
   } else {
@@ -263,8 +296,9 @@ pub fn record_progress(edit house: House, progress: Progress, opened: Progress) 
   }
 
   if opened != last_recorded(house) { fail stale_form() }
-  house.jobs = house.jobs.map(job => Job { ..job, pin: pin_for(house, job, progress.done) })
-  (house.start, house.savings) = (progress.date, progress.savings)
+  jobs = house.jobs.map(job => Job { ..job, pin: pin_for(house, job, progress.done) })
+  verify_pins(house, House { ..house, jobs })
+  (house.start, house.savings, house.jobs) = (progress.date, progress.savings, jobs)
 }
 
 pub fn pin_for(house: House, job: Job, done: [JobId]) -> Pin? {

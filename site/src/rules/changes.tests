@@ -124,3 +124,15 @@ test "a copy has to come before its cover just if its original does" (
   expect after.jobs[6..].map(it => lies_under_its_cover(after, it))
     == originals.map(it => lies_under_its_cover(before, it))
 }
+
+test "a house that was saved with a pin on unfinished work can still be changed, and put right" {
+  var house = cottage()
+  house.jobs[1].pin = Pin { cost: 0 }
+  verify(house)
+  put_job(edit house, Job { ..cottage().jobs[1], name: "Stonework" }, cottage().jobs[1])
+  for done in [[JobId(2)][..], [JobId(1), JobId(2)]] {
+    opened = last_recorded(house)
+    record_progress(edit house, Progress { ..opened, done }, opened)
+    expect last_recorded(house).done == done
+  }
+}
