@@ -166,3 +166,14 @@ test "a refused entry can be put right, and its sentence goes" {
   tab.click("Save")
   expect tab.count(css("dialog")) == 0 and tab.is_visible("30,100")
 }
+
+test "labour that was mistyped isn't saved as nothing after a material is taken off" {
+  set_time_limit(120s)
+  tab = open_with(cottage())
+  tab.click("Jobs")
+  tab.click("Edit Walls")
+  tab.type("Labour and other costs (KSh)", "25k")
+  tab.click("Take off material 1")
+  tab.click("Save")
+  expect tab.is_disabled("Undo") and tab.has_text(css("dialog"), shillings)
+}
