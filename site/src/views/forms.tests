@@ -59,8 +59,14 @@ fn dates(first_in_words: Str, day_before: Str, first: Str) -> Rule {
   }
 }
 
-// The clicks that lead to a screen, the button that saves it if it's a form, and its fields.
-data Screen { clicks: List<Text>, save: Text? = none, fields: List<(Text, Rule)> = [] }
+// The clicks that lead to a screen, the button that saves it if it's a form, and its fields. A
+// detour is some presses that change the page, but not the house.
+data Screen {
+  clicks: List<Text>,
+  save: Text? = none,
+  fields: List<(Text, Rule)> = [],
+  detour: List<Text> = [],
+}
 
 fn screens() -> List<Screen> {
   money = number(shillings, 0, 100_000_000)
@@ -85,12 +91,14 @@ fn screens() -> List<Screen> {
         ("Quantity 1", amount),
         ("Quantity 2", amount),
       ],
+      detour: ["Add a material", "Take off material 3"],
     },
     Screen { clicks: ["Prices"], fields: [("Price of Cement", money), ("Price of Stone", money)] },
     Screen {
       clicks: ["Prices", "Edit Cement"],
       save: "Save",
       fields: [("Price (KSh)", money), ("Shelf life in days", length)],
+      detour: ["Remove"],
     },
     Screen {
       clicks: ["Money"],
@@ -110,6 +118,7 @@ fn screens() -> List<Screen> {
       clicks: ["Record progress"],
       save: "Pin and replan",
       fields: [("Replan from", date), ("Money in hand that day (KSh)", money)],
+      detour: ["Foundation"],
     },
   ]
 }
@@ -176,4 +185,16 @@ test "labour that was mistyped isn't saved as nothing after a material is taken 
   tab.click("Take off material 1")
   tab.click("Save")
   expect tab.is_disabled("Undo") and tab.has_text(css("dialog"), shillings)
+}
+
+test "no refused entry is saved as something else after a detour in its form" {
+  set_time_limit(300s)
+  with_detours = screens().filter(screen => not screen.detour.is_empty())
+  screen = with_detours[each(0..with_detours.size)]
+  (field, rule) = screen.fields[each(0..screen.fields.size)]
+  tab = open_screen(screen)
+  tab.type(field, rule.refuses[0])
+  for button in screen.detour { tab.click(button) }
+  if screen.save is some(button) and tab.is_visible(button) { tab.click(button) }
+  expect tab.is_disabled("Undo")
 }
