@@ -24,7 +24,7 @@ pub view JobForm(id: JobId, saved: Job?, on.close) {
   var room: Int? = saved?.room.map(it => Int(it))
   var part = saved?.part else :other
   var days: Days? = saved?.days
-  var labour: Shillings? = saved?.labour
+  var labour: Shillings? = saved?.labour else 0
   var rests_on: List<JobId> = saved?.rests_on else []
   var cover: Int? = saved?.covered_by.map(it => Int(it))
   var can_wait = saved?.can_wait else false
@@ -76,7 +76,7 @@ pub view JobForm(id: JobId, saved: Job?, on.close) {
       <Wanted field="days" text={days_wanted}/>
       <label>
         "Labour and other costs (KSh)"
-        <input name="labour" inputmode="numeric" value={edit @labour} placeholder="0"/>
+        <input name="labour" inputmode="numeric" value={edit @labour} required/>
       </label>
       <Wanted field="labour" text={shillings_wanted}/>
     </div>

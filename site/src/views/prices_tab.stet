@@ -112,11 +112,18 @@ view MaterialForm(id: MaterialId, saved: Material?, on.close) {
     if state.change(it => changes.put_material(edit it, material, @opened)) { on.close() }
   }
 
+  // This closes even if it's refused. The refusal would empty a shelf life that was mistyped, and
+  // the material could then be saved as one that never spoils.
+  fn remove() {
+    state.change(it => changes.remove_material(edit it, id))
+    on.close()
+  }
+
   <FormDialog
     title={if saved is none { "New material" } else { "Edit material" }}
     can_remove={saved is not none}
     on.save={save()}
-    on.remove={if state.change(it => changes.remove_material(edit it, id)) { on.close() }}
+    on.remove={remove()}
     on.close={on.close()}
   >
     <NameField name={edit @name} example="Tile adhesive"/>

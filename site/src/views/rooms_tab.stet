@@ -155,7 +155,8 @@ view RoomForm(id: RoomId, saved: Room?, on.close) {
     <div class="fields">
       <NameField name={edit @name} example="Main bedroom"/>
       <label>
-        "People it can sleep" <input name="sleeps" inputmode="numeric" value={edit @sleeps}/>
+        "People it can sleep"
+        <input name="sleeps" inputmode="numeric" value={edit @sleeps} required/>
       </label>
       <Wanted field="sleeps" text={people_wanted}/>
     </div>
