@@ -1,8 +1,8 @@
 import json
-import test_tabs { BrowserTab, css, open_tab }
+import test_tabs { BrowserTab, css, open_tab, wait }
 import ../pages { enter, headline, open_with }
-import ../rules/house { JobId }
-import ../rules/samples { cottage }
+import ../rules/house { House, JobId }
+import ../rules/samples { cottage, date }
 
 with test_tabs
 
@@ -62,6 +62,14 @@ test "a plan from two months ago asks to be brought up to date" {
   tab.click("Replan from today")
   tab.click("Pin and replan")
   expect tab.count(css(".banner")) == 0
+}
+
+test "so does one in a tab that has been left open for two months" {
+  tab = open_with(House { ..cottage(), start: date("2027-03-01") })
+  tab.hide()
+  wait(24h * 60)
+  tab.show()
+  expect tab.is_visible("Replan from today")
 }
 
 test "a saved house that can't be read is reported" {
