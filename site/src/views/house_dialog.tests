@@ -72,6 +72,20 @@ test "so does one in a tab that has been left open for two months" {
   expect tab.is_visible("Replan from today")
 }
 
+test "however long a tab has been open, it shows what a fresh one would" {
+  set_time_limit(120s)
+  (days, is_hidden) = (each(0, 1, 30, 31), each(true, false))
+
+  // With the money, the first stage is on the first day. Without it, that's a month later.
+  tab = open_with(House { ..cottage(), start: date("2027-03-01"), savings: each(30_000, 5_000) })
+  if is_hidden { tab.hide() }
+  wait(24h * days + 1h)
+  if is_hidden { tab.show() }
+  shown = tab.screen()
+  tab.reload()
+  expect shown == tab.screen()
+}
+
 test "a saved house that can't be read is reported" {
   tab = open_tab("/")
   tab.store(:local, "house", "\{")
