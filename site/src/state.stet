@@ -2,6 +2,7 @@
 import json
 import locale
 import storage
+import tab
 import time
 import extra/undo
 import widgets/toasts
@@ -50,9 +51,21 @@ pub live move_day: Day? = if not @is_blank and @outlook is :planned(plan) {
 pub live is_example = @store.found is none
 pub live is_unreadable = @store.is_unreadable
 
+// A phone may keep the page open for weeks.
+var date_now = today()
+
+task follow_the_date {
+  run while tab.visible
+
+  loop {
+    @date_now = today()
+    await sleep(1h)
+  }
+}
+
 // A month has gone by, or the first stage should already have begun.
 pub live is_out_of_date = {
-  now = calendar.day_of(@opened_on)
+  now = calendar.day_of(@date_now)
   now > @house.first_day() + 30
     or (@outlook is :planned(plan) and plan.schedule.stages.any(it => it.from < now))
 }
