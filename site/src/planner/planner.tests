@@ -92,3 +92,14 @@ test "there's no plan while pinned walls have a roof that can't be built" {
   house.jobs[2].days = 31
   expect outlook(house) == :in_danger(:cannot_be_covered)
 }
+
+test "a small job that's paid for isn't put off for years, one join at a time" {
+  house = House {
+    ..cottage(),
+    savings: 1_000,
+    incomes: [income(1_000, "2027-04-01", :quarterly)],
+    jobs: List.filled_by(12, id => job(id, "Job {id}", 1, 1_000)),
+  }
+
+  expect stages_of(house)[0] == "2027-04-01 Job 0, Job 1"
+}
