@@ -90,3 +90,23 @@ test "walls go up on the first day that keeps them dry, whenever there is one" (
     else return
   expect Burst(house, house.jobs[..3]).driest_start(rains, earliest) == earliest + wait
 }
+
+type Share = Int where 1 <= it <= 4
+
+test "no stage waits longer in all than its first burst is allowed to" (
+  seeds: [(Share, Share); 8],
+) {
+  house = House { ..cottage(), savings: 0 }
+  bursts = List.filled_by(8, id => {
+    (length, cost) = seeds[id]
+    Burst(house, [job(id, "Job", [1, 5, 20, 27][length - 1], cost * 12_500)])
+  })
+
+  site = site_of(house)
+  stages = site.gather(house, bursts)
+  for index, booking in site.book(stages) {
+    first = Burst(house, stages[index].jobs[..1])
+    by_itself = site.book(stages[..index] + [first])[index]
+    expect booking.from - by_itself.from <= if first.days < 21 { 120 } else { 14 }
+  }
+}
