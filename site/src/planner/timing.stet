@@ -97,24 +97,31 @@ const wait_otherwise = 14
 // Joins neighbouring bursts into stages, without making the last of them end any later.
 pub fn Site.gather(self, house: House, take bursts: List<Burst>) -> List<Burst> {
   var index = 0, bookings = @book(bursts)
+
+  // The last day on which the stage at `index` may begin. A join never puts this back, or else many
+  // short waits would add up to a long one.
+  var deadline = Int.max_value()
   while index + 1 < bookings.size {
+    deadline = min(deadline, bookings[index].latest_start())
     joined = Burst(house, bursts[index].jobs + bursts[index + 1].jobs)
     trial = bursts[..index] + [joined] + bursts[index + 2..]
     rebooked = @book(trial)
-    if is_fair_join(bookings, rebooked, index) {
+    if is_fair_join(bookings, rebooked) and rebooked[index].from <= deadline {
       (bursts, bookings) = (trial, rebooked)
     } else {
-      index += 1
+      (index, deadline) = (index + 1, Int.max_value())
     }
   }
 
   bursts
 }
 
-fn is_fair_join(before: [Booking], after: [Booking], index: Int) -> Bool {
-  if after.size != before.size - 1 { return false }
-  is_short = before[index].to - before[index].from < worthwhile_days
-  after[index].from - before[index].from <= (if is_short { wait_if_short } else { wait_otherwise })
+fn Booking.latest_start(self) -> Day {
+  @from + if @to - @from < worthwhile_days { wait_if_short } else { wait_otherwise }
+}
+
+fn is_fair_join(before: [Booking], after: [Booking]) -> Bool {
+  after.size == before.size - 1
     and after[after.size - 1].to <= before[before.size - 1].to
     and after.sum(it => it.wet_days) <= before.sum(it => it.wet_days)
 }
