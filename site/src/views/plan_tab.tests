@@ -18,8 +18,9 @@ test "the cottage's plan is as it was worked out by hand" {
     == ["leaves KSh 0", "leaves KSh 25,000", "leaves KSh 40,000"]
   expect tab.texts(css("#stage-2 .steps span"))
     == ["Walls", "1 – 25 Jun 2027", "60,000", "Roof", "26 Jun – 5 Jul 2027", "40,000"]
-  expect tab.texts(css(".pause"))
-    == ["Pause 4 months for drier weather. The site sits safely through 9 weeks of rains."]
+  expect tab.texts(css(".pause")) == [
+    "Pause 4 months to save up, and then for drier weather. The site sits safely through 9 weeks of rains.",
+  ]
   expect tab.texts(css("#stage-2 .finishes")) == ["Finishes Bedroom"]
     and tab.count(css(".finishes")) == 1
   expect tab.texts(css("li:has(#stage-2) .move-note"))
@@ -32,6 +33,11 @@ test "the figures count the rent that an early move saves" {
   tab = open_with(House { ..cottage(), savings: 130_000, incomes: [] })
   expect tab.texts(css(".figures dt + dd")) == ["KSh 0", "KSh 140,000", "5 Apr 2027", "KSh 10,000"]
   expect tab.texts(css(".pause")) == ["Pause 5 weeks to save up."]
+}
+
+test "a pause is put down to the weather alone only if the money is there all through it" {
+  tab = open_with(House { ..cottage(), start: date("2027-04-01"), savings: 130_000 })
+  expect tab.texts(css(".pause"))[0].starts_with("Pause 6 weeks for drier weather.")
 }
 
 test "a stage that can't keep out of the rain says so" {
