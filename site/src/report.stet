@@ -37,6 +37,17 @@ pub fn stages(plan: Plan) -> List<StageReport> {
   }
 
   claim every it in result { it.left_over >= 0 }
+
+  // A pause is put down to the weather alone just if the stage's money is there as the pause
+  // begins.
+  claim every it in result {
+    if it.pause_before is some(pause) {
+      (pause.reason is :weather)
+        == (spent_by(plan.schedule, it.stage.from)
+          <= received_by(plan.schedule.house, plan.schedule.move?.day, it.stage.from - pause.days))
+    }
+  }
+
   claim every it in result {
     every job in plan.schedule.house.jobs {
       it.rained_on.has(job) == gets_wet_in(plan.schedule, job, it.stage)
