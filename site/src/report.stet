@@ -10,7 +10,11 @@ import ./rules/schedule { spent_by }
 import ./rules/stage { Stage, price_of }
 
 // Why a stage doesn't begin as soon as the builders are free.
-pub type Reason = saving | weather
+pub table Reason | label: Str {
+  saving         | "to save up"
+  weather        | "for drier weather"
+  both           | "to save up, and then for drier weather"
+}
 
 pub data Pause { days: Int, rainy_days: Int, reason: Reason }
 
@@ -61,11 +65,18 @@ pub fn stages(plan: Plan) -> List<StageReport> {
   var reports = List<StageReport>(), free_from = house.first_day()
   for index, stage in schedule.stages {
     spent = funds.total_by(outlays, stage.from)
-    is_saving = funds.total_by(payments, stage.from - 1) < spent
+    reason: Reason = if funds.total_by(payments, free_from) >= spent {
+      :weather
+    } else if funds.total_by(payments, stage.from - 1) >= spent {
+      :both
+    } else {
+      :saving
+    }
+
     pause = Pause {
       days: stage.from - free_from,
       rainy_days: house.rains.days_between(free_from, stage.from),
-      reason: if is_saving { :saving } else { :weather },
+      reason,
     }
 
     finished = work.filter(((_, ids)) => {

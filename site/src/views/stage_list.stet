@@ -54,12 +54,10 @@ view PinnedWork(house: House) {
 }
 
 view PauseNote(pause: Pause) {
-  reason = if pause.reason is :saving { "to save up" } else { "for drier weather" }
-
   <p class="pause" class.wet={pause.rainy_days > 0}>
     <Icon name={if pause.rainy_days > 0 { icons.cloud_rain } else { icons.piggy_bank }}/>
     <span>
-      "Pause {wording.duration(pause.days)} {reason}."
+      "Pause {wording.duration(pause.days)} {pause.reason.label}."
       if pause.rainy_days > 0 {
         " The site sits safely through {wording.duration(pause.rainy_days)} of rains."
       }
