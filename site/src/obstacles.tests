@@ -1,5 +1,5 @@
-import ./rules/house { Needs, RoomId }
-import ./rules/samples { cottage }
+import ./rules/house { JobId, Needs, Pin, RoomId }
+import ./rules/samples { cottage, job }
 
 // Only the bedroom, which sleeps 2, has jobs.
 fn needing(beds: Int, kitchen: Bool = false, toilet: Bool = false) -> House {
@@ -40,4 +40,13 @@ test "the family is told when jobs alone wouldn't give it enough rooms" {
 test "a family that needs nothing still needs one room that counts" {
   house = House { ..needing(0), jobs: [] }
   expect move_obstacle(house) == :rooms_need_jobs(house.rooms.map(room => room.name), true)
+}
+
+test "the shortfall is for the room that's cheapest once the open work is covered" {
+  // The pinned walls get their roof for 40,000 whichever room comes first.
+  var house = House { ..needing(2), savings: 40_000, incomes: [] }
+  for edit it in house.jobs[..2] { it.pin = Pin { cost: 0 } }
+  house.jobs[3].can_wait = false
+  house.jobs.push(Job { ..job(5, "Boys' hut", 5, 35_000), room: RoomId(2) })
+  expect move_obstacle(house) == :short_by(10_000)
 }
