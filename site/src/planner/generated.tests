@@ -1,6 +1,7 @@
 // Plans generated houses, and lives through each plan a day at a time. The diary shares no code
 // with the planner or with the rules that approve its plans.
 import ../materials
+import ../obstacles
 import ../report
 import ../rules/calendar { Date, Day, Rains }
 import ../rules/house {
@@ -341,6 +342,25 @@ test "the sum that's missing to cover pinned work is just what brings a plan bac
   :planned(plan) =
     planner.outlook(House { ..house, savings: cost - in_hand }) else panic("there's still no plan")
   live_through(plan.schedule)
+}
+
+fn has_a_move(house: House) -> Bool {
+  planner.outlook(house) is :planned(plan) and plan.schedule.move is not none
+}
+
+test "the sum that's missing for a move is just what brings one" (seed: Seed) {
+  set_time_limit(120s)
+  modest = Seed { ..seed, savings: 0, shelf_life: 0, needs: (0, false, false) }
+  var house = House { ..without_shared_needs(house_from(modest)), incomes: [] }
+  if each(false, true) {
+    house.jobs[7].pin = Pin { cost: 0 }
+    house.jobs[7].covered_by = JobId(1)
+  }
+
+  if moved_on(house) is not none { return }
+  :short_by(missing) = obstacles.move_obstacle(house) else return
+  expect has_a_move(House { ..house, savings: missing })
+  expect not has_a_move(House { ..house, savings: missing - 1 })
 }
 
 // The plan's first day, if the family can already live in the house.
