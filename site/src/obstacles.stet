@@ -25,11 +25,14 @@ pub fn move_obstacle(house: House) -> MoveObstacle {
     return if names.is_empty() { :too_few_rooms } else { :rooms_need_jobs(names, would_be_enough) }
   }
 
-  rooms =
-    first_rooms.candidates(house, dependencies.bundles(house)).first() else return :impossible_job
-  covers = house.standing_open().filter_map(job => job.cover())
-  work = first_rooms.work_for(house, rooms).union(dependencies.commitments(house, covers))
-  cost = house.jobs.filter(job => work.has(job.id)).sum(job => house.cost(job))
+  // Open work is covered whichever rooms come first, which can change which are the cheapest.
+  covering = dependencies.commitments(house, house.standing_open().filter_map(job => job.cover()))
+  costs = first_rooms.candidates(house, dependencies.bundles(house)).map(rooms => {
+    work = first_rooms.work_for(house, rooms).union(covering)
+    house.jobs.filter(job => work.has(job.id)).sum(job => house.cost(job))
+  })
+
+  cost = costs.min() else return :impossible_job
   shortfall = cost - funds.payments(house, none).sum(payment => payment.amount)
   if shortfall > 0 { :short_by(shortfall) } else { :too_far_off }
 }
