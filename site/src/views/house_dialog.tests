@@ -1,7 +1,7 @@
 import json
 import test_tabs { BrowserTab, css, open_tab, wait }
 import ../pages { enter, headline, open_with }
-import ../rules/house { House, JobId }
+import ../rules/house { House, JobId, Pin }
 import ../rules/samples { cottage, date }
 
 with test_tabs
@@ -29,7 +29,9 @@ test "a saved copy opens on another phone, with its new name" {
 test "a file that isn't a sound house changes nothing" {
   var ring = cottage()
   ring.jobs[0].rests_on = [JobId(4)]
-  for text in ["not a house", json.encode(ring)] {
+  var too_dear = cottage()
+  for edit job in too_dear.jobs { job.pin = Pin { cost: Int.max_value() } }
+  for text in ["not a house", json.encode(ring), json.encode(too_dear)] {
     tab = open_with(cottage())
     tab.click(opener)
     choose_file(tab, text.bytes)
