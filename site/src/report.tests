@@ -1,0 +1,42 @@
+import ./materials
+import ./planner/planner
+import ./rules/calendar { Date, Rains }
+import ./rules/changes
+import ./rules/house { Days, Income, Pin, Quantity, Shillings }
+import ./rules/samples { cottage }
+
+data Figures { days: Days, labour: Shillings, quantity: Quantity, pin: Pin? }
+
+test "any house that a file may hold has figures that can be worked out" (
+  start: Date,
+  sums: [Shillings; 3],
+  income: Income,
+  rains: Rains,
+  jobs: [Figures; 4],
+) {
+  set_time_limit(120s)
+  var house = House {
+    ..cottage(),
+    start,
+    savings: sums[0],
+    rent: sums[1],
+    incomes: [income],
+    rains,
+  }
+
+  house.materials[1].price = sums[2]
+  for index, Figures { days, labour, quantity, pin } in jobs {
+    house.jobs[index] = Job { ..house.jobs[index], days, labour, pin }
+    for edit use in house.jobs[index].uses { use.quantity = quantity }
+  }
+
+  if not changes.is_sound(house) { return }
+  expect cost_so_far(house) >= 0 and cost_to_finish(house) >= 0
+  outlook = planner.outlook(house)
+  expect outlook is not :refused(_)
+  :planned(plan) = outlook else return
+  expect balances(plan).all(it => it.amount >= 0) and (rents_avoided(plan) else 0) >= 0
+  for summary in stages(plan) {
+    expect materials.bill(house, summary.stage).materials <= summary.cost
+  }
+}
