@@ -40,6 +40,11 @@ pub fn verify(house: House) {
     or Set.of(house.incomes.map(it => it.id)).size < house.incomes.size
   if is_repeated { fail Refusal { reason: "Two things have the same number." } }
 
+  costs = house.jobs.filter_map(job => job.pin?.cost)
+  if costs.any(cost => cost < 0) or costs.sum(cost => i128(cost)) > Int.max_value() {
+    fail Refusal { reason: "The finished jobs have costs that can't be added up." }
+  }
+
   for job in house.jobs {
     if has_loose_end(house, job) {
       fail Refusal { reason: "“{job.name}” refers to something that's no longer there." }
