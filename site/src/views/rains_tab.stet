@@ -41,7 +41,7 @@ view Marks() {
   <section>
     <Intro
       title="What can't be left exposed"
-      text="No stage stops between one of these jobs and the job that covers it."
+      text="Once one of these is begun, no stage stops until the job that covers it is done."
     >
       <AddButton label="Mark a job" on.click={@is_adding = true}/>
     </Intro>
@@ -63,7 +63,14 @@ view Mark(job: Job) {
 
   <li>
     <Icon name={icons.umbrella}/>
-    <div><strong>{job.name}</strong> <small>"until “{cover.name}” is done"</small></div>
+    <div>
+      <strong>{job.name}</strong> <small>"until “{cover.name}” is done"</small>
+      if not job.is_done() and not state.house.with_supports([cover.id]).has(job.id) {
+        <small class="may-come-first">
+          "“{cover.name}” doesn't rest on it, and so may be done first. If that's wrong, change it under Jobs."
+        </small>
+      }
+    </div>
     if job.pin is some(pin) and not cover.is_done() {
       <label>
         <input

@@ -30,3 +30,12 @@ test "unmarked walls can stand through the rains, until they're marked again" {
   expect tab.texts(css(".list li div")) == ["Walls until “Roof” is done"]
   expect move_status(tab).starts_with("Move in 6 Jul 2027")
 }
+
+test "a roof that doesn't rest on its walls is built first, and the mark says that it may be" {
+  var house = cottage()
+  house.jobs[2].rests_on = []
+  tab = open_with(house)
+  expect tab.texts(css(".steps .name"))[..3] == ["Foundation", "Roof", "Walls"]
+  tab.click("Rains")
+  expect tab.has_text(css(".may-come-first"), "“Roof” doesn't rest on it")
+}
