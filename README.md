@@ -14,6 +14,23 @@ It's written in Stet, whose pages are experimental. This one has only been tried
     stet test           # runs the tests, some of which need Chromium
     stet release        # writes the site to site/dist
 
+## Open questions for the owner
+
+1. **Should a cover always come after the work that it covers?** If the walls are marked until the
+   roof is done, but the roof doesn't rest on them, the roof may be built first. The walls then count
+   as covered, in any month. That's right for a ceiling, and wrong for walls. Rains notes each such
+   mark. The alternative is to treat every mark as an order too.
+2. **How long does a temporary cover last?** It counts until the real cover is pinned, even for years,
+   and that cover isn't hurried. The alternative is to build it first, or to ask for an end date.
+3. **May a family move in under work that stands open?** If its walls are pinned and their roof is
+   marked "We can move in without it", it's told that it can, and its rent goes toward the roof.
+   Before the walls are pinned, the move waits for that roof.
+4. **Should Record progress guess at rent saved since the move, or at the cost of an unticked job?**
+   It leaves both out and says so, since too high a guess would begin a stage without its money.
+5. **Is the browser's storage enough for a plan that lasts years?** A browser that's killed can lose
+   a minute of changes, and one that clears its data loses the house. Only **Save a copy** guards
+   against that. Stet's crash-proof storage would need the saved houses to be moved into it.
+
 ## Using it
 
 It opens on an example, whose prices and quantities are only illustrative. Change that, or press
@@ -31,7 +48,8 @@ It opens on an example, whose prices and quantities are only illustrative. Chang
    KSh 0.
 
 Every change replans at once, shows what it did to the moving day, and can be undone. A number or
-a date that's refused gets a sentence that says what its field takes.
+a date that's refused gets a sentence that says what its field takes. A form isn't saved if another tab
+has changed what it's for since it opened.
 
 **A room counts only if the move would wait for at least one job for it,** pinned or not. That's a
 job of its own or a shared job, not marked "We can move in without it". A room that doesn't count
@@ -53,13 +71,14 @@ was entered, and call none of the code that the check uses.
   on its first day. What has come in is the money in hand, each income on its own dates, and the rent
   from the 1st of the month after the move (rules/money_due.stet). A job costs its labour and its
   materials at the entered prices.
-- **Order.** No planned job begins until all that it rests on is finished. One job is done at a
-  time, no job is done twice, and pinned work isn't planned again.
+- **Order.** No planned job begins until each job that it rests on is finished or pinned. One job is
+  done at a time, no job is done twice, and pinned work isn't planned again.
 - **Dates.** No stage or move comes before the plan's first day, and no stage begins over 25 years
   (of 365 days) after it.
 - **Rain.** Every stage ends with nothing vulnerable left open. On a rainy day when nobody is
   working, nothing vulnerable is open, and that includes the wait before the first stage and all the
-  time after the last. Pinned work that the family says has a temporary cover counts as covered.
+  time after the last. Pinned work that the family says has a temporary cover counts as covered, and
+  so does work whose cover was finished before it began.
 - **Shelf life.** No planned job lasts longer than its materials keep.
 - **The move.** The chosen rooms meet the family's needs. The move waits for at least one job for
   each of them, and by the moving day all such jobs are finished.
@@ -68,13 +87,17 @@ These are proved of what goes into a plan, and of what's worked out from it:
 
 - **The house.** The planner's plan is for the house that it was given, unchanged. A house that's
   read from a file or from storage has no two jobs, rooms or materials with the same id, and no job
-  that names a missing one. Recording progress pins just the ticked jobs, each at its cost when it
-  was first ticked, and changes nothing else but the date and the money in hand.
+  that names a missing one. Nor has it a temporary cover on work that isn't waiting for a real one.
+- **Changes.** Recording progress pins just the ticked jobs, each at its cost when it was first
+  ticked, and changes nothing else but the date and the money in hand. Neither that nor saving a job
+  leaves pinned work resting on unfinished work, unless the house already had some. Saving a room, a
+  job, a material or an income writes over nothing but the version that its form says it opened with.
 - **The materials list.** Each job's own materials are bought no later than the day it begins, no
   earlier than its stage, and within their shelf life up to its last day. The list has just those
   amounts, under just those days.
 - **The sums.** The list plus the labour is the stage's cost, which is what the money rule counts.
-  What a stage "leaves" is what has come in less what has been spent, and is never below nothing.
+  What a stage "leaves" is what has come in less what has been spent, and is never below nothing. A pause
+  is put down to the weather alone if, and only if, the next stage's money is there as it begins.
 - **"Use by"** is the last day of the shelf life, counting the day of buying as the first. It's never
   before the last day of a job that the line is bought for.
 - **The copied message** is that list, line for line, with each amount and cost. How a date is
@@ -93,13 +116,16 @@ that the views are handed, and they trust what was entered, such as that pinned 
   check runs on every replan, so a bad proposal would give a notice, and no plan. Plans for generated
   houses are also lived through a day at a time, by a test that works out its own pay days and keeps
   its own cash and materials.
-- That the page gives the planner the house as it now is, and that each change leaves the house's
-  parts fitting together. Both are checked after every event in every page test. On the page, each
-  change is checked for fit before it's saved.
-- That jobs which rest on each other in a ring are refused, and that removing a job keeps the order
-  of the others.
-- That vulnerable work is put in dry months, and that the sum which is said to be missing for open
-  work is exact.
+- That the page gives the planner the house as it now is, that each change leaves the house's parts
+  fitting together, and that a temporary cover is forgotten once its work has a real one. These are
+  checked after every event in every page test. On the page, each change is checked for fit before
+  it's saved.
+- That jobs which rest on each other in a ring are refused, that removing a job keeps the order of
+  the others, and that a copied job comes before its cover if its original does.
+- That vulnerable work is put in dry months, and that the sums which are said to be missing for open
+  work and for the move are exact.
+- That no form, undo or redo loses what another tab has saved, and that the sum which Record progress
+  suggests counts no money twice.
 - That a stage only "finishes" a room that its jobs have built, and that adding a room that doesn't
   count, and that the family can move in without, changes no stage, sum or date.
 - That the move is early. The planner tries the six cheapest sets of rooms that it finds, each in
@@ -123,8 +149,12 @@ that the views are handed, and they trust what was entered, such as that pinned 
 - Work that can wait comes after the move, unless no rooms could ever meet the family's needs. The
   plan stops at the first stage that the money never reaches, and none begins over 25 years ahead.
 - Prices are today's, with no inflation. A pinned job keeps the cost that it was priced at.
-- A stage under three weeks long may wait up to 120 days to join the next, and a longer one up to 14,
-  if that delays neither the move nor the end.
+- A stage under three weeks long may wait up to 120 days in all to join later ones, and a longer one
+  up to 14, if that delays neither the move nor the end.
+- Pinned work can't be made to rest on an unfinished job. In a house that was saved that way, the
+  plan takes no notice of what's beneath the pin.
+- When a room is given another's jobs, a cover that rests on one of them comes to rest on its copy
+  too. If that cover is already finished, the copy is refused. Other jobs don't wait for the copies.
 
 ## The code
 
