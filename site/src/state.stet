@@ -32,7 +32,7 @@ pub live is_blank = @house.rooms.is_empty() or @house.jobs.is_empty()
 // After every event in a page test, the house's parts fit together.
 tested claim changes.is_sound(@house)
 
-// Nor is a temporary cover on record that the family may long since have taken off.
+// After every event in a page test, no temporary cover is on record that may have been taken off.
 tested claim changes.has_no_idle_shelter(@house)
 
 // After every event in a page test, the plan is for the house as it now is, and wasn't refused.

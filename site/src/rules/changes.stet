@@ -248,6 +248,13 @@ pub fn has_no_idle_shelter(house: House) -> Bool {
 pub fn drop_idle_shelters(edit house: House) {
   claim has_no_idle_shelter(house)
 
+  // This follows every change, so it mustn't touch anything else, or put a cover on.
+  claim house == House { ..old house, jobs: house.jobs } and house.jobs.size == old house.jobs.size
+  claim every index, job in old house.jobs {
+    house.jobs[index] == job
+      or (job.pin is some(pin) and house.jobs[index] == Job { ..job, pin: Pin { cost: pin.cost } })
+  }
+
   house.jobs = house.jobs.map(job => {
     is_waiting = job.covered_by is some(cover) and not house.is_done(cover)
     Job {
