@@ -30,6 +30,23 @@ test "a job can't come before what it rests on, or without it" {
   expect approve(proposal(rich(), [("2027-01-01", [2, 3])])) fails :order
 }
 
+test "a cover can't come before the work that it covers, or without it" {
+  var house = cottage()
+  house.jobs[2].rests_on = []
+  right: List<(Str, List<Int>)> = [("2027-01-01", [1]), ("2027-06-01", [2, 3]), ("2027-07-06", [4])]
+  _ = approve(proposal(house, right, move_on: "2027-07-06"))
+
+  wrong: List<(Str, List<Int>)> = [
+    ("2027-01-01", [1]),
+    ("2027-03-01", [3]),
+    ("2027-05-01", [2]),
+    ("2027-06-01", [4]),
+  ]
+  expect approve(proposal(house, wrong, move_on: "2027-05-26")) fails :order
+  expect approve(proposal(house, [("2027-01-01", [1]), ("2027-06-01", [3, 2])])) fails :order
+  expect approve(proposal(house, [("2027-03-01", [3])])) fails :order
+}
+
 test "stages can touch, but not overlap" {
   _ = approve(proposal(rich(), [("2027-01-01", [1]), ("2027-01-22", [2, 3])]))
   expect approve(proposal(rich(), [("2027-01-01", [1]), ("2027-01-21", [2, 3])])) fails :overlap
