@@ -166,6 +166,7 @@ fn live_through(schedule: Schedule) {
     expect working.size <= 1
     if working.first() is some(step) {
       expect step.job.rests_on.all(id => done.has(id))
+      expect house.jobs.all(it => it.covered_by != step.job.id or done.has(it.id))
       if day == step.from { cash -= step.job.labour }
       if day == step.from + step.job.days - 1 {
         expect done.add(step.job.id)

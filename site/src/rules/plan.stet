@@ -15,6 +15,7 @@ pub type Plan { pub readonly schedule: Schedule }
   claim never_overspends(@schedule)
   claim keeps_to_its_dates(@schedule)
   claim builds_in_order(@schedule)
+  claim builds_covers_last(@schedule)
   claim ends_stages_covered(@schedule)
   claim never_pauses_exposed(@schedule)
   claim can_buy_fresh(@schedule)
@@ -66,6 +67,17 @@ spec fn builds_in_order(schedule: Schedule) -> Bool {
   every stage in schedule.stages {
     every step in stage.steps {
       every id in step.job.rests_on { is_finished(schedule, id, step.from) }
+    }
+  }
+}
+
+// No cover begins until all that it covers is finished.
+spec fn builds_covers_last(schedule: Schedule) -> Bool {
+  every stage in schedule.stages {
+    every step in stage.steps {
+      every job in schedule.house.jobs {
+        if job.covered_by == step.job.id { is_finished(schedule, job.id, step.from) }
+      }
     }
   }
 }
@@ -130,6 +142,7 @@ pub fn approve(take schedule: Schedule) -> Plan {
       and never_overspends(schedule)
       and keeps_to_its_dates(schedule)
       and builds_in_order(schedule)
+      and builds_covers_last(schedule)
       and ends_stages_covered(schedule)
       and never_pauses_exposed(schedule)
       and can_buy_fresh(schedule)
