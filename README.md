@@ -16,18 +16,14 @@ It's written in Stet, whose pages are experimental. This one has only been tried
 
 ## Open questions for the owner
 
-1. **Should a cover always come after the work that it covers?** If the walls are marked until the
-   roof is done, but the roof doesn't rest on them, the roof may be built first. The walls then count
-   as covered, in any month. That's right for a ceiling, and wrong for walls. Rains notes each such
-   mark. The alternative is to treat every mark as an order too.
-2. **How long does a temporary cover last?** It counts until the real cover is pinned, even for years,
+1. **How long does a temporary cover last?** It counts until the real cover is pinned, even for years,
    and that cover isn't hurried. The alternative is to build it first, or to ask for an end date.
-3. **May a family move in under work that stands open?** If its walls are pinned and their roof is
+2. **May a family move in under work that stands open?** If its walls are pinned and their roof is
    marked "We can move in without it", it's told that it can, and its rent goes toward the roof.
    Before the walls are pinned, the move waits for that roof.
-4. **Should Record progress guess at rent saved since the move, or at the cost of an unticked job?**
+3. **Should Record progress guess at rent saved since the move, or at the cost of an unticked job?**
    It leaves both out and says so, since too high a guess would begin a stage without its money.
-5. **Is the browser's storage enough for a plan that lasts years?** A browser that's killed can lose
+4. **Is the browser's storage enough for a plan that lasts years?** A browser that's killed can lose
    a minute of changes, and one that clears its data loses the house. Only **Save a copy** guards
    against that. Stet's crash-proof storage would need the saved houses to be moved into it.
 
@@ -58,6 +54,10 @@ can't move without it, there's no moving day and no saved rent, and the plan nam
 a room that already stands, give it a job and pin that. **The page trusts that the jobs entered are
 all that a room takes,** so one small job is enough to make a room count.
 
+**A mark also sets the order.** No planned cover begins until every job that it covers is finished or
+pinned. So work that belongs under a roof, such as a ceiling, should rest on the roof instead. A cover
+that's already pinned still covers later work.
+
 ## The rules that it keeps
 
 The planner only proposes. Each proposal is checked before it's shown (site/src/rules/plan.stet).
@@ -71,14 +71,15 @@ was entered, and call none of the code that the check uses.
   on its first day. What has come in is the money in hand, each income on its own dates, and the rent
   from the 1st of the month after the move (rules/money_due.stet). A job costs its labour and its
   materials at the entered prices.
-- **Order.** No planned job begins until each job that it rests on is finished or pinned. One job is
-  done at a time, no job is done twice, and pinned work isn't planned again.
+- **Order.** No planned job begins until each job that it rests on, and each job that it covers, is
+  finished or pinned. One job is done at a time, no job is done twice, and pinned work isn't planned
+  again.
 - **Dates.** No stage or move comes before the plan's first day, and no stage begins over 25 years
   (of 365 days) after it.
 - **Rain.** Every stage ends with nothing vulnerable left open. On a rainy day when nobody is
   working, nothing vulnerable is open, and that includes the wait before the first stage and all the
   time after the last. Pinned work that the family says has a temporary cover counts as covered, and
-  so does work whose cover was finished before it began.
+  so does work whose cover is already pinned.
 - **Shelf life.** No planned job lasts longer than its materials keep.
 - **The move.** The chosen rooms meet the family's needs. The move waits for at least one job for
   each of them, and by the moving day all such jobs are finished.
@@ -112,16 +113,16 @@ that the views are handed, and they trust what was entered, such as that pinned 
 
 ### Only tested
 
-- That the planner's proposals pass the check, and leave no job out when there's money for it. The
-  check runs on every replan, so a bad proposal would give a notice, and no plan. Plans for generated
+- That the planner's proposals pass the check, and leave out no job that can be done and paid
+  for. The check runs on every replan, so a bad proposal would give a notice, and no plan. Plans for generated
   houses are also lived through a day at a time, by a test that works out its own pay days and keeps
   its own cash and materials.
 - That the page gives the planner the house as it now is, that each change leaves the house's parts
   fitting together, and that a temporary cover is forgotten once its work has a real one. These are
   checked after every event in every page test. On the page, each change is checked for fit before
   it's saved.
-- That jobs which rest on each other in a ring are refused, that removing a job keeps the order of
-  the others, and that a copied job comes before its cover if its original does.
+- That jobs which rest on each other in a ring are refused, that what rested on a removed job
+  comes to rest on what that did, and that a cover rests on a copied job if it rests on the original.
 - That vulnerable work is put in dry months, and that the sums which are said to be missing for open
   work and for the move are exact.
 - That no form, undo or redo loses what another tab has saved, and that the sum which Record progress
@@ -154,7 +155,8 @@ that the views are handed, and they trust what was entered, such as that pinned 
 - Pinned work can't be made to rest on an unfinished job. In a house that was saved that way, the
   plan takes no notice of what's beneath the pin.
 - When a room is given another's jobs, a cover that rests on one of them comes to rest on its copy
-  too. If that cover is already finished, the copy is refused. Other jobs don't wait for the copies.
+  too. If that cover is already finished, the copy is refused. Any other shared cover waits for
+  the copies that it covers, and other jobs don't wait for them.
 
 ## The code
 

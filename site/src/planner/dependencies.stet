@@ -2,27 +2,29 @@
 import ../rules/house { House, Job, JobId }
 import ../rules/stage { can_stay_fresh }
 
-// These jobs and all that they commit the family to: what they rest on, what has to cover them, and
-// so on from those. Finished jobs are left out.
+// These jobs and all that they commit the family to: what comes before them, what has to cover
+// them, and so on from those. Finished jobs are left out.
 pub fn commitments(house: House, ids: [JobId]) -> Set<JobId> {
   var found = Set<JobId>(), waiting: List<JobId> = copy ids
   while waiting.pop() is some(id) {
     job = house.job(id) else continue
     if job.is_done() or not found.add(id) { continue }
-    waiting.extend(job.rests_on)
+    waiting.extend(house.prerequisites(job))
     if job.cover() is some(cover) { waiting.push(cover) }
   }
 
   found
 }
 
-// The unfinished jobs, each after those that it rests on, and otherwise as the family listed them.
+// The unfinished jobs, each after its prerequisites, and otherwise as the family listed them. Jobs
+// that wait for each other in a ring are left out, and so are those that wait for them.
 pub fn in_building_order(house: House) -> List<Job> {
   var built = Set.of(house.jobs.filter(job => job.is_done()).map(job => job.id))
   var order = List<Job>()
+  jobs = house.jobs.map(job => (job, house.prerequisites(job)))
   loop {
-    next = house.jobs.first_where(
-      job => not built.has(job.id) and job.rests_on.all(id => built.has(id))
+    (next, _) = jobs.first_where(
+      ((job, earlier)) => not built.has(job.id) and earlier.all(id => built.has(id))
     ) else break
     built.add(next.id)
     order.push(next)

@@ -118,6 +118,45 @@ fn house_from(seed: Seed) -> House {
   house
 }
 
+// Drawn marks often make a ring, which leaves little to plan. These ones can't.
+fn without_rings(take house: House) -> House {
+  for edit it in house.jobs {
+    if it.covered_by is some(cover) and Int(cover) < Int(it.id) { it.covered_by = none }
+  }
+
+  house
+}
+
+fn has_its_turn(house: House, it: Job, finished: Set<JobId>) -> Bool {
+  it.rests_on.all(id => finished.has(id))
+    and house.jobs.all(other => other.covered_by != it.id or finished.has(other.id))
+}
+
+// The jobs that are pinned, or that could be built and covered if there were money for it.
+fn within_reach(house: House) -> Set<JobId> {
+  var reached = Set.of(house.jobs.filter(it => it.pin is not none).map(it => it.id))
+  unfinished = house.jobs.filter(it => it.pin is none)
+  while unfinished.first_where(it => not reached.has(it.id) and has_its_turn(house, it, reached))
+      is some(next) {
+    reached.add(next.id)
+  }
+
+  for _ in unfinished {
+    for it in unfinished {
+      if not has_its_turn(house, it, reached) or not reached.has(it.covered_by else it.id) {
+        reached.swap_remove(it.id)
+      }
+    }
+  }
+
+  reached
+}
+
+fn can_cover_pinned_work(house: House) -> Bool {
+  reached = within_reach(house)
+  house.jobs.all(it => it.pin is none or reached.has(it.covered_by else it.id))
+}
+
 // What the family is paid on a day after the first, and what it no longer has to pay its landlord.
 fn money_in(house: House, move_day: Day?, day: Day) -> Int {
   (today, tomorrow) = (calendar.date_of(day), calendar.date_of(day + 1))
@@ -193,7 +232,7 @@ fn live_through(schedule: Schedule) {
 
 test "every proposal is approved, and can be lived through" (seed: Seed) {
   set_time_limit(120s)
-  house = house_from(seed)
+  house = each(house_from(seed), without_rings(house_from(seed)))
   match planner.outlook(house) {
     :planned(plan) => live_through(plan.schedule)
     :in_danger(_) => expect not house.standing_open().is_empty()
@@ -201,13 +240,20 @@ test "every proposal is approved, and can be lived through" (seed: Seed) {
   }
 }
 
-test "with steady money and cement that keeps, all is built and the family moves in" (seed: Seed) {
+test "with steady money and cement that keeps, only a ring stops a job or the move" (seed: Seed) {
   set_time_limit(120s)
-  house = house_from(Seed { ..seed, monthly: max(1, seed.monthly), shelf_life: 0 })
+  drawn = house_from(Seed { ..seed, monthly: max(1, seed.monthly), shelf_life: 0 })
+  expect within_reach(without_rings(drawn)).size == drawn.jobs.size
+  house = each(drawn, without_rings(drawn))
   :planned(plan) = planner.outlook(house) else return
-  expect plan.schedule.stages.sum(stage => stage.steps.size)
-    == house.jobs.count(it => it.pin is none)
-  rooms = house.rooms.map(room => room.id).filter(id => not jobs_awaited(house, id).is_empty())
+  reached = within_reach(house)
+  expect Set.of(plan.schedule.stages.flat_map(stage => stage.steps).map(step => step.job.id))
+    .same_as(reached.filter(id => not house.is_done(id)))
+  rooms = house.rooms.map(room => room.id).filter(id => {
+    jobs = jobs_awaited(house, id)
+    not jobs.is_empty() and jobs.all(it => reached.has(it.id))
+  })
+
   expect (plan.schedule.move is not none) == house.would_meet_needs(rooms)
 }
 
@@ -300,7 +346,7 @@ test "adding a room that doesn't count changes no stage, sum or date" (
 
 test "a stage warns of just the jobs that a day-by-day diary sees rain on" (seed: Seed) {
   set_time_limit(120s)
-  house = house_from(seed)
+  house = each(house_from(seed), without_rings(house_from(seed)))
   :planned(plan) = planner.outlook(house) else return
   var begun = Set.of(house.jobs.filter(it => it.pin is not none).map(it => it.id))
   var done = copy begun
@@ -329,8 +375,10 @@ test "the sum that's missing to cover pinned work is just what brings a plan bac
   // Few seeds leave pinned work open by themselves.
   house.jobs[7].pin = Pin { cost: 0 }
   house.jobs[7].covered_by = JobId(1)
+  if each(false, true) { house = without_rings(house) }
   :in_danger(danger) = planner.outlook(house) else return
-  :short_of_money(rains_on, cost, in_hand) = danger else panic("every job can be done")
+  expect (danger is :short_of_money(_, _, _)) == can_cover_pinned_work(house)
+  :short_of_money(rains_on, cost, in_hand) = danger else return
 
   var received = 0
   for day in house.first_day()..=rains_on {
@@ -356,6 +404,14 @@ test "the sum that's missing for a move is just what brings one" (seed: Seed) {
   if each(false, true) {
     house.jobs[7].pin = Pin { cost: 0 }
     house.jobs[7].covered_by = JobId(1)
+  }
+
+  if each(false, true) { house = without_rings(house) }
+
+  // Where no money would cover the pinned work, the page shows no plan and names no sum.
+  if not can_cover_pinned_work(house) {
+    expect planner.outlook(house) == :in_danger(:cannot_be_covered)
+    return
   }
 
   if moved_on(house) is not none { return }

@@ -103,3 +103,16 @@ test "a small job that's paid for isn't put off for years, one join at a time" {
 
   expect stages_of(house)[0] == "2027-04-01 Job 0, Job 1"
 }
+
+test "a roof that's already pinned covers walls that come later, even in the rains" {
+  var house = House { ..cottage(), start: samples.date("2027-04-01"), savings: 90_000 }
+  house.jobs[2] = Job { ..house.jobs[2], rests_on: [], pin: Pin { cost: 0 } }
+  expect stages_of(house)[0] == "2027-04-01 Foundation, Walls"
+}
+
+test "a roof over pinned walls waits for the other walls that it covers, and so needs their money" {
+  var house = with_walls_up(10_000)
+  house.jobs.push(Job { ..job(5, "Store walls", 5, 7_000), covered_by: JobId(3), can_wait: true })
+  expect outlook(house) == :in_danger(:short_of_money(day("2027-04-01"), 47_000, 40_000))
+  expect stages_of(House { ..house, savings: 47_000 })[0] == "2027-01-01 Store walls, Roof"
+}

@@ -205,8 +205,7 @@ pub fn copy_jobs(edit house: House, source: Room, target: Room, first_id: Int) {
     pin: none,
   })
 
-  // A roof that goes over the original walls goes over their copy too. If it could be built first,
-  // the new walls would count as covered from the start.
+  // A roof that rests on the original walls rests on their copy too.
   for job in originals {
     if job.covered_by is some(cover) and house.with_supports([cover]).has(job.id) {
       build_over(edit house, copies.get(cover) else cover, copies.get(job.id) else job.id)

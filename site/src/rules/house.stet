@@ -73,6 +73,7 @@ pub data Job {
   uses: List<Use> = [],
   rests_on: List<JobId> = [],
   // Marks the job as vulnerable: once begun, it can't sit in the rain until this other job is done.
+  // That job comes after it, whether or not it rests on it.
   covered_by: JobId? = none,
   // A job with no room is shared by the whole house.
   room: RoomId? = none,
@@ -134,6 +135,11 @@ pub fn House.material(self, id: MaterialId) -> read Material? {
 }
 
 pub fn House.is_done(self, id: JobId) -> Bool { @jobs.any(job => job.id == id and job.is_done()) }
+
+// What has to be finished before this job begins: all that it rests on, and all that it covers.
+pub fn House.prerequisites(self, job: Job) -> List<JobId> {
+  job.rests_on + @jobs.filter(it => it.covered_by == job.id).map(it => it.id)
+}
 
 pub data Supply { material: Material, quantity: Quantity }
 

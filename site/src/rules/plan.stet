@@ -209,8 +209,12 @@ fn has_stray_date(schedule: Schedule) -> Bool {
 }
 
 fn is_in_order(schedule: Schedule) -> Bool {
+  claim result == (builds_in_order(schedule) and builds_covers_last(schedule))
+
   schedule.stages.all(stage => {
-    stage.steps.all(step => step.job.rests_on.all(id => schedule.has_finished(id, step.from)))
+    stage.steps.all(step => {
+      schedule.house.prerequisites(step.job).all(id => schedule.has_finished(id, step.from))
+    })
   })
 }
 

@@ -41,7 +41,7 @@ view Marks() {
   <section>
     <Intro
       title="What can't be left exposed"
-      text="Once one of these is begun, no stage stops until the job that covers it is done."
+      text="Once one of these is begun, no stage stops until the job that covers it is done. A mark also sets the order, since a cover waits for all that it covers. So work that belongs under a roof, such as a ceiling, should rest on the roof instead."
     >
       <AddButton label="Mark a job" on.click={@is_adding = true}/>
     </Intro>
@@ -65,9 +65,11 @@ view Mark(job: Job) {
     <Icon name={icons.umbrella}/>
     <div>
       <strong>{job.name}</strong> <small>"until “{cover.name}” is done"</small>
-      if not job.is_done() and not state.house.with_supports([cover.id]).has(job.id) {
-        <small class="may-come-first">
-          "“{cover.name}” doesn't rest on it, and so may be done first. If that's wrong, change it under Jobs."
+      if not job.is_done()
+          and not cover.is_done()
+          and not state.house.with_supports([cover.id]).has(job.id) {
+        <small class="sets-order">
+          "“{cover.name}” won't begin until this is finished. If this belongs under it, unmark this and have it rest on “{cover.name}” instead."
         </small>
       }
     </div>

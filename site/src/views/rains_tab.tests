@@ -31,11 +31,14 @@ test "unmarked walls can stand through the rains, until they're marked again" {
   expect move_status(tab).starts_with("Move in 6 Jul 2027")
 }
 
-test "a roof that doesn't rest on its walls is built first, and the mark says that it may be" {
+test "a mark is said to set the order, unless its cover is already pinned" {
   var house = cottage()
   house.jobs[2].rests_on = []
   tab = open_with(house)
-  expect tab.texts(css(".steps .name"))[..3] == ["Foundation", "Roof", "Walls"]
   tab.click("Rains")
-  expect tab.has_text(css(".may-come-first"), "“Roof” doesn't rest on it")
+  expect tab.has_text(css("main"), "such as a ceiling, should rest on the roof instead.")
+  expect tab.has_text(css(".sets-order"), "“Roof” won't begin until this is finished.")
+
+  for button in ["Record progress", "Roof", "Pin and replan"] { tab.click(button) }
+  expect tab.count(css(".sets-order")) == 0
 }
