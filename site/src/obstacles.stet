@@ -2,7 +2,7 @@
 import ./planner/dependencies
 import ./planner/first_rooms
 import ./rules/funds
-import ./rules/house { House, Job, Room }
+import ./rules/house { House, Job, JobId, Room }
 import ./rules/stage { can_stay_fresh }
 import ./wording { shillings }
 
@@ -62,8 +62,17 @@ pub fn MoveObstacle.explain(self) -> Text {
   }
 }
 
+// Says which ring of jobs keeps these from being done, if one does.
+pub fn ring_in_the_way(house: House, ids: [JobId]) -> Text? {
+  needed = dependencies.commitments(house, ids)
+  ring = try house.rings().first_where(jobs => jobs.any(job => needed.has(job.id)))
+  names = wording.list(ring.map(job => "“{job.name}”"))
+  "{names} wait for each other in a ring. Check their marks under Rains."
+}
+
 // This is for a job that the plan leaves out.
 pub fn why_left_out(house: House, job: Job) -> Text {
+  if ring_in_the_way(house, [job.id]) is some(ring) { return "It can't go ahead while {ring}" }
   if house.supplies(job).first_where(it => not it.material.keeps_for(job.days)) is some(supply) {
     return "{supply.material.name} won't keep for its {job.days} days. Split it into shorter jobs."
   }

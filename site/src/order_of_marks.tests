@@ -2,7 +2,7 @@
 import test_tabs { css }
 import ./example
 import ./pages { headline, open_with }
-import ./rules/house { House }
+import ./rules/house { House, Job, JobId, Pin }
 import ./rules/samples { cottage, date }
 
 with test_tabs
@@ -10,6 +10,13 @@ with test_tabs
 fn with_loose_roof() -> House {
   var house = cottage()
   house.jobs[2].rests_on = []
+  house
+}
+
+// The walls and the roof are each marked until the other is done.
+fn with_ring() -> House {
+  var house = with_loose_roof()
+  house.jobs[2].covered_by = JobId(2)
   house
 }
 
@@ -34,4 +41,28 @@ test "so does the example's front roof, in the stage of its walls and trusses" {
   expect headline(tab) == "Move in on 7 April 2028"
   expect tab.texts(css("#stage-2 .steps .name")).filter(name => name.starts_with("Front wing"))
     == ["Front wing walls", "Front wing ring beam", "Front wing trusses", "Front wing roof"]
+}
+
+test "a house that was saved with a ring says what it holds up, and can be put right" {
+  tab = open_with(with_ring())
+  expect tab.texts(css(".steps .name")) == ["Foundation"] and headline(tab) == "No moving day yet"
+  expect tab.texts(css(".lead"))
+    == ["The rooms that you need depend on a job that can't be planned."]
+  reason = "It can't go ahead while “Walls” and “Roof” wait for each other in a ring. Check their marks under Rains."
+  expect tab.texts(css(".left-out li div")) == ["Walls", "Roof", "Paint"].map(it => "{it} {reason}")
+
+  tab.click("Rains")
+  tab.click("Unmark Roof")
+  tab.click("Plan")
+  expect_walls_then_roof(tab)
+}
+
+test "a ring that keeps pinned work from being covered is named as the cause" {
+  var house = with_ring()
+  house.jobs[0] = Job { ..house.jobs[0], covered_by: JobId(3), pin: Pin { cost: 0 } }
+  tab = open_with(house)
+  expect tab.has_text(css(".urgent"), "It can't be covered while “Walls” and “Roof” wait for each")
+  expect tab.is_visible("Go to Rains") and not tab.has_text(css(".urgent"), "materials")
+  tab.click("We've put a temporary cover on it")
+  expect tab.count(css(".left-out li")) == 3
 }

@@ -249,6 +249,10 @@ test "with steady money and cement that keeps, only a ring stops a job or the mo
   reached = within_reach(house)
   expect Set.of(plan.schedule.stages.flat_map(stage => stage.steps).map(step => step.job.id))
     .same_as(reached.filter(id => not house.is_done(id)))
+  for it in house.jobs {
+    expect obstacles.why_left_out(house, it).contains("in a ring") == not reached.has(it.id)
+  }
+
   rooms = house.rooms.map(room => room.id).filter(id => {
     jobs = jobs_awaited(house, id)
     not jobs.is_empty() and jobs.all(it => reached.has(it.id))

@@ -1,4 +1,5 @@
 // All that the family enters about its house.
+import graph
 import json { Json }
 import ./calendar { Date, Day, Rains }
 
@@ -139,6 +140,17 @@ pub fn House.is_done(self, id: JobId) -> Bool { @jobs.any(job => job.id == id an
 // What has to be finished before this job begins: all that it rests on, and all that it covers.
 pub fn House.prerequisites(self, job: Job) -> List<JobId> {
   job.rests_on + @jobs.filter(it => it.covered_by == job.id).map(it => it.id)
+}
+
+// Each group of jobs that wait for each other, so that none of them can begin. A finished job waits
+// for nothing.
+pub fn House.rings(self) -> List<List<Job>> {
+  jobs = @jobs.filter(job => not job.is_done())
+  ids = Set.of(jobs.map(job => job.id))
+  waits = jobs.flat_map(job => @prerequisites(job).filter(id => ids.has(id)).map(id => (job.id, id)))
+  graph.strongly_connected_components(ids.keys(), waits)
+    .filter(group => group.size > 1)
+    .map(group => jobs.filter(job => group.has(job.id)))
 }
 
 pub data Supply { material: Material, quantity: Quantity }

@@ -51,6 +51,7 @@ view StartStep(tab: Tab, is_done: Bool, text: Str) {
 
 pub view DangerNotice(house: House, danger: Danger) {
   open = house.standing_open()
+  ring = obstacles.ring_in_the_way(house, open.filter_map(job => job.cover()))
 
   <section class="notice panel urgent" role="alert">
     <Icon name={icons.cloud_rain_wind}/>
@@ -73,14 +74,20 @@ pub view DangerNotice(house: House, danger: Danger) {
         <strong>"{shillings(cost - in_hand)} short"</strong> "."
       </p>
       :cannot_be_covered => <p>
-        "Covering it takes a job that lasts longer than its materials keep. Split that into shorter jobs."
+        if ring is some(reason) {
+          "It can't be covered while {reason}"
+        } else {
+          "Covering it takes a job that lasts longer than its materials keep. Split that into shorter jobs."
+        }
       </p>
     }
     <p class="muted">
       "Any plan would leave it exposed, so none is proposed. If you protect it with tarpaulins or the like, the plan can go on."
     </p>
     <div class="row">
-      if danger is :cannot_be_covered {
+      if ring is not none {
+        <button class="primary" on.click={navigation.show(:rains)}>"Go to Rains"</button>
+      } else if danger is :cannot_be_covered {
         <button class="primary" on.click={navigation.show(:jobs)}>"Go to Jobs"</button>
       } else {
         <button class="primary" on.click={navigation.show(:money)}>"Go to Money"</button>
