@@ -58,6 +58,11 @@ all that a room takes,** so one small job is enough to make a room count.
 pinned. So work that belongs under a roof, such as a ceiling, should rest on the roof instead. A cover
 that's already pinned still covers later work.
 
+**Jobs can't be made to wait for each other in a ring,** through any mix of marks and resting. Such an
+edit is refused, with a sentence that names one of them. A pinned job waits for nothing, so unpinning
+one can be refused too. A house that was saved with a ring still opens and can be changed. The jobs in
+the ring, and the work that depends on them, go under "Not planned yet" with that reason.
+
 ## The rules that it keeps
 
 The planner only proposes. Each proposal is checked before it's shown (site/src/rules/plan.stet).
@@ -121,8 +126,10 @@ that the views are handed, and they trust what was entered, such as that pinned 
   fitting together, and that a temporary cover is forgotten once its work has a real one. These are
   checked after every event in every page test. On the page, each change is checked for fit before
   it's saved.
-- That jobs which rest on each other in a ring are refused, that what rested on a removed job
-  comes to rest on what that did, and that a cover rests on a copied job if it rests on the original.
+- That an edit is refused if it makes a new ring, that a house with an old one opens, and that just
+  the jobs which a ring holds up are put down to it.
+- That what rested on a removed job comes to rest on what that did, and that a cover rests on a copied
+  job if it rests on the original.
 - That vulnerable work is put in dry months, and that the sums which are said to be missing for open
   work and for the move are exact.
 - That no form, undo or redo loses what another tab has saved, and that the sum which Record progress

@@ -1,9 +1,10 @@
 // A mark also sets the order: a cover waits for all that it covers.
-import test_tabs { css }
+import json
+import test_tabs { BrowserTab, css }
 import ./example
 import ./pages { headline, open_with }
 import ./rules/house { House, Job, JobId, Pin }
-import ./rules/samples { cottage, date }
+import ./rules/samples { cottage, date, job }
 
 with test_tabs
 
@@ -20,7 +21,7 @@ fn with_ring() -> House {
   house
 }
 
-fn expect_walls_then_roof(tab: test_tabs.BrowserTab) {
+fn expect_walls_then_roof(tab: BrowserTab) {
   expect tab.texts(css(".steps .name")) == ["Foundation", "Walls", "Roof", "Paint"]
   expect tab.texts(css(".steps .when"))
     == ["1 – 21 Jan 2027", "1 – 25 Jun 2027", "26 Jun – 5 Jul 2027", "6 – 10 Jul 2027"]
@@ -33,8 +34,8 @@ test "a roof that rests on nothing still comes after its walls" {
 
 test "so does the example's front roof, in the stage of its walls and trusses" {
   var house = example.house(date("2027-03-01"))
-  for edit job in house.jobs {
-    if job.name == "Front wing roof" { job.rests_on = [] }
+  for edit it in house.jobs {
+    if it.name == "Front wing roof" { it.rests_on = [] }
   }
 
   tab = open_with(house)
@@ -65,4 +66,41 @@ test "a ring that keeps pinned work from being covered is named as the cause" {
   expect tab.is_visible("Go to Rains") and not tab.has_text(css(".urgent"), "materials")
   tab.click("We've put a temporary cover on it")
   expect tab.count(css(".left-out li")) == 3
+}
+
+fn expect_refused(tab: BrowserTab, house: House, name: Str) {
+  expect tab.has_text(css(".toast"), "That would make “{name}” wait for itself, in a ring")
+  expect tab.stored(:local, "house") == json.encode(house)
+}
+
+test "the roof can't be marked until its walls are done" {
+  tab = open_with(with_loose_roof())
+  tab.click("Rains")
+  tab.click("Mark a job")
+  tab.type("Rain would harm", "Roof")
+  tab.type("Until this is done", "Walls")
+  tab.click("Save")
+  expect_refused(tab, with_loose_roof(), "Walls")
+}
+
+test "a ring of marks and resting is refused in a job's form" {
+  set_time_limit(120s)
+  var house = with_loose_roof()
+  house.jobs.push(Job { ..job(5, "Trenches", 5, 1_000), covered_by: JobId(1) })
+  tab = open_with(house)
+  tab.click("Jobs")
+  tab.click("Edit Trenches")
+  tab.type("Rests on", "pai")
+  tab.click(css("[role=option]", text: "Paint"))
+  tab.click("Save")
+  expect_refused(tab, house, "Foundation")
+}
+
+test "a job can't be unpinned if it would then wait in a ring" {
+  var house = House { ..with_ring(), savings: 100_000 }
+  for edit it in house.jobs[..2] { it.pin = Pin { cost: 0 } }
+  tab = open_with(house)
+  expect tab.texts(css(".steps .name")) == ["Roof", "Paint"]
+  for button in ["Record progress", "Walls", "Pin and replan"] { tab.click(button) }
+  expect_refused(tab, house, "Walls")
 }

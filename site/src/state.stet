@@ -104,18 +104,29 @@ pub fn change(make_change: fn(edit House) fails changes.Refusal) -> ignorable Bo
     make_change(edit next)
     changes.drop_idle_shelters(edit next)
     changes.verify(next)
+    changes.verify_rings(@house, next)
   } catch refusal {
     toasts.show(refusal.reason, kind: :error, duration: 10s)
     return false
   }
 
+  save(next)
+  true
+}
+
+// Puts the example, or a house from `read_house`, in place of this one. It isn't an edit, so a ring
+// that the house was saved with comes with it.
+pub fn open(next: House) {
+  catch_up()
+  save(next)
+}
+
+fn save(next: House) {
   if next != @house {
     @history.record(@house)
     @earlier_move = @move_day
     @store.set(next)
   }
-
-  true
 }
 
 pub fn undo_change() {

@@ -68,6 +68,19 @@ pub fn is_sound(house: House) -> Bool {
   true
 }
 
+// Fails if a change has jobs wait for each other that didn't before. A house that was saved with a
+// ring can still be opened and changed.
+pub fn verify_rings(before: House, after: House) {
+  earlier = before.rings().map(ring => Set.of(ring.map(job => job.id)))
+  for ring in after.rings() {
+    if not earlier.any(ids => ring.all(job => ids.has(job.id))) {
+      fail Refusal {
+        reason: "That would make “{ring[0].name}” wait for itself, in a ring of jobs that rest on or cover each other.",
+      }
+    }
+  }
+}
+
 fn has_loose_end(house: House, job: Job) -> Bool {
   job.rests_on.any(id => house.job(id) is none)
     or job.uses.any(use => house.material(use.material) is none)

@@ -136,3 +136,57 @@ test "a house that was saved with a pin on unfinished work can still be changed,
     expect last_recorded(house).done == done
   }
 }
+
+data Links { rests_on: Number?, cover: Number?, pin: Number }
+
+fn linked_house(links: [Links]) -> House {
+  jobs = List.filled_by(links.size, id => {
+    Links { rests_on, cover, pin } = links[id]
+    Job {
+      ..job(id, "Job {id}", 1, 1, if rests_on is some(other) { [Int(other)][..] } else { [] }),
+      covered_by: cover.map(other => JobId(other)),
+      pin: if pin == 5 { Pin { cost: 0 } } else { none },
+    }
+  })
+
+  House { ..cottage(), jobs }
+}
+
+// Whether the first job waits for the second, through no more than this many links.
+fn waits(house: House, first: Job, second: Job, links: Int = 6) -> Bool {
+  links > 0 and first.pin is none and house.jobs.any(it => {
+    (first.rests_on.has(it.id) or it.covered_by == first.id)
+      and (it == second or waits(house, it, second, links: links - 1))
+  })
+}
+
+fn wait_for_each_other(house: House, first: Int, second: Int) -> Bool {
+  (one, other) = (house.jobs[first], house.jobs[second])
+  first != second and waits(house, one, other) and waits(house, other, one)
+}
+
+test "an edit is refused just if two jobs come to wait for each other" (
+  links: [Links; 6],
+  edited: Number,
+  new_links: Links,
+) {
+  set_time_limit(120s)
+  var changed = copy links
+  changed[edited] = new_links
+  (before, after) = (linked_house(links), linked_house(changed))
+  var is_new_ring = false
+  for first in 0..6 {
+    for second in 0..first {
+      if wait_for_each_other(after, first, second)
+          and not wait_for_each_other(before, first, second) {
+        is_new_ring = true
+      }
+    }
+  }
+
+  if is_new_ring {
+    expect verify_rings(before, after) fails Refusal { .. }
+  } else {
+    verify_rings(before, after)
+  }
+}

@@ -11,7 +11,7 @@ import ../rules/house { House }
 import ../state
 
 // Returns false if the family chooses to keep the house that it has.
-pub fn replace_house(take next: House) -> Bool {
+pub fn replace_house(next: House) -> Bool {
   state.catch_up()
   if not state.is_example {
     detail = "“{state.house.name}” will be gone from this browser. Save a copy first if you want to keep it."
@@ -26,7 +26,8 @@ pub fn replace_house(take next: House) -> Bool {
   }
 
   navigation.show(:plan)
-  state.change(house => house = copy next)
+  state.open(next)
+  true
 }
 
 fn open_copy(file: File) -> Bool {

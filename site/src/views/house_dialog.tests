@@ -40,6 +40,20 @@ test "a file that isn't a sound house changes nothing" {
   }
 }
 
+test "a file with a ring of marks opens, and can be changed, undone and redone" {
+  var house = cottage()
+  (house.jobs[2].rests_on, house.jobs[2].covered_by) = ([], JobId(2))
+  tab = open_tab("/")
+  tab.click(opener)
+  choose_file(tab, json.encode(house).bytes)
+  expect tab.stored(:local, "house") == json.encode(house) and headline(tab) == "No moving day yet"
+
+  tab.click(opener)
+  enter(tab, "Name", "Kwetu")
+  for button in ["Close", "Undo", "Undo", "Redo", "Redo"] { tab.click(button) }
+  expect tab.texts(css(".eyebrow")) == ["Kwetu"] and tab.count(css(".left-out li")) == 3
+}
+
 test "the family's own house is replaced only after asking, and can be brought back" {
   tab = open_with(cottage())
   tab.click(opener)

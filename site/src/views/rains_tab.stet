@@ -94,7 +94,7 @@ view Mark(job: Job) {
   </li>
 }
 
-// A job can be covered by any other that doesn't have to come before it.
+// A job can't be covered by one that it rests on. Any other ring is refused, with its reason, at Save.
 fn possible_covers(house: House, id: JobId) -> List<Job> {
   beneath = house.with_supports([id])
   house.jobs.filter(job => not beneath.has(job.id))
