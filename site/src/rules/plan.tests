@@ -75,6 +75,15 @@ test "the move waits for the roof, but not for the paint" {
   ) fails :move
 }
 
+test "the move waits for the roof of pinned walls, whatever is ticked or put over them" {
+  var house = House { ..with_walls_up(), start: samples.date("2027-03-01"), savings: 40_000 }
+  house.jobs[2].can_wait = true
+  house.jobs[1].pin = Pin { cost: 0, is_sheltered: each(false, true) }
+  stages: List<(Str, List<Int>)> = [("2027-03-01", [3]), ("2027-04-01", [4])]
+  _ = approve(proposal(house, stages, move_on: "2027-03-11"))
+  expect approve(proposal(house, stages, move_on: each("2027-03-01", "2027-03-10"))) fails :move
+}
+
 test "there's no move into a room that no job is awaited for" {
   var house = rich()
   for edit job in house.jobs { job.can_wait = true }

@@ -1,0 +1,83 @@
+// A room waits for the real cover of each marked job that it needs.
+import test_tabs { BrowserTab, css, open_tab }
+import ./pages { headline, move_status, open_with, stage_dates }
+import ./rules/house { House, JobId, Pin }
+import ./rules/samples { cottage, date }
+
+with test_tabs
+
+// The family has said that it can move in without the roof.
+fn roof_can_wait() -> House {
+  var house = cottage()
+  house.jobs[2].can_wait = true
+  house
+}
+
+fn pin(tab: BrowserTab, jobs: [Str], in_hand: Int) {
+  tab.click("Record progress")
+  for name in jobs { tab.click(css("dialog label", text: name)) }
+  tab.type("Money in hand that day (KSh)", "{in_hand}")
+  tab.click("Pin and replan")
+}
+
+fn expect_not_ready_yet(tab: BrowserTab) {
+  tab.type("Stages finished in the drawing", "0")
+  expect tab.texts(css(".room-status")) == ["walls up"]
+  expect tab.texts(css("#stage-1 .finishes")) == ["Finishes Bedroom"]
+  tab.click("Rooms")
+  expect tab.texts(css(".room .badge")) == ["Finish first"]
+}
+
+test "pinned walls aren't moved into before their roof, even if that's said to be able to wait" {
+  tab = open_with(roof_can_wait())
+  pin(tab, ["Walls"], 40_000)
+  expect tab.texts(css(".steps .name")) == ["Roof", "Paint"]
+  expect stage_dates(tab) == ["1 – 10 Mar 2027", "1 – 5 Apr 2027"]
+  expect headline(tab) == "Move in on 11 March 2027"
+  expect_not_ready_yet(tab)
+}
+
+test "no rent goes toward that roof, and a temporary cover doesn't stand in for it" {
+  tab = open_with(roof_can_wait())
+  pin(tab, ["Walls"], 10_000)
+  expect move_status(tab) == "No safe plan"
+  expect tab.is_visible(
+    "The rains begin on 1 Apr 2027. Covering it costs KSh 40,000, and you're KSh 5,000 short."
+  )
+
+  tab.click("We've put a temporary cover on it")
+  expect tab.texts(css(".steps .when")) == ["1 – 10 May 2027", "11 – 15 May 2027"]
+  expect headline(tab) == "Move in on 11 May 2027"
+  expect_not_ready_yet(tab)
+}
+
+test "the move waits for the roof of walls that it only needs because the paint rests on them" {
+  var house = roof_can_wait()
+  house.jobs[1].can_wait = true
+  (house.jobs[3].can_wait, house.jobs[3].rests_on) = (false, [JobId(2)])
+  tab = open_with(house)
+  pin(tab, ["Paint"], 40_000)
+  expect stage_dates(tab) == ["1 – 10 Mar 2027"] and headline(tab) == "Move in on 11 March 2027"
+  expect_not_ready_yet(tab)
+}
+
+test "the roof counts in the sum that's missing, and no rent is suggested as saved before it" {
+  var house = House { ..roof_can_wait(), start: date("2027-03-01"), savings: 10_000, incomes: [] }
+  house.jobs[0].pin = Pin { cost: 0 }
+  house.jobs[1].pin = Pin { cost: 0, is_sheltered: true }
+  tab = open_with(house)
+  expect headline(tab) == "No moving day yet" and tab.has_text(css(".lead"), "KSh 30,000 short")
+  tab.click("Record progress")
+  tab.type("Replan from", "2027-06-15")
+  expect tab.has_text(css(".expected"), "you have KSh 10,000.")
+}
+
+test "open walls in the back wing don't keep the family out of the front" {
+  set_time_limit(120s)
+  tab = open_tab("/")
+  plastered = ["Kitchen plaster", "Sitting room plaster", "Main bedroom plaster"]
+  pin(tab, plastered + ["Latrine slab and hut", "Back wing walls"], 240_000)
+  expect headline(tab) == "Karibu nyumbani. You can live here now."
+  expect stage_dates(tab)[0] == "1 – 30 Mar 2027"
+  expect tab.texts(css("#stage-1 .steps .name")).last() == "Back wing roof"
+}
