@@ -1,5 +1,5 @@
 // Finds the sets of rooms that are worth finishing first.
-import ../rules/house { House, JobId, Room, RoomId, holds_up }
+import ../rules/house { House, JobId, Room, RoomId, holds_up, is_cover_for }
 import ./dependencies { Bundle }
 
 // The unfinished jobs that stand between the family and living in these rooms.
@@ -13,6 +13,14 @@ pub fn ready_rooms(house: House) -> List<RoomId> {
   claim every room in result {
     (any job in house.jobs { holds_up(job, room) }) and every job in house.jobs {
       if holds_up(job, room) { job.pin is not none }
+    }
+  }
+
+  claim every room in result {
+    every id: JobId {
+      if is_cover_for(house, room, id) {
+        any job in house.jobs { job.id == id and job.pin is not none }
+      }
     }
   }
 

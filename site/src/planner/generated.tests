@@ -4,6 +4,7 @@ import ../materials
 import ../obstacles
 import ../report
 import ../rules/calendar { Date, Day, Rains }
+import ../rules/changes
 import ../rules/house {
   House, Income, Job, JobId, Material, MaterialId, Needs, Pin, Repeat, Room, RoomId, Use,
 }
@@ -154,7 +155,7 @@ fn within_reach(house: House) -> Set<JobId> {
 
 fn can_cover_pinned_work(house: House) -> Bool {
   reached = within_reach(house)
-  house.jobs.all(it => it.pin is none or reached.has(it.covered_by else it.id))
+  house.jobs.all(it => it.pin?.is_sheltered != false or reached.has(it.covered_by else it.id))
 }
 
 // What the family is paid on a day after the first, and what it no longer has to pay its landlord.
@@ -289,8 +290,32 @@ test "where only time counts, no other rooms could be ready sooner" (seed: Seed)
   expect plan.schedule.move.map(move => move.day - house.first_day()) == quickest
 }
 
+// The room's own jobs and the shared ones, with the covers of all that those lead to.
 fn jobs_awaited(house: House, room: RoomId) -> List<Job> {
-  house.jobs.filter(it => not it.can_wait and (it.room else room) == room)
+  var awaited = house.jobs.filter(it => not it.can_wait and (it.room else room) == room)
+  var beneath = Set.of(awaited.map(it => it.id))
+  for _ in house.jobs {
+    for it in house.jobs {
+      if not beneath.has(it.id) { continue }
+      beneath.extend(it.rests_on)
+      if house.jobs.first_where(other => other.id == it.covered_by) is some(cover) {
+        beneath.add(cover.id)
+        if not awaited.has(cover) { awaited.push(cover) }
+      }
+    }
+  }
+
+  awaited
+}
+
+// Few seeds pin much by themselves. This pins the first jobs, which the others rest on.
+fn with_pins(take house: House, pinned: Int, is_sheltered: Bool) -> House {
+  for edit it in house.jobs {
+    if Int(it.id) < pinned { it.pin = Pin { cost: 0, is_sheltered } }
+  }
+
+  changes.drop_idle_shelters(edit house)
+  house
 }
 
 // A shared job that can't wait would make every room count.
@@ -311,10 +336,18 @@ fn expect_built(schedule: Schedule, rooms: [RoomId], day: Int) {
   }
 }
 
-test "a room is only called ready, finished or in use once its jobs have built it" (seed: Seed) {
+test "a room is only called ready, finished or in use once it's built and covered" (
+  seed: Seed,
+  pinned: Pick,
+  is_sheltered: Bool,
+) {
   set_time_limit(120s)
-  house = each(house_from(seed), without_shared_needs(house_from(seed)))
-  :planned(plan) = planner.outlook(house) else return
+  drawn = each(house_from(seed), with_pins(without_rings(house_from(seed)), pinned, is_sheltered))
+  house = each(drawn, without_shared_needs(drawn))
+  expect first_rooms.ready_rooms(house) == standing_rooms(house)
+  outlook = planner.outlook(house)
+  expect outlook is not :refused(_)
+  :planned(plan) = outlook else return
   schedule = plan.schedule
   if schedule.move is some(move) { expect_built(schedule, move.rooms, move.day) }
   expect_built(schedule, first_rooms.ready_rooms(house), house.first_day())
@@ -401,7 +434,7 @@ fn has_a_move(house: House) -> Bool {
   planner.outlook(house) is :planned(plan) and plan.schedule.move is not none
 }
 
-test "the sum that's missing for a move is just what brings one" (seed: Seed) {
+test "the sum that's missing for a move is just what brings one" (seed: Seed, sheltered: Few) {
   set_time_limit(120s)
   modest = Seed { ..seed, savings: 0, shelf_life: 0, needs: (0, false, false) }
   var house = House { ..without_shared_needs(house_from(modest)), incomes: [] }
@@ -410,7 +443,7 @@ test "the sum that's missing for a move is just what brings one" (seed: Seed) {
     house.jobs[7].covered_by = JobId(1)
   }
 
-  if each(false, true) { house = without_rings(house) }
+  if each(false, true) { house = with_pins(without_rings(house), sheltered, true) }
 
   // Where no money would cover the pinned work, the page shows no plan and names no sum.
   if not can_cover_pinned_work(house) {
@@ -424,12 +457,14 @@ test "the sum that's missing for a move is just what brings one" (seed: Seed) {
   expect not has_a_move(House { ..house, savings: missing - 1 })
 }
 
-// The plan's first day, if the family can already live in the house.
-fn moved_on(house: House) -> Day? {
-  ready = house.rooms.map(room => room.id).filter(id => {
+fn standing_rooms(house: House) -> List<RoomId> {
+  house.rooms.map(room => room.id).filter(id => {
     jobs = jobs_awaited(house, id)
     not jobs.is_empty() and jobs.all(it => it.pin is not none)
   })
+}
 
-  if house.would_meet_needs(ready) { house.first_day() } else { none }
+// The plan's first day, if the family can already live in the house.
+fn moved_on(house: House) -> Day? {
+  if house.would_meet_needs(standing_rooms(house)) { house.first_day() } else { none }
 }

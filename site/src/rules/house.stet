@@ -256,6 +256,28 @@ pub spec fn holds_up(job: Job, room: RoomId) -> Bool {
   not job.can_wait and (job.room is none or job.room == room)
 }
 
+// A room depends on the jobs that hold it up, on all that those rest on or are covered by, and so on
+// from those. Neither a pin nor a temporary cover ends the chain.
+pub spec fn depends_on(house: House, room: RoomId, id: JobId) -> Bool {
+  any chain: Chain { depends_within(house, room, id, chain.links) }
+}
+
+spec data Chain { links: Int }
+
+spec fn depends_within(house: House, room: RoomId, id: JobId, links: Int) -> Bool {
+  any job in house.jobs {
+    (job.id == id and holds_up(job, room))
+      or (links > 0
+        and (job.rests_on.has(id) or job.covered_by == id)
+        and depends_within(house, room, job.id, links - 1))
+  }
+}
+
+// Whether this is the real cover of some work that the room depends on.
+pub spec fn is_cover_for(house: House, room: RoomId, id: JobId) -> Bool {
+  any job in house.jobs { job.covered_by == id and depends_on(house, room, job.id) }
+}
+
 // These jobs and all that they rest on, however indirectly.
 pub fn House.with_supports(self, ids: [JobId]) -> Set<JobId> {
   var found = Set<JobId>(), waiting: List<JobId> = copy ids

@@ -114,7 +114,7 @@ spec fn moves_into_finished_rooms(schedule: Schedule) -> Bool {
   }
 }
 
-// Nor is it sent to a room that's only finished because nothing builds it.
+// Nor is it sent to a room that nothing builds, or that depends on work without its real cover.
 spec fn moves_only_into_built_rooms(schedule: Schedule) -> Bool {
   move = schedule.move else return true
   not move.rooms.is_empty() and every room in move.rooms { is_built(schedule, room, move.day) }

@@ -2,7 +2,7 @@
 // plan.stet has approved it.
 import ./calendar { Day }
 import ./funds { Payment, sum_by }
-import ./house { House, Job, JobId, RoomId, holds_up }
+import ./house { House, Job, JobId, RoomId, holds_up, is_cover_for }
 import ./stage { Stage, price_of }
 
 // The day that the family stops renting, and the rooms that it moves into.
@@ -48,9 +48,13 @@ pub spec fn is_begun(schedule: Schedule, job: Job, day: Day) -> Bool {
 
 // What has to be true before the family is told that a room is ready, or to move into it.
 pub spec fn is_built(schedule: Schedule, room: RoomId, day: Day) -> Bool {
-  (any job in schedule.house.jobs { holds_up(job, room) }) and every job in schedule.house.jobs {
-    if holds_up(job, room) { is_finished(schedule, job.id, day) }
-  }
+  (any job in schedule.house.jobs { holds_up(job, room) })
+    and (every job in schedule.house.jobs {
+      if holds_up(job, room) { is_finished(schedule, job.id, day) }
+    })
+    and every id: JobId {
+      if is_cover_for(schedule.house, room, id) { is_finished(schedule, id, day) }
+    }
 }
 
 // Whether rain on this day would fall on a job that's marked as vulnerable.
