@@ -18,12 +18,9 @@ It's written in Stet, whose pages are experimental. This one has only been tried
 
 1. **How long does a temporary cover last?** It counts until the real cover is pinned, even for years,
    and that cover isn't hurried. The alternative is to build it first, or to ask for an end date.
-2. **May a family move in under work that stands open?** If its walls are pinned and their roof is
-   marked "We can move in without it", it's told that it can, and its rent goes toward the roof.
-   Before the walls are pinned, the move waits for that roof.
-3. **Should Record progress guess at rent saved since the move, or at the cost of an unticked job?**
+2. **Should Record progress guess at rent saved since the move, or at the cost of an unticked job?**
    It leaves both out and says so, since too high a guess would begin a stage without its money.
-4. **Is the browser's storage enough for a plan that lasts years?** A browser that's killed can lose
+3. **Is the browser's storage enough for a plan that lasts years?** A browser that's killed can lose
    a minute of changes, and one that clears its data loses the house. Only **Save a copy** guards
    against that. Stet's crash-proof storage would need the saved houses to be moved into it.
 
@@ -63,6 +60,11 @@ edit is refused, with a sentence that names one of them. A pinned job waits for 
 one can be refused too. A house that was saved with a ring still opens and can be changed. The jobs in
 the ring, and the work that depends on them, go under "Not planned yet" with that reason.
 
+**A room also waits for the real cover of every marked job that it needs,** or that those jobs rest on
+however indirectly, pinned or not. Such a cover is then needed in its turn. Neither "We can move in
+without it" nor a temporary cover excuses it. Until it's finished, the room isn't ready, and it gives
+no move and no saved rent. Open work that a room doesn't need, as in another wing, doesn't hold it up.
+
 ## The rules that it keeps
 
 The planner only proposes. Each proposal is checked before it's shown (site/src/rules/plan.stet).
@@ -87,7 +89,8 @@ was entered, and call none of the code that the check uses.
   so does work whose cover is already pinned.
 - **Shelf life.** No planned job lasts longer than its materials keep.
 - **The move.** The chosen rooms meet the family's needs. The move waits for at least one job for
-  each of them, and by the moving day all such jobs are finished.
+  each of them. By the moving day all such jobs are finished, and so is every real cover that those
+  rooms wait for.
 
 These are proved of what goes into a plan, and of what's worked out from it:
 
@@ -111,7 +114,8 @@ These are proved of what goes into a plan, and of what's worked out from it:
 - **The rain warning.** A stage warns of a job if, and only if, rain falls on it while it's open
   during that stage. From the plan's first day on, rain falls on open work at no other time.
 - **Ready rooms.** A room is only worked out to be ready, for Rooms or for the drawing, if the move
-  would wait for some job for it and all such jobs are finished by that day.
+  would wait for some job for it, and all such jobs and the real covers that it waits for are
+  finished by that day.
 
 The proofs are about calls that return, and rest on Stet's own calendar. They stop at the values
 that the views are handed, and they trust what was entered, such as that pinned work is really done.
@@ -134,7 +138,7 @@ that the views are handed, and they trust what was entered, such as that pinned 
   work and for the move are exact.
 - That no form, undo or redo loses what another tab has saved, and that the sum which Record progress
   suggests counts no money twice.
-- That a stage only "finishes" a room that its jobs have built, and that adding a room that doesn't
+- That a stage only "finishes" a room that's built and covered, and that adding a room that doesn't
   count, and that the family can move in without, changes no stage, sum or date.
 - That the move is early. The planner tries the six cheapest sets of rooms that it finds, each in
   three orders. An earlier day may exist.

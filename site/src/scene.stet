@@ -25,11 +25,7 @@ fn bay(schedule: Schedule, room: Room, day: Day) -> Bay {
   beneath = house.with_supports(house.jobs.filter(job => job.room == room.id).map(job => job.id))
   own = house.jobs.filter(job => beneath.has(job.id))
   shared = house.jobs.filter(job => job.room is none)
-  counts = house.counts(room.id)
-  is_ready = counts
-    and house.jobs.all(
-      job => not job.is_needed_for([room.id]) or schedule.has_finished(job.id, day)
-    )
+  is_ready = schedule.has_built(room.id, day)
 
   // A part that no job builds is drawn once the room is ready.
   built = Part.all.filter(part => {
@@ -44,7 +40,7 @@ fn bay(schedule: Schedule, room: Room, day: Day) -> Bay {
   Bay {
     room,
     built,
-    counts,
+    counts: house.counts(room.id),
     is_ready,
     is_lived_in: is_ready and schedule.move is some(move) and move.day <= day,
     is_outside: room.has_toilet

@@ -1,11 +1,12 @@
 // Finds the sets of rooms that are worth finishing first.
-import ../rules/house { House, JobId, Room, RoomId, holds_up, is_cover_for }
+import ../rules/house { House, JobId, Room, RoomId, holds_up }
+import ../rules/real_covers { covers_for, is_cover_for }
 import ./dependencies { Bundle }
 
 // The unfinished jobs that stand between the family and living in these rooms.
 pub fn work_for(house: House, rooms: [RoomId]) -> Set<JobId> {
-  needed = house.jobs.filter(job => job.is_needed_for(rooms))
-  dependencies.commitments(house, needed.map(job => job.id))
+  needed = house.jobs.filter(job => job.is_needed_for(rooms)).map(job => job.id)
+  dependencies.commitments(house, needed + rooms.flat_map(room => covers_for(house, room)))
 }
 
 // The rooms that can be lived in as things stand.
@@ -25,7 +26,9 @@ pub fn ready_rooms(house: House) -> List<RoomId> {
   }
 
   house.rooms.map(room => room.id).filter(id => {
-    house.counts(id) and house.jobs.all(job => job.is_done() or not job.is_needed_for([id]))
+    house.counts(id)
+      and house.jobs.all(job => job.is_done() or not job.is_needed_for([id]))
+      and covers_for(house, id).all(cover => house.is_done(cover))
   })
 }
 

@@ -78,7 +78,7 @@ pub data Job {
   covered_by: JobId? = none,
   // A job with no room is shared by the whole house.
   room: RoomId? = none,
-  // The family can move in without it, unless a job that can't wait depends on it.
+  // The family can move in without it, unless a job that it needs rests on it or is covered by it.
   can_wait: Bool = false,
   part: Part = :other,
   pin: Pin? = none,
@@ -147,7 +147,8 @@ pub fn House.prerequisites(self, job: Job) -> List<JobId> {
 pub fn House.rings(self) -> List<List<Job>> {
   jobs = @jobs.filter(job => not job.is_done())
   ids = Set.of(jobs.map(job => job.id))
-  waits = jobs.flat_map(job => @prerequisites(job).filter(id => ids.has(id)).map(id => (job.id, id)))
+  waits =
+    jobs.flat_map(job => @prerequisites(job).filter(id => ids.has(id)).map(id => (job.id, id)))
   graph.strongly_connected_components(ids.keys(), waits)
     .filter(group => group.size > 1)
     .map(group => jobs.filter(job => group.has(job.id)))
@@ -254,28 +255,6 @@ pub fn Job.is_needed_for(self, rooms: [RoomId]) -> Bool {
 // The jobs that a move into this room waits for, as the claims put it.
 pub spec fn holds_up(job: Job, room: RoomId) -> Bool {
   not job.can_wait and (job.room is none or job.room == room)
-}
-
-// A room depends on the jobs that hold it up, on all that those rest on or are covered by, and so on
-// from those. Neither a pin nor a temporary cover ends the chain.
-pub spec fn depends_on(house: House, room: RoomId, id: JobId) -> Bool {
-  any chain: Chain { depends_within(house, room, id, chain.links) }
-}
-
-spec data Chain { links: Int }
-
-spec fn depends_within(house: House, room: RoomId, id: JobId, links: Int) -> Bool {
-  any job in house.jobs {
-    (job.id == id and holds_up(job, room))
-      or (links > 0
-        and (job.rests_on.has(id) or job.covered_by == id)
-        and depends_within(house, room, job.id, links - 1))
-  }
-}
-
-// Whether this is the real cover of some work that the room depends on.
-pub spec fn is_cover_for(house: House, room: RoomId, id: JobId) -> Bool {
-  any job in house.jobs { job.covered_by == id and depends_on(house, room, job.id) }
 }
 
 // These jobs and all that they rest on, however indirectly.

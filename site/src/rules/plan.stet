@@ -253,11 +253,8 @@ fn is_fresh(schedule: Schedule) -> Bool {
 
 fn is_ready_for_move(schedule: Schedule) -> Bool {
   move = schedule.move else return true
-  house = schedule.house
-  house.can_live_in(move.rooms)
-    and house.jobs.all(
-      job => not job.is_needed_for(move.rooms) or schedule.has_finished(job.id, move.day)
-    )
+  schedule.house.would_meet_needs(move.rooms)
+    and move.rooms.all(room => schedule.has_built(room, move.day))
 }
 
 // Nothing is bought earlier than its shelf life allows, or later than it's needed.

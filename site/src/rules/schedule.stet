@@ -2,7 +2,8 @@
 // plan.stet has approved it.
 import ./calendar { Day }
 import ./funds { Payment, sum_by }
-import ./house { House, Job, JobId, RoomId, holds_up, is_cover_for }
+import ./house { House, Job, JobId, RoomId, holds_up }
+import ./real_covers { covers_for, is_cover_for }
 import ./stage { Stage, price_of }
 
 // The day that the family stops renting, and the rooms that it moves into.
@@ -44,6 +45,15 @@ pub spec fn is_begun(schedule: Schedule, job: Job, day: Day) -> Bool {
   job.pin is not none or any stage in schedule.stages {
     any step in stage.steps { step.job == job and step.from < day }
   }
+}
+
+// Whether a room is ready as this day dawns.
+pub fn Schedule.has_built(self, room: RoomId, day: Day) -> Bool {
+  claim result == is_built(self, room, day)
+
+  @house.counts(room)
+    and @house.jobs.all(job => not job.is_needed_for([room]) or @has_finished(job.id, day))
+    and covers_for(@house, room).all(id => @has_finished(id, day))
 }
 
 // What has to be true before the family is told that a room is ready, or to move into it.

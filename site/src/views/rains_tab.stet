@@ -94,7 +94,8 @@ view Mark(job: Job) {
   </li>
 }
 
-// A job can't be covered by one that it rests on. Any other ring is refused, with its reason, at Save.
+// A job can't be covered by one that it rests on. Any other ring is refused, with its reason, at
+// Save.
 fn possible_covers(house: House, id: JobId) -> List<Job> {
   beneath = house.with_supports([id])
   house.jobs.filter(job => not beneath.has(job.id))
