@@ -81,3 +81,12 @@ test "open walls in the back wing don't keep the family out of the front" {
   expect stage_dates(tab)[0] == "1 – 30 Mar 2027"
   expect tab.texts(css("#stage-1 .steps .name")).last() == "Back wing roof"
 }
+
+test "the roof's form says that the tick doesn't excuse it" {
+  tab = open_with(roof_can_wait())
+  for button in ["Jobs", "Edit Roof"] { tab.click(button) }
+  expect tab.texts(css(".still-awaited"))
+    == ["It covers Walls, so a room that needs that work still waits for it."]
+  for button in ["Cancel", "Edit Paint"] { tab.click(button) }
+  expect tab.count(css(".still-awaited")) == 0
+}

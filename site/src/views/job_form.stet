@@ -86,6 +86,12 @@ pub view JobForm(id: JobId, saved: Job?, on.close) {
       <input type="checkbox" checked={edit @can_wait}/>
       "We can move in without it, unless a job that we need rests on it"
     </label>
+    covered = state.house.jobs.filter(other => other.covered_by == id).map(other => other.name)
+    if @can_wait and not covered.is_empty() {
+      <small class="muted still-awaited">
+        "It covers {wording.list(covered)}, so a room that needs that work still waits for it."
+      </small>
+    }
     <Uses rows={edit @uses}/>
     <Summary job={@job} pinned_cost={saved?.pin?.cost}/>
   </FormDialog>
