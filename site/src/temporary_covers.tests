@@ -1,0 +1,52 @@
+// The page can't know how long a tarpaulin lasts, so it doesn't call a pause under one safe.
+import test_tabs { css, open_tab }
+import ./pages { headline, open_with, stage_dates }
+import ./rules/house { House, JobId, Pin }
+import ./rules/samples { cottage, date }
+
+with test_tabs
+
+test "each rainy pause before the back wing's roof says to check its tarpaulins" {
+  set_time_limit(120s)
+  tab = open_tab("/")
+  tab.click("Record progress")
+  tab.click(css("dialog label", text: "Back wing walls"))
+  tab.type("Money in hand that day (KSh)", "240000")
+  for button in ["Pin and replan", "Rains", "Back wing walls has a temporary cover", "Plan"] {
+    tab.click(button)
+  }
+
+  expect stage_dates(tab).size == 6 and headline(tab) == "Move in on 3 April 2028"
+  expect tab.texts(css("li:has(.pause.wet) .dates"))
+    == ["1 Jun – 3 Aug 2027", "1 Jan – 23 Mar 2028", "5 Jun – 30 Jul 2028", "20 Oct – 2 Nov 2028"]
+  advice = "Check the temporary cover on Back wing walls, which has to last through"
+  expect tab.texts(css(".pause.wet")) == [
+    "Pause 3 months for drier weather. {advice} 3 months of rains.",
+    "Pause 5 months to save up, and then for drier weather. {advice} 3 months of rains.",
+    "Pause 9 weeks to save up. {advice} 8 weeks of rains.",
+    "Pause 5 weeks to save up. The site sits safely through 3 weeks of rains.",
+  ]
+}
+
+fn under_tarpaulins(start: Str) -> House {
+  var house = House { ..cottage(), start: date(start), savings: 10_000 }
+  house.jobs[0].pin = Pin { cost: 0 }
+  house.jobs[1].pin = Pin { cost: 0, is_sheltered: true }
+  house.jobs[2].can_wait = true
+  house
+}
+
+test "a rainy pause names all the work that's under a temporary cover" {
+  var house = under_tarpaulins("2027-03-01")
+  expect open_with(house).texts(css(".pause")) == [
+    "Pause 9 weeks to save up. Check the temporary cover on Walls, which has to last through 4 weeks of rains.",
+  ]
+
+  (house.jobs[0].covered_by, house.jobs[0].pin) = (JobId(3), house.jobs[1].pin)
+  expect open_with(house).has_text(css(".pause"), "the temporary cover on Foundation and Walls,")
+}
+
+test "a dry pause under a temporary cover says nothing of it" {
+  expect open_with(under_tarpaulins("2027-01-01")).texts(css(".pause"))
+    == ["Pause 8 weeks to save up."]
+}
