@@ -5,7 +5,7 @@ import ./rules/funds
 import ./rules/house { House, Job, Room }
 import ./rules/money_due { received_by }
 import ./rules/plan { Plan }
-import ./rules/rain_warning { gets_wet_in, rained_on }
+import ./rules/rain_warning { gets_wet_in, rained_on, relies_on_shelter }
 import ./rules/schedule { spent_by }
 import ./rules/stage { Stage, price_of }
 
@@ -16,7 +16,13 @@ pub table Reason | label: Str {
   both           | "to save up, and then for drier weather"
 }
 
-pub data Pause { days: Int, rainy_days: Int, reason: Reason }
+pub data Pause {
+  days: Int,
+  rainy_days: Int,
+  reason: Reason,
+  // The work that only a temporary cover keeps out of this pause's rain.
+  sheltered: List<Job> = [],
+}
 
 pub data StageReport {
   key number: Int,
@@ -49,6 +55,17 @@ pub fn stages(plan: Plan) -> List<StageReport> {
       (pause.reason is :weather)
         == (spent_by(plan.schedule, it.stage.from)
           <= received_by(plan.schedule.house, plan.schedule.move?.day, it.stage.from - pause.days))
+    }
+  }
+
+  // A pause names just the work that would get wet in it if its temporary cover failed.
+  claim every it in result {
+    if it.pause_before is some(pause) {
+      every job: Job {
+        pause.sheltered.has(job)
+          == (plan.schedule.house.jobs.has(job)
+            and relies_on_shelter(plan.schedule, job, it.stage.from - pause.days, it.stage.from))
+      }
     }
   }
 

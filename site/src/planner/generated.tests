@@ -405,6 +405,28 @@ test "a stage warns of just the jobs that a day-by-day diary sees rain on" (seed
   }
 }
 
+test "a pause names just the work whose temporary cover a day-by-day diary sees rain on" (
+  seed: Seed,
+  pinned: Pick,
+) {
+  set_time_limit(120s)
+  house = with_pins(without_rings(house_from(seed)), pinned, true)
+  :planned(plan) = planner.outlook(house) else return
+  var done = Set.of(house.jobs.filter(it => it.pin is not none).map(it => it.id))
+  var free_from = house.first_day()
+  for summary in report.stages(plan) {
+    var is_wet = false
+    for day in free_from..summary.stage.from {
+      if house.rains.months.has(calendar.date_of(day).month) { is_wet = true }
+    }
+
+    bare = house.jobs.filter(it => done.has(it.id) and not done.has(it.covered_by else it.id))
+    expect (summary.pause_before?.sheltered else []) == bare.filter(_ => is_wet)
+    done.extend(summary.stage.steps.map(step => step.job.id))
+    free_from = summary.stage.to
+  }
+}
+
 test "the sum that's missing to cover pinned work is just what brings a plan back" (seed: Seed) {
   set_time_limit(120s)
   var house = house_from(Seed { ..seed, savings: 0, shelf_life: 0 })

@@ -20,6 +20,14 @@ pub spec fn gets_wet_in(schedule: Schedule, job: Job, stage: Stage) -> Bool {
   any day in stage.from..stage.to { gets_wet(schedule, job, day) }
 }
 
+// Rain falls in this span on finished work that has only a temporary cover.
+pub spec fn relies_on_shelter(schedule: Schedule, job: Job, from: Day, to: Day) -> Bool {
+  cover = job.covered_by else return false
+  job.pin?.is_sheltered == true and any day in from..to {
+    is_rainy(schedule.house.rains, day) and not is_finished(schedule, cover, day)
+  }
+}
+
 pub fn rained_on(plan: Plan, stage: Stage) -> List<Job> {
   proved require plan.schedule.stages.has(stage)
   claim every job in plan.schedule.house.jobs {
