@@ -16,11 +16,9 @@ It's written in Stet, whose pages are experimental. This one has only been tried
 
 ## Open questions for the owner
 
-1. **How long does a temporary cover last?** It counts until the real cover is pinned, even for years,
-   and that cover isn't hurried. The alternative is to build it first, or to ask for an end date.
-2. **Should Record progress guess at rent saved since the move, or at the cost of an unticked job?**
+1. **Should Record progress guess at rent saved since the move, or at the cost of an unticked job?**
    It leaves both out and says so, since too high a guess would begin a stage without its money.
-3. **Is the browser's storage enough for a plan that lasts years?** A browser that's killed can lose
+2. **Is the browser's storage enough for a plan that lasts years?** A browser that's killed can lose
    a minute of changes, and one that clears its data loses the house. Only **Save a copy** guards
    against that. Stet's crash-proof storage would need the saved houses to be moved into it.
 
@@ -64,6 +62,10 @@ the ring, and the work that depends on them, go under "Not planned yet" with tha
 however indirectly, pinned or not. Such a cover is then needed in its turn. Neither "We can move in
 without it" nor a temporary cover excuses it. Until it's finished, the room isn't ready, and it gives
 no move and no saved rent. Open work that a room doesn't need, as in another wing, doesn't hold it up.
+
+**The page can't know how long a tarpaulin lasts.** A temporary cover keeps the rain off, as far as the
+plan knows, until the real cover is pinned, even for years, and that cover isn't hurried. So each rainy
+pause that relies on one names that work, and says to check its cover.
 
 ## The rules that it keeps
 
@@ -113,6 +115,8 @@ These are proved of what goes into a plan, and of what's worked out from it:
   spelled in it is only tested.
 - **The rain warning.** A stage warns of a job if, and only if, rain falls on it while it's open
   during that stage. From the plan's first day on, rain falls on open work at no other time.
+- **Temporary covers.** A pause names a job if, and only if, it has a rainy day on which that job has
+  a temporary cover and its real one isn't finished.
 - **Ready rooms.** A room is only worked out to be ready, for Rooms or for the drawing, if the move
   would wait for some job for it, and all such jobs and the real covers that it waits for are
   finished by that day.

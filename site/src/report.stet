@@ -5,7 +5,7 @@ import ./rules/funds
 import ./rules/house { House, Job, Room }
 import ./rules/money_due { received_by }
 import ./rules/plan { Plan }
-import ./rules/rain_warning { gets_wet_in, rained_on, relies_on_shelter }
+import ./rules/rain_warning { gets_wet_in, rained_on, relies_on_shelter, sheltered_between }
 import ./rules/schedule { spent_by }
 import ./rules/stage { Stage, price_of }
 
@@ -21,7 +21,7 @@ pub data Pause {
   rainy_days: Int,
   reason: Reason,
   // The work that only a temporary cover keeps out of this pause's rain.
-  sheltered: List<Job> = [],
+  sheltered: List<Job>,
 }
 
 pub data StageReport {
@@ -94,6 +94,7 @@ pub fn stages(plan: Plan) -> List<StageReport> {
       days: stage.from - free_from,
       rainy_days: house.rains.days_between(free_from, stage.from),
       reason,
+      sheltered: sheltered_between(schedule, free_from, stage.from),
     }
 
     finished = work.filter(((_, ids)) => {

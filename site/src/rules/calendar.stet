@@ -61,6 +61,7 @@ pub proof fn rains_come_again(rains: Rains, date: Date) {
 pub fn Rains.first_between(self, from: Day, to: Day) -> Day? {
   claim (result is none) == every day in from..to { not is_rainy(self, day) }
   claim if result is some(first) { from <= first < to and is_rainy(self, first) }
+  claim every day in from..(result else from) { not is_rainy(self, day) }
 
   for day in from..to {
     if @falls_on(day) { return day }

@@ -1,5 +1,5 @@
 // A plan never pauses with work open to the rain, but its builders may have to work through some.
-// This finds the jobs that a stage has to warn of.
+// This finds the jobs that a stage has to warn of, and those that a pause leaves under tarpaulins.
 import time
 import ./calendar { Day, is_rainy }
 import ./house { Job }
@@ -26,6 +26,19 @@ pub spec fn relies_on_shelter(schedule: Schedule, job: Job, from: Day, to: Day) 
   job.pin?.is_sheltered == true and any day in from..to {
     is_rainy(schedule.house.rains, day) and not is_finished(schedule, cover, day)
   }
+}
+
+pub fn sheltered_between(schedule: Schedule, from: Day, to: Day) -> List<Job> {
+  claim every job: Job {
+    result.has(job) == (schedule.house.jobs.has(job) and relies_on_shelter(schedule, job, from, to))
+  }
+
+  first_rain = schedule.house.rains.first_between(from, to) else return []
+  schedule.house.jobs.filter(job => {
+    job.pin?.is_sheltered == true
+      and job.covered_by is some(cover)
+      and not schedule.has_finished(cover, first_rain)
+  })
 }
 
 pub fn rained_on(plan: Plan, stage: Stage) -> List<Job> {

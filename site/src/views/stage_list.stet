@@ -58,7 +58,10 @@ view PauseNote(pause: Pause) {
     <Icon name={if pause.rainy_days > 0 { icons.cloud_rain } else { icons.piggy_bank }}/>
     <span>
       "Pause {wording.duration(pause.days)} {pause.reason.label}."
-      if pause.rainy_days > 0 {
+      if not pause.sheltered.is_empty() {
+        " Check the temporary cover on {wording.list(pause.sheltered.map(job => job.name))}, "
+        "which has to last through {wording.duration(pause.rainy_days)} of rains."
+      } else if pause.rainy_days > 0 {
         " The site sits safely through {wording.duration(pause.rainy_days)} of rains."
       }
     </span>
