@@ -5,7 +5,7 @@
 This page is for a Kenyan family that builds its house as the money comes in. It divides the work
 into stages that can be paid for, each ending where the site can sit through the rains, and picks the
 rooms to finish first so that the family can stop renting. It has no server. The house is kept in
-the browser, and can be saved to a file.
+the browser, and **clearing the browser's data loses it**. **Save a copy** keeps it in a file.
 
 It's written in Stet, whose pages are experimental. This one has only been tried in Chromium.
 
@@ -13,14 +13,6 @@ It's written in Stet, whose pages are experimental. This one has only been tried
     stet prove          # proves the claims
     stet test           # runs the tests, some of which need Chromium
     stet release        # writes the site to site/dist
-
-## Open questions for the owner
-
-1. **Should Record progress guess at rent saved since the move, or at the cost of an unticked job?**
-   It leaves both out and says so, since too high a guess would begin a stage without its money.
-2. **Is the browser's storage enough for a plan that lasts years?** A browser that's killed can lose
-   a minute of changes, and one that clears its data loses the house. Only **Save a copy** guards
-   against that. Stet's crash-proof storage would need the saved houses to be moved into it.
 
 ## Using it
 
@@ -36,7 +28,8 @@ It opens on an example, whose prices and quantities are only illustrative. Chang
 6. **Plan:** read the stages, and copy or print each one's materials list. When work is finished,
    **Record progress** pins it and replans from the money that you really have. If the ticked jobs
    cost more than the money expected by that day, it says by how much. An empty field then means
-   KSh 0.
+   KSh 0. The sum that it suggests leaves out rent saved since the move and the cost of an unticked
+   job, and says so, since too high a guess would begin a stage without its money.
 
 Every change replans at once, shows what it did to the moving day, and can be undone. A number or
 a date that's refused gets a sentence that says what its field takes. A form isn't saved if another tab
@@ -45,9 +38,10 @@ has changed what it's for since it opened.
 **A room counts only if the move would wait for at least one job for it,** pinned or not. That's a
 job of its own or a shared job, not marked "We can move in without it". A room that doesn't count
 gives no beds, kitchen or toilet, is never called ready, and is marked "Needs a job". If the family
-can't move without it, there's no moving day and no saved rent, and the plan names the room. To enter
-a room that already stands, give it a job and pin that. **The page trusts that the jobs entered are
-all that a room takes,** so one small job is enough to make a room count.
+can't move without it, there's no moving day and no saved rent, and the plan names the rooms that
+would help. "Whole house finished" keeps its date. To enter a room that already stands, give it a job
+and pin that. **The page trusts that the jobs entered are all that a room takes,** so one small job is
+enough to make a room count.
 
 **A mark also sets the order.** No planned cover begins until every job that it covers is finished or
 pinned. So work that belongs under a roof, such as a ceiling, should rest on the roof instead. A cover
@@ -152,7 +146,8 @@ that the views are handed, and they trust what was entered, such as that pinned 
 ## Where the brief was silent
 
 - If pinned work stands open and can't be covered before the rains, there's no safe plan, so none is
-  proposed. The page says how much money is missing, or lets the family record a temporary cover.
+  proposed. The page says how much money is missing, or names the ring that's in the way, and lets the
+  family record a temporary cover.
 - If no dry season is long enough, or pinned work needs covering at once, the builders work through
   the rain without a pause, and the stage carries a warning.
 - One job is done at a time, in calendar days. A job is either finished or not begun, so split one
@@ -168,7 +163,7 @@ that the views are handed, and they trust what was entered, such as that pinned 
 - A stage under three weeks long may wait up to 120 days in all to join later ones, and a longer one
   up to 14, if that delays neither the move nor the end.
 - Pinned work can't be made to rest on an unfinished job. In a house that was saved that way, the
-  plan takes no notice of what's beneath the pin.
+  plan doesn't wait for what's beneath the pin, but a room still waits for its real covers.
 - When a room is given another's jobs, a cover that rests on one of them comes to rest on its copy
   too. If that cover is already finished, the copy is refused. Any other shared cover waits for
   the copies that it covers, and other jobs don't wait for them.

@@ -56,7 +56,7 @@ pub view HouseDialog(on.close) {
         "Name" <input value={state.house.name} maxlength="80" on.change={rename(value)}/>
       </label>
       <p class="muted">
-        "It's kept in this browser, and isn't sent anywhere. Save a copy to back it up, or to share it with the family."
+        "It's kept in this browser, and isn't sent anywhere. Clearing the browser's data loses the house. Save a copy to back it up, or to share it with the family."
       </p>
       <div class="row">
         <button on.click={save_copy()}>

@@ -17,6 +17,7 @@ test "a saved copy opens on another phone, with its new name" {
   tab = open_with(cottage())
   tab.click(opener)
   enter(tab, "Name", "Kwetu")
+  expect tab.has_text(css("dialog"), "Clearing the browser's data loses the house.")
   tab.click("Save a copy")
 
   phone = open_tab("/", browser: "phone")
