@@ -64,8 +64,10 @@ pub fn MoveObstacle.explain(self) -> Text {
 
 // Says which ring of jobs keeps these from being done, if one does.
 pub fn ring_in_the_way(house: House, ids: [JobId]) -> Text? {
+  rings = house.rings()
+  if rings.is_empty() { return none }
   needed = dependencies.commitments(house, ids)
-  ring = try house.rings().first_where(jobs => jobs.any(job => needed.has(job.id)))
+  ring = try rings.first_where(jobs => jobs.any(job => needed.has(job.id)))
   names = wording.list(ring.map(job => "“{job.name}”"))
   "{names} wait for each other in a ring. Check their marks under Rains."
 }

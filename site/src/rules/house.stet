@@ -145,13 +145,12 @@ pub fn House.prerequisites(self, job: Job) -> List<JobId> {
 // Each group of jobs that wait for each other, so that none of them can begin. A finished job waits
 // for nothing.
 pub fn House.rings(self) -> List<List<Job>> {
-  jobs = @jobs.filter(job => not job.is_done())
-  ids = Set.of(jobs.map(job => job.id))
-  waits =
-    jobs.flat_map(job => @prerequisites(job).filter(id => ids.has(id)).map(id => (job.id, id)))
-  graph.strongly_connected_components(ids.keys(), waits)
+  ids = Set.of(@jobs.filter_map(job => if job.is_done() { none } else { job.id }))
+  waits = @jobs.flat_map(job => job.rests_on.map(id => (job.id, id)))
+    + @jobs.filter_map(job => (try job.covered_by, job.id))
+  graph.strongly_connected_components(ids.keys(), waits.filter(it => ids.has(it.0) and ids.has(it.1)))
     .filter(group => group.size > 1)
-    .map(group => jobs.filter(job => group.has(job.id)))
+    .map(group => @jobs.filter(job => group.has(job.id)))
 }
 
 pub data Supply { material: Material, quantity: Quantity }
