@@ -120,8 +120,8 @@ that the views are handed, and they trust what was entered, such as that pinned 
 
 ### Only tested
 
-- That the planner's proposals pass the check, and leave out no job that can be done and paid
-  for. The check runs on every replan, so a bad proposal would give a notice, and no plan. Plans for generated
+- That the planner's proposals pass the check, and leave out no job that can be done and paid for. The
+  check runs on every replan, so a bad proposal would give a notice, and no plan. Plans for generated
   houses are also lived through a day at a time, by a test that works out its own pay days and keeps
   its own cash and materials.
 - That the page gives the planner the house as it now is, that each change leaves the house's parts
@@ -165,8 +165,8 @@ that the views are handed, and they trust what was entered, such as that pinned 
 - Pinned work can't be made to rest on an unfinished job. In a house that was saved that way, the
   plan doesn't wait for what's beneath the pin, but a room still waits for its real covers.
 - When a room is given another's jobs, a cover that rests on one of them comes to rest on its copy
-  too. If that cover is already finished, the copy is refused. Any other shared cover waits for
-  the copies that it covers, and other jobs don't wait for them.
+  too. If that cover is already finished, the copy is refused. Any other unfinished cover waits
+  for the copies that it covers, and other jobs don't wait for them.
 
 ## The code
 

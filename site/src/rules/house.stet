@@ -148,7 +148,10 @@ pub fn House.rings(self) -> List<List<Job>> {
   ids = Set.of(@jobs.filter_map(job => if job.is_done() { none } else { job.id }))
   waits = @jobs.flat_map(job => job.rests_on.map(id => (job.id, id)))
     + @jobs.filter_map(job => (try job.covered_by, job.id))
-  graph.strongly_connected_components(ids.keys(), waits.filter(it => ids.has(it.0) and ids.has(it.1)))
+  graph.strongly_connected_components(
+    ids.keys(),
+    waits.filter(it => ids.has(it.0) and ids.has(it.1)),
+  )
     .filter(group => group.size > 1)
     .map(group => @jobs.filter(job => group.has(job.id)))
 }
