@@ -21,7 +21,8 @@ It opens on an example, whose prices and quantities are only illustrative. Chang
 
 1. **Rooms:** add the rooms, and say what you need before you can move in.
 2. **Jobs:** give each its days, labour and materials, and say what it rests on.
-3. **Prices:** keep the prices up to date, and give perishables a shelf life.
+3. **Prices:** keep the prices up to date, give perishables a shelf life, and enter what's already on
+   the site.
 4. **Money:** enter what's in hand, what's expected, and the rent.
 5. **Rains:** choose the rainy months, and mark each job that can't sit in the rain until another
    covers it.
@@ -60,6 +61,33 @@ no move and no saved rent. Open work that a room doesn't need, as in another win
 **The page can't know how long a tarpaulin lasts.** A temporary cover keeps the rain off, as far as the
 plan knows, until the real cover is pinned, even for years, and that cover isn't hurried. So each rainy
 pause that relies on one names that work, and says to check its cover.
+
+### Materials on the site
+
+**A lot** is a material, a whole quantity and the day it was bought, which can't be after the plan's
+first day. Its "Use by" follows the material's current shelf life, counting the day of buying as the
+first. Entering one under Prices leaves the money in hand alone. A material can't be removed while it
+has a lot.
+
+**In date order, each planned job takes all that it can** from the lots that stay good through its last
+day, oldest first, and only the rest is bought. Waiting can spoil a lot, so a stage is priced for the
+dates that it really gets. No stage is put off to join another if more of any lot would then spoil. No
+work goes into the rains to save a lot, and the move is never later than it would be with no lots.
+
+**The page shows** what each stage takes in its list, though not in the copied message, and beside each
+lot. Plan warns of what has spoiled by the plan's first day, or will before its last. "Still to buy",
+"Still to build" and the chart leave out what the plan takes. Jobs with no date keep their full price.
+
+**A sum that's said to be missing** is always enough, and is exact if no lot has a shelf life. The sum
+for a cover counts the lots that would last if it began as the rains do. The sum for the move counts a
+perishable lot only as far as the jobs that already have dates take it.
+
+**Record progress** shows what should be left of each lot, for the family to correct, and an emptied
+lot goes. The newly ticked jobs take what the plan gave them. Then they take the rest of what they list,
+oldest first, from the lots that are still good on the day replanned from. The suggested sum doesn't
+charge for any of that, and correcting a count doesn't change it. Lots bought since can be added there.
+They come off the sum at today's price, and the ticked jobs take nothing from them. A job is pinned at
+its full price, and unticking it puts nothing back on the site.
 
 ## The rules that it keeps
 
@@ -151,7 +179,7 @@ that the views are handed, and they trust what was entered, such as that pinned 
 - If no dry season is long enough, or pinned work needs covering at once, the builders work through
   the rain without a pause, and the stage carries a warning.
 - One job is done at a time, in calendar days. A job is either finished or not begun, so split one
-  that's half done. Materials left over on the site aren't counted.
+  that's half done.
 - A job that lasts longer than its materials keep isn't planned, nor is work that depends on it.
 - A payment dated on or before the plan's first day is taken to be part of the money in hand, and so
   is any rent saved by then.
