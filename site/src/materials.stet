@@ -67,7 +67,7 @@ pub fn use_by(line: Line) -> Day? {
     every day: Day { (day <= last) == (day + 1 - line.day <= limit) }
   }
 
-  line.day + (try line.material.shelf_life) - 1
+  line.material.use_by(line.day)
 }
 
 // The date on the list never comes before the last day of a job that the line is bought for.

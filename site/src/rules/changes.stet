@@ -1,8 +1,10 @@
 // The changes that the family makes to its house. Each leaves the parts fitting together, or fails
 // with a sentence that says why it can't.
+import ../wording
 import ./calendar { Date }
 import ./house {
-  House, Income, Job, JobId, Material, MaterialId, Pin, Room, RoomId, Shillings, materials_cost,
+  House, Income, Job, JobId, Lot, Material, MaterialId, Pin, Room, RoomId, Shillings,
+  materials_cost,
 }
 
 pub data Refusal { reason: Text }
@@ -29,15 +31,23 @@ pub spec fn fits_together(house: House) -> Bool {
     }
 }
 
+// Each lot is there once, is of a known material, and was bought by the plan's first day.
+pub spec fn has_real_lots(house: House) -> Bool {
+  house.lots.all_distinct(it => it.id) and every lot in house.lots {
+    lot.bought <= house.start and any it in house.materials { it.id == lot.material }
+  }
+}
+
 // Fails if the house's parts don't fit together. The forms don't offer such a change, but another
 // tab may have changed the house under a form, and a file may have been edited by hand.
 pub fn verify(house: House) {
-  claim if succeeds { fits_together(house) }
+  claim if succeeds { fits_together(house) and has_real_lots(house) }
 
   is_repeated = Set.of(house.jobs.map(it => it.id)).size < house.jobs.size
     or Set.of(house.rooms.map(it => it.id)).size < house.rooms.size
     or Set.of(house.materials.map(it => it.id)).size < house.materials.size
     or Set.of(house.incomes.map(it => it.id)).size < house.incomes.size
+    or Set.of(house.lots.map(it => it.id)).size < house.lots.size
   if is_repeated { fail Refusal { reason: "Two things have the same number." } }
 
   costs = house.jobs.filter_map(job => job.pin?.cost)
@@ -59,10 +69,23 @@ pub fn verify(house: House) {
       fail Refusal { reason: "“{job.name}” can't be covered by a job that it rests on." }
     }
   }
+
+  for lot in house.lots { verify_lot(house, lot) }
+}
+
+fn verify_lot(house: House, lot: Lot) {
+  material = house.material(lot.material)
+    else fail Refusal { reason: "A lot is of a material that's no longer there." }
+  if lot.bought > house.start {
+    (bought, start) = (wording.date(calendar.day_of(lot.bought)), wording.date(house.first_day()))
+    fail Refusal {
+      reason: "{material.name} bought on {bought} can't be on the site for a plan that begins on {start}.",
+    }
+  }
 }
 
 pub fn is_sound(house: House) -> Bool {
-  claim if result { fits_together(house) }
+  claim if result { fits_together(house) and has_real_lots(house) }
 
   verify(house) catch _ { return false }
   true
@@ -122,6 +145,13 @@ pub fn put_material(edit house: House, material: Material, opened: Material?) {
   put(edit house.materials, material, opened, it => it.id)
 }
 
+pub fn put_lot(edit house: House, lot: Lot, opened: Lot?) {
+  // The lot was paid for before, so the money in hand stays as it is.
+  claim house == House { ..old house, lots: house.lots }
+
+  put(edit house.lots, lot, opened, it => it.id)
+}
+
 // The plan looks no deeper than a finished job, so all that's beneath one has to be finished too.
 spec fn pins_are_in_order(house: House) -> Bool {
   every job in house.jobs {
@@ -166,6 +196,10 @@ pub fn put_job(edit house: House, job: Job, opened: Job?) {
 pub fn remove_material(edit house: House, id: MaterialId) {
   if house.jobs.first_where(job => job.uses.any(use => use.material == id)) is some(user) {
     fail Refusal { reason: "“{user.name}” still uses it. Take it off that job first." }
+  }
+
+  if house.lots.any(lot => lot.material == id) {
+    fail Refusal { reason: "There's still some on the site. Remove its lots first." }
   }
 
   house.materials.retain(material => material.id != id)

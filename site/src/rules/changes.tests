@@ -1,5 +1,5 @@
 import ./house { Use }
-import ./samples { cottage, date, job }
+import ./samples { bags, cottage, date, job, stone, stones }
 
 test "a house whose parts don't fit is refused" {
   verify(cottage())
@@ -15,6 +15,25 @@ test "a house whose parts don't fit is refused" {
   ] {
     expect verify(House { ..cottage(), jobs: cottage().jobs + [odd] }) fails Refusal { .. }
   }
+}
+
+test "a lot has to be there once, of a known material, and bought by the plan's first day" {
+  verify(House { ..cottage(), lots: [stones(5), bags(5, "2027-01-01")] })
+  for odd in [
+    stones(6),
+    Lot { ..bags(5, "2027-01-01"), material: MaterialId(8) },
+    bags(5, "2027-01-02"),
+  ] {
+    expect verify(House { ..cottage(), lots: [stones(5), odd] }) fails Refusal { .. }
+  }
+}
+
+test "a material can't be removed while it has a lot" {
+  var house = House { ..cottage(), jobs: [], lots: [stones(5)] }
+  expect remove_material(edit house, stone) fails Refusal { .. }
+  house.lots = [bags(5, "2027-01-01")]
+  remove_material(edit house, stone)
+  expect house.materials.map(it => it.name) == ["Cement"]
 }
 
 test "jobs can't rest on each other in a ring" {

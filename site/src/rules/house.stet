@@ -6,6 +6,7 @@ import ./calendar { Date, Day, Rains }
 pub type RoomId = distinct Int
 pub type JobId = distinct Int
 pub type MaterialId = distinct Int
+pub type LotId = distinct Int
 
 // These limits are far beyond a family's house. They keep every total exact.
 pub type Shillings = Int where 0 <= it <= 100_000_000
@@ -45,7 +46,20 @@ pub fn Material.keeps_for(self, days: Int) -> Bool {
   if @shelf_life is some(limit) { days <= limit } else { true }
 }
 
+// The last day on which it can be used, if it ever spoils.
+pub fn Material.use_by(self, bought: Day) -> Day? {
+  claim (result is none) == (@shelf_life is none)
+
+  // The day of buying counts as the first.
+  claim if result is some(last) and @shelf_life is some(limit) { last + 1 - bought == limit }
+
+  bought + (try @shelf_life) - 1
+}
+
 pub data Use { material: MaterialId, quantity: Quantity }
+
+// Some of a material that's on the site as the plan begins.
+pub data Lot { key id: LotId, material: MaterialId, quantity: Quantity, bought: Date }
 
 // The part of the house that a job builds. Only the drawing uses it.
 pub table Part | label: Str {
@@ -121,6 +135,7 @@ pub data House {
   rooms: List<Room> = [],
   materials: List<Material> = [],
   jobs: List<Job> = [],
+  lots: List<Lot> = [],
 }
 
 pub House is Json
@@ -133,6 +148,14 @@ pub fn House.room(self, id: RoomId) -> read Room? { @rooms.first_where(room => r
 
 pub fn House.material(self, id: MaterialId) -> read Material? {
   @materials.first_where(material => material.id == id)
+}
+
+pub fn House.material_of(self, lot: Lot) -> read Material {
+  @material(lot.material) else panic("a lot is always of one of the house's materials")
+}
+
+pub fn House.use_by(self, lot: Lot) -> Day? {
+  @material(lot.material)?.use_by(calendar.day_of(lot.bought))
 }
 
 pub fn House.is_done(self, id: JobId) -> Bool { @jobs.any(job => job.id == id and job.is_done()) }

@@ -33,3 +33,12 @@ test "rooms can be lived in only if they meet every need" {
     expect not house.can_live_in(all.filter(id => id != missing))
   }
 }
+
+test "a lot's last day follows its material's shelf life, counting the day of buying" {
+  var house = cottage()
+  lot = samples.bags(25, "2026-12-23")
+  expect house.use_by(lot) == samples.day("2027-01-21")
+  house.materials[0].shelf_life = 1
+  expect house.use_by(lot) == samples.day("2026-12-23")
+  expect house.use_by(samples.stones(620)) is none
+}

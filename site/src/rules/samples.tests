@@ -1,7 +1,7 @@
 // Small houses for the tests, whose plans can be worked out by hand.
 import time
 import ./calendar { Date, Day, Rains }
-import ./house { House, Income, Job, JobId, Material, MaterialId, Needs, Repeat, Room, RoomId, Use }
+import ./house { House, Income, Job, JobId, Lot, LotId, Material, MaterialId, Needs, Repeat, Room, RoomId, Use }
 
 pub fn date(text: Str) -> Date { time.Date.parse(text) else panic("not a date") }
 
@@ -15,11 +15,21 @@ pub fn job(id: Int, name: Str, days: Int, labour: Int, rests_on: [Int] = []) -> 
   Job { id: JobId(id), name, days, labour, rests_on: rests_on.map(other => JobId(other)) }
 }
 
+pub const cement = MaterialId(1)
+pub const stone = MaterialId(2)
+
+pub fn bags(quantity: Int, bought: Str) -> Lot {
+  Lot { id: LotId(day(bought)), material: cement, quantity, bought: date(bought) }
+}
+
+pub fn stones(quantity: Int) -> Lot {
+  Lot { id: LotId(1), material: stone, quantity, bought: date("2026-06-01") }
+}
+
 // One room, built by four jobs that cost 30,000, 60,000, 40,000 and 10,000. The walls can't stand
 // in the rain without the roof, and the paint can wait. There's 30,000 in hand on 1 January 2027,
 // and 25,000 more comes on the 1st of each month.
 pub fn cottage() -> House {
-  (cement, stone) = (MaterialId(1), MaterialId(2))
   House {
     name: "Cottage",
     start: date("2027-01-01"),
