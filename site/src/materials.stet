@@ -1,6 +1,6 @@
 // A stage's materials list, as the page shows it and as it's sent to a hardware shop.
 import ./rules/calendar { Day }
-import ./rules/house { House }
+import ./rules/house { House, Lot, Material }
 import ./rules/shopping { Line, Purchase, cost_listed, is_timely }
 import ./rules/stage { Stage, price_of }
 import ./wording { shillings }
@@ -48,13 +48,14 @@ pub fn bill(house: House, stage: Stage) -> Bill {
   }
 }
 
-pub fn amount(line: Line) -> Text {
-  unit = line.material.unit
-  if unit.is_empty() {
-    line.quantity.with_commas()
-  } else {
-    "{line.quantity.with_commas()} × {unit}"
-  }
+pub fn amount(material: Material, quantity: Int) -> Text {
+  unit = material.unit
+  if unit.is_empty() { quantity.with_commas() } else { "{quantity.with_commas()} × {unit}" }
+}
+
+// Tells a lot from the others of its material.
+pub fn lot_name(house: House, lot: Lot) -> Text {
+  "{house.material_of(lot).name} bought on {wording.date(calendar.day_of(lot.bought))}"
 }
 
 // The last day on which a perishable can be used.
@@ -103,7 +104,7 @@ pub fn as_message(house: House, number: Int, stage: Stage) -> Text {
   for delivery in deliveries(house, stage) {
     message.add("\nBuy on {wording.date(delivery.day)}\n")
     for line in delivery.lines {
-      message.add("- {line.material.name}: {amount(line)}, {shillings(line.cost())}\n")
+      message.add("- {line.material.name}: {amount(line.material, line.quantity)}, {shillings(line.cost())}\n")
     }
   }
 

@@ -2,8 +2,8 @@
 import json
 import test_tabs { css, open_tab }
 import ./pages { enter, open_with }
-import ./rules/house { House, Pin }
-import ./rules/samples { cottage, date }
+import ./rules/house { House, Lot, Pin }
+import ./rules/samples { cottage, date, stones }
 
 with test_tabs
 
@@ -30,7 +30,7 @@ test "a progress form that was left open doesn't unpin finished work" {
 }
 
 // The clicks that open a form, the button that saves it, and what another tab does meanwhile.
-data Clash { clicks: List<Text>, save: Text = "Save", theirs: House }
+data Clash { clicks: List<Text>, save: Text = "Save", theirs: House, our_lots: List<Lot> = [] }
 
 fn altered(alter: fn(edit House)) -> House {
   var house = cottage()
@@ -47,6 +47,16 @@ fn clashes() -> List<Clash> {
     Clash {
       clicks: ["Prices", "Edit Cement"],
       theirs: altered(it => it.materials[0].shelf_life = 26),
+    },
+    Clash {
+      clicks: ["Prices", "Edit Stone bought on 1 Jun 2026"],
+      theirs: altered(it => it.lots = [stones(6)]),
+      our_lots: [stones(5)],
+    },
+    Clash {
+      clicks: ["Prices", "Edit Stone bought on 1 Jun 2026"],
+      theirs: cottage(),
+      our_lots: [stones(5)],
     },
     Clash { clicks: ["Money", "Edit Salary"], theirs: altered(it => it.incomes[0].amount = 9_000) },
     Clash { clicks: ["Money", "Edit Salary"], theirs: altered(it => it.incomes.clear()) },
@@ -67,7 +77,7 @@ fn clashes() -> List<Clash> {
 test "no form saves over what another tab has changed or removed since it opened" {
   set_time_limit(300s)
   clash = clashes()[each(0..clashes().size)]
-  tab = open_with(cottage())
+  tab = open_with(House { ..cottage(), lots: clash.our_lots })
   for button in clash.clicks { tab.click(button) }
   tab.store(:local, "house", json.encode(clash.theirs), is_heard: each(true, false))
   tab.click(clash.save)

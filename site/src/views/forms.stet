@@ -4,6 +4,7 @@ import notices { Notices }
 import widgets/dialog
 import widgets/toasts
 import ../rules/calendar { Date }
+import ../rules/house { Material }
 import ../wording
 
 // A heading with a sentence under it. Its children are its buttons.
@@ -38,6 +39,15 @@ pub view NameField(edit name: Text, example: Str) {
   </label>
 }
 
+pub view MaterialOptions(materials: List<Material>) {
+  <option value="">"Choose…"</option>
+  for material in materials {
+    <option value="{Int(material.id)}">
+      {material.name} if not material.unit.is_empty() { " ({material.unit})" }
+    </option>
+  }
+}
+
 // Says what a form's field takes, once the form has refused its entry. `field` is the field's name.
 pub view Wanted(field: Str, text: Str) {
   <Notices field={field} class="field-error">
@@ -45,9 +55,10 @@ pub view Wanted(field: Str, text: Str) {
   </Notices>
 }
 
-pub fn date_wanted(earliest: Date? = none) -> Text {
+pub fn date_wanted(earliest: Date? = none, latest: Date? = none) -> Text {
   first = earliest.map(date => wording.date(calendar.day_of(date))) else "1 Jan 2000"
-  "Give a date from {first} to 31 Dec 2099."
+  last = latest.map(date => wording.date(calendar.day_of(date))) else "31 Dec 2099"
+  "Give a date from {first} to {last}."
 }
 
 // A number outside any form, which is saved as it's left. If `accept` gives none, the field says

@@ -1,6 +1,7 @@
 import test_tabs { BrowserTab, css, open_tab }
 import ../pages { enter, open_with }
-import ../rules/samples { cottage }
+import ../rules/house { House, Lot }
+import ../rules/samples { cottage, stones }
 
 with test_tabs
 
@@ -66,6 +67,7 @@ data Screen {
   save: Text? = none,
   fields: List<(Text, Rule)> = [],
   detour: List<Text> = [],
+  lots: List<Lot> = [],
 }
 
 fn screens() -> List<Screen> {
@@ -73,6 +75,12 @@ fn screens() -> List<Screen> {
   people = number("a whole number from 0 to 30", 0, 30)
   (length, amount) = (number(days, 1, 730), number(quantity, 1, 100_000))
   date = dates("1 Jan 2000", "1999-12-31", "2000-01-01")
+  past = Rule {
+    ..date,
+    says: "a date from 1 Jan 2000 to 1 Jan 2027",
+    accepts: ["2027-01-01", "2000-01-01"],
+  }
+
   [
     Screen { clicks: ["Plan"] },
     Screen { clicks: ["Rooms"], fields: [("People who need a place to sleep", people)] },
@@ -101,6 +109,12 @@ fn screens() -> List<Screen> {
       detour: ["Remove"],
     },
     Screen {
+      clicks: ["Prices", "Edit Stone bought on 1 Jun 2026"],
+      save: "Save",
+      fields: [("Quantity", amount), ("Bought on", past)],
+      lots: [stones(5)],
+    },
+    Screen {
       clicks: ["Money"],
       fields: [("In hand on 1 Jan 2027 (KSh)", money), ("Rent each month (KSh)", money)],
     },
@@ -124,7 +138,7 @@ fn screens() -> List<Screen> {
 }
 
 fn open_screen(screen: Screen) -> BrowserTab {
-  tab = open_with(cottage())
+  tab = open_with(House { ..cottage(), lots: screen.lots })
   for button in screen.clicks { tab.click(button) }
   tab
 }

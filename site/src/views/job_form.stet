@@ -9,7 +9,7 @@ import ../rules/house {
 }
 import ../state
 import ../wording { shillings }
-import ./forms { FormDialog, NameField, Wanted }
+import ./forms { FormDialog, MaterialOptions, NameField, Wanted }
 
 // A row of the job's materials, which may be half filled.
 data UseRow { key row: Int, material: Int?, quantity: Quantity? }
@@ -154,12 +154,7 @@ view Uses(edit rows: List<UseRow>) {
     for i, use in @rows {
       <div class="use">
         <select aria-label="Material {i + 1}" value={edit @rows[i].material} required>
-          <option value="">"Choose…"</option>
-          for material in state.house.materials {
-            <option value="{Int(material.id)}">
-              {material.name} if not material.unit.is_empty() { " ({material.unit})" }
-            </option>
-          }
+          <MaterialOptions materials={state.house.materials}/>
         </select>
         <input
           name="quantity-{use.row}"

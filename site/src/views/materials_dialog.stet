@@ -75,7 +75,7 @@ view DeliveryTable(delivery: Delivery, is_held_back: Bool) {
   live rows = delivery.lines.map(line => Row {
     id: Int(line.material.id),
     material: line.material.name,
-    amount: materials.amount(line),
+    amount: materials.amount(line.material, line.quantity),
     use_by: materials.use_by(line).map(day => wording.date(day)) else "",
     price: line.material.price.with_commas(),
     cost: line.cost().with_commas(),

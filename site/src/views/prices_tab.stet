@@ -7,6 +7,7 @@ import ../rules/house {
 }
 import ../state
 import ./forms { AddButton, EditButton, FormDialog, Intro, NameField, SavedNumber, Wanted }
+import ./lots_table { LotsTable }
 
 data Row {
   id: Int,
@@ -91,6 +92,7 @@ pub view PricesTab() {
       <MaterialForm key={id} id={id} saved={state.house.material(id)} on.close={@editing = none}/>
     }
   </section>
+  <LotsTable/>
 }
 
 view MaterialForm(id: MaterialId, saved: Material?, on.close) {
