@@ -104,7 +104,9 @@ pub fn as_message(house: House, number: Int, stage: Stage) -> Text {
   for delivery in deliveries(house, stage) {
     message.add("\nBuy on {wording.date(delivery.day)}\n")
     for line in delivery.lines {
-      message.add("- {line.material.name}: {amount(line.material, line.quantity)}, {shillings(line.cost())}\n")
+      message.add(
+        "- {line.material.name}: {amount(line.material, line.quantity)}, {shillings(line.cost())}\n"
+      )
     }
   }
 

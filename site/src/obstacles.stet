@@ -75,7 +75,7 @@ pub fn ring_in_the_way(house: House, ids: [JobId]) -> Text? {
 // This is for a job that the plan leaves out.
 pub fn why_left_out(house: House, job: Job) -> Text {
   if ring_in_the_way(house, [job.id]) is some(ring) { return "It can't go ahead while {ring}" }
-  if house.supplies(job).first_where(it => not it.material.keeps_for(job.days)) is some(supply) {
+  if house.supplies(job.uses).first_where(it => not it.material.keeps_for(job.days)) is some(supply) {
     return "{supply.material.name} won't keep for its {job.days} days. Split it into shorter jobs."
   }
 

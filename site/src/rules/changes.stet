@@ -348,7 +348,7 @@ pub fn record_progress(edit house: House, progress: Progress, opened: Progress) 
         and if job.pin is some(earlier) {
           pin == earlier
         } else {
-          pin.cost == job.labour + materials_cost(old house, job) and not pin.is_sheltered
+          pin.cost == job.labour + materials_cost(old house, job.uses) and not pin.is_sheltered
         }
     }
   }

@@ -183,9 +183,9 @@ pub data Supply { material: Material, quantity: Quantity }
 
 pub fn Supply.cost(self) -> Int { @material.price * @quantity }
 
-pub fn House.supplies(self, job: Job) -> List<Supply> {
+pub fn House.supplies(self, uses: [Use]) -> List<Supply> {
   // Each use gives its material and its quantity, and there's nothing else.
-  claim every use in job.uses {
+  claim every use in uses {
     if @materials.first_where(it => it.id == use.material) is some(material) {
       result.has(Supply { material, quantity: use.quantity })
     }
@@ -193,38 +193,38 @@ pub fn House.supplies(self, job: Job) -> List<Supply> {
 
   claim every material: Material {
     result.sum(it => if it.material == material { Int(it.quantity) } else { 0 })
-      == quantity_used(self, job, material)
+      == quantity_used(self, uses, material)
   }
 
-  claim result.sum(it => it.material.price * it.quantity) == materials_cost(self, job)
+  claim result.sum(it => it.material.price * it.quantity) == materials_cost(self, uses)
 
-  job.uses.filter_map(use => Supply {
+  uses.filter_map(use => Supply {
     material: try @material(use.material),
     quantity: use.quantity,
   })
 }
 
-// How much of a material a job takes, and what they all cost, as the claims put it.
-pub spec fn quantity_used(house: House, job: Job, material: Material) -> Int {
-  job.uses.sum(use => if house.materials.first_where(it => it.id == use.material) == material {
+// How much of a material is listed, and what they all cost, as the claims put it.
+pub spec fn quantity_used(house: House, uses: [Use], material: Material) -> Int {
+  uses.sum(use => if house.materials.first_where(it => it.id == use.material) == material {
     Int(use.quantity)
   } else {
     0
   })
 }
 
-pub spec fn materials_cost(house: House, job: Job) -> Int {
-  job.uses.sum(
+pub spec fn materials_cost(house: House, uses: [Use]) -> Int {
+  uses.sum(
     use => use.quantity * (house.materials.first_where(it => it.id == use.material)?.price else 0)
   )
 }
 
-// What a job costs at today's prices.
+// What a job costs at today's prices, if all of its materials are bought.
 pub fn House.cost(self, job: Job) -> Int {
   claim result >= job.labour
-  claim result == job.labour + materials_cost(self, job)
+  claim result == job.labour + materials_cost(self, job.uses)
 
-  job.labour + @supplies(job).sum(supply => supply.cost())
+  job.labour + @supplies(job.uses).sum(supply => supply.cost())
 }
 
 // The finished jobs that stand open to the weather as the plan begins.

@@ -3,10 +3,11 @@ import time
 import ./calendar { Day, is_rainy }
 import ./funds
 import ./money_due { received_by }
-import ./house { JobId, holds_up, meets_needs }
+import ./house { JobId, Lot, holds_up, meets_needs }
 import ./schedule { Schedule, is_built, is_exposed, is_finished, is_pause, spent_by }
 import ./shopping
-import ./stage { Stage, Step, can_stay_fresh, fits_shelf_lives }
+import ./stage { Stage, Step, can_stay_fresh, fits_shelf_lives, gets_what_it_lists, taken_from }
+import ./stock { Sources, amount_in, amount_taken, share_of }
 
 pub type Plan { pub readonly schedule: Schedule }
   claim has_only_unfinished_jobs(@schedule)
@@ -19,6 +20,9 @@ pub type Plan { pub readonly schedule: Schedule }
   claim ends_stages_covered(@schedule)
   claim never_pauses_exposed(@schedule)
   claim can_buy_fresh(@schedule)
+  claim supplies_what_is_listed(@schedule)
+  claim overdraws_no_lot(@schedule)
+  claim takes_nothing_spoiled(@schedule)
   claim moves_into_finished_rooms(@schedule)
   claim moves_only_into_built_rooms(@schedule)
 
@@ -106,6 +110,39 @@ spec fn can_buy_fresh(schedule: Schedule) -> Bool {
   }
 }
 
+// What a job takes and buys is exactly what it lists.
+spec fn supplies_what_is_listed(schedule: Schedule) -> Bool {
+  every stage in schedule.stages {
+    every step in stage.steps { gets_what_it_lists(step) }
+  }
+}
+
+// All that's taken is from the house's own lots, and none gives more than it holds.
+spec fn overdraws_no_lot(schedule: Schedule) -> Bool {
+  every lot: Lot {
+    taken_from(schedule.stages, lot)
+      <= if schedule.house.lots.has(lot) { Int(lot.quantity) } else { 0 }
+  }
+}
+
+// A job is only given what's on the site as it begins, and within its shelf life until it ends.
+spec fn takes_nothing_spoiled(schedule: Schedule) -> Bool {
+  every stage in schedule.stages {
+    every step in stage.steps {
+      every portion in step.sources.taken {
+        bought = time.epoch_day(portion.lot.bought)
+        material = schedule.house.materials.first_where(it => it.id == portion.lot.material)
+        bought <= step.from
+          and if material?.shelf_life is some(limit) {
+            step.from + step.job.days - bought <= limit
+          } else {
+            true
+          }
+      }
+    }
+  }
+}
+
 // The family isn't told to give up its rented home before the new one is ready.
 spec fn moves_into_finished_rooms(schedule: Schedule) -> Bool {
   move = schedule.move else return true
@@ -129,6 +166,9 @@ pub type Breach =
   | order
   | rain
   | shelf_life
+  | amounts
+  | overdrawn_lot
+  | spoiled_lot
   | move
 
 pub fn approve(take schedule: Schedule) -> Plan {
@@ -146,6 +186,9 @@ pub fn approve(take schedule: Schedule) -> Plan {
       and ends_stages_covered(schedule)
       and never_pauses_exposed(schedule)
       and can_buy_fresh(schedule)
+      and supplies_what_is_listed(schedule)
+      and overdraws_no_lot(schedule)
+      and takes_nothing_spoiled(schedule)
       and moves_into_finished_rooms(schedule)
       and moves_only_into_built_rooms(schedule))
 
@@ -157,6 +200,9 @@ pub fn approve(take schedule: Schedule) -> Plan {
   if not is_in_order(schedule) { fail Breach.order }
   if not is_weatherproof(schedule) { fail Breach.rain }
   if not is_fresh(schedule) { fail Breach.shelf_life }
+  if not is_supplied(schedule) { fail Breach.amounts }
+  if overdraws_a_lot(schedule) { fail Breach.overdrawn_lot }
+  if takes_spoiled(schedule) { fail Breach.spoiled_lot }
   if not is_ready_for_move(schedule) { fail Breach.move }
   Plan { schedule }
 }
@@ -249,6 +295,40 @@ fn covers_pinned_work(schedule: Schedule) -> Bool {
 
 fn is_fresh(schedule: Schedule) -> Bool {
   schedule.stages.all(stage => stage.steps.all(step => can_stay_fresh(schedule.house, step.job)))
+}
+
+fn is_supplied(schedule: Schedule) -> Bool {
+  claim result == supplies_what_is_listed(schedule)
+
+  schedule.stages.all(stage => stage.steps.all(step => adds_up(step)))
+}
+
+fn adds_up(step: Step) -> Bool {
+  claim result == gets_what_it_lists(step)
+
+  Sources { taken, bought } = step.sources
+  named = (step.job.uses + bought).map(it => it.material) + taken.map(it => it.lot.material)
+  named.all(id => amount_taken(taken, id) + amount_in(bought, id) == amount_in(step.job.uses, id))
+}
+
+fn overdraws_a_lot(schedule: Schedule) -> Bool {
+  claim result == not overdraws_no_lot(schedule)
+
+  (lots, taken) = (schedule.house.lots, schedule.taken())
+  taken.any(it => not lots.has(it.lot)) or lots.any(lot => share_of(taken, lot) > lot.quantity)
+}
+
+fn takes_spoiled(schedule: Schedule) -> Bool {
+  claim result == not takes_nothing_spoiled(schedule)
+
+  schedule.stages.any(stage => {
+    stage.steps.any(step => {
+      step.sources.taken.any(it => {
+        calendar.day_of(it.lot.bought) > step.from
+          or (schedule.house.use_by(it.lot) is some(last) and last < step.to() - 1)
+      })
+    })
+  })
 }
 
 fn is_ready_for_move(schedule: Schedule) -> Bool {

@@ -1,6 +1,7 @@
 import ./house { House, Pin, RoomId }
-import ./samples { cottage, day }
+import ./samples { bags, cottage, day, stones }
 import ./schedule { Move }
+import ./stock { Pile, piles_of }
 
 // Each stage is its first day and its jobs' numbers.
 fn proposal(house: House, stages: [(Str, List<Int>)], move_on: Str? = none) -> Schedule {
@@ -123,4 +124,57 @@ test "neither the move nor a stage comes before the first day, even if it costs 
 test "no stage begins over 25 years of 365 days ahead" {
   _ = approve(proposal(rich(), [("2051-12-26", [1])]))
   expect approve(proposal(rich(), [("2051-12-27", [1])])) fails :dates
+}
+
+// Every stage is told that these piles are on the site.
+fn supplied(house: House, piles: [Pile], stages: [(Str, List<Int>)]) -> Schedule {
+  Schedule {
+    house,
+    stages: stages.map(((from, numbers)) => {
+      Stage(day(from), numbers.map(n => house.jobs[n - 1]), on_site: piles)
+    }),
+    move: none,
+  }
+}
+
+test "a stage needs the money for cement that has spoiled, and can't be given it" {
+  house = House { ..cottage(), savings: 0, lots: [bags(20, "2027-01-01")] }
+  piles = piles_of(house)
+  _ = approve(supplied(House { ..house, savings: 10_000 }, piles, [("2027-01-10", [1])]))
+  _ = approve(supplied(house, piles, [("2027-03-01", [1])]))
+  expect approve(supplied(house, piles, [("2027-02-01", [1])])) fails :money
+
+  everlasting = piles.map(pile => Pile { ..pile, use_by: none })
+  expect approve(supplied(house, everlasting, [("2027-02-01", [1])])) fails :spoiled_lot
+  expect approve(supplied(House { ..house, savings: 10_000 }, everlasting, [
+    ("2027-01-11", [1]),
+  ])) fails :spoiled_lot
+}
+
+test "a lot isn't given out twice, or if the house doesn't have it" {
+  var house = House { ..rich(), lots: [bags(33, "2027-01-01")] }
+  house.materials[0].shelf_life = 90
+  stages: List<(Str, List<Int>)> = [("2027-01-01", [1]), ("2027-01-22", [2, 3])]
+  _ = approve(supplied(house, piles_of(house), stages))
+  expect approve(
+    supplied(House { ..house, lots: [] }, piles_of(house), stages)
+  ) fails :overdrawn_lot
+  house.lots[0].quantity = 32
+  expect approve(supplied(house, piles_of(house), stages)) fails :overdrawn_lot
+}
+
+test "a job can't get more or less than it lists, or something else" {
+  house = House { ..rich(), lots: [stones(620), bags(5, "2027-01-01")] }
+  step = Stage(day("2027-01-01"), house.jobs[..1], on_site: piles_of(house)).steps[0]
+  expect adds_up(step) and step.cost(house) == 25_000
+
+  var wrong = copy step
+  match each(0..4) {
+    0 => wrong.sources.bought.clear()
+    1 => wrong.sources.bought = copy step.job.uses
+    2 => wrong.sources.taken[0].lot = stones(620)
+    else => wrong.sources.taken.push(stock.Portion { lot: stones(620), quantity: 1 })
+  }
+
+  expect not adds_up(wrong)
 }

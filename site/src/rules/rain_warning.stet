@@ -6,6 +6,7 @@ import ./house { Job }
 import ./plan { Plan, is_only_step }
 import ./schedule { Schedule, is_begun, is_finished }
 import ./stage { Stage, Step }
+import ./stock { Sources }
 
 // Rain falls on vulnerable work that has been begun, even that morning, and isn't yet covered.
 pub spec fn gets_wet(schedule: Schedule, job: Job, day: Day) -> Bool {
@@ -51,7 +52,8 @@ pub fn rained_on(plan: Plan, stage: Stage) -> List<Job> {
     plan.schedule.house.jobs.has(job) and gets_wet_in(plan.schedule, job, stage)
   }
 
-  already_open = plan.schedule.house.standing_open().map(job => Step { job, from: stage.from })
+  already_open = plan.schedule.house.standing_open()
+    .map(job => Step { job, from: stage.from, sources: Sources {} })
   steps = already_open + stage.steps
   prove every job in plan.schedule.house.jobs {
     if gets_wet_in(plan.schedule, job, stage) {

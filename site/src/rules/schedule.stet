@@ -5,6 +5,7 @@ import ./funds { Payment, sum_by }
 import ./house { House, Job, JobId, RoomId, holds_up }
 import ./real_covers { covers_for, is_cover_for }
 import ./stage { Stage, price_of }
+import ./stock { Portion }
 
 // The day that the family stops renting, and the rooms that it moves into.
 pub data Move { day: Day, rooms: List<RoomId> }
@@ -23,6 +24,9 @@ pub fn Schedule.outlays(self) -> List<Payment> {
 
   @stages.map(stage => Payment { day: stage.from, amount: stage.cost(@house) })
 }
+
+// All that the stages take from the site.
+pub fn Schedule.taken(self) -> List<Portion> { @stages.flat_map(stage => stage.taken()) }
 
 // Whether a job is finished as this day dawns.
 pub fn Schedule.has_finished(self, id: JobId, day: Day) -> Bool {

@@ -54,30 +54,31 @@ pub fn purchases(house: House, stage: Stage) -> List<Purchase> {
 
   // Nothing is bought before the stage begins, which is when its money is known to be there.
   claim every purchase in result { stage.from <= purchase.day }
-  claim result.map(it => it.supply) == stage.steps.flat_map(step => house.supplies(step.job))
+  claim result.map(it => it.supply)
+    == stage.steps.flat_map(step => house.supplies(step.sources.bought))
 
   // Each job's own materials are bought for it, so it's that job's dates that they have to last
   // for.
   claim every step in stage.steps {
     every material: Material {
-      amount_for(result, step, material) == quantity_used(house, step.job, material)
+      amount_for(result, step, material) == quantity_used(house, step.sources.bought, material)
     }
   }
 
   claim result.sum(it => it.supply.material.price * it.supply.quantity)
-    == stage.steps.sum(step => materials_cost(house, step.job))
+    == stage.steps.sum(step => materials_cost(house, step.sources.bought))
 
   var bought = List<Purchase>()
   for index, step in stage.steps {
     invariant every at, it in stage.steps {
       every material: Material {
         amount_for(bought, it, material)
-          == if at < index { quantity_used(house, it.job, material) } else { 0 }
+          == if at < index { quantity_used(house, it.sources.bought, material) } else { 0 }
       }
     }
 
     invariant bought.sum(it => it.supply.material.price * it.supply.quantity)
-      == stage.steps[..index].sum(it => materials_cost(house, it.job))
+      == stage.steps[..index].sum(it => materials_cost(house, it.sources.bought))
 
     bought.append(purchases_for(house, stage, step))
   }
@@ -90,19 +91,19 @@ fn purchases_for(house: House, stage: Stage, step: Step) -> List<Purchase> {
   claim every other: Step {
     every material: Material {
       amount_for(result, other, material)
-        == if other == step { quantity_used(house, step.job, material) } else { 0 }
+        == if other == step { quantity_used(house, step.sources.bought, material) } else { 0 }
     }
   }
 
   claim result.sum(it => it.supply.material.price * it.supply.quantity)
-    == materials_cost(house, step.job)
-  claim result.map(it => it.supply) == house.supplies(step.job)
+    == materials_cost(house, step.sources.bought)
+  claim result.map(it => it.supply) == house.supplies(step.sources.bought)
   claim every purchase in result { stage.from <= purchase.day }
   claim if fits_shelf_lives(house, step.job) {
     every purchase in result { is_timely(purchase) }
   }
 
-  house.supplies(step.job).map(supply => purchase_for(stage, step, supply))
+  house.supplies(step.sources.bought).map(supply => purchase_for(stage, step, supply))
 }
 
 // A line of the materials list, which is all that's bought of one material on one day.
@@ -142,7 +143,7 @@ pub fn materials_list(house: House, stage: Stage) -> List<Line> {
   }
 
   claim every line in result { line.quantity > 0 and stage.from <= line.day }
-  claim cost_listed(result) == stage.steps.sum(step => materials_cost(house, step.job))
+  claim cost_listed(result) == stage.steps.sum(step => materials_cost(house, step.sources.bought))
 
   gather(purchases(house, stage))
 }

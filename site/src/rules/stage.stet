@@ -1,10 +1,19 @@
 // A stage is one burst of work: jobs done one after another, with no idle day between them.
 import ./calendar { Day }
-import ./house { House, Job, materials_cost }
+import ./house { House, Job, Lot, MaterialId, materials_cost }
+import ./stock { Pile, Portion, Sources }
 
-pub data Step { job: Job, from: Day }
+pub data Step { job: Job, from: Day, sources: Sources }
 
 pub fn Step.to(self) -> Day { @from + @job.days }
+
+// Its labour, and what's bought for it.
+pub fn Step.cost(self, house: House) -> Int {
+  claim result >= @job.labour
+  claim result == @job.labour + materials_cost(house, @sources.bought)
+
+  @job.labour + house.supplies(@sources.bought).sum(supply => supply.cost())
+}
 
 pub type Stage { pub readonly from: Day, pub readonly to: Day, pub readonly steps: List<Step> }
   claim @from <= @to
@@ -18,12 +27,13 @@ pub type Stage { pub readonly from: Day, pub readonly to: Day, pub readonly step
     any step in @steps { step.from <= day < step.from + step.job.days }
   }
 
-pub fn Stage.new(from: Day, jobs: [Job]) -> Stage {
+// `on_site` is what the earlier stages have left of the lots.
+pub fn Stage.new(from: Day, jobs: [Job], on_site: [Pile] = []) -> Stage {
   claim result.from == from and result.steps.map(step => step.job) == jobs
 
-  var steps = List<Step>(), to = from
+  var steps = List<Step>(), to = from, piles: List<Pile> = copy on_site
   for job in jobs {
-    steps.push(Step { job, from: to })
+    steps.push(Step { job, from: to, sources: stock.draw(edit piles, job.uses, to + job.days - 1) })
     to += job.days
   }
 
@@ -32,21 +42,37 @@ pub fn Stage.new(from: Day, jobs: [Job]) -> Stage {
 
 // What the money rule counts for a stage.
 pub spec fn price_of(house: House, stage: Stage) -> Int {
-  stage.steps.sum(step => step.job.labour + materials_cost(house, step.job))
+  stage.steps.sum(step => step.job.labour + materials_cost(house, step.sources.bought))
 }
 
 pub fn Stage.cost(self, house: House) -> Int {
   claim result >= 0
   claim result == price_of(house, self)
 
-  @steps.sum(step => house.cost(step.job))
+  @steps.sum(step => step.cost(house))
+}
+
+pub fn Stage.taken(self) -> List<Portion> { @steps.flat_map(step => step.sources.taken) }
+
+// How much these stages take from a lot, as the claims put it.
+pub spec fn taken_from(stages: [Stage], lot: Lot) -> Int {
+  stages.sum(stage => stage.steps.sum(step => step.sources.taken.sum(it => if it.lot == lot { Int(it.quantity) } else { 0 })))
+}
+
+// Of every material, what's taken and what's bought add up to just what the job lists.
+pub spec fn gets_what_it_lists(step: Step) -> Bool {
+  every id: MaterialId {
+    step.sources.taken.sum(it => if it.lot.material == id { Int(it.quantity) } else { 0 })
+      + step.sources.bought.sum(it => if it.material == id { Int(it.quantity) } else { 0 })
+      == step.job.uses.sum(it => if it.material == id { Int(it.quantity) } else { 0 })
+  }
 }
 
 // Whether each of a job's materials, bought on its first day, is still good on its last.
 pub fn can_stay_fresh(house: House, job: Job) -> Bool {
   claim result == fits_shelf_lives(house, job)
 
-  house.supplies(job).all(supply => supply.material.keeps_for(job.days))
+  house.supplies(job.uses).all(supply => supply.material.keeps_for(job.days))
 }
 
 // The same, as the claims put it.

@@ -189,7 +189,7 @@ view Summary(job: Job, pinned_cost: Int?) {
   if pinned_cost is some(cost) {
     <p class="job-total">"It's pinned as finished, at " <strong>{shillings(cost)}</strong></p>
   } else {
-    if state.house.supplies(job).first_where(it => not it.material.keeps_for(job.days))
+    if state.house.supplies(job.uses).first_where(it => not it.material.keeps_for(job.days))
         is some(supply) {
       <p class="alert warning">
         "{supply.material.name} won't keep for {job.days} days. Split this into shorter jobs, or it can't be planned."

@@ -106,7 +106,7 @@ view StageCard(house: House, summary: StageReport) {
             }
           </span>
           <span class="when">{wording.span(step.from, step.to())}</span>
-          <span class="cost">{house.cost(step.job).with_commas()}</span>
+          <span class="cost">{step.cost(house).with_commas()}</span>
         </li>
       }
     </ul>

@@ -1,0 +1,62 @@
+// What each job takes from the lots on the site, and what's left to buy for it.
+import ./calendar { Day }
+import ./house { House, Lot, MaterialId, Quantity, Shillings, Use }
+
+pub type Count = Int where 0 <= it <= 100_000
+
+// What's left of a lot, with its material's price and its own last good day.
+pub data Pile { lot: Lot, left: Count, price: Shillings, use_by: Day? }
+
+pub fn Pile.is_good_on(self, day: Day) -> Bool { day <= (@use_by else day) }
+
+// The lots as the plan begins, oldest first.
+pub fn piles_of(house: House) -> List<Pile> {
+  house.lots.sorted_by(lot => calendar.day_of(lot.bought)).filter_map(lot => Pile {
+    lot,
+    left: lot.quantity,
+    price: (try house.material(lot.material)).price,
+    use_by: house.use_by(lot),
+  })
+}
+
+// What it would all cost at today's prices.
+pub fn worth(piles: [Pile]) -> Int { piles.sum(pile => pile.left * pile.price) }
+
+// Some of one lot.
+pub data Portion { lot: Lot, quantity: Quantity }
+
+pub fn share_of(portions: [Portion], lot: Lot) -> Int {
+  portions.sum(it => if it.lot == lot { Int(it.quantity) } else { 0 })
+}
+
+pub fn amount_taken(portions: [Portion], material: MaterialId) -> Int {
+  portions.sum(it => if it.lot.material == material { Int(it.quantity) } else { 0 })
+}
+
+pub fn amount_in(uses: [Use], material: MaterialId) -> Int {
+  uses.sum(use => if use.material == material { Int(use.quantity) } else { 0 })
+}
+
+// Where a job's materials come from.
+pub data Sources { taken: List<Portion> = [], bought: List<Use> = [] }
+
+// Takes all that it can from the piles that are still good on a day, in their order.
+pub fn draw(edit piles: List<Pile>, uses: [Use], day: Day) -> ignorable Sources {
+  var sources = Sources {}
+  for use in uses {
+    var wanted: Count = use.quantity
+    for edit pile in piles {
+      if pile.lot.material == use.material
+          and pile.is_good_on(day)
+          and Quantity.of(min(wanted, pile.left)) is some(quantity) {
+        sources.taken.push(Portion { lot: pile.lot, quantity })
+        pile.left -= quantity
+        wanted -= quantity
+      }
+    }
+
+    if wanted > 0 { sources.bought.push(Use { ..use, quantity: wanted }) }
+  }
+
+  sources
+}
