@@ -7,6 +7,7 @@ import ../rules/house { House, JobId, RoomId }
 import ../rules/plan { Breach, Plan }
 import ../rules/schedule { Move, Schedule }
 import ../rules/stage { Stage }
+import ../rules/stock
 import ./dependencies { Bundle, workable }
 import ./first_rooms { work_for }
 import ./timing { Burst, Site }
@@ -39,6 +40,7 @@ fn propose(house: House) -> Schedule {
     payments: funds.payments(house, none),
     last_day: funds.last_day(house),
     free_from: house.first_day(),
+    piles: stock.piles_of(house),
   }
 
   var draft = Draft { house, site, left: dependencies.bundles(house) }
@@ -54,9 +56,8 @@ fn Draft.move_into(edit self, rooms: [RoomId]) {
 }
 
 fn Draft.add_stage(edit self, burst: Burst, from: Day) {
-  @stages.push(Stage(from, burst.jobs))
-  @site.free_from = from + burst.days
-  @site.spent += burst.cost
+  @stages.push(Stage(from, burst.jobs, on_site: @site.piles))
+  @site.build(burst, from)
   built = Set.of(burst.jobs.map(job => job.id))
   @left.retain(bundle => not bundle.is_in(built))
 }
@@ -81,13 +82,15 @@ fn Draft.cover_open_work(edit self) -> Bool {
   burst = Burst(@house, workable(@left.filter(it => it.is_in(work))).flat_map(it => it.jobs))
   if burst.jobs.size < work.size { fail Danger.cannot_be_covered }
 
-  today = @house.first_day()
-  if @site.rains.first_between(today, today + calendar.days_in_year) is some(rains_on) {
-    in_hand = funds.total_by(@site.payments, rains_on)
-    if in_hand < burst.cost { fail Danger.short_of_money(rains_on, burst.cost, in_hand) }
+  (today, start) = (@house.first_day(), @site.paid_start(burst, day => day))
+  if @site.rains.first_between(today, today + calendar.days_in_year) is some(rains_on)
+      and (start else Int.max_value()) > rains_on {
+    // It costs most on the last day that it could begin, so that price is enough for any other.
+    cost = @site.quote(burst, rains_on).0
+    fail Danger.short_of_money(rains_on, cost, funds.total_by(@site.payments, rains_on))
   }
 
-  @add_stage(burst, @site.day_with(burst.cost) else return false)
+  @add_stage(burst, start else return false)
   true
 }
 

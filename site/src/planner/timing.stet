@@ -2,12 +2,13 @@
 import ../rules/calendar { Day, Rains }
 import ../rules/funds { Payment }
 import ../rules/house { House, Job }
+import ../rules/stock { Pile }
 
 // A time when work stands open, in days from the start of its burst.
 data Opening { from: Int, to: Int }
 
 // Jobs to be done without a pause, which have no date yet.
-pub type Burst { pub jobs: List<Job>, pub cost: Int, pub days: Int, openings: List<Opening> }
+pub type Burst { pub jobs: List<Job>, full_price: Int, pub days: Int, openings: List<Opening> }
 
 pub fn Burst.new(house: House, jobs: [Job]) -> Burst {
   var openings = List<Opening>(), days = 0
@@ -22,7 +23,7 @@ pub fn Burst.new(house: House, jobs: [Job]) -> Burst {
     days += job.days
   }
 
-  Burst { jobs: copy jobs, cost: jobs.sum(job => house.cost(job)), days, openings }
+  Burst { jobs: copy jobs, full_price: jobs.sum(job => house.cost(job)), days, openings }
 }
 
 // The rainy days that fall on open work, counted once for each job that's open.
@@ -52,10 +53,11 @@ pub data Site {
   last_day: Day,
   free_from: Day,
   spent: Int = 0,
+  piles: List<Pile> = [],
 }
 
 // The first day that the builders are free and there's this much in hand.
-pub fn Site.day_with(self, cost: Int) -> Day? {
+fn Site.day_with(self, cost: Int) -> Day? {
   var received = 0
   for payment in @payments {
     received += payment.amount
@@ -65,17 +67,51 @@ pub fn Site.day_with(self, cost: Int) -> Day? {
   none
 }
 
-pub data Booking { from: Day, to: Day, wet_days: Int }
+// What a burst costs if it begins on this day, and what it then leaves on the site.
+pub fn Site.quote(self, burst: Burst, from: Day) -> (Int, List<Pile>) {
+  if @piles.is_empty() { return (burst.full_price, []) }
+  var piles = copy @piles, to = from
+  for job in burst.jobs {
+    to += job.days
+    stock.draw(edit piles, job.uses, to - 1)
+  }
+
+  (burst.full_price - stock.worth(@piles) + stock.worth(piles), piles)
+}
+
+// The first start that's paid for. `start_from` gives the day that the burst would begin, if it
+// could from the day that it's given. Waiting can spoil a lot, and then there's more to save.
+pub fn Site.paid_start(self, burst: Burst, start_from: fn(Day) -> Day) -> Day? {
+  var cost = @quote(burst, @free_from).0
+  loop {
+    from = start_from(try @day_with(cost))
+    real_cost = @quote(burst, from).0
+    if real_cost <= cost { return from }
+    cost = real_cost
+  }
+}
+
+pub fn Site.build(edit self, burst: Burst, from: Day) {
+  (cost, piles) = @quote(burst, from)
+  (@free_from, @spent, @piles) = (from + burst.days, @spent + cost, piles)
+}
+
+// `left` is how much of each lot there is once the burst is done.
+pub data Booking { from: Day, to: Day, wet_days: Int, left: List<Int> }
 
 // Books the bursts one after another, and stops at the first that can't be paid for.
 pub fn Site.book(self, bursts: [Burst]) -> List<Booking> {
-  var bookings = List<Booking>(), free_from = @free_from, cost = 0
+  var bookings = List<Booking>(), site = copy self
   for burst in bursts {
-    cost += burst.cost
-    from = burst.driest_start(@rains, max(free_from, @day_with(cost) else break))
+    from = site.paid_start(burst, day => burst.driest_start(@rains, day)) else break
     if from > @last_day { break }
-    free_from = from + burst.days
-    bookings.push(Booking { from, to: free_from, wet_days: burst.wet_days(@rains, from) })
+    site.build(burst, from)
+    bookings.push(Booking {
+      from,
+      to: site.free_from,
+      wet_days: burst.wet_days(@rains, from),
+      left: site.piles.map(pile => Int(pile.left)),
+    })
   }
 
   bookings
@@ -94,7 +130,8 @@ const worthwhile_days = 21
 const wait_if_short = 120
 const wait_otherwise = 14
 
-// Joins neighbouring bursts into stages, without making the last of them end any later.
+// Joins neighbouring bursts into stages, without making the last of them end any later, or letting
+// more of any lot spoil.
 pub fn Site.gather(self, house: House, take bursts: List<Burst>) -> List<Burst> {
   var index = 0, bookings = @book(bursts)
 
@@ -124,4 +161,15 @@ fn is_fair_join(before: [Booking], after: [Booking]) -> Bool {
   after.size == before.size - 1
     and after[after.size - 1].to <= before[before.size - 1].to
     and after.sum(it => it.wet_days) <= before.sum(it => it.wet_days)
+    and not wastes_more(before[before.size - 1], after[after.size - 1])
+}
+
+// The same jobs come in the same order either way, so they only leave more of a lot if they've come
+// too late for it.
+fn wastes_more(before: Booking, after: Booking) -> Bool {
+  for index, left in after.left {
+    if left > before.left[index] { return true }
+  }
+
+  false
 }
