@@ -6,7 +6,8 @@ import ../report
 import ../rules/calendar { Date, Day, Rains }
 import ../rules/changes
 import ../rules/house {
-  House, Income, Job, JobId, Material, MaterialId, Needs, Pin, Repeat, Room, RoomId, Use,
+  House, Income, Job, JobId, Lot, LotId, Material, MaterialId, Needs, Pin, Repeat, Room, RoomId,
+  Use,
 }
 import ../rules/samples { cottage, date, income, job }
 import ../rules/schedule { Schedule }
@@ -119,6 +120,23 @@ fn house_from(seed: Seed) -> House {
   house
 }
 
+data LotSeed { kind: Few, quantity: Pick, age: Pick }
+
+// The materials are made dear, so that the lots decide when there's money enough.
+fn with_lots(take house: House, seeds: [LotSeed]) -> House {
+  for edit material in house.materials { material.price = 6_000 + material.price * 5 }
+  for id, seed in seeds {
+    house.lots.push(Lot {
+      id: LotId(id),
+      material: MaterialId(seed.kind % 3 + 1),
+      quantity: 1 + seed.quantity,
+      bought: house.start.plus_days(-5 * seed.age) else panic("too early"),
+    })
+  }
+
+  house
+}
+
 // Drawn marks often make a ring, which leaves little to plan. These ones can't.
 fn without_rings(take house: House) -> House {
   for edit it in house.jobs {
@@ -184,12 +202,24 @@ fn Bag.is_good_on(self, day: Day) -> Bool {
   is_good
 }
 
+// Takes one of the oldest that's good on this day, if there's any.
+fn take_one(house: House, edit on_site: List<Lot>, material: MaterialId, day: Day) -> Lot? {
+  shelf_life = house.materials[Int(material) - 1].shelf_life else Int.max_value()
+  oldest = try on_site
+    .filter(lot => lot.material == material and day - calendar.day_of(lot.bought) < shelf_life)
+    .min_by(lot => calendar.day_of(lot.bought))
+  on_site.remove(try on_site.find(oldest))
+}
+
 fn live_through(schedule: Schedule) {
   house = schedule.house
   steps = schedule.stages.flat_map(stage => stage.steps)
   deliveries = schedule.stages.flat_map(stage => materials.deliveries(house, stage))
   var done = Set.of(house.jobs.filter(it => it.pin is not none).map(it => it.id))
   var cash: Int = house.savings, bags = List<Bag>()
+
+  // Each lot is here once for every piece that's left of it.
+  var on_site = house.lots.flat_map(lot => List.filled(lot.quantity, lot))
 
   for day in house.first_day()..(steps.last()?.from else house.first_day()) + 430 {
     if day > house.first_day() { cash += money_in(house, schedule.move?.day, day) }
@@ -210,8 +240,14 @@ fn live_through(schedule: Schedule) {
       if day == step.from { cash -= step.job.labour }
       if day == step.from + step.job.days - 1 {
         expect done.add(step.job.id)
+        var taken = List<Lot>()
         for use in step.job.uses {
           for _ in 0..use.quantity {
+            if take_one(house, edit on_site, use.material, day) is some(lot) {
+              taken.push(lot)
+              continue
+            }
+
             oldest_good = bags.find_where(
               bag => bag.material.id == use.material
                 and bag.bought <= step.from
@@ -220,6 +256,8 @@ fn live_through(schedule: Schedule) {
             _ = bags.remove(oldest_good else panic("there's none that's fresh"))
           }
         }
+
+        expect taken == step.sources.taken.flat_map(it => List.filled(it.quantity, it.lot))
       }
     } else if house.rains.months.has(calendar.date_of(day).month) {
       expect house.jobs.all(it => not done.has(it.id) or done.has(it.covered_by else it.id))
@@ -239,6 +277,33 @@ test "every proposal is approved, and can be lived through" (seed: Seed) {
     :in_danger(_) => expect not house.standing_open().is_empty()
     :refused(breach) => panic("the proposal breaks the rule on {breach.name}")
   }
+}
+
+test "with lots too, every proposal is approved and can be lived through" (
+  seed: Seed,
+  lots: [LotSeed; 5],
+) {
+  set_time_limit(120s)
+  house = with_lots(without_rings(house_from(seed)), lots)
+  match planner.outlook(house) {
+    :planned(plan) => live_through(plan.schedule)
+    :in_danger(_) => expect planner.outlook(House { ..house, lots: [] }) is :in_danger(_)
+    :refused(breach) => panic("the proposal breaks the rule on {breach.name}")
+  }
+}
+
+fn jobs_rained_on(house: House) -> List<Job> {
+  :planned(plan) = planner.outlook(house) else panic("there's no plan")
+  report.stages(plan).flat_map(summary => summary.rained_on)
+}
+
+test "lots bring no rain on a house that could be built dry" (seed: Seed, lots: [LotSeed; 5]) {
+  set_time_limit(120s)
+  steady = Seed { ..seed, monthly: max(3, seed.monthly), rains: cottage().rains }
+  var house = with_lots(without_rings(house_from(steady)), lots)
+  for edit it in house.jobs { it.pin = none }
+  expect jobs_rained_on(house).is_empty()
+    or not jobs_rained_on(House { ..house, lots: [] }).is_empty()
 }
 
 test "with steady money and cement that keeps, only a ring stops a job or the move" (seed: Seed) {

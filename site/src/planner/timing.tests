@@ -1,4 +1,5 @@
-import ../rules/samples { cottage, day, job }
+import ../rules/house { Lot, LotId, Use }
+import ../rules/samples { cement, cottage, day, job }
 
 fn site_of(house: House) -> Site {
   Site {
@@ -109,4 +110,25 @@ test "no stage waits longer in all than its first burst is allowed to" (
     by_itself = site.book(stages[..index] + [first])[index]
     expect booking.from - by_itself.from <= if first.days < 21 { 120 } else { 14 }
   }
+}
+
+test "gathering bursts into stages leaves no more of any lot unused" (
+  seeds: [(Share, Share); 6],
+  lots: [(Share, Share); 3],
+) {
+  var house = House { ..cottage(), savings: 10_000 }
+  house.materials[0].shelf_life = 90
+  for id, (age, quantity) in lots {
+    bought = house.start.plus_days(20 - 20 * age) else panic("too early")
+    house.lots.push(Lot { id: LotId(id), material: cement, quantity: quantity * 4, bought })
+  }
+
+  bursts = List.filled_by(6, id => {
+    (length, cost) = seeds[id]
+    uses: List<Use> = [Use { material: cement, quantity: 5 }]
+    Burst(house, [Job { ..job(id, "Job", [1, 5, 20, 27][length - 1], cost * 5_000), uses }])
+  })
+
+  site = Site { ..site_of(house), piles: stock.piles_of(house) }
+  expect site.book(site.gather(house, bursts)).last()?.left == site.book(bursts).last()?.left
 }
