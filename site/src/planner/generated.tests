@@ -292,6 +292,19 @@ test "with lots too, every proposal is approved and can be lived through" (
   }
 }
 
+test "the move is never later than it would be with no lots" (seed: Seed, lots: [LotSeed; 5]) {
+  set_time_limit(120s)
+  var house = with_lots(without_rings(house_from(seed)), lots)
+
+  // With few dry months, a burst that's paid for sooner can be given a later start.
+  if each(false, true) { house.rains.months = [1, 2, 3, 4, 5, 6, 8, 9, 10, 11, 12] }
+  :planned(bare) = planner.outlook(House { ..house, lots: [] }) else return
+  :planned(plan) = planner.outlook(house) else panic("there's no plan")
+  if bare.schedule.move is some(usual) {
+    expect plan.schedule.move is some(move) and move.day <= usual.day
+  }
+}
+
 fn jobs_rained_on(house: House) -> List<Job> {
   :planned(plan) = planner.outlook(house) else panic("there's no plan")
   report.stages(plan).flat_map(summary => summary.rained_on)

@@ -32,9 +32,24 @@ type Draft {
   left: List<Bundle>,
   stages: List<Stage> = [],
   move: Move? = none,
+  usual_starts: Map<JobId, Day> = Map(),
 }
 
 fn propose(house: House) -> Schedule {
+  var draft = Draft(house)
+  if not house.lots.is_empty() { draft.usual_starts = starts_without_lots(house) }
+  if draft.cover_open_work() and draft.reach_move() { draft.finish_the_rest() }
+  Schedule { house, stages: draft.stages, move: draft.move }
+}
+
+// When each job before the move would begin, if there were nothing on the site.
+fn starts_without_lots(house: House) -> Map<JobId, Day> {
+  var draft = Draft(House { ..house, lots: [] })
+  _ = (draft.cover_open_work() and draft.reach_move()) catch _ { return Map() }
+  Map.of(draft.stages.flat_map(stage => stage.steps), step => (step.job.id, step.from))
+}
+
+fn Draft.new(house: House) -> Draft {
   site = Site {
     rains: house.rains,
     payments: funds.payments(house, none),
@@ -46,8 +61,7 @@ fn propose(house: House) -> Schedule {
   var draft = Draft { house, site, left: dependencies.bundles(house) }
   ready = first_rooms.ready_rooms(house)
   if house.can_live_in(ready) { draft.move_into(ready) }
-  if draft.cover_open_work() and draft.reach_move() { draft.finish_the_rest() }
-  Schedule { house, stages: draft.stages, move: draft.move }
+  draft
 }
 
 fn Draft.move_into(edit self, rooms: [RoomId]) {
@@ -63,7 +77,11 @@ fn Draft.add_stage(edit self, burst: Burst, from: Day) {
 }
 
 fn Draft.bursts(self, order: [Bundle]) -> List<Burst> {
-  order.map(bundle => Burst(@house, bundle.jobs))
+  order.map(bundle => {
+    var burst = Burst(@house, bundle.jobs)
+    burst.usual_start = @usual_starts.get(bundle.jobs[0].id)
+    burst
+  })
 }
 
 // Adds as much of this work as can be paid for, and says whether that was all of it.

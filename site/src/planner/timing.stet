@@ -8,7 +8,14 @@ import ../rules/stock { Pile }
 data Opening { from: Int, to: Int }
 
 // Jobs to be done without a pause, which have no date yet.
-pub type Burst { pub jobs: List<Job>, full_price: Int, pub days: Int, openings: List<Opening> }
+pub type Burst {
+  pub jobs: List<Job>,
+  full_price: Int,
+  pub days: Int,
+  openings: List<Opening>,
+  // The day that it would begin if the house had no lots.
+  pub usual_start: Day? = none,
+}
 
 pub fn Burst.new(house: House, jobs: [Job]) -> Burst {
   var openings = List<Opening>(), days = 0
@@ -96,6 +103,20 @@ pub fn Site.build(edit self, burst: Burst, from: Day) {
   (@free_from, @spent, @piles) = (from + burst.days, @spent + cost, piles)
 }
 
+// Where no start is dry, a burst that's paid for sooner can be given a later one than it would
+// have had. So it keeps its usual start if it can, and a lot never holds up the move.
+fn Site.start_for(self, burst: Burst) -> Day? {
+  found = try @paid_start(burst, day => burst.driest_start(@rains, day))
+  if burst.usual_start is some(usual)
+      and usual < found
+      and @day_with(@quote(burst, usual).0) is some(ready)
+      and ready <= usual {
+    return usual
+  }
+
+  found
+}
+
 // `left` is how much of each lot there is once the burst is done.
 pub data Booking { from: Day, to: Day, wet_days: Int, left: List<Int> }
 
@@ -103,7 +124,7 @@ pub data Booking { from: Day, to: Day, wet_days: Int, left: List<Int> }
 pub fn Site.book(self, bursts: [Burst]) -> List<Booking> {
   var bookings = List<Booking>(), site = copy self
   for burst in bursts {
-    from = site.paid_start(burst, day => burst.driest_start(@rains, day)) else break
+    from = site.start_for(burst) else break
     if from > @last_day { break }
     site.build(burst, from)
     bookings.push(Booking {

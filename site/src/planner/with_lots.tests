@@ -1,7 +1,7 @@
 // Plans for houses that have materials on the site, as worked out by hand.
 import ../example
 import ../rules/house { House, Lot, LotId, Pin }
-import ../rules/samples { bags, cottage, date, day, stones }
+import ../rules/samples { bags, cottage, date, day, income, stones }
 import ../rules/schedule { Schedule }
 import ../wording
 import ./planner
@@ -82,6 +82,16 @@ test "walls wait for the dry season, though their cement spoils meanwhile" {
   var house = with_short_foundation([bags(10, "2027-03-01")])
   house.jobs[0].pin = Pin { cost: 0 }
   expect stages_of(house)[0] == "1 Jun – 5 Jul 2027: Walls, Roof: 100,000"
+}
+
+// Only July is dry. The walls get four days of rain whether they begin on 28 June or on 1 July.
+test "where no dry season is long enough, having the money sooner doesn't put off the move" {
+  var house = House { ..cottage(), savings: 69_000, incomes: [income(31_000, "2027-06-28", :once)] }
+  house.rains.months = [1, 2, 3, 4, 5, 6, 8, 9, 10, 11, 12]
+  house.jobs[0].pin = Pin { cost: 0 }
+  expect move_of(house) == "2 Aug 2027"
+  expect stages_of(House { ..house, lots: [stones(620)] })[0]
+    == "28 Jun – 1 Aug 2027: Walls, Roof: 69,000"
 }
 
 test "a cover is priced for the day that its money comes" {
