@@ -1,9 +1,11 @@
 // Says why a plan has no moving day, or no date for a job.
 import ./planner/dependencies
 import ./planner/first_rooms
+import ./planner/planner
 import ./rules/funds
-import ./rules/house { House, Job, JobId, Room }
+import ./rules/house { House, Job, JobId, Room, Shillings }
 import ./rules/stage { can_stay_fresh }
+import ./rules/stock
 import ./wording { shillings }
 
 pub type MoveObstacle =
@@ -29,12 +31,29 @@ pub fn move_obstacle(house: House) -> MoveObstacle {
   covering = dependencies.commitments(house, house.standing_open().filter_map(job => job.cover()))
   costs = first_rooms.candidates(house, dependencies.bundles(house)).map(rooms => {
     work = first_rooms.work_for(house, rooms).union(covering)
-    house.jobs.filter(job => work.has(job.id)).sum(job => house.cost(job))
+    jobs = house.jobs.filter(job => work.has(job.id))
+    var piles = stock.piles_of(house)
+    jobs.sum(job => house.cost(job)) - stock.draw_lasting(edit piles, jobs)
   })
 
   cost = costs.min() else return :impossible_job
   shortfall = cost - funds.payments(house, none).sum(payment => payment.amount)
-  if shortfall > 0 { :short_by(shortfall) } else { :too_far_off }
+  if shortfall > 0 { :short_by(less_perishables(house, shortfall)) } else { :too_far_off }
+}
+
+// Nobody knows when the missing money will come, so a perishable lot only counts as far as the jobs
+// that already have dates take it. More money can change those dates, so the smaller sum is tried.
+fn less_perishables(house: House, shortfall: Int) -> Int {
+  if house.lots.all(lot => house.use_by(lot) is none) { return shortfall }
+  :planned(plan) = planner.outlook(house) else return shortfall
+  perishable = plan.schedule.taken().filter(it => house.use_by(it.lot) is not none)
+  smaller = shortfall - stock.worth_taken(house, perishable)
+  if 0 < smaller < shortfall and has_move_with(house, smaller) { smaller } else { shortfall }
+}
+
+fn has_move_with(house: House, extra: Int) -> Bool {
+  savings = Shillings.of(house.savings + extra) else return false
+  planner.outlook(House { ..house, savings }) is :planned(plan) and plan.schedule.move is not none
 }
 
 // Whether a room offers something that the family would lack, even with the rooms that count and
@@ -75,7 +94,8 @@ pub fn ring_in_the_way(house: House, ids: [JobId]) -> Text? {
 // This is for a job that the plan leaves out.
 pub fn why_left_out(house: House, job: Job) -> Text {
   if ring_in_the_way(house, [job.id]) is some(ring) { return "It can't go ahead while {ring}" }
-  if house.supplies(job.uses).first_where(it => not it.material.keeps_for(job.days)) is some(supply) {
+  if house.supplies(job.uses).first_where(it => not it.material.keeps_for(job.days))
+      is some(supply) {
     return "{supply.material.name} won't keep for its {job.days} days. Split it into shorter jobs."
   }
 

@@ -1,5 +1,5 @@
-import ./rules/house { JobId, Needs, Pin, RoomId }
-import ./rules/samples { cottage, job }
+import ./rules/house { JobId, Needs, Pin, RoomId, Use }
+import ./rules/samples { bags, cottage, job, stone, stones }
 
 // Only the bedroom, which sleeps 2, has jobs.
 fn needing(beds: Int, kitchen: Bool = false, toilet: Bool = false) -> House {
@@ -49,4 +49,26 @@ test "the shortfall is for the room that's cheapest once the open work is covere
   house.jobs[3].can_wait = false
   house.jobs.push(Job { ..job(5, "Boys' hut", 5, 35_000), room: RoomId(2) })
   expect move_obstacle(house) == :short_by(10_000)
+}
+
+test "the shortfall leaves out the stone on the site, and the cement that gets used in time" {
+  var house = House { ..cottage(), savings: 60_000, incomes: [], lots: [stones(700)] }
+  expect move_obstacle(house) == :short_by(39_000)
+
+  // The foundation takes 20 bags, and the rest spoil before the roof could be paid for.
+  house.lots.push(bags(33, "2027-01-01"))
+  expect move_obstacle(house) == :short_by(19_000)
+}
+
+test "a dear room is the cheapest once its stone is on the site, however many others there are" {
+  var house = House { ..cottage(), savings: 0, incomes: [], rooms: [], jobs: [] }
+  for id in 0..9 {
+    house.rooms.push(Room { id: RoomId(id), name: "Room {id}", sleeps: 2 })
+    house.jobs.push(Job { ..job(id, "Hut", 5, 20_000), room: RoomId(id) })
+  }
+
+  (house.jobs[8].labour, house.jobs[8].uses) = (5_000, [Use { material: stone, quantity: 600 }])
+  house.lots = [stones(599)]
+  expect move_obstacle(house) == :short_by(5_050)
+  expect has_move_with(house, 5_050) and not has_move_with(house, 5_049)
 }

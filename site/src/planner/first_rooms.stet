@@ -1,6 +1,7 @@
 // Finds the sets of rooms that are worth finishing first.
-import ../rules/house { House, JobId, Room, RoomId, holds_up }
+import ../rules/house { House, Job, JobId, Room, RoomId, holds_up }
 import ../rules/real_covers { covers_for, is_cover_for }
+import ../rules/stock { Pile }
 import ./dependencies { Bundle }
 
 // The unfinished jobs that stand between the family and living in these rooms.
@@ -40,6 +41,9 @@ data Choice {
   work: Set<JobId> = Set(),
   cost: Int = 0,
   comfort: Comfort = Comfort {},
+  // What the work leaves on the site, and the worth of what it takes.
+  piles: List<Pile>,
+  saving: Int = 0,
 }
 
 fn Choice.plus(
@@ -48,8 +52,11 @@ fn Choice.plus(
   costs: Map<JobId, Int>,
   room: Room,
   its_work: Set<JobId>,
+  its_jobs: [Job],
 ) -> Choice {
   work = @work.union(its_work)
+  var piles = copy @piles
+  saving = stock.draw_lasting(edit piles, its_jobs.filter(job => not @work.has(job.id)))
   comfort = Comfort {
     has_room: true,
     beds: min(@comfort.beds + room.sleeps, house.needs.beds),
@@ -62,6 +69,8 @@ fn Choice.plus(
     work,
     cost: work.keys().sum(id => costs.get(id) else 0),
     comfort,
+    piles,
+    saving: @saving + saving,
   }
 }
 
@@ -71,7 +80,7 @@ const choices_kept = 6
 
 fn cheapest(choices: [Choice]) -> List<Choice> {
   var counts = Map<Comfort, Int>(), kept = List<Choice>()
-  for choice in choices.sorted_by(it => (it.cost, it.rooms.size)) {
+  for choice in choices.sorted_by(it => (it.cost - it.saving, it.rooms.size)) {
     edit count = counts.get_or_insert(choice.comfort, 0)
     count += 1
     if count <= choices_kept { kept.push(choice) }
@@ -80,16 +89,25 @@ fn cheapest(choices: [Choice]) -> List<Choice> {
   kept
 }
 
-// Sets of rooms that meet the family's needs and that the bundles can finish, cheapest first.
+// Sets of rooms that meet the family's needs and that the bundles can finish, cheapest first. Those
+// that would be tried with no lots are always among them.
 pub fn candidates(house: House, bundles: [Bundle]) -> List<List<RoomId>> {
+  at_full_price = search(house, bundles, [])
+  lasting = stock.piles_of(house).filter(pile => pile.use_by is none)
+  if lasting.is_empty() { return at_full_price }
+  Set.of(search(house, bundles, lasting) + at_full_price).keys()
+}
+
+fn search(house: House, bundles: [Bundle], piles: List<Pile>) -> List<List<RoomId>> {
   costs = Map.of(bundles.flat_map(it => it.jobs), job => (job.id, house.cost(job)))
-  var choices: List<Choice> = [Choice {}]
+  var choices: List<Choice> = [Choice { piles }]
   for room in house.rooms {
     work = work_for(house, [room.id])
+    jobs = if piles.is_empty() { List<Job>() } else { house.jobs.filter(job => work.has(job.id)) }
     is_possible = house.counts(room.id) and work.all(id => costs.has(id))
     var grown = if room.is_required { List<Choice>() } else { copy choices }
     for choice in choices {
-      larger = choice.plus(house, costs, room, work)
+      larger = choice.plus(house, costs, room, work, jobs)
       if is_possible and (room.is_required or larger.comfort != choice.comfort) {
         grown.push(larger)
       }

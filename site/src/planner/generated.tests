@@ -557,6 +557,46 @@ test "the sum that's missing for a move is just what brings one" (seed: Seed, sh
   expect not has_a_move(House { ..house, savings: missing - 1 })
 }
 
+fn never_spoiling(take house: House) -> House {
+  for edit material in house.materials { material.shelf_life = none }
+  house
+}
+
+test "with lots, the sum that's missing for a cover is enough, and exact if none can spoil" (
+  seed: Seed,
+  lots: [LotSeed; 5],
+) {
+  set_time_limit(120s)
+  can_spoil = each(true, false)
+  var house = with_lots(house_from(Seed { ..seed, savings: 0 }), lots)
+  house.jobs[7].pin = Pin { cost: 0 }
+  house.jobs[7].covered_by = JobId(1)
+  house = without_rings(if can_spoil { house } else { never_spoiling(house) })
+  :in_danger(:short_of_money(_, cost, in_hand)) = planner.outlook(house) else return
+  expect cost > in_hand
+  :planned(plan) =
+    planner.outlook(House { ..house, savings: cost - in_hand }) else panic("there's still no plan")
+  live_through(plan.schedule)
+  expect can_spoil
+    or planner.outlook(House { ..house, savings: cost - in_hand - 1 }) is :in_danger(_)
+}
+
+test "with lots, the sum that's missing for a move is enough, and exact if none can spoil" (
+  seed: Seed,
+  lots: [LotSeed; 5],
+) {
+  set_time_limit(120s)
+  can_spoil = each(true, false)
+  modest = house_from(Seed { ..seed, needs: (0, false, false) })
+  var house = with_lots(without_rings(without_shared_needs(modest)), lots)
+  for edit it in house.incomes { (it.repeat, it.until) = (:once, none) }
+  if not can_spoil { house = never_spoiling(house) }
+  if planner.outlook(house) is not :planned(_) or has_a_move(house) { return }
+  :short_by(missing) = obstacles.move_obstacle(house) else return
+  expect has_a_move(House { ..house, savings: house.savings + missing })
+  expect can_spoil or not has_a_move(House { ..house, savings: house.savings + missing - 1 })
+}
+
 fn standing_rooms(house: House) -> List<RoomId> {
   house.rooms.map(room => room.id).filter(id => {
     jobs = jobs_awaited(house, id)

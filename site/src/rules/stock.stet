@@ -1,6 +1,6 @@
 // What each job takes from the lots on the site, and what's left to buy for it.
 import ./calendar { Day }
-import ./house { House, Lot, MaterialId, Quantity, Shillings, Use }
+import ./house { House, Job, Lot, MaterialId, Quantity, Shillings, Use }
 
 pub type Count = Int where 0 <= it <= 100_000
 
@@ -27,6 +27,10 @@ pub data Portion { lot: Lot, quantity: Quantity }
 
 pub fn share_of(portions: [Portion], lot: Lot) -> Int {
   portions.sum(it => if it.lot == lot { Int(it.quantity) } else { 0 })
+}
+
+pub fn worth_taken(house: House, portions: [Portion]) -> Int {
+  portions.sum(it => it.quantity * house.material_of(it.lot).price)
 }
 
 pub fn amount_taken(portions: [Portion], material: MaterialId) -> Int {
@@ -59,4 +63,11 @@ pub fn draw(edit piles: List<Pile>, uses: [Use], day: Day) -> ignorable Sources 
   }
 
   sources
+}
+
+// Takes what these jobs are sure to get however long they wait, and returns what that's worth.
+pub fn draw_lasting(edit piles: List<Pile>, jobs: [Job]) -> Int {
+  before = worth(piles)
+  for job in jobs { draw(edit piles, job.uses, Int.max_value()) }
+  before - worth(piles)
 }

@@ -72,6 +72,9 @@ pub view DangerNotice(house: House, danger: Danger) {
         }
         "Covering it costs {shillings(cost)}, and you're "
         <strong>"{shillings(cost - in_hand)} short"</strong> "."
+        if not house.lots.is_empty() {
+          " That allows for what's on the site, unless it would spoil by then."
+        }
       </p>
       :cannot_be_covered => <p>
         if ring is some(reason) {

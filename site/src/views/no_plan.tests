@@ -1,7 +1,7 @@
 import test_tabs { css }
-import ../pages { headline, move_status, open_with, stage_dates }
-import ../rules/house { House }
-import ../rules/samples { cottage }
+import ../pages { enter, headline, move_status, open_with, stage_dates }
+import ../rules/house { House, Pin }
+import ../rules/samples { bags, cottage, date, stones }
 
 with test_tabs
 
@@ -33,6 +33,29 @@ test "finding exactly the shortfall brings the plan back" {
   tab.type("Money in hand that day (KSh)", "15000")
   tab.click("Pin and replan")
   expect stage_dates(tab)[0] == "1 – 10 Apr 2027"
+  expect tab.has_text(css("#stage-1 .alert"), "Rain may fall on Walls")
+}
+
+test "the shortfall for a cover counts the stone on the site, but not bags that spoil first" {
+  var house = House {
+    ..cottage(),
+    start: date("2027-03-01"),
+    savings: 10_000,
+    lots: [stones(20), bags(3, "2027-03-01")],
+  }
+
+  for edit job in house.jobs[..2] { job.pin = Pin { cost: 0 } }
+  tab = open_with(house)
+  expect move_status(tab) == "No safe plan"
+  expect tab.has_text(
+    css(".urgent"),
+    "costs KSh 39,000, and you're KSh 4,000 short. That allows for",
+  )
+  tab.click("Go to Money")
+  enter(tab, "In hand on 1 Mar 2027 (KSh)", "14000")
+  tab.click("Plan")
+  expect stage_dates(tab)[0] == "1 – 10 Apr 2027"
+  expect tab.texts(css("#stage-1 .price strong")) == ["KSh 39,000"]
   expect tab.has_text(css("#stage-1 .alert"), "Rain may fall on Walls")
 }
 
