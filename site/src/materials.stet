@@ -2,7 +2,8 @@
 import ./rules/calendar { Day }
 import ./rules/house { House, Lot, Material }
 import ./rules/shopping { Line, Purchase, cost_listed, is_timely }
-import ./rules/stage { Stage, price_of }
+import ./rules/stage { Stage, price_of, taken_from }
+import ./rules/stock
 import ./wording { shillings }
 
 // All that's bought on one day.
@@ -31,6 +32,20 @@ pub fn deliveries(house: House, stage: Stage) -> List<Delivery> {
   }
 
   found
+}
+
+// What a stage takes from each lot, oldest first.
+pub fn from_the_site(house: House, stage: Stage) -> List<(Lot, Int)> {
+  claim every (lot, quantity) in result { quantity > 0 and quantity == taken_from([stage], lot) }
+  claim every lot in house.lots {
+    result.count(it => it.0 == lot) == if taken_from([stage], lot) > 0 { house.lots.count(it => it == lot) } else { 0 }
+  }
+
+  taken = stage.taken()
+  house.lots
+    .sorted_by(lot => calendar.day_of(lot.bought))
+    .map(lot => (lot, stock.share_of(taken, lot)))
+    .filter(it => it.1 > 0)
 }
 
 // The totals under the list.

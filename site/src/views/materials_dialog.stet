@@ -6,7 +6,8 @@ import widgets/dialog
 import widgets/toasts
 import ../materials { Delivery }
 import ../report { StageReport }
-import ../rules/house { House }
+import ../rules/calendar
+import ../rules/house { House, Lot }
 import ../wording { shillings }
 
 data Row { id: Int, material: Text, amount: Text, use_by: Text, price: Text, cost: Text }
@@ -18,6 +19,16 @@ const columns = [
   data_table.column("use_by", "Use by", sortable: false),
   data_table.column("price", "Each (KSh)", sortable: false, numeric: true),
   data_table.column("cost", "Cost (KSh)", sortable: false, numeric: true),
+]
+
+data SiteRow { id: Int, material: Text, amount: Text, use_by: Text, bought: Text }
+SiteRow is fields.Fields
+
+const site_columns = [
+  data_table.column("material", "Material", sortable: false),
+  data_table.column("amount", "Amount", sortable: false),
+  data_table.column("use_by", "Use by", sortable: false),
+  data_table.column("bought", "Bought", sortable: false),
 ]
 
 action copy_list(message: Text) {
@@ -32,6 +43,7 @@ action copy_list(message: Text) {
 
 pub view MaterialsDialog(house: House, summary: StageReport, on.close) {
   live deliveries = materials.deliveries(house, summary.stage)
+  live taken = materials.from_the_site(house, summary.stage)
   live bill = materials.bill(house, summary.stage)
 
   <dialog.Dialog
@@ -47,6 +59,7 @@ pub view MaterialsDialog(house: House, summary: StageReport, on.close) {
     for delivery in @deliveries {
       <DeliveryTable delivery={delivery} is_held_back={delivery.day > summary.stage.from}/>
     }
+    if not @taken.is_empty() { <SiteTable house={house} taken={@taken}/> }
     <dl class="totals">
       <div><dt>"Materials"</dt><dd>{shillings(@bill.materials)}</dd></div>
       <div>
@@ -87,4 +100,19 @@ view DeliveryTable(delivery: Delivery, is_held_back: Bool) {
     {@title} if is_held_back { <span class="badge warning">"Held back to stay fresh"</span> }
   </h3>
   <data_table.Table table={@table} label={@title}/>
+}
+
+view SiteTable(house: House, taken: List<(Lot, Int)>) {
+  live rows = taken.map(((lot, quantity)) => SiteRow {
+    id: Int(lot.id),
+    material: house.material_of(lot).name,
+    amount: materials.amount(house.material_of(lot), quantity),
+    use_by: house.use_by(lot).map(day => wording.date(day)) else "",
+    bought: wording.date(calendar.day_of(lot.bought)),
+  })
+
+  live table = data_table.table(@rows, row => "{row.id}", site_columns, is_paged: false)
+
+  <h3>"From the site"</h3>
+  <data_table.Table class="from-site" table={@table} label="From the site"/>
 }

@@ -1,6 +1,6 @@
 import test_tabs { css, open_tab }
 import ../pages { open_with }
-import ../rules/samples { cottage }
+import ../rules/samples { bags, cottage, stones }
 
 with test_tabs
 
@@ -49,6 +49,47 @@ test "the list is printed without the page behind it" {
   expect tab.is_visible(css("#stage-1"))
   tab.set_printing(true)
   expect tab.is_visible("Buy on 1 Jun 2027") and not tab.is_visible(css("#stage-1"))
+}
+
+test "what's on the site is listed and printed, but isn't in the message" {
+  tab = open_with(House { ..cottage(), savings: 74_000, lots: [stones(620)] })
+  expect tab.texts(css("#stage-2 .price > *")) == ["KSh 69,000", "leaves KSh 0"]
+  expect tab.texts(css("#stage-2 .cost")) == ["30,000", "39,000"]
+  expect tab.has_text(css(".lead"), "after 2 stages and KSh 99,000.")
+  tab.click("Materials list for stage 2")
+  expect tab.texts(css("dialog h3"))
+    == ["Buy on 1 Feb 2027", "Buy on 26 Feb 2027 Held back to stay fresh", "From the site"]
+  expect tab.texts(css(".from-site td")) == ["Stone", "620 × piece", "", "1 Jun 2026"]
+  expect tab.texts(css(".totals dd")) == ["KSh 13,000", "KSh 56,000", "KSh 69,000"]
+  tab.click("Copy as a message")
+  expect tab.copied() == """
+    Cottage: materials for stage 2
+
+    Buy on 1 Feb 2027
+    - Cement: 10 × bag, KSh 10,000
+
+    Buy on 26 Feb 2027
+    - Cement: 3 × bag, KSh 3,000
+
+    """
+
+  tab.set_printing(true)
+  expect tab.is_visible("From the site") and tab.is_visible("620 × piece")
+}
+
+test "each lot that a stage takes from has its own amount and date" {
+  var house = House {
+    ..cottage(),
+    savings: 200_000,
+    lots: [bags(20, "2026-12-20"), bags(15, "2026-12-01"), bags(7, "2026-06-01")],
+  }
+
+  house.materials[0].shelf_life = 60
+  tab = open_with(house)
+  tab.click("Materials list for stage 1")
+  expect tab.texts(css(".from-site td")).chunks(4).map(row => row.join("|"))
+    == ["Cement|15 × bag|29 Jan 2027|1 Dec 2026", "Cement|15 × bag|17 Feb 2027|20 Dec 2026"]
+  expect tab.texts(css(".totals dd")) == ["KSh 34,000", "KSh 66,000", "KSh 100,000"]
 }
 
 fn number_in(text: Str) -> Int {
