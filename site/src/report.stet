@@ -8,6 +8,7 @@ import ./rules/plan { Plan }
 import ./rules/rain_warning { gets_wet_in, rained_on, relies_on_shelter, sheltered_between }
 import ./rules/schedule { spent_by }
 import ./rules/stage { Stage, price_of }
+import ./rules/stock
 
 // Why a stage doesn't begin as soon as the builders are free.
 pub table Reason | label: Str {
@@ -119,9 +120,11 @@ pub fn stages(plan: Plan) -> List<StageReport> {
   reports
 }
 
-// What the unfinished jobs cost at today's prices.
-pub fn cost_to_finish(house: House) -> Int {
+// What the unfinished jobs cost at today's prices, less what the plan takes from the site.
+pub fn cost_to_finish(plan: Plan) -> Int {
+  house = plan.schedule.house
   house.jobs.filter(job => not job.is_done()).sum(job => house.cost(job))
+    - stock.worth_taken(house, plan.schedule.taken())
 }
 
 pub fn cost_so_far(house: House) -> Int { house.jobs.sum(job => job.pin?.cost else 0) }

@@ -2,7 +2,7 @@ import ./materials
 import ./planner/planner
 import ./rules/calendar { Date, Rains }
 import ./rules/changes
-import ./rules/house { Days, Income, Pin, Quantity, Shillings }
+import ./rules/house { Days, Income, Lot, LotId, Pin, Quantity, Shillings }
 import ./rules/samples { cottage }
 
 data Figures { days: Days, labour: Shillings, quantity: Quantity, pin: Pin? }
@@ -13,6 +13,7 @@ test "any house that a file may hold has figures that can be worked out" (
   income: Income,
   rains: Rains,
   jobs: [Figures; 4],
+  lots: [(Quantity, Date)?; 2],
 ) {
   set_time_limit(120s)
   var house = House {
@@ -30,11 +31,23 @@ test "any house that a file may hold has figures that can be worked out" (
     for edit use in house.jobs[index].uses { use.quantity = quantity }
   }
 
+  for index, lot in lots {
+    (quantity, bought) = lot else continue
+    material = house.materials[index].id
+    house.lots.push(Lot {
+      id: LotId(index),
+      material,
+      quantity,
+      bought: if bought < start { bought } else { start },
+    })
+  }
+
   if not changes.is_sound(house) { return }
-  expect cost_so_far(house) >= 0 and cost_to_finish(house) >= 0
+  expect cost_so_far(house) >= 0
   outlook = planner.outlook(house)
   expect outlook is not :refused(_)
   :planned(plan) = outlook else return
+  expect cost_to_finish(plan) >= 0
   expect balances(plan).all(it => it.amount >= 0) and (rents_avoided(plan) else 0) >= 0
   for summary in stages(plan) {
     expect materials.bill(house, summary.stage).materials <= summary.cost

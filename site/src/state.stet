@@ -11,6 +11,7 @@ import ./planner/planner
 import ./rules/calendar { Date, Day }
 import ./rules/changes
 import ./rules/house { House }
+import ./rules/stage { Stage }
 
 var opened_on = today()
 var history = undo.History<House>.new(max_steps: 100)
@@ -27,6 +28,7 @@ live store = storage.slot(
 
 pub live house = @store.value
 pub live outlook = planner.outlook(@house)
+pub live stages: List<Stage> = if @outlook is :planned(plan) { plan.schedule.stages } else { [] }
 pub live is_blank = @house.rooms.is_empty() or @house.jobs.is_empty()
 
 // After every event in a page test, the house's parts fit together.

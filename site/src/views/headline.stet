@@ -46,8 +46,11 @@ pub view Figures(plan: Plan) {
     </div>
     <div>
       <dt>"Still to build"</dt>
-      <dd>{shillings(report.cost_to_finish(house))}</dd>
-      <dd>"at today's prices"</dd>
+      <dd>{shillings(report.cost_to_finish(plan))}</dd>
+      <dd>
+        "at today's prices"
+        if not plan.schedule.taken().is_empty() { ", less what's taken from the site" }
+      </dd>
     </div>
     <div>
       <dt>"Whole house finished"</dt>

@@ -3,7 +3,9 @@ import fields
 import extra/data_table
 import ../planner/planner { Outlook }
 import ../rules/house { House, Job, JobId }
+import ../rules/stock { Portion }
 import ../state
+import ../wording { shillings }
 import ./forms { AddButton, EditButton, Intro }
 import ./job_form { JobForm }
 
@@ -26,7 +28,7 @@ fn place_in_plan(outlook: Outlook, job: Job) -> Text {
   index.map(it => "Stage {it + 1}") else "No date"
 }
 
-fn row_for(house: House, outlook: Outlook, job: Job) -> Row {
+fn row_for(house: House, outlook: Outlook, job: Job, taken: [Portion]) -> Row {
   var notes: List<Text> = [
     if job.room is some(id) and house.room(id) is some(room) { room.name } else { "Shared" },
   ]
@@ -34,6 +36,8 @@ fn row_for(house: House, outlook: Outlook, job: Job) -> Row {
     notes.push("vulnerable until {cover.name}")
   }
 
+  saving = stock.worth_taken(house, taken)
+  if saving > 0 { notes.push("{shillings(saving)} of its cost is on the site") }
   Row {
     id: Int(job.id),
     job: job.name,
@@ -47,7 +51,10 @@ fn row_for(house: House, outlook: Outlook, job: Job) -> Row {
 
 pub view JobsTab() {
   var editing: JobId? = none
-  live rows = state.house.jobs.map(job => row_for(state.house, state.outlook, job))
+  live taken = Map.of(state.stages.flat_map(it => it.steps), it => (it.job.id, it.sources.taken))
+  live rows = state.house.jobs.map(
+    job => row_for(state.house, state.outlook, job, @taken.get(job.id) else [])
+  )
   live table = data_table.table(@rows, row => "{row.id}", columns, is_paged: false)
 
   <section>

@@ -1,6 +1,7 @@
 // The materials that are already on the site.
 import fields
 import extra/data_table
+import ../lots { LotReport }
 import ../materials
 import ../rules/calendar { Date }
 import ../rules/changes
@@ -9,7 +10,16 @@ import ../state
 import ../wording
 import ./forms { AddButton, EditButton, FormDialog, Intro, MaterialOptions, Wanted, date_wanted }
 
-data Row { id: Int, name: Text, material: Text, amount: Text, bought: Text, use_by: Text }
+data Row {
+  id: Int,
+  name: Text,
+  material: Text,
+  amount: Text,
+  bought: Text,
+  use_by: Text,
+  plan: Text,
+}
+
 Row is fields.Fields
 
 const columns = [
@@ -17,10 +27,23 @@ const columns = [
   data_table.column("amount", "Amount", sortable: false),
   data_table.column("bought", "Bought", sortable: false),
   data_table.column("use_by", "Use by", sortable: false),
+  data_table.column("plan", "In the plan", sortable: false),
   data_table.actions_column("Edit"),
 ]
 
-fn row_for(house: House, lot: Lot) -> Row {
+fn outcome(summary: LotReport, has_plan: Bool) -> Text {
+  rest = summary.rest.with_commas()
+  summary.shares.map(it => "Stage {it.number} takes {it.quantity.with_commas()}. ").join("")
+    + match summary.fate {
+      :used_up => "None will be left over."
+      :left_over if has_plan => "{rest} will be left over."
+      :left_over => "There's no plan yet."
+      :will_spoil(_) => "{rest} will spoil."
+      :has_spoiled(_) => "It has spoiled."
+    }
+}
+
+fn row_for(house: House, lot: Lot, plan: Text) -> Row {
   material = house.material_of(lot)
   Row {
     id: Int(lot.id),
@@ -29,12 +52,17 @@ fn row_for(house: House, lot: Lot) -> Row {
     amount: materials.amount(material, lot.quantity),
     bought: wording.date(calendar.day_of(lot.bought)),
     use_by: house.use_by(lot).map(day => wording.date(day)) else "",
+    plan,
   }
 }
 
 pub view LotsTable() {
   var editing: LotId? = none
-  live rows = state.house.lots.map(lot => row_for(state.house, lot))
+  live rows = state.house.lots.map(lot => {
+    summary = lots.report(state.house, state.stages, lot)
+    row_for(state.house, lot, outcome(summary, state.outlook is :planned(_)))
+  })
+
   live table = data_table.table(@rows, row => "{row.id}", columns, is_paged: false)
 
   <section class="lots">
@@ -52,6 +80,7 @@ pub view LotsTable() {
       <data_table.Table class="panel" table={@table} label="On the site">
         view cell(row, field) {
           match field {
+            "plan" => <div class="titled">{row.plan}</div>
             "actions" => <EditButton name={row.name} on.click={@editing = LotId(row.id)}/>
             else => "{@table.cell_text(row, field)}"
           }

@@ -12,7 +12,7 @@ fn open_prices(lots: List<Lot>) -> BrowserTab {
 }
 
 fn lots_shown(tab: BrowserTab) -> List<Text> {
-  tab.texts(css(".lots tbody td")).chunks(5).map(cells => cells[..4].join("|"))
+  tab.texts(css(".lots tbody td")).chunks(6).map(cells => cells[..4].join("|"))
 }
 
 test "a lot is added, edited and removed, without touching the money in hand" {

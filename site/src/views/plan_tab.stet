@@ -8,10 +8,12 @@ import ./money_chart { MoneyChart }
 import ./year_planner { YearPlanner }
 import ./no_plan { DangerNotice, GettingStarted, LeftOut }
 import ./preview { Preview }
+import ./spoilage { Spoilage }
 import ./stage_list { StageList }
 
 pub view PlanTab() {
   <Banner/>
+  <Spoilage house={state.house} stages={state.stages}/>
   if state.is_blank {
     <GettingStarted house={state.house}/>
   } else {

@@ -5,6 +5,7 @@ import ../rules/changes
 import ../rules/house {
   Days, House, Material, MaterialId, Shillings, days_wanted, shillings_wanted,
 }
+import ../rules/stock { Portion }
 import ../state
 import ./forms { AddButton, EditButton, FormDialog, Intro, NameField, SavedNumber, Wanted }
 import ./lots_table { LotsTable }
@@ -30,9 +31,9 @@ const columns = [
   data_table.actions_column("Edit"),
 ]
 
-fn row_for(house: House, material: Material) -> Row {
+fn row_for(house: House, taken: [Portion], material: Material) -> Row {
   uses = house.jobs.filter(job => not job.is_done()).flat_map(job => job.uses)
-  needed = uses.filter(use => use.material == material.id).sum(use => use.quantity)
+  needed = stock.amount_in(uses, material.id) - stock.amount_taken(taken, material.id)
   Row {
     id: Int(material.id),
     material: material.name,
@@ -54,7 +55,8 @@ fn set_price(id: MaterialId, price: Shillings) {
 
 pub view PricesTab() {
   var editing: MaterialId? = none
-  live rows = state.house.materials.map(material => row_for(state.house, material))
+  live taken = state.stages.flat_map(stage => stage.taken())
+  live rows = state.house.materials.map(material => row_for(state.house, @taken, material))
   live table = data_table.table(@rows, row => "{row.id}", columns, is_paged: false)
 
   <section>
