@@ -70,6 +70,17 @@ fn clashes() -> List<Clash> {
       save: "Pin and replan",
       theirs: altered(it => (it.start, it.savings) = (date("2027-04-01"), 7)),
     },
+    Clash {
+      clicks: ["Record progress"],
+      save: "Pin and replan",
+      theirs: altered(it => it.lots = [stones(6)]),
+    },
+    Clash {
+      clicks: ["Record progress"],
+      save: "Pin and replan",
+      theirs: cottage(),
+      our_lots: [stones(5)],
+    },
   ]
 }
 

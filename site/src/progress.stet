@@ -3,7 +3,9 @@ import ./planner/first_rooms
 import ./rules/calendar { Date }
 import ./rules/changes { last_recorded }
 import ./rules/funds
-import ./rules/house { House, Job, JobId, Shillings }
+import ./rules/house { House, Job, JobId, Lot, LotId, Quantity, Shillings }
+import ./rules/stage { Stage }
+import ./rules/stock { Count, Pile }
 
 // If a job is finished, so is all that it rests on.
 pub fn with_done(house: House, done: [JobId], ids: [JobId]) -> List<JobId> {
@@ -15,12 +17,42 @@ pub fn without_done(house: House, done: [JobId], id: JobId) -> List<JobId> {
   done.filter(other => not house.with_supports([other]).has(id))
 }
 
+// What should be left of each lot on a date. `stages` is the house's plan, if it has one. All the
+// newly finished jobs take what that gave them first, so that none takes what another was given.
+pub fn expected_piles(house: House, stages: [Stage], date: Date, done: [JobId]) -> List<Pile> {
+  steps = stages.flat_map(stage => stage.steps).filter(step => done.has(step.job.id))
+  given = steps.flat_map(step => step.sources.taken)
+  var piles = stock.piles_of(house)
+  for edit pile in piles { pile.left -= stock.share_of(given, pile.lot) }
+  for job in house.jobs {
+    if job.is_done() or not done.has(job.id) { continue }
+    rest = steps.first_where(step => step.job.id == job.id)?.sources.bought else job.uses
+    stock.draw(edit piles, rest, calendar.day_of(date))
+  }
+
+  piles
+}
+
+// The family's own count of a lot, if it has given one.
+pub data Recount { key id: LotId, counted: Count? = none }
+
+// The house's lots as they now stand. An emptied lot goes.
+pub fn lots_left(house: House, piles: [Pile], recounts: [Recount]) -> List<Lot> {
+  house.lots.filter_map(lot => {
+    expected = try piles.first_where(pile => pile.lot.id == lot.id)
+    left = recounts.first_where(it => it.id == lot.id)?.counted else expected.left
+    Lot { ..lot, quantity: try Quantity.of(left) }
+  })
+}
+
 // What should be in hand on a date, if all the money came as expected and the newly finished jobs
-// cost what they were priced at. It's below nothing if they cost more than there was.
-pub fn expected_balance(house: House, date: Date, done: [JobId]) -> Int {
+// cost what they were priced at, less what they took from the `piles`. It's below nothing if they
+// cost more than there was.
+pub fn expected_balance(house: House, date: Date, done: [JobId], piles: [Pile]) -> Int {
   spent =
     house.jobs.filter(job => done.has(job.id) and not job.is_done()).sum(job => house.cost(job))
-  before_spending(house, date, done) - spent
+  taken = piles.sum(pile => (pile.lot.quantity - pile.left) * pile.price)
+  before_spending(house, date, done) - spent + taken
 }
 
 // What the unticked jobs were pinned at. The expected balance doesn't add that back, since the

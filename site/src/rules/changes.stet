@@ -311,11 +311,11 @@ pub fn drop_idle_shelters(edit house: House) {
 }
 
 // Where the building stands on a date.
-pub data Progress { date: Date, savings: Shillings, done: List<JobId> }
+pub data Progress { date: Date, savings: Shillings, done: List<JobId>, lots: List<Lot> }
 
 pub fn last_recorded(house: House) -> Progress {
   done = house.jobs.filter(job => job.is_done()).map(job => job.id)
-  Progress { date: house.start, savings: house.savings, done }
+  Progress { date: house.start, savings: house.savings, done, lots: house.lots }
 }
 
 // `opened` is what had last been recorded when the form opened.
@@ -333,8 +333,13 @@ pub fn record_progress(edit house: House, progress: Progress, opened: Progress) 
   claim if fails {
     house == old house
   } else {
-    house
-      == House { ..old house, start: progress.date, savings: progress.savings, jobs: house.jobs }
+    house == House {
+      ..old house,
+      start: progress.date,
+      savings: progress.savings,
+      lots: progress.lots,
+      jobs: house.jobs,
+    }
   }
 
   claim house.jobs.size == old house.jobs.size
@@ -357,6 +362,7 @@ pub fn record_progress(edit house: House, progress: Progress, opened: Progress) 
   jobs = house.jobs.map(job => Job { ..job, pin: pin_for(house, job, progress.done) })
   verify_pins(house, House { ..house, jobs })
   (house.start, house.savings, house.jobs) = (progress.date, progress.savings, jobs)
+  house.lots = copy progress.lots
 }
 
 pub fn pin_for(house: House, job: Job, done: [JobId]) -> Pin? {

@@ -4,6 +4,8 @@ import ./house { House, Job, Lot, MaterialId, Quantity, Shillings, Use }
 
 pub type Count = Int where 0 <= it <= 100_000
 
+pub const count_wanted = "Give a whole number from 0 to 100,000."
+
 // What's left of a lot, with its material's price and its own last good day.
 pub data Pile { lot: Lot, left: Count, price: Shillings, use_by: Day? }
 

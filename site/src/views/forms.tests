@@ -74,6 +74,7 @@ fn screens() -> List<Screen> {
   money = number(shillings, 0, 100_000_000)
   people = number("a whole number from 0 to 30", 0, 30)
   (length, amount) = (number(days, 1, 730), number(quantity, 1, 100_000))
+  count = number("a whole number from 0 to 100,000", 0, 100_000)
   date = dates("1 Jan 2000", "1999-12-31", "2000-01-01")
   past = Rule {
     ..date,
@@ -131,8 +132,13 @@ fn screens() -> List<Screen> {
     Screen {
       clicks: ["Record progress"],
       save: "Pin and replan",
-      fields: [("Replan from", date), ("Money in hand that day (KSh)", money)],
+      fields: [
+        ("Replan from", date),
+        ("Money in hand that day (KSh)", money),
+        ("What's left of Stone bought on 1 Jan 2000", count),
+      ],
       detour: ["Foundation"],
+      lots: [Lot { ..stones(5), bought: samples.date("2000-01-01") }],
     },
   ]
 }

@@ -1,12 +1,13 @@
 // Pins the finished work, and starts the plan afresh from a date and the money in hand then.
 import widgets/toasts
-import ../progress
+import ../progress { Recount }
 import ../rules/calendar { Date }
 import ../rules/changes { Progress }
 import ../rules/house { JobId, Shillings, shillings_wanted }
 import ../state
 import ../wording { shillings }
 import ./forms { FormDialog, Wanted, date_wanted }
+import ./stocktake { LotCounts }
 
 pub view ProgressForm(just_finished: List<JobId>, on.close) {
   var date: Date? = if state.today() < state.house.start {
@@ -17,7 +18,11 @@ pub view ProgressForm(just_finished: List<JobId>, on.close) {
 
   var opened = changes.last_recorded(state.house)
   var done = progress.with_done(state.house, @opened.done, just_finished)
-  live expected = progress.expected_balance(state.house, @date else state.house.start, @done)
+  var recounts: List<Recount> = state.house.lots.map(lot => Recount { id: lot.id })
+  live piles =
+    progress.expected_piles(state.house, state.stages, @date else state.house.start, @done)
+  live expected =
+    progress.expected_balance(state.house, @date else state.house.start, @done, @piles)
   live unpinned = progress.cost_unpinned(state.house, @done)
   live suggested = progress.savings_for(@expected)
 
@@ -33,7 +38,13 @@ pub view ProgressForm(just_finished: List<JobId>, on.close) {
   }
 
   fn save() {
-    news = Progress { date: @date else return, savings: @counted else @suggested, done: @done }
+    news = Progress {
+      date: @date else return,
+      savings: @counted else @suggested,
+      done: @done,
+      lots: progress.lots_left(state.house, @piles, @recounts),
+    }
+
     if state.change(it => changes.record_progress(edit it, news, @opened)) {
       toasts.show(
         "Replanned from {wording.date(calendar.day_of(news.date))}, with {shillings(news.savings)} in hand."
@@ -99,7 +110,13 @@ pub view ProgressForm(just_finished: List<JobId>, on.close) {
             </label>
           }
         </div>
+        if not @opened.done.is_empty() {
+          <small class="muted">"Unticking a job puts nothing back on the site."</small>
+        }
       </fieldset>
+    }
+    if not @piles.is_empty() {
+      <LotCounts house={state.house} piles={@piles} recounts={edit @recounts}/>
     }
   </FormDialog>
 }
