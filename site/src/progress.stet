@@ -3,7 +3,7 @@ import ./planner/first_rooms
 import ./rules/calendar { Date }
 import ./rules/changes { last_recorded }
 import ./rules/funds
-import ./rules/house { House, Job, JobId, Lot, LotId, Quantity, Shillings }
+import ./rules/house { House, Job, JobId, Lot, LotId, Quantity, Shillings, Use }
 import ./rules/stage { Stage }
 import ./rules/stock { Count, Pile }
 
@@ -46,13 +46,19 @@ pub fn lots_left(house: House, piles: [Pile], recounts: [Recount]) -> List<Lot> 
 }
 
 // What should be in hand on a date, if all the money came as expected and the newly finished jobs
-// cost what they were priced at, less what they took from the `piles`. It's below nothing if they
-// cost more than there was.
-pub fn expected_balance(house: House, date: Date, done: [JobId], piles: [Pile]) -> Int {
+// cost what they were priced at, less what they took from the `piles`. What has been `bought` for
+// the site comes off too. It's below nothing if all that cost more than there was.
+pub fn expected_balance(
+  house: House,
+  date: Date,
+  done: [JobId],
+  piles: [Pile],
+  bought: [Use] = [],
+) -> Int {
   spent =
     house.jobs.filter(job => done.has(job.id) and not job.is_done()).sum(job => house.cost(job))
   taken = piles.sum(pile => (pile.lot.quantity - pile.left) * pile.price)
-  before_spending(house, date, done) - spent + taken
+  before_spending(house, date, done) - spent + taken - house.supplies(bought).sum(it => it.cost())
 }
 
 // What the unticked jobs were pinned at. The expected balance doesn't add that back, since the

@@ -61,6 +61,11 @@ pub fn date_wanted(earliest: Date? = none, latest: Date? = none) -> Text {
   "Give a date from {first} to {last}."
 }
 
+// Whether an edit has left anything in a field. A button that changes a form empties any entry that
+// can't be read. So a field where empty means the suggestion is required, once something has been
+// typed in it, until it's emptied by hand.
+pub fn leaves_text(edited: TextEvent) -> Bool { edited.selection is some((_, caret)) and caret > 0 }
+
 // A number outside any form, which is saved as it's left. If `accept` gives none, the field says
 // what's wanted and goes back to the saved number.
 pub view SavedNumber<T: Copy + Owned>(

@@ -6,8 +6,8 @@ import ../rules/changes { Progress }
 import ../rules/house { JobId, Shillings, shillings_wanted }
 import ../state
 import ../wording { shillings }
-import ./forms { FormDialog, Wanted, date_wanted }
-import ./stocktake { LotCounts }
+import ./forms { FormDialog, Wanted, date_wanted, leaves_text }
+import ./stocktake { LotCounts, NewLot, NewLots }
 
 pub view ProgressForm(just_finished: List<JobId>, on.close) {
   var date: Date? = if state.today() < state.house.start {
@@ -21,13 +21,21 @@ pub view ProgressForm(just_finished: List<JobId>, on.close) {
   var recounts: List<Recount> = state.house.lots.map(lot => Recount { id: lot.id })
   live piles =
     progress.expected_piles(state.house, state.stages, @date else state.house.start, @done)
-  live expected =
-    progress.expected_balance(state.house, @date else state.house.start, @done, @piles)
+  var new_lots = List<NewLot>()
+  live bought = @new_lots.filter_map(row => row.use())
+  live expected = progress.expected_balance(
+    state.house,
+    @date else state.house.start,
+    @done,
+    @piles,
+    bought: @bought,
+  )
   live unpinned = progress.cost_unpinned(state.house, @done)
   live suggested = progress.savings_for(@expected)
 
   // While this is empty, the suggested sum is used.
   var counted: Shillings? = none
+  var is_typed = false
 
   fn tick(id: JobId, is_done: Bool) {
     @done = if is_done {
@@ -42,7 +50,8 @@ pub view ProgressForm(just_finished: List<JobId>, on.close) {
       date: @date else return,
       savings: @counted else @suggested,
       done: @done,
-      lots: progress.lots_left(state.house, @piles, @recounts),
+      lots: progress.lots_left(state.house, @piles, @recounts)
+        + @new_lots.filter_map(row => row.lot()),
     }
 
     if state.change(it => changes.record_progress(edit it, news, @opened)) {
@@ -69,13 +78,22 @@ pub view ProgressForm(just_finished: List<JobId>, on.close) {
           inputmode="numeric"
           value={edit @counted}
           placeholder={@suggested.with_commas()}
+          required={@is_typed}
+          on.input={@is_typed = leaves_text(event)}
         />
       </label>
       <Wanted field="counted" text={shillings_wanted}/>
     </div>
     if @expected < 0 {
       <p class="alert warning expected">
-        if @done.is_empty() {
+        if not @bought.is_empty() {
+          if @done.all(id => @opened.done.has(id)) {
+            "The new lots"
+          } else {
+            "The ticked jobs and the new lots"
+          }
+          " cost {shillings(-@expected)} more than the money expected by that day. "
+        } else if @done.is_empty() {
           "Taking off the money expected since that day leaves you {shillings(-@expected)} short. "
         } else {
           "The ticked jobs cost {shillings(-@expected)} more than the money expected by that day. "
@@ -117,6 +135,9 @@ pub view ProgressForm(just_finished: List<JobId>, on.close) {
     }
     if not @piles.is_empty() {
       <LotCounts house={state.house} piles={@piles} recounts={edit @recounts}/>
+    }
+    if not state.house.materials.is_empty() {
+      <NewLots house={state.house} latest={@date} rows={edit @new_lots}/>
     }
   </FormDialog>
 }
