@@ -38,7 +38,8 @@ pub fn deliveries(house: House, stage: Stage) -> List<Delivery> {
 pub fn from_the_site(house: House, stage: Stage) -> List<(Lot, Int)> {
   claim every (lot, quantity) in result { quantity > 0 and quantity == taken_from([stage], lot) }
   claim every lot in house.lots {
-    result.count(it => it.0 == lot) == if taken_from([stage], lot) > 0 { house.lots.count(it => it == lot) } else { 0 }
+    result.count(it => it.0 == lot)
+      == if taken_from([stage], lot) > 0 { house.lots.count(it => it == lot) } else { 0 }
   }
 
   taken = stage.taken()

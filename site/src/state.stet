@@ -86,7 +86,10 @@ pub fn today() -> Date {
 pub fn new_id() -> Int { Random.below(1 << 48) }
 
 pub fn read_house(text: Str) -> House? {
-  claim if result is some(found) { changes.fits_together(found) and changes.has_real_lots(found) }
+  claim if result is some(found) {
+    changes.fits_together(found) and changes.has_real_lots(found)
+  }
+
   claim if result is some(found) { changes.has_no_idle_shelter(found) }
 
   var found = try json.try_decode<House>(text)

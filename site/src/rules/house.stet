@@ -198,10 +198,7 @@ pub fn House.supplies(self, uses: [Use]) -> List<Supply> {
 
   claim result.sum(it => it.material.price * it.quantity) == materials_cost(self, uses)
 
-  uses.filter_map(use => Supply {
-    material: try @material(use.material),
-    quantity: use.quantity,
-  })
+  uses.filter_map(use => Supply { material: try @material(use.material), quantity: use.quantity })
 }
 
 // How much of a material is listed, and what they all cost, as the claims put it.

@@ -1,7 +1,9 @@
 // Small houses for the tests, whose plans can be worked out by hand.
 import time
 import ./calendar { Date, Day, Rains }
-import ./house { House, Income, Job, JobId, Lot, LotId, Material, MaterialId, Needs, Repeat, Room, RoomId, Use }
+import ./house {
+  House, Income, Job, JobId, Lot, LotId, Material, MaterialId, Needs, Repeat, Room, RoomId, Use,
+}
 
 pub fn date(text: Str) -> Date { time.Date.parse(text) else panic("not a date") }
 

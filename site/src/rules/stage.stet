@@ -56,14 +56,18 @@ pub fn Stage.taken(self) -> List<Portion> { @steps.flat_map(step => step.sources
 
 // How much these stages take from a lot, as the claims put it.
 pub spec fn taken_from(stages: [Stage], lot: Lot) -> Int {
-  stages.sum(stage => stage.steps.sum(step => step.sources.taken.sum(it => if it.lot == lot { Int(it.quantity) } else { 0 })))
+  stages.sum(stage => stage.steps.sum(step => step.sources.taken.sum(it => if it.lot == lot {
+    Int(it.quantity)
+  } else {
+    0
+  })))
 }
 
 // Of every material, what's taken and what's bought add up to just what the job lists.
 pub spec fn gets_what_it_lists(step: Step) -> Bool {
   every id: MaterialId {
     step.sources.taken.sum(it => if it.lot.material == id { Int(it.quantity) } else { 0 })
-      + step.sources.bought.sum(it => if it.material == id { Int(it.quantity) } else { 0 })
+        + step.sources.bought.sum(it => if it.material == id { Int(it.quantity) } else { 0 })
       == step.job.uses.sum(it => if it.material == id { Int(it.quantity) } else { 0 })
   }
 }

@@ -8,7 +8,8 @@ import ../wording
 fn warnings(house: House, stages: [Stage]) -> List<Text> {
   house.lots.filter_map(lot => {
     summary = lots.report(house, stages, lot)
-    what = "{materials.lot_name(house, lot)}: {materials.amount(house.material_of(lot), summary.rest)}"
+    what =
+      "{materials.lot_name(house, lot)}: {materials.amount(house.material_of(lot), summary.rest)}"
     match summary.fate {
       :will_spoil(day) => "{what} will spoil. Its last good day is {wording.date(day)}."
       :has_spoiled(day) => "{what} has spoiled. Its last good day was {wording.date(day)}."
