@@ -2,7 +2,7 @@ import json
 import test_tabs { css }
 import ../pages { headline, open_with, stage_dates }
 import ../rules/calendar { Rains }
-import ../rules/house { House, JobId }
+import ../rules/house { House, JobId, Pin }
 import ../rules/samples { cottage, date }
 
 with test_tabs
@@ -38,6 +38,15 @@ test "the figures count the rent that an early move saves" {
 test "a pause is put down to the weather alone only if the money is there all through it" {
   tab = open_with(House { ..cottage(), start: date("2027-04-01"), savings: 130_000 })
   expect tab.texts(css(".pause"))[0].starts_with("Pause 6 weeks for drier weather.")
+}
+
+test "a bare plot isn't said to sit safely, but pinned work is" {
+  var house = House { ..cottage(), start: date("2027-04-01"), savings: 130_000 }
+  house.jobs[0].days = 10
+  expect open_with(house).texts(css(".pause")) == ["Pause 7 weeks for drier weather."]
+  house.jobs[0].pin = Pin { cost: 0 }
+  expect open_with(house).texts(css(".pause"))
+    == ["Pause 9 weeks for drier weather. The site sits safely through 9 weeks of rains."]
 }
 
 test "a stage that can't keep out of the rain says so" {

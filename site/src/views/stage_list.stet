@@ -17,7 +17,10 @@ pub view StageList(house: House, stages: List<StageReport>) {
       for summary in stages {
         <li>
           if summary.pause_before is some(pause) {
-            <PauseNote pause={pause}/>
+            <PauseNote
+              pause={pause}
+              is_bare={summary.number == 1 and not house.jobs.any(job => job.is_done())}
+            />
           } else if summary.number > 1 {
             <p class="straight-on">"No pause is needed."</p>
           }
@@ -53,7 +56,8 @@ view PinnedWork(house: House) {
   }
 }
 
-view PauseNote(pause: Pause) {
+// On a bare plot, there's nothing yet to sit through the rains.
+view PauseNote(pause: Pause, is_bare: Bool) {
   <p class="pause" class.wet={pause.rainy_days > 0}>
     <Icon name={if pause.rainy_days > 0 { icons.cloud_rain } else { icons.piggy_bank }}/>
     <span>
@@ -61,7 +65,7 @@ view PauseNote(pause: Pause) {
       if not pause.sheltered.is_empty() {
         " Check the temporary cover on {wording.list(pause.sheltered.map(job => job.name))}, "
         "which has to last through {wording.duration(pause.rainy_days)} of rains."
-      } else if pause.rainy_days > 0 {
+      } else if pause.rainy_days > 0 and not is_bare {
         " The site sits safely through {wording.duration(pause.rainy_days)} of rains."
       }
     </span>
