@@ -33,7 +33,7 @@ const columns = [
 
 fn outcome(summary: LotReport, has_plan: Bool) -> Text {
   rest = summary.rest.with_commas()
-  summary.shares.map(it => "Stage {it.number} takes {it.quantity.with_commas()}. ").join("")
+  summary.shares.map(it => "Stage {it.number} takes {it.quantity.with_commas()}.\n").join("")
     + match summary.fate {
       :used_up => "None will be left over."
       :left_over if has_plan => "{rest} will be left over."
@@ -80,7 +80,7 @@ pub view LotsTable() {
       <data_table.Table class="panel" table={@table} label="On the site">
         view cell(row, field) {
           match field {
-            "plan" => <div class="titled">{row.plan}</div>
+            "plan" => <div class="titled outcome">{row.plan}</div>
             "actions" => <EditButton name={row.name} on.click={@editing = LotId(row.id)}/>
             else => "{@table.cell_text(row, field)}"
           }

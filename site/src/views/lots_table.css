@@ -1,0 +1,1 @@
+.titled.outcome { white-space: pre-line; }
