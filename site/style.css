@@ -36,6 +36,10 @@ main h2 { font: 700 1.45rem var(--font-heading); margin: 0 0 0.75rem; }
 .panel { padding: 1rem 1.1rem; border: 1px solid var(--border); border-radius: 14px; background: var(--card); }
 .panel tr { --row-background: var(--card); }
 .panel:has(table) { margin-inline: 0; padding-block: 0.4rem; }
+
+/* A cell clips what's outside it, and an edit button touches its edge. */
+.panel td button:focus-visible { outline-offset: -2px; }
+
 .panel.list small { white-space: normal; }
 
 dialog h2 { font: 700 1.4rem var(--font-heading); }
