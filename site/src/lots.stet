@@ -2,7 +2,7 @@
 import time
 import ./rules/calendar { Day }
 import ./rules/house { House, Lot }
-import ./rules/stage { Stage, taken_from }
+import ./rules/stage { Stage, taken_from, taken_in }
 import ./rules/stock
 
 // How much of a lot one stage takes.
@@ -22,8 +22,7 @@ pub fn report(house: House, stages: [Stage], lot: Lot) -> LotReport {
   claim result.lot == lot and result.rest == lot.quantity - taken_from(stages, lot)
   claim result.shares.sum(it => it.quantity) + result.rest == lot.quantity
   claim every share in result.shares {
-    1 <= share.number <= stages.size
-      and share.quantity == taken_from([stages[share.number - 1]], lot)
+    1 <= share.number <= stages.size and share.quantity == taken_in(stages[share.number - 1], lot)
   }
 
   claim (result.fate is :has_spoiled(_)) == (result.rest != 0 and is_too_old)
@@ -36,6 +35,11 @@ pub fn report(house: House, stages: [Stage], lot: Lot) -> LotReport {
 
   var shares = List<Share>(), rest: Int = lot.quantity
   for index, stage in stages {
+    invariant rest == lot.quantity - taken_from(stages[..index], lot)
+    invariant every it in shares {
+      1 <= it.number <= index and it.quantity == taken_in(stages[it.number - 1], lot)
+    }
+
     quantity = stock.share_of(stage.taken(), lot)
     if quantity > 0 { shares.push(Share { number: index + 1, quantity }) }
     rest -= quantity

@@ -2,7 +2,7 @@
 import ./rules/calendar { Day }
 import ./rules/house { House, Lot, Material }
 import ./rules/shopping { Line, Purchase, cost_listed, is_timely }
-import ./rules/stage { Stage, price_of, taken_from }
+import ./rules/stage { Stage, price_of, taken_in }
 import ./rules/stock
 import ./wording { shillings }
 
@@ -36,10 +36,10 @@ pub fn deliveries(house: House, stage: Stage) -> List<Delivery> {
 
 // What a stage takes from each lot, oldest first.
 pub fn from_the_site(house: House, stage: Stage) -> List<(Lot, Int)> {
-  claim every (lot, quantity) in result { quantity > 0 and quantity == taken_from([stage], lot) }
+  claim every (lot, quantity) in result { quantity > 0 and quantity == taken_in(stage, lot) }
   claim every lot in house.lots {
     result.count(it => it.0 == lot)
-      == if taken_from([stage], lot) > 0 { house.lots.count(it => it == lot) } else { 0 }
+      == if taken_in(stage, lot) > 0 { house.lots.count(it => it == lot) } else { 0 }
   }
 
   taken = stage.taken()

@@ -2,9 +2,9 @@
 // plan.stet has approved it.
 import ./calendar { Day }
 import ./funds { Payment, sum_by }
-import ./house { House, Job, JobId, RoomId, holds_up }
+import ./house { House, Job, JobId, Lot, RoomId, holds_up }
 import ./real_covers { covers_for, is_cover_for }
-import ./stage { Stage, price_of }
+import ./stage { Stage, price_of, taken_from }
 import ./stock { Portion }
 
 // The day that the family stops renting, and the rooms that it moves into.
@@ -26,7 +26,20 @@ pub fn Schedule.outlays(self) -> List<Payment> {
 }
 
 // All that the stages take from the site.
-pub fn Schedule.taken(self) -> List<Portion> { @stages.flat_map(stage => stage.taken()) }
+pub fn Schedule.taken(self) -> List<Portion> {
+  claim every lot: Lot { stock.given_by(result, lot) == taken_from(@stages, lot) }
+
+  var taken = List<Portion>()
+  for index, stage in @stages {
+    invariant every lot: Lot {
+      stock.given_by(taken, lot) == taken_from(@stages[..index], lot)
+    }
+
+    taken.append(stage.taken())
+  }
+
+  taken
+}
 
 // Whether a job is finished as this day dawns.
 pub fn Schedule.has_finished(self, id: JobId, day: Day) -> Bool {

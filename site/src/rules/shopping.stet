@@ -1,7 +1,7 @@
 // What to buy for a stage, and when.
 import ./calendar { Day }
 import ./house { House, Material, Supply, materials_cost, quantity_used }
-import ./stage { Stage, Step, fits_shelf_lives }
+import ./stage { Stage, Step, fits_shelf_lives, gets_what_it_lists, buys_only_what_is_listed }
 
 // One material for one job.
 pub data Purchase { day: Day, supply: Supply, step: Step }
@@ -46,7 +46,9 @@ spec fn amount_for(bought: [Purchase], step: Step, material: Material) -> Int {
 }
 
 pub fn purchases(house: House, stage: Stage) -> List<Purchase> {
-  spec can_be_fresh = every step in stage.steps { fits_shelf_lives(house, step.job) }
+  spec can_be_fresh = every step in stage.steps {
+    fits_shelf_lives(house, step.job) and gets_what_it_lists(step)
+  }
 
   claim if can_be_fresh {
     every purchase in result { is_timely(purchase) }
@@ -99,10 +101,11 @@ fn purchases_for(house: House, stage: Stage, step: Step) -> List<Purchase> {
     == materials_cost(house, step.sources.bought)
   claim result.map(it => it.supply) == house.supplies(step.sources.bought)
   claim every purchase in result { stage.from <= purchase.day }
-  claim if fits_shelf_lives(house, step.job) {
+  claim if fits_shelf_lives(house, step.job) and gets_what_it_lists(step) {
     every purchase in result { is_timely(purchase) }
   }
 
+  proof buys_only_what_is_listed(step)
   house.supplies(step.sources.bought).map(supply => purchase_for(stage, step, supply))
 }
 

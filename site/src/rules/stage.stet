@@ -52,16 +52,27 @@ pub fn Stage.cost(self, house: House) -> Int {
   @steps.sum(step => step.cost(house))
 }
 
-pub fn Stage.taken(self) -> List<Portion> { @steps.flat_map(step => step.sources.taken) }
+pub fn Stage.taken(self) -> List<Portion> {
+  claim every lot: Lot { stock.given_by(result, lot) == taken_in(self, lot) }
 
-// How much these stages take from a lot, as the claims put it.
-pub spec fn taken_from(stages: [Stage], lot: Lot) -> Int {
-  stages.sum(stage => stage.steps.sum(step => step.sources.taken.sum(it => if it.lot == lot {
-    Int(it.quantity)
-  } else {
-    0
-  })))
+  var taken = List<Portion>()
+  for index, step in @steps {
+    invariant every lot: Lot {
+      stock.given_by(taken, lot) == @steps[..index].sum(it => taken_by(it, lot))
+    }
+
+    taken.extend(step.sources.taken)
+  }
+
+  taken
 }
+
+// How much is taken from a lot, as the claims put it.
+pub spec fn taken_from(stages: [Stage], lot: Lot) -> Int { stages.sum(it => taken_in(it, lot)) }
+
+pub spec fn taken_in(stage: Stage, lot: Lot) -> Int { stage.steps.sum(it => taken_by(it, lot)) }
+
+spec fn taken_by(step: Step, lot: Lot) -> Int { stock.given_by(step.sources.taken, lot) }
 
 // Of every material, what's taken and what's bought add up to just what the job lists.
 pub spec fn gets_what_it_lists(step: Step) -> Bool {
@@ -69,6 +80,19 @@ pub spec fn gets_what_it_lists(step: Step) -> Bool {
     step.sources.taken.sum(it => if it.lot.material == id { Int(it.quantity) } else { 0 })
         + step.sources.bought.sum(it => if it.material == id { Int(it.quantity) } else { 0 })
       == step.job.uses.sum(it => if it.material == id { Int(it.quantity) } else { 0 })
+  }
+}
+
+pub proof fn buys_only_what_is_listed(step: Step) {
+  claim if gets_what_it_lists(step) {
+    every use in step.sources.bought {
+      any it in step.job.uses { it.material == use.material }
+    }
+  }
+
+  prove every use in step.sources.bought {
+    step.sources.bought.sum(it => if it.material == use.material { Int(it.quantity) } else { 0 })
+      > 0
   }
 }
 
