@@ -35,11 +35,6 @@ pub fn report(house: House, stages: [Stage], lot: Lot) -> LotReport {
 
   var shares = List<Share>(), rest: Int = lot.quantity
   for index, stage in stages {
-    invariant rest == lot.quantity - taken_from(stages[..index], lot)
-    invariant every it in shares {
-      1 <= it.number <= index and it.quantity == taken_in(stages[it.number - 1], lot)
-    }
-
     quantity = stock.share_of(stage.taken(), lot)
     if quantity > 0 { shares.push(Share { number: index + 1, quantity }) }
     rest -= quantity

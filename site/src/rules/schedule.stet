@@ -29,16 +29,7 @@ pub fn Schedule.outlays(self) -> List<Payment> {
 pub fn Schedule.taken(self) -> List<Portion> {
   claim every lot: Lot { stock.given_by(result, lot) == taken_from(@stages, lot) }
 
-  var taken = List<Portion>()
-  for index, stage in @stages {
-    invariant every lot: Lot {
-      stock.given_by(taken, lot) == taken_from(@stages[..index], lot)
-    }
-
-    taken.append(stage.taken())
-  }
-
-  taken
+  @stages.flat_map(stage => stage.taken())
 }
 
 // Whether a job is finished as this day dawns.

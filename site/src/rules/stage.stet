@@ -55,16 +55,7 @@ pub fn Stage.cost(self, house: House) -> Int {
 pub fn Stage.taken(self) -> List<Portion> {
   claim every lot: Lot { stock.given_by(result, lot) == taken_in(self, lot) }
 
-  var taken = List<Portion>()
-  for index, step in @steps {
-    invariant every lot: Lot {
-      stock.given_by(taken, lot) == @steps[..index].sum(it => taken_by(it, lot))
-    }
-
-    taken.extend(step.sources.taken)
-  }
-
-  taken
+  @steps.flat_map(step => step.sources.taken)
 }
 
 // How much is taken from a lot, as the claims put it.

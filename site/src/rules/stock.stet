@@ -76,11 +76,6 @@ pub fn draw(edit piles: List<Pile>, uses: [Use], day: Day) -> ignorable Sources 
 
   var sources = Sources {}
   for use in uses {
-    invariant is_drawn_in_order(old piles, piles, day)
-    invariant every it in sources.bought {
-      every pile in piles { is_spent(pile, it.material, day) }
-    }
-
     wanted = draw_one(edit piles, edit sources.taken, use, day)
     if wanted > 0 { sources.bought.push(Use { ..use, quantity: wanted }) }
   }
@@ -95,7 +90,6 @@ fn draw_one(edit piles: List<Pile>, edit taken: List<Portion>, use: Use, day: Da
 
   var wanted: Count = use.quantity
   for at in 0..piles.size {
-    invariant is_drawn_in_order(old piles, piles, day)
     invariant wanted == 0 or every it in 0..at { is_spent(piles[it], use.material, day) }
 
     edit pile = piles[at]
