@@ -33,6 +33,10 @@ pub fn report(house: House, stages: [Stage], lot: Lot) -> LotReport {
       and stages.last() is some(last)
       and last.to - time.epoch_day(lot.bought) > limit)
 
+  claim if result.fate is :will_spoil(day) | :has_spoiled(day) {
+    shelf_life == day + 1 - time.epoch_day(lot.bought)
+  }
+
   var shares = List<Share>(), rest: Int = lot.quantity
   for index, stage in stages {
     quantity = stock.share_of(stage.taken(), lot)
