@@ -2,6 +2,7 @@ import clock { FakeClock }
 import test_tabs { css, open_tab }
 import ./example
 import ./pages { enter, headline, open_with }
+import ./planner/with_lots { stockpiled_example }
 import ./rules/house { House, Job, JobId, Room, RoomId }
 import ./rules/samples { cottage, date }
 
@@ -38,7 +39,7 @@ test "a family goes from an empty page to a moving day" {
 
 test "every tab fits a small phone" {
   set_time_limit(120s)
-  tab = open_tab("/")
+  tab = if each(false, true) { open_with(stockpiled_example()) } else { open_tab("/") }
   tab.resize(340, 700)
   for name in ["Rooms", "Jobs", "Prices", "Money", "Rains", "Plan"] {
     tab.click(name)
@@ -79,7 +80,7 @@ test "a compound of five houses is planned in full, and its last job can be reac
 
 test "clicking and typing at random never breaks the page" {
   set_time_limit(120s)
-  tab = open_tab("/")
+  tab = if each(false, true) { open_with(stockpiled_example()) } else { open_tab("/") }
   tab.run_random_steps(120)
 }
 

@@ -52,6 +52,18 @@ test "each lot says what each stage takes, and what becomes of the rest" {
   expect rows(tab, 6)[0].starts_with("Foundation Shared · KSh 20,000 of its cost is on the site")
 }
 
+test "the newer bags spoil when the roof ends too late for them" {
+  var house = House {
+    ..cottage(),
+    savings: 200_000,
+    lots: [bags(20, "2026-12-20"), bags(15, "2026-12-01")],
+  }
+
+  house.materials[0].shelf_life = 60
+  expect warnings(open_with(house))
+    == ["Cement bought on 20 Dec 2026: 5 × bag will spoil. Its last good day is 17 Feb 2027."]
+}
+
 test "a lot that's good on the plan's last day is left over, and one that isn't spoils" {
   house = House { ..cottage(), lots: [bags(25, "2027-01-01")] }
   expect fate_after(house, "2027-01-10") == :left_over
