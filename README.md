@@ -80,7 +80,7 @@ lot. Plan warns of what has spoiled by the plan's first day, or will before its 
 
 **A sum that's said to be missing** is always enough, and is exact if no lot has a shelf life. The sum
 for a cover counts the lots that would last if it began as the rains do. The sum for the move counts a
-perishable lot only as far as the jobs that already have dates take it.
+perishable lot no further than the jobs that already have dates take it.
 
 **Record progress** shows what should be left of each lot, for the family to correct, and an emptied
 lot goes. The newly ticked jobs take what the plan gave them. Then they take the rest of what they list,
@@ -100,8 +100,8 @@ was entered, and call none of the code that the check uses.
 
 - **Money.** On no day has more been spent than has come in, even counting each stage's whole cost
   on its first day. What has come in is the money in hand, each income on its own dates, and the rent
-  from the 1st of the month after the move (rules/money_due.stet). A job costs its labour and its
-  materials at the entered prices.
+  from the 1st of the month after the move (rules/money_due.stet). A planned job costs its labour
+  and what's bought for it, at the entered prices.
 - **Order.** No planned job begins until each job that it rests on, and each job that it covers, is
   finished or pinned. One job is done at a time, no job is done twice, and pinned work isn't planned
   again.
@@ -112,6 +112,9 @@ was entered, and call none of the code that the check uses.
   time after the last. Pinned work that the family says has a temporary cover counts as covered, and
   so does work whose cover is already pinned.
 - **Shelf life.** No planned job lasts longer than its materials keep.
+- **Lots.** What a job takes and buys is exactly what it lists. All that's taken is from the house's
+  own lots, and none gives more than it holds. No job is given material that's bought after it begins,
+  or that spoils before its last day.
 - **The move.** The chosen rooms meet the family's needs. The move waits for at least one job for
   each of them. By the moving day all such jobs are finished, and so is every real cover that those
   rooms wait for.
@@ -120,12 +123,20 @@ These are proved of what goes into a plan, and of what's worked out from it:
 
 - **The house.** The planner's plan is for the house that it was given, unchanged. A house that's
   read from a file or from storage has no two jobs, rooms or materials with the same id, and no job
-  that names a missing one. Nor has it a temporary cover on work that isn't waiting for a real one.
+  that names a missing one. Nor has it a temporary cover on work that isn't waiting for a real one,
+  or a lot that shares an id, is of a missing material or is dated after the plan's first day.
 - **Changes.** Recording progress pins just the ticked jobs, each at its cost when it was first
-  ticked, and changes nothing else but the date and the money in hand. Neither that nor saving a job
-  leaves pinned work resting on unfinished work, unless the house already had some. Saving a room, a
-  job, a material or an income writes over nothing but the version that its form says it opened with.
-- **The materials list.** Each job's own materials are bought no later than the day it begins, no
+  ticked, and changes nothing else but the date, the money in hand and the lots. Neither that nor
+  saving a job leaves pinned work resting on unfinished work, unless the house already had some. Saving
+  a room, a job, a material, an income or a lot writes over nothing but the version that its form says
+  it opened with, and saving a lot changes nothing but the lots.
+- **Oldest first.** Given what's on the site and a day, a job buys nothing, and takes nothing from a
+  later lot, while an earlier one that's good on that day has any left. The lots are put in order of age.
+  That each job is given its own last day, and all that the jobs before it left, is only tested.
+- **What becomes of a lot.** "From the site", and each stage's share beside a lot, are just what that
+  stage takes. The rest is said to spoil if, and only if, its shelf life ends before the plan's first
+  day or its last, and the date that's given is its last good day.
+- **The materials list.** What each job has to buy is bought no later than the day it begins, no
   earlier than its stage, and within their shelf life up to its last day. The list has just those
   amounts, under just those days.
 - **The sums.** The list plus the labour is the stage's cost, which is what the money rule counts.
@@ -151,24 +162,27 @@ that the views are handed, and they trust what was entered, such as that pinned 
 - That the planner's proposals pass the check, and leave out no job that can be done and paid for. The
   check runs on every replan, so a bad proposal would give a notice, and no plan. Plans for generated
   houses are also lived through a day at a time, by a test that works out its own pay days and keeps
-  its own cash and materials.
+  its own cash, lots and materials.
 - That the page gives the planner the house as it now is, that each change leaves the house's parts
   fitting together, and that a temporary cover is forgotten once its work has a real one. These are
   checked after every event in every page test. On the page, each change is checked for fit before
-  it's saved.
+  it's saved, which includes the dates of its lots.
 - That an edit is refused if it makes a new ring, that a house with an old one opens, and that just
   the jobs which a ring holds up are put down to it.
 - That what rested on a removed job comes to rest on what that did, and that a cover rests on a copied
   job if it rests on the original.
 - That vulnerable work is put in dry months, and that the sums which are said to be missing for open
-  work and for the move are exact.
+  work and for the move are enough, and exact if no lot can spoil.
+- That lots never put off the move or bring work into the rains, and that no join lets more spoil.
+- What Record progress says should be left of each lot, and that an emptied lot goes.
 - That no form, undo or redo loses what another tab has saved, and that the sum which Record progress
   suggests counts no money twice.
 - That a stage only "finishes" a room that's built and covered, and that adding a room that doesn't
   count, and that the family can move in without, changes no stage, sum or date.
-- That the move is early. The planner tries the six cheapest sets of rooms that it finds, each in
-  three orders. An earlier day may exist.
-- The page's other figures, such as "Rent saved", the chart and the sum in Record progress.
+- That the move is early. The planner tries the six cheapest sets of rooms that it finds, both at
+  full price and allowing for lots that can't spoil, each in three orders. An earlier day may exist.
+- The page's other figures, such as "Still to buy", "Still to build", "Rent saved", the chart and the
+  sum in Record progress.
 - All that the page draws, and its forms, saving and undo.
 
 ## Where the brief was silent
@@ -188,8 +202,12 @@ that the views are handed, and they trust what was entered, such as that pinned 
 - Work that can wait comes after the move, unless no rooms could ever meet the family's needs. The
   plan stops at the first stage that the money never reaches, and none begins over 25 years ahead.
 - Prices are today's, with no inflation. A pinned job keeps the cost that it was priced at.
+- Jobs shows each job's full price, with a note of how much of that the plan takes from the site.
+- A lot holds up to 100,000, as a job's quantities do. Lots that were bought on the same day are taken
+  in the order that they were entered. Jobs aren't reordered to save a lot, and a spoiled lot stays,
+  with its warning, until it's removed or counted as 0.
 - A stage under three weeks long may wait up to 120 days in all to join later ones, and a longer one
-  up to 14, if that delays neither the move nor the end.
+  up to 14, if that delays neither the move nor the end, and lets no more spoil.
 - Pinned work can't be made to rest on an unfinished job. In a house that was saved that way, the
   plan doesn't wait for what's beneath the pin, but a room still waits for its real covers.
 - When a room is given another's jobs, a cover that rests on one of them comes to rest on its copy
