@@ -21,8 +21,8 @@ It opens on an example, whose prices and quantities are only illustrative. Chang
 
 1. **Rooms:** add the rooms, and say what you need before you can move in.
 2. **Jobs:** give each its days, labour and materials, and say what it rests on.
-3. **Prices:** keep the prices up to date, give perishables a shelf life, and enter what's already on
-   the site.
+3. **Prices:** keep the prices up to date, give perishables a shelf life, say how long each material
+   takes to deliver, and enter what's already on the site.
 4. **Money:** enter what's in hand, what's expected, and the rent.
 5. **Rains:** choose the rainy months, and mark each job that can't sit in the rain until another
    covers it.
@@ -88,6 +88,29 @@ oldest first, from the lots that are still good on the day replanned from. The s
 charge for any of that, and correcting a count doesn't change it. Lots bought since can be added there.
 They come off the sum at today's price, and the ticked jobs take nothing from them. A job is pinned at
 its full price, and unticking it puts nothing back on the site.
+
+### Deliveries
+
+**A material takes from 0 to 90 days to deliver.** A load is paid for on the day that it's bought, and
+arrives that many days later. It keeps its usual day if that gets it there by the first day of the first
+job that it's for, and is otherwise bought just early enough. That may be before its stage, even during
+an earlier one, but it stays on its own stage's list and in its cost. The stage's card then says when
+buying starts. What's taken from the site needs no delivery.
+
+**The money for an early load has to be there on the day that it's bought,** without taking any that an
+earlier stage needs. The rest of the stage's cost has to be there on its first day. Nothing is bought
+before the plan's first day. Work begins later where it has to, and a pause that's only for a delivery
+says so.
+
+**Shelf life runs from the day of buying, so the days of delivery use some of it.** If an early load
+wouldn't last for a later job, that job gets a load of its own, by the same rule. A job that no load
+could last for is planned only if it can take all of that material from the site.
+
+**A delivery doesn't excuse leaving pinned work open in the rains.** If its cover can't be delivered for
+in time, there's no safe plan, and the page names the material.
+
+**The page doesn't track orders.** A family that has paid for something that hasn't come yet can enter
+it as a lot, and it's then taken to be there. So the plan may begin a job before that lot really comes.
 
 ## The rules that it keeps
 
