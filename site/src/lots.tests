@@ -19,13 +19,13 @@ test "bags that no job is in time for are warned of, and aren't counted" {
   expect still_to_build(tab) == "KSh 120,000"
   expect tab.has_text(css("aside figcaption"), "It peaks at KSh 120,000 on 1 May 2027.")
   tab.click("Prices")
-  expect rows(tab, 6)[0] == "Cement bag | 30 days | 13 | 13,000"
+  expect rows(tab, 7)[0] == "Cement bag | 30 days | 13 | 13,000"
   expect outcomes(tab) == ["Stage 1 takes 20. 5 will spoil."]
 
   tab.click("Edit Cement bought on 23 Dec 2026")
   tab.type("Bought on", "2026-12-22")
   tab.click("Save")
-  expect rows(tab, 6)[0] == "Cement bag | 30 days | 33 | 33,000"
+  expect rows(tab, 7)[0] == "Cement bag | 30 days | 33 | 33,000"
   expect outcomes(tab) == ["25 will spoil."]
 }
 
@@ -86,7 +86,7 @@ test "jobs with no date keep their full price" {
   expect tab.texts(css(".left-out span")) == ["60,000", "40,000", "10,000"]
   expect still_to_build(tab) == "KSh 120,000" and warnings(tab).is_empty()
   tab.click("Prices")
-  expect rows(tab, 6)[1] == "Stone piece | 620 | 31,000"
+  expect rows(tab, 7)[1] == "Stone piece | 620 | 31,000"
   expect outcomes(tab) == ["620 will be left over.", "Stage 1 takes 20. None will be left over."]
 }
 

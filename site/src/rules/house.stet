@@ -13,12 +13,14 @@ pub type Shillings = Int where 0 <= it <= 100_000_000
 pub type Quantity = Int where 1 <= it <= 100_000
 pub type Days = Int where 1 <= it <= 730
 pub type People = Int where 0 <= it <= 30
+pub type DeliveryDays = Int where 0 <= it <= 90
 
 // What a field says when it refuses an entry. It wouldn't show a message that followed the `where`.
 pub const shillings_wanted = "Give whole shillings from 0 to 100 million."
 pub const quantity_wanted = "Give a whole number from 1 to 100,000."
 pub const days_wanted = "Give a whole number from 1 to 730."
 pub const people_wanted = "Give a whole number from 0 to 30."
+pub const delivery_days_wanted = "Give a whole number from 0 to 90."
 
 pub data Room {
   key id: RoomId,
@@ -39,6 +41,8 @@ pub data Material {
   unit: Text,
   price: Shillings,
   shelf_life: Days? = none,
+  // A load arrives this many days after it's bought.
+  delivery_days: DeliveryDays = 0,
 }
 
 // Whether it's still good after being kept for this many days.

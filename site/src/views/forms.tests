@@ -106,7 +106,11 @@ fn screens() -> List<Screen> {
     Screen {
       clicks: ["Prices", "Edit Cement"],
       save: "Save",
-      fields: [("Price (KSh)", money), ("Shelf life in days", length)],
+      fields: [
+        ("Price (KSh)", money),
+        ("Shelf life in days", length),
+        ("Days to deliver", number("a whole number from 0 to 90", 0, 90)),
+      ],
       detour: ["Remove"],
     },
     Screen {

@@ -1,9 +1,10 @@
-// The materials, with their prices and shelf lives.
+// The materials, with their prices, shelf lives and delivery times.
 import fields
 import extra/data_table
 import ../rules/changes
 import ../rules/house {
-  Days, House, Material, MaterialId, Shillings, days_wanted, shillings_wanted,
+  Days, DeliveryDays, House, Material, MaterialId, Shillings, days_wanted, delivery_days_wanted,
+  shillings_wanted,
 }
 import ../rules/stock { Portion }
 import ../state
@@ -16,6 +17,7 @@ data Row {
   unit: Text,
   price: Shillings,
   keeps: Text,
+  delivery: Text,
   needed: Int,
   cost: Int,
 }
@@ -26,10 +28,16 @@ const columns = [
   data_table.column("material", "Material"),
   data_table.column("price", "Price (KSh)", sortable: false, numeric: true),
   data_table.column("keeps", "Shelf life", sortable: false),
+  data_table.column("delivery", "Delivery", sortable: false),
   data_table.column("needed", "Still to buy", numeric: true),
   data_table.column("cost", "Cost (KSh)", numeric: true),
   data_table.actions_column("Edit"),
 ]
+
+// No days are shown as an empty cell or field.
+fn delivery_time(material: Material) -> DeliveryDays? {
+  if material.delivery_days > 0 { material.delivery_days } else { none }
+}
 
 fn row_for(house: House, taken: [Portion], material: Material) -> Row {
   uses = house.jobs.filter(job => not job.is_done()).flat_map(job => job.uses)
@@ -40,6 +48,7 @@ fn row_for(house: House, taken: [Portion], material: Material) -> Row {
     unit: material.unit,
     price: material.price,
     keeps: material.shelf_life.map(days => days.with_noun("day", "days")) else "",
+    delivery: delivery_time(material).map(days => days.with_noun("day", "days")) else "",
     needed,
     cost: needed * material.price,
   }
@@ -103,6 +112,7 @@ view MaterialForm(id: MaterialId, saved: Material?, on.close) {
   var unit = saved?.unit else ""
   var price: Shillings? = saved?.price
   var shelf_life: Days? = saved?.shelf_life
+  var delivery_days: DeliveryDays? = if saved is some(it) { delivery_time(it) } else { none }
 
   fn save() {
     material = Material {
@@ -111,6 +121,7 @@ view MaterialForm(id: MaterialId, saved: Material?, on.close) {
       unit: @unit.trim(),
       price: @price else return,
       shelf_life: @shelf_life,
+      delivery_days: @delivery_days else 0,
     }
 
     if state.change(it => changes.put_material(edit it, material, @opened)) { on.close() }
@@ -150,5 +161,15 @@ view MaterialForm(id: MaterialId, saved: Material?, on.close) {
       />
     </label>
     <Wanted field="shelf-life" text={days_wanted}/>
+    <label>
+      "Days to deliver"
+      <input
+        name="delivery-days"
+        inputmode="numeric"
+        value={edit @delivery_days}
+        placeholder="Leave this empty if it comes the same day"
+      />
+    </label>
+    <Wanted field="delivery-days" text={delivery_days_wanted}/>
   </FormDialog>
 }

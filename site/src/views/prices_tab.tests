@@ -1,5 +1,6 @@
-import test_tabs { BrowserTab, css }
-import ../pages { enter, move_status, open_with, rows }
+import json
+import test_tabs { BrowserTab, css, open_tab }
+import ../pages { enter, headline, move_status, open_with, rows }
 import ../rules/house { Pin }
 import ../rules/samples { cottage }
 
@@ -16,9 +17,9 @@ fn open_prices() -> BrowserTab {
 
 test "dearer cement puts off the move, but doesn't change what's been built" {
   tab = open_prices()
-  expect rows(tab, 6) == ["Cement bag | 30 days | 13 | 13,000", "Stone piece | 620 | 31,000"]
+  expect rows(tab, 7) == ["Cement bag | 30 days | 13 | 13,000", "Stone piece | 620 | 31,000"]
   enter(tab, "Price of Cement", "3000")
-  expect rows(tab, 6)[0] == "Cement bag | 30 days | 13 | 39,000"
+  expect rows(tab, 7)[0] == "Cement bag | 30 days | 13 | 39,000"
 
   // The walls and roof now cost 126,000, which takes until 1 July to save.
   expect move_status(tab) == "Move in 5 Aug 2027, 4 weeks later"
@@ -50,10 +51,43 @@ test "a material can be removed only if no job uses it" {
   tab.type("Name", "Lime")
   tab.type("Price (KSh)", "600")
   tab.click("Save")
-  expect rows(tab, 6).last() == "Lime | 0 | 0"
+  expect rows(tab, 7).last() == "Lime | 0 | 0"
   tab.click("Edit Lime")
   tab.click("Remove")
   tab.click("Edit Stone")
   tab.click("Remove")
-  expect tab.has_text(css(".toast"), "“Walls” still uses it.") and rows(tab, 6).size == 2
+  expect tab.has_text(css(".toast"), "“Walls” still uses it.") and rows(tab, 7).size == 2
+}
+
+test "a delivery time is shown, kept by other edits, saved and undone" {
+  tab = open_prices()
+  tab.click("Edit Stone")
+  expect tab.value("Days to deliver") == ""
+  tab.type("Days to deliver", "7")
+  tab.click("Save")
+  expect rows(tab, 7)[1] == "Stone piece | 7 days | 620 | 31,000"
+  tab.click("Undo")
+  expect rows(tab, 7)[1] == "Stone piece | 620 | 31,000"
+  tab.click("Redo")
+  enter(tab, "Price of Stone", "40")
+  tab.reload()
+  tab.click("Prices")
+  expect rows(tab, 7)[1] == "Stone piece | 7 days | 620 | 24,800"
+  tab.click("Edit Stone")
+  expect tab.value("Days to deliver") == "7"
+}
+
+test "the example, and a house that was saved before there were delivery times, open with none" {
+  tab = open_tab("/")
+  tab.click("Prices")
+  expect tab.texts(css("main tbody td")).chunks(7).map(cells => cells[3]) == List.filled(12, "")
+
+  earlier = json.encode(cottage()).replace(`,"delivery_days":0`, "")
+  expect not earlier.contains("delivery")
+  tab.store(:local, "house", earlier)
+  tab.reload()
+  tab.click("Prices")
+  expect rows(tab, 7) == ["Cement bag | 30 days | 33 | 33,000", "Stone piece | 620 | 31,000"]
+  tab.click("Plan")
+  expect headline(tab) == "Move in on 6 July 2027"
 }
