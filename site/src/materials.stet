@@ -108,6 +108,11 @@ spec fn entry_for(line: Line) -> [u8] {
     + (if material.unit.is_empty() { "".bytes } else { " × {material.unit}".bytes })
     + ", KSh ".bytes
     + decimal_with_commas(line.quantity * material.price)
+    + (if material.delivery_days == 0 {
+      "".bytes
+    } else {
+      ", to arrive on {wording.date(line.day + material.delivery_days)}".bytes
+    })
     + "\n".bytes
 }
 
@@ -121,8 +126,10 @@ pub fn as_message(house: House, number: Int, stage: Stage) -> Text {
     message.add("\nBuy on {wording.date(delivery.day)}\n")
     for line in delivery.lines {
       message.add(
-        "- {line.material.name}: {amount(line.material, line.quantity)}, {shillings(line.cost())}\n"
+        "- {line.material.name}: {amount(line.material, line.quantity)}, {shillings(line.cost())}"
       )
+      if line.arrival() is some(day) { message.add(", to arrive on {wording.date(day)}") }
+      message.add("\n")
     }
   }
 

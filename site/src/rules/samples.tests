@@ -28,6 +28,14 @@ pub fn stones(quantity: Int) -> Lot {
   Lot { id: LotId(1), material: stone, quantity, bought: date("2026-06-01") }
 }
 
+pub fn with_delivery(take house: House, id: MaterialId, days: Int) -> House {
+  for edit material in house.materials {
+    if material.id == id { material.delivery_days = days }
+  }
+
+  house
+}
+
 // One room, built by four jobs that cost 30,000, 60,000, 40,000 and 10,000. The walls can't stand
 // in the rain without the roof, and the paint can wait. There's 30,000 in hand on 1 January 2027,
 // and 25,000 more comes on the 1st of each month.

@@ -1,14 +1,14 @@
 // What to buy for a stage, and when.
 import ./calendar { Day }
 import ./house { House, Material, Supply, materials_cost, quantity_used }
-import ./stage { Stage, Step, fits_shelf_lives, gets_what_it_lists, buys_only_what_is_listed }
+import ./stage { Stage, Step, outlasts_delivery }
 
 // One material for one job.
 pub data Purchase { day: Day, supply: Supply, step: Step }
 
-// It's on the site when the job begins, and within its shelf life until the job ends.
+// It has arrived when the job begins, and is within its shelf life until the job ends.
 pub spec fn is_timely(purchase: Purchase) -> Bool {
-  purchase.day <= purchase.step.from
+  purchase.day + purchase.supply.material.delivery_days <= purchase.step.from
     and if purchase.supply.material.shelf_life is some(limit) {
       purchase.step.from + purchase.step.job.days - purchase.day <= limit
     } else {
@@ -16,25 +16,68 @@ pub spec fn is_timely(purchase: Purchase) -> Bool {
     }
 }
 
-// To save trips, a load comes on the stage's first day and serves each job that it will last for.
-// The next load comes as the first job that it won't last for begins, and so on.
-fn purchase_for(stage: Stage, step: Step, supply: Supply) -> Purchase {
+// It's only bought before its stage so as to arrive on the very day that some job needs it.
+pub spec fn is_no_earlier_than_needed(stage: Stage, day: Day, material: Material) -> Bool {
+  stage.from <= day or any step in stage.steps {
+    step.from == day + material.delivery_days
+      and any use in step.sources.bought { use.material == material.id }
+  }
+}
+
+// To save trips, a load is usually bought on the stage's first day, and serves each job that it
+// will last for. The next load is bought as the first job that it won't last for begins, and so on.
+fn usual_day(stage: Stage, step: Step, material: Material) -> Day {
   proved require stage.from <= step.from
-  claim result.supply == supply and result.step == step and stage.from <= result.day
-  claim if supply.material.keeps_for(step.job.days) { is_timely(result) }
+  claim stage.from <= result <= step.from
+  claim if material.keeps_for(step.job.days) { material.keeps_for(step.to() - result) }
 
   var day = stage.from
   for earlier in stage.steps {
-    if earlier.from < step.from and not supply.material.keeps_for(earlier.to() - day) {
+    if earlier.from < step.from and not material.keeps_for(earlier.to() - day) {
       day = earlier.from
     }
   }
 
-  Purchase {
-    day: if supply.material.keeps_for(step.to() - day) { day } else { step.from },
-    supply,
-    step,
+  if material.keeps_for(step.to() - day) { day } else { step.from }
+}
+
+// The day to buy a load whose first job is this one.
+fn load_day(stage: Stage, step: Step, material: Material) -> Day {
+  proved require stage.from <= step.from
+
+  min(usual_day(stage, step, material), step.from - material.delivery_days)
+}
+
+// A load that's bought early also spoils early, so it may serve fewer jobs than usual.
+fn purchase_for(stage: Stage, step: Step, supply: Supply) -> Purchase {
+  proved require stage.steps.has(step) and step.buys(supply.material.id)
+  claim result.supply == supply and result.step == step
+  claim is_no_earlier_than_needed(stage, result.day, supply.material)
+  claim if supply.material.keeps_for(supply.material.delivery_days + step.job.days) {
+    is_timely(result)
   }
+
+  claim if supply.material.delivery_days == 0 {
+    result.day == usual_day(stage, step, supply.material)
+  }
+
+  material = supply.material
+  var load: Day? = none
+  if material.delivery_days > 0 {
+    for earlier in stage.steps {
+      if earlier.from < step.from
+          and earlier.buys(material.id)
+          and not (load is some(day) and material.keeps_for(earlier.to() - day)) {
+        load = load_day(stage, earlier, material)
+      }
+    }
+  }
+
+  if load is some(day) and material.keeps_for(step.to() - day) {
+    return Purchase { day, supply, step }
+  }
+
+  Purchase { day: load_day(stage, step, material), supply, step }
 }
 
 spec fn amount_for(bought: [Purchase], step: Step, material: Material) -> Int {
@@ -46,16 +89,13 @@ spec fn amount_for(bought: [Purchase], step: Step, material: Material) -> Int {
 }
 
 pub fn purchases(house: House, stage: Stage) -> List<Purchase> {
-  spec can_be_fresh = every step in stage.steps {
-    fits_shelf_lives(house, step.job) and gets_what_it_lists(step)
-  }
+  spec can_be_fresh = every step in stage.steps { outlasts_delivery(house, step) }
 
   claim if can_be_fresh {
     every purchase in result { is_timely(purchase) }
   }
 
-  // Nothing is bought before the stage begins, which is when its money is known to be there.
-  claim every purchase in result { stage.from <= purchase.day }
+  claim every it in result { is_no_earlier_than_needed(stage, it.day, it.supply.material) }
   claim result.map(it => it.supply)
     == stage.steps.flat_map(step => house.supplies(step.sources.bought))
 
@@ -89,7 +129,7 @@ pub fn purchases(house: House, stage: Stage) -> List<Purchase> {
 }
 
 fn purchases_for(house: House, stage: Stage, step: Step) -> List<Purchase> {
-  proved require stage.from <= step.from
+  proved require stage.steps.has(step)
   claim every other: Step {
     every material: Material {
       amount_for(result, other, material)
@@ -100,12 +140,11 @@ fn purchases_for(house: House, stage: Stage, step: Step) -> List<Purchase> {
   claim result.sum(it => it.supply.material.price * it.supply.quantity)
     == materials_cost(house, step.sources.bought)
   claim result.map(it => it.supply) == house.supplies(step.sources.bought)
-  claim every purchase in result { stage.from <= purchase.day }
-  claim if fits_shelf_lives(house, step.job) and gets_what_it_lists(step) {
+  claim every it in result { is_no_earlier_than_needed(stage, it.day, it.supply.material) }
+  claim if outlasts_delivery(house, step) {
     every purchase in result { is_timely(purchase) }
   }
 
-  proof buys_only_what_is_listed(step)
   house.supplies(step.sources.bought).map(supply => purchase_for(stage, step, supply))
 }
 
@@ -113,6 +152,14 @@ fn purchases_for(house: House, stage: Stage, step: Step) -> List<Purchase> {
 pub data Line { day: Day, material: Material, quantity: Int }
 
 pub fn Line.cost(self) -> Int { @material.price * @quantity }
+
+// The day that it arrives, if that isn't the day that it's bought.
+pub fn Line.arrival(self) -> Day? {
+  claim (result is none) == (@material.delivery_days == 0)
+  claim (result else @day) - @day == @material.delivery_days
+
+  if @material.delivery_days > 0 { @day + @material.delivery_days } else { none }
+}
 
 fn Line.holds(self, purchase: Purchase) -> Bool {
   @day == purchase.day and @material == purchase.supply.material
@@ -145,7 +192,10 @@ pub fn materials_list(house: House, stage: Stage) -> List<Line> {
     every earlier in 0..later { result[earlier].day <= line.day }
   }
 
-  claim every line in result { line.quantity > 0 and stage.from <= line.day }
+  claim every line in result {
+    line.quantity > 0 and is_no_earlier_than_needed(stage, line.day, line.material)
+  }
+
   claim cost_listed(result) == stage.steps.sum(step => materials_cost(house, step.sources.bought))
 
   gather(purchases(house, stage))

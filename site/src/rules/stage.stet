@@ -15,6 +15,8 @@ pub fn Step.cost(self, house: House) -> Int {
   @job.labour + house.supplies(@sources.bought).sum(supply => supply.cost())
 }
 
+pub fn Step.buys(self, id: MaterialId) -> Bool { @sources.bought.any(use => use.material == id) }
+
 pub type Stage { pub readonly from: Day, pub readonly to: Day, pub readonly steps: List<Step> }
   claim @from <= @to
   claim every step in @steps { @from <= step.from and step.from + step.job.days <= @to }
@@ -74,19 +76,6 @@ pub spec fn gets_what_it_lists(step: Step) -> Bool {
   }
 }
 
-pub proof fn buys_only_what_is_listed(step: Step) {
-  claim if gets_what_it_lists(step) {
-    every use in step.sources.bought {
-      any it in step.job.uses { it.material == use.material }
-    }
-  }
-
-  prove every use in step.sources.bought {
-    step.sources.bought.sum(it => if it.material == use.material { Int(it.quantity) } else { 0 })
-      > 0
-  }
-}
-
 // Whether each of a job's materials, bought on its first day, is still good on its last.
 pub fn can_stay_fresh(house: House, job: Job) -> Bool {
   claim result == fits_shelf_lives(house, job)
@@ -99,6 +88,16 @@ pub spec fn fits_shelf_lives(house: House, job: Job) -> Bool {
   every use in job.uses {
     if house.materials.first_where(it => it.id == use.material)?.shelf_life is some(limit) {
       job.days <= limit
+    }
+  }
+}
+
+// All that's bought for the job, if it's ordered just in time, is still good on the job's last day.
+pub spec fn outlasts_delivery(house: House, step: Step) -> Bool {
+  every use in step.sources.bought {
+    if house.materials.first_where(it => it.id == use.material) is some(material)
+        and material.shelf_life is some(limit) {
+      material.delivery_days + step.job.days <= limit
     }
   }
 }

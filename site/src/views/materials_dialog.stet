@@ -10,7 +10,16 @@ import ../rules/calendar
 import ../rules/house { House, Lot }
 import ../wording { shillings }
 
-data Row { id: Int, material: Text, amount: Text, use_by: Text, price: Text, cost: Text }
+data Row {
+  id: Int,
+  material: Text,
+  arrival: Text,
+  amount: Text,
+  use_by: Text,
+  price: Text,
+  cost: Text,
+}
+
 Row is fields.Fields
 
 const columns = [
@@ -88,6 +97,7 @@ view DeliveryTable(delivery: Delivery, is_held_back: Bool) {
   live rows = delivery.lines.map(line => Row {
     id: Int(line.material.id),
     material: line.material.name,
+    arrival: line.arrival().map(day => "Arrives {wording.date(day)}") else "",
     amount: materials.amount(line.material, line.quantity),
     use_by: materials.use_by(line).map(day => wording.date(day)) else "",
     price: line.material.price.with_commas(),
@@ -99,7 +109,15 @@ view DeliveryTable(delivery: Delivery, is_held_back: Bool) {
   <h3>
     {@title} if is_held_back { <span class="badge warning">"Held back to stay fresh"</span> }
   </h3>
-  <data_table.Table table={@table} label={@title}/>
+  <data_table.Table table={@table} label={@title}>
+    view cell(row, field) {
+      if field == "material" and not row.arrival.is_empty() {
+        <div class="titled">{row.material} <small>{row.arrival}</small></div>
+      } else {
+        "{@table.cell_text(row, field)}"
+      }
+    }
+  </data_table.Table>
 }
 
 view SiteTable(house: House, taken: List<(Lot, Int)>) {

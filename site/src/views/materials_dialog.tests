@@ -1,6 +1,6 @@
 import test_tabs { css, open_tab }
 import ../pages { open_with }
-import ../rules/samples { bags, cottage, stones }
+import ../rules/samples { bags, cottage, date, stone, stones, with_delivery }
 
 with test_tabs
 
@@ -90,6 +90,39 @@ test "each lot that a stage takes from has its own amount and date" {
   expect tab.texts(css(".from-site td")).chunks(4).map(row => row.join("|"))
     == ["Cement|15 × bag|29 Jan 2027|1 Dec 2026", "Cement|15 × bag|17 Feb 2027|20 Dec 2026"]
   expect tab.texts(css(".totals dd")) == ["KSh 34,000", "KSh 66,000", "KSh 100,000"]
+}
+
+fn from_march() -> House {
+  with_delivery(House { ..cottage(), start: date("2027-03-01"), savings: 130_000 }, stone, 7)
+}
+
+test "a load is listed, printed and copied under the day that it's bought, with its arrival" {
+  tab = open_with(from_march())
+  tab.click("Materials list for stage 2")
+  expect tab.texts(css("dialog h3"))
+    == ["Buy on 25 May 2027", "Buy on 1 Jun 2027", "Buy on 26 Jun 2027 Held back to stay fresh"]
+  expect tab.texts(css("dialog td")).chunks(5).map(row => row.join("|")) == [
+    "Stone Arrives 1 Jun 2027|620 × piece||50|31,000",
+    "Cement|10 × bag|30 Jun 2027|1,000|10,000",
+    "Cement|3 × bag|25 Jul 2027|1,000|3,000",
+  ]
+  tab.click("Copy as a message")
+  expect tab.copied() == """
+    Cottage: materials for stage 2
+
+    Buy on 25 May 2027
+    - Stone: 620 × piece, KSh 31,000, to arrive on 1 Jun 2027
+
+    Buy on 1 Jun 2027
+    - Cement: 10 × bag, KSh 10,000
+
+    Buy on 26 Jun 2027
+    - Cement: 3 × bag, KSh 3,000
+
+    """
+
+  tab.set_printing(true)
+  expect tab.is_visible("Buy on 25 May 2027") and tab.is_visible("Arrives 1 Jun 2027")
 }
 
 fn number_in(text: Str) -> Int {
