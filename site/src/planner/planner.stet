@@ -104,7 +104,7 @@ fn Draft.cover_open_work(edit self) -> Bool {
   if @site.rains.first_between(today, today + calendar.days_in_year) is some(rains_on)
       and (start else Int.max_value()) > rains_on {
     // It costs most on the last day that it could begin, so that price is enough for any other.
-    cost = @site.quote(burst, rains_on).0
+    cost = @site.quote(burst, rains_on).cost
     fail Danger.short_of_money(rains_on, cost, funds.total_by(@site.payments, rains_on))
   }
 

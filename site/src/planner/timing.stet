@@ -1,11 +1,14 @@
 // Finds the day on which each burst of work can begin.
 import ../rules/calendar { Day, Rains }
 import ../rules/funds { Payment }
-import ../rules/house { House, Job }
+import ../rules/house { House, Job, Material, MaterialId, Use }
 import ../rules/stock { Pile }
 
 // A time when work stands open, in days from the start of its burst.
 data Opening { from: Int, to: Int }
+
+// Money that's paid for a load, this many days before its burst begins.
+data Order { days_ahead: Int, cost: Int }
 
 // Jobs to be done without a pause, which have no date yet.
 pub type Burst {
@@ -13,6 +16,10 @@ pub type Burst {
   full_price: Int,
   pub days: Int,
   openings: List<Opening>,
+  // The house's materials that take time to deliver.
+  slow_materials: List<Material>,
+  // What's ordered ahead if nothing is taken from the site.
+  full_orders: List<Order>,
   // The day that it would begin if the house had no lots.
   pub usual_start: Day? = none,
 }
@@ -30,7 +37,43 @@ pub fn Burst.new(house: House, jobs: [Job]) -> Burst {
     days += job.days
   }
 
-  Burst { jobs: copy jobs, full_price: jobs.sum(job => house.cost(job)), days, openings }
+  slow_materials = house.materials.filter(it => it.delivery_days > 0)
+  Burst {
+    jobs: copy jobs,
+    full_price: jobs.sum(job => house.cost(job)),
+    days,
+    openings,
+    slow_materials,
+    full_orders: orders_for(slow_materials, jobs, index => jobs[index].uses),
+  }
+}
+
+// The loads that rules/shopping.stet will have bought before these jobs begin, earliest first.
+// `bought_for` gives what's bought for the job at an index.
+fn orders_for(
+  slow_materials: [Material],
+  jobs: [Job],
+  bought_for: fn(Int) -> List<Use>,
+) -> List<Order> {
+  if slow_materials.is_empty() { return [] }
+
+  // Each material's latest load, in days from the start.
+  var loads = Map<MaterialId, Int>(), orders = List<Order>(), from = 0
+  for index, job in jobs {
+    for use in bought_for(index) {
+      material = slow_materials.first_where(it => it.id == use.material) else continue
+      just_in_time = from - material.delivery_days
+      edit load = loads.get_or_insert(material.id, just_in_time)
+      if not material.keeps_for(from + job.days - load) { load = just_in_time }
+      if load < 0 {
+        orders.push(Order { days_ahead: -load, cost: material.price * use.quantity })
+      }
+    }
+
+    from += job.days
+  }
+
+  orders.sorted_by(order => -order.days_ahead)
 }
 
 // The rainy days that fall on open work, counted once for each job that's open.
@@ -60,46 +103,92 @@ pub data Site {
   last_day: Day,
   free_from: Day,
   spent: Int = 0,
+  // When that was spent.
+  outlays: List<Payment> = [],
   piles: List<Pile> = [],
 }
 
-// The first day that the builders are free and there's this much in hand.
-fn Site.day_with(self, cost: Int) -> Day? {
+// The first day by which this much has come in. It's never before the plan's first day.
+fn Site.day_with(self, total: Int) -> Day? {
   var received = 0
   for payment in @payments {
     received += payment.amount
-    if received >= @spent + cost { return max(@free_from, payment.day) }
+    if received >= total { return payment.day }
   }
 
   none
 }
 
-// What a burst costs if it begins on this day, and what it then leaves on the site.
-pub fn Site.quote(self, burst: Burst, from: Day) -> (Int, List<Pile>) {
-  if @piles.is_empty() { return (burst.full_price, []) }
-  var piles = copy @piles, to = from
-  for job in burst.jobs {
-    to += job.days
-    stock.draw(edit piles, job.uses, to - 1)
+// The first day, from `earliest` on, that this much can be paid without leaving any earlier burst
+// short, then or later.
+fn Site.day_to_spare(self, cost: Int, earliest: Day) -> Day? {
+  var day = try @day_with(@spent + cost)
+  while day > earliest {
+    sooner = try @day_with(funds.total_by(@outlays, day - 1) + cost)
+    if sooner >= day { break }
+    day = sooner
   }
 
-  (burst.full_price - stock.worth(@piles) + stock.worth(piles), piles)
+  max(day, earliest)
+}
+
+// What a burst costs, how much of that is paid ahead, and what it leaves on the site.
+pub data Quote { cost: Int, orders: List<Order>, piles: List<Pile> }
+
+pub fn Site.quote(self, burst: Burst, from: Day) -> Quote {
+  if @piles.is_empty() {
+    return Quote { cost: burst.full_price, orders: burst.full_orders, piles: [] }
+  }
+
+  var piles = copy @piles, bought = List<List<Use>>(), to = from
+  for job in burst.jobs {
+    to += job.days
+    bought.push(stock.draw(edit piles, job.uses, to - 1).bought)
+  }
+
+  Quote {
+    cost: burst.full_price - stock.worth(@piles) + stock.worth(piles),
+    orders: orders_for(burst.slow_materials, burst.jobs, index => bought[index]),
+    piles,
+  }
+}
+
+// The first day that the builders are free, the money is in hand, and each order has been paid for
+// long enough before.
+fn Site.ready_for(self, quote: Quote) -> Day? {
+  var ready = max(@free_from, try @day_with(@spent + quote.cost)), paid = 0
+  for order in quote.orders {
+    paid += order.cost
+    ready = (try @day_to_spare(paid, ready - order.days_ahead)) + order.days_ahead
+  }
+
+  ready
+}
+
+fn Site.can_begin(self, burst: Burst, from: Day) -> Bool {
+  @ready_for(@quote(burst, from)) is some(ready) and ready <= from
 }
 
 // The first start that's paid for. `start_from` gives the day that the burst would begin, if it
-// could from the day that it's given. Waiting can spoil a lot, and then there's more to save.
+// could from the day that it's given. Waiting can spoil a lot, and then there's more to buy.
 pub fn Site.paid_start(self, burst: Burst, start_from: fn(Day) -> Day) -> Day? {
-  var cost = @quote(burst, @free_from).0
+  var ready = try @ready_for(@quote(burst, @free_from))
   loop {
-    from = start_from(try @day_with(cost))
-    real_cost = @quote(burst, from).0
-    if real_cost <= cost { return from }
-    cost = real_cost
+    from = start_from(ready)
+    if @piles.is_empty() { return from }
+    really_ready = try @ready_for(@quote(burst, from))
+    if really_ready <= ready { return from }
+    ready = really_ready
   }
 }
 
 pub fn Site.build(edit self, burst: Burst, from: Day) {
-  (cost, piles) = @quote(burst, from)
+  Quote { cost, orders, piles } = take @quote(burst, from)
+  for order in orders {
+    @outlays.push(Payment { day: from - order.days_ahead, amount: order.cost })
+  }
+
+  @outlays.push(Payment { day: from, amount: cost - orders.sum(order => order.cost) })
   (@free_from, @spent, @piles) = (from + burst.days, @spent + cost, piles)
 }
 
@@ -107,10 +196,7 @@ pub fn Site.build(edit self, burst: Burst, from: Day) {
 // have had. So it keeps its usual start if it can, and a lot never holds up the move.
 fn Site.start_for(self, burst: Burst) -> Day? {
   found = try @paid_start(burst, day => burst.driest_start(@rains, day))
-  if burst.usual_start is some(usual)
-      and usual < found
-      and @day_with(@quote(burst, usual).0) is some(ready)
-      and ready <= usual {
+  if burst.usual_start is some(usual) and usual < found and @can_begin(burst, usual) {
     return usual
   }
 

@@ -6,19 +6,21 @@ import ../rules/schedule { Schedule }
 import ../wording
 import ./planner
 
-fn schedule_of(house: House) -> Schedule {
+pub fn schedule_of(house: House) -> Schedule {
   :planned(plan) = planner.outlook(house) else panic("there's no plan")
   plan.schedule
 }
 
-fn stages_of(house: House) -> List<Text> {
+pub fn stages_of(house: House) -> List<Text> {
   schedule_of(house).stages.map(stage => {
     names = stage.steps.map(step => step.job.name).join(", ")
     "{wording.span(stage.from, stage.to)}: {names}: {stage.cost(house).with_commas()}"
   })
 }
 
-fn move_of(house: House) -> Text? { schedule_of(house).move.map(move => wording.date(move.day)) }
+pub fn move_of(house: House) -> Text? {
+  schedule_of(house).move.map(move => wording.date(move.day))
+}
 
 test "stockpiled stone catches the dry season, and one stone less misses it" {
   var house = House { ..cottage(), savings: 74_000, lots: [stones(620)] }

@@ -6,7 +6,10 @@ import ./money_due { received_by }
 import ./house { JobId, Lot, holds_up, meets_needs }
 import ./schedule { Schedule, is_built, is_exposed, is_finished, is_pause, spent_by }
 import ./shopping
-import ./stage { Stage, Step, can_stay_fresh, fits_shelf_lives, gets_what_it_lists, taken_from }
+import ./stage {
+  Stage, Step, can_stay_fresh, fits_shelf_lives, gets_what_it_lists, has_time_for_delivery,
+  taken_from, too_slow_for,
+}
 import ./stock { Sources, amount_in, amount_taken, share_of }
 
 pub type Plan { pub readonly schedule: Schedule }
@@ -15,6 +18,7 @@ pub type Plan { pub readonly schedule: Schedule }
   claim is_one_at_a_time(@schedule)
   claim never_overspends(@schedule)
   claim keeps_to_its_dates(@schedule)
+  claim waits_for_deliveries(@schedule)
   claim builds_in_order(@schedule)
   claim builds_covers_last(@schedule)
   claim ends_stages_covered(@schedule)
@@ -64,6 +68,13 @@ spec fn keeps_to_its_dates(schedule: Schedule) -> Bool {
   first_day = time.epoch_day(schedule.house.start)
   (every stage in schedule.stages { first_day <= stage.from <= first_day + 25 * 365 })
     and if schedule.move is some(move) { first_day <= move.day } else { true }
+}
+
+// No job needs a load that would have to be bought before the plan's first day.
+spec fn waits_for_deliveries(schedule: Schedule) -> Bool {
+  every stage in schedule.stages {
+    every step in stage.steps { has_time_for_delivery(schedule.house, step) }
+  }
 }
 
 // No job begins until all that it rests on is finished.
@@ -163,6 +174,7 @@ pub type Breach =
   | overlap
   | money
   | dates
+  | delivery
   | order
   | rain
   | shelf_life
@@ -181,6 +193,7 @@ pub fn approve(take schedule: Schedule) -> Plan {
       and is_one_at_a_time(schedule)
       and never_overspends(schedule)
       and keeps_to_its_dates(schedule)
+      and waits_for_deliveries(schedule)
       and builds_in_order(schedule)
       and builds_covers_last(schedule)
       and ends_stages_covered(schedule)
@@ -197,6 +210,7 @@ pub fn approve(take schedule: Schedule) -> Plan {
   if not is_in_sequence(schedule) { fail Breach.overlap }
   if not funds.can_pay(schedule.payments(), schedule.outlays()) { fail Breach.money }
   if has_stray_date(schedule) { fail Breach.dates }
+  if not is_delivered(schedule) { fail Breach.delivery }
   if not is_in_order(schedule) { fail Breach.order }
   if not is_weatherproof(schedule) { fail Breach.rain }
   if not is_fresh(schedule) { fail Breach.shelf_life }
@@ -252,6 +266,10 @@ fn has_stray_date(schedule: Schedule) -> Bool {
   house = schedule.house
   schedule.stages.any(stage => stage.from < house.first_day() or stage.from > funds.last_day(house))
     or (schedule.move is some(move) and move.day < house.first_day())
+}
+
+fn is_delivered(schedule: Schedule) -> Bool {
+  schedule.stages.all(stage => stage.steps.all(step => too_slow_for(schedule.house, step) is none))
 }
 
 fn is_in_order(schedule: Schedule) -> Bool {

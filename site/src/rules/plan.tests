@@ -1,5 +1,5 @@
 import ./house { House, Pin, RoomId }
-import ./samples { bags, cottage, day, stones }
+import ./samples { bags, cottage, day, stone, stones, with_delivery }
 import ./schedule { Move }
 import ./stock { Pile, piles_of }
 
@@ -177,4 +177,19 @@ test "a job can't get more or less than it lists, or something else" {
   }
 
   expect not adds_up(wrong)
+}
+
+test "a load needs its money on the day that it's bought, and the rest can come later" {
+  // The stones cost 31,000. There's 25,000 on 1 February, 50,000 on 1 March and 100,000 on 1 May.
+  stages: List<(Str, List<Int>)> = [("2027-01-01", [1]), ("2027-05-01", [2, 3])]
+  _ = approve(proposal(with_delivery(cottage(), stone, 61), stages))
+  expect approve(proposal(with_delivery(cottage(), stone, 62), stages)) fails :money
+}
+
+test "nothing is bought before the plan's first day, even if it's free" {
+  var house = with_delivery(rich(), stone, 22)
+  _ = approve(proposal(house, [("2027-01-02", [1, 2, 3])]))
+  expect approve(proposal(house, [("2027-01-01", [1, 2, 3])])) fails :money
+  house.materials[1].price = 0
+  expect approve(proposal(house, [("2027-01-01", [1, 2, 3])])) fails :delivery
 }

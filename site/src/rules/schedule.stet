@@ -4,7 +4,8 @@ import ./calendar { Day }
 import ./funds { Payment, sum_by }
 import ./house { House, Job, JobId, Lot, RoomId, holds_up }
 import ./real_covers { covers_for, is_cover_for }
-import ./stage { Stage, price_of, taken_from }
+import ./shopping { paid_by }
+import ./stage { Stage, taken_from }
 import ./stock { Portion }
 
 // The day that the family stops renting, and the rooms that it moves into.
@@ -14,15 +15,14 @@ pub data Schedule { house: House, stages: List<Stage>, move: Move? }
 
 pub fn Schedule.payments(self) -> List<Payment> { funds.payments(@house, @move?.day) }
 
-// A stage's whole cost counts as spent on its first day, so it can't stall for lack of money.
 pub spec fn spent_by(schedule: Schedule, day: Day) -> Int {
-  schedule.stages.sum(stage => if stage.from <= day { price_of(schedule.house, stage) } else { 0 })
+  schedule.stages.sum(stage => paid_by(schedule.house, stage, day))
 }
 
 pub fn Schedule.outlays(self) -> List<Payment> {
   claim every day: Day { sum_by(result, day) == spent_by(self, day) }
 
-  @stages.map(stage => Payment { day: stage.from, amount: stage.cost(@house) })
+  @stages.flat_map(stage => shopping.outlays(@house, stage))
 }
 
 // All that the stages take from the site.

@@ -1,7 +1,8 @@
 // What to buy for a stage, and when.
 import ./calendar { Day }
+import ./funds { Payment, sum_by }
 import ./house { House, Material, Supply, materials_cost, quantity_used }
-import ./stage { Stage, Step, outlasts_delivery }
+import ./stage { Stage, Step, outlasts_delivery, price_of }
 
 // One material for one job.
 pub data Purchase { day: Day, supply: Supply, step: Step }
@@ -146,6 +147,29 @@ fn purchases_for(house: House, stage: Stage, step: Step) -> List<Purchase> {
   }
 
   house.supplies(step.sources.bought).map(supply => purchase_for(stage, step, supply))
+}
+
+// What the money rule counts for a stage by the end of a day. A load that's bought before the stage
+// counts on its own day. All the rest counts on the stage's first, so it can't stall for lack of
+// money.
+pub spec fn paid_by(house: House, stage: Stage, day: Day) -> Int {
+  if stage.from <= day { return price_of(house, stage) }
+  purchases(house, stage)
+    .sum(it => if it.day <= day { it.supply.material.price * it.supply.quantity } else { 0 })
+}
+
+// The payments for what's bought before the stage begins.
+pub fn paid_ahead(house: House, stage: Stage) -> List<Payment> {
+  purchases(house, stage)
+    .filter(it => it.day < stage.from)
+    .map(it => Payment { day: it.day, amount: it.supply.cost() })
+}
+
+pub fn outlays(house: House, stage: Stage) -> List<Payment> {
+  claim every day: Day { sum_by(result, day) == paid_by(house, stage, day) }
+
+  ahead = paid_ahead(house, stage)
+  ahead + [Payment { day: stage.from, amount: stage.cost(house) - ahead.sum(it => it.amount) }]
 }
 
 // A line of the materials list, which is all that's bought of one material on one day.

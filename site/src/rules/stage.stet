@@ -1,6 +1,7 @@
 // A stage is one burst of work: jobs done one after another, with no idle day between them.
+import time
 import ./calendar { Day }
-import ./house { House, Job, Lot, MaterialId, materials_cost }
+import ./house { House, Job, Lot, Material, MaterialId, materials_cost }
 import ./stock { Pile, Portion, Sources }
 
 pub data Step { job: Job, from: Day, sources: Sources }
@@ -98,6 +99,25 @@ pub spec fn outlasts_delivery(house: House, step: Step) -> Bool {
     if house.materials.first_where(it => it.id == use.material) is some(material)
         and material.shelf_life is some(limit) {
       material.delivery_days + step.job.days <= limit
+    }
+  }
+}
+
+// The first material that can't be there as the job begins, even if it's bought on the plan's first
+// day.
+pub fn too_slow_for(house: House, step: Step) -> Material? {
+  claim (result is none) == has_time_for_delivery(house, step)
+
+  house.supplies(step.sources.bought)
+    .first_where(it => house.first_day() + it.material.delivery_days > step.from)
+    ?.material
+}
+
+// The same, as the claims put it.
+pub spec fn has_time_for_delivery(house: House, step: Step) -> Bool {
+  every use in step.sources.bought {
+    if house.materials.first_where(it => it.id == use.material) is some(material) {
+      time.epoch_day(house.start) + material.delivery_days <= step.from
     }
   }
 }

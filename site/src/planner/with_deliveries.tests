@@ -1,0 +1,89 @@
+// Plans for houses whose materials take time to deliver, as worked out by hand.
+import ../report
+import ../rules/house { House, Pin, Use }
+import ../rules/samples { cottage, date, income, stone, stones, with_delivery }
+import ../rules/shopping
+import ../wording
+import ./planner
+import ./with_lots { move_of, schedule_of, stages_of }
+
+pub fn slow_cottage(savings: Int, days: Int = 7, pinned: Int = 0) -> House {
+  var house = with_delivery(House { ..cottage(), savings }, stone, days)
+  for edit job in house.jobs[..pinned] { job.pin = Pin { cost: 0 } }
+  house
+}
+
+// Each load of stone, with the number of the stage that lists it.
+fn stone_loads(house: House) -> List<Text> {
+  var loads = List<Text>()
+  for index, stage in schedule_of(house).stages {
+    for line in shopping.materials_list(house, stage) {
+      if line.material.id != stone { continue }
+      loads.push("{index + 1}: {line.quantity} on {wording.date(line.day)}")
+    }
+  }
+
+  loads
+}
+
+test "stone that arrives just as the walls begin holds nothing up, and a day more does" {
+  house = slow_cottage(200_000, days: 21)
+  expect stages_of(house)[0] == "1 Jan – 25 Feb 2027: Foundation, Walls, Roof: 130,000"
+  expect stone_loads(house) == ["1: 620 on 1 Jan 2027"]
+
+  slower = slow_cottage(200_000, days: 22)
+  expect stone_loads(slower) == ["1: 620 on 1 Jan 2027"]
+  expect wording.date(schedule_of(slower).stages[0].steps[1].from) == "23 Jan 2027"
+  expect move_of(slower) == "27 Feb 2027"
+}
+
+test "the first stage waits for its stone, unless that's on the site" {
+  house = slow_cottage(200_000, pinned: 1)
+  expect stages_of(house)[0] == "8 Jan – 11 Feb 2027: Walls, Roof: 100,000"
+  expect stone_loads(house) == ["1: 620 on 1 Jan 2027"] and move_of(house) == "12 Feb 2027"
+  expect stages_of(House { ..house, lots: [stones(620)] })[0]
+    == "1 Jan – 4 Feb 2027: Walls, Roof: 69,000"
+}
+
+test "a load that's bought during an earlier stage stays in its own stage's list and cost" {
+  var house = slow_cottage(200_000)
+  house.jobs[3].uses = [Use { material: stone, quantity: 10 }]
+  expect stages_of(house) == [
+    "1 Jan – 25 Feb 2027: Foundation, Walls, Roof: 130,000",
+    "26 Feb – 2 Mar 2027: Paint: 10,500",
+  ]
+  expect stone_loads(house) == ["1: 620 on 1 Jan 2027", "2: 10 on 19 Feb 2027"]
+}
+
+test "a load isn't ordered until its money comes" {
+  house = House {
+    ..slow_cottage(30_999, pinned: 1),
+    incomes: [income(69_001, "2027-02-01", :once)],
+  }
+
+  expect stages_of(house)[0] == "8 Feb – 14 Mar 2027: Walls, Roof: 100,000"
+
+  // With a shilling more, the stone is paid for first, and the rest comes as the stage begins.
+  expect stages_of(House { ..house, savings: 31_000 })[0]
+    == "1 Feb – 7 Mar 2027: Walls, Roof: 100,000"
+}
+
+test "a load isn't paid for with the money of an earlier stage that hasn't begun" {
+  // The walls wait for June with their 100,000 in hand. The paint's stone costs 500.
+  var house = House {
+    ..slow_cottage(100_000, days: 60, pinned: 1),
+    start: date("2027-03-01"),
+    incomes: [income(10_500, "2027-06-20", :once)],
+  }
+
+  house.jobs[3].uses = [Use { material: stone, quantity: 10 }]
+  expect stone_loads(house) == ["1: 620 on 2 Apr 2027", "2: 10 on 20 Jun 2027"]
+  expect stone_loads(House { ..house, savings: 100_500 })[1] == "2: 10 on 7 May 2027"
+}
+
+test "the money in hand drops as a load is bought, and by the rest as its stage begins" {
+  house = House { ..slow_cottage(130_000), start: date("2027-03-01") }
+  :planned(plan) = planner.outlook(house) else panic("there's no plan")
+  expect report.balances(plan).map(it => "{wording.date(it.day)}: {it.amount}")[2..5]
+    == ["1 May 2027: 150000", "25 May 2027: 119000", "1 Jun 2027: 75000"]
+}
