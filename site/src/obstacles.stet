@@ -1,10 +1,10 @@
 // Says why a plan has no moving day, or no date for a job.
-import ./planner/dependencies
+import ./planner/dependencies { could_be_supplied, relies_on_site }
 import ./planner/first_rooms
 import ./planner/planner
 import ./rules/funds
-import ./rules/house { House, Job, JobId, Room, Shillings }
-import ./rules/stage { can_stay_fresh }
+import ./rules/house { House, Job, JobId, Material, Room, Shillings }
+import ./rules/stage { spoils_too_soon }
 import ./rules/stock
 import ./wording { shillings }
 
@@ -27,9 +27,21 @@ pub fn move_obstacle(house: House) -> MoveObstacle {
     return if names.is_empty() { :too_few_rooms } else { :rooms_need_jobs(names, would_be_enough) }
   }
 
+  // A job that relies on the site may come too late for its lot, however much money there is.
+  hopeful = money_obstacle(house, [])
+  doubtful = house.jobs.filter(job => relies_on_site(house, job) and could_be_supplied(house, job))
+  if doubtful.is_empty() or (hopeful is :short_by(amount) and has_move_with(house, amount)) {
+    return hopeful
+  }
+
+  money_obstacle(house, doubtful.map(job => job.id))
+}
+
+fn money_obstacle(house: House, ruled_out: [JobId]) -> MoveObstacle {
   // Open work is covered whichever rooms come first, which can change which are the cheapest.
   covering = dependencies.commitments(house, house.standing_open().filter_map(job => job.cover()))
-  costs = first_rooms.candidates(house, dependencies.bundles(house)).map(rooms => {
+  bundles = dependencies.bundles(house, ruled_out: ruled_out)
+  costs = first_rooms.candidates(house, bundles).map(rooms => {
     work = first_rooms.work_for(house, rooms).union(covering)
     jobs = house.jobs.filter(job => work.has(job.id))
     var piles = stock.piles_of(house)
@@ -91,17 +103,31 @@ pub fn ring_in_the_way(house: House, ids: [JobId]) -> Text? {
   "{names} wait for each other in a ring. Check their marks under Rains."
 }
 
-// This is for a job that the plan leaves out.
-pub fn why_left_out(house: House, job: Job) -> Text {
+// This is for a material that keeps for the job, but not for its delivery too.
+pub fn spoils_in_delivery(material: Material, job: Job) -> Text {
+  delivery = material.delivery_days.with_noun("day", "days")
+  "{material.name} won't keep for {delivery} of delivery and {job.days.with_noun("day", "days")} of work."
+}
+
+// This is for one of the jobs that the plan leaves out.
+pub fn why_left_out(house: House, job: Job, left_out: [Job]) -> Text {
   if ring_in_the_way(house, [job.id]) is some(ring) { return "It can't go ahead while {ring}" }
   if house.supplies(job.uses).first_where(it => not it.material.keeps_for(job.days))
       is some(supply) {
     return "{supply.material.name} won't keep for its {job.days} days. Split it into shorter jobs."
   }
 
+  if spoils_too_soon(house, job, job.uses) is some(material) {
+    return spoils_in_delivery(material, job)
+      + if could_be_supplied(house, job) {
+        " So it has to come from the site, and that or the money runs out before its turn."
+      } else {
+        " Split it into shorter jobs, or find a quicker supplier."
+      }
+  }
+
   needed = dependencies.commitments(house, [job.id])
-  if house.jobs.first_where(it => needed.has(it.id) and not can_stay_fresh(house, it))
-      is some(other) {
+  if left_out.first_where(it => needed.has(it.id) and relies_on_site(house, it)) is some(other) {
     return "It can't go ahead without “{other.name}”."
   }
 

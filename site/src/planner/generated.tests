@@ -328,8 +328,9 @@ test "with steady money and cement that keeps, only a ring stops a job or the mo
   reached = within_reach(house)
   expect Set.of(plan.schedule.stages.flat_map(stage => stage.steps).map(step => step.job.id))
     .same_as(reached.filter(id => not house.is_done(id)))
+  left_out = report.left_out(plan)
   for it in house.jobs {
-    expect obstacles.why_left_out(house, it).contains("in a ring") == not reached.has(it.id)
+    expect obstacles.why_left_out(house, it, left_out).contains("in a ring") == not reached.has(it.id)
   }
 
   rooms = house.rooms.map(room => room.id).filter(id => {

@@ -28,6 +28,7 @@ pub fn outlook(house: House) -> Outlook {
 // A schedule in the making.
 type Draft {
   house: House,
+  ruled_out: List<JobId>,
   site: Site,
   left: List<Bundle>,
   stages: List<Stage> = [],
@@ -35,11 +36,28 @@ type Draft {
   usual_starts: Map<JobId, Day> = Map(),
 }
 
+// A job that relies on the site may find its lot spoiled or used up by its turn. That only shows
+// once it has a date, so it's then ruled out, and the house is planned again.
 fn propose(house: House) -> Schedule {
-  var draft = Draft(house)
-  if not house.lots.is_empty() { draft.usual_starts = starts_without_lots(house) }
-  if draft.cover_open_work() and draft.reach_move() { draft.finish_the_rest() }
-  Schedule { house, stages: draft.stages, move: draft.move }
+  usual_starts = if house.lots.is_empty() { Map<JobId, Day>() } else { starts_without_lots(house) }
+  var ruled_out = List<JobId>()
+  loop {
+    var draft = Draft(house, ruled_out: ruled_out)
+    draft.usual_starts = usual_starts
+    if draft.cover_open_work() and draft.reach_move() { draft.finish_the_rest() }
+    ruled_out.push(draft.unsupplied_job()
+      else return Schedule { house, stages: draft.stages, move: draft.move })
+  }
+}
+
+fn Draft.unsupplied_job(self) -> JobId? {
+  for stage in @stages {
+    if stage.steps.first_where(step => not step.gets_fresh_loads(@house)) is some(step) {
+      return step.job.id
+    }
+  }
+
+  none
 }
 
 // When each job before the move would begin, if there were nothing on the site.
@@ -49,7 +67,7 @@ fn starts_without_lots(house: House) -> Map<JobId, Day> {
   Map.of(draft.stages.flat_map(stage => stage.steps), step => (step.job.id, step.from))
 }
 
-fn Draft.new(house: House) -> Draft {
+fn Draft.new(house: House, ruled_out: [JobId] = []) -> Draft {
   site = Site {
     rains: house.rains,
     payments: funds.payments(house, none),
@@ -58,7 +76,8 @@ fn Draft.new(house: House) -> Draft {
     piles: stock.piles_of(house),
   }
 
-  var draft = Draft { house, site, left: dependencies.bundles(house) }
+  left = dependencies.bundles(house, ruled_out: ruled_out)
+  var draft = Draft { house, ruled_out: copy ruled_out, site, left }
   ready = first_rooms.ready_rooms(house)
   if house.can_live_in(ready) { draft.move_into(ready) }
   draft
@@ -117,7 +136,8 @@ data Route { rooms: List<RoomId>, order: List<Bundle>, finish: Day? }
 // Returns false if the money runs out first, so that none of it goes on work that could wait.
 fn Draft.reach_move(edit self) -> Bool {
   if @move is not none { return true }
-  routes = first_rooms.candidates(@house, dependencies.bundles(@house)).flat_map(rooms => {
+  bundles = dependencies.bundles(@house, ruled_out: @ruled_out)
+  routes = first_rooms.candidates(@house, bundles).flat_map(rooms => {
     work = work_for(@house, rooms)
     orders_to_try(@house, @left.filter(it => it.is_in(work)))
       .map(order => { Route { rooms, order, finish: @site.finish(@bursts(order)) } })

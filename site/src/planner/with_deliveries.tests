@@ -1,7 +1,8 @@
 // Plans for houses whose materials take time to deliver, as worked out by hand.
+import ../obstacles
 import ../report
-import ../rules/house { House, Pin, Use }
-import ../rules/samples { cottage, date, income, stone, stones, with_delivery }
+import ../rules/house { House, Job, Pin, Use }
+import ../rules/samples { bags, cement, cottage, date, income, job, stone, stones, with_delivery }
 import ../rules/shopping
 import ../wording
 import ./planner
@@ -86,4 +87,38 @@ test "the money in hand drops as a load is bought, and by the rest as its stage 
   :planned(plan) = planner.outlook(house) else panic("there's no plan")
   expect report.balances(plan).map(it => "{wording.date(it.day)}: {it.amount}")[2..5]
     == ["1 May 2027: 150000", "25 May 2027: 119000", "1 Jun 2027: 75000"]
+}
+
+// The cement keeps for 30 days. The foundation takes 21, and the walls 25.
+fn slow_cement(savings: Int, days: Int) -> House {
+  with_delivery(House { ..cottage(), savings }, cement, days)
+}
+
+test "a job isn't planned if its cement can't outlast both the delivery and the work" {
+  expect move_of(slow_cement(200_000, 5)) == "3 Mar 2027"
+  expect stages_of(slow_cement(200_000, 6)) == ["7 – 27 Jan 2027: Foundation: 30,000"]
+  expect obstacles.move_obstacle(slow_cement(200_000, 6)) == :impossible_job
+}
+
+test "such a job is planned if all of its cement is on the site" {
+  house = slow_cement(200_000, 10)
+  expect stages_of(House { ..house, lots: [bags(20, "2027-01-01")] })
+    == ["1 – 21 Jan 2027: Foundation: 10,000"]
+  expect stages_of(House { ..house, lots: [bags(19, "2027-01-01")] }).is_empty()
+}
+
+test "a job that comes too late for its lot is left out, and doesn't hold up the others" {
+  var house = House { ..slow_cement(0, 10), lots: [bags(20, "2027-01-01")] }
+  house.jobs.push(Job { ..job(5, "Fence", 5, 20_000), can_wait: true })
+  expect stages_of(house) == ["1 – 5 Feb 2027: Fence: 20,000"]
+}
+
+test "no sum is said to be missing for a move that would come too late for its lot" {
+  var house = House { ..slow_cement(0, 6), incomes: [], lots: [bags(30, "2027-01-01")] }
+  expect obstacles.move_obstacle(house) == :impossible_job
+
+  // The walls are in time for the bags if the foundation is quicker.
+  house.jobs[0].days = 5
+  expect obstacles.move_obstacle(house) == :short_by(130_000)
+  expect move_of(House { ..house, savings: 130_000 }) == "10 Feb 2027"
 }

@@ -8,7 +8,7 @@ import ./schedule { Schedule, is_built, is_exposed, is_finished, is_pause, spent
 import ./shopping
 import ./stage {
   Stage, Step, can_stay_fresh, fits_shelf_lives, gets_what_it_lists, has_time_for_delivery,
-  taken_from, too_slow_for,
+  outlasts_delivery, taken_from, too_slow_for,
 }
 import ./stock { Sources, amount_in, amount_taken, share_of }
 
@@ -117,7 +117,9 @@ spec fn never_pauses_exposed(schedule: Schedule) -> Bool {
 
 spec fn can_buy_fresh(schedule: Schedule) -> Bool {
   every stage in schedule.stages {
-    every step in stage.steps { fits_shelf_lives(schedule.house, step.job) }
+    every step in stage.steps {
+      fits_shelf_lives(schedule.house, step.job) and outlasts_delivery(schedule.house, step)
+    }
   }
 }
 
@@ -312,7 +314,10 @@ fn covers_pinned_work(schedule: Schedule) -> Bool {
 }
 
 fn is_fresh(schedule: Schedule) -> Bool {
-  schedule.stages.all(stage => stage.steps.all(step => can_stay_fresh(schedule.house, step.job)))
+  house = schedule.house
+  schedule.stages.all(stage => {
+    stage.steps.all(step => can_stay_fresh(house, step.job) and step.gets_fresh_loads(house))
+  })
 }
 
 fn is_supplied(schedule: Schedule) -> Bool {
@@ -355,7 +360,7 @@ fn is_ready_for_move(schedule: Schedule) -> Bool {
     and move.rooms.all(room => schedule.has_built(room, move.day))
 }
 
-// Nothing is bought earlier than its shelf life allows, or later than it's needed.
+// Nothing is bought earlier than its shelf life allows, or arrives later than it's needed.
 pub proof fn buys_in_time(plan: Plan) {
   claim every stage in plan.schedule.stages {
     every purchase in shopping.purchases(plan.schedule.house, stage) {

@@ -1,5 +1,5 @@
 import ./house { House, Pin, RoomId }
-import ./samples { bags, cottage, day, stone, stones, with_delivery }
+import ./samples { bags, cement, cottage, day, stone, stones, with_delivery }
 import ./schedule { Move }
 import ./stock { Pile, piles_of }
 
@@ -192,4 +192,12 @@ test "nothing is bought before the plan's first day, even if it's free" {
   expect approve(proposal(house, [("2027-01-01", [1, 2, 3])])) fails :money
   house.materials[1].price = 0
   expect approve(proposal(house, [("2027-01-01", [1, 2, 3])])) fails :delivery
+}
+
+test "a job's cement has to outlast its delivery too, unless it's all on the site" {
+  stages: List<(Str, List<Int>)> = [("2027-01-11", [1])]
+  _ = approve(proposal(with_delivery(rich(), cement, 9), stages))
+  house = with_delivery(House { ..rich(), lots: [bags(20, "2027-01-01")] }, cement, 10)
+  expect approve(proposal(house, stages)) fails :shelf_life
+  _ = approve(supplied(house, piles_of(house), [("2027-01-01", [1])]))
 }

@@ -1,7 +1,7 @@
 // A stage is one burst of work: jobs done one after another, with no idle day between them.
 import time
 import ./calendar { Day }
-import ./house { House, Job, Lot, Material, MaterialId, materials_cost }
+import ./house { House, Job, Lot, Material, MaterialId, Use, materials_cost }
 import ./stock { Pile, Portion, Sources }
 
 pub data Step { job: Job, from: Day, sources: Sources }
@@ -93,7 +93,21 @@ pub spec fn fits_shelf_lives(house: House, job: Job) -> Bool {
   }
 }
 
-// All that's bought for the job, if it's ordered just in time, is still good on the job's last day.
+// The first of what's bought for a job that would spoil before its last day, even if it's ordered
+// just in time.
+pub fn spoils_too_soon(house: House, job: Job, bought: [Use]) -> Material? {
+  house.supplies(bought)
+    .first_where(it => not it.material.keeps_for(it.material.delivery_days + job.days))
+    ?.material
+}
+
+pub fn Step.gets_fresh_loads(self, house: House) -> Bool {
+  claim result == outlasts_delivery(house, self)
+
+  spoils_too_soon(house, @job, @sources.bought) is none
+}
+
+// The same, as the claims put it.
 pub spec fn outlasts_delivery(house: House, step: Step) -> Bool {
   every use in step.sources.bought {
     if house.materials.first_where(it => it.id == use.material) is some(material)

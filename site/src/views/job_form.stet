@@ -2,11 +2,13 @@
 import icons { Icon }
 import text_search
 import widgets/combobox { MultiSelect }
+import ../obstacles
 import ../rules/changes
 import ../rules/house {
   Days, Job, JobId, MaterialId, Part, Quantity, RoomId, Shillings, Use, days_wanted,
   quantity_wanted, shillings_wanted,
 }
+import ../rules/stage { spoils_too_soon }
 import ../state
 import ../wording { shillings }
 import ./forms { FormDialog, MaterialOptions, NameField, Wanted }
@@ -193,6 +195,10 @@ view Summary(job: Job, pinned_cost: Int?) {
         is some(supply) {
       <p class="alert warning">
         "{supply.material.name} won't keep for {job.days} days. Split this into shorter jobs, or it can't be planned."
+      </p>
+    } else if spoils_too_soon(state.house, job, job.uses) is some(material) {
+      <p class="alert warning">
+        "{obstacles.spoils_in_delivery(material, job)} This can only be planned if it takes all of that from the site."
       </p>
     }
     <p class="job-total">

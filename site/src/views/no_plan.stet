@@ -111,7 +111,7 @@ pub view LeftOut(house: House, jobs: List<Job>) {
       <ul class="panel list left-out">
         for job in jobs {
           <li>
-            <div>{job.name} <small>{obstacles.why_left_out(house, job)}</small></div> <span>
+            <div>{job.name} <small>{obstacles.why_left_out(house, job, jobs)}</small></div> <span>
               {house.cost(job).with_commas()}
             </span>
           </li>

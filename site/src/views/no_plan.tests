@@ -1,7 +1,7 @@
 import test_tabs { css }
 import ../pages { enter, headline, move_status, open_with, stage_dates }
 import ../rules/house { House, Pin }
-import ../rules/samples { bags, cottage, date, stones }
+import ../rules/samples { bags, cement, cottage, date, stones, with_delivery }
 
 with test_tabs
 
@@ -77,6 +77,27 @@ test "a job that outlasts its cement is named as the cause" {
     "Cement won't keep for its 31 days. Split it into shorter jobs.",
     "It can't go ahead without “Roof”.",
   ]
+}
+
+test "a job whose cement would spoil for being ordered is named as the cause, and warned of" {
+  tab = open_with(with_delivery(cottage(), cement, 7))
+  expect tab.has_text(css(".lead"), "a job that can't be planned")
+  cause = "Cement won't keep for 7 days of delivery and 25 days of work."
+  expect tab.texts(css(".left-out small")) == [
+    "{cause} Split it into shorter jobs, or find a quicker supplier.",
+    "It can't go ahead without “Walls”.",
+    "It can't go ahead without “Walls”.",
+  ]
+  tab.click("Jobs")
+  tab.click("Edit Walls")
+  expect tab.has_text(css("dialog .alert"), cause)
+}
+
+test "a job that takes its cement from the site isn't blamed for those that the money misses" {
+  var house = House { ..cottage(), incomes: [], lots: [bags(20, "2027-01-01")] }
+  house.jobs[1].days = 20
+  tab = open_with(with_delivery(house, cement, 10))
+  expect tab.texts(css(".left-out small")) == List.filled(3, "The money runs out before its turn.")
 }
 
 test "a house with no kitchen is still planned, but isn't moved into" {
