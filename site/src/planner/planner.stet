@@ -3,17 +3,23 @@
 // word.
 import ../rules/calendar { Day }
 import ../rules/funds
-import ../rules/house { House, JobId, RoomId }
+import ../rules/house { House, JobId, Material, RoomId }
 import ../rules/plan { Breach, Plan }
 import ../rules/schedule { Move, Schedule }
-import ../rules/stage { Stage }
+import ../rules/shopping
+import ../rules/stage { Stage, too_slow_for }
 import ../rules/stock
 import ./dependencies { Bundle, workable }
 import ./first_rooms { work_for }
 import ./timing { Burst, Site }
 
 // Pinned work stands open, and no plan can cover it before the rains.
-pub type Danger = short_of_money(rains_on: Day, cost: Int, in_hand: Int) | cannot_be_covered
+pub type Danger =
+  | short_of_money(rains_on: Day, cost: Int, in_hand: Int)
+  // The money is needed before the rains are here, for the materials to be there in time.
+  | short_sooner(rains_on: Day, cost: Int, missing: Int, needed_on: Day)
+  | late_delivery(rains_on: Day, material: Material)
+  | cannot_be_covered
 
 pub type Outlook = planned(Plan) | in_danger(Danger) | refused(Breach)
 
@@ -88,8 +94,12 @@ fn Draft.move_into(edit self, rooms: [RoomId]) {
   @site.payments = funds.payments(@house, @site.free_from)
 }
 
+fn Draft.stage_for(self, burst: Burst, from: Day) -> Stage {
+  Stage(from, burst.jobs, on_site: @site.piles)
+}
+
 fn Draft.add_stage(edit self, burst: Burst, from: Day) {
-  @stages.push(Stage(from, burst.jobs, on_site: @site.piles))
+  @stages.push(@stage_for(burst, from))
   @site.build(burst, from)
   built = Set.of(burst.jobs.map(job => job.id))
   @left.retain(bundle => not bundle.is_in(built))
@@ -119,16 +129,45 @@ fn Draft.cover_open_work(edit self) -> Bool {
   burst = Burst(@house, workable(@left.filter(it => it.is_in(work))).flat_map(it => it.jobs))
   if burst.jobs.size < work.size { fail Danger.cannot_be_covered }
 
-  (today, start) = (@house.first_day(), @site.paid_start(burst, day => day))
+  today = @house.first_day()
+  var start = @site.paid_start(burst, day => day)
   if @site.rains.first_between(today, today + calendar.days_in_year) is some(rains_on)
-      and (start else Int.max_value()) > rains_on {
+      and not (start is some(day) and day <= rains_on and @can_supply(@stage_for(burst, day))) {
     // It costs most on the last day that it could begin, so that price is enough for any other.
-    cost = @site.quote(burst, rains_on).cost
-    fail Danger.short_of_money(rains_on, cost, funds.total_by(@site.payments, rains_on))
+    last = @last_chance(burst, rains_on)
+    if @shortfall(last, rains_on) is some(danger) { fail danger }
+    start = last.from
   }
 
   @add_stage(burst, start else return false)
   true
+}
+
+fn Draft.can_supply(self, stage: Stage) -> Bool {
+  stage.steps.all(step => step.gets_fresh_loads(@house) and too_slow_for(@house, step) is none)
+}
+
+// The latest that a cover could begin, if there were money for it.
+fn Draft.last_chance(self, burst: Burst, rains_on: Day) -> Stage {
+  for from in reverse @house.first_day()..=rains_on {
+    stage = @stage_for(burst, from)
+    if @can_supply(stage) { return stage }
+  }
+
+  too_slow = @stage_for(burst, rains_on).steps.filter_map(step => too_slow_for(@house, step))
+  fail Danger.late_delivery(rains_on, too_slow.first() else fail Danger.cannot_be_covered)
+}
+
+// The least that would pay for a first stage, and the first day that any of it is missed.
+fn Draft.shortfall(self, stage: Stage, rains_on: Day) -> Danger? {
+  outlays = shopping.outlays(@house, stage)
+  gaps = outlays
+    .map(it => (it.day, funds.total_by(outlays, it.day) - funds.total_by(@site.payments, it.day)))
+    .filter(((_, gap)) => gap > 0)
+  (needed_on, missing) = (try gaps.map(it => it.0).min(), try gaps.map(it => it.1).max())
+  cost = stage.cost(@house)
+  if needed_on < rains_on { return :short_sooner(rains_on, cost, missing, needed_on) }
+  :short_of_money(rains_on, cost, cost - missing)
 }
 
 data Route { rooms: List<RoomId>, order: List<Bundle>, finish: Day? }

@@ -2,7 +2,9 @@
 import ../obstacles
 import ../report
 import ../rules/house { House, Job, Pin, Use }
-import ../rules/samples { bags, cement, cottage, date, income, job, stone, stones, with_delivery }
+import ../rules/samples {
+  bags, cement, cottage, date, day, income, job, stone, stones, with_delivery,
+}
 import ../rules/shopping
 import ../wording
 import ./planner
@@ -121,4 +123,34 @@ test "no sum is said to be missing for a move that would come too late for its l
   house.jobs[0].days = 5
   expect obstacles.move_obstacle(house) == :short_by(130_000)
   expect move_of(House { ..house, savings: 130_000 }) == "10 Feb 2027"
+}
+
+// The roof costs 40,000, of which 1,000 is stone. The rains begin on 1 April.
+pub fn open_walls(savings: Int, days: Int) -> House {
+  House { ..slow_cottage(savings, days: days, pinned: 2), start: date("2027-03-01"), incomes: [] }
+}
+
+test "there's no plan while pinned walls can't have their roof delivered before the rains" {
+  expect stages_of(open_walls(40_000, 31))[0] == "1 – 10 Apr 2027: Roof: 40,000"
+  house = open_walls(each(0, 900_000), 32)
+  expect planner.outlook(house) == :in_danger(:late_delivery(day("2027-04-01"), house.materials[1]))
+}
+
+test "the sum that's missing for a cover counts only the money that's in time for its orders" {
+  var house = House { ..open_walls(400, 7), incomes: [income(50_000, "2027-03-26", :once)] }
+  expect planner.outlook(house)
+    == :in_danger(:short_sooner(day("2027-04-01"), 40_000, 600, day("2027-03-25")))
+  house.savings = 1_000
+  expect stages_of(house)[0] == "26 Mar – 4 Apr 2027: Roof: 40,000"
+  house.incomes.clear()
+  expect planner.outlook(house) == :in_danger(:short_of_money(day("2027-04-01"), 40_000, 1_000))
+}
+
+test "a cover that relies on the site needs its money while its lot is still good" {
+  var house = with_delivery(open_walls(36_000, 0), cement, 21)
+  expect planner.outlook(house) == :in_danger(:cannot_be_covered)
+  (house.lots, house.incomes) = ([bags(3, "2027-03-01")], [income(9_000, "2027-03-22", :once)])
+  expect planner.outlook(house)
+    == :in_danger(:short_sooner(day("2027-04-01"), 37_000, 1_000, day("2027-03-21")))
+  expect stages_of(House { ..house, savings: 37_000 })[0] == "1 – 10 Mar 2027: Roof: 37,000"
 }

@@ -3,6 +3,7 @@ import icons { Icon }
 import ../navigation { Tab }
 import ../obstacles
 import ../planner/planner { Danger }
+import ../rules/calendar { Day }
 import ../rules/changes
 import ../rules/house { House, Job }
 import ../state
@@ -65,22 +66,23 @@ pub view DangerNotice(house: House, danger: Danger) {
     </ul>
     match danger {
       :short_of_money(rains_on, cost, in_hand) => <p>
-        if rains_on == house.first_day() {
-          "The rains are here. "
-        } else {
-          "The rains begin on {wording.date(rains_on)}. "
-        }
-        "Covering it costs {shillings(cost)}, and you're "
-        <strong>"{shillings(cost - in_hand)} short"</strong> "."
-        if not house.lots.is_empty() {
-          " That allows for what's on the site, unless it would spoil by then."
-        }
+        <Shortfall house={house} rains_on={rains_on} cost={cost} missing={cost - in_hand}/>
+      </p>
+      :short_sooner(rains_on, cost, missing, needed_on) => <p>
+        <Shortfall house={house} rains_on={rains_on} cost={cost} missing={missing}/>
+        " It has to be found by {wording.date(needed_on)}, for the materials to be there in time."
+      </p>
+      :late_delivery(rains_on, material) => <p>
+        "{coming_rains(house, rains_on)} {material.name} takes {material.delivery_days.with_noun("day", "days")} to deliver, "
+        "which is too long to cover it in time."
       </p>
       :cannot_be_covered => <p>
         if ring is some(reason) {
           "It can't be covered while {reason}"
         } else {
-          "Covering it takes a job that lasts longer than its materials keep. Split that into shorter jobs."
+          "Covering it takes a job that lasts longer than its materials keep"
+          if house.materials.any(it => it.delivery_days > 0) { ", counting their delivery" }
+          ". Split that into shorter jobs."
         }
       </p>
     }
@@ -92,6 +94,8 @@ pub view DangerNotice(house: House, danger: Danger) {
         <button class="primary" on.click={navigation.show(:rains)}>"Go to Rains"</button>
       } else if danger is :cannot_be_covered {
         <button class="primary" on.click={navigation.show(:jobs)}>"Go to Jobs"</button>
+      } else if danger is :late_delivery(_, _) {
+        <button class="primary" on.click={navigation.show(:prices)}>"Go to Prices"</button>
       } else {
         <button class="primary" on.click={navigation.show(:money)}>"Go to Money"</button>
       }
@@ -102,6 +106,19 @@ pub view DangerNotice(house: House, danger: Danger) {
       </button>
     </div>
   </section>
+}
+
+fn coming_rains(house: House, rains_on: Day) -> Text {
+  if rains_on == house.first_day() { return "The rains are here." }
+  "The rains begin on {wording.date(rains_on)}."
+}
+
+view Shortfall(house: House, rains_on: Day, cost: Int, missing: Int) {
+  "{coming_rains(house, rains_on)} Covering it costs {shillings(cost)}, and you're "
+  <strong>"{shillings(missing)} short"</strong> "."
+  if not house.lots.is_empty() {
+    " That allows for what's on the site, unless it would spoil by then."
+  }
 }
 
 pub view LeftOut(house: House, jobs: List<Job>) {

@@ -1,5 +1,6 @@
 import test_tabs { css }
 import ../pages { enter, headline, move_status, open_with, stage_dates }
+import ../planner/with_deliveries { open_walls }
 import ../rules/house { House, Pin }
 import ../rules/samples { bags, cement, cottage, date, stones, with_delivery }
 
@@ -57,6 +58,22 @@ test "the shortfall for a cover counts the stone on the site, but not bags that 
   expect stage_dates(tab)[0] == "1 – 10 Apr 2027"
   expect tab.texts(css("#stage-1 .price strong")) == ["KSh 39,000"]
   expect tab.has_text(css("#stage-1 .alert"), "Rain may fall on Walls")
+}
+
+test "a roof that can't be delivered before the rains is named, and a temporary cover gives a plan" {
+  tab = open_with(open_walls(40_000, 32))
+  expect move_status(tab) == "No safe plan" and tab.is_visible("Go to Prices")
+  expect tab.is_visible(
+    "The rains begin on 1 Apr 2027. Stone takes 32 days to deliver, which is too long to cover it in time."
+  )
+  tab.click("We've put a temporary cover on it")
+  expect stage_dates(tab)[0] == "2 – 11 Apr 2027"
+}
+
+test "the shortfall for a cover says when it's needed, if that's before the rains" {
+  expect open_with(open_walls(400, 7)).is_visible(
+    "The rains begin on 1 Apr 2027. Covering it costs KSh 40,000, and you're KSh 39,600 short. It has to be found by 25 Mar 2027, for the materials to be there in time."
+  )
 }
 
 test "when the money runs out, the page says by how much" {
