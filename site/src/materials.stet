@@ -49,18 +49,20 @@ pub fn from_the_site(house: House, stage: Stage) -> List<(Lot, Int)> {
     .filter(it => it.1 > 0)
 }
 
-// The totals under the list.
-pub data Bill { materials: Int, labour: Int }
+// The totals under the list. `paid_ahead` is the part that's paid before the stage begins.
+pub data Bill { materials: Int, labour: Int, paid_ahead: Int }
 
 pub fn bill(house: House, stage: Stage) -> Bill {
   claim result.materials == cost_listed(shopping.materials_list(house, stage))
 
   // The list and the labour come to just what the money rule counts for the stage.
   claim result.materials + result.labour == price_of(house, stage)
+  claim result.paid_ahead == shopping.paid_by(house, stage, stage.from - 1)
 
   Bill {
     materials: shopping.materials_list(house, stage).sum(line => line.cost()),
     labour: stage.steps.sum(step => step.job.labour),
+    paid_ahead: shopping.paid_ahead(house, stage).sum(it => it.amount),
   }
 }
 

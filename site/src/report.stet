@@ -1,20 +1,23 @@
 // The figures that the page shows about a plan.
 import ./planner/first_rooms
 import ./rules/calendar { Day }
-import ./rules/funds
+import ./rules/funds { Payment }
 import ./rules/house { House, Job, Room }
 import ./rules/money_due { received_by }
 import ./rules/plan { Plan }
 import ./rules/rain_warning { gets_wet_in, rained_on, relies_on_shelter, sheltered_between }
 import ./rules/schedule { spent_by }
+import ./rules/shopping { is_first_day_ahead }
 import ./rules/stage { Stage, price_of }
 import ./rules/stock
 
 // Why a stage doesn't begin as soon as the builders are free.
-pub table Reason | label: Str {
-  saving         | "to save up"
-  weather        | "for drier weather"
-  both           | "to save up, and then for drier weather"
+pub table Reason  | label: Str {
+  saving          | "to save up"
+  weather         | "for drier weather"
+  both            | "to save up, and then for drier weather"
+  delivery        | "for a delivery"
+  saving_to_order | "to save up, and then for a delivery"
 }
 
 pub data Pause {
@@ -31,6 +34,8 @@ pub data StageReport {
   cost: Int,
   // What's in hand on the stage's first day, once the stage has been paid for.
   left_over: Int,
+  // The day of the first load, if that's before the stage begins.
+  buying_starts: Day?,
   pause_before: Pause?,
   // The jobs that rain may fall on before the builders have covered them.
   rained_on: List<Job>,
@@ -49,13 +54,24 @@ pub fn stages(plan: Plan) -> List<StageReport> {
 
   claim every it in result { it.left_over >= 0 }
 
-  // A pause is put down to the weather alone just if the stage's money is there as the pause
-  // begins.
   claim every it in result {
+    is_first_day_ahead(plan.schedule.house, it.stage, it.buying_starts)
+  }
+
+  // A pause is put down to the weather or a delivery alone just if the money for this stage and
+  // those before it is there as the pause begins.
+  claim every index, it in result {
     if it.pause_before is some(pause) {
-      (pause.reason is :weather)
-        == (spent_by(plan.schedule, it.stage.from)
+      (pause.reason is :weather | :delivery)
+        == (plan.schedule.stages[..index + 1].sum(stage => price_of(plan.schedule.house, stage))
           <= received_by(plan.schedule.house, plan.schedule.move?.day, it.stage.from - pause.days))
+    }
+  }
+
+  // It's only put down to a delivery if a load is bought before the stage begins.
+  claim every it in result {
+    if it.pause_before?.reason is some(:delivery | :saving_to_order) {
+      it.buying_starts is not none
     }
   }
 
@@ -81,12 +97,16 @@ pub fn stages(plan: Plan) -> List<StageReport> {
   (payments, outlays) = (schedule.payments(), schedule.outlays())
   work = house.rooms.map(room => (room, first_rooms.work_for(house, [room.id])))
   var reports = List<StageReport>(), free_from = house.first_day()
+  var earlier_outlays = List<Payment>(), total_cost = 0
   for index, stage in schedule.stages {
-    spent = funds.total_by(outlays, stage.from)
-    reason: Reason = if funds.total_by(payments, free_from) >= spent {
-      :weather
-    } else if funds.total_by(payments, stage.from - 1) >= spent {
-      :both
+    cost = stage.cost(house)
+    total_cost += cost
+    ahead = shopping.paid_ahead(house, stage)
+    waits_for_load = is_ordered_at_once(house, payments, earlier_outlays, ahead)
+    reason: Reason = if funds.total_by(payments, free_from) >= total_cost {
+      if waits_for_load { :delivery } else { :weather }
+    } else if funds.total_by(payments, stage.from - 1) >= total_cost {
+      if waits_for_load { :saving_to_order } else { :both }
     } else {
       :saving
     }
@@ -106,8 +126,9 @@ pub fn stages(plan: Plan) -> List<StageReport> {
     reports.push(StageReport {
       number: index + 1,
       stage,
-      cost: stage.cost(house),
-      left_over: funds.total_by(payments, stage.from) - spent,
+      cost,
+      left_over: funds.total_by(payments, stage.from) - funds.total_by(outlays, stage.from),
+      buying_starts: shopping.first_day_ahead(house, stage),
       pause_before: if pause.days > 0 { pause } else { none },
       rained_on: rained_on(plan, stage),
       rooms_finished: finished.map(it => it.0),
@@ -115,9 +136,24 @@ pub fn stages(plan: Plan) -> List<StageReport> {
     })
 
     free_from = stage.to
+    earlier_outlays.append(shopping.outlays(house, stage))
   }
 
   reports
+}
+
+// Whether some load that's bought ahead of a stage couldn't be bought a day sooner, so that the
+// stage couldn't begin a day sooner either.
+fn is_ordered_at_once(
+  house: House,
+  payments: [Payment],
+  earlier_outlays: [Payment],
+  ahead: [Payment],
+) -> Bool {
+  ahead.any(load => {
+    in_hand = funds.total_by(payments, load.day - 1) - funds.total_by(earlier_outlays, load.day - 1)
+    load.day == house.first_day() or in_hand < funds.total_by(ahead, load.day)
+  })
 }
 
 // What the unfinished jobs cost at today's prices, less what the plan takes from the site.

@@ -165,6 +165,23 @@ pub fn paid_ahead(house: House, stage: Stage) -> List<Payment> {
     .map(it => Payment { day: it.day, amount: it.supply.cost() })
 }
 
+// The day that buying starts, if that's before the stage does.
+pub fn first_day_ahead(house: House, stage: Stage) -> Day? {
+  claim is_first_day_ahead(house, stage, result)
+
+  paid_ahead(house, stage).map(it => it.day).min()
+}
+
+// The same, as the claims put it.
+pub spec fn is_first_day_ahead(house: House, stage: Stage, day: Day?) -> Bool {
+  (every it in purchases(house, stage) { (day else stage.from) <= it.day })
+    and if day is some(first) {
+      first < stage.from and any it in purchases(house, stage) { it.day == first }
+    } else {
+      true
+    }
+}
+
 pub fn outlays(house: House, stage: Stage) -> List<Payment> {
   claim every day: Day { sum_by(result, day) == paid_by(house, stage, day) }
 

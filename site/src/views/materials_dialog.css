@@ -4,4 +4,5 @@ h3 { display: flex; flex-wrap: wrap; align-items: center; gap: 0.3rem 0.6rem; ma
 .totals div { display: flex; justify-content: space-between; gap: 1rem; }
 .totals :is(dt, dd) { margin: 0; color: inherit; font-size: 1rem; }
 .totals dd { white-space: nowrap; }
-.totals div:last-child > * { font-weight: 700; }
+.totals .ahead { margin-top: 0.5rem; }
+.totals :is(.ahead, div:last-child) > * { font-weight: 700; }

@@ -74,9 +74,16 @@ pub view MaterialsDialog(house: House, summary: StageReport, on.close) {
       <div>
         <dt>"Labour and other costs"</dt><dd>{shillings(@bill.labour)}</dd>
       </div>
+      if summary.buying_starts is not none {
+        <div><dt>"The whole stage"</dt><dd>{shillings(summary.cost)}</dd></div>
+        <div class="ahead">
+          <dt>"Pay with the orders before {wording.date(summary.stage.from)}"</dt>
+          <dd>{shillings(@bill.paid_ahead)}</dd>
+        </div>
+      }
       <div>
         <dt>"Have in hand on {wording.date(summary.stage.from)}"</dt>
-        <dd>{shillings(summary.cost)}</dd>
+        <dd>{shillings(summary.cost - @bill.paid_ahead)}</dd>
       </div>
     </dl>
     <footer class="buttons">

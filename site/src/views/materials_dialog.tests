@@ -92,7 +92,7 @@ test "each lot that a stage takes from has its own amount and date" {
   expect tab.texts(css(".totals dd")) == ["KSh 34,000", "KSh 66,000", "KSh 100,000"]
 }
 
-fn from_march() -> House {
+pub fn from_march() -> House {
   with_delivery(House { ..cottage(), start: date("2027-03-01"), savings: 130_000 }, stone, 7)
 }
 
@@ -105,6 +105,10 @@ test "a load is listed, printed and copied under the day that it's bought, with 
     "Stone Arrives 1 Jun 2027|620 × piece||50|31,000",
     "Cement|10 × bag|30 Jun 2027|1,000|10,000",
     "Cement|3 × bag|25 Jul 2027|1,000|3,000",
+  ]
+  expect tab.texts(css(".totals dt, .totals dd"))[4..] == [
+    "The whole stage", "KSh 100,000", "Pay with the orders before 1 Jun 2027", "KSh 31,000",
+    "Have in hand on 1 Jun 2027", "KSh 69,000",
   ]
   tab.click("Copy as a message")
   expect tab.copied() == """

@@ -28,6 +28,8 @@
   font-weight: 700;
 }
 
+.buying { margin: 0; display: flex; align-items: center; gap: 0.5rem; font-weight: 600; }
+
 .steps { list-style: none; margin: 0; padding: 0; }
 .steps li {
   display: grid;
@@ -57,7 +59,7 @@
 }
 .straight-on { padding-block: 0.6rem; border-inline-start-style: solid; }
 .pause.wet { color: var(--rain-ink); border-color: currentColor; }
-:is(.pause, .pinned, .finishes, .move-note) :global(svg) { flex: none; }
+:is(.pause, .buying, .pinned, .finishes, .move-note) :global(svg) { flex: none; }
 
 .move-note {
   display: flex;

@@ -59,7 +59,15 @@ view PinnedWork(house: House) {
 // On a bare plot, there's nothing yet to sit through the rains.
 view PauseNote(pause: Pause, is_bare: Bool) {
   <p class="pause" class.wet={pause.rainy_days > 0}>
-    <Icon name={if pause.rainy_days > 0 { icons.cloud_rain } else { icons.piggy_bank }}/>
+    <Icon
+      name={if pause.rainy_days > 0 {
+        icons.cloud_rain
+      } else if pause.reason is :delivery {
+        icons.truck
+      } else {
+        icons.piggy_bank
+      }}
+    />
     <span>
       "Pause {wording.duration(pause.days)} {pause.reason.label}."
       if not pause.sheltered.is_empty() {
@@ -95,6 +103,9 @@ view StageCard(house: House, summary: StageReport) {
         </small>
       </p>
     </header>
+    if summary.buying_starts is some(day) {
+      <p class="buying"><Icon name={icons.truck}/>"Buying starts on {wording.date(day)}"</p>
+    }
     <ul class="steps">
       for step in stage.steps key step.job.id {
         <li>
