@@ -40,6 +40,7 @@ pub fn move_obstacle(house: House) -> MoveObstacle {
 fn money_obstacle(house: House, ruled_out: [JobId]) -> MoveObstacle {
   // Open work is covered whichever rooms come first, which can change which are the cheapest.
   covering = dependencies.commitments(house, house.standing_open().filter_map(job => job.cover()))
+  if ruled_out.any(id => covering.has(id)) { return :impossible_job }
   bundles = dependencies.bundles(house, ruled_out: ruled_out)
   costs = first_rooms.candidates(house, bundles).map(rooms => {
     work = first_rooms.work_for(house, rooms).union(covering)

@@ -2,7 +2,7 @@ import ./materials
 import ./planner/planner
 import ./rules/calendar { Date, Rains }
 import ./rules/changes
-import ./rules/house { Days, Income, Lot, LotId, Pin, Quantity, Shillings }
+import ./rules/house { Days, DeliveryDays, Income, Lot, LotId, Pin, Quantity, Shillings }
 import ./rules/samples { cottage }
 
 data Figures { days: Days, labour: Shillings, quantity: Quantity, pin: Pin? }
@@ -14,6 +14,7 @@ test "any house that a file may hold has figures that can be worked out" (
   rains: Rains,
   jobs: [Figures; 4],
   lots: [(Quantity, Date)?; 2],
+  delivery_days: [DeliveryDays?; 2],
 ) {
   set_time_limit(120s)
   var house = House {
@@ -26,6 +27,7 @@ test "any house that a file may hold has figures that can be worked out" (
   }
 
   house.materials[1].price = sums[2]
+  for index, days in delivery_days { house.materials[index].delivery_days = days else 0 }
   for index, Figures { days, labour, quantity, pin } in jobs {
     house.jobs[index] = Job { ..house.jobs[index], days, labour, pin }
     for edit use in house.jobs[index].uses { use.quantity = quantity }

@@ -9,8 +9,11 @@ import ../rules/house {
   House, Income, Job, JobId, Lot, LotId, Material, MaterialId, Needs, Pin, Repeat, Room, RoomId,
   Use,
 }
+import ../rules/plan { approve }
 import ../rules/samples { cottage, date, income, job }
 import ../rules/schedule { Schedule }
+import ../rules/shopping
+import ../rules/stage { Stage }
 import ../scene
 import ./first_rooms
 import ./planner
@@ -137,6 +140,15 @@ fn with_lots(take house: House, seeds: [LotSeed]) -> House {
   house
 }
 
+// The stone never spoils, and takes longest. The others may outlast their shelf lives.
+fn with_deliveries(take house: House, picks: [Pick]) -> House {
+  for index, pick in picks {
+    house.materials[index].delivery_days = pick * [4, 10, 2][index]
+  }
+
+  house
+}
+
 // Drawn marks often make a ring, which leaves little to plan. These ones can't.
 fn without_rings(take house: House) -> House {
   for edit it in house.jobs {
@@ -250,7 +262,7 @@ fn live_through(schedule: Schedule) {
 
             oldest_good = bags.find_where(
               bag => bag.material.id == use.material
-                and bag.bought <= step.from
+                and bag.bought + bag.material.delivery_days <= step.from
                 and bag.is_good_on(day)
             )
             _ = bags.remove(oldest_good else panic("there's none that's fresh"))
@@ -330,7 +342,8 @@ test "with steady money and cement that keeps, only a ring stops a job or the mo
     .same_as(reached.filter(id => not house.is_done(id)))
   left_out = report.left_out(plan)
   for it in house.jobs {
-    expect obstacles.why_left_out(house, it, left_out).contains("in a ring") == not reached.has(it.id)
+    expect obstacles.why_left_out(house, it, left_out).contains("in a ring")
+      == not reached.has(it.id)
   }
 
   rooms = house.rooms.map(room => room.id).filter(id => {
@@ -608,4 +621,112 @@ fn standing_rooms(house: House) -> List<RoomId> {
 // The plan's first day, if the family can already live in the house.
 fn moved_on(house: House) -> Day? {
   if house.would_meet_needs(standing_rooms(house)) { house.first_day() } else { none }
+}
+
+// The materials are dear either way, so that it matters when they're paid for.
+fn slow_house(seed: Seed, lots: [LotSeed], days: [Pick]) -> House {
+  with_deliveries(with_lots(without_rings(house_from(seed)), lots), days)
+}
+
+test "with deliveries too, every proposal is approved and can be lived through" (
+  seed: Seed,
+  lots: [LotSeed; 5],
+  days: [Pick; 3],
+) {
+  set_time_limit(120s)
+  house = slow_house(seed, lots[..each(0, 5)], days)
+  match planner.outlook(house) {
+    :planned(plan) => {
+      live_through(plan.schedule)
+      expect report.balances(plan).all(it => it.amount >= 0)
+    }
+    :in_danger(_) => expect not house.standing_open().is_empty()
+    :refused(breach) => panic("the proposal breaks the rule on {breach.name}")
+  }
+}
+
+test "a load keeps its usual day or is bought just in time, and is split only if it would spoil" (
+  seed: Seed,
+  lots: [LotSeed; 2],
+  days: [Pick; 3],
+) {
+  set_time_limit(120s)
+  house = slow_house(Seed { ..seed, monthly: 9 }, lots, days)
+  :planned(plan) = planner.outlook(house) else return
+  for stage in plan.schedule.stages {
+    usual = shopping.purchases(with_deliveries(house, [0, 0, 0]), stage)
+
+    // The day of each load, by its material and its usual day.
+    var loads = Map<(MaterialId, Day), Day>()
+    for index, purchase in shopping.purchases(house, stage) {
+      (material, step, usual_day) = (purchase.supply.material, purchase.step, usual[index].day)
+      is_in_time = usual_day + material.delivery_days <= step.from
+      own_day = if is_in_time { usual_day } else { step.from - material.delivery_days }
+      edit day = loads.get_or_insert((material.id, usual_day), own_day)
+      if step.from + step.job.days - day > (material.shelf_life else 9_999) { day = own_day }
+      expect purchase.day == day
+    }
+  }
+}
+
+test "with no rains, no stage could begin a day sooner, and no pause is put down to the weather" (
+  seed: Seed,
+  days: [Pick; 3],
+) {
+  set_time_limit(120s)
+  dry = Seed { ..seed, rains: Rains { months: [] }, builds_with_rent: false }
+  house = slow_house(dry, [], days)
+  :planned(plan) = planner.outlook(house) else return
+  for index, summary in report.stages(plan) {
+    expect summary.pause_before?.reason is not some(:weather | :both)
+    sooner = Stage(summary.stage.from - 1, summary.stage.steps.map(step => step.job))
+    stages = plan.schedule.stages[..index] + [sooner]
+    expect approve(Schedule { house, stages, move: none }) fails :overlap | :money | :dates
+      | :delivery
+  }
+}
+
+test "with deliveries, the sum that's missing for a cover is enough, and exact if no lot can spoil" (
+  seed: Seed,
+  lots: [LotSeed; 3],
+  days: [Pick; 3],
+) {
+  set_time_limit(120s)
+  can_spoil = each(true, false)
+  var house = slow_house(Seed { ..seed, savings: 0, rains: cottage().rains }, lots, days)
+  house.jobs[7].pin = Pin { cost: 0 }
+  house.jobs[7].covered_by = JobId(1)
+  if not can_spoil { house = never_spoiling(house) }
+  missing = match planner.outlook(house) {
+    :in_danger(:short_of_money(_, cost, in_hand)) => cost - in_hand
+    :in_danger(:short_sooner(_, _, amount, _)) => amount
+    :in_danger(_) => {
+      expect planner.outlook(House { ..house, savings: 9_000_000 }) is :in_danger(_)
+      return
+    }
+    else => return
+  }
+
+  expect missing > 0
+  :planned(plan) =
+    planner.outlook(House { ..house, savings: missing }) else panic("there's still no plan")
+  live_through(plan.schedule)
+  expect can_spoil or planner.outlook(House { ..house, savings: missing - 1 }) is :in_danger(_)
+}
+
+test "with deliveries, the sum that's missing for a move is enough, and exact if no lot can spoil" (
+  seed: Seed,
+  lots: [LotSeed; 5],
+  days: [Pick; 3],
+) {
+  set_time_limit(120s)
+  can_spoil = each(true, false)
+  modest = Seed { ..seed, needs: (0, false, false) }
+  var house = without_shared_needs(slow_house(modest, lots, days))
+  for edit it in house.incomes { (it.repeat, it.until) = (:once, none) }
+  if not can_spoil { house = never_spoiling(house) }
+  if planner.outlook(house) is not :planned(_) or has_a_move(house) { return }
+  :short_by(missing) = obstacles.move_obstacle(house) else return
+  expect has_a_move(House { ..house, savings: house.savings + missing })
+  expect can_spoil or not has_a_move(House { ..house, savings: house.savings + missing - 1 })
 }

@@ -154,3 +154,12 @@ test "a cover that relies on the site needs its money while its lot is still goo
     == :in_danger(:short_sooner(day("2027-04-01"), 37_000, 1_000, day("2027-03-21")))
   expect stages_of(House { ..house, savings: 37_000 })[0] == "1 – 10 Mar 2027: Roof: 37,000"
 }
+
+test "nor is a sum named if the open work's cover would come too late for its lot" {
+  // The hut needs none of the cottage's jobs, but the open walls are covered first.
+  var house = with_delivery(open_walls(0, 30), cement, 21)
+  (house.lots, house.rains.months) = ([bags(3, "2027-03-01")], [])
+  for edit it in house.jobs { it.can_wait = true }
+  house.jobs.push(job(5, "Hut", 5, 20_000))
+  expect stages_of(house).is_empty() and obstacles.move_obstacle(house) == :impossible_job
+}
