@@ -1,8 +1,8 @@
 // What the Plan tab says about loads that take time to deliver.
 import test_tabs { BrowserTab, css, open_tab }
 import ./pages { headline, open_with, stage_dates }
-import ./planner/with_deliveries { slow_cottage }
-import ./rules/house { House, Use }
+import ./planner/with_deliveries { slow_cottage, tempted_by_bags }
+import ./rules/house { House, Income, Use }
 import ./rules/samples { bags, date, income, stone, stones }
 import ./views/materials_dialog { from_march }
 
@@ -58,6 +58,19 @@ test "a pause for money or the weather isn't put down to a delivery alone" {
   expect pauses(House { ..house, savings: 31_000 }) == ["Pause 4 weeks to save up."]
   expect pauses(House { ..house, savings: 200_000, start: date("2027-04-01") })[0]
     .starts_with("Pause 9 weeks for drier weather.")
+}
+
+test "a stage that's held back for a later one's order says so" {
+  incomes: List<Income> = [
+    income(40_000, "2027-06-01", :once),
+    Income { ..income(90_000, "2027-08-01", :once), id: 2 },
+  ]
+
+  tab = open_with(House { ..tempted_by_bags(), incomes })
+  expect stage_dates(tab)[..2] == ["1 – 21 Jun 2027", "1 Aug – 4 Sep 2027"]
+  expect tab.texts(css(".buying")) == ["Buying starts on 3 May 2027"]
+  expect tab.texts(css(".pause"))[0]
+    == "Pause 5 months to leave the money for a later stage's order."
 }
 
 test "a load that's bought during an earlier stage is on its own stage's card and list alone" {

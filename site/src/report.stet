@@ -18,6 +18,7 @@ pub table Reason  | label: Str {
   both            | "to save up, and then for drier weather"
   delivery        | "for a delivery"
   saving_to_order | "to save up, and then for a delivery"
+  later_order | "to leave the money for a later stage's order"
 }
 
 pub data Pause {
@@ -59,11 +60,11 @@ pub fn stages(plan: Plan) -> List<StageReport> {
   }
 
   // A pause is put down to the weather or a delivery alone just if the money for this stage and
-  // those before it is there as the pause begins.
+  // those before it is there as the pause begins, and the planner didn't hold it back.
   claim every index, it in result {
     if it.pause_before is some(pause) {
       (pause.reason is :weather | :delivery)
-        == (plan.schedule.stages[..index + 1].sum(stage => price_of(plan.schedule.house, stage))
+        == (not plan.schedule.held_back.has(it.stage.from) and plan.schedule.stages[..index + 1].sum(stage => price_of(plan.schedule.house, stage))
           <= received_by(plan.schedule.house, plan.schedule.move?.day, it.stage.from - pause.days))
     }
   }
@@ -103,7 +104,9 @@ pub fn stages(plan: Plan) -> List<StageReport> {
     total_cost += cost
     ahead = shopping.paid_ahead(house, stage)
     waits_for_load = is_ordered_at_once(house, payments, earlier_outlays, ahead)
-    reason: Reason = if funds.total_by(payments, free_from) >= total_cost {
+    reason: Reason = if schedule.held_back.has(stage.from) {
+      :later_order
+    } else if funds.total_by(payments, free_from) >= total_cost {
       if waits_for_load { :delivery } else { :weather }
     } else if funds.total_by(payments, stage.from - 1) >= total_cost {
       if waits_for_load { :saving_to_order } else { :both }

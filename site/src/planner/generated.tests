@@ -730,3 +730,17 @@ test "with deliveries, the sum that's missing for a move is enough, and exact if
   expect has_a_move(House { ..house, savings: house.savings + missing })
   expect can_spoil or not has_a_move(House { ..house, savings: house.savings + missing - 1 })
 }
+
+test "with deliveries too, the move is never later than it would be with no lots" (
+  seed: Seed,
+  lots: [LotSeed; 5],
+  days: [Pick; 3],
+) {
+  set_time_limit(120s)
+  house = slow_house(seed, lots, days)
+  :planned(bare) = planner.outlook(House { ..house, lots: [] }) else return
+  :planned(plan) = planner.outlook(house) else panic("there's no plan")
+  if bare.schedule.move is some(usual) {
+    expect plan.schedule.move is some(move) and move.day <= usual.day
+  }
+}

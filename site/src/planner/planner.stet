@@ -40,20 +40,45 @@ type Draft {
   stages: List<Stage> = [],
   move: Move? = none,
   usual_starts: Map<JobId, Day> = Map(),
+  held_back: List<Day> = [],
 }
 
 // A job that relies on the site may find its lot spoiled or used up by its turn. That only shows
 // once it has a date, so it's then ruled out, and the house is planned again.
 fn propose(house: House) -> Schedule {
-  usual_starts = if house.lots.is_empty() { Map<JobId, Day>() } else { starts_without_lots(house) }
+  usual = if house.lots.is_empty() { none } else { without_lots(house) }
   var ruled_out = List<JobId>()
   loop {
-    var draft = Draft(house, ruled_out: ruled_out)
-    draft.usual_starts = usual_starts
-    if draft.cover_open_work() and draft.reach_move() { draft.finish_the_rest() }
-    ruled_out.push(draft.unsupplied_job()
-      else return Schedule { house, stages: draft.stages, move: draft.move })
+    draft = draft_for(house, ruled_out, usual)
+    ruled_out.push(draft.unsupplied_job() else return Schedule {
+      house,
+      stages: draft.stages,
+      move: draft.move,
+      held_back: draft.held_back,
+    })
   }
+}
+
+fn draft_for(house: House, ruled_out: [JobId], usual: Draft?) -> Draft {
+  var draft = Draft(house, ruled_out: ruled_out)
+  steps = (usual?.stages else []).flat_map(stage => stage.steps)
+  draft.usual_starts = Map.of(steps, step => (step.job.id, step.from))
+  var goes_on = draft.cover_open_work() and draft.reach_move()
+
+  // A stage that a lot lets begin sooner can take the money for a later stage's order.
+  if house.has_deliveries()
+      and usual is some(bare)
+      and bare.move is some(move)
+      and move.day < (draft.move?.day else Int.max_value()) {
+    var other = Draft(house, ruled_out: ruled_out)
+    if other.keep_up_with(bare.stages) {
+      other.move_into(move.rooms)
+      (draft, goes_on) = (other, true)
+    }
+  }
+
+  if goes_on { draft.finish_the_rest() }
+  draft
 }
 
 fn Draft.unsupplied_job(self) -> JobId? {
@@ -66,11 +91,11 @@ fn Draft.unsupplied_job(self) -> JobId? {
   none
 }
 
-// When each job before the move would begin, if there were nothing on the site.
-fn starts_without_lots(house: House) -> Map<JobId, Day> {
+// The plan up to the move, if there were nothing on the site.
+fn without_lots(house: House) -> Draft? {
   var draft = Draft(House { ..house, lots: [] })
-  _ = (draft.cover_open_work() and draft.reach_move()) catch _ { return Map() }
-  Map.of(draft.stages.flat_map(stage => stage.steps), step => (step.job.id, step.from))
+  _ = (draft.cover_open_work() and draft.reach_move()) catch _ { return none }
+  draft
 }
 
 fn Draft.new(house: House, ruled_out: [JobId] = []) -> Draft {
@@ -119,6 +144,21 @@ fn Draft.build(edit self, order: [Bundle]) -> ignorable Bool {
   bookings = @site.book(bursts)
   for index, booking in bookings { @add_stage(bursts[index], booking.from) }
   bookings.size == bursts.size
+}
+
+// Adds the same work as these stages, each no later than its own, and says whether it could. A stage
+// only begins sooner if the rest can still keep their days.
+fn Draft.keep_up_with(edit self, stages: [Stage]) -> Bool {
+  booked = stages.map(stage => (Burst(@house, stage.steps.map(step => step.job)), stage.from))
+  if not @site.can_keep(booked) { return false }
+  for index, (burst, usual) in booked {
+    soonest = min(usual, @site.start_for(burst) else usual)
+    is_harmless = @site.can_keep([(burst, soonest)] + booked[index + 1..])
+    if not is_harmless { @held_back.push(usual) }
+    @add_stage(burst, if is_harmless { soonest } else { usual })
+  }
+
+  true
 }
 
 // Work that's already open can't wait for a dry season, so its cover begins as soon as it's paid

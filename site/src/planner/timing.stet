@@ -194,13 +194,24 @@ pub fn Site.build(edit self, burst: Burst, from: Day) {
 
 // Where no start is dry, a burst that's paid for sooner can be given a later one than it would
 // have had. So it keeps its usual start if it can, and a lot never holds up the move.
-fn Site.start_for(self, burst: Burst) -> Day? {
+pub fn Site.start_for(self, burst: Burst) -> Day? {
   found = try @paid_start(burst, day => burst.driest_start(@rains, day))
   if burst.usual_start is some(usual) and usual < found and @can_begin(burst, usual) {
     return usual
   }
 
   found
+}
+
+// Whether each of these bursts can begin on its day.
+pub fn Site.can_keep(self, booked: [(Burst, Day)]) -> Bool {
+  var site = copy self
+  for (burst, from) in booked {
+    if not site.can_begin(burst, from) { return false }
+    site.build(burst, from)
+  }
+
+  true
 }
 
 // `left` is how much of each lot there is once the burst is done.

@@ -1,7 +1,7 @@
 // Plans for houses whose materials take time to deliver, as worked out by hand.
 import ../obstacles
 import ../report
-import ../rules/house { House, Job, Pin, Use }
+import ../rules/house { House, Job, JobId, Pin, Use }
 import ../rules/samples {
   bags, cement, cottage, date, day, income, job, stone, stones, with_delivery,
 }
@@ -162,4 +162,45 @@ test "nor is a sum named if the open work's cover would come too late for its lo
   for edit it in house.jobs { it.can_wait = true }
   house.jobs.push(job(5, "Hut", 5, 20_000))
   expect stages_of(house).is_empty() and obstacles.move_obstacle(house) == :impossible_job
+}
+
+// With no bags on the site, the 40,000 in hand can't pay for the foundation. So it orders the
+// stone.
+pub fn tempted_by_bags() -> House {
+  var house = House {
+    ..slow_cottage(40_000, days: 90),
+    incomes: [income(200_000, "2027-06-01", :once)],
+    lots: [bags(20, "2027-01-01")],
+  }
+
+  (house.materials[0].shelf_life, house.jobs[0].labour) = (365, 25_000)
+  house
+}
+
+test "a lot doesn't put off the move by letting a stage take the money for a later order" {
+  house = tempted_by_bags()
+  expect move_of(House { ..house, lots: [] }) == "27 Jul 2027"
+  expect stages_of(house)[0] == "1 Jun – 26 Jul 2027: Foundation, Walls, Roof: 125,000"
+  expect stone_loads(house) == ["1: 620 on 24 Mar 2027"] and move_of(house) == "27 Jul 2027"
+}
+
+test "a lot can put off the move where it lets one early load last for more jobs" {
+  var house = House {
+    ..slow_cement(2_000, 10),
+    start: date("2027-01-20"),
+    incomes: [income(50_000, "2027-02-01", :once)],
+  }
+
+  house.materials[0].shelf_life = 35
+  house.jobs = List.filled_by(3, id => Job {
+    ..job(id, "Job {id}", [5, 5, 20][id], 0),
+    uses: [Use { material: cement, quantity: [1, 1, 50][id] }],
+    covered_by: if id < 2 { JobId(2) } else { none },
+  })
+
+  // The first job's load won't last for the third, whose 50 bags can wait for their money.
+  expect move_of(house) == "3 Mar 2027"
+
+  // The second job's load will, so they're bought with it.
+  expect move_of(House { ..house, lots: [bags(1, "2027-01-20")] }) == "8 Mar 2027"
 }

@@ -162,6 +162,8 @@ pub fn House.use_by(self, lot: Lot) -> Day? {
   @material(lot.material)?.use_by(calendar.day_of(lot.bought))
 }
 
+pub fn House.has_deliveries(self) -> Bool { @materials.any(it => it.delivery_days > 0) }
+
 pub fn House.is_done(self, id: JobId) -> Bool { @jobs.any(job => job.id == id and job.is_done()) }
 
 // What has to be finished before this job begins: all that it rests on, and all that it covers.

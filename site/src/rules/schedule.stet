@@ -11,7 +11,13 @@ import ./stock { Portion }
 // The day that the family stops renting, and the rooms that it moves into.
 pub data Move { day: Day, rooms: List<RoomId> }
 
-pub data Schedule { house: House, stages: List<Stage>, move: Move? }
+pub data Schedule {
+  house: House,
+  stages: List<Stage>,
+  move: Move?,
+  // The first day of each stage that waits so as to leave the money for a later stage's order.
+  held_back: List<Day> = [],
+}
 
 pub fn Schedule.payments(self) -> List<Payment> { funds.payments(@house, @move?.day) }
 

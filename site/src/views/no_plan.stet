@@ -81,7 +81,7 @@ pub view DangerNotice(house: House, danger: Danger) {
           "It can't be covered while {reason}"
         } else {
           "Covering it takes a job that lasts longer than its materials keep"
-          if house.materials.any(it => it.delivery_days > 0) { ", counting their delivery" }
+          if house.has_deliveries() { ", counting their delivery" }
           ". Split that into shorter jobs."
         }
       </p>
