@@ -1,7 +1,8 @@
 // Which jobs need which, and so where a stage is able to end.
+import ../rules/calendar { Day }
 import ../rules/house { House, Job, JobId }
 import ../rules/stage { can_stay_fresh, spoils_too_soon }
-import ../rules/stock
+import ../rules/stock { Pile }
 
 // These jobs and all that they commit the family to: what comes before them, what has to cover
 // them, and so on from those. Finished jobs are left out.
@@ -47,9 +48,12 @@ pub fn relies_on_site(house: House, job: Job) -> Bool {
 
 // Whether a job's materials would last for it, if it came first and had its pick of the lots.
 pub fn could_be_supplied(house: House, job: Job) -> Bool {
-  if not relies_on_site(house, job) { return true }
-  var piles = stock.piles_of(house)
-  bought = stock.draw(edit piles, job.uses, house.first_day() + job.days - 1).bought
+  not relies_on_site(house, job)
+    or is_supplied_from(house, stock.piles_of(house), job, house.first_day())
+}
+
+pub fn is_supplied_from(house: House, take piles: List<Pile>, job: Job, from: Day) -> Bool {
+  bought = stock.draw(edit piles, job.uses, from + job.days - 1).bought
   can_stay_fresh(house, job) and spoils_too_soon(house, job, bought) is none
 }
 

@@ -50,12 +50,12 @@ fn propose(house: House) -> Schedule {
   var ruled_out = List<JobId>()
   loop {
     draft = draft_for(house, ruled_out, usual)
-    ruled_out.push(draft.unsupplied_job() else return Schedule {
-      house,
-      stages: draft.stages,
-      move: draft.move,
-      held_back: draft.held_back,
-    })
+    unsupplied = draft.unsupplied_jobs()
+    if unsupplied.is_empty() {
+      return Schedule { house, stages: draft.stages, move: draft.move, held_back: draft.held_back }
+    }
+
+    ruled_out.append(unsupplied)
   }
 }
 
@@ -81,14 +81,22 @@ fn draft_for(house: House, ruled_out: [JobId], usual: Draft?) -> Draft {
   draft
 }
 
-fn Draft.unsupplied_job(self) -> JobId? {
-  for stage in @stages {
-    if stage.steps.first_where(step => not step.gets_fresh_loads(@house)) is some(step) {
-      return step.job.id
-    }
+// The first job that comes too late for its lot. To save a round of planning for each, this also
+// gives the later jobs that would be too late even in its place.
+fn Draft.unsupplied_jobs(self) -> List<JobId> {
+  steps = @stages.flat_map(stage => stage.steps)
+  at = steps.find_where(step => not step.gets_fresh_loads(@house)) else return []
+  first = steps[at].job.id
+  var piles = stock.piles_of(@house), from = @house.first_day()
+  for step in steps[..at] {
+    if dependencies.commitments(@house, [step.job.id]).has(first) { continue }
+    stock.draw(edit piles, step.job.uses, step.to() - 1)
+    from = step.to()
   }
 
-  none
+  [first] + steps[at + 1..]
+    .filter(step => not dependencies.is_supplied_from(@house, piles, step.job, from))
+    .map(step => step.job.id)
 }
 
 // The plan up to the move, if there were nothing on the site.

@@ -115,6 +115,15 @@ test "a job that comes too late for its lot is left out, and doesn't hold up the
   expect stages_of(house) == ["1 – 5 Feb 2027: Fence: 20,000"]
 }
 
+test "what a job that's left out would have taken goes to the next that relies on the site" {
+  // The walls would take 10 of the 12 bags, and leave too few for their roof.
+  var house = House { ..slow_cement(200_000, 29), lots: [bags(12, "2027-01-01")] }
+  (house.jobs[0].pin, house.jobs[1].days) = (Pin { cost: 0 }, 5)
+  uses: List<Use> = [Use { material: cement, quantity: 7 }]
+  house.jobs += [5, 6].map(id => Job { ..job(id, "Step {id}", 2, 100), uses, can_wait: true })
+  expect stages_of(house) == ["1 – 2 Jan 2027: Step 5: 100"]
+}
+
 test "no sum is said to be missing for a move that would come too late for its lot" {
   var house = House { ..slow_cement(0, 6), incomes: [], lots: [bags(30, "2027-01-01")] }
   expect obstacles.move_obstacle(house) == :impossible_job
