@@ -113,7 +113,7 @@ spec fn entry_for(line: Line) -> [u8] {
     + (if material.delivery_days == 0 {
       "".bytes
     } else {
-      ", to arrive on {wording.date(line.day + material.delivery_days)}".bytes
+      ", to arrive on ".bytes + wording.spelled(line.day + material.delivery_days)
     })
     + "\n".bytes
 }
@@ -126,14 +126,15 @@ pub fn as_message(house: House, number: Int, stage: Stage) -> Text {
   var message = "{house.name}: materials for stage {number}\n"
   for delivery in deliveries(house, stage) {
     message.add("\nBuy on {wording.date(delivery.day)}\n")
-    for line in delivery.lines {
-      message.add(
-        "- {line.material.name}: {amount(line.material, line.quantity)}, {shillings(line.cost())}"
-      )
-      if line.arrival() is some(day) { message.add(", to arrive on {wording.date(day)}") }
-      message.add("\n")
-    }
+    for line in delivery.lines { message.add(entry(line)) }
   }
 
   message
+}
+
+fn entry(line: Line) -> Text {
+  claim result == entry_for(line)
+
+  arrival = if line.arrival() is some(day) { ", to arrive on {wording.date(day)}" } else { "" }
+  "- {line.material.name}: {amount(line.material, line.quantity)}, {shillings(line.cost())}{arrival}\n"
 }

@@ -6,7 +6,7 @@ import ./rules/house { House, Job, Room }
 import ./rules/money_due { received_by }
 import ./rules/plan { Plan }
 import ./rules/rain_warning { gets_wet_in, rained_on, relies_on_shelter, sheltered_between }
-import ./rules/schedule { spent_by }
+import ./rules/schedule { Schedule, spent_by }
 import ./rules/shopping { is_first_day_ahead }
 import ./rules/stage { Stage, price_of }
 import ./rules/stock
@@ -18,7 +18,7 @@ pub table Reason  | label: Str {
   both            | "to save up, and then for drier weather"
   delivery        | "for a delivery"
   saving_to_order | "to save up, and then for a delivery"
-  later_order | "to leave the money for a later stage's order"
+  later_order     | "to leave the money for a later stage's order"
 }
 
 pub data Pause {
@@ -54,7 +54,6 @@ pub fn stages(plan: Plan) -> List<StageReport> {
   }
 
   claim every it in result { it.left_over >= 0 }
-
   claim every it in result {
     is_first_day_ahead(plan.schedule.house, it.stage, it.buying_starts)
   }
@@ -64,8 +63,8 @@ pub fn stages(plan: Plan) -> List<StageReport> {
   claim every index, it in result {
     if it.pause_before is some(pause) {
       (pause.reason is :weather | :delivery)
-        == (not plan.schedule.held_back.has(it.stage.from) and plan.schedule.stages[..index + 1].sum(stage => price_of(plan.schedule.house, stage))
-          <= received_by(plan.schedule.house, plan.schedule.move?.day, it.stage.from - pause.days))
+        == (not plan.schedule.held_back.has(it.stage.from)
+          and has_money_for(plan.schedule, index, it.stage.from - pause.days))
     }
   }
 
@@ -100,6 +99,8 @@ pub fn stages(plan: Plan) -> List<StageReport> {
   var reports = List<StageReport>(), free_from = house.first_day()
   var earlier_outlays = List<Payment>(), total_cost = 0
   for index, stage in schedule.stages {
+    invariant total_cost == schedule.stages[..index].sum(it => price_of(house, it))
+
     cost = stage.cost(house)
     total_cost += cost
     ahead = shopping.paid_ahead(house, stage)
@@ -143,6 +144,11 @@ pub fn stages(plan: Plan) -> List<StageReport> {
   }
 
   reports
+}
+
+spec fn has_money_for(schedule: Schedule, index: Int, day: Day) -> Bool {
+  schedule.stages[..index + 1].sum(stage => price_of(schedule.house, stage))
+    <= received_by(schedule.house, schedule.move?.day, day)
 }
 
 // Whether some load that's bought ahead of a stage couldn't be bought a day sooner, so that the

@@ -9,8 +9,16 @@ pub fn month(number: time.Month) -> Text { time.month_names[number - 1] }
 pub fn short_month(number: time.Month) -> Text { month(number).first_bytes(3) }
 
 pub fn date(day: Day) -> Text {
+  claim result == spelled(day)
+
   it = calendar.date_of(day)
   "{it.day} {short_month(it.month)} {it.year}"
+}
+
+// The same, as the claims put it.
+pub spec fn spelled(day: Day) -> [u8] {
+  it = calendar.date_on(day)
+  decimal(it.day) + " {short_month(it.month)} ".bytes + decimal(it.year)
 }
 
 pub fn long_date(day: Day) -> Text {

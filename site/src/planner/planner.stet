@@ -94,9 +94,10 @@ fn Draft.unsupplied_jobs(self) -> List<JobId> {
     from = step.to()
   }
 
-  [first] + steps[at + 1..]
-    .filter(step => not dependencies.is_supplied_from(@house, piles, step.job, from))
-    .map(step => step.job.id)
+  [first]
+    + steps[at + 1..]
+      .filter(step => not dependencies.is_supplied_from(@house, copy piles, step.job, from))
+      .map(step => step.job.id)
 }
 
 // The plan up to the move, if there were nothing on the site.
@@ -154,8 +155,8 @@ fn Draft.build(edit self, order: [Bundle]) -> ignorable Bool {
   bookings.size == bursts.size
 }
 
-// Adds the same work as these stages, each no later than its own, and says whether it could. A stage
-// only begins sooner if the rest can still keep their days.
+// Adds the same work as these stages, each no later than its own, and says whether it could. A
+// stage only begins sooner if the rest can still keep their days.
 fn Draft.keep_up_with(edit self, stages: [Stage]) -> Bool {
   booked = stages.map(stage => (Burst(@house, stage.steps.map(step => step.job)), stage.from))
   if not @site.can_keep(booked) { return false }

@@ -369,6 +369,29 @@ pub proof fn buys_in_time(plan: Plan) {
   }
 }
 
+// Nor is anything bought before the plan's first day.
+pub proof fn buys_nothing_in_the_past(plan: Plan) {
+  claim every stage in plan.schedule.stages {
+    every purchase in shopping.purchases(plan.schedule.house, stage) {
+      time.epoch_day(plan.schedule.house.start) <= purchase.day
+    }
+  }
+}
+
+// However the stages are counted, the lists never ask for money that hasn't come.
+pub proof fn can_pay_for_its_lists(plan: Plan, day: Day) {
+  claim plan.schedule.stages.sum(stage => shopping.bought_by(plan.schedule.house, stage, day))
+    <= received_by(plan.schedule.house, plan.schedule.move?.day, day)
+
+  house = plan.schedule.house
+  prove every stage in plan.schedule.stages {
+    shopping.bought_by(house, stage, day) <= shopping.paid_by(house, stage, day)
+  }
+
+  prove plan.schedule.stages.sum(stage => shopping.bought_by(house, stage, day))
+    <= spent_by(plan.schedule, day)
+}
+
 // No stage has another step for this step's job.
 pub proof fn is_only_step(plan: Plan, stage: Stage, step: Step, other: Stage) {
   require plan.schedule.stages.has(stage) and stage.steps.has(step)

@@ -153,7 +153,10 @@ fn purchases_for(house: House, stage: Stage, step: Step) -> List<Purchase> {
 // counts on its own day. All the rest counts on the stage's first, so it can't stall for lack of
 // money.
 pub spec fn paid_by(house: House, stage: Stage, day: Day) -> Int {
-  if stage.from <= day { return price_of(house, stage) }
+  if stage.from <= day { price_of(house, stage) } else { bought_by(house, stage, day) }
+}
+
+pub spec fn bought_by(house: House, stage: Stage, day: Day) -> Int {
   purchases(house, stage)
     .sum(it => if it.day <= day { it.supply.material.price * it.supply.quantity } else { 0 })
 }

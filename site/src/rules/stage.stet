@@ -97,8 +97,7 @@ pub spec fn fits_shelf_lives(house: House, job: Job) -> Bool {
 // just in time.
 pub fn spoils_too_soon(house: House, job: Job, bought: [Use]) -> Material? {
   house.supplies(bought)
-    .first_where(it => not it.material.keeps_for(it.material.delivery_days + job.days))
-    ?.material
+    .first_where(it => not it.material.keeps_for(it.material.delivery_days + job.days))?.material
 }
 
 pub fn Step.gets_fresh_loads(self, house: House) -> Bool {
@@ -123,8 +122,7 @@ pub fn too_slow_for(house: House, step: Step) -> Material? {
   claim (result is none) == has_time_for_delivery(house, step)
 
   house.supplies(step.sources.bought)
-    .first_where(it => house.first_day() + it.material.delivery_days > step.from)
-    ?.material
+    .first_where(it => house.first_day() + it.material.delivery_days > step.from)?.material
 }
 
 // The same, as the claims put it.

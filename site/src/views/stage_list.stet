@@ -60,13 +60,15 @@ view PinnedWork(house: House) {
 view PauseNote(pause: Pause, is_bare: Bool) {
   <p class="pause" class.wet={pause.rainy_days > 0}>
     <Icon
-      name={if pause.rainy_days > 0 {
-        icons.cloud_rain
-      } else if pause.reason is :delivery {
-        icons.truck
-      } else {
-        icons.piggy_bank
-      }}
+      name={
+        if pause.rainy_days > 0 {
+          icons.cloud_rain
+        } else if pause.reason is :delivery {
+          icons.truck
+        } else {
+          icons.piggy_bank
+        }
+      }
     />
     <span>
       "Pause {wording.duration(pause.days)} {pause.reason.label}."
