@@ -103,6 +103,13 @@ test "a bad delivery time saves nothing, an empty one means none, and undo outla
   expect list_of(tab, 2)[..3] == ["Buy on 25 May 2027", "Stone Arrives 1 Jun 2027", "620 × piece"]
 }
 
+test "a plan asks to be brought up to date once a day for buying has gone by" {
+  var house = House { ..slow_cottage(200_000, pinned: 1), start: date("2027-03-01") }
+  house.rains.months.clear()
+  expect not open_with(house).is_visible("Replan from today")
+  expect open_with(House { ..house, start: date("2027-02-28") }).is_visible("Replan from today")
+}
+
 test "the untouched example moves in when it did, and buys nothing ahead" {
   tab = open_tab("/")
   expect headline(tab) == "Move in on 7 April 2028" and stage_dates(tab).size == 8

@@ -11,6 +11,7 @@ import ./planner/planner
 import ./rules/calendar { Date, Day }
 import ./rules/changes
 import ./rules/house { House }
+import ./rules/shopping
 import ./rules/stage { Stage }
 
 var opened_on = today()
@@ -65,11 +66,11 @@ task follow_the_date {
   }
 }
 
-// A month has gone by, or the first stage should already have begun.
+// A month has gone by, or the first stage, or the buying for any, should already have begun.
 pub live is_out_of_date = {
   now = calendar.day_of(@date_now)
   now > @house.first_day() + 30
-    or (@outlook is :planned(plan) and plan.schedule.stages.any(it => it.from < now))
+    or @stages.any(stage => (shopping.first_day_ahead(@house, stage) else stage.from) < now)
 }
 
 pub live can_undo = @history.can_undo()
