@@ -1,5 +1,5 @@
 import clock { FakeClock }
-import test_tabs { css, open_tab }
+import test_tabs { BrowserTab, css, open_tab }
 import ./example
 import ./pages { enter, headline, open_with }
 import ./planner/with_lots { stockpiled_example }
@@ -37,9 +37,26 @@ test "a family goes from an empty page to a moving day" {
   expect headline(tab) == "Move in on 31 March 2027"
 }
 
+fn slow_example() -> House {
+  var house = stockpiled_example()
+  for index, days in [2, 3, 3, 3, 7, 5, 10, 14, 0, 21, 21, 90] {
+    house.materials[index].delivery_days = days
+  }
+
+  house
+}
+
+fn open_example(version: Int) -> BrowserTab {
+  match version {
+    0 => open_tab("/")
+    1 => open_with(stockpiled_example())
+    else => open_with(slow_example())
+  }
+}
+
 test "every tab fits a small phone" {
   set_time_limit(120s)
-  tab = if each(false, true) { open_with(stockpiled_example()) } else { open_tab("/") }
+  tab = open_example(each(0..3))
   tab.resize(340, 700)
   for name in ["Rooms", "Jobs", "Prices", "Money", "Rains", "Plan"] {
     tab.click(name)
@@ -80,7 +97,7 @@ test "a compound of five houses is planned in full, and its last job can be reac
 
 test "clicking and typing at random never breaks the page" {
   set_time_limit(120s)
-  tab = if each(false, true) { open_with(stockpiled_example()) } else { open_tab("/") }
+  tab = open_example(each(0..3))
   tab.run_random_steps(120)
 }
 

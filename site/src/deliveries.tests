@@ -40,6 +40,7 @@ test "a pause that's only for a delivery says so" {
   house = slow_cottage(200_000, pinned: 1)
   expect pauses(house) == ["Pause 7 days for a delivery."]
   expect pauses(House { ..house, lots: [stones(620)] }).is_empty()
+  expect pauses(slow_cottage(200_000, days: 22)) == ["Pause 1 day for a delivery."]
 
   // The money comes two days before the foundation is finished, which can't wait, or its bags
   // spoil.

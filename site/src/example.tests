@@ -1,3 +1,4 @@
+import ./materials
 import ./planner/planner
 import ./wording
 
@@ -18,4 +19,24 @@ test "from 1 March 2027, the example has these eight stages" {
     "22 May – 3 Aug 2027", "1 Jan – 10 Mar 2028", "11 – 23 Mar 2028", "28 Mar – 6 Apr 2028",
     "5 Jun – 18 Jul 2028", "1 Jan – 13 Mar 2029", "14 Mar – 3 Apr 2029", "28 Apr – 11 May 2029",
   ]
+}
+
+test "its lists have the days and the sums that they had before there were delivery times" {
+  example = house(time.Date { year: 2027, month: 3, day: 1 })
+  :planned(plan) = planner.outlook(example) else panic("there's no plan")
+  expect plan.schedule.stages.map(stage => {
+    materials.deliveries(example, stage)
+      .map(it => "{wording.date(it.day)}: {it.lines.sum(line => line.cost())}")
+      .join(", ")
+  })
+    == [
+      "22 May 2027: 140000, 14 Jul 2027: 25500",
+      "1 Jan 2028: 259150, 27 Feb 2028: 9350",
+      "11 Mar 2028: 29250",
+      "28 Mar 2028: 12900",
+      "5 Jun 2028: 92500",
+      "1 Jan 2029: 197750, 1 Mar 2029: 9350",
+      "14 Mar 2029: 40600",
+      "28 Apr 2029: 46800",
+    ]
 }

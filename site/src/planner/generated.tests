@@ -671,14 +671,18 @@ test "a load keeps its usual day or is bought just in time, and is split only if
 
 test "with no rains, no stage could begin a day sooner, and no pause is put down to the weather" (
   seed: Seed,
+  lots: [LotSeed; 5],
   days: [Pick; 3],
 ) {
   set_time_limit(120s)
   dry = Seed { ..seed, rains: Rains { months: [] }, builds_with_rent: false }
-  house = slow_house(dry, [], days)
+  house = slow_house(dry, lots[..each(0, 5)], days)
   :planned(plan) = planner.outlook(house) else return
   for index, summary in report.stages(plan) {
     expect summary.pause_before?.reason is not some(:weather | :both)
+
+    // With lots, a stage may wait for a later one's order, and a day sooner it might take more.
+    if not house.lots.is_empty() { continue }
     sooner = Stage(summary.stage.from - 1, summary.stage.steps.map(step => step.job))
     stages = plan.schedule.stages[..index] + [sooner]
     expect approve(Schedule { house, stages, move: none }) fails :overlap | :money | :dates
