@@ -72,7 +72,8 @@ has a lot.
 **In date order, each planned job takes all that it can** from the lots that stay good through its last
 day, oldest first, and only the rest is bought. Waiting can spoil a lot, so a stage is priced for the
 dates that it really gets. No stage is put off to join another if more of any lot would then spoil. No
-work goes into the rains to save a lot, and the move is never later than it would be with no lots.
+work goes into the rains to save a lot, and the move is never later than it would be with no lots,
+but for one case under Deliveries.
 
 **The page shows** what each stage takes in its list, though not in the copied message, and beside each
 lot. Plan warns of what has spoiled by the plan's first day, or will before its last. "Still to buy",
@@ -98,16 +99,23 @@ an earlier one, but it stays on its own stage's list and in its cost. The stage'
 buying starts. What's taken from the site needs no delivery.
 
 **The money for an early load has to be there on the day that it's bought,** without taking any that an
-earlier stage needs. The rest of the stage's cost has to be there on its first day. Nothing is bought
-before the plan's first day. Work begins later where it has to, and a pause that's only for a delivery
-says so.
+earlier stage needs. The rest of the stage's cost has to be there on its first day, and its list gives
+both sums. Nothing is bought before the plan's first day. Work begins later where it has to, and a pause
+that's only for a delivery says so. A wait that the rains make longer is put down to the weather.
 
 **Shelf life runs from the day of buying, so the days of delivery use some of it.** If an early load
 wouldn't last for a later job, that job gets a load of its own, by the same rule. A job that no load
-could last for is planned only if it can take all of that material from the site.
+could last for is planned only if, on the dates that it gets, it takes all of that material from the
+site. Otherwise it goes under "Not planned yet" with that reason.
 
 **A delivery doesn't excuse leaving pinned work open in the rains.** If its cover can't be delivered for
-in time, there's no safe plan, and the page names the material.
+in time, there's no safe plan, and the page names the material. If the cover's money is needed before
+the rains begin, as for an order, the page gives that day.
+
+**A lot can let a stage begin sooner, and take the money for a later stage's order.** If that would put
+off the move, the stages up to the move are those of the house with no lots, and one that has to wait for
+such an order says so. In one case a lot can still put off the move: it supplies a perishable's first
+job, so the early load is bought later and lasts for more jobs, whose money is then needed with it.
 
 **The page doesn't track orders.** A family that has paid for something that hasn't come yet can enter
 it as a lot, and it's then taken to be there. So the plan may begin a job before that lot really comes.
@@ -119,22 +127,24 @@ The planner only proposes. Each proposal is checked before it's shown (site/src/
 ### Proved
 
 A schedule passes that check if, and only if, it keeps these rules. They're stated in terms of what
-was entered, and call none of the code that the check uses.
+was entered, and call none of the code that the check uses, except that the money rule takes each load's
+day from the materials list. What's proved of that list is further down.
 
-- **Money.** On no day has more been spent than has come in, even counting each stage's whole cost
-  on its first day. What has come in is the money in hand, each income on its own dates, and the rent
-  from the 1st of the month after the move (rules/money_due.stet). A planned job costs its labour
-  and what's bought for it, at the entered prices.
+- **Money.** On no day has more been spent than has come in. A load that's bought before its stage
+  counts on its own day, and all the rest of a stage's cost on its first day. What has come in is the
+  money in hand, each income on its own dates, and the rent from the 1st of the month after the move
+  (rules/money_due.stet). A planned job costs its labour and what's bought for it, at the entered prices.
 - **Order.** No planned job begins until each job that it rests on, and each job that it covers, is
   finished or pinned. One job is done at a time, no job is done twice, and pinned work isn't planned
   again.
 - **Dates.** No stage or move comes before the plan's first day, and no stage begins over 25 years
-  (of 365 days) after it.
+  (of 365 days) after it. No job begins before what's bought for it could have been delivered.
 - **Rain.** Every stage ends with nothing vulnerable left open. On a rainy day when nobody is
   working, nothing vulnerable is open, and that includes the wait before the first stage and all the
   time after the last. Pinned work that the family says has a temporary cover counts as covered, and
   so does work whose cover is already pinned.
-- **Shelf life.** No planned job lasts longer than its materials keep.
+- **Shelf life.** No planned job lasts longer than its materials keep, counting the days of delivery
+  for those that are bought.
 - **Lots.** What a job takes and buys is exactly what it lists. All that's taken is from the house's
   own lots, and none gives more than it holds. No job is given material that's bought after it begins,
   or that spoils before its last day.
@@ -159,15 +169,19 @@ These are proved of what goes into a plan, and of what's worked out from it:
 - **What becomes of a lot.** "From the site", and each stage's share beside a lot, are just what that
   stage takes. The rest is said to spoil if, and only if, its shelf life ends before the plan's first
   day or its last, and the date that's given is its last good day.
-- **The materials list.** What each job has to buy is bought no later than the day it begins, no
-  earlier than its stage, and within their shelf life up to its last day. The list has just those
-  amounts, under just those days.
+- **The materials list.** All that's bought for a job has arrived by the day it begins, and is within
+  its shelf life up to the job's last day. Nothing is bought before the plan's first day, or before its
+  money has come. A load is only bought before its stage so as to arrive on the very day that a job
+  there needs it, and a card's "Buying starts" is the first such day. The list has just those amounts,
+  under just those days, earliest first, and an arrival is the days to deliver after its day.
 - **The sums.** The list plus the labour is the stage's cost, which is what the money rule counts.
   What a stage "leaves" is what has come in less what has been spent, and is never below nothing. A pause
-  is put down to the weather alone if, and only if, the next stage's money is there as it begins.
+  is put down to the weather or to a delivery alone if, and only if, the money for the stages up to the
+  next is there as it begins, and the planner hasn't held that stage back for a later order. It's only
+  put down to a delivery if that stage buys something ahead. Choosing between those two is only tested.
 - **"Use by"** is the last day of the shelf life, counting the day of buying as the first. It's never
   before the last day of a job that the line is bought for.
-- **The copied message** is that list, line for line, with each amount and cost. How a date is
+- **The copied message** is that list, line for line, with each amount, cost and arrival. How a date is
   spelled in it is only tested.
 - **The rain warning.** A stage warns of a job if, and only if, rain falls on it while it's open
   during that stage. From the plan's first day on, rain falls on open work at no other time.
@@ -196,14 +210,19 @@ that the views are handed, and they trust what was entered, such as that pinned 
   job if it rests on the original.
 - That vulnerable work is put in dry months, and that the sums which are said to be missing for open
   work and for the move are enough, and exact if no lot can spoil.
-- That lots never put off the move or bring work into the rains, and that no join lets more spoil.
+- That lots never put off the move, but for the one case above, or bring work into the rains, and that
+  no join lets more spoil.
+- That a load keeps its usual day whenever that's in time, and is split only where it would spoil. That
+  a stage waits no longer for its loads than it has to, which is tried with no rains or lots.
+- That a house with no delivery times keeps its stages, dates, sums and lists.
 - What Record progress says should be left of each lot, and that an emptied lot goes.
 - That no form, undo or redo loses what another tab has saved, and that the sum which Record progress
   suggests counts no money twice.
 - That a stage only "finishes" a room that's built and covered, and that adding a room that doesn't
   count, and that the family can move in without, changes no stage, sum or date.
 - That the move is early. The planner tries the six cheapest sets of rooms that it finds, both at
-  full price and allowing for lots that can't spoil, each in three orders. An earlier day may exist.
+  full price and allowing for lots that can't spoil, each in three orders. An earlier day may exist,
+  as where a stage could wait so that a later one's load is ordered first.
 - The page's other figures, such as "Still to buy", "Still to build", "Rent saved", the chart and the
   sum in Record progress.
 - All that the page draws, and its forms, saving and undo.
@@ -218,6 +237,7 @@ that the views are handed, and they trust what was entered, such as that pinned 
 - One job is done at a time, in calendar days. A job is either finished or not begun, so split one
   that's half done.
 - A job that lasts longer than its materials keep isn't planned, nor is work that depends on it.
+- The page asks for a replan after 30 days, or once the first day of a stage or of its buying has gone by.
 - A payment dated on or before the plan's first day is taken to be part of the money in hand, and so
   is any rent saved by then.
 - Rent can go into the building from the 1st of the month after the move. "Rent saved" counts the
