@@ -126,14 +126,14 @@ The planner only proposes. Each proposal is checked before it's shown (site/src/
 
 ### Proved
 
-A schedule passes that check if, and only if, it keeps these rules. They're stated in terms of what
-was entered, and call none of the code that the check uses, except that the money rule takes each load's
-day from the materials list. What's proved of that list is further down.
+A proposal passes that check if, and only if, it keeps these rules. So every plan that's shown keeps
+them. **That doesn't make it the earliest or the driest plan, or prove that "no safe plan" is right.**
 
 - **Money.** On no day has more been spent than has come in. A load that's bought before its stage
-  counts on its own day, and all the rest of a stage's cost on its first day. What has come in is the
-  money in hand, each income on its own dates, and the rent from the 1st of the month after the move
-  (rules/money_due.stet). A planned job costs its labour and what's bought for it, at the entered prices.
+  counts on the day that its list gives, and all the rest of a stage's cost on its first day. What has
+  come in is the money in hand, each income on its own dates, and any rent that goes into the building,
+  from the 1st of the month after the move. A planned job costs its labour and what's bought for it, at
+  the entered prices.
 - **Order.** No planned job begins until each job that it rests on, and each job that it covers, is
   finished or pinned. One job is done at a time, no job is done twice, and pinned work isn't planned
   again.
@@ -142,7 +142,7 @@ day from the materials list. What's proved of that list is further down.
 - **Rain.** Every stage ends with nothing vulnerable left open. On a rainy day when nobody is
   working, nothing vulnerable is open, and that includes the wait before the first stage and all the
   time after the last. Pinned work that the family says has a temporary cover counts as covered, and
-  so does work whose cover is already pinned.
+  so does work whose cover is already pinned. Rain may still fall on open work during a stage.
 - **Shelf life.** No planned job lasts longer than its materials keep, counting the days of delivery
   for those that are bought.
 - **Lots.** What a job takes and buys is exactly what it lists. All that's taken is from the house's
@@ -163,36 +163,40 @@ These are proved of what goes into a plan, and of what's worked out from it:
   saving a job leaves pinned work resting on unfinished work, unless the house already had some. Saving
   a room, a job, a material, an income or a lot writes over nothing but the version that its form says
   it opened with, and saving a lot changes nothing but the lots.
-- **Oldest first.** Given what's on the site and a day, a job buys nothing, and takes nothing from a
-  later lot, while an earlier one that's good on that day has any left. The lots are put in order of age.
-  That each job is given its own last day, and all that the jobs before it left, is only tested.
+- **Oldest first.** Of the lots that a job is offered, it empties the older good ones before it touches
+  a newer one or buys any. That it's offered all that's left and will last for it is only tested.
 - **What becomes of a lot.** "From the site", and each stage's share beside a lot, are just what that
-  stage takes. The rest is said to spoil if, and only if, its shelf life ends before the plan's first
-  day or its last, and the date that's given is its last good day.
+  stage takes. The rest is said to spoil if, and only if, it won't keep until the plan's last day. The
+  date that's given is its last good day.
 - **The materials list.** All that's bought for a job has arrived by the day it begins, and is within
   its shelf life up to the job's last day. Nothing is bought before the plan's first day, or before its
   money has come. A load is only bought before its stage so as to arrive on the very day that a job
   there needs it, and a card's "Buying starts" is the first such day. The list has just those amounts,
   under just those days, earliest first, and an arrival is the days to deliver after its day.
 - **The sums.** The list plus the labour is the stage's cost, which is what the money rule counts.
-  What a stage "leaves" is what has come in less what has been spent, and is never below nothing. A pause
-  is put down to the weather or to a delivery alone if, and only if, the money for the stages up to the
-  next is there as it begins, and the planner hasn't held that stage back for a later order. It's only
-  put down to a delivery if that stage buys something ahead. Choosing between those two is only tested.
+  What a stage "leaves" is what has come in by its first day less what has been spent, and is never below
+  nothing.
 - **"Use by"** is the last day of the shelf life, counting the day of buying as the first. It's never
   before the last day of a job that the line is bought for.
-- **The copied message** is that list, line for line, with each amount, cost and arrival. How a date is
-  spelled in it is only tested.
+- **The copied message** is the materials list, line for line, with each amount, cost and arrival. How
+  a date is spelled in it is only tested.
 - **The rain warning.** A stage warns of a job if, and only if, rain falls on it while it's open
   during that stage. From the plan's first day on, rain falls on open work at no other time.
-- **Temporary covers.** A pause names a job if, and only if, it has a rainy day on which that job has
-  a temporary cover and its real one isn't finished.
+- **What a pause says.** It names a job if, and only if, rain falls in that pause while the job has just
+  a temporary cover. It only blames the weather or a delivery alone if the next stage's money is already
+  there, and only blames a delivery if that stage buys something ahead. The rest of its reason is only
+  tested. So is that each wait before a stage is shown as a pause, with the right length. No pause is
+  shown after the last stage.
 - **Ready rooms.** A room is only worked out to be ready, for Rooms or for the drawing, if the move
   would wait for some job for it, and all such jobs and the real covers that it waits for are
   finished by that day.
 
-The proofs are about calls that return, and rest on Stet's own calendar. They stop at the values
-that the views are handed, and they trust what was entered, such as that pinned work is really done.
+**The proofs trust what was entered:** that pinned work is done, that each lot is really on the site,
+and that the money in hand is really there. The sum that Record progress suggests doesn't take off loads
+bought for unfinished jobs, unless they're added there as lots, and the new plan would buy them again.
+
+The proofs stop short of what's drawn on the screen. They rest on Stet's own calendar, and don't show
+that the planner always gives an answer.
 
 ### Only tested
 
@@ -209,7 +213,8 @@ that the views are handed, and they trust what was entered, such as that pinned 
 - That what rested on a removed job comes to rest on what that did, and that a cover rests on a copied
   job if it rests on the original.
 - That vulnerable work is put in dry months, and that the sums which are said to be missing for open
-  work and for the move are enough, and exact if no lot can spoil.
+  work and for the move are enough, and exact if no lot can spoil. REVIEWS.md has a case of avoidable
+  rain, and one of a sum that's too low.
 - That lots never put off the move, but for the one case above, or bring work into the rains, and that
   no join lets more spoil.
 - That a load keeps its usual day whenever that's in time, and is split only where it would spoil. That
