@@ -6,8 +6,8 @@ import ../report
 import ../rules/calendar { Date, Day, Rains }
 import ../rules/changes
 import ../rules/house {
-  House, Income, Job, JobId, Lot, LotId, Material, MaterialId, Needs, Pin, Repeat, Room, RoomId,
-  Use,
+  Begun, House, Income, Job, JobId, Lot, LotId, Material, MaterialId, Needs, Pin, Repeat, Room,
+  RoomId, Use,
 }
 import ../rules/plan { approve }
 import ../rules/samples { cottage, date, income, job }
@@ -272,7 +272,8 @@ fn live_through(schedule: Schedule) {
         expect taken == step.sources.taken.flat_map(it => List.filled(it.quantity, it.lot))
       }
     } else if house.rains.months.has(calendar.date_of(day).month) {
-      expect house.jobs.all(it => not done.has(it.id) or done.has(it.covered_by else it.id))
+      standing = house.jobs.filter(it => done.has(it.id) or it.begun?.is_sheltered == false)
+      expect standing.all(it => it.covered_by.map(cover => done.has(cover)) else true)
     }
 
     expect cash >= 0
@@ -473,12 +474,47 @@ test "adding a room that doesn't count changes no stage, sum or date" (
   }
 }
 
-test "a stage warns of just the jobs that a day-by-day diary sees rain on" (seed: Seed) {
+// A job may come to rest on unfinished work after it's begun, so any marked one may be drawn.
+fn with_begun(take house: House, picks: [Pick], is_sheltered: Bool) -> House {
+  marked = house.jobs.filter(it => it.pin is none and it.covered_by is not none).map(it => it.id)
+  for edit it in house.jobs {
+    if picks.any(pick => marked.get(pick % max(1, marked.size)) == it.id) {
+      it.begun = Begun { is_sheltered }
+    }
+  }
+
+  changes.drop_idle_shelters(edit house)
+  house
+}
+
+test "with begun work too, every proposal is approved and can be lived through" (
+  seed: Seed,
+  lots: [LotSeed; 2],
+  days: [Pick; 3],
+  begun: [Pick; 2],
+) {
   set_time_limit(120s)
-  house = each(house_from(seed), without_rings(house_from(seed)))
+  drawn = each(without_rings(house_from(seed)), slow_house(seed, lots, days))
+  house = with_begun(drawn, begun, each(false, true))
+  match planner.outlook(house) {
+    :planned(plan) => live_through(plan.schedule)
+    :in_danger(_) => expect not house.standing_open().is_empty()
+    :refused(breach) => panic("the proposal breaks the rule on {breach.name}")
+  }
+}
+
+test "a stage warns of just the jobs that a day-by-day diary sees rain on" (
+  seed: Seed,
+  picks: [Pick; 2],
+  is_sheltered: Bool,
+) {
+  set_time_limit(120s)
+  ordered = without_rings(house_from(seed))
+  house = each(house_from(seed), ordered, with_begun(ordered, picks, is_sheltered))
   :planned(plan) = planner.outlook(house) else return
-  var begun = Set.of(house.jobs.filter(it => it.pin is not none).map(it => it.id))
-  var done = copy begun
+  var done = Set.of(house.jobs.filter(it => it.pin is not none).map(it => it.id))
+  var begun = copy done
+  begun.extend(house.jobs.filter(it => it.begun?.is_sheltered == false).map(it => it.id))
   for summary in report.stages(plan) {
     var wet = Set<JobId>()
     for step in summary.stage.steps {
@@ -500,9 +536,11 @@ test "a stage warns of just the jobs that a day-by-day diary sees rain on" (seed
 test "a pause names just the work whose temporary cover a day-by-day diary sees rain on" (
   seed: Seed,
   pinned: Pick,
+  begun: [Pick; 2],
 ) {
   set_time_limit(120s)
-  house = with_pins(without_rings(house_from(seed)), pinned, true)
+  with_tarpaulins = with_pins(without_rings(house_from(seed)), pinned, true)
+  house = with_begun(with_tarpaulins, begun[..each(0, 2)], true)
   :planned(plan) = planner.outlook(house) else return
   var done = Set.of(house.jobs.filter(it => it.pin is not none).map(it => it.id))
   var free_from = house.first_day()
@@ -512,7 +550,8 @@ test "a pause names just the work whose temporary cover a day-by-day diary sees 
       if house.rains.months.has(calendar.date_of(day).month) { is_wet = true }
     }
 
-    bare = house.jobs.filter(it => done.has(it.id) and not done.has(it.covered_by else it.id))
+    standing = house.jobs.filter(it => done.has(it.id) or it.begun is not none)
+    bare = standing.filter(it => not done.has(it.covered_by else it.id))
     expect (summary.pause_before?.sheltered else []) == bare.filter(_ => is_wet)
     done.extend(summary.stage.steps.map(step => step.job.id))
     free_from = summary.stage.to

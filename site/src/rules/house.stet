@@ -83,6 +83,10 @@ pub data Pin {
   is_sheltered: Bool = false,
 }
 
+// The record of a job that's begun but not finished. The page can't know how much of it is done, so
+// it's still planned whole. A temporary cover comes off when the builders go back to it.
+pub data Begun { is_sheltered: Bool = false }
+
 pub data Job {
   key id: JobId,
   name: Text,
@@ -100,6 +104,7 @@ pub data Job {
   can_wait: Bool = false,
   part: Part = :other,
   pin: Pin? = none,
+  begun: Begun? = none,
 }
 
 pub fn Job.is_done(self) -> Bool { @pin is not none }

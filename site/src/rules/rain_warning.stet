@@ -21,10 +21,16 @@ pub spec fn gets_wet_in(schedule: Schedule, job: Job, stage: Stage) -> Bool {
   any day in stage.from..stage.to { gets_wet(schedule, job, day) }
 }
 
-// Rain falls in this span on finished work that has only a temporary cover.
+// Rain falls in this span on finished or half-built work that has only a temporary cover.
 pub spec fn relies_on_shelter(schedule: Schedule, job: Job, from: Day, to: Day) -> Bool {
   cover = job.covered_by else return false
-  job.pin?.is_sheltered == true and any day in from..to {
+  is_sheltered = if job.pin is some(pin) {
+    pin.is_sheltered
+  } else {
+    job.begun?.is_sheltered == true
+  }
+
+  is_sheltered and any day in from..to {
     is_rainy(schedule.house.rains, day) and not is_finished(schedule, cover, day)
   }
 }

@@ -54,9 +54,10 @@ pub spec fn is_finished(schedule: Schedule, id: JobId, day: Day) -> Bool {
     }
 }
 
-// Whether a job has been begun as this day dawns.
+// Whether a job has been begun as this day dawns. Half-built work that's under a temporary cover
+// only counts once the builders go back to it.
 pub spec fn is_begun(schedule: Schedule, job: Job, day: Day) -> Bool {
-  job.pin is not none or any stage in schedule.stages {
+  job.pin is not none or job.begun?.is_sheltered == false or any stage in schedule.stages {
     any step in stage.steps { step.job == job and step.from < day }
   }
 }
