@@ -13,7 +13,7 @@ import ./dependencies { Bundle, workable }
 import ./first_rooms { work_for }
 import ./timing { Burst, Site }
 
-// Pinned work stands open, and no plan can cover it before the rains.
+// Pinned or begun work stands open, and no plan can cover it before the rains.
 pub type Danger =
   | short_of_money(rains_on: Day, cost: Int, in_hand: Int)
   // The money is needed before the rains are here, for the materials to be there in time.

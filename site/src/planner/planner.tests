@@ -1,4 +1,4 @@
-import ../rules/house { Job, Needs, Pin, Room }
+import ../rules/house { Begun, Job, Needs, Pin, Room }
 import ../rules/samples { cottage, day, income, job }
 
 fn schedule_of(house: House) -> Schedule {
@@ -115,4 +115,21 @@ test "a roof over pinned walls waits for the other walls that it covers, and so 
   house.jobs.push(Job { ..job(5, "Store walls", 5, 7_000), covered_by: JobId(3), can_wait: true })
   expect outlook(house) == :in_danger(:short_of_money(day("2027-04-01"), 47_000, 40_000))
   expect stages_of(House { ..house, savings: 47_000 })[0] == "2027-01-01 Store walls, Roof"
+}
+
+fn with_walls_begun(start: Str, is_sheltered: Bool) -> House {
+  var house = House { ..cottage(), start: samples.date(start), savings: 100_000, incomes: [] }
+  (house.jobs[0].pin, house.jobs[1].begun) = (Pin { cost: 0 }, Begun { is_sheltered })
+  house
+}
+
+test "begun walls are carried on with at once, even into the rains, and at their full price" {
+  house = with_walls_begun("2027-03-20", false)
+  expect stages_of(house)[0] == "2027-03-20 Walls, Roof"
+  expect outlook(House { ..house, savings: 99_999 })
+    == :in_danger(:short_of_money(day("2027-04-01"), 100_000, 99_999))
+}
+
+test "begun walls under a temporary cover wait for a dry season, and then get their roof" {
+  expect stages_of(with_walls_begun("2027-03-20", true))[0] == "2027-06-01 Walls, Roof"
 }

@@ -3,7 +3,7 @@
 import ../wording
 import ./calendar { Date }
 import ./house {
-  House, Income, Job, JobId, Lot, Material, MaterialId, Pin, Room, RoomId, Shillings,
+  Begun, House, Income, Job, JobId, Lot, Material, MaterialId, Pin, Room, RoomId, Shillings,
   materials_cost,
 }
 
@@ -182,13 +182,13 @@ fn is_pinned_over(house: House, id: JobId, unfinished: JobId) -> Bool {
     and house.jobs.any(job => job.id == id and job.is_done() and job.rests_on.has(unfinished))
 }
 
-// Only `record_progress` pins and unpins, so a job keeps the pin that it has.
+// Only `record_progress` says what's finished or begun, so a job keeps the record that it has.
 pub fn put_job(edit house: House, job: Job, opened: Job?) {
   claim if succeeds and pins_are_in_order(old house) { pins_are_in_order(house) }
 
-  pin = house.job(job.id)?.pin
+  (pin, begun) = (house.job(job.id)?.pin, house.job(job.id)?.begun)
   var jobs = copy house.jobs
-  put(edit jobs, Job { ..job, pin }, opened.map(it => Job { ..it, pin }), it => it.id)
+  put(edit jobs, Job { ..job, pin, begun }, opened.map(it => Job { ..it, pin, begun }), it => it.id)
   verify_pins(house, House { ..house, jobs })
   house.jobs = jobs
 }
@@ -250,6 +250,7 @@ pub fn copy_jobs(edit house: House, source: Room, target: Room, first_id: Int) {
     covered_by: job.covered_by.map(id => copies.get(id) else id),
     room: target.id,
     pin: none,
+    begun: none,
   })
 
   // A roof that rests on the original walls rests on their copy too.
@@ -279,14 +280,16 @@ pub fn mark_vulnerable(edit house: House, id: JobId, cover: JobId?) {
 // Says whether the work that stands open has been protected for now.
 pub fn set_sheltered(edit house: House, ids: [JobId], is_sheltered: Bool) {
   for edit job in house.jobs {
-    if ids.has(job.id) and edit job.pin is some(pin) { pin.is_sheltered = is_sheltered }
+    if not ids.has(job.id) { continue }
+    if edit job.pin is some(pin) { pin.is_sheltered = is_sheltered }
+    if edit job.begun is some(begun) { begun.is_sheltered = is_sheltered }
   }
 }
 
 // A temporary cover is only on record while its work waits for the real one. So whenever work comes
 // to stand open, the family has to say afresh that it's protected.
 pub fn has_no_idle_shelter(house: House) -> Bool {
-  house.jobs.filter(job => job.pin?.is_sheltered == true).all(job => {
+  house.jobs.filter(job => job.is_sheltered()).all(job => {
     job.covered_by is some(cover) and house.jobs.all(it => it.id != cover or it.pin is none)
   })
 }
@@ -298,7 +301,11 @@ pub fn drop_idle_shelters(edit house: House) {
   claim house == House { ..old house, jobs: house.jobs } and house.jobs.size == old house.jobs.size
   claim every index, job in old house.jobs {
     house.jobs[index] == job
-      or (job.pin is some(pin) and house.jobs[index] == Job { ..job, pin: Pin { cost: pin.cost } })
+      or house.jobs[index] == Job {
+        ..job,
+        pin: job.pin.map(pin => Pin { cost: pin.cost }),
+        begun: job.begun.map(_ => Begun {}),
+      }
   }
 
   house.jobs = house.jobs.map(job => {
@@ -306,16 +313,24 @@ pub fn drop_idle_shelters(edit house: House) {
     Job {
       ..job,
       pin: job.pin.map(pin => Pin { ..pin, is_sheltered: pin.is_sheltered and is_waiting }),
+      begun: job.begun.map(it => Begun { is_sheltered: it.is_sheltered and is_waiting }),
     }
   })
 }
 
 // Where the building stands on a date.
-pub data Progress { date: Date, savings: Shillings, done: List<JobId>, lots: List<Lot> }
+pub data Progress {
+  date: Date,
+  savings: Shillings,
+  done: List<JobId>,
+  begun: List<JobId> = [],
+  lots: List<Lot>,
+}
 
 pub fn last_recorded(house: House) -> Progress {
   done = house.jobs.filter(job => job.is_done()).map(job => job.id)
-  Progress { date: house.start, savings: house.savings, done, lots: house.lots }
+  begun = house.jobs.filter(job => job.begun is not none).map(job => job.id)
+  Progress { date: house.start, savings: house.savings, done, begun, lots: house.lots }
 }
 
 // `opened` is what had last been recorded when the form opened.
@@ -347,7 +362,8 @@ pub fn record_progress(edit house: House, progress: Progress, opened: Progress) 
 
   // Just the ticked jobs are pinned, each at the cost that it had when it was first ticked.
   claim fails or every index, job in old house.jobs {
-    house.jobs[index] == Job { ..job, pin: house.jobs[index].pin } and match house.jobs[index].pin {
+    now = house.jobs[index]
+    now == Job { ..job, pin: now.pin, begun: now.begun } and match now.pin {
       none => not progress.done.has(job.id)
       some(pin) => progress.done.has(job.id)
         and if job.pin is some(earlier) {
@@ -358,8 +374,27 @@ pub fn record_progress(edit house: House, progress: Progress, opened: Progress) 
     }
   }
 
+  // Just the unfinished jobs that are said to be begun are, and none gains or loses a temporary
+  // cover.
+  claim fails or every index, job in old house.jobs {
+    match house.jobs[index].begun {
+      none => progress.done.has(job.id) or not progress.begun.has(job.id)
+      some(begun) => progress.begun.has(job.id)
+        and not progress.done.has(job.id)
+        and begun.is_sheltered == (job.begun?.is_sheltered == true)
+    }
+  }
+
   if opened != last_recorded(house) { fail stale_form() }
-  jobs = house.jobs.map(job => Job { ..job, pin: pin_for(house, job, progress.done) })
+  jobs = house.jobs.map(job => {
+    is_begun = progress.begun.has(job.id) and not progress.done.has(job.id)
+    Job {
+      ..job,
+      pin: pin_for(house, job, progress.done),
+      begun: if is_begun { job.begun else Begun {} } else { none },
+    }
+  })
+
   verify_pins(house, House { ..house, jobs })
   (house.start, house.savings, house.jobs) = (progress.date, progress.savings, jobs)
   house.lots = copy progress.lots

@@ -66,6 +66,24 @@ test "a pin keeps its cost through a change of price and an edit" {
   expect house.jobs.map(it => it.pin?.cost else 0) == [30_000, 70_000, 0, 0]
 }
 
+test "a job stays begun through an edit, unlike its copy, and loses its tarpaulin as it's pinned" {
+  var house = cottage()
+  walls = Job { ..house.jobs[1], room: RoomId(1) }
+  progress = Progress { ..last_recorded(house), done: [JobId(1)], begun: [walls.id] }
+  record_progress(edit house, progress, last_recorded(cottage()))
+  set_sheltered(edit house, [walls.id], true)
+  put_job(edit house, walls, cottage().jobs[1])
+  record_progress(edit house, progress, progress)
+  expect house.jobs[1].begun == Begun { is_sheltered: true }
+
+  var larger = copy house
+  copy_jobs(edit larger, house.rooms[0], Room { id: RoomId(2), name: "Store" }, 50)
+  expect last_recorded(larger).begun == [walls.id]
+
+  record_progress(edit house, Progress { ..progress, done: [JobId(1), walls.id] }, progress)
+  expect house.jobs[1] == Job { ..walls, pin: Pin { cost: 60_000 } }
+}
+
 test "copied jobs rest on and cover each other, and not the originals" {
   var house = cottage()
   for edit it in house.jobs[1..3] { (it.room, it.pin) = (RoomId(1), Pin { cost: 1 }) }

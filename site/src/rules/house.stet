@@ -109,7 +109,17 @@ pub data Job {
 
 pub fn Job.is_done(self) -> Bool { @pin is not none }
 
-// The job that has to be done before this one can sit in the rain, if there is one.
+// Whether any of it stands on the site as the plan begins.
+pub fn Job.is_standing(self) -> Bool { @pin is not none or @begun is not none }
+
+// Whether what stands of it has a temporary cover.
+pub fn Job.is_sheltered(self) -> Bool {
+  if @pin is some(pin) { pin.is_sheltered } else { @begun?.is_sheltered == true }
+}
+
+pub fn Job.stands_bare(self) -> Bool { @is_standing() and not @is_sheltered() }
+
+// The job that has to be done before this one, once it's built, can sit in the rain.
 pub fn Job.cover(self) -> JobId? {
   if @pin is some(pin) and pin.is_sheltered { none } else { @covered_by }
 }
@@ -235,9 +245,9 @@ pub fn House.cost(self, job: Job) -> Int {
   job.labour + @supplies(job.uses).sum(supply => supply.cost())
 }
 
-// The finished jobs that stand open to the weather as the plan begins.
+// The finished and begun jobs that stand open to the weather as the plan begins.
 pub fn House.standing_open(self) -> List<Job> {
-  @jobs.filter(job => job.is_done() and job.cover() is some(cover) and not @is_done(cover))
+  @jobs.filter(job => job.stands_bare() and job.cover() is some(cover) and not @is_done(cover))
 }
 
 // The page can't know what a room really takes, so it only counts one that the move would wait for

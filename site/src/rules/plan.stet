@@ -291,7 +291,7 @@ fn is_weatherproof(schedule: Schedule) -> Bool {
   claim if result { never_pauses_exposed(schedule) }
   claim result or not ends_stages_covered(schedule) or not never_pauses_exposed(schedule)
 
-  covers_new_work(schedule) and covers_pinned_work(schedule)
+  covers_new_work(schedule) and covers_standing_work(schedule)
 }
 
 fn covers_new_work(schedule: Schedule) -> Bool {
@@ -303,7 +303,7 @@ fn covers_new_work(schedule: Schedule) -> Bool {
 }
 
 // Work that already stands open has to be covered by the first stage, with no rain before that.
-fn covers_pinned_work(schedule: Schedule) -> Bool {
+fn covers_standing_work(schedule: Schedule) -> Bool {
   house = schedule.house
   open = house.standing_open()
   if open.is_empty() { return true }

@@ -42,7 +42,7 @@ pub fn sheltered_between(schedule: Schedule, from: Day, to: Day) -> List<Job> {
 
   first_rain = schedule.house.rains.first_between(from, to) else return []
   schedule.house.jobs.filter(job => {
-    job.pin?.is_sheltered == true
+    job.is_sheltered()
       and job.covered_by is some(cover)
       and not schedule.has_finished(cover, first_rain)
   })
@@ -60,7 +60,7 @@ pub fn rained_on(plan: Plan, stage: Stage) -> List<Job> {
 
   already_open = plan.schedule.house.standing_open()
     .map(job => Step { job, from: stage.from, sources: Sources {} })
-  steps = already_open + stage.steps
+  steps = already_open + stage.steps.filter(step => not step.job.stands_bare())
   prove every job in plan.schedule.house.jobs {
     if gets_wet_in(plan.schedule, job, stage) {
       any step in steps { step.job == job }
@@ -83,7 +83,12 @@ pub fn rained_on(plan: Plan, stage: Stage) -> List<Job> {
 
 fn is_rained_on(plan: Plan, stage: Stage, step: Step) -> Bool {
   proved require plan.schedule.stages.has(stage) and plan.schedule.house.jobs.has(step.job)
-  proved require stage.steps.has(step) or (step.job.pin is not none and step.from == stage.from)
+  proved require if step.job.stands_bare() {
+    step.from == stage.from
+  } else {
+    stage.steps.has(step)
+  }
+
   claim result == gets_wet_in(plan.schedule, step.job, stage)
 
   prove every day in stage.from..stage.to {
@@ -108,7 +113,7 @@ fn is_rained_on(plan: Plan, stage: Stage, step: Step) -> Bool {
 // A plan does no job twice, so one step says when its job is begun and finished.
 proof fn has_only_these_dates(plan: Plan, stage: Stage, step: Step, day: Day) {
   require plan.schedule.stages.has(stage) and stage.steps.has(step)
-  claim is_begun(plan.schedule, step.job, day) == (step.from < day)
+  claim is_begun(plan.schedule, step.job, day) == (step.job.stands_bare() or step.from < day)
   claim is_finished(plan.schedule, step.job.id, day) == (step.from + step.job.days <= day)
 
   prove every other in plan.schedule.stages {
@@ -124,7 +129,7 @@ proof fn has_only_these_dates(plan: Plan, stage: Stage, step: Step, day: Day) {
 proof fn is_open_or_in_stage(plan: Plan, stage: Stage, job: Job) {
   require plan.schedule.stages.has(stage) and plan.schedule.house.jobs.has(job)
   require gets_wet_in(plan.schedule, job, stage)
-  claim job.pin is not none or any step in stage.steps { step.job == job }
+  claim job.stands_bare() or any step in stage.steps { step.job == job }
 }
 
 // Whenever rain falls on open work, it's during some stage, whose warning then names that work.
