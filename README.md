@@ -62,6 +62,19 @@ no move and no saved rent. Open work that a room doesn't need, as in another win
 plan knows, until the real cover is pinned, even for years, and that cover isn't hurried. So each rainy
 pause that relies on one names that work, and says to check its cover.
 
+### Work that's under way
+
+**Record progress can say that a marked job is begun,** once all that it waits for is ticked. It asks by
+name about each unticked one that the old plan had begun before the day replanned from, but ticks nothing
+itself. A job stays begun until it's pinned or that's taken back, whatever else is changed.
+
+**Begun work stands open, just as pinned work does.** It's covered first, or there's no safe plan, and it
+can be given a temporary cover. That cover comes off when the builders go back to the job, so they do
+that in a dry season, and carry on to its real cover. Pinning the job forgets its temporary cover.
+
+**The page can't know how much is done, so a begun job is planned whole,** at its full days and price.
+To plan only what's left, split the job and pin the part that's finished.
+
 ### Materials on the site
 
 **A lot** is a material, a whole quantity and the day it was bought, which can't be after the plan's
@@ -108,7 +121,7 @@ wouldn't last for a later job, that job gets a load of its own, by the same rule
 could last for is planned only if, on the dates that it gets, it takes all of that material from the
 site. Otherwise it goes under "Not planned yet" with that reason.
 
-**A delivery doesn't excuse leaving pinned work open in the rains.** If its cover can't be delivered for
+**A delivery doesn't excuse leaving work open in the rains.** If its cover can't be delivered for
 in time, there's no safe plan, and the page names the material. If the cover's money is needed before
 the rains begin, as for an order, the page gives that day.
 
@@ -141,8 +154,9 @@ them. **That doesn't make it the earliest or the driest plan, or prove that "no 
   (of 365 days) after it. No job begins before what's bought for it could have been delivered.
 - **Rain.** Every stage ends with nothing vulnerable left open. On a rainy day when nobody is
   working, nothing vulnerable is open, and that includes the wait before the first stage and all the
-  time after the last. Pinned work that the family says has a temporary cover counts as covered, and
-  so does work whose cover is already pinned. Rain may still fall on open work during a stage.
+  time after the last. Pinned or begun work is open from the plan's first day. Pinned work that the
+  family says has a temporary cover counts as covered, as does such begun work until the builders go
+  back to it, and work whose cover is already pinned. Rain may still fall on open work during a stage.
 - **Shelf life.** No planned job lasts longer than its materials keep, counting the days of delivery
   for those that are bought.
 - **Lots.** What a job takes and buys is exactly what it lists. All that's taken is from the house's
@@ -159,8 +173,9 @@ These are proved of what goes into a plan, and of what's worked out from it:
   that names a missing one. Nor has it a temporary cover on work that isn't waiting for a real one,
   or a lot that shares an id, is of a missing material or is dated after the plan's first day.
 - **Changes.** Recording progress pins just the ticked jobs, each at its cost when it was first
-  ticked, and changes nothing else but the date, the money in hand and the lots. Neither that nor
-  saving a job leaves pinned work resting on unfinished work, unless the house already had some. Saving
+  ticked. It leaves begun just the other jobs that are said to be, and changes nothing else but the
+  date, the money in hand and the lots. Neither that nor saving a job leaves pinned work resting on
+  unfinished work, unless the house already had some. Saving
   a room, a job, a material, an income or a lot writes over nothing but the version that its form says
   it opened with, and saving a lot changes nothing but the lots.
 - **Oldest first.** Of the lots that a job is offered, it empties the older good ones before it touches
@@ -191,7 +206,8 @@ These are proved of what goes into a plan, and of what's worked out from it:
   would wait for some job for it, and all such jobs and the real covers that it waits for are
   finished by that day.
 
-**The proofs trust what was entered:** that pinned work is done, that each lot is really on the site,
+**The proofs trust what was entered:** that pinned work is done, that no other is under way unless it's
+said to be begun, that each lot is really on the site,
 and that the money in hand is really there. The sum that Record progress suggests doesn't take off loads
 bought for unfinished jobs, unless they're added there as lots, and the new plan would buy them again.
 
@@ -221,6 +237,7 @@ that the planner always gives an answer.
   a stage waits no longer for its loads than it has to, which is tried with no rains or lots.
 - That a house with no delivery times keeps its stages, dates, sums and lists.
 - What Record progress says should be left of each lot, and that an emptied lot goes.
+- Which jobs Record progress offers as begun, and that no other change ends a job's being begun.
 - That no form, undo or redo loses what another tab has saved, and that the sum which Record progress
   suggests counts no money twice.
 - That a stage only "finishes" a room that's built and covered, and that adding a room that doesn't
@@ -234,13 +251,12 @@ that the planner always gives an answer.
 
 ## Where the brief was silent
 
-- If pinned work stands open and can't be covered before the rains, there's no safe plan, so none is
-  proposed. The page says how much money is missing, or names the ring that's in the way, and lets the
+- If pinned or begun work stands open and can't be covered before the rains, there's no safe plan, so
+  none is proposed. The page says how much money is missing, or names the ring that's in the way, and lets the
   family record a temporary cover.
 - If no dry season is long enough, or pinned work needs covering at once, the builders work through
   the rain without a pause, and the stage carries a warning.
-- One job is done at a time, in calendar days. A job is either finished or not begun, so split one
-  that's half done.
+- One job is done at a time, in calendar days.
 - A job that lasts longer than its materials keep isn't planned, nor is work that depends on it.
 - The page asks for a replan after 30 days, or once the first day of a stage or of its buying has gone by.
 - A payment dated on or before the plan's first day is taken to be part of the money in hand, and so

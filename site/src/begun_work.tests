@@ -1,9 +1,10 @@
 // Vulnerable work that's half built when the family replans.
+import json
 import test_tabs { BrowserTab, css }
 import ./example
-import ./pages { move_status, open_with, stage_dates }
+import ./pages { headline, move_status, open_with, stage_dates }
 import ./rules/house { House }
-import ./rules/samples { date }
+import ./rules/samples { cottage, date }
 
 with test_tabs
 
@@ -61,6 +62,7 @@ test "begun walls that can't be roofed leave no safe plan, until they have a tem
   tab.type(money, "200000")
   tab.click("Pin and replan")
   expect move_status(tab) == "No safe plan"
+  expect headline(tab) == "Work that you've begun is standing open to the rain"
   expect tab.texts(css(".urgent li")) == ["“Front wing walls” needs “Front wing roof”."]
   expect tab.has_text(css(".urgent"), "Covering it costs KSh 297,900, and you're KSh 49,900 short.")
 
@@ -69,4 +71,69 @@ test "begun walls that can't be roofed leave no safe plan, until they have a tem
   pauses = tab.texts(css(".stages > li:nth-child(-n + {roofing}) .pause.wet"))
   expect not pauses.is_empty()
     and pauses.all(it => it.contains("Check the temporary cover on Front wing walls,"))
+  expect tab.texts(css(".begun"))
+    == ["Begun, and planned whole: Front wing walls (under a temporary cover)"]
+
+  tab.click("Rains")
+  tab.click("Front wing walls has a temporary cover")
+  expect move_status(tab) == "No safe plan"
+}
+
+// The foundation is planned for 1 – 21 January, and the walls from the 22nd.
+fn replanning_cottage(from: Str) -> BrowserTab {
+  tab = open_with(House { ..cottage(), savings: 200_000 })
+  tab.click("Record progress")
+  tab.type("Replan from", from)
+  tab
+}
+
+test "the form asks about walls that the plan had begun, which can be begun once on a foundation" {
+  tab = replanning_cottage("2027-01-22")
+  expect tab.count(css(".begun-jobs")) == 0
+  tab.click("Foundation")
+  expect tab.is_enabled("We've begun Walls") and tab.count(css(".question")) == 0
+  tab.type("Replan from", "2027-01-23")
+  expect tab.count(css(".question")) == 1 and not tab.is_checked("We've begun Walls")
+
+  tab.click("We've begun Walls")
+  tab.click("Foundation")
+  expect tab.is_disabled("We've begun Walls") and not tab.is_checked("We've begun Walls")
+  expect tab.texts(css(".question, .waits-for")) == [
+    "The plan had you begin Walls on 22 Jan 2027. Did you?",
+    "First tick Foundation as finished.",
+  ]
+  tab.click("Pin and replan")
+  expect tab.count(css("dialog, .begun")) == 0
+}
+
+test "a job stays begun until it's pinned or taken back, and one undo takes it back too" {
+  set_time_limit(120s)
+  tab = replanning_cottage("2027-02-01")
+  before = tab.stored(:local, "house")
+  for button in ["Foundation", "We've begun Walls", "Pin and replan", "Undo"] { tab.click(button) }
+  expect tab.stored(:local, "house") == before
+
+  // Neither a form that's left alone, an edit, nor losing its mark ends it.
+  for button in [
+    "Redo", "Record progress", "Pin and replan", "Jobs", "Edit Walls", "Save", "Rains",
+    "Unmark Walls", "Record progress", "Foundation", "Pin and replan", "Plan",
+  ] {
+    tab.click(button)
+  }
+
+  expect tab.texts(css(".begun")) == ["Begun, and planned whole: Walls"]
+  for button in ["Record progress", each("We've begun Walls", "Walls"), "Pin and replan"] {
+    tab.click(button)
+  }
+
+  expect tab.count(css("dialog, .begun")) == 0
+}
+
+test "a house that was saved before jobs could be begun opens with none" {
+  earlier = json.encode(cottage()).replace(`,"begun":null`, "")
+  expect not earlier.contains("begun")
+  tab = open_with(House { ..cottage(), savings: 0 })
+  tab.store(:local, "house", earlier)
+  tab.reload()
+  expect headline(tab) == "Move in on 6 July 2027" and tab.count(css(".begun")) == 0
 }

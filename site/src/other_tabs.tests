@@ -2,7 +2,7 @@
 import json
 import test_tabs { css, open_tab }
 import ./pages { enter, open_with }
-import ./rules/house { House, Lot, Pin }
+import ./rules/house { Begun, House, Lot, Pin }
 import ./rules/samples { cottage, date, stones }
 
 with test_tabs
@@ -69,6 +69,11 @@ fn clashes() -> List<Clash> {
       clicks: ["Record progress"],
       save: "Pin and replan",
       theirs: altered(it => (it.start, it.savings) = (date("2027-04-01"), 7)),
+    },
+    Clash {
+      clicks: ["Record progress"],
+      save: "Pin and replan",
+      theirs: altered(it => it.jobs[1].begun = Begun {}),
     },
     Clash {
       clicks: ["Record progress"],

@@ -1,6 +1,6 @@
 // Helps the family fill in the form that records its progress.
 import ./planner/first_rooms
-import ./rules/calendar { Date }
+import ./rules/calendar { Date, Day }
 import ./rules/changes { last_recorded }
 import ./rules/funds
 import ./rules/house { House, Job, JobId, Lot, LotId, Quantity, Shillings, Use }
@@ -15,6 +15,30 @@ pub fn with_done(house: House, done: [JobId], ids: [JobId]) -> List<JobId> {
 // If a job isn't finished, nor is anything that rests on it.
 pub fn without_done(house: House, done: [JobId], id: JobId) -> List<JobId> {
   done.filter(other => not house.with_supports([other]).has(id))
+}
+
+// A job that the form asks about, since it may be under way.
+pub data Unfinished {
+  job: Job,
+  // The day that the old plan began it, if that has gone by and it isn't yet on record as begun.
+  planned_from: Day?,
+  // What has to be ticked before it can be said to be begun.
+  waits_for: List<Job>,
+}
+
+// The vulnerable jobs that could have been begun or that the plan had begun before this date, and
+// any that's on record as begun, so that it can be taken back.
+pub fn maybe_begun(house: House, stages: [Stage], date: Date, done: [JobId]) -> List<Unfinished> {
+  steps = stages.flat_map(stage => stage.steps).filter(step => step.from < calendar.day_of(date))
+  house.jobs.filter(job => not done.has(job.id)).filter_map(job => {
+    if job.begun is not none { return Unfinished { job, planned_from: none, waits_for: [] } }
+    if job.covered_by is none { return none }
+    planned_from = steps.first_where(step => step.job.id == job.id)?.from
+    earlier = house.prerequisites(job)
+    waits_for = house.jobs.filter(it => earlier.has(it.id) and not done.has(it.id))
+    if planned_from is none and not waits_for.is_empty() { return none }
+    Unfinished { job, planned_from, waits_for }
+  })
 }
 
 // What should be left of each lot on a date. `stages` is the house's plan, if it has one. All the

@@ -323,7 +323,7 @@ pub data Progress {
   date: Date,
   savings: Shillings,
   done: List<JobId>,
-  begun: List<JobId> = [],
+  begun: List<JobId>,
   lots: List<Lot>,
 }
 

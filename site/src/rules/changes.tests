@@ -58,7 +58,14 @@ test "a roof can't be removed from over vulnerable walls, even with its room" {
 
 test "a pin keeps its cost through a change of price and an edit" {
   var house = cottage()
-  progress = Progress { date: date("2027-02-01"), savings: 5, done: [JobId(1)], lots: [] }
+  progress = Progress {
+    date: date("2027-02-01"),
+    savings: 5,
+    done: [JobId(1)],
+    begun: [],
+    lots: [],
+  }
+
   record_progress(edit house, progress, last_recorded(cottage()))
   house.materials[0].price = 2_000
   put_job(edit house, Job { ..cottage().jobs[0], name: "Footings" }, cottage().jobs[0])

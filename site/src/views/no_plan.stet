@@ -56,7 +56,10 @@ pub view DangerNotice(house: House, danger: Danger) {
 
   <section class="notice panel urgent" role="alert">
     <Icon name={icons.cloud_rain_wind}/>
-    <h1>"Finished work is standing open to the rain"</h1>
+    <h1>
+      if open.all(job => job.is_done()) { "Finished work" } else { "Work that you've begun" }
+      " is standing open to the rain"
+    </h1>
     <ul>
       for job in open {
         if job.cover() is some(id) and house.job(id) is some(cover) {

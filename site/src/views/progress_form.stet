@@ -6,6 +6,7 @@ import ../rules/changes { Progress }
 import ../rules/house { JobId, Shillings, shillings_wanted }
 import ../state
 import ../wording { shillings }
+import ./begun_jobs { BegunJobs }
 import ./forms { FormDialog, Wanted, date_wanted, leaves_text }
 import ./stocktake { LotCounts, NewLot, NewLots }
 
@@ -18,6 +19,9 @@ pub view ProgressForm(just_finished: List<JobId>, on.close) {
 
   var opened = changes.last_recorded(state.house)
   var done = progress.with_done(state.house, @opened.done, just_finished)
+  var begun = @opened.begun
+  live unfinished =
+    progress.maybe_begun(state.house, state.stages, @date else state.house.start, @done)
   var recounts: List<Recount> = state.house.lots.map(lot => Recount { id: lot.id })
   live piles =
     progress.expected_piles(state.house, state.stages, @date else state.house.start, @done)
@@ -43,6 +47,10 @@ pub view ProgressForm(just_finished: List<JobId>, on.close) {
     } else {
       progress.without_done(state.house, @done, id)
     }
+
+    // A job can't be newly begun while it waits for one that's unticked.
+    can_be_begun = @unfinished.filter(it => it.waits_for.is_empty()).map(it => it.job.id)
+    @begun.retain(it => @opened.begun.has(it) or can_be_begun.has(it))
   }
 
   fn save() {
@@ -50,6 +58,7 @@ pub view ProgressForm(just_finished: List<JobId>, on.close) {
       date: @date else return,
       savings: @counted else @suggested,
       done: @done,
+      begun: @begun,
       lots: progress.lots_left(state.house, @piles, @recounts)
         + @new_lots.filter_map(row => row.lot()),
     }
@@ -133,6 +142,7 @@ pub view ProgressForm(just_finished: List<JobId>, on.close) {
         }
       </fieldset>
     }
+    if not @unfinished.is_empty() { <BegunJobs offered={@unfinished} begun={edit @begun}/> }
     if not @piles.is_empty() {
       <LotCounts house={state.house} piles={@piles} recounts={edit @recounts}/>
     }

@@ -73,12 +73,12 @@ view Mark(job: Job) {
         </small>
       }
     </div>
-    if job.pin is some(pin) and not cover.is_done() {
+    if job.is_standing() and not cover.is_done() {
       <label>
         <input
           type="checkbox"
           aria-label="{job.name} has a temporary cover"
-          checked={pin.is_sheltered}
+          checked={job.is_sheltered()}
           on.change={state.change(it => changes.set_sheltered(edit it, [job.id], checked))}
         />
         "Has a temporary cover"

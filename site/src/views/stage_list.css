@@ -46,7 +46,8 @@
 .stage footer { display: flex; flex-wrap: wrap; align-items: center; justify-content: end; gap: 0.5rem; }
 .finishes { margin: 0; flex: 1 1 14rem; display: flex; align-items: center; gap: 0.4rem; color: var(--success); }
 
-.pinned { display: flex; align-items: center; gap: 0.6rem; margin: 0 0 0.75rem; padding: 0.75rem 1.1rem; border-radius: 14px; background: var(--success-soft); }
+.pinned, .begun { display: flex; align-items: center; gap: 0.6rem; margin: 0 0 0.75rem; padding: 0.75rem 1.1rem; border-radius: 14px; background: var(--success-soft); }
+.begun { background: var(--dry-wash); }
 
 .pause, .straight-on {
   display: flex;
@@ -59,7 +60,7 @@
 }
 .straight-on { padding-block: 0.6rem; border-inline-start-style: solid; }
 .pause.wet { color: var(--rain-ink); border-color: currentColor; }
-:is(.pause, .buying, .pinned, .finishes, .move-note) :global(svg) { flex: none; }
+:is(.pause, .buying, .pinned, .begun, .finishes, .move-note) :global(svg) { flex: none; }
 
 .move-note {
   display: flex;

@@ -2,14 +2,14 @@
 import icons { Icon }
 import ../navigation
 import ../report { Pause, StageReport }
-import ../rules/house { House }
+import ../rules/house { House, Job }
 import ../wording { shillings }
 import ./materials_dialog { MaterialsDialog }
 
 pub view StageList(house: House, stages: List<StageReport>) {
   <section aria-labelledby="stages-title">
     <h2 id="stages-title">"The stages"</h2>
-    <PinnedWork house={house}/>
+    <StandingWork house={house}/>
     if stages.is_empty() and house.jobs.any(job => not job.is_done()) {
       <p class="muted">"No stage can begin yet."</p>
     }
@@ -19,7 +19,7 @@ pub view StageList(house: House, stages: List<StageReport>) {
           if summary.pause_before is some(pause) {
             <PauseNote
               pause={pause}
-              is_bare={summary.number == 1 and not house.jobs.any(job => job.is_done())}
+              is_bare={summary.number == 1 and not house.jobs.any(job => job.is_standing())}
             />
           } else if summary.number > 1 {
             <p class="straight-on">"No pause is needed."</p>
@@ -37,23 +37,28 @@ pub view StageList(house: House, stages: List<StageReport>) {
   </section>
 }
 
-view PinnedWork(house: House) {
+view StandingWork(house: House) {
   pinned = house.jobs.filter(job => job.is_done())
+  begun = house.jobs.filter(job => job.is_standing() and not job.is_done())
 
   if not pinned.is_empty() {
     <p class="pinned">
       <Icon name={icons.pin}/>
-      <span>
-        <strong>"Finished: "</strong> {
-          wording.list(pinned.map(job => if job.pin?.is_sheltered == true {
-            "{job.name} (under a temporary cover)"
-          } else {
-            job.name
-          }))
-        }
-      </span>
+      <span><strong>"Finished: "</strong> {names_of(pinned)}</span>
     </p>
   }
+  if not begun.is_empty() {
+    <p class="begun">
+      <Icon name={icons.hammer}/>
+      <span><strong>"Begun, and planned whole: "</strong> {names_of(begun)}</span>
+    </p>
+  }
+}
+
+fn names_of(jobs: [Job]) -> Text {
+  wording.list(
+    jobs.map(job => if job.is_sheltered() { "{job.name} (under a temporary cover)" } else { job.name })
+  )
 }
 
 // On a bare plot, there's nothing yet to sit through the rains.
