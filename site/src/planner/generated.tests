@@ -2,6 +2,7 @@
 // with the planner or with the rules that approve its plans.
 import ../materials
 import ../obstacles
+import ../progress
 import ../report
 import ../rules/calendar { Date, Day, Rains }
 import ../rules/changes
@@ -269,6 +270,7 @@ fn live_through(schedule: Schedule) {
           }
         }
 
+        expect taken.all(lot => calendar.day_of(lot.arrives else lot.bought) <= step.from)
         expect taken == step.sources.taken.flat_map(it => List.filled(it.quantity, it.lot))
       }
     } else if house.rains.months.has(calendar.date_of(day).month) {
@@ -682,6 +684,57 @@ test "with deliveries too, every proposal is approved and can be lived through" 
     :in_danger(_) => expect not house.standing_open().is_empty()
     :refused(breach) => panic("the proposal breaks the rule on {breach.name}")
   }
+}
+
+// Each lot is on its way if a load that's bought on its day would be.
+fn with_arrivals(take house: House) -> House {
+  for edit lot in house.lots {
+    lot.arrives = lot.bought.plus_days(house.materials[Int(lot.material) - 1].delivery_days)
+  }
+
+  house
+}
+
+test "with lots on their way too, every proposal is approved and can be lived through" (
+  seed: Seed,
+  lots: [LotSeed; 5],
+  days: [Pick; 3],
+  begun: Pick,
+) {
+  set_time_limit(120s)
+  ordered = with_begun(with_arrivals(slow_house(seed, lots, days)), [begun][..each(0, 1)], false)
+
+  // The delivery times may have been changed since.
+  house = each(ordered, with_deliveries(ordered, [0, 0, 0]))
+  match planner.outlook(house) {
+    :planned(plan) => live_through(plan.schedule)
+    :in_danger(_) => expect not house.standing_open().is_empty()
+    :refused(breach) => panic("the proposal breaks the rule on {breach.name}")
+  }
+}
+
+// The family pays for each line of its lists on its day, and for each job's labour as that ends.
+test "a family that has followed its plan, and ticks every load, is told just what it has" (
+  seed: Seed,
+  lots: [LotSeed; 2],
+  days: [Pick; 3],
+  weeks: Pick,
+) {
+  set_time_limit(120s)
+  house = slow_house(Seed { ..seed, monthly: 9, builds_with_rent: false }, lots, days)
+  :planned(plan) = planner.outlook(house) else return
+  stages = plan.schedule.stages
+  today = (stages.first()?.from else house.first_day()) + weeks * 7
+  on = Date.of(calendar.date_of(today)) else panic("too late")
+  finished = stages.flat_map(it => it.steps).filter(it => it.from + it.job.days <= today)
+  lines = stages.flat_map(it => shopping.materials_list(house, it)).filter(it => it.day < today)
+  var cash = house.savings - finished.sum(it => it.job.labour) - lines.sum(it => it.cost())
+  for day in house.first_day() + 1..=today { cash += money_in(house, none, day) }
+
+  done = changes.last_recorded(house).done + finished.map(it => it.job.id)
+  loads = shopping.loads_before(house, stages, today, done)
+  piles = progress.expected_piles(house, stages, on, done)
+  expect progress.expected_balance(house, on, done, piles) - loads.sum(it => it.cost()) == cash
 }
 
 test "a load keeps its usual day or is bought just in time, and is split only if it would spoil" (

@@ -1,6 +1,7 @@
 // All that the family enters about its house.
 import graph
 import json { Json }
+import time
 import ./calendar { Date, Day, Rains }
 
 pub type RoomId = distinct Int
@@ -62,8 +63,15 @@ pub fn Material.use_by(self, bought: Day) -> Day? {
 
 pub data Use { material: MaterialId, quantity: Quantity }
 
-// Some of a material that's on the site as the plan begins.
-pub data Lot { key id: LotId, material: MaterialId, quantity: Quantity, bought: Date }
+// Some of a material that's already paid for as the plan begins.
+pub data Lot {
+  key id: LotId,
+  material: MaterialId,
+  quantity: Quantity,
+  bought: Date,
+  // A load from an earlier plan's list keeps its arrival. Any other lot is taken to be on the site.
+  arrives: time.Date? = none,
+}
 
 // The part of the house that a job builds. Only the drawing uses it.
 pub table Part | label: Str {

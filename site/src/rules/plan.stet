@@ -19,6 +19,7 @@ pub type Plan { pub readonly schedule: Schedule }
   claim never_overspends(@schedule)
   claim keeps_to_its_dates(@schedule)
   claim waits_for_deliveries(@schedule)
+  claim waits_for_lots(@schedule)
   claim builds_in_order(@schedule)
   claim builds_covers_last(@schedule)
   claim ends_stages_covered(@schedule)
@@ -74,6 +75,17 @@ spec fn keeps_to_its_dates(schedule: Schedule) -> Bool {
 spec fn waits_for_deliveries(schedule: Schedule) -> Bool {
   every stage in schedule.stages {
     every step in stage.steps { has_time_for_delivery(schedule.house, step) }
+  }
+}
+
+// Nor does any begin before a lot that it takes from has arrived.
+spec fn waits_for_lots(schedule: Schedule) -> Bool {
+  every stage in schedule.stages {
+    every step in stage.steps {
+      every portion in step.sources.taken {
+        if portion.lot.arrives is some(date) { time.epoch_day(date) <= step.from }
+      }
+    }
   }
 }
 
@@ -196,6 +208,7 @@ pub fn approve(take schedule: Schedule) -> Plan {
       and never_overspends(schedule)
       and keeps_to_its_dates(schedule)
       and waits_for_deliveries(schedule)
+      and waits_for_lots(schedule)
       and builds_in_order(schedule)
       and builds_covers_last(schedule)
       and ends_stages_covered(schedule)

@@ -1,7 +1,7 @@
 // What to buy for a stage, and when.
 import ./calendar { Day }
 import ./funds { Payment, sum_by }
-import ./house { House, Material, Supply, materials_cost, quantity_used }
+import ./house { House, JobId, Material, Supply, materials_cost, quantity_used }
 import ./stage { Stage, Step, outlasts_delivery, price_of }
 
 // One material for one job.
@@ -243,6 +243,21 @@ pub fn materials_list(house: House, stage: Stage) -> List<Line> {
   claim cost_listed(result) == stage.steps.sum(step => materials_cost(house, step.sources.bought))
 
   gather(purchases(house, stage))
+}
+
+// What these stages' lists buy before a day, for the jobs that aren't `done`.
+pub fn loads_before(house: House, stages: [Stage], limit: Day, done: [JobId]) -> List<Line> {
+  spec unused =
+    stages.flat_map(it => purchases(house, it)).filter(it => not done.has(it.step.job.id))
+
+  claim every day: Day {
+    every material: Material {
+      amount_listed(result, day, material)
+        == if day < limit { amount_bought(unused, day, material) } else { 0 }
+    }
+  }
+
+  []
 }
 
 fn gather(bought: [Purchase]) -> List<Line> {
