@@ -76,6 +76,11 @@ pub fn lot_name(house: House, lot: Lot) -> Text {
   "{house.material_of(lot).name} bought on {wording.date(calendar.day_of(lot.bought))}"
 }
 
+// Says when a lot arrives, while that's still to come.
+pub fn arrival_of(house: House, lot: Lot) -> Text {
+  lot.arrival_after(house.first_day()).map(day => "Arrives {wording.date(day)}") else ""
+}
+
 // The last day on which a perishable can be used.
 pub fn use_by(line: Line) -> Day? {
   claim (result is none) == (line.material.shelf_life is none)

@@ -48,13 +48,15 @@ pub fn expected_piles(house: House, stages: [Stage], date: Date, done: [JobId]) 
   given = steps.flat_map(step => step.sources.taken)
   var piles = stock.piles_of(house)
   for edit pile in piles { pile.left -= stock.share_of(given, pile.lot) }
+  day = calendar.day_of(date)
+  var arrived = piles.filter(pile => pile.lot.arrival_after(day) is none)
   for job in house.jobs {
     if job.is_done() or not done.has(job.id) { continue }
     rest = steps.first_where(step => step.job.id == job.id)?.sources.bought else job.uses
-    stock.draw(edit piles, rest, calendar.day_of(date))
+    stock.draw(edit arrived, rest, day)
   }
 
-  piles
+  piles.map(pile => arrived.first_where(it => it.lot == pile.lot) else pile)
 }
 
 // The family's own count of a lot, if it has given one.

@@ -1,6 +1,6 @@
 import ./planner/planner
 import ./rules/house { Pin }
-import ./rules/samples { bags, cottage, date, income, stones }
+import ./rules/samples { bags, cottage, date, income, ordered_stones, stones }
 
 type JobCount = Int where 0 <= it <= 4
 type Shift = Int where -400 <= it <= 400
@@ -75,6 +75,17 @@ test "a job that was pinned before takes nothing again, with a plan or without o
   for edit job in house.jobs[..2] { job.pin = Pin { cost: 0 } }
   expect left_after(house, "2027-03-01", [1, 2, 3]) == [680]
   expect left_after(house, "2027-03-01", [1]) == [700]
+}
+
+test "a job that the plan gave nothing takes nothing from a lot that's still on its way" {
+  house = House {
+    ..cottage(),
+    incomes: [],
+    lots: [ordered_stones(620, "2027-01-01", "2027-03-01")],
+  }
+
+  expect left_after(house, "2027-02-28", [1, 2]) == [620]
+  expect left_after(house, "2027-03-01", [1, 2]) == [20]
 }
 
 type Bags = Int where 1 <= it <= 40

@@ -1,4 +1,5 @@
 // The figures that the page shows about a plan.
+import time
 import ./planner/first_rooms
 import ./rules/calendar { Day }
 import ./rules/funds { Payment }
@@ -68,10 +69,15 @@ pub fn stages(plan: Plan) -> List<StageReport> {
     }
   }
 
-  // It's only put down to a delivery if a load is bought before the stage begins.
+  // It's only put down to a delivery if a load is bought before the stage begins, or a lot arrives
+  // just as a job there needs it.
   claim every it in result {
     if it.pause_before?.reason is some(:delivery | :saving_to_order) {
-      it.buying_starts is not none
+      it.buying_starts is not none or any step in it.stage.steps {
+        any portion in step.sources.taken {
+          portion.lot.arrives is some(date) and time.epoch_day(date) >= step.from
+        }
+      }
     }
   }
 
@@ -105,6 +111,7 @@ pub fn stages(plan: Plan) -> List<StageReport> {
     total_cost += cost
     ahead = shopping.paid_ahead(house, stage)
     waits_for_load = is_ordered_at_once(house, payments, earlier_outlays, ahead)
+      or stage.steps.any(step => step.lot_awaited_on(step.from - 1) is not none)
     reason: Reason = if schedule.held_back.has(stage.from) {
       :later_order
     } else if funds.total_by(payments, free_from) >= total_cost {

@@ -2,7 +2,7 @@ import ./materials
 import ./planner/planner
 import ./rules/calendar { Date, Rains }
 import ./rules/changes
-import ./rules/house { Days, DeliveryDays, Income, Lot, LotId, Pin, Quantity, Shillings }
+import ./rules/house { Begun, Days, DeliveryDays, Income, Lot, LotId, Pin, Quantity, Shillings }
 import ./rules/samples { cottage }
 
 data Figures { days: Days, labour: Shillings, quantity: Quantity, pin: Pin? }
@@ -13,7 +13,8 @@ test "any house that a file may hold has figures that can be worked out" (
   income: Income,
   rains: Rains,
   jobs: [Figures; 4],
-  lots: [(Quantity, Date)?; 2],
+  lots: [(Quantity, Date, time.Date?)?; 2],
+  is_begun: Bool,
   delivery_days: [DeliveryDays?; 2],
 ) {
   set_time_limit(120s)
@@ -34,16 +35,18 @@ test "any house that a file may hold has figures that can be worked out" (
   }
 
   for index, lot in lots {
-    (quantity, bought) = lot else continue
+    (quantity, bought, arrives) = lot else continue
     material = house.materials[index].id
     house.lots.push(Lot {
       id: LotId(index),
       material,
       quantity,
       bought: if bought < start { bought } else { start },
+      arrives,
     })
   }
 
+  if is_begun { house.jobs[1].begun = Begun {} }
   if not changes.is_sound(house) { return }
   expect cost_so_far(house) >= 0
   outlook = planner.outlook(house)

@@ -3,7 +3,7 @@
 // word.
 import ../rules/calendar { Day }
 import ../rules/funds
-import ../rules/house { House, JobId, Material, RoomId }
+import ../rules/house { House, JobId, Lot, Material, RoomId }
 import ../rules/plan { Breach, Plan }
 import ../rules/schedule { Move, Schedule }
 import ../rules/shopping
@@ -19,6 +19,7 @@ pub type Danger =
   // The money is needed before the rains are here, for the materials to be there in time.
   | short_sooner(rains_on: Day, cost: Int, missing: Int, needed_on: Day)
   | late_delivery(rains_on: Day, material: Material)
+  | late_lot(rains_on: Day, lot: Lot)
   | cannot_be_covered
 
 pub type Outlook = planned(Plan) | in_danger(Danger) | refused(Breach)
@@ -188,12 +189,18 @@ fn Draft.cover_open_work(edit self) -> Bool {
     start = last.from
   }
 
-  @add_stage(burst, start else return false)
+  from = start else return false
+  if from > @site.last_day { return false }
+  @add_stage(burst, from)
   true
 }
 
 fn Draft.can_supply(self, stage: Stage) -> Bool {
-  stage.steps.all(step => step.gets_fresh_loads(@house) and too_slow_for(@house, step) is none)
+  stage.steps.all(step => {
+    step.gets_fresh_loads(@house)
+      and too_slow_for(@house, step) is none
+      and step.lot_awaited_on(step.from) is none
+  })
 }
 
 // The latest that a cover could begin, if there were money for it.
@@ -203,8 +210,12 @@ fn Draft.last_chance(self, burst: Burst, rains_on: Day) -> Stage {
     if @can_supply(stage) { return stage }
   }
 
-  too_slow = @stage_for(burst, rains_on).steps.filter_map(step => too_slow_for(@house, step))
-  fail Danger.late_delivery(rains_on, too_slow.first() else fail Danger.cannot_be_covered)
+  for step in @stage_for(burst, rains_on).steps {
+    if too_slow_for(@house, step) is some(material) { fail Danger.late_delivery(rains_on, material) }
+    if step.lot_awaited_on(step.from) is some(lot) { fail Danger.late_lot(rains_on, lot) }
+  }
+
+  fail Danger.cannot_be_covered
 }
 
 // The least that would pay for a first stage, and the first day that any of it is missed.

@@ -133,30 +133,47 @@ fn Site.day_to_spare(self, cost: Int, earliest: Day) -> Day? {
 }
 
 // What a burst costs, how much of that is paid ahead, and what it leaves on the site.
-pub data Quote { cost: Int, orders: List<Order>, piles: List<Pile> }
+pub data Quote {
+  cost: Int,
+  orders: List<Order>,
+  piles: List<Pile>,
+  // The first start for which the builders are free, and each lot comes in time for its job.
+  earliest: Day,
+}
 
 pub fn Site.quote(self, burst: Burst, from: Day) -> Quote {
   if @piles.is_empty() {
-    return Quote { cost: burst.full_price, orders: burst.full_orders, piles: [] }
+    return Quote {
+      cost: burst.full_price,
+      orders: burst.full_orders,
+      piles: [],
+      earliest: @free_from,
+    }
   }
 
-  var piles = copy @piles, bought = List<List<Use>>(), to = from
+  var piles = copy @piles, bought = List<List<Use>>(), days = 0, earliest = @free_from
   for job in burst.jobs {
-    to += job.days
-    bought.push(stock.draw(edit piles, job.uses, to - 1).bought)
+    sources = stock.draw(edit piles, job.uses, from + days + job.days - 1)
+    for portion in sources.taken {
+      if portion.lot.arrival_after(earliest + days) is some(arrival) { earliest = arrival - days }
+    }
+
+    bought.push(sources.bought)
+    days += job.days
   }
 
   Quote {
     cost: burst.full_price - stock.worth(@piles) + stock.worth(piles),
     orders: orders_for(burst.slow_materials, burst.jobs, index => bought[index]),
     piles,
+    earliest,
   }
 }
 
-// The first day that the builders are free, the money is in hand, and each order has been paid for
+// The first day that the work could begin, the money is in hand, and each order has been paid for
 // long enough before.
 fn Site.ready_for(self, quote: Quote) -> Day? {
-  var ready = max(@free_from, try @day_with(@spent + quote.cost)), paid = 0
+  var ready = max(quote.earliest, try @day_with(@spent + quote.cost)), paid = 0
   for order in quote.orders {
     paid += order.cost
     ready = (try @day_to_spare(paid, ready - order.days_ahead)) + order.days_ahead
@@ -183,7 +200,7 @@ pub fn Site.paid_start(self, burst: Burst, start_from: fn(Day) -> Day) -> Day? {
 }
 
 pub fn Site.build(edit self, burst: Burst, from: Day) {
-  Quote { cost, orders, piles } = take @quote(burst, from)
+  Quote { cost, orders, piles, .. } = take @quote(burst, from)
   for order in orders {
     @outlays.push(Payment { day: from - order.days_ahead, amount: order.cost })
   }

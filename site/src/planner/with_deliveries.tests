@@ -1,9 +1,9 @@
 // Plans for houses whose materials take time to deliver, as worked out by hand.
 import ../obstacles
 import ../report
-import ../rules/house { House, Job, JobId, Pin, Use }
+import ../rules/house { House, Job, JobId, Lot, Pin, Use }
 import ../rules/samples {
-  bags, cement, cottage, date, day, income, job, stone, stones, with_delivery,
+  bags, cement, cottage, date, day, income, job, ordered_stones, stone, stones, with_delivery,
 }
 import ../rules/shopping
 import ../wording
@@ -46,6 +46,12 @@ test "the first stage waits for its stone, unless that's on the site" {
   expect stone_loads(house) == ["1: 620 on 1 Jan 2027"] and move_of(house) == "12 Feb 2027"
   expect stages_of(House { ..house, lots: [stones(620)] })[0]
     == "1 Jan – 4 Feb 2027: Walls, Roof: 69,000"
+}
+
+test "a job waits for a lot that's on its way, even once its material can be had sooner" {
+  lots: List<Lot> = [ordered_stones(620, "2026-12-31", "2027-01-24")]
+  house = House { ..slow_cottage(200_000, days: each(24, 0)), lots }
+  expect stages_of(house)[0] == "3 Jan – 27 Feb 2027: Foundation, Walls, Roof: 99,000"
 }
 
 test "a load that's bought during an earlier stage stays in its own stage's list and cost" {

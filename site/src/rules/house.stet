@@ -73,6 +73,12 @@ pub data Lot {
   arrives: time.Date? = none,
 }
 
+// The day that it arrives, if that's still to come on this day.
+pub fn Lot.arrival_after(self, day: Day) -> Day? {
+  arrival = calendar.day_of(try @arrives)
+  if arrival > day { arrival } else { none }
+}
+
 // The part of the house that a job builds. Only the drawing uses it.
 pub table Part | label: Str {
   foundation   | "Foundation and floor"

@@ -284,7 +284,11 @@ fn has_stray_date(schedule: Schedule) -> Bool {
 }
 
 fn is_delivered(schedule: Schedule) -> Bool {
-  schedule.stages.all(stage => stage.steps.all(step => too_slow_for(schedule.house, step) is none))
+  schedule.stages.all(stage => {
+    stage.steps.all(step => {
+      too_slow_for(schedule.house, step) is none and step.lot_awaited_on(step.from) is none
+    })
+  })
 }
 
 fn is_in_order(schedule: Schedule) -> Bool {

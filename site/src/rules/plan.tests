@@ -1,5 +1,5 @@
 import ./house { House, Pin, RoomId }
-import ./samples { bags, cement, cottage, day, stone, stones, with_delivery }
+import ./samples { bags, cement, cottage, day, ordered_stones, stone, stones, with_delivery }
 import ./schedule { Move }
 import ./stock { Pile, piles_of }
 
@@ -161,6 +161,12 @@ test "a lot isn't given out twice, or if the house doesn't have it" {
   ) fails :overdrawn_lot
   house.lots[0].quantity = 32
   expect approve(supplied(house, piles_of(house), stages)) fails :overdrawn_lot
+}
+
+test "a job can begin on the day that its lot arrives, and not a day sooner" {
+  house = House { ..rich(), lots: [ordered_stones(620, "2027-01-01", "2027-01-23")] }
+  _ = approve(supplied(house, piles_of(house), [("2027-01-02", [1, 2, 3])]))
+  expect approve(supplied(house, piles_of(house), [("2027-01-01", [1, 2, 3])])) fails :delivery
 }
 
 test "a job can't get more or less than it lists, or something else" {

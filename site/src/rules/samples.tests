@@ -28,6 +28,10 @@ pub fn stones(quantity: Int) -> Lot {
   Lot { id: LotId(1), material: stone, quantity, bought: date("2026-06-01") }
 }
 
+pub fn ordered_stones(quantity: Int, bought: Str, arrives: Str) -> Lot {
+  Lot { ..stones(quantity), bought: date(bought), arrives: date(arrives) }
+}
+
 pub fn with_delivery(take house: House, id: MaterialId, days: Int) -> House {
   for edit material in house.materials {
     if material.id == id { material.delivery_days = days }

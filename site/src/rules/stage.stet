@@ -18,6 +18,11 @@ pub fn Step.cost(self, house: House) -> Int {
 
 pub fn Step.buys(self, id: MaterialId) -> Bool { @sources.bought.any(use => use.material == id) }
 
+// The first of the lots that it takes from that's still on its way on this day.
+pub fn Step.lot_awaited_on(self, day: Day) -> Lot? {
+  @sources.taken.first_where(it => it.lot.arrival_after(day) is not none)?.lot
+}
+
 pub type Stage { pub readonly from: Day, pub readonly to: Day, pub readonly steps: List<Step> }
   claim @from <= @to
   claim every step in @steps { @from <= step.from and step.from + step.job.days <= @to }

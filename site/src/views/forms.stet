@@ -48,6 +48,11 @@ pub view MaterialOptions(materials: List<Material>) {
   }
 }
 
+// A table's cell for a material. `arrival` is empty if there's no delivery to wait for.
+pub view MaterialCell(name: Str, arrival: Str) {
+  if arrival.is_empty() { {name} } else { <div class="titled">{name} <small>{arrival}</small></div> }
+}
+
 // Says what a form's field takes, once the form has refused its entry. `field` is the field's name.
 pub view Wanted(field: Str, text: Str) {
   <Notices field={field} class="field-error">

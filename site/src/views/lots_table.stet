@@ -8,12 +8,15 @@ import ../rules/changes
 import ../rules/house { House, Lot, LotId, MaterialId, Quantity, quantity_wanted }
 import ../state
 import ../wording
-import ./forms { AddButton, EditButton, FormDialog, Intro, MaterialOptions, Wanted, date_wanted }
+import ./forms {
+  AddButton, EditButton, FormDialog, Intro, MaterialCell, MaterialOptions, Wanted, date_wanted,
+}
 
 data Row {
   id: Int,
   name: Text,
   material: Text,
+  arrival: Text,
   amount: Text,
   bought: Text,
   use_by: Text,
@@ -49,6 +52,7 @@ fn row_for(house: House, lot: Lot, plan: Text) -> Row {
     id: Int(lot.id),
     name: materials.lot_name(house, lot),
     material: material.name,
+    arrival: materials.arrival_of(house, lot),
     amount: materials.amount(material, lot.quantity),
     bought: wording.date(calendar.day_of(lot.bought)),
     use_by: house.use_by(lot).map(day => wording.date(day)) else "",
@@ -80,6 +84,7 @@ pub view LotsTable() {
       <data_table.Table class="panel" table={@table} label="On the site">
         view cell(row, field) {
           match field {
+            "material" => <MaterialCell name={row.material} arrival={row.arrival}/>
             "plan" => <div class="titled outcome">{row.plan}</div>
             "actions" => <EditButton name={row.name} on.click={@editing = LotId(row.id)}/>
             else => "{@table.cell_text(row, field)}"
@@ -110,6 +115,7 @@ view LotForm(id: LotId, saved: Lot?, on.close) {
       material: MaterialId(@material else return),
       quantity: @quantity else return,
       bought: @bought else return,
+      arrives: @opened?.arrives,
     }
 
     if state.change(it => changes.put_lot(edit it, lot, @opened)) { on.close() }
@@ -140,6 +146,11 @@ view LotForm(id: LotId, saved: Lot?, on.close) {
       <label>"Bought on" <input name="bought" type="date" value={edit @bought} required/></label>
       <Wanted field="bought" text={date_wanted(latest: state.house.start)}/>
     </div>
+    if @opened?.arrival_after(state.house.first_day()) is some(day) {
+      <p class="muted arrival">
+        "It arrives on {wording.date(day)}. If it has come already, remove it and add it again."
+      </p>
+    }
     <p class="muted">
       "This leaves the money in hand alone. If you've bought something since "
       "{wording.date(state.house.first_day())}, add it with Record progress."

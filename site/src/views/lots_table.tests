@@ -1,7 +1,7 @@
 import json
 import test_tabs { BrowserTab, css, open_tab }
 import ../pages { open_with }
-import ../rules/samples { bags, cottage, stones }
+import ../rules/samples { bags, cottage, ordered_stones, stones }
 
 with test_tabs
 
@@ -38,6 +38,28 @@ test "a lot is added, edited and removed, without touching the money in hand" {
   expect lots_shown(tab) == ["Stone|619 × piece|1 Jun 2026|"]
   tab.click("Undo")
   expect lots_shown(tab).size == 2
+}
+
+test "a lot shows its arrival while that's still to come, and keeps it through an edit" {
+  tab = open_prices([ordered_stones(620, "2026-12-26", "2027-01-02")])
+  tab.click("Edit Stone bought on 26 Dec 2026")
+  expect tab.has_text(css("dialog"), "It arrives on 2 Jan 2027.")
+  tab.type("Quantity", "600")
+  tab.type("Bought on", "2026-12-20")
+  tab.click("Save")
+  expect lots_shown(tab) == ["Stone Arrives 2 Jan 2027|600 × piece|20 Dec 2026|"]
+  tab.click("Record progress")
+  tab.type("Replan from", "2027-01-02")
+  tab.click("Pin and replan")
+  expect lots_shown(tab) == ["Stone|600 × piece|20 Dec 2026|"]
+}
+
+test "a lot that was saved before lots had arrivals is taken to be there" {
+  tab = open_prices([])
+  earlier = json.encode(House { ..cottage(), lots: [stones(5)] }).replace(`,"arrives":null`, "")
+  expect not earlier.contains("arrives")
+  tab.store(:local, "house", earlier)
+  expect lots_shown(tab) == ["Stone|5 × piece|1 Jun 2026|"]
 }
 
 test "a lot's date to use it by follows the shelf life" {

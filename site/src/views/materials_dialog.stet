@@ -9,6 +9,7 @@ import ../report { StageReport }
 import ../rules/calendar
 import ../rules/house { House, Lot }
 import ../wording { shillings }
+import ./forms { MaterialCell }
 
 data Row {
   id: Int,
@@ -30,7 +31,7 @@ const columns = [
   data_table.column("cost", "Cost (KSh)", sortable: false, numeric: true),
 ]
 
-data SiteRow { id: Int, material: Text, amount: Text, use_by: Text, bought: Text }
+data SiteRow { id: Int, material: Text, arrival: Text, amount: Text, use_by: Text, bought: Text }
 SiteRow is fields.Fields
 
 const site_columns = [
@@ -118,8 +119,8 @@ view DeliveryTable(delivery: Delivery, is_held_back: Bool) {
   </h3>
   <data_table.Table table={@table} label={@title}>
     view cell(row, field) {
-      if field == "material" and not row.arrival.is_empty() {
-        <div class="titled">{row.material} <small>{row.arrival}</small></div>
+      if field == "material" {
+        <MaterialCell name={row.material} arrival={row.arrival}/>
       } else {
         "{@table.cell_text(row, field)}"
       }
@@ -131,6 +132,7 @@ view SiteTable(house: House, taken: List<(Lot, Int)>) {
   live rows = taken.map(((lot, quantity)) => SiteRow {
     id: Int(lot.id),
     material: house.material_of(lot).name,
+    arrival: materials.arrival_of(house, lot),
     amount: materials.amount(house.material_of(lot), quantity),
     use_by: house.use_by(lot).map(day => wording.date(day)) else "",
     bought: wording.date(calendar.day_of(lot.bought)),
@@ -139,5 +141,13 @@ view SiteTable(house: House, taken: List<(Lot, Int)>) {
   live table = data_table.table(@rows, row => "{row.id}", site_columns, is_paged: false)
 
   <h3>"From the site"</h3>
-  <data_table.Table class="from-site" table={@table} label="From the site"/>
+  <data_table.Table class="from-site" table={@table} label="From the site">
+    view cell(row, field) {
+      if field == "material" {
+        <MaterialCell name={row.material} arrival={row.arrival}/>
+      } else {
+        "{@table.cell_text(row, field)}"
+      }
+    }
+  </data_table.Table>
 }

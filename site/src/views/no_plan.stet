@@ -1,5 +1,6 @@
 // What the Plan tab shows when it has no plan, or only a part of one.
 import icons { Icon }
+import ../materials
 import ../navigation { Tab }
 import ../obstacles
 import ../planner/planner { Danger }
@@ -79,6 +80,9 @@ pub view DangerNotice(house: House, danger: Danger) {
         "{coming_rains(house, rains_on)} {material.name} takes {material.delivery_days.with_noun("day", "days")} to deliver, "
         "which is too long to cover it in time."
       </p>
+      :late_lot(rains_on, lot) => <p>
+        "{coming_rains(house, rains_on)} {materials.lot_name(house, lot)} won't arrive in time to cover it."
+      </p>
       :cannot_be_covered => <p>
         if ring is some(reason) {
           "It can't be covered while {reason}"
@@ -97,7 +101,7 @@ pub view DangerNotice(house: House, danger: Danger) {
         <button class="primary" on.click={navigation.show(:rains)}>"Go to Rains"</button>
       } else if danger is :cannot_be_covered {
         <button class="primary" on.click={navigation.show(:jobs)}>"Go to Jobs"</button>
-      } else if danger is :late_delivery(_, _) {
+      } else if danger is :late_delivery(_, _) | :late_lot(_, _) {
         <button class="primary" on.click={navigation.show(:prices)}>"Go to Prices"</button>
       } else {
         <button class="primary" on.click={navigation.show(:money)}>"Go to Money"</button>

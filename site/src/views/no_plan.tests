@@ -2,7 +2,7 @@ import test_tabs { css }
 import ../pages { enter, headline, move_status, open_with, stage_dates }
 import ../planner/with_deliveries { open_walls }
 import ../rules/house { House, Pin }
-import ../rules/samples { bags, cement, cottage, date, stones, with_delivery }
+import ../rules/samples { bags, cement, cottage, date, ordered_stones, stones, with_delivery }
 
 with test_tabs
 
@@ -68,6 +68,15 @@ test "a roof that can't be delivered before the rains is named, and a temporary 
   )
   tab.click("We've put a temporary cover on it")
   expect stage_dates(tab)[0] == "2 – 11 Apr 2027"
+}
+
+test "a lot that won't arrive in time for a roof is named" {
+  house = House { ..open_walls(40_000, 0), lots: [ordered_stones(20, "2027-03-01", "2027-04-02")] }
+  tab = open_with(house)
+  expect move_status(tab) == "No safe plan" and tab.is_visible("Go to Prices")
+  expect tab.is_visible(
+    "The rains begin on 1 Apr 2027. Stone bought on 1 Mar 2027 won't arrive in time to cover it."
+  )
 }
 
 test "the shortfall for a cover says when it's needed, if that's before the rains" {

@@ -30,6 +30,8 @@ view LotCount(house: House, pile: Pile, edit counted: Count?) {
     <div class="titled">
       {name}
       <small>"{materials.amount(house.material_of(pile.lot), pile.left)} should be left"</small>
+      arrival = materials.arrival_of(house, pile.lot)
+      if not arrival.is_empty() { <small>{arrival}</small> }
     </div>
     <input
       name="count-{Int(pile.lot.id)}"
