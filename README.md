@@ -86,7 +86,7 @@ has a lot.
 day, oldest first, and only the rest is bought. Waiting can spoil a lot, so a stage is priced for the
 dates that it really gets. No stage is put off to join another if more of any lot would then spoil. No
 work goes into the rains to save a lot, and the move is never later than it would be with no lots,
-but for one case under Deliveries.
+but for two cases under Deliveries.
 
 **The page shows** what each stage takes in its list, though not in the copied message, and beside each
 lot. Plan warns of what has spoiled by the plan's first day, or will before its last. "Still to buy",
@@ -127,11 +127,21 @@ the rains begin, as for an order, the page gives that day.
 
 **A lot can let a stage begin sooner, and take the money for a later stage's order.** If that would put
 off the move, the stages up to the move are those of the house with no lots, and one that has to wait for
-such an order says so. In one case a lot can still put off the move: it supplies a perishable's first
+such an order says so. In one case a lot that's on the site can still put off the move: it supplies a perishable's first
 job, so the early load is bought later and lasts for more jobs, whose money is then needed with it.
 
-**The page doesn't track orders.** A family that has paid for something that hasn't come yet can enter
-it as a lot, and it's then taken to be there. So the plan may begin a job before that lot really comes.
+**Record progress names each load that the old plan had bought** for unticked jobs before the day
+replanned from, with its day and cost. One tick makes it a lot, bought on that day, and takes it off the
+suggested sum. Nothing is ticked for the family. A load that's left unticked is still counted as money in
+hand, as the form says, and the new plan buys it again.
+
+**Such a lot keeps its arrival,** whatever becomes of its material's days to deliver, and Prices shows that
+until the plan's first day reaches it. It's taken oldest first like any other, by whichever job comes
+first, and that job waits for it. So it can put off the move if its material has since become quicker to
+get, or leave no safe plan. A newly ticked job takes from it before it arrives only what the plan gave it.
+
+**A lot that's entered by hand is taken to be there.** If it's really an order, the plan may begin a job
+before it comes. If a ticked load comes early, remove its lot and enter it by hand.
 
 ## The rules that it keeps
 
@@ -151,7 +161,8 @@ them. **That doesn't make it the earliest or the driest plan, or prove that "no 
   finished or pinned. One job is done at a time, no job is done twice, and pinned work isn't planned
   again.
 - **Dates.** No stage or move comes before the plan's first day, and no stage begins over 25 years
-  (of 365 days) after it. No job begins before what's bought for it could have been delivered.
+  (of 365 days) after it. No job begins before what's bought for it could have been delivered, or before
+  a lot that it takes from arrives.
 - **Rain.** Every stage ends with nothing vulnerable left open. On a rainy day when nobody is
   working, nothing vulnerable is open, and that includes the wait before the first stage and all the
   time after the last. Pinned or begun work is open from the plan's first day. Pinned work that the
@@ -188,6 +199,8 @@ These are proved of what goes into a plan, and of what's worked out from it:
   money has come. A load is only bought before its stage so as to arrive on the very day that a job
   there needs it, and a card's "Buying starts" is the first such day. The list has just those amounts,
   under just those days, earliest first, and an arrival is the days to deliver after its day.
+- **Loads already bought.** The loads that are found for Record progress are just what the plan's lists
+  buy before that day for unticked jobs. Making a ticked one a lot, with its arrival, is only tested.
 - **The sums.** The list plus the labour is the stage's cost, which is what the money rule counts.
   What a stage "leaves" is what has come in by its first day less what has been spent, and is never below
   nothing.
@@ -199,17 +212,16 @@ These are proved of what goes into a plan, and of what's worked out from it:
   during that stage. From the plan's first day on, rain falls on open work at no other time.
 - **What a pause says.** It names a job if, and only if, rain falls in that pause while the job has just
   a temporary cover. It only blames the weather or a delivery alone if the next stage's money is already
-  there, and only blames a delivery if that stage buys something ahead. The rest of its reason is only
-  tested. So is that each wait before a stage is shown as a pause, with the right length. No pause is
+  there, and only blames a delivery if that stage buys something ahead or waits for a lot. The rest of
+  its reason is only tested. So is that each wait before a stage is shown as a pause, with the right length. No pause is
   shown after the last stage.
 - **Ready rooms.** A room is only worked out to be ready, for Rooms or for the drawing, if the move
   would wait for some job for it, and all such jobs and the real covers that it waits for are
   finished by that day.
 
 **The proofs trust what was entered:** that pinned work is done, that no other is under way unless it's
-said to be begun, that each lot is really on the site,
-and that the money in hand is really there. The sum that Record progress suggests doesn't take off loads
-bought for unfinished jobs, unless they're added there as lots, and the new plan would buy them again.
+said to be begun, that each lot is really on the site or comes on its day, and that the money in hand is
+really there.
 
 The proofs stop short of what's drawn on the screen. They rest on Stet's own calendar, and don't show
 that the planner always gives an answer.
@@ -231,7 +243,7 @@ that the planner always gives an answer.
 - That vulnerable work is put in dry months, and that the sums which are said to be missing for open
   work and for the move are enough, and exact if no lot can spoil. REVIEWS.md has a case of avoidable
   rain, and one of a sum that's too low.
-- That lots never put off the move, but for the one case above, or bring work into the rains, and that
+- That lots never put off the move, but for the two cases above, or bring work into the rains, and that
   no join lets more spoil.
 - That a load keeps its usual day whenever that's in time, and is split only where it would spoil. That
   a stage waits no longer for its loads than it has to, which is tried with no rains or lots.
@@ -239,7 +251,7 @@ that the planner always gives an answer.
 - What Record progress says should be left of each lot, and that an emptied lot goes.
 - Which jobs Record progress offers as begun, and that no other change ends a job's being begun.
 - That no form, undo or redo loses what another tab has saved, and that the sum which Record progress
-  suggests counts no money twice.
+  suggests counts no money twice, and is what a family that followed its plan has once it ticks each load.
 - That a stage only "finishes" a room that's built and covered, and that adding a room that doesn't
   count, and that the family can move in without, changes no stage, sum or date.
 - That the move is early. The planner tries the six cheapest sets of rooms that it finds, both at

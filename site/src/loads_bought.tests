@@ -91,3 +91,21 @@ test "a later stage's load is named when an earlier stage is pinned" {
   tab.click("Pin and replan")
   expect first_stage(tab) == "26 Feb – 2 Mar 2027, KSh 10,000"
 }
+
+test "a ticked load follows the jobs and the date, and leaves a typed sum alone" {
+  set_time_limit(120s)
+  tab = day_after_ordering()
+  tab.click(ordered_stones)
+  tab.type("Replan from", "2027-01-01")
+  expect loads(tab).is_empty() and suggests(tab, "100,000")
+
+  // The walls cost 60,000, and leave the 20 stones for the roof.
+  tab.type("Replan from", "2027-02-02")
+  tab.click("Walls")
+  expect loads(tab)
+    == ["Stone: 20 × piece, bought on 1 Jan 2027 for KSh 1,000, to arrive on 8 Jan 2027"]
+  expect suggests(tab, "39,000")
+  tab.type("Money in hand that day (KSh)", "45000")
+  tab.click("Pin and replan")
+  expect tab.texts(css("#stage-1 .price > *")) == ["KSh 39,000", "leaves KSh 6,000"]
+}

@@ -4,6 +4,7 @@ import ./rules/calendar { Date, Day }
 import ./rules/changes { last_recorded }
 import ./rules/funds
 import ./rules/house { House, Job, JobId, Lot, LotId, Quantity, Shillings, Use }
+import ./rules/shopping { Line }
 import ./rules/stage { Stage }
 import ./rules/stock { Count, Pile }
 
@@ -69,6 +70,31 @@ pub fn lots_left(house: House, piles: [Pile], recounts: [Recount]) -> List<Lot> 
     left = recounts.first_where(it => it.id == lot.id)?.counted else expected.left
     Lot { ..lot, quantity: try Quantity.of(left) }
   })
+}
+
+const largest_lot: Quantity = 100_000
+
+// The lots that these loads become, whose ids count up from `first_id`. A load that's too large for
+// one lot makes several.
+pub fn lots_from(loads: [Line], first_id: Int) -> List<Lot> {
+  var lots = List<Lot>()
+  for load in loads {
+    var left = load.quantity
+    while Quantity.of(min(left, largest_lot)) is some(quantity) {
+      lots.push(Lot {
+        id: LotId(first_id + lots.size),
+        material: load.material.id,
+        quantity,
+        bought: Date.of(calendar.date_of(load.day))
+          else panic("it's between two dates that were entered"),
+        arrives: load.arrival().map(day => calendar.date_of(day)),
+      })
+
+      left -= quantity
+    }
+  }
+
+  lots
 }
 
 // What should be in hand on a date, if all the money came as expected and the newly finished jobs

@@ -88,6 +88,17 @@ test "a job that the plan gave nothing takes nothing from a lot that's still on 
   expect left_after(house, "2027-03-01", [1, 2]) == [20]
 }
 
+test "a load that's too large for one lot makes several" {
+  load = Line {
+    day: samples.day("2027-01-01"),
+    material: cottage().materials[1],
+    quantity: 200_001,
+  }
+
+  expect lots_from([load], 7).map(it => (Int(it.id), Int(it.quantity)))
+    == [(7, 100_000), (8, 100_000), (9, 1)]
+}
+
 type Bags = Int where 1 <= it <= 40
 type Age = Int where 0 <= it <= 70
 

@@ -734,7 +734,18 @@ test "a family that has followed its plan, and ticks every load, is told just wh
   done = changes.last_recorded(house).done + finished.map(it => it.job.id)
   loads = shopping.loads_before(house, stages, today, done)
   piles = progress.expected_piles(house, stages, on, done)
-  expect progress.expected_balance(house, on, done, piles) - loads.sum(it => it.cost()) == cash
+  new_lots = progress.lots_from(loads, 100)
+  bought = new_lots.map(lot => Use { material: lot.material, quantity: lot.quantity })
+  expect progress.expected_balance(house, on, done, piles, bought: bought) == cash
+
+  // Each lot comes when the list said that it would.
+  expect new_lots.all(lot => {
+    lines.any(line => {
+      line.material.id == lot.material
+        and line.day == calendar.day_of(lot.bought)
+        and line.day + line.material.delivery_days == calendar.day_of(lot.arrives else lot.bought)
+    })
+  })
 }
 
 test "a load keeps its usual day or is bought just in time, and is split only if it would spoil" (

@@ -257,7 +257,8 @@ pub fn loads_before(house: House, stages: [Stage], limit: Day, done: [JobId]) ->
     }
   }
 
-  []
+  bought = stages.flat_map(stage => purchases(house, stage))
+  gather(bought.filter(it => it.day < limit and not done.has(it.step.job.id)))
 }
 
 fn gather(bought: [Purchase]) -> List<Line> {

@@ -3,11 +3,13 @@ import widgets/toasts
 import ../progress { Recount }
 import ../rules/calendar { Date }
 import ../rules/changes { Progress }
-import ../rules/house { JobId, Shillings, shillings_wanted }
+import ../rules/house { JobId, Shillings, Use, shillings_wanted }
+import ../rules/shopping
 import ../state
 import ../wording { shillings }
 import ./begun_jobs { BegunJobs }
 import ./forms { FormDialog, Wanted, date_wanted, leaves_text }
+import ./loads { LoadKey, Loads, key_of }
 import ./stocktake { LotCounts, NewLot, NewLots }
 
 pub view ProgressForm(just_finished: List<JobId>, on.close) {
@@ -26,7 +28,18 @@ pub view ProgressForm(just_finished: List<JobId>, on.close) {
   live piles =
     progress.expected_piles(state.house, state.stages, @date else state.house.start, @done)
   var new_lots = List<NewLot>()
-  live bought = @new_lots.filter_map(row => row.use())
+  live loads = shopping.loads_before(
+    state.house,
+    state.stages,
+    calendar.day_of(@date else state.house.start),
+    @done,
+  )
+  var ticked_loads = List<LoadKey>()
+  var first_lot_id = state.new_id()
+  live load_lots =
+    progress.lots_from(@loads.filter(it => @ticked_loads.has(key_of(it))), @first_lot_id)
+  live bought = @load_lots.map(lot => Use { material: lot.material, quantity: lot.quantity })
+    + @new_lots.filter_map(row => row.use())
   live expected = progress.expected_balance(
     state.house,
     @date else state.house.start,
@@ -60,6 +73,7 @@ pub view ProgressForm(just_finished: List<JobId>, on.close) {
       done: @done,
       begun: @begun,
       lots: progress.lots_left(state.house, @piles, @recounts)
+        + @load_lots
         + @new_lots.filter_map(row => row.lot()),
     }
 
@@ -143,6 +157,7 @@ pub view ProgressForm(just_finished: List<JobId>, on.close) {
       </fieldset>
     }
     if not @unfinished.is_empty() { <BegunJobs offered={@unfinished} begun={edit @begun}/> }
+    if not @loads.is_empty() { <Loads loads={@loads} ticked={edit @ticked_loads}/> }
     if not @piles.is_empty() {
       <LotCounts house={state.house} piles={@piles} recounts={edit @recounts}/>
     }

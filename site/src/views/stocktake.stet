@@ -69,7 +69,7 @@ pub view NewLots(house: House, latest: Date?, edit rows: List<NewLot>) {
     if not @rows.is_empty() {
       <small class="muted">
         "These come off the sum above at today's prices, and the ticked jobs take nothing from them. "
-        "Give each the day that it was bought."
+        "Give each the day that it was bought, and leave out any load that you've ticked."
       </small>
     }
     for i, row in @rows {

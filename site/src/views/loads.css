@@ -1,0 +1,1 @@
+fieldset { display: grid; gap: 0.5rem; min-width: 0; }

@@ -1,0 +1,47 @@
+// The part of Record progress that names what the old plan had the family buy.
+import ../materials
+import ../rules/calendar { Day }
+import ../rules/house { MaterialId }
+import ../rules/shopping { Line }
+import ../wording { shillings }
+
+// A load keeps its tick while ticking a job changes how much of it is left.
+pub data LoadKey { day: Day, material: MaterialId }
+
+pub fn key_of(load: Line) -> LoadKey { LoadKey { day: load.day, material: load.material.id } }
+
+fn describe(load: Line) -> Text {
+  arrival = load.arrival().map(day => ", to arrive on {wording.date(day)}") else ""
+  "{load.material.name}: {materials.amount(load.material, load.quantity)}, "
+    + "bought on {wording.date(load.day)} for {shillings(load.cost())}{arrival}"
+}
+
+pub view Loads(loads: List<Line>, edit ticked: List<LoadKey>) {
+  live unticked = loads.filter(load => not @ticked.has(key_of(load)))
+
+  fn tick(load: LoadKey, is_bought: Bool) {
+    @ticked.retain(other => other != load)
+    if is_bought { @ticked.push(load) }
+  }
+
+  <fieldset class="loads">
+    <legend>"What the plan had you buy for unfinished jobs"</legend>
+    <small class="muted">
+      "Tick each load that you've paid for. It becomes a lot, and comes off the suggested sum."
+      if not @unticked.is_empty() {
+        " That sum still counts {shillings(@unticked.sum(load => load.cost()))} for the unticked ones, "
+        "which the new plan would buy again."
+      }
+    </small>
+    for load in loads key key_of(load) {
+      <label>
+        <input
+          type="checkbox"
+          checked={@ticked.has(key_of(load))}
+          on.change={tick(key_of(load), checked)}
+        />
+        {describe(load)}
+      </label>
+    }
+  </fieldset>
+}
