@@ -1,7 +1,8 @@
 import test_tabs { BrowserTab, css }
+import ../example
 import ../pages { move_status, open_with, rows }
 import ../rules/house { Job, Pin }
-import ../rules/samples { cottage, job }
+import ../rules/samples { cottage, date, job }
 
 with test_tabs
 
@@ -63,6 +64,48 @@ test "a job isn't offered anything that rests on it" {
   tab.click("Edit Walls")
   tab.type("Rests on", "o")
   expect tab.count(css("[role=option]", text: "Roof")) == 0 and tab.is_visible("No such job")
+}
+
+const pick_or_clear = "Rests on: Pick a job from the list, or clear the text."
+
+// The slab's form is open, and there's a new job that belongs under it.
+fn editing_slab() -> BrowserTab {
+  var house = example.house(date("2027-01-09"))
+  house.jobs.push(job(99, "Termite treatment", 2, 8_000))
+  tab = open_with(house)
+  tab.click("Jobs")
+  tab.click("Edit Front wing floor slab")
+  tab
+}
+
+test "a job isn't saved while Rests on holds text that wasn't picked" {
+  set_time_limit(120s)
+  tab = editing_slab()
+  (text, key) = each(("Termite treatment", ""), ("Termite treatment", "tab"), ("Termit x", "enter"))
+  tab.type("Rests on", text)
+  if not key.is_empty() { tab.press(key) }
+  if key != "enter" { tab.click("Save") }
+  expect tab.texts(css("dialog .field-error")) == [pick_or_clear]
+  expect tab.value("Rests on") == text and tab.is_disabled("Undo")
+
+  tab.type("Rests on", "")
+  tab.click("Save")
+  expect tab.count(css("dialog")) == 0
+}
+
+test "once that job is picked, it's saved, and planned before the slab" {
+  set_time_limit(120s)
+  tab = editing_slab()
+  tab.type("Rests on", "Termite treatment")
+  tab.click("Save")
+  tab.type("Rests on", "Termite")
+  tab.click(css("[role=option]", text: "Termite treatment"))
+  expect not tab.is_visible(pick_or_clear)
+  tab.click("Save")
+  tab.click("Plan")
+  expect tab.texts(css(".steps .name"))
+      .filter(it => it is "Termite treatment" | "Front wing floor slab")
+    == ["Termite treatment", "Front wing floor slab"]
 }
 
 test "finished work can't be made to rest on a job that isn't finished" {
