@@ -50,7 +50,11 @@ pub view MaterialOptions(materials: List<Material>) {
 
 // A table's cell for a material. `arrival` is empty if there's no delivery to wait for.
 pub view MaterialCell(name: Str, arrival: Str) {
-  if arrival.is_empty() { {name} } else { <div class="titled">{name} <small>{arrival}</small></div> }
+  if arrival.is_empty() {
+    {name}
+  } else {
+    <div class="titled">{name} <small>{arrival}</small></div>
+  }
 }
 
 // Says what a form's field takes, once the form has refused its entry. `field` is the field's name.

@@ -60,12 +60,13 @@ fn dates(first_in_words: Str, day_before: Str, first: Str) -> Rule {
   }
 }
 
-// The clicks that lead to a screen, the button that saves it if it's a form, and its fields. A
-// detour is some presses that change the page, but not the house.
+// The clicks that lead to a screen, the button that saves it if it's a form, its fields for numbers
+// and dates, and those for text. A detour is some presses that change the page, but not the house.
 data Screen {
   clicks: List<Text>,
   save: Text? = none,
   fields: List<(Text, Rule)> = [],
+  texts: List<Text> = [],
   detour: List<Text> = [],
   lots: List<Lot> = [],
 }
@@ -89,6 +90,7 @@ fn screens() -> List<Screen> {
       clicks: ["Rooms", "Edit Bedroom"],
       save: "Save",
       fields: [("People it can sleep", people)],
+      texts: ["Name"],
     },
     Screen { clicks: ["Jobs"] },
     Screen {
@@ -100,6 +102,7 @@ fn screens() -> List<Screen> {
         ("Quantity 1", amount),
         ("Quantity 2", amount),
       ],
+      texts: ["Name", "Rests on"],
       detour: ["Add a material", "Take off material 3"],
     },
     Screen { clicks: ["Prices"], fields: [("Price of Cement", money), ("Price of Stone", money)] },
@@ -111,6 +114,7 @@ fn screens() -> List<Screen> {
         ("Shelf life in days", length),
         ("Days to deliver", number("a whole number from 0 to 90", 0, 90)),
       ],
+      texts: ["Name", "Sold by the"],
       detour: ["Remove"],
     },
     Screen {
@@ -131,6 +135,7 @@ fn screens() -> List<Screen> {
         ("Last date, if any", dates("1 Feb 2027", "2027-01-31", "2027-02-01")),
         ("First date", date),
       ],
+      texts: ["Name"],
     },
     Screen { clicks: ["Rains"] },
     Screen {
@@ -221,4 +226,26 @@ test "no refused entry is saved as something else after a detour in its form" {
   for button in screen.detour { tab.click(button) }
   if screen.save is some(button) and tab.is_visible(button) { tab.click(button) }
   expect tab.is_disabled("Undo")
+}
+
+test "a form that closes at Save has saved what was typed in each of its fields" {
+  set_time_limit(300s)
+  forms = screens().filter(screen => screen.save is not none)
+  screen = forms[each(0..forms.size)]
+  fields = screen.fields.map(it => it.0) + screen.texts
+  field = fields[each(0..fields.size)]
+  tab = open_screen(screen)
+  expect tab.count(css("dialog input:not([type=checkbox], [type=hidden])")) == fields.size
+
+  before = tab.stored(:local, "house") else ""
+  is_date = tab.attribute(field, "type") == "date"
+  text = if not is_date { "29" } else if field == "Bought on" { "2026-12-29" } else { "2027-12-29" }
+  expect not before.contains(text)
+  submit(tab, screen, field, text)
+  after = tab.stored(:local, "house") else ""
+  expect if tab.count(css("dialog")) == 0 {
+    after.contains(text)
+  } else {
+    after == before and tab.has_text(css(".field-error"), field)
+  }
 }
