@@ -34,7 +34,8 @@ It opens on an example, whose prices and quantities are only illustrative. Chang
 
 Every change replans at once, shows what it did to the moving day, and can be undone. A number or
 a date that's refused gets a sentence that says what its field takes. A form isn't saved if another tab
-has changed what it's for since it opened.
+has changed what it's for since it opened, or while **Rests on** holds text that hasn't been picked from
+its list.
 
 **A room counts only if the move would wait for at least one job for it,** pinned or not. That's a
 job of its own or a shared job, not marked "We can move in without it". A room that doesn't count
@@ -259,6 +260,8 @@ that the planner always gives an answer.
   as where a stage could wait so that a later one's load is ordered first.
 - The page's other figures, such as "Still to buy", "Still to build", "Rent saved", the chart and the
   sum in Record progress.
+- That a form either saves what's typed in each field that it shows, or stays open and says why. Money
+  that's changed to come once has no last date, so that field goes.
 - All that the page draws, and its forms, saving and undo.
 
 ## Where the brief was silent

@@ -28,6 +28,8 @@ pub view JobForm(id: JobId, saved: Job?, on.close) {
   var days: Days? = saved?.days
   var labour: Shillings? = saved?.labour else 0
   var rests_on: List<JobId> = saved?.rests_on else []
+  var search = ""
+  var is_search_refused = false
   var cover: Int? = saved?.covered_by.map(it => Int(it))
   var can_wait = saved?.can_wait else false
   var uses = rows_of(saved?.uses else [])
@@ -45,10 +47,20 @@ pub view JobForm(id: JobId, saved: Job?, on.close) {
     part: @part,
   }
 
+  fn save() {
+    if not @search.is_blank() {
+      @is_search_refused = true
+      Window.focus("rests-on")
+      return
+    }
+
+    if state.change(it => changes.put_job(edit it, @job, @opened)) { on.close() }
+  }
+
   <FormDialog
     title={if saved is none { "New job" } else { "Edit job" }}
     can_remove={saved is not none}
-    on.save={if state.change(it => changes.put_job(edit it, @job, @opened)) { on.close() }}
+    on.save={save()}
     on.remove={if state.change(it => changes.remove_jobs(edit it, [id])) { on.close() }}
     on.close={on.close()}
   >
@@ -82,7 +94,7 @@ pub view JobForm(id: JobId, saved: Job?, on.close) {
       </label>
       <Wanted field="labour" text={shillings_wanted}/>
     </div>
-    <Supports id={id} chosen={edit @rests_on}/>
+    <Supports id={id} chosen={edit @rests_on} search={edit @search} is_refused={edit @is_search_refused}/>
     <CoverField job={@job} cover={edit @cover}/>
     <label>
       <input type="checkbox" checked={edit @can_wait}/>
@@ -111,21 +123,31 @@ fn option_for(job: Job) -> combobox.Option {
   combobox.Option { value: "{Int(job.id)}", label: job.name }
 }
 
-view Supports(id: JobId, edit chosen: List<JobId>) {
-  var search = ""
-
+// `search` is the text that hasn't been picked, and `is_refused` says that it has stopped a save.
+view Supports(id: JobId, edit chosen: List<JobId>, edit search: Text, edit is_refused: Bool) {
   // A job that rests on this one isn't offered, since neither could then begin.
   live possible = state.house.jobs.filter(job => not state.house.with_supports([job.id]).has(id))
 
   <div class="supports">
     <label for="rests-on">"Rests on"</label>
+    // This is above the field, since its list would hide anything below.
+    if @is_refused {
+      <small id="rests-on-problem" class="field-error" role="alert">
+        "Rests on: Pick a job from the list, or clear the text."
+      </small>
+    }
     <MultiSelect
       id="rests-on"
+      aria-invalid={@is_refused}
+      aria-describedby={if @is_refused { "rests-on-problem" } else { none }}
       placeholder="Find a job"
       no_options="No such job"
       chosen={@chosen.filter_map(it => state.house.job(it).map(job => option_for(job)))}
       options={@possible.filter(job => text_search.contains(job.name, @search)).map(option_for)}
-      on.search={@search = value}
+      on.search={
+        @search = value
+        if value.is_blank() { @is_refused = false }
+      }
       on.change={@chosen = value.filter_map(option => JobId(try option.value.to_int()))}
     />
   </div>

@@ -86,7 +86,7 @@ test "a job isn't saved while Rests on holds text that wasn't picked" {
   if not key.is_empty() { tab.press(key) }
   if key != "enter" { tab.click("Save") }
   expect tab.texts(css("dialog .field-error")) == [pick_or_clear]
-  expect tab.value("Rests on") == text and tab.is_disabled("Undo")
+  expect tab.value("Rests on") == text and tab.is_focused("Rests on") and tab.is_disabled("Undo")
 
   tab.type("Rests on", "")
   tab.click("Save")
