@@ -2,8 +2,13 @@
 import ../example
 import ../progress
 import ../report
-import ../rules/house { House, Pin }
-import ../rules/samples { date, with_delivery }
+import ../rules/calendar
+import ../rules/house { Begun, House, Job, JobId, Lot, LotId, Material, MaterialId, Pin, Use }
+import ../rules/plan { approve }
+import ../rules/samples { cottage, date, day, income, job, with_delivery }
+import ../rules/schedule { Schedule }
+import ../rules/stage { Stage }
+import ../rules/stock
 import ../wording
 import ./planner
 import ./with_lots { schedule_of }
@@ -47,4 +52,105 @@ test "there's a plan even when the mabati can't come until the rains" {
   expect first_steps(house)
     == ["Back wing footings: 17 Feb – 4 Mar 2027", "Front wing roof: 5 – 9 Mar 2027"]
   expect not first_warning(house).is_empty()
+}
+
+type Pick = Int where 0 <= it <= 9
+type Count = Int where 2 <= it <= 6
+type Supply = to_buy | on_site | on_its_way
+
+data CoverSeed { days: Pick, delivery: Pick, price: Pick, is_begun: Bool, supply: Supply }
+data Seed { covers: [CoverSeed; 6], count: Count, start: Pick, savings: Pick, salary: Pick }
+
+// Each piece of open work has a cover of its own, which takes one piece of a material of its own.
+// The rains begin on 1 April.
+fn house_from(seed: Seed) -> House {
+  var house = House {
+    ..cottage(),
+    start: date("2027-03-31").plus_days(-6 * seed.start) else panic("too early"),
+    savings: seed.savings * 8_000,
+    incomes: [income(seed.salary * 5_000, "2027-01-15", :monthly)],
+    materials: [],
+    jobs: [],
+  }
+
+  for id, it in seed.covers[..seed.count] {
+    (material, delivery_days) = (MaterialId(id), it.delivery * 4)
+    house.materials.push(Material {
+      id: material,
+      name: "{id}",
+      unit: "",
+      price: it.price * 1_000,
+      delivery_days,
+    })
+
+    var open = Job { ..job(10 + id, "Open {id}", 3, 500), covered_by: JobId(id) }
+    if it.is_begun { open.begun = Begun {} } else { open.pin = Pin { cost: 0 } }
+    uses: List<Use> = [Use { material, quantity: 1 }]
+    house.jobs += [open, Job { ..job(id, "Cover {id}", 1 + it.days * 2, 1_000), uses }]
+    if it.supply is not :to_buy {
+      arrives = if it.supply is :on_its_way { house.start.plus_days(it.delivery * 3) } else { none }
+      house.lots.push(Lot { id: LotId(id), material, quantity: 1, bought: house.start, arrives })
+    }
+  }
+
+  house
+}
+
+// The covers in the order that their loads can arrive, on the first day that keeps every rule.
+fn by_arrival(house: House, seeds: [CoverSeed]) -> Stage? {
+  ids = List.filled_by(seeds.size, id => id).sorted_by(id => {
+    seeds[id].delivery * match seeds[id].supply {
+      :to_buy => 4
+      :on_its_way => 3
+      :on_site => 0
+    }
+  })
+
+  jobs = ids.flat_map(id => house.jobs[2 * id..2 * id + 2].filter(it => it.pin is none))
+  for from in house.first_day()..=day("2027-04-01") {
+    stage = Stage(from, jobs, on_site: stock.piles_of(house))
+    _ = approve(Schedule { house, stages: [stage], move: none }) catch _ { continue }
+    return stage
+  }
+
+  none
+}
+
+// Each piece of work is open from the start until its cover's last day.
+fn rain_on_open_work(house: House, stage: Stage) -> Int {
+  var total = 0
+  for step in stage.steps {
+    if step.job.covered_by is not none { continue }
+    for today in stage.from..step.from + step.job.days {
+      if house.rains.months.has(calendar.date_of(today).month) { total += 1 }
+    }
+  }
+
+  total
+}
+
+test "the plan is as dry as the covers are in the order of their loads, and safe if they are" (
+  seed: Seed,
+) {
+  set_time_limit(120s)
+  house = house_from(seed)
+  model = by_arrival(house, seed.covers[..seed.count]) else return
+  expect rain_on_open_work(house, schedule_of(house).stages[0]) <= rain_on_open_work(house, model)
+}
+
+test "with several covers, the sum that's missing is just what brings a plan back" (seed: Seed) {
+  set_time_limit(120s)
+  house = house_from(Seed { ..seed, savings: 0 })
+  missing = match planner.outlook(house) {
+    :planned(_) => return
+    :in_danger(:short_of_money(_, cost, in_hand)) => cost - in_hand
+    :in_danger(:short_sooner(_, _, amount, _)) => amount
+    else => {
+      expect planner.outlook(House { ..house, savings: 9_000_000 }) is :in_danger(_)
+      return
+    }
+  }
+
+  expect planner.outlook(House { ..house, savings: missing }) is :planned(_)
+  expect planner.outlook(House { ..house, savings: missing - 1 }) is :in_danger(_)
 }
