@@ -126,6 +126,14 @@ site. Otherwise it goes under "Not planned yet" with that reason.
 in time, there's no safe plan, and the page names the material. If the cover's money is needed before
 the rains begin, as for an order, the page gives that day.
 
+**Where open work needs several covers, they're taken in the driest safe order that's found,** and the
+earliest on a tie. A cover goes with the work that it needs. If any load takes time, the planner tries the
+family's own order, and every order of up to four covers. With more than four, it adds only the order in
+which each one's last load can arrive, so a drier or a safe order may be missed. The sum that's said to
+be missing is the least that any of those orders needs. They're all done in one stage, with no pause
+between them. A drier order that only a lot allows isn't taken if the move would then be later than with
+no lots.
+
 **A lot can let a stage begin sooner, and take the money for a later stage's order.** If that would put
 off the move, the stages up to the move are those of the house with no lots, and one that has to wait for
 such an order says so. In one case a lot that's on the site can still put off the move: it supplies a perishable's first
@@ -248,6 +256,8 @@ that the planner always gives an answer.
   no join lets more spoil.
 - That a load keeps its usual day whenever that's in time, and is split only where it would spoil. That
   a stage waits no longer for its loads than it has to, which is tried with no rains or lots.
+- That several covers are at least as dry as in the order that their loads can arrive, and have a plan if
+  that order is safe.
 - That a house with no delivery times keeps its stages, dates, sums and lists.
 - What Record progress says should be left of each lot, and that an emptied lot goes.
 - Which jobs Record progress offers as begun, and that no other change ends a job's being begun.

@@ -9,6 +9,7 @@ import ../rules/schedule { Move, Schedule }
 import ../rules/shopping
 import ../rules/stage { Stage, too_slow_for }
 import ../rules/stock
+import ./covers
 import ./dependencies { Bundle, workable }
 import ./first_rooms { work_for }
 import ./timing { Burst, Site }
@@ -159,7 +160,17 @@ fn Draft.build(edit self, order: [Bundle]) -> ignorable Bool {
 // Adds the same work as these stages, each no later than its own, and says whether it could. A
 // stage only begins sooner if the rest can still keep their days.
 fn Draft.keep_up_with(edit self, stages: [Stage]) -> Bool {
-  booked = stages.map(stage => (Burst(@house, stage.steps.map(step => step.job)), stage.from))
+  var booked = stages.map(stage => (Burst.of(@house, stage), stage.from))
+
+  // Open work is still covered in the driest way that lets the rest keep their days.
+  for way in @ways_to_cover() {
+    trial = [(Burst.of(@house, way), way.from)] + booked[1..]
+    if way.from <= stages[0].from and @site.can_keep(trial) {
+      booked = trial
+      break
+    }
+  }
+
   if not @site.can_keep(booked) { return false }
   for index, (burst, usual) in booked {
     soonest = min(usual, @site.start_for(burst) else usual)
@@ -171,28 +182,61 @@ fn Draft.keep_up_with(edit self, stages: [Stage]) -> Bool {
   true
 }
 
-// Work that's already open can't wait for a dry season, so its cover begins as soon as it's paid
+// Work that's already open can't wait for a dry season, so its covers begin as soon as they're paid
 // for. Returns false if that never happens, which is harmless only where there are no rains.
 fn Draft.cover_open_work(edit self) -> Bool {
-  work = dependencies.commitments(@house, @house.standing_open().filter_map(job => job.cover()))
-  if work.is_empty() { return true }
-  burst = Burst(@house, workable(@left.filter(it => it.is_in(work))).flat_map(it => it.jobs))
-  if burst.jobs.size < work.size { fail Danger.cannot_be_covered }
+  if @house.standing_open().is_empty() { return true }
+  ways = @ways_to_cover()
+  best = ways.first() else return false
+  @add_stage(Burst.of(@house, best), best.from)
+  true
+}
 
-  today = @house.first_day()
-  var start = @site.paid_start(burst, day => day)
-  if @site.rains.first_between(today, today + calendar.days_in_year) is some(rains_on)
-      and not (start is some(day) and day <= rains_on and @can_supply(@stage_for(burst, day))) {
-    // It costs most on the last day that it could begin, so that price is enough for any other.
-    last = @last_chance(burst, rains_on)
-    if @shortfall(last, rains_on) is some(danger) { fail danger }
-    start = last.from
+// The first stages that would cover the open work in time, driest first, and then earliest.
+fn Draft.ways_to_cover(self) -> List<Stage> {
+  work = dependencies.commitments(@house, @house.standing_open().filter_map(job => job.cover()))
+  if work.is_empty() { return [] }
+  listed = workable(@left.filter(it => it.is_in(work))).flat_map(it => it.jobs)
+  if listed.size < work.size { fail Danger.cannot_be_covered }
+
+  var ways = List<Stage>(), dangers = List<Danger>()
+  for jobs in covers.orders(@house, listed) {
+    burst = Burst(@house, jobs)
+    start = @cover_start(burst) catch danger {
+      dangers.push(danger)
+      continue
+    }
+
+    if start is some(from) and from <= @site.last_day { ways.push(@stage_for(burst, from)) }
   }
 
-  from = start else return false
-  if from > @site.last_day { return false }
-  @add_stage(burst, from)
-  true
+  if ways.is_empty() and dangers.min_by(it => it.gravity()) is some(danger) { fail danger }
+  ways.sorted_by(it => (not @can_supply(it), covers.wet_days(@house, it), it.from))
+}
+
+// The first day that covers in this order can begin. It fails if that's too late for the rains.
+fn Draft.cover_start(self, burst: Burst) -> Day? {
+  today = @house.first_day()
+  start = @site.paid_start(burst, day => day)
+  rains_on = @site.rains.first_between(today, today + calendar.days_in_year) else return start
+  if start is some(day) and day <= rains_on and @can_supply(@stage_for(burst, day)) { return day }
+
+  // It costs most on the last day that it could begin, so that price is enough for any other.
+  last = @last_chance(burst, rains_on)
+  if @shortfall(last, rains_on) is some(danger) { fail danger }
+  last.from
+}
+
+// Of the dangers of several orders, the family is told of the least sum that would do, or else of
+// the slowest load.
+fn Danger.gravity(self) -> (Int, Int) {
+  match self {
+    :short_of_money(_, cost, in_hand) => (0, cost - in_hand)
+    :short_sooner(_, _, missing, _) => (0, missing)
+    :late_delivery(_, material) => (1, -material.delivery_days)
+    :late_lot(_, _) => (2, 0)
+    :cannot_be_covered => (3, 0)
+  }
 }
 
 fn Draft.can_supply(self, stage: Stage) -> Bool {
@@ -211,7 +255,10 @@ fn Draft.last_chance(self, burst: Burst, rains_on: Day) -> Stage {
   }
 
   for step in @stage_for(burst, rains_on).steps {
-    if too_slow_for(@house, step) is some(material) { fail Danger.late_delivery(rains_on, material) }
+    if too_slow_for(@house, step) is some(material) {
+      fail Danger.late_delivery(rains_on, material)
+    }
+
     if step.lot_awaited_on(step.from) is some(lot) { fail Danger.late_lot(rains_on, lot) }
   }
 

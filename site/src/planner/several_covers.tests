@@ -5,12 +5,13 @@ import ../report
 import ../rules/calendar
 import ../rules/house { Begun, House, Job, JobId, Lot, LotId, Material, MaterialId, Pin, Use }
 import ../rules/plan { approve }
-import ../rules/samples { cottage, date, day, income, job, with_delivery }
+import ../rules/samples { cottage, date, day, income, job, stone, with_delivery }
 import ../rules/schedule { Schedule }
 import ../rules/stage { Stage }
 import ../rules/stock
 import ../wording
 import ./planner
+import ./with_deliveries { slow_cottage }
 import ./with_lots { schedule_of }
 
 // The example as it opens on a day, with these jobs pinned, and all that they rest on.
@@ -34,10 +35,10 @@ pub fn first_warning(house: House) -> List<Text> {
   report.stages(plan)[0].rained_on.map(job => job.name)
 }
 
-fn with_two_open(start: Str, savings: Int = 240_000, days: Int = 14) -> House {
+fn with_two_open(start: Str, savings: Int = 240_000) -> House {
   house = example_on(start, ["Front wing trusses", "Back wing trenches"], savings)
   mabati = house.materials.first_where(it => it.name == "Mabati") else panic("there's no mabati")
-  with_delivery(house, mabati.id, days)
+  with_delivery(house, mabati.id, 14)
 }
 
 test "the trenches are filled while the mabati is on its way, so nothing gets wet" {
@@ -45,6 +46,12 @@ test "the trenches are filled while the mabati is on its way, so nothing gets we
   expect first_steps(house)
     == ["Back wing footings: 5 – 20 Feb 2027", "Front wing roof: 21 – 25 Feb 2027"]
   expect first_warning(house).is_empty()
+}
+
+test "what's missing is what the best order needs" {
+  // The roof costs 57,150 and the footings 58,700, and a salary of 24,000 comes on the 28th.
+  expect planner.outlook(with_two_open("2027-02-17", savings: 0))
+    == :in_danger(:short_of_money(day("2027-03-01"), 115_850, 24_000))
 }
 
 test "there's a plan even when the mabati can't come until the rains" {
@@ -135,7 +142,28 @@ test "the plan is as dry as the covers are in the order of their loads, and safe
   set_time_limit(120s)
   house = house_from(seed)
   model = by_arrival(house, seed.covers[..seed.count]) else return
-  expect rain_on_open_work(house, schedule_of(house).stages[0]) <= rain_on_open_work(house, model)
+  schedule = schedule_of(house)
+
+  // The move comes as the last cover is finished, and lots mustn't put that off.
+  if planner.outlook(House { ..house, lots: [] }) is :planned(bare)
+      and bare.schedule.stages[0].to < model.to {
+    expect schedule.stages[0].to <= bare.schedule.stages[0].to
+  } else {
+    expect rain_on_open_work(house, schedule.stages[0]) <= rain_on_open_work(house, model)
+  }
+}
+
+test "a drier order isn't taken if a lot would then have put off the move" {
+  cover = CoverSeed { days: 0, delivery: 2, price: 0, is_begun: true, supply: :to_buy }
+  var seed = Seed { covers: [cover; 6], count: 2, start: 1, savings: 1, salary: 0 }
+  seed.covers[0] = CoverSeed { ..cover, is_begun: false, supply: :on_its_way }
+  house = house_from(seed)
+
+  // The lot comes on 31 March. Beginning with its cover would save a day of rain, and end a day
+  // later.
+  expect first_steps(house)
+    == ["Open 1: 30 Mar – 1 Apr 2027", "Cover 1: 2 Apr 2027", "Cover 0: 3 Apr 2027"]
+  expect first_steps(House { ..house, lots: [] }) == first_steps(house)
 }
 
 test "with several covers, the sum that's missing is just what brings a plan back" (seed: Seed) {
@@ -153,4 +181,19 @@ test "with several covers, the sum that's missing is just what brings a plan bac
 
   expect planner.outlook(House { ..house, savings: missing }) is :planned(_)
   expect planner.outlook(House { ..house, savings: missing - 1 }) is :in_danger(_)
+}
+
+test "covers whose own cover is the same job are still taken as their loads arrive" {
+  var house = House { ..slow_cottage(200_000, days: 5), start: date("2027-03-29") }
+  pin = Pin { cost: 0 }
+  uses: List<Use> = [Use { material: stone, quantity: 1 }]
+  house.jobs = [
+    Job { ..job(1, "Trench", 1, 0), covered_by: JobId(3), pin },
+    Job { ..job(2, "Pit", 1, 0), covered_by: JobId(4), pin },
+    Job { ..job(3, "Stone wall", 5, 0), covered_by: JobId(5), uses },
+    Job { ..job(4, "Mud wall", 5, 0), covered_by: JobId(5) },
+    job(5, "Roof", 1, 0),
+  ]
+
+  expect first_steps(house)[0] == "Mud wall: 29 Mar – 2 Apr 2027"
 }

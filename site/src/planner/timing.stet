@@ -2,6 +2,7 @@
 import ../rules/calendar { Day, Rains }
 import ../rules/funds { Payment }
 import ../rules/house { House, Job, Material, MaterialId, Use }
+import ../rules/stage { Stage }
 import ../rules/stock { Pile }
 
 // A time when work stands open, in days from the start of its burst.
@@ -46,6 +47,10 @@ pub fn Burst.new(house: House, jobs: [Job]) -> Burst {
     slow_materials,
     full_orders: orders_for(slow_materials, jobs, index => jobs[index].uses),
   }
+}
+
+pub fn Burst.of(house: House, stage: Stage) -> Burst {
+  Burst(house, stage.steps.map(step => step.job))
 }
 
 // The loads that rules/shopping.stet will have bought before these jobs begin, earliest first.

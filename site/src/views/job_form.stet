@@ -94,7 +94,12 @@ pub view JobForm(id: JobId, saved: Job?, on.close) {
       </label>
       <Wanted field="labour" text={shillings_wanted}/>
     </div>
-    <Supports id={id} chosen={edit @rests_on} search={edit @search} is_refused={edit @is_search_refused}/>
+    <Supports
+      id={id}
+      chosen={edit @rests_on}
+      search={edit @search}
+      is_refused={edit @is_search_refused}
+    />
     <CoverField job={@job} cover={edit @cover}/>
     <label>
       <input type="checkbox" checked={edit @can_wait}/>

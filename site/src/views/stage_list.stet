@@ -56,9 +56,11 @@ view StandingWork(house: House) {
 }
 
 fn names_of(jobs: [Job]) -> Text {
-  wording.list(
-    jobs.map(job => if job.is_sheltered() { "{job.name} (under a temporary cover)" } else { job.name })
-  )
+  wording.list(jobs.map(job => if job.is_sheltered() {
+    "{job.name} (under a temporary cover)"
+  } else {
+    job.name
+  }))
 }
 
 // On a bare plot, there's nothing yet to sit through the rains.
