@@ -1,5 +1,6 @@
-import ../rules/house { Lot, LotId, Use }
-import ../rules/samples { cement, cottage, day, job }
+import time
+import ../rules/house { JobId, Lot, LotId, Use }
+import ../rules/samples { cement, cottage, date, day, income, job }
 
 fn site_of(house: House) -> Site {
   Site {
@@ -90,6 +91,71 @@ test "walls go up on the first day that keeps them dry, whenever there is one" (
       .first_where(i => not wet[i + lengths[0]..i + lengths.sum()].has(true))
     else return
   expect Burst(house, house.jobs[..3]).driest_start(rains, earliest) == earliest + wait
+}
+
+type Few = Int where 0 <= it <= 5
+
+// The walls and their beam are both open until the end of the roof. Each job takes 5 bags, the bags
+// on the site may spoil, and the money that's missing comes later or never.
+test "a burst gets the first dry start that's paid for, or else the best for rain and waiting" (
+  dry_months: [time.Month; 3],
+  lengths: [Length; 4],
+  offset: DayOfYear,
+  lots: [(Few, Length); 2],
+  money: (Few, Few, DayOfYear),
+) {
+  set_time_limit(120s)
+  start = date("2027-01-01").plus_days(offset) else panic("too late")
+  (savings, payout, wait) = money
+  payday = start.plus_days(1 + wait) else panic("too late")
+  var house = House {
+    ..cottage(),
+    start,
+    savings: savings * 5_000,
+    incomes: [income(payout * 5_000, "{payday}", :once)],
+    rains: Rains { months: [1, 2, 3, 4, 5, 6, 7, 8, 9, 10, 11, 12] },
+    jobs: List.filled_by(4, id => Job {
+      ..job(id, "Job", 1 + lengths[id] / 3, 0),
+      uses: [Use { material: cement, quantity: 5 }],
+      covered_by: if id is 1 | 2 { JobId(3) } else { none },
+    }),
+  }
+
+  for month in dry_months { house.rains.set(month, false) }
+  house.materials[0].shelf_life = 200
+  for id, (fives, age) in lots {
+    bought = start.plus_days(-age) else panic("too early")
+    if fives > 0 {
+      house.lots.push(Lot { id: LotId(id), material: cement, quantity: fives * 5, bought })
+    }
+  }
+
+  // Each start in the next three years, with its days of rain and whether it's paid for.
+  piles = stock.piles_of(house)
+  wet = List.filled_by(
+    1_250,
+    i => house.rains.months.has(calendar.date_of(house.first_day() + i).month),
+  )
+  starts = List.filled_by(1_100, i => {
+    stage = Stage(house.first_day() + i, house.jobs, on_site: piles)
+    rain = stage.steps[1..3].sum(it => {
+      wet[it.from - house.first_day()..stage.to - house.first_day()].count(is_wet => is_wet)
+    })
+
+    (stage.from, rain, stage.cost(house) <= (savings + if i > wait { payout } else { 0 }) * 5_000)
+  })
+
+  // A start that's only dry in a leap year is only waited for if it's the next.
+  paid = starts.filter(it => it.2)
+  dry = starts.filter(it => it.1 == 0)
+  if dry.size > 0 and dry.all(it => calendar.date_of(it.0 + 180).year == 2028) { return }
+  best = if dry.is_empty() {
+    paid.min_by(it => it.1 * 30 + it.0)
+  } else {
+    paid.first_where(it => it.1 == 0)
+  }
+
+  expect Site { ..site_of(house), piles }.start_for(Burst(house, house.jobs)) == best?.0
 }
 
 type Share = Int where 1 <= it <= 4
