@@ -63,6 +63,10 @@ no move and no saved rent. Open work that a room doesn't need, as in another win
 plan knows, until the real cover is pinned, even for years, and that cover isn't hurried. So each rainy
 pause that relies on one names that work, and says to check its cover.
 
+**A start that keeps all open work dry is waited for,** if the coming year has one. **Where none is dry, a
+day of rain on one open job is worth 30 days of waiting.** Of the starts that are paid for, the plan takes
+the best by that measure, and the earliest on a tie. Work that's already open doesn't wait.
+
 ### Work that's under way
 
 **Record progress can say that a marked job is begun,** once all that it waits for is ticked. It asks by
@@ -249,9 +253,9 @@ that the planner always gives an answer.
   the jobs which a ring holds up are put down to it.
 - That what rested on a removed job comes to rest on what that did, and that a cover rests on a copied
   job if it rests on the original.
-- That vulnerable work is put in dry months, and that the sums which are said to be missing for open
-  work and for the move are enough, and exact if no lot can spoil. REVIEWS.md has a case of avoidable
-  rain, and one of a sum that's too low.
+- That vulnerable work gets the first dry start that's paid for, or else the best for rain and waiting.
+- That the sums which are said to be missing for open work and for the move are enough, and exact if no
+  lot can spoil. REVIEWS.md has a case of a sum that's too low.
 - That lots never put off the move, but for the two cases above, or bring work into the rains, and that
   no join lets more spoil.
 - That a load keeps its usual day whenever that's in time, and is split only where it would spoil. That
@@ -279,7 +283,7 @@ that the planner always gives an answer.
 - If pinned or begun work stands open and can't be covered before the rains, there's no safe plan, so
   none is proposed. The page says how much money is missing, or names the ring that's in the way, and lets the
   family record a temporary cover.
-- If no dry season is long enough, or pinned work needs covering at once, the builders work through
+- If no dry season is long enough, or open work needs covering at once, the builders work through
   the rain without a pause, and the stage carries a warning.
 - One job is done at a time, in calendar days.
 - A job that lasts longer than its materials keep isn't planned, nor is work that depends on it.

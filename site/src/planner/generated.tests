@@ -311,7 +311,7 @@ test "the move is never later than it would be with no lots" (seed: Seed, lots: 
   set_time_limit(120s)
   var house = with_lots(without_rings(house_from(seed)), lots)
 
-  // With few dry months, a burst that's paid for sooner can be given a later start.
+  // With few dry months, many bursts have no dry start.
   if each(false, true) { house.rains.months = [1, 2, 3, 4, 5, 6, 8, 9, 10, 11, 12] }
   :planned(bare) = planner.outlook(House { ..house, lots: [] }) else return
   :planned(plan) = planner.outlook(house) else panic("there's no plan")

@@ -41,7 +41,6 @@ type Draft {
   left: List<Bundle>,
   stages: List<Stage> = [],
   move: Move? = none,
-  usual_starts: Map<JobId, Day> = Map(),
   held_back: List<Day> = [],
 }
 
@@ -63,13 +62,11 @@ fn propose(house: House) -> Schedule {
 
 fn draft_for(house: House, ruled_out: [JobId], usual: Draft?) -> Draft {
   var draft = Draft(house, ruled_out: ruled_out)
-  steps = (usual?.stages else []).flat_map(stage => stage.steps)
-  draft.usual_starts = Map.of(steps, step => (step.job.id, step.from))
   var goes_on = draft.cover_open_work() and draft.reach_move()
 
-  // A stage that a lot lets begin sooner can take the money for a later stage's order.
-  if house.has_deliveries()
-      and usual is some(bare)
+  // A stage that a lot lets begin sooner can take the money for a later stage's order. A lot can
+  // also lead to other joins, or to another order of covers.
+  if usual is some(bare)
       and bare.move is some(move)
       and move.day < (draft.move?.day else Int.max_value()) {
     var other = Draft(house, ruled_out: ruled_out)
@@ -142,11 +139,7 @@ fn Draft.add_stage(edit self, burst: Burst, from: Day) {
 }
 
 fn Draft.bursts(self, order: [Bundle]) -> List<Burst> {
-  order.map(bundle => {
-    var burst = Burst(@house, bundle.jobs)
-    burst.usual_start = @usual_starts.get(bundle.jobs[0].id)
-    burst
-  })
+  order.map(bundle => Burst(@house, bundle.jobs))
 }
 
 // Adds as much of this work as can be paid for, and says whether that was all of it.

@@ -21,8 +21,6 @@ pub type Burst {
   slow_materials: List<Material>,
   // What's ordered ahead if nothing is taken from the site.
   full_orders: List<Order>,
-  // The day that it would begin if the house had no lots.
-  pub usual_start: Day? = none,
 }
 
 pub fn Burst.new(house: House, jobs: [Job]) -> Burst {
@@ -86,19 +84,36 @@ fn Burst.wet_days(self, rains: Rains, start: Day) -> Int {
   @openings.sum(opening => rains.days_between(start + opening.from, start + opening.to))
 }
 
-// The first day that keeps the open work dry. If no dry season is long enough, this is the day that
-// lets in the least rain, and the builders carry on through it.
-fn Burst.driest_start(self, rains: Rains, earliest: Day) -> Day {
+// The first day within a year that keeps the open work dry, if any dry season is long enough.
+fn Burst.dry_start(self, rains: Rains, earliest: Day) -> Day? {
   if @wet_days(rains, earliest) == 0 { return earliest }
-  var starts: List<Day> = [earliest]
-  for opening in @openings {
-    from = earliest + opening.from
-    for day in rains.ends_between(from, from + calendar.days_in_year) {
-      starts.push(day - opening.from)
-    }
-  }
+  @starts_after_rain(rains, earliest, earliest + calendar.days_in_year)
+    .sorted()
+    .first_where(start => @wet_days(rains, start) == 0)
+}
 
-  starts.min_by(start => (@wet_days(rains, start), start)) else earliest
+// The starts in a span that have some work opened just as the rains end.
+fn Burst.starts_after_rain(self, rains: Rains, from: Day, to: Day) -> List<Day> {
+  @openings.flat_map(
+    it => rains.ends_between(from + it.from, to + it.from).map(day => day - it.from)
+  )
+}
+
+// Those that have some covered just as they begin.
+fn Burst.starts_before_rain(self, rains: Rains, from: Day, to: Day) -> List<Day> {
+  @openings.flat_map(it => rains.starts_between(from + it.to, to + it.to).map(day => day - it.to))
+}
+
+// Where no start is dry, a day of rain on one open job is worth this many days of waiting.
+const rainy_day_worth = 30
+
+// The starts from `first` to `last` that could be the best by that measure. From one of them to the
+// next, waiting saves less and less each day, so no day in between beats both.
+fn Burst.starts_to_weigh(self, rains: Rains, first: Day, last: Day) -> List<Day> {
+  // The next year is much the same, but a leap day can save each open job up to two days of rain.
+  years = if 2 * rainy_day_worth * @openings.size < 365 { 1 } else { 4 }
+  end = min(last, first + years * calendar.days_in_year)
+  [first, end] + @starts_after_rain(rains, first, end) + @starts_before_rain(rains, first, end)
 }
 
 // What the next burst has to fit in with.
@@ -144,6 +159,8 @@ pub data Quote {
   piles: List<Pile>,
   // The first start for which the builders are free, and each lot comes in time for its job.
   earliest: Day,
+  // The last start before one of the lots that it takes would spoil, or that's allowed at all.
+  latest: Day,
 }
 
 pub fn Site.quote(self, burst: Burst, from: Day) -> Quote {
@@ -153,14 +170,19 @@ pub fn Site.quote(self, burst: Burst, from: Day) -> Quote {
       orders: burst.full_orders,
       piles: [],
       earliest: @free_from,
+      latest: @last_day,
     }
   }
 
-  var piles = copy @piles, bought = List<List<Use>>(), days = 0, earliest = @free_from
+  var piles = copy @piles, bought = List<List<Use>>(), days = 0
+  var earliest = @free_from, latest = @last_day
   for job in burst.jobs {
     sources = stock.draw(edit piles, job.uses, from + days + job.days - 1)
     for portion in sources.taken {
       if portion.lot.arrival_after(earliest + days) is some(arrival) { earliest = arrival - days }
+      if piles.first_where(it => it.lot.id == portion.lot.id)?.use_by is some(last) {
+        latest = min(latest, last + 1 - job.days - days)
+      }
     }
 
     bought.push(sources.bought)
@@ -172,6 +194,7 @@ pub fn Site.quote(self, burst: Burst, from: Day) -> Quote {
     orders: orders_for(burst.slow_materials, burst.jobs, index => bought[index]),
     piles,
     earliest,
+    latest,
   }
 }
 
@@ -214,15 +237,26 @@ pub fn Site.build(edit self, burst: Burst, from: Day) {
   (@free_from, @spent, @piles) = (from + burst.days, @spent + cost, piles)
 }
 
-// Where no start is dry, a burst that's paid for sooner can be given a later one than it would
-// have had. So it keeps its usual start if it can, and a lot never holds up the move.
-pub fn Site.start_for(self, burst: Burst) -> Day? {
-  found = try @paid_start(burst, day => burst.driest_start(@rains, day))
-  if burst.usual_start is some(usual) and usual < found and @can_begin(burst, usual) {
-    return usual
+// The best of the starts that are paid for, for a burst that the builders have to carry on with
+// through some rain. Its price changes as the lots spoil, so each price is taken in turn.
+fn Site.best_wet_start(self, burst: Burst) -> Day? {
+  var starts = List<Day>(), from = @free_from
+  while from <= @last_day {
+    quote = @quote(burst, from)
+    if @ready_for(quote) is some(ready) and max(ready, from) <= quote.latest {
+      starts += burst.starts_to_weigh(@rains, max(ready, from), quote.latest)
+    }
+
+    from = quote.latest + 1
   }
 
-  found
+  starts.min_by(start => (rainy_day_worth * burst.wet_days(@rains, start) + start, start))
+}
+
+// A start that keeps the open work dry is waited for, if there's any.
+pub fn Site.start_for(self, burst: Burst) -> Day? {
+  found = try @paid_start(burst, day => burst.dry_start(@rains, day) else day)
+  if burst.wet_days(@rains, found) == 0 { found } else { @best_wet_start(burst) }
 }
 
 // Whether each of these bursts can begin on its day.

@@ -13,9 +13,10 @@ fn site_of(house: House) -> Site {
 
 // The walls and the roof take 35 days together.
 fn walls_start(rainy_months: List<Int>, earliest: Str) -> Text {
-  house = cottage()
   rains = Rains { months: rainy_months.map(month => month) }
-  "{calendar.date_of(Burst(house, house.jobs[1..3]).driest_start(rains, day(earliest)))}"
+  house = House { ..cottage(), rains, start: date(earliest), savings: 100_000 }
+  start = site_of(house).start_for(Burst(house, house.jobs[1..3])) else panic("it isn't paid for")
+  "{calendar.date_of(start)}"
 }
 
 test "walls go up only if their roof can be on before the rains" {
@@ -27,14 +28,20 @@ test "a dry spell that's too short is passed over" {
   expect walls_start([4, 6], "2027-03-15") == "2027-07-01"
 }
 
-test "where no dry season is long enough, the work takes the least rain" {
-  expect walls_start([1, 2, 3, 4, 5, 6, 8, 9, 10, 11, 12], "2027-01-01") == "2027-07-01"
+test "where no dry season is long enough, a day of rain is worth 30 days of waiting" {
+  only_july: List<Int> = [1, 2, 3, 4, 5, 6, 8, 9, 10, 11, 12]
+  expect walls_start(only_july, "2027-01-01") == "2027-06-27"
+
+  // The next 27 June has 4 days of rain. It's 351 days after 12 July, which has 15, and 350 after
+  // the 13th, which has 16.
+  expect walls_start(only_july, "2027-07-12") == "2027-07-12"
+  expect walls_start(only_july, "2027-07-13") == "2028-06-27"
   expect walls_start([1, 2, 3, 4, 5, 6, 7, 8, 9, 10, 11, 12], "2027-01-05") == "2027-01-05"
 }
 
 test "work that rain can't harm is done in the rains, ahead of the walls" {
   house = cottage()
-  expect Burst(house, house.jobs[..3]).driest_start(house.rains, day("2027-03-01"))
+  expect Burst(house, house.jobs[..3]).dry_start(house.rains, day("2027-03-01"))
     == day("2027-05-11")
 }
 
@@ -90,7 +97,7 @@ test "walls go up on the first day that keeps them dry, whenever there is one" (
       .filled_by(365, i => i)
       .first_where(i => not wet[i + lengths[0]..i + lengths.sum()].has(true))
     else return
-  expect Burst(house, house.jobs[..3]).driest_start(rains, earliest) == earliest + wait
+  expect Burst(house, house.jobs[..3]).dry_start(rains, earliest) == earliest + wait
 }
 
 type Few = Int where 0 <= it <= 5

@@ -86,14 +86,14 @@ test "walls wait for the dry season, though their cement spoils meanwhile" {
   expect stages_of(house)[0] == "1 Jun – 5 Jul 2027: Walls, Roof: 100,000"
 }
 
-// Only July is dry. The walls get four days of rain whether they begin on 28 June or on 1 July.
+// Only July is dry. The walls get four days of rain if they begin from 27 June to 1 July.
 test "where no dry season is long enough, having the money sooner doesn't put off the move" {
   var house = House { ..cottage(), savings: 69_000, incomes: [income(31_000, "2027-06-28", :once)] }
   house.rains.months = [1, 2, 3, 4, 5, 6, 8, 9, 10, 11, 12]
   house.jobs[0].pin = Pin { cost: 0 }
   expect move_of(house) == "2 Aug 2027"
   expect stages_of(House { ..house, lots: [stones(620)] })[0]
-    == "28 Jun – 1 Aug 2027: Walls, Roof: 69,000"
+    == "27 Jun – 31 Jul 2027: Walls, Roof: 69,000"
 }
 
 test "a cover is priced for the day that its money comes" {

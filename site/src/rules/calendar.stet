@@ -85,14 +85,21 @@ pub fn Rains.days_between(self, from: Day, to: Day) -> Int {
 }
 
 // The days in a span that are the first of a dry season.
-pub fn Rains.ends_between(self, from: Day, to: Day) -> List<Day> {
-  var day = next_month(from - 1), ends = List<Day>()
+pub fn Rains.ends_between(self, from: Day, to: Day) -> List<Day> { @turns_between(from, to, false) }
+
+// Those that are the first of a rainy one.
+pub fn Rains.starts_between(self, from: Day, to: Day) -> List<Day> {
+  @turns_between(from, to, true)
+}
+
+fn Rains.turns_between(self, from: Day, to: Day, to_rain: Bool) -> List<Day> {
+  var day = next_month(from - 1), turns = List<Day>()
   while day < to {
-    if @falls_on(day - 1) and not @falls_on(day) { ends.push(day) }
+    if @falls_on(day - 1) != to_rain and @falls_on(day) == to_rain { turns.push(day) }
     day = next_month(day)
   }
 
-  ends
+  turns
 }
 
 pub fn Rains.set(edit self, month: time.Month, is_wet: Bool) {
