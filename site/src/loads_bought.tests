@@ -36,9 +36,9 @@ test "stones that we tick come off the sum, aren't bought again, and are still w
   set_time_limit(120s)
   tab = day_after_ordering()
   expect loads(tab) == [ordered_stones] and suggests(tab, "100,000")
-  expect tab.has_text(css(".loads"), "still counts KSh 31,000")
+  expect tab.has_text(css(".still-counted"), "That sum still counts KSh 31,000")
   tab.click(ordered_stones)
-  expect suggests(tab, "69,000") and not tab.has_text(css(".loads"), "still counts")
+  expect suggests(tab, "69,000") and tab.count(css(".still-counted")) == 0
   tab.click("Pin and replan")
   tab.reload()
   expect first_stage(tab) == "8 Jan – 11 Feb 2027, KSh 69,000"

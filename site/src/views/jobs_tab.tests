@@ -93,6 +93,23 @@ test "a job isn't saved while Rests on holds text that wasn't picked" {
   expect tab.count(css("dialog")) == 0
 }
 
+test "whatever else is done in Rests on, the form is saved just if no text is left there" {
+  set_time_limit(120s)
+  tab = editing_slab()
+  tab.type("Rests on", "Termite")
+  match each(0..4) {
+    0 => tab.press("escape")
+    1 => tab.press("enter")
+    2 => tab.click(css(".supports button"))
+    else => tab.click("Add a material")
+  }
+
+  if tab.is_visible("Take off material 5") { tab.click("Take off material 5") }
+  text = tab.value("Rests on")
+  tab.click("Save")
+  expect (tab.count(css("dialog")) == 0) == text.is_empty()
+}
+
 test "once that job is picked, it's saved, and planned before the slab" {
   set_time_limit(120s)
   tab = editing_slab()

@@ -17,8 +17,6 @@ fn describe(load: Line) -> Text {
 }
 
 pub view Loads(loads: List<Line>, edit ticked: List<LoadKey>) {
-  live unticked = loads.filter(load => not @ticked.has(key_of(load)))
-
   fn tick(load: LoadKey, is_bought: Bool) {
     @ticked.retain(other => other != load)
     if is_bought { @ticked.push(load) }
@@ -27,11 +25,8 @@ pub view Loads(loads: List<Line>, edit ticked: List<LoadKey>) {
   <fieldset class="loads">
     <legend>"What the plan had you buy for unfinished jobs"</legend>
     <small class="muted">
-      "Tick each load that you've paid for. It becomes a lot, and comes off the suggested sum."
-      if not @unticked.is_empty() {
-        " That sum still counts {shillings(@unticked.sum(load => load.cost()))} for the unticked ones, "
-        "which the new plan would buy again."
-      }
+      "Tick each load that you've paid for. It becomes a lot, and comes off the sum above. "
+      "The new plan buys the others again."
     </small>
     for load in loads key key_of(load) {
       <label>

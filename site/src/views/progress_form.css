@@ -1,3 +1,3 @@
-.expected { margin: 0; }
+.expected, .still-counted { margin: 0; }
 .checklist { columns: 15rem; width: 100%; }
 .checklist label { padding-block: 0.2rem; break-inside: avoid; }

@@ -130,6 +130,13 @@ pub view ProgressForm(just_finished: List<JobId>, on.close) {
         if @expected > @suggested { " A plan can only begin with up to {shillings(@suggested)}." }
       </p>
     }
+    unticked = @loads.filter(it => not @ticked_loads.has(key_of(it)))
+    if not unticked.is_empty() {
+      <p class="alert warning still-counted">
+        "That sum still counts {shillings(unticked.sum(it => it.cost()))} that the plan had you spend on unfinished jobs. "
+        "Tick each load below that you've paid for."
+      </p>
+    }
     if progress.may_have_saved_rent(state.house, @date else state.house.start, @done) {
       <p class="muted left-out-of-sum">
         "That leaves out any rent that you've saved since moving in."
