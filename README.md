@@ -63,9 +63,11 @@ no move and no saved rent. Open work that a room doesn't need, as in another win
 plan knows, until the real cover is pinned, even for years, and that cover isn't hurried. So each rainy
 pause that relies on one names that work, and says to check its cover.
 
-**A start that keeps all open work dry is waited for,** if the coming year has one. **Where none is dry, a
-day of rain on one open job is worth 30 days of waiting.** Of the starts that are paid for, the plan takes
-the best by that measure, and the earliest on a tie. Work that's already open doesn't wait.
+**A start that keeps all open work dry is waited for,** if there's one within a year of the money.
+**Where none is dry, a day of rain on one open job is worth 30 days of waiting.** Of the starts that are
+paid for, the plan takes the best by that measure, and the earliest on a tie. Work that's already open
+doesn't wait. A stage may still be joined to the next, as under "Where the brief was silent", if that
+lets in no more rain.
 
 ### Work that's under way
 
@@ -74,8 +76,8 @@ name about each unticked one that the old plan had begun before the day replanne
 itself. A job stays begun until it's pinned or that's taken back, whatever else is changed.
 
 **Begun work stands open, just as pinned work does.** It's covered first, or there's no safe plan, and it
-can be given a temporary cover. That cover comes off when the builders go back to the job, so they do
-that in a dry season, and carry on to its real cover. Pinning the job forgets its temporary cover.
+can be given a temporary cover. That cover comes off when the builders go back to the job, so it's
+timed like new work, and goes on to its real cover. Pinning the job forgets its temporary cover.
 
 **The page can't know how much is done, so a begun job is planned whole,** at its full days and price.
 To plan only what's left, split the job and pin the part that's finished.
@@ -139,9 +141,10 @@ between them. A drier order that only a lot allows isn't taken if the move would
 no lots.
 
 **A lot can let a stage begin sooner, and take the money for a later stage's order.** If that would put
-off the move, the stages up to the move are those of the house with no lots, and one that has to wait for
-such an order says so. In one case a lot that's on the site can still put off the move: it supplies a perishable's first
-job, so the early load is bought later and lasts for more jobs, whose money is then needed with it.
+off the move, the stages up to the move are those of the house with no lots, and one that has to wait
+for such an order says so. In one case a lot that's on the site can still put off the move: it supplies
+a perishable's first job, so the early load is bought later and lasts for more jobs, whose money is then
+needed with it.
 
 **Record progress names each load that the old plan had bought** for unticked jobs before the day
 replanned from, with its day and cost. One tick makes it a lot, bought on that day, and takes it off the
@@ -196,12 +199,12 @@ These are proved of what goes into a plan, and of what's worked out from it:
   read from a file or from storage has no two jobs, rooms or materials with the same id, and no job
   that names a missing one. Nor has it a temporary cover on work that isn't waiting for a real one,
   or a lot that shares an id, is of a missing material or is dated after the plan's first day.
-- **Changes.** Recording progress pins just the ticked jobs, each at its cost when it was first
-  ticked. It leaves begun just the other jobs that are said to be, and changes nothing else but the
-  date, the money in hand and the lots. Neither that nor saving a job leaves pinned work resting on
-  unfinished work, unless the house already had some. Saving
-  a room, a job, a material, an income or a lot writes over nothing but the version that its form says
-  it opened with, and saving a lot changes nothing but the lots.
+- **Changes.** Recording progress pins just the ticked jobs, each at its cost when it was first ticked.
+  It leaves begun just the other jobs that are said to be, and changes nothing else but the date, the
+  money in hand and the lots. Neither that nor saving a job leaves pinned work resting on unfinished
+  work, unless the house already had some. Saving a room, a job, a material, an income or a lot writes
+  over nothing but the version that its form says it opened with, and saving a lot changes nothing but
+  the lots.
 - **Oldest first.** Of the lots that a job is offered, it empties the older good ones before it touches
   a newer one or buys any. That it's offered all that's left and will last for it is only tested.
 - **What becomes of a lot.** "From the site", and each stage's share beside a lot, are just what that
@@ -226,8 +229,8 @@ These are proved of what goes into a plan, and of what's worked out from it:
 - **What a pause says.** It names a job if, and only if, rain falls in that pause while the job has just
   a temporary cover. It only blames the weather or a delivery alone if the next stage's money is already
   there, and only blames a delivery if that stage buys something ahead or waits for a lot. The rest of
-  its reason is only tested. So is that each wait before a stage is shown as a pause, with the right length. No pause is
-  shown after the last stage.
+  its reason is only tested. So is that each wait before a stage is shown as a pause, with the right
+  length. No pause is shown after the last stage.
 - **Ready rooms.** A room is only worked out to be ready, for Rooms or for the drawing, if the move
   would wait for some job for it, and all such jobs and the real covers that it waits for are
   finished by that day.
@@ -278,11 +281,14 @@ that the planner always gives an answer.
   that's changed to come once has no last date, so that field goes.
 - All that the page draws, and its forms, saving and undo.
 
+REVIEWS.md is a record of its day. Where it differs from the rules here, these hold, and the owner accepts
+its other findings as limits.
+
 ## Where the brief was silent
 
 - If pinned or begun work stands open and can't be covered before the rains, there's no safe plan, so
-  none is proposed. The page says how much money is missing, or names the ring that's in the way, and lets the
-  family record a temporary cover.
+  none is proposed. The page says how much money is missing, or names the ring that's in the way, and
+  lets the family record a temporary cover.
 - If no dry season is long enough, or open work needs covering at once, the builders work through
   the rain without a pause, and the stage carries a warning.
 - One job is done at a time, in calendar days.
@@ -313,6 +319,6 @@ In site/src, rules/ has the house and the proved rules, planner/ has the search,
 page. state.stet saves the house, and the other files beside it work out what the views show.
 
 It uses Stet's look, tables, sortable list, undo, tabs, dialogs, toasts, tooltips, MultiSelect, file
-button, notices and icons. It leaves out the menus, since naming, saving and opening a house needed a field
-and a file button, and so a dialog. The drawing, the calendar and the chart are by hand, as Stet has
-no part for them.
+button, notices and icons. It leaves out the menus, since naming, saving and opening a house needed a
+field and a file button, and so a dialog. The drawing, the calendar and the chart are by hand, as Stet
+has no part for them.

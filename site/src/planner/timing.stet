@@ -108,7 +108,7 @@ fn Burst.starts_before_rain(self, rains: Rains, from: Day, to: Day) -> List<Day>
 const rainy_day_worth = 30
 
 // The starts from `first` to `last` that could be the best by that measure. From one of them to the
-// next, waiting saves less and less each day, so no day in between beats both.
+// next, each day of waiting saves as much as the last or more, so no day in between beats both.
 fn Burst.starts_to_weigh(self, rains: Rains, first: Day, last: Day) -> List<Day> {
   // The next year is much the same, but a leap day can save each open job up to two days of rain.
   years = if 2 * rainy_day_worth * @openings.size < 365 { 1 } else { 4 }
