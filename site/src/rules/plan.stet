@@ -400,13 +400,22 @@ pub proof fn can_pay_for_its_lists(plan: Plan, day: Day) {
   claim plan.schedule.stages.sum(stage => shopping.bought_by(plan.schedule.house, stage, day))
     <= received_by(plan.schedule.house, plan.schedule.move?.day, day)
 
-  house = plan.schedule.house
-  prove every stage in plan.schedule.stages {
+  buys_within_its_means(plan.schedule, day)
+}
+
+// That needs only the rule on money, and is much quicker to prove without the others.
+proof fn buys_within_its_means(schedule: Schedule, day: Day) {
+  require never_overspends(schedule)
+  claim schedule.stages.sum(stage => shopping.bought_by(schedule.house, stage, day))
+    <= received_by(schedule.house, schedule.move?.day, day)
+
+  house = schedule.house
+  prove every stage in schedule.stages {
     shopping.bought_by(house, stage, day) <= shopping.paid_by(house, stage, day)
   }
 
-  prove plan.schedule.stages.sum(stage => shopping.bought_by(house, stage, day))
-    <= spent_by(plan.schedule, day)
+  prove schedule.stages.sum(stage => shopping.bought_by(house, stage, day))
+    <= spent_by(schedule, day)
 }
 
 // No stage has another step for this step's job.
