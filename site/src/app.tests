@@ -1,10 +1,9 @@
 import clock { FakeClock }
 import test_tabs { BrowserTab, css, open_tab }
 import ./example
-import ./pages { enter, headline, open_with }
-import ./planner/with_lots { stockpiled_example }
 import ./rules/house { House, Job, JobId, Room, RoomId }
-import ./rules/samples { cottage, date }
+import ./testing/pages { enter, headline, open_with }
+import ./testing/samples { cottage, date, stockpiled_example }
 
 with test_tabs
 

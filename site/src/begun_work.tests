@@ -2,9 +2,9 @@
 import json
 import test_tabs { BrowserTab, css }
 import ./example
-import ./pages { headline, move_status, open_with, stage_dates }
 import ./rules/house { House }
-import ./rules/samples { cottage, date }
+import ./testing/pages { headline, move_status, open_with, stage_dates }
+import ./testing/samples { cottage, date }
 
 with test_tabs
 

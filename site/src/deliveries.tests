@@ -1,10 +1,10 @@
 // What the Plan tab says about loads that take time to deliver.
 import test_tabs { BrowserTab, css, open_tab }
-import ./pages { headline, open_with, stage_dates }
-import ./planner/with_deliveries { slow_cottage, tempted_by_bags }
 import ./rules/house { House, Income, Use }
-import ./rules/samples { bags, date, income, stone, stones }
-import ./views/materials_dialog { from_march }
+import ./testing/pages { headline, open_with, stage_dates }
+import ./testing/samples {
+  bags, date, from_march, income, slow_cottage, stone, stones, tempted_by_bags,
+}
 
 with test_tabs
 

@@ -1,9 +1,8 @@
 // Loads that the old plan's lists had the family buy before it replans.
 import test_tabs { BrowserTab, css }
-import ./pages { headline, open_with }
-import ./planner/with_deliveries { slow_cottage }
 import ./rules/house { House, Use }
-import ./rules/samples { cottage, stone }
+import ./testing/pages { headline, open_with }
+import ./testing/samples { cottage, slow_cottage, stone }
 
 with test_tabs
 

@@ -1,8 +1,7 @@
 import test_tabs { BrowserTab, css }
-import ./pages { headline, open_with, rows }
-import ./planner/with_lots { stockpiled_example }
 import ./rules/house { Pin }
-import ./rules/samples { bags, cottage, day, stones }
+import ./testing/pages { headline, open_with, rows }
+import ./testing/samples { bags, cottage, day, stockpiled_example, stones }
 
 with test_tabs
 

@@ -1,4 +1,4 @@
-import ./rules/samples { cottage, day }
+import ./testing/samples { cottage, day }
 
 fn cement_use_by(bought: Str, shelf_life: Int) -> Text? {
   material = house.Material { ..cottage().materials[0], shelf_life }

@@ -1,5 +1,5 @@
 import ./rules/house { JobId, Needs, Pin, RoomId, Use }
-import ./rules/samples { bags, cottage, job, stone, stones }
+import ./testing/samples { bags, cottage, job, stone, stones }
 
 // Only the bedroom, which sleeps 2, has jobs.
 fn needing(beds: Int, kitchen: Bool = false, toilet: Bool = false) -> House {

@@ -2,9 +2,9 @@
 import json
 import test_tabs { BrowserTab, css }
 import ./example
-import ./pages { headline, open_with }
 import ./rules/house { House, Job, JobId, Pin }
-import ./rules/samples { cottage, date, job }
+import ./testing/pages { headline, open_with }
+import ./testing/samples { cottage, date, job }
 
 with test_tabs
 

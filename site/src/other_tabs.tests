@@ -1,9 +1,9 @@
 // The house may be open in several tabs, and none may quietly undo what another has saved.
 import json
 import test_tabs { css, open_tab }
-import ./pages { enter, open_with }
 import ./rules/house { Begun, House, Lot, Pin }
-import ./rules/samples { cottage, date, stones }
+import ./testing/pages { enter, open_with }
+import ./testing/samples { cottage, date, stones }
 
 with test_tabs
 

@@ -1,6 +1,7 @@
 import ./planner/planner
 import ./rules/house { Pin }
-import ./rules/samples { bags, cottage, date, income, ordered_stones, stones }
+import ./testing/plans { plan_of }
+import ./testing/samples { bags, cottage, date, day, income, ordered_stones, stones }
 
 type JobCount = Int where 0 <= it <= 4
 type Shift = Int where -400 <= it <= 400
@@ -89,11 +90,7 @@ test "a job that the plan gave nothing takes nothing from a lot that's still on 
 }
 
 test "a load that's too large for one lot makes several" {
-  load = Line {
-    day: samples.day("2027-01-01"),
-    material: cottage().materials[1],
-    quantity: 200_001,
-  }
+  load = Line { day: day("2027-01-01"), material: cottage().materials[1], quantity: 200_001 }
 
   expect lots_from([load], 7).map(it => (Int(it.id), Int(it.quantity)))
     == [(7, 100_000), (8, 100_000), (9, 1)]
@@ -115,7 +112,7 @@ test "whatever is ticked, each bag that's listed is either charged for or taken,
     house.lots.push(Lot { ..bags(quantity, "2027-01-01"), id: LotId(id), bought })
   }
 
-  :planned(plan) = planner.outlook(house) else panic("there's no plan")
+  plan = plan_of(house)
   on = house.start.plus_days(days_later) else panic("too late")
   done = house.jobs[..ticked].map(job => job.id)
   piles = expected_piles(house, plan.schedule.stages, on, done)

@@ -3,7 +3,7 @@ import ./planner/planner
 import ./rules/calendar { Date, Rains }
 import ./rules/changes
 import ./rules/house { Begun, Days, DeliveryDays, Income, Lot, LotId, Pin, Quantity, Shillings }
-import ./rules/samples { cottage }
+import ./testing/samples { cottage }
 
 data Figures { days: Days, labour: Shillings, quantity: Quantity, pin: Pin? }
 

@@ -1,8 +1,8 @@
 // A room waits for the real cover of each marked job that it needs.
 import test_tabs { BrowserTab, css, open_tab }
-import ./pages { headline, move_status, open_with, stage_dates }
 import ./rules/house { House, JobId, Pin }
-import ./rules/samples { cottage, date }
+import ./testing/pages { headline, move_status, open_with, stage_dates }
+import ./testing/samples { cottage, date }
 
 with test_tabs
 

@@ -1,6 +1,6 @@
 // A room counts only if the move would wait for some job for it.
 import test_tabs { BrowserTab, css, open_tab }
-import ./pages { enter, headline, move_status, stage_dates }
+import ./testing/pages { enter, headline, move_status, stage_dates }
 
 with test_tabs
 

@@ -1,8 +1,8 @@
 // The page can't know how long a tarpaulin lasts, so it doesn't call a pause under one safe.
 import test_tabs { css, open_tab }
-import ./pages { headline, open_with, stage_dates }
 import ./rules/house { House, JobId, Pin }
-import ./rules/samples { cottage, date }
+import ./testing/pages { headline, open_with, stage_dates }
+import ./testing/samples { cottage, date }
 
 with test_tabs
 

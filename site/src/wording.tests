@@ -1,4 +1,4 @@
-import ./rules/samples { day }
+import ./testing/samples { day }
 
 expect span(day("2027-03-01"), day("2027-03-02")) == "1 Mar 2027"
 expect span(day("2027-03-01"), day("2027-04-01")) == "1 – 31 Mar 2027"

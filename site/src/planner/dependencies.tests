@@ -1,5 +1,5 @@
 import ../rules/house { Pin }
-import ../rules/samples { cottage, job }
+import ../testing/samples { cottage, job }
 
 fn names(found: [Bundle]) -> List<Text> {
   found.map(bundle => bundle.jobs.map(it => it.name).join(" + "))

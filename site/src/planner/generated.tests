@@ -11,11 +11,12 @@ import ../rules/house {
   RoomId, Use,
 }
 import ../rules/plan { approve }
-import ../rules/samples { cottage, date, income, job }
 import ../rules/schedule { Schedule }
 import ../rules/shopping
 import ../rules/stage { Stage }
 import ../scene
+import ../testing/plans { plan_of }
+import ../testing/samples { cottage, date, income, job }
 import ./first_rooms
 import ./planner
 
@@ -314,14 +315,14 @@ test "the move is never later than it would be with no lots" (seed: Seed, lots: 
   // With few dry months, many bursts have no dry start.
   if each(false, true) { house.rains.months = [1, 2, 3, 4, 5, 6, 8, 9, 10, 11, 12] }
   :planned(bare) = planner.outlook(House { ..house, lots: [] }) else return
-  :planned(plan) = planner.outlook(house) else panic("there's no plan")
+  plan = plan_of(house)
   if bare.schedule.move is some(usual) {
     expect plan.schedule.move is some(move) and move.day <= usual.day
   }
 }
 
 fn jobs_rained_on(house: House) -> List<Job> {
-  :planned(plan) = planner.outlook(house) else panic("there's no plan")
+  plan = plan_of(house)
   report.stages(plan).flat_map(summary => summary.rained_on)
 }
 
@@ -366,7 +367,7 @@ test "where only time counts, no other rooms could be ready sooner" (seed: Seed)
   }
 
   for edit it in house.jobs { (it.covered_by, it.pin) = (none, none) }
-  :planned(plan) = planner.outlook(house) else panic("there's no plan")
+  plan = plan_of(house)
 
   var quickest: Int? = none
   for bits in 0..8 {
@@ -846,7 +847,7 @@ test "with deliveries too, the move is never later than it would be with no lots
   set_time_limit(120s)
   house = slow_house(seed, lots, days)
   :planned(bare) = planner.outlook(House { ..house, lots: [] }) else return
-  :planned(plan) = planner.outlook(house) else panic("there's no plan")
+  plan = plan_of(house)
   if bare.schedule.move is some(usual) {
     expect plan.schedule.move is some(move) and move.day <= usual.day
   }

@@ -1,8 +1,7 @@
 // Work that no dry season is long enough for.
 import ../rules/house { House }
-import ../rules/samples { day }
-import ./several_covers { example_on, first_steps, first_warning }
-import ./with_lots { move_of, schedule_of }
+import ../testing/plans { first_steps, first_warning, move_of, schedule_of }
+import ../testing/samples { day, example_on }
 
 // The walls and their roof take 65 days, and only June and July are dry together.
 fn with_slow_walls(start: Str) -> House {

@@ -5,35 +5,15 @@ import ../report
 import ../rules/calendar
 import ../rules/house { Begun, House, Job, JobId, Lot, LotId, Material, MaterialId, Pin, Use }
 import ../rules/plan { approve }
-import ../rules/samples { cottage, date, day, income, job, stone, with_delivery }
 import ../rules/schedule { Schedule }
 import ../rules/stage { Stage }
 import ../rules/stock
+import ../testing/plans { first_steps, first_warning, schedule_of }
+import ../testing/samples {
+  cottage, date, day, example_on, income, job, slow_cottage, stone, with_delivery,
+}
 import ../wording
 import ./planner
-import ./with_deliveries { slow_cottage }
-import ./with_lots { schedule_of }
-
-// The example as it opens on a day, with these jobs pinned, and all that they rest on.
-pub fn example_on(start: Str, pinned: [Str], savings: Int) -> House {
-  var house = House { ..example.house(date(start)), savings }
-  ids = house.jobs.filter(job => pinned.has(job.name)).map(job => job.id)
-  done = progress.with_done(house, [], ids)
-  for edit job in house.jobs {
-    if done.has(job.id) { job.pin = Pin { cost: 0 } }
-  }
-
-  house
-}
-
-pub fn first_steps(house: House) -> List<Text> {
-  schedule_of(house).stages[0].steps.map(it => "{it.job.name}: {wording.span(it.from, it.to())}")
-}
-
-pub fn first_warning(house: House) -> List<Text> {
-  :planned(plan) = planner.outlook(house) else panic("there's no plan")
-  report.stages(plan)[0].rained_on.map(job => job.name)
-}
 
 fn with_two_open(start: Str, savings: Int = 240_000) -> House {
   house = example_on(start, ["Front wing trusses", "Back wing trenches"], savings)

@@ -1,6 +1,6 @@
 import time
 import ../rules/house { JobId, Lot, LotId, Use }
-import ../rules/samples { cement, cottage, date, day, income, job }
+import ../testing/samples { cement, cottage, date, day, income, job }
 
 fn site_of(house: House) -> Site {
   Site {

@@ -2,19 +2,14 @@
 import ../obstacles
 import ../report
 import ../rules/house { House, Job, JobId, Lot, Pin, Use }
-import ../rules/samples {
-  bags, cement, cottage, date, day, income, job, ordered_stones, stone, stones, with_delivery,
-}
 import ../rules/shopping
+import ../testing/plans { move_of, plan_of, schedule_of, stages_of }
+import ../testing/samples {
+  bags, cement, cottage, date, day, income, job, open_walls, ordered_stones, slow_cottage, stone,
+  stones, tempted_by_bags, with_delivery,
+}
 import ../wording
 import ./planner
-import ./with_lots { move_of, schedule_of, stages_of }
-
-pub fn slow_cottage(savings: Int, days: Int = 7, pinned: Int = 0) -> House {
-  var house = with_delivery(House { ..cottage(), savings }, stone, days)
-  for edit job in house.jobs[..pinned] { job.pin = Pin { cost: 0 } }
-  house
-}
 
 // Each load of stone, with the number of the stage that lists it.
 fn stone_loads(house: House) -> List<Text> {
@@ -92,7 +87,7 @@ test "a load isn't paid for with the money of an earlier stage that hasn't begun
 
 test "the money in hand drops as a load is bought, and by the rest as its stage begins" {
   house = House { ..slow_cottage(130_000), start: date("2027-03-01") }
-  :planned(plan) = planner.outlook(house) else panic("there's no plan")
+  plan = plan_of(house)
   expect report.balances(plan).map(it => "{wording.date(it.day)}: {it.amount}")[2..5]
     == ["1 May 2027: 150000", "25 May 2027: 119000", "1 Jun 2027: 75000"]
 }
@@ -140,11 +135,6 @@ test "no sum is said to be missing for a move that would come too late for its l
   expect move_of(House { ..house, savings: 130_000 }) == "10 Feb 2027"
 }
 
-// The roof costs 40,000, of which 1,000 is stone. The rains begin on 1 April.
-pub fn open_walls(savings: Int, days: Int) -> House {
-  House { ..slow_cottage(savings, days: days, pinned: 2), start: date("2027-03-01"), incomes: [] }
-}
-
 test "there's no plan while pinned walls can't have their roof delivered before the rains" {
   expect stages_of(open_walls(40_000, 31))[0] == "1 – 10 Apr 2027: Roof: 40,000"
   house = open_walls(each(0, 900_000), 32)
@@ -177,19 +167,6 @@ test "nor is a sum named if the open work's cover would come too late for its lo
   for edit it in house.jobs { it.can_wait = true }
   house.jobs.push(job(5, "Hut", 5, 20_000))
   expect stages_of(house).is_empty() and obstacles.move_obstacle(house) == :impossible_job
-}
-
-// With no bags on the site, the 40,000 in hand can't pay for the foundation. So it orders the
-// stone.
-pub fn tempted_by_bags() -> House {
-  var house = House {
-    ..slow_cottage(40_000, days: 90),
-    incomes: [income(200_000, "2027-06-01", :once)],
-    lots: [bags(20, "2027-01-01")],
-  }
-
-  (house.materials[0].shelf_life, house.jobs[0].labour) = (365, 25_000)
-  house
 }
 
 test "a lot doesn't put off the move by letting a stage take the money for a later order" {

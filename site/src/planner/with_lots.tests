@@ -1,26 +1,11 @@
 // Plans for houses that have materials on the site, as worked out by hand.
 import ../example
 import ../rules/house { House, Lot, LotId, Pin }
-import ../rules/samples { bags, cottage, date, day, income, stones }
 import ../rules/schedule { Schedule }
+import ../testing/plans { move_of, schedule_of, stages_of }
+import ../testing/samples { bags, cottage, date, day, income, stockpiled_example, stones }
 import ../wording
 import ./planner
-
-pub fn schedule_of(house: House) -> Schedule {
-  :planned(plan) = planner.outlook(house) else panic("there's no plan")
-  plan.schedule
-}
-
-pub fn stages_of(house: House) -> List<Text> {
-  schedule_of(house).stages.map(stage => {
-    names = stage.steps.map(step => step.job.name).join(", ")
-    "{wording.span(stage.from, stage.to)}: {names}: {stage.cost(house).with_commas()}"
-  })
-}
-
-pub fn move_of(house: House) -> Text? {
-  schedule_of(house).move.map(move => wording.date(move.day))
-}
 
 test "stockpiled stone catches the dry season, and one stone less misses it" {
   var house = House { ..cottage(), savings: 74_000, lots: [stones(620)] }
@@ -111,17 +96,6 @@ test "a cover is priced for the day that its money comes" {
   // With no more money to come, it can still be done at once, while the bags are good.
   expect stages_of(House { ..house, savings: 36_000, incomes: [] })[0]
     == "1 – 10 Mar 2027: Roof: 36,000"
-}
-
-fn lot_of(house: House, name: Str, quantity: Int) -> Lot {
-  material = house.materials.first_where(it => it.name == name) else panic("there's no {name}")
-  Lot { ..stones(quantity), id: LotId(quantity), material: material.id }
-}
-
-pub fn stockpiled_example() -> House {
-  house = example.house(date("2027-03-01"))
-  lots = [lot_of(house, "Machine-cut stone", 1_530), lot_of(house, "River sand", 21)]
-  House { ..house, savings: 109_650, lots }
 }
 
 test "stockpiling doesn't cost the example a dry season" {

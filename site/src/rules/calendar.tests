@@ -1,4 +1,4 @@
-import ./samples { day }
+import ../testing/samples { day }
 
 type Offset = Int where 0 <= it <= 1500
 

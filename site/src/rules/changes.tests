@@ -1,5 +1,5 @@
+import ../testing/samples { bags, cottage, date, job, stone, stones }
 import ./house { Use }
-import ./samples { bags, cottage, date, job, stone, stones }
 
 test "a house whose parts don't fit is refused" {
   verify(cottage())

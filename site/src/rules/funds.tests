@@ -1,4 +1,4 @@
-import ./samples { cottage, date, day, income }
+import ../testing/samples { cottage, date, day, income }
 
 fn dates_of(income: Income) -> List<Text> {
   payments_of(cottage(), income).map(payment => "{calendar.date_of(payment.day)}")

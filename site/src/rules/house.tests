@@ -1,4 +1,4 @@
-import ./samples { cottage }
+import ../testing/samples { bags, cottage, day, stones }
 
 test "a job costs its labour and its materials" {
   house = cottage()
@@ -36,9 +36,9 @@ test "rooms can be lived in only if they meet every need" {
 
 test "a lot's last day follows its material's shelf life, counting the day of buying" {
   var house = cottage()
-  lot = samples.bags(25, "2026-12-23")
-  expect house.use_by(lot) == samples.day("2027-01-21")
+  lot = bags(25, "2026-12-23")
+  expect house.use_by(lot) == day("2027-01-21")
   house.materials[0].shelf_life = 1
-  expect house.use_by(lot) == samples.day("2026-12-23")
-  expect house.use_by(samples.stones(620)) is none
+  expect house.use_by(lot) == day("2026-12-23")
+  expect house.use_by(stones(620)) is none
 }

@@ -1,5 +1,7 @@
+import ../testing/samples {
+  bags, cement, cottage, date, day, ordered_stones, stone, stones, with_delivery,
+}
 import ./house { House, Pin, RoomId }
-import ./samples { bags, cement, cottage, day, ordered_stones, stone, stones, with_delivery }
 import ./schedule { Move }
 import ./stock { Pile, piles_of }
 
@@ -77,7 +79,7 @@ test "the move waits for the roof, but not for the paint" {
 }
 
 test "the move waits for the roof of pinned walls, whatever is ticked or put over them" {
-  var house = House { ..with_walls_up(), start: samples.date("2027-03-01"), savings: 40_000 }
+  var house = House { ..with_walls_up(), start: date("2027-03-01"), savings: 40_000 }
   house.jobs[2].can_wait = true
   house.jobs[1].pin = Pin { cost: 0, is_sheltered: each(false, true) }
   stages: List<(Str, List<Int>)> = [("2027-03-01", [3]), ("2027-04-01", [4])]

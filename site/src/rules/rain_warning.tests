@@ -1,10 +1,10 @@
+import ../testing/samples { cottage, date, day }
 import ./house { House, Pin }
 import ./plan
-import ./samples { cottage, day }
 
 // The warning on a stage of the cottage's last jobs, with those before them pinned.
 fn warning(from: Str, pinned: Int, is_sheltered: Bool = false) -> List<Text> {
-  var house = House { ..cottage(), start: samples.date(from), savings: 1_000_000 }
+  var house = House { ..cottage(), start: date(from), savings: 1_000_000 }
   for edit job in house.jobs[..pinned] { job.pin = Pin { cost: 0, is_sheltered } }
   stage = Stage(day(from), house.jobs[pinned..])
   rained_on(plan.approve(Schedule { house, stages: [stage], move: none }), stage).map(it => it.name)

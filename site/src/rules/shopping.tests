@@ -1,4 +1,4 @@
-import ./samples { cement, cottage, day, stone, stones, with_delivery }
+import ../testing/samples { cement, cottage, day, stone, stones, with_delivery }
 import ./stage { can_stay_fresh }
 import ./stock
 

@@ -1,4 +1,4 @@
-import ./samples { bags, cement, cottage, day, stone, stones }
+import ../testing/samples { bags, cement, cottage, day, stone, stones }
 
 // The cement keeps 30 days, so the older bags are good through 8 January.
 fn site() -> List<Pile> {

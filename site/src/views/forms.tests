@@ -1,7 +1,7 @@
 import test_tabs { BrowserTab, css, open_tab }
-import ../pages { enter, open_with }
 import ../rules/house { House, Lot }
-import ../rules/samples { cottage, stones }
+import ../testing/pages { enter, open_with }
+import ../testing/samples { cottage, date, stones }
 
 with test_tabs
 
@@ -76,9 +76,10 @@ fn screens() -> List<Screen> {
   people = number("a whole number from 0 to 30", 0, 30)
   (length, amount) = (number(days, 1, 730), number(quantity, 1, 100_000))
   count = number("a whole number from 0 to 100,000", 0, 100_000)
-  date = dates("1 Jan 2000", "1999-12-31", "2000-01-01")
+  oldest_lot = Lot { ..stones(5), bought: date("2000-01-01") }
+  any_date = dates("1 Jan 2000", "1999-12-31", "2000-01-01")
   past = Rule {
-    ..date,
+    ..any_date,
     says: "a date from 1 Jan 2000 to 1 Jan 2027",
     accepts: ["2027-01-01", "2000-01-01"],
   }
@@ -133,7 +134,7 @@ fn screens() -> List<Screen> {
       fields: [
         ("Amount (KSh)", money),
         ("Last date, if any", dates("1 Feb 2027", "2027-01-31", "2027-02-01")),
-        ("First date", date),
+        ("First date", any_date),
       ],
       texts: ["Name"],
     },
@@ -142,12 +143,12 @@ fn screens() -> List<Screen> {
       clicks: ["Record progress"],
       save: "Pin and replan",
       fields: [
-        ("Replan from", date),
+        ("Replan from", any_date),
         ("Money in hand that day (KSh)", money),
         ("What's left of Stone bought on 1 Jan 2000", count),
       ],
       detour: ["Foundation"],
-      lots: [Lot { ..stones(5), bought: samples.date("2000-01-01") }],
+      lots: [oldest_lot],
     },
   ]
 }

@@ -1,8 +1,8 @@
 import json
 import test_tabs { BrowserTab, css, open_tab, wait }
-import ../pages { enter, headline, open_with }
 import ../rules/house { House, JobId, Pin }
-import ../rules/samples { cottage, date }
+import ../testing/pages { enter, headline, open_with }
+import ../testing/samples { cottage, date }
 
 with test_tabs
 

@@ -1,8 +1,8 @@
 import test_tabs { BrowserTab, css }
 import ../example
-import ../pages { move_status, open_with, rows }
 import ../rules/house { Job, Pin }
-import ../rules/samples { cottage, date, job }
+import ../testing/pages { move_status, open_with, rows }
+import ../testing/samples { cottage, date, job }
 
 with test_tabs
 

@@ -1,7 +1,7 @@
 import json
 import test_tabs { BrowserTab, css, open_tab }
-import ../pages { open_with }
-import ../rules/samples { bags, cottage, ordered_stones, stones }
+import ../testing/pages { headline, open_with }
+import ../testing/samples { bags, cottage, ordered_stones, stones }
 
 with test_tabs
 
@@ -101,7 +101,7 @@ test "the example, and a house that was saved before there were lots, open with 
   expect not earlier.contains("lots")
   tab.store(:local, "house", earlier)
   tab.reload()
-  expect pages.headline(tab) == "Move in on 6 July 2027"
+  expect headline(tab) == "Move in on 6 July 2027"
   tab.click("Prices")
   expect tab.has_text(css(".lots .empty"), "Add any stone or sand")
 }

@@ -1,6 +1,6 @@
 import test_tabs { css, open_tab }
-import ../pages { open_with }
-import ../rules/samples { bags, cottage, date, stone, stones, with_delivery }
+import ../testing/pages { open_with }
+import ../testing/samples { bags, cottage, from_march, stones }
 
 with test_tabs
 
@@ -90,10 +90,6 @@ test "each lot that a stage takes from has its own amount and date" {
   expect tab.texts(css(".from-site td")).chunks(4).map(row => row.join("|"))
     == ["Cement|15 × bag|29 Jan 2027|1 Dec 2026", "Cement|15 × bag|17 Feb 2027|20 Dec 2026"]
   expect tab.texts(css(".totals dd")) == ["KSh 34,000", "KSh 66,000", "KSh 100,000"]
-}
-
-pub fn from_march() -> House {
-  with_delivery(House { ..cottage(), start: date("2027-03-01"), savings: 130_000 }, stone, 7)
 }
 
 test "a load is listed, printed and copied under the day that it's bought, with its arrival" {

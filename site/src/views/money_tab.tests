@@ -1,6 +1,6 @@
 import test_tabs { css, open_tab }
-import ../pages { enter, move_status, open_with, rows, stage_dates }
-import ../rules/samples { cottage }
+import ../testing/pages { enter, move_status, open_with, rows }
+import ../testing/samples { cottage }
 
 with test_tabs
 

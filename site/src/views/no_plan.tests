@@ -1,8 +1,9 @@
 import test_tabs { css }
-import ../pages { enter, headline, move_status, open_with, stage_dates }
-import ../planner/with_deliveries { open_walls }
 import ../rules/house { House, Pin }
-import ../rules/samples { bags, cement, cottage, date, ordered_stones, stones, with_delivery }
+import ../testing/pages { enter, headline, move_status, open_with, stage_dates }
+import ../testing/samples {
+  bags, cement, cottage, date, open_walls, ordered_stones, stones, with_delivery,
+}
 
 with test_tabs
 

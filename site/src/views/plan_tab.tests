@@ -1,9 +1,9 @@
 import json
 import test_tabs { css }
-import ../pages { headline, open_with, stage_dates }
 import ../rules/calendar { Rains }
 import ../rules/house { House, JobId, Pin }
-import ../rules/samples { cottage, date }
+import ../testing/pages { headline, open_with, stage_dates }
+import ../testing/samples { cottage, date }
 
 with test_tabs
 

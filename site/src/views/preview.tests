@@ -1,6 +1,6 @@
 import test_tabs { css, open_tab, wait }
-import ../pages { open_with }
-import ../rules/samples { cottage }
+import ../testing/pages { open_with }
+import ../testing/samples { cottage }
 
 with test_tabs
 

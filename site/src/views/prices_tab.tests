@@ -1,8 +1,8 @@
 import json
 import test_tabs { BrowserTab, css, open_tab }
-import ../pages { enter, headline, move_status, open_with, rows }
 import ../rules/house { Pin }
-import ../rules/samples { cottage }
+import ../testing/pages { enter, headline, move_status, open_with, rows }
+import ../testing/samples { cottage }
 
 with test_tabs
 

@@ -1,7 +1,7 @@
 import test_tabs { css, open_tab }
-import ../pages { headline, open_with, stage_dates }
 import ../rules/house { House, Pin }
-import ../rules/samples { cottage, date, income }
+import ../testing/pages { headline, open_with, stage_dates }
+import ../testing/samples { cottage, date, income }
 
 with test_tabs
 

@@ -1,6 +1,6 @@
 import test_tabs { css }
-import ../pages { move_status, open_with, stage_dates }
-import ../rules/samples { cottage }
+import ../testing/pages { move_status, open_with, stage_dates }
+import ../testing/samples { cottage }
 
 with test_tabs
 

@@ -1,7 +1,7 @@
 import test_tabs { css, open_tab }
-import ../pages { enter, move_status, open_with }
 import ../rules/house { House, RoomId }
-import ../rules/samples { cottage }
+import ../testing/pages { enter, move_status, open_with }
+import ../testing/samples { cottage }
 
 with test_tabs
 

@@ -1,6 +1,6 @@
 import test_tabs { BrowserTab, css }
-import ../pages { headline, open_with, stage_dates }
-import ../rules/samples { cottage, stones }
+import ../testing/pages { headline, open_with, stage_dates }
+import ../testing/samples { cottage, stones }
 
 with test_tabs
 

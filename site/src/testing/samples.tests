@@ -1,8 +1,12 @@
-// Small houses for the tests, whose plans can be worked out by hand.
+// The houses that the tests share: a cottage whose plans can be worked out by hand, and the
+// example.
 import time
-import ./calendar { Date, Day, Rains }
-import ./house {
-  House, Income, Job, JobId, Lot, LotId, Material, MaterialId, Needs, Repeat, Room, RoomId, Use,
+import ../example
+import ../progress
+import ../rules/calendar { Date, Day, Rains }
+import ../rules/house {
+  House, Income, Job, JobId, Lot, LotId, Material, MaterialId, Needs, Pin, Repeat, Room, RoomId,
+  Use,
 }
 
 pub fn date(text: Str) -> Date { time.Date.parse(text) else panic("not a date") }
@@ -77,4 +81,57 @@ pub fn cottage() -> House {
       Job { ..job(4, "Paint", 5, 10_000, rests_on: [3]), part: :paint, can_wait: true },
     ],
   }
+}
+
+// Its stone takes this many days to deliver.
+pub fn slow_cottage(savings: Int, days: Int = 7, pinned: Int = 0) -> House {
+  var house = with_delivery(House { ..cottage(), savings }, stone, days)
+  for edit job in house.jobs[..pinned] { job.pin = Pin { cost: 0 } }
+  house
+}
+
+// The walls wait for June, and their stone takes a week to deliver.
+pub fn from_march() -> House {
+  with_delivery(House { ..cottage(), start: date("2027-03-01"), savings: 130_000 }, stone, 7)
+}
+
+// The roof costs 40,000, of which 1,000 is stone. The rains begin on 1 April.
+pub fn open_walls(savings: Int, days: Int) -> House {
+  House { ..slow_cottage(savings, days: days, pinned: 2), start: date("2027-03-01"), incomes: [] }
+}
+
+// With no bags on the site, the 40,000 in hand can't pay for the foundation. So it orders the
+// stone.
+pub fn tempted_by_bags() -> House {
+  var house = House {
+    ..slow_cottage(40_000, days: 90),
+    incomes: [income(200_000, "2027-06-01", :once)],
+    lots: [bags(20, "2027-01-01")],
+  }
+
+  (house.materials[0].shelf_life, house.jobs[0].labour) = (365, 25_000)
+  house
+}
+
+// The example as it opens on a day, with these jobs pinned, and all that they rest on.
+pub fn example_on(start: Str, pinned: [Str], savings: Int) -> House {
+  var house = House { ..example.house(date(start)), savings }
+  ids = house.jobs.filter(job => pinned.has(job.name)).map(job => job.id)
+  done = progress.with_done(house, [], ids)
+  for edit job in house.jobs {
+    if done.has(job.id) { job.pin = Pin { cost: 0 } }
+  }
+
+  house
+}
+
+fn lot_of(house: House, name: Str, quantity: Int) -> Lot {
+  material = house.materials.first_where(it => it.name == name) else panic("there's no {name}")
+  Lot { ..stones(quantity), id: LotId(quantity), material: material.id }
+}
+
+pub fn stockpiled_example() -> House {
+  house = example.house(date("2027-03-01"))
+  lots = [lot_of(house, "Machine-cut stone", 1_530), lot_of(house, "River sand", 21)]
+  House { ..house, savings: 109_650, lots }
 }

@@ -1,7 +1,7 @@
 // Helpers for the page tests. The simulated browser's date is 1 March 2027.
 import json
 import test_tabs { BrowserTab, css, open_blank_tab }
-import ./rules/house { House }
+import ../rules/house { House }
 
 pub fn open_with(house: House) -> BrowserTab {
   tab = open_blank_tab()

@@ -1,0 +1,36 @@
+// Plans a house, and reads the plan back as text.
+import ../planner/planner
+import ../report
+import ../rules/house { House }
+import ../rules/plan { Plan }
+import ../rules/schedule { Schedule }
+import ../wording
+
+pub fn plan_of(house: House) -> Plan {
+  :planned(found) = planner.outlook(house) else panic("there's no plan")
+  found
+}
+
+pub fn schedule_of(house: House) -> Schedule { plan_of(house).schedule }
+
+// Each stage's dates, jobs and cost.
+pub fn stages_of(house: House) -> List<Text> {
+  schedule_of(house).stages.map(stage => {
+    names = stage.steps.map(step => step.job.name).join(", ")
+    "{wording.span(stage.from, stage.to)}: {names}: {stage.cost(house).with_commas()}"
+  })
+}
+
+pub fn move_of(house: House) -> Text? {
+  schedule_of(house).move.map(move => wording.date(move.day))
+}
+
+// The first stage's jobs, with their dates.
+pub fn first_steps(house: House) -> List<Text> {
+  schedule_of(house).stages[0].steps.map(it => "{it.job.name}: {wording.span(it.from, it.to())}")
+}
+
+// The jobs that the first stage warns of rain on.
+pub fn first_warning(house: House) -> List<Text> {
+  report.stages(plan_of(house))[0].rained_on.map(job => job.name)
+}
