@@ -1,7 +1,7 @@
 import test_tabs { BrowserTab, css }
 import ./rules/house { Pin }
 import ./testing/pages { headline, open_with, rows }
-import ./testing/samples { bags, cottage, day, stockpiled_example, stones }
+import ./testing/samples { bags, cottage, day, stockpiled_example, stones, with_walls_up }
 
 with test_tabs
 
@@ -90,14 +90,13 @@ test "jobs with no date keep their full price" {
 }
 
 test "what has spoiled is warned of even when there's no safe plan" {
-  var house = House {
+  house = with_walls_up(House {
     ..cottage(),
     savings: 0,
     incomes: [],
     lots: [stones(20), bags(3, "2026-06-01")],
-  }
+  })
 
-  for edit job in house.jobs[..2] { job.pin = Pin { cost: 0 } }
   tab = open_with(house)
   expect headline(tab) == "Finished work is standing open to the rain" and warnings(tab).size == 1
   tab.click("Prices")

@@ -1,5 +1,5 @@
 import ./rules/house { JobId, Needs, Pin, RoomId, Use }
-import ./testing/samples { bags, cottage, job, stone, stones }
+import ./testing/samples { bags, cottage, job, stone, stones, with_walls_up }
 
 // Only the bedroom, which sleeps 2, has jobs.
 fn needing(beds: Int, kitchen: Bool = false, toilet: Bool = false) -> House {
@@ -44,8 +44,7 @@ test "a family that needs nothing still needs one room that counts" {
 
 test "the shortfall is for the room that's cheapest once the open work is covered" {
   // The pinned walls get their roof for 40,000 whichever room comes first.
-  var house = House { ..needing(2), savings: 40_000, incomes: [] }
-  for edit it in house.jobs[..2] { it.pin = Pin { cost: 0 } }
+  var house = with_walls_up(House { ..needing(2), savings: 40_000, incomes: [] })
   house.jobs[3].can_wait = false
   house.jobs.push(Job { ..job(5, "Boys' hut", 5, 35_000), room: RoomId(2) })
   expect move_obstacle(house) == :short_by(10_000)

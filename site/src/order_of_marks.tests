@@ -4,7 +4,7 @@ import test_tabs { BrowserTab, css }
 import ./example
 import ./rules/house { House, Job, JobId, Pin }
 import ./testing/pages { headline, open_with }
-import ./testing/samples { cottage, date, job }
+import ./testing/samples { cottage, date, job, with_walls_up }
 
 with test_tabs
 
@@ -97,8 +97,7 @@ test "a ring of marks and resting is refused in a job's form" {
 }
 
 test "a job can't be unpinned if it would then wait in a ring" {
-  var house = House { ..with_ring(), savings: 100_000 }
-  for edit it in house.jobs[..2] { it.pin = Pin { cost: 0 } }
+  house = with_walls_up(House { ..with_ring(), savings: 100_000 })
   tab = open_with(house)
   expect tab.texts(css(".steps .name")) == ["Roof", "Paint"]
   for button in ["Record progress", "Walls", "Pin and replan"] { tab.click(button) }

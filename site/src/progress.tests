@@ -1,7 +1,9 @@
 import ./planner/planner
 import ./rules/house { Pin }
 import ./testing/plans { plan_of }
-import ./testing/samples { bags, cottage, date, day, income, ordered_stones, stones }
+import ./testing/samples {
+  bags, cottage, date, day, income, ordered_stones, stones, with_pinned, with_walls_up,
+}
 
 type JobCount = Int where 0 <= it <= 4
 type Shift = Int where -400 <= it <= 400
@@ -17,15 +19,14 @@ test "replanning from any date with the suggested sum makes no money out of noth
   shift: Shift,
   builds_with_rent: Bool,
 ) {
-  var house = House {
-    ..cottage(),
+  house = House {
+    ..with_pinned(cottage(), pinned),
     start: date("2027-04-10"),
     savings: 900_000,
     incomes: [income(25_000, "2025-01-31", :monthly)],
     builds_with_rent,
   }
 
-  for edit job in house.jobs[..pinned] { job.pin = Pin { cost: 0 } }
   start = house.start.plus_days(shift) else panic("too late")
   done = house.jobs[..ticked].map(job => job.id)
   replanned = House { ..house, start, savings: expected_balance(house, start, done, []) }
@@ -72,8 +73,13 @@ test "a job with no date takes nothing that the plan gave to another ticked job"
 }
 
 test "a job that was pinned before takes nothing again, with a plan or without one" {
-  var house = House { ..cottage(), savings: each(0, 50_000), incomes: [], lots: [stones(700)] }
-  for edit job in house.jobs[..2] { job.pin = Pin { cost: 0 } }
+  house = House {
+    ..with_walls_up(cottage()),
+    savings: each(0, 50_000),
+    incomes: [],
+    lots: [stones(700)],
+  }
+
   expect left_after(house, "2027-03-01", [1, 2, 3]) == [680]
   expect left_after(house, "2027-03-01", [1]) == [700]
 }

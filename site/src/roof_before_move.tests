@@ -2,7 +2,7 @@
 import test_tabs { BrowserTab, css, open_tab }
 import ./rules/house { House, JobId, Pin }
 import ./testing/pages { headline, move_status, open_with, stage_dates }
-import ./testing/samples { cottage, date }
+import ./testing/samples { cottage, date, with_walls_up }
 
 with test_tabs
 
@@ -62,10 +62,8 @@ test "the move waits for the roof of walls that it only needs because the paint 
 }
 
 test "the roof counts in the sum that's missing, and no rent is suggested as saved before it" {
-  var house = House { ..roof_can_wait(), start: date("2027-03-01"), savings: 10_000, incomes: [] }
-  house.jobs[0].pin = Pin { cost: 0 }
-  house.jobs[1].pin = Pin { cost: 0, is_sheltered: true }
-  tab = open_with(house)
+  house = House { ..roof_can_wait(), start: date("2027-03-01"), savings: 10_000, incomes: [] }
+  tab = open_with(with_walls_up(house, is_sheltered: true))
   expect headline(tab) == "No moving day yet" and tab.has_text(css(".lead"), "KSh 30,000 short")
   tab.click("Record progress")
   tab.type("Replan from", "2027-06-15")

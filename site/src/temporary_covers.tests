@@ -2,7 +2,7 @@
 import test_tabs { css, open_tab }
 import ./rules/house { House, JobId, Pin }
 import ./testing/pages { headline, open_with, stage_dates }
-import ./testing/samples { cottage, date }
+import ./testing/samples { cottage, date, with_walls_up }
 
 with test_tabs
 
@@ -30,10 +30,8 @@ test "each rainy pause before the back wing's roof says to check its tarpaulins"
 
 fn under_tarpaulins(start: Str) -> House {
   var house = House { ..cottage(), start: date(start), savings: 10_000 }
-  house.jobs[0].pin = Pin { cost: 0 }
-  house.jobs[1].pin = Pin { cost: 0, is_sheltered: true }
   house.jobs[2].can_wait = true
-  house
+  with_walls_up(house, is_sheltered: true)
 }
 
 test "a rainy pause names all the work that's under a temporary cover" {

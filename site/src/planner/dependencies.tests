@@ -1,5 +1,5 @@
 import ../rules/house { Pin }
-import ../testing/samples { cottage, job }
+import ../testing/samples { cottage, job, with_pinned }
 
 fn names(found: [Bundle]) -> List<Text> {
   found.map(bundle => bundle.jobs.map(it => it.name).join(" + "))
@@ -17,9 +17,7 @@ test "a job between the walls and the roof goes with them, wherever it's listed"
 }
 
 test "pinned work is left out" {
-  var house = cottage()
-  house.jobs[0].pin = Pin { cost: 0 }
-  expect names(bundles(house)) == ["Walls + Roof", "Paint"]
+  expect names(bundles(with_pinned(cottage(), 1))) == ["Walls + Roof", "Paint"]
 }
 
 test "walls aren't begun if their roof can't be built" {

@@ -1,11 +1,9 @@
 import ../rules/house { Begun, Job, Needs, Pin, Room }
 import ../testing/plans { schedule_of, stages_of }
-import ../testing/samples { cottage, date, day, income, job }
+import ../testing/samples { cottage, date, day, income, job, with_pinned, with_walls_up }
 
-fn with_walls_up(savings: Int) -> House {
-  var house = House { ..cottage(), savings, incomes: [income(10_000, "2027-02-01", :monthly)] }
-  for edit it in house.jobs[..2] { it.pin = Pin { cost: 0 } }
-  house
+fn with_low_salary(savings: Int) -> House {
+  House { ..cottage(), savings, incomes: [income(10_000, "2027-02-01", :monthly)] }
 }
 
 fn add_bedroom(edit house: House, id: Int, sleeps: Int, days: Int, labour: Int) {
@@ -72,18 +70,18 @@ test "a job that rain can't harm gives way, so that the roof catches the dry sea
 }
 
 test "pinned walls are roofed as soon as there's money" {
-  expect stages_of(with_walls_up(10_000))[0] == "1 – 10 Apr 2027: Roof: 40,000"
+  expect stages_of(with_walls_up(with_low_salary(10_000)))[0] == "1 – 10 Apr 2027: Roof: 40,000"
 }
 
 test "there's no plan while pinned walls can't be roofed before the rains" {
-  var house = with_walls_up(9_999)
-  expect outlook(house) == :in_danger(:short_of_money(day("2027-04-01"), 40_000, 39_999))
-  house.jobs[1].pin = Pin { cost: 0, is_sheltered: true }
-  expect stages_of(house)[0] == "1 – 10 May 2027: Roof: 40,000"
+  house = with_low_salary(9_999)
+  expect outlook(with_walls_up(house))
+    == :in_danger(:short_of_money(day("2027-04-01"), 40_000, 39_999))
+  expect stages_of(with_walls_up(house, is_sheltered: true))[0] == "1 – 10 May 2027: Roof: 40,000"
 }
 
 test "there's no plan while pinned walls have a roof that can't be built" {
-  var house = with_walls_up(500_000)
+  var house = with_walls_up(with_low_salary(500_000))
   house.jobs[2].days = 31
   expect outlook(house) == :in_danger(:cannot_be_covered)
 }
@@ -106,7 +104,7 @@ test "a roof that's already pinned covers walls that come later, even in the rai
 }
 
 test "a roof over pinned walls waits for the other walls that it covers, and so needs their money" {
-  var house = with_walls_up(10_000)
+  var house = with_walls_up(with_low_salary(10_000))
   house.jobs.push(Job { ..job(5, "Store walls", 5, 7_000), covered_by: JobId(3), can_wait: true })
   expect outlook(house) == :in_danger(:short_of_money(day("2027-04-01"), 47_000, 40_000))
   expect stages_of(House { ..house, savings: 47_000 })[0]
@@ -115,8 +113,8 @@ test "a roof over pinned walls waits for the other walls that it covers, and so 
 
 fn with_walls_begun(start: Str, is_sheltered: Bool) -> House {
   var house = House { ..cottage(), start: date(start), savings: 100_000, incomes: [] }
-  (house.jobs[0].pin, house.jobs[1].begun) = (Pin { cost: 0 }, Begun { is_sheltered })
-  house
+  house.jobs[1].begun = Begun { is_sheltered }
+  with_pinned(house, 1)
 }
 
 test "begun walls are carried on with at once, even into the rains, and at their full price" {

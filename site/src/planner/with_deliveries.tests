@@ -6,7 +6,7 @@ import ../rules/shopping
 import ../testing/plans { move_of, plan_of, schedule_of, stages_of }
 import ../testing/samples {
   bags, cement, cottage, date, day, income, job, open_walls, ordered_stones, slow_cottage, stone,
-  stones, tempted_by_bags, with_delivery,
+  stones, tempted_by_bags, with_delivery, with_pinned,
 }
 import ../wording
 import ./planner
@@ -118,8 +118,8 @@ test "a job that comes too late for its lot is left out, and doesn't hold up the
 
 test "what a job that's left out would have taken goes to the next that relies on the site" {
   // The walls would take 10 of the 12 bags, and leave too few for their roof.
-  var house = House { ..slow_cement(200_000, 29), lots: [bags(12, "2027-01-01")] }
-  (house.jobs[0].pin, house.jobs[1].days) = (Pin { cost: 0 }, 5)
+  var house = with_pinned(House { ..slow_cement(200_000, 29), lots: [bags(12, "2027-01-01")] }, 1)
+  house.jobs[1].days = 5
   uses: List<Use> = [Use { material: cement, quantity: 7 }]
   house.jobs += [5, 6].map(id => Job { ..job(id, "Step {id}", 2, 100), uses, can_wait: true })
   expect stages_of(house) == ["1 – 2 Jan 2027: Step 5: 100"]

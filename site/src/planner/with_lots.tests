@@ -3,7 +3,9 @@ import ../example
 import ../rules/house { House, Lot, LotId, Pin }
 import ../rules/schedule { Schedule }
 import ../testing/plans { move_of, schedule_of, stages_of }
-import ../testing/samples { bags, cottage, date, day, income, stockpiled_example, stones }
+import ../testing/samples {
+  bags, cottage, date, day, income, stockpiled_example, stones, with_pinned, with_walls_up,
+}
 import ../wording
 import ./planner
 
@@ -66,8 +68,7 @@ test "a stage still joins another if its lots keep, or would spoil anyway" {
 }
 
 test "walls wait for the dry season, though their cement spoils meanwhile" {
-  var house = with_short_foundation([bags(10, "2027-03-01")])
-  house.jobs[0].pin = Pin { cost: 0 }
+  house = with_pinned(with_short_foundation([bags(10, "2027-03-01")]), 1)
   expect stages_of(house)[0] == "1 Jun – 5 Jul 2027: Walls, Roof: 100,000"
 }
 
@@ -75,21 +76,20 @@ test "walls wait for the dry season, though their cement spoils meanwhile" {
 test "where no dry season is long enough, having the money sooner doesn't put off the move" {
   var house = House { ..cottage(), savings: 69_000, incomes: [income(31_000, "2027-06-28", :once)] }
   house.rains.months = [1, 2, 3, 4, 5, 6, 8, 9, 10, 11, 12]
-  house.jobs[0].pin = Pin { cost: 0 }
+  house = with_pinned(house, 1)
   expect move_of(house) == "2 Aug 2027"
   expect stages_of(House { ..house, lots: [stones(620)] })[0]
     == "27 Jun – 31 Jul 2027: Walls, Roof: 69,000"
 }
 
 test "a cover is priced for the day that its money comes" {
-  var house = House {
+  house = with_walls_up(House {
     ..cottage(),
     start: date("2027-03-01"),
     savings: 10_000,
     lots: [stones(20), bags(3, "2027-03-01")],
-  }
+  })
 
-  for edit job in house.jobs[..2] { job.pin = Pin { cost: 0 } }
   expect planner.outlook(house) == :in_danger(:short_of_money(day("2027-04-01"), 39_000, 35_000))
   expect stages_of(House { ..house, savings: 14_000 })[0] == "1 – 10 Apr 2027: Roof: 39,000"
 

@@ -1,5 +1,6 @@
 import ../testing/samples {
-  bags, cement, cottage, date, day, ordered_stones, stone, stones, with_delivery,
+  bags, cement, cottage, date, day, ordered_stones, stone, stones, with_delivery, with_pinned,
+  with_walls_up,
 }
 import ./house { House, Pin, RoomId }
 import ./schedule { Move }
@@ -15,12 +16,6 @@ fn proposal(house: House, stages: [(Str, List<Int>)], move_on: Str? = none) -> S
 }
 
 fn rich() -> House { House { ..cottage(), savings: 1_000_000 } }
-
-fn with_walls_up() -> House {
-  var house = rich()
-  for edit job in house.jobs[..2] { job.pin = Pin { cost: 0 } }
-  house
-}
 
 test "a stage can begin on the day that its money comes, and not a day sooner" {
   _ = approve(proposal(cottage(), [("2027-01-01", [1]), ("2027-05-01", [2, 3])]))
@@ -60,9 +55,9 @@ test "a stage can't end with bare walls, even in the dry season" {
 }
 
 test "pinned walls can wait for their roof only until the rains" {
-  _ = approve(proposal(with_walls_up(), [("2027-04-01", [3])]))
-  expect approve(proposal(with_walls_up(), [("2027-04-02", [3])])) fails :rain
-  expect approve(proposal(with_walls_up(), [])) fails :rain
+  _ = approve(proposal(with_walls_up(rich()), [("2027-04-01", [3])]))
+  expect approve(proposal(with_walls_up(rich()), [("2027-04-02", [3])])) fails :rain
+  expect approve(proposal(with_walls_up(rich()), [])) fails :rain
 }
 
 test "a job can't outlast its cement" {
@@ -72,16 +67,16 @@ test "a job can't outlast its cement" {
 }
 
 test "the move waits for the roof, but not for the paint" {
-  _ = approve(proposal(with_walls_up(), [("2027-01-01", [3, 4])], move_on: "2027-01-11"))
+  _ = approve(proposal(with_walls_up(rich()), [("2027-01-01", [3, 4])], move_on: "2027-01-11"))
   expect approve(
-    proposal(with_walls_up(), [("2027-01-01", [3, 4])], move_on: "2027-01-10")
+    proposal(with_walls_up(rich()), [("2027-01-01", [3, 4])], move_on: "2027-01-10")
   ) fails :move
 }
 
 test "the move waits for the roof of pinned walls, whatever is ticked or put over them" {
-  var house = House { ..with_walls_up(), start: date("2027-03-01"), savings: 40_000 }
+  var house = House { ..cottage(), start: date("2027-03-01"), savings: 40_000 }
+  house = with_walls_up(house, is_sheltered: each(false, true))
   house.jobs[2].can_wait = true
-  house.jobs[1].pin = Pin { cost: 0, is_sheltered: each(false, true) }
   stages: List<(Str, List<Int>)> = [("2027-03-01", [3]), ("2027-04-01", [4])]
   _ = approve(proposal(house, stages, move_on: "2027-03-11"))
   expect approve(proposal(house, stages, move_on: each("2027-03-01", "2027-03-10"))) fails :move
@@ -94,7 +89,7 @@ test "there's no move into a room that no job is awaited for" {
 }
 
 test "pinned work isn't done again" {
-  expect approve(proposal(with_walls_up(), [("2027-01-01", [2, 3])])) fails :stray_job
+  expect approve(proposal(with_walls_up(rich()), [("2027-01-01", [2, 3])])) fails :stray_job
 }
 
 test "a job isn't done and paid for twice, in two stages or in one" {
@@ -105,9 +100,7 @@ test "a job isn't done and paid for twice, in two stages or in one" {
 
 // Only the paint is left, and there's no money but the rent.
 fn penniless() -> House {
-  var house = House { ..cottage(), savings: 0, incomes: [], rent: 10_000 }
-  for edit job in house.jobs[..3] { job.pin = Pin { cost: 0 } }
-  house
+  with_pinned(House { ..cottage(), savings: 0, incomes: [], rent: 10_000 }, 3)
 }
 
 test "a move that's dated in the past doesn't bring rent to spend" {

@@ -1,11 +1,11 @@
-import ../testing/samples { cottage, date, day }
+import ../testing/samples { cottage, date, day, with_pinned, with_walls_up }
 import ./house { House, Pin }
 import ./plan
 
 // The warning on a stage of the cottage's last jobs, with those before them pinned.
 fn warning(from: Str, pinned: Int, is_sheltered: Bool = false) -> List<Text> {
-  var house = House { ..cottage(), start: date(from), savings: 1_000_000 }
-  for edit job in house.jobs[..pinned] { job.pin = Pin { cost: 0, is_sheltered } }
+  var house = with_pinned(House { ..cottage(), start: date(from), savings: 1_000_000 }, pinned)
+  if is_sheltered { house = with_walls_up(house, is_sheltered: true) }
   stage = Stage(day(from), house.jobs[pinned..])
   rained_on(plan.approve(Schedule { house, stages: [stage], move: none }), stage).map(it => it.name)
 }

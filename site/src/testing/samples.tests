@@ -44,6 +44,19 @@ pub fn with_delivery(take house: House, id: MaterialId, days: Int) -> House {
   house
 }
 
+// Pins this many of the house's jobs, from the first that it lists.
+pub fn with_pinned(take house: House, count: Int, cost: Int = 0) -> House {
+  for edit job in house.jobs[..count] { job.pin = Pin { cost } }
+  house
+}
+
+// Pins a cottage's foundation and walls, and may put a temporary cover on the walls.
+pub fn with_walls_up(house: House, is_sheltered: Bool = false) -> House {
+  var built = with_pinned(house, 2)
+  built.jobs[1].pin = Pin { cost: 0, is_sheltered }
+  built
+}
+
 // One room, built by four jobs that cost 30,000, 60,000, 40,000 and 10,000. The walls can't stand
 // in the rain without the roof, and the paint can wait. There's 30,000 in hand on 1 January 2027,
 // and 25,000 more comes on the 1st of each month.
@@ -85,9 +98,7 @@ pub fn cottage() -> House {
 
 // Its stone takes this many days to deliver.
 pub fn slow_cottage(savings: Int, days: Int = 7, pinned: Int = 0) -> House {
-  var house = with_delivery(House { ..cottage(), savings }, stone, days)
-  for edit job in house.jobs[..pinned] { job.pin = Pin { cost: 0 } }
-  house
+  with_pinned(with_delivery(House { ..cottage(), savings }, stone, days), pinned)
 }
 
 // The walls wait for June, and their stone takes a week to deliver.

@@ -2,7 +2,7 @@ import json
 import test_tabs { BrowserTab, css, open_tab, wait }
 import ../rules/house { House, JobId, Pin }
 import ../testing/pages { enter, headline, open_with }
-import ../testing/samples { cottage, date }
+import ../testing/samples { cottage, date, with_pinned }
 
 with test_tabs
 
@@ -30,8 +30,7 @@ test "a saved copy opens on another phone, with its new name" {
 test "a file that isn't a sound house changes nothing" {
   var ring = cottage()
   ring.jobs[0].rests_on = [JobId(4)]
-  var too_dear = cottage()
-  for edit job in too_dear.jobs { job.pin = Pin { cost: Int.max_value() } }
+  too_dear = with_pinned(cottage(), 4, cost: Int.max_value())
   for text in ["not a house", json.encode(ring), json.encode(too_dear)] {
     tab = open_with(cottage())
     tab.click(opener)

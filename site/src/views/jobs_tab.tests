@@ -2,7 +2,7 @@ import test_tabs { BrowserTab, css }
 import ../example
 import ../rules/house { Job, Pin }
 import ../testing/pages { move_status, open_with, rows }
-import ../testing/samples { cottage, date, job }
+import ../testing/samples { cottage, date, job, with_pinned }
 
 with test_tabs
 
@@ -126,8 +126,7 @@ test "once that job is picked, it's saved, and planned before the slab" {
 }
 
 test "finished work can't be made to rest on a job that isn't finished" {
-  var house = cottage()
-  house.jobs[0].pin = Pin { cost: 30_000 }
+  var house = with_pinned(cottage(), 1, cost: 30_000)
   house.jobs.push(Job { ..job(5, "Drains", 5, 1_000), can_wait: true })
   tab = open_with(house)
   tab.click("Jobs")

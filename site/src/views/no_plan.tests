@@ -2,7 +2,7 @@ import test_tabs { css }
 import ../rules/house { House, Pin }
 import ../testing/pages { enter, headline, move_status, open_with, stage_dates }
 import ../testing/samples {
-  bags, cement, cottage, date, open_walls, ordered_stones, stones, with_delivery,
+  bags, cement, cottage, date, open_walls, ordered_stones, stones, with_delivery, with_walls_up,
 }
 
 with test_tabs
@@ -39,14 +39,13 @@ test "finding exactly the shortfall brings the plan back" {
 }
 
 test "the shortfall for a cover counts the stone on the site, but not bags that spoil first" {
-  var house = House {
+  house = with_walls_up(House {
     ..cottage(),
     start: date("2027-03-01"),
     savings: 10_000,
     lots: [stones(20), bags(3, "2027-03-01")],
-  }
+  })
 
-  for edit job in house.jobs[..2] { job.pin = Pin { cost: 0 } }
   tab = open_with(house)
   expect move_status(tab) == "No safe plan"
   expect tab.has_text(

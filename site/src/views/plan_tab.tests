@@ -3,7 +3,7 @@ import test_tabs { css }
 import ../rules/calendar { Rains }
 import ../rules/house { House, JobId, Pin }
 import ../testing/pages { headline, open_with, stage_dates }
-import ../testing/samples { cottage, date }
+import ../testing/samples { cottage, date, with_pinned }
 
 with test_tabs
 
@@ -44,8 +44,7 @@ test "a bare plot isn't said to sit safely, but pinned work is" {
   var house = House { ..cottage(), start: date("2027-04-01"), savings: 130_000 }
   house.jobs[0].days = 10
   expect open_with(house).texts(css(".pause")) == ["Pause 7 weeks for drier weather."]
-  house.jobs[0].pin = Pin { cost: 0 }
-  expect open_with(house).texts(css(".pause"))
+  expect open_with(with_pinned(house, 1)).texts(css(".pause"))
     == ["Pause 9 weeks for drier weather. The site sits safely through 9 weeks of rains."]
 }
 

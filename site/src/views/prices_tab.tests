@@ -2,15 +2,12 @@ import json
 import test_tabs { BrowserTab, css, open_tab }
 import ../rules/house { Pin }
 import ../testing/pages { enter, headline, move_status, open_with, rows }
-import ../testing/samples { cottage }
+import ../testing/samples { cottage, with_pinned }
 
 with test_tabs
 
 fn open_prices() -> BrowserTab {
-  var house = cottage()
-  house.jobs[0].pin = Pin { cost: 28_000 }
-  house.savings = 0
-  tab = open_with(house)
+  tab = open_with(with_pinned(House { ..cottage(), savings: 0 }, 1, cost: 28_000))
   tab.click("Prices")
   tab
 }

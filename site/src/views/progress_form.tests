@@ -1,7 +1,7 @@
 import test_tabs { css, open_tab }
 import ../rules/house { House, Pin }
 import ../testing/pages { headline, open_with, stage_dates }
-import ../testing/samples { cottage, date, income }
+import ../testing/samples { cottage, date, income, with_pinned }
 
 with test_tabs
 
@@ -55,9 +55,8 @@ test "going back to an earlier date takes off the money that has come since" {
 
 test "going back to an earlier date takes off the rent that has been saved since" {
   // The family is home, and all that it has is the rent of March and April.
-  var house = House { ..cottage(), start: date("2027-04-10"), savings: 10_000, incomes: [] }
-  for edit job in house.jobs[..3] { job.pin = Pin { cost: 0 } }
-  tab = open_with(house)
+  house = House { ..cottage(), start: date("2027-04-10"), savings: 10_000, incomes: [] }
+  tab = open_with(with_pinned(house, 3))
   tab.click("Record progress")
   tab.type("Replan from", "2027-02-10")
   tab.click("Pin and replan")
@@ -154,8 +153,7 @@ test "the form gives the sum that a cash book would, and saves the nearest that 
 test "the form's sum is all that the family could have, or else it says what's left out" {
   set_time_limit(300s)
   (pinned, ticked, months) = (each(0, 2, 3), each(1, 3), each(0, 2))
-  var house = House { ..cottage(), savings: 200_000, incomes: [] }
-  for edit job in house.jobs[..pinned] { job.pin = Pin { cost: 7_000 } }
+  house = with_pinned(House { ..cottage(), savings: 200_000, incomes: [] }, pinned, cost: 7_000)
   tab = open_with(house)
   tab.click("Record progress")
   tab.type("Replan from", "2027-0{1 + months}-15")
