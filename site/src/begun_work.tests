@@ -3,30 +3,22 @@ import json
 import test_tabs { BrowserTab, css }
 import ./example
 import ./rules/house { House }
-import ./testing/pages { headline, move_status, open_with, stage_dates }
+import ./testing/pages {
+  fill_in_progress, headline, job_dates, money_field, move_status, open_with, replan, stage_dates,
+}
 import ./testing/samples { cottage, date }
 
 with test_tabs
 
-const money = "Money in hand that day (KSh)"
 const walls_begun = "We've begun Front wing walls"
 
 // The example's walls are planned for 4 – 27 January, and the form is open for the 18th.
 fn midway_through_walls() -> BrowserTab {
   tab = open_with(example.house(date("2027-01-04")))
-  tab.click("Record progress")
-  tab.type("Replan from", "2027-01-04")
-  tab.click("Front wing floor slab")
-  tab.type(money, "500000")
-  tab.click("Pin and replan")
-  expect steps(tab)[0] == "Front wing walls: 4 – 27 Jan 2027"
-  tab.click("Record progress")
-  tab.type("Replan from", "2027-01-18")
+  replan(tab, from: "2027-01-04", ticks: ["Front wing floor slab"], in_hand: 500_000)
+  expect job_dates(tab)[0] == "Front wing walls: 4 – 27 Jan 2027"
+  fill_in_progress(tab, from: "2027-01-18")
   tab
-}
-
-fn steps(tab: BrowserTab) -> List<Text> {
-  tab.texts(css(".steps .name, .steps .when")).chunks(2).map(it => it.join(": "))
 }
 
 test "walls that we say are begun are carried on with, and roofed first" {
@@ -40,8 +32,8 @@ test "walls that we say are begun are carried on with, and roofed first" {
   tab.reload()
   expect stage_dates(tab)[0] == "18 Jan – 12 Mar 2027"
   expect tab.texts(css("#stage-1 .price strong")) == ["KSh 297,900"]
-  expect steps(tab)[0] == "Front wing walls: 18 Jan – 10 Feb 2027"
-  expect steps(tab)[3] == "Front wing roof: 8 – 12 Mar 2027"
+  expect job_dates(tab)[0] == "Front wing walls: 18 Jan – 10 Feb 2027"
+  expect job_dates(tab)[3] == "Front wing roof: 8 – 12 Mar 2027"
   expect tab.has_text(
     css("#stage-1 .alert"),
     "Rain may fall on Front wing walls and Front wing trusses during",
@@ -52,14 +44,14 @@ test "walls that we don't say are begun still wait for June" {
   set_time_limit(120s)
   tab = midway_through_walls()
   tab.click("Pin and replan")
-  expect steps(tab).has("Front wing walls: 1 – 24 Jun 2027")
+  expect job_dates(tab).has("Front wing walls: 1 – 24 Jun 2027")
 }
 
 test "begun walls that can't be roofed leave no safe plan, until they have a temporary cover" {
   set_time_limit(120s)
   tab = midway_through_walls()
   tab.click(walls_begun)
-  tab.type(money, "200000")
+  tab.type(money_field, "200000")
   tab.click("Pin and replan")
   expect move_status(tab) == "No safe plan"
   expect headline(tab) == "Work that you've begun is standing open to the rain"
@@ -82,8 +74,7 @@ test "begun walls that can't be roofed leave no safe plan, until they have a tem
 // The foundation is planned for 1 – 21 January, and the walls from the 22nd.
 fn replanning_cottage(from: Str) -> BrowserTab {
   tab = open_with(House { ..cottage(), savings: 200_000 })
-  tab.click("Record progress")
-  tab.type("Replan from", from)
+  fill_in_progress(tab, from: from)
   tab
 }
 
@@ -114,18 +105,13 @@ test "a job stays begun until it's pinned or taken back, and one undo takes it b
   expect tab.stored(:local, "house") == before
 
   // Neither a form that's left alone, an edit, nor losing its mark ends it.
-  for button in [
-    "Redo", "Record progress", "Pin and replan", "Jobs", "Edit Walls", "Save", "Rains",
-    "Unmark Walls", "Record progress", "Foundation", "Pin and replan", "Plan",
-  ] {
-    tab.click(button)
-  }
-
+  tab.click("Redo")
+  replan(tab)
+  for button in ["Jobs", "Edit Walls", "Save", "Rains", "Unmark Walls"] { tab.click(button) }
+  replan(tab, ticks: ["Foundation"])
+  tab.click("Plan")
   expect tab.texts(css(".begun")) == ["Begun, and planned whole: Walls"]
-  for button in ["Record progress", each("We've begun Walls", "Walls"), "Pin and replan"] {
-    tab.click(button)
-  }
-
+  replan(tab, ticks: [each("We've begun Walls", "Walls")])
   expect tab.count(css("dialog, .begun")) == 0
 }
 

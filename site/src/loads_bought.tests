@@ -1,7 +1,7 @@
 // Loads that the old plan's lists had the family buy before it replans.
 import test_tabs { BrowserTab, css }
 import ./rules/house { House, Use }
-import ./testing/pages { headline, open_with }
+import ./testing/pages { fill_in_progress, headline, money_field, open_with, suggests }
 import ./testing/samples { cottage, slow_cottage, stone }
 
 with test_tabs
@@ -9,16 +9,7 @@ with test_tabs
 const ordered_stones =
   "Stone: 620 × piece, bought on 1 Jan 2027 for KSh 31,000, to arrive on 8 Jan 2027"
 
-fn replan_from(tab: BrowserTab, date: Str) {
-  tab.click("Record progress")
-  tab.type("Replan from", date)
-}
-
 fn loads(tab: BrowserTab) -> List<Text> { tab.texts(css(".loads label")) }
-
-fn suggests(tab: BrowserTab, sum: Str) -> Bool {
-  tab.has_text(css(".expected"), "you have KSh {sum}.")
-}
 
 fn first_stage(tab: BrowserTab) -> Text {
   tab.texts(css("#stage-1 .dates, #stage-1 .price strong")).join(", ")
@@ -27,7 +18,7 @@ fn first_stage(tab: BrowserTab) -> Text {
 // The list buys the stones on 1 January, and the walls begin as they arrive on the 8th.
 fn day_after_ordering() -> BrowserTab {
   tab = open_with(House { ..slow_cottage(100_000, pinned: 1), incomes: [] })
-  replan_from(tab, "2027-01-02")
+  fill_in_progress(tab, from: "2027-01-02")
   tab
 }
 
@@ -47,7 +38,7 @@ test "stones that we tick come off the sum, aren't bought again, and are still w
   expect tab.texts(css("dialog td:first-child")) == ["Cement", "Cement", "Stone Arrives 8 Jan 2027"]
   tab.click("Close")
 
-  replan_from(tab, "2027-01-03")
+  fill_in_progress(tab, from: "2027-01-03")
   expect loads(tab).is_empty() and suggests(tab, "69,000")
   tab.click("Pin and replan")
   expect first_stage(tab) == "8 Jan – 11 Feb 2027, KSh 69,000"
@@ -64,8 +55,7 @@ test "no load is named if it was for a ticked job, or is bought on the day itsel
   set_time_limit(120s)
   tab = open_with(House { ..cottage(), savings: 200_000 })
   before = tab.stored(:local, "house")
-  replan_from(tab, "2027-01-22")
-  tab.click("Foundation")
+  fill_in_progress(tab, from: "2027-01-22", ticks: ["Foundation"])
   stones = "Stone: 620 × piece, bought on 1 Jan 2027 for KSh 31,000"
   expect loads(tab) == [stones] and suggests(tab, "170,000")
   tab.click(stones)
@@ -104,7 +94,7 @@ test "a ticked load follows the jobs and the date, and leaves a typed sum alone"
   expect loads(tab)
     == ["Stone: 20 × piece, bought on 1 Jan 2027 for KSh 1,000, to arrive on 8 Jan 2027"]
   expect suggests(tab, "39,000")
-  tab.type("Money in hand that day (KSh)", "45000")
+  tab.type(money_field, "45000")
   tab.click("Pin and replan")
   expect tab.texts(css("#stage-1 .price > *")) == ["KSh 39,000", "leaves KSh 6,000"]
 }

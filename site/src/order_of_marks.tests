@@ -3,7 +3,7 @@ import json
 import test_tabs { BrowserTab, css }
 import ./example
 import ./rules/house { House, Job, JobId, Pin }
-import ./testing/pages { headline, open_with }
+import ./testing/pages { headline, open_with, replan }
 import ./testing/samples { cottage, date, job, with_walls_up }
 
 with test_tabs
@@ -100,6 +100,6 @@ test "a job can't be unpinned if it would then wait in a ring" {
   house = with_walls_up(House { ..with_ring(), savings: 100_000 })
   tab = open_with(house)
   expect tab.texts(css(".steps .name")) == ["Roof", "Paint"]
-  for button in ["Record progress", "Walls", "Pin and replan"] { tab.click(button) }
+  replan(tab, ticks: ["Walls"])
   expect_refused(tab, house, "Walls")
 }

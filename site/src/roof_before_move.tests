@@ -1,7 +1,9 @@
 // A room waits for the real cover of each marked job that it needs.
 import test_tabs { BrowserTab, css, open_tab }
 import ./rules/house { House, JobId, Pin }
-import ./testing/pages { headline, move_status, open_with, stage_dates }
+import ./testing/pages {
+  fill_in_progress, headline, move_status, open_with, replan, stage_dates, suggests,
+}
 import ./testing/samples { cottage, date, with_walls_up }
 
 with test_tabs
@@ -11,13 +13,6 @@ fn roof_can_wait() -> House {
   var house = cottage()
   house.jobs[2].can_wait = true
   house
-}
-
-fn pin(tab: BrowserTab, jobs: [Str], in_hand: Int) {
-  tab.click("Record progress")
-  for name in jobs { tab.click(css("dialog label", text: name)) }
-  tab.type("Money in hand that day (KSh)", "{in_hand}")
-  tab.click("Pin and replan")
 }
 
 fn expect_not_ready_yet(tab: BrowserTab) {
@@ -30,7 +25,7 @@ fn expect_not_ready_yet(tab: BrowserTab) {
 
 test "pinned walls aren't moved into before their roof, even if that's said to be able to wait" {
   tab = open_with(roof_can_wait())
-  pin(tab, ["Walls"], 40_000)
+  replan(tab, ticks: ["Walls"], in_hand: 40_000)
   expect tab.texts(css(".steps .name")) == ["Roof", "Paint"]
   expect stage_dates(tab) == ["1 – 10 Mar 2027", "1 – 5 Apr 2027"]
   expect headline(tab) == "Move in on 11 March 2027"
@@ -39,7 +34,7 @@ test "pinned walls aren't moved into before their roof, even if that's said to b
 
 test "no rent goes toward that roof, and a temporary cover doesn't stand in for it" {
   tab = open_with(roof_can_wait())
-  pin(tab, ["Walls"], 10_000)
+  replan(tab, ticks: ["Walls"], in_hand: 10_000)
   expect move_status(tab) == "No safe plan"
   expect tab.is_visible(
     "The rains begin on 1 Apr 2027. Covering it costs KSh 40,000, and you're KSh 5,000 short."
@@ -56,7 +51,7 @@ test "the move waits for the roof of walls that it only needs because the paint 
   house.jobs[1].can_wait = true
   (house.jobs[3].can_wait, house.jobs[3].rests_on) = (false, [JobId(2)])
   tab = open_with(house)
-  pin(tab, ["Paint"], 40_000)
+  replan(tab, ticks: ["Paint"], in_hand: 40_000)
   expect stage_dates(tab) == ["1 – 10 Mar 2027"] and headline(tab) == "Move in on 11 March 2027"
   expect_not_ready_yet(tab)
 }
@@ -65,16 +60,15 @@ test "the roof counts in the sum that's missing, and no rent is suggested as sav
   house = House { ..roof_can_wait(), start: date("2027-03-01"), savings: 10_000, incomes: [] }
   tab = open_with(with_walls_up(house, is_sheltered: true))
   expect headline(tab) == "No moving day yet" and tab.has_text(css(".lead"), "KSh 30,000 short")
-  tab.click("Record progress")
-  tab.type("Replan from", "2027-06-15")
-  expect tab.has_text(css(".expected"), "you have KSh 10,000.")
+  fill_in_progress(tab, from: "2027-06-15")
+  expect suggests(tab, "10,000")
 }
 
 test "open walls in the back wing don't keep the family out of the front" {
   set_time_limit(120s)
   tab = open_tab("/")
   plastered = ["Kitchen plaster", "Sitting room plaster", "Main bedroom plaster"]
-  pin(tab, plastered + ["Latrine slab and hut", "Back wing walls"], 240_000)
+  replan(tab, ticks: plastered + ["Latrine slab and hut", "Back wing walls"], in_hand: 240_000)
   expect headline(tab) == "Karibu nyumbani. You can live here now."
   expect stage_dates(tab)[0] == "1 – 30 Mar 2027"
   expect tab.texts(css("#stage-1 .steps .name")).last() == "Back wing roof"

@@ -1,6 +1,6 @@
 // A room counts only if the move would wait for some job for it.
 import test_tabs { BrowserTab, css, open_tab }
-import ./testing/pages { enter, headline, move_status, stage_dates }
+import ./testing/pages { enter, headline, move_status, replan, stage_dates }
 
 with test_tabs
 
@@ -99,9 +99,7 @@ test "a room that already stands is entered with a pinned job" {
   tab = open_tab("/")
   add_room(tab, "Bedsitter", 4, ticks: bedsitter)
   add_job(tab, "Already standing", 1, 0, room: "Bedsitter")
-  tab.click("Record progress")
-  tab.click(css("dialog label", text: "Already standing"))
-  tab.click("Pin and replan")
+  replan(tab, ticks: ["Already standing"])
   tab.click("Plan")
   expect headline(tab) == "Karibu nyumbani. You can live here now."
   expect first_rooms(tab) == ["Bedsitter"] and badges(tab, "Bedsitter") == ["Ready"]

@@ -1,7 +1,7 @@
 // The page can't know how long a tarpaulin lasts, so it doesn't call a pause under one safe.
 import test_tabs { css, open_tab }
 import ./rules/house { House, JobId, Pin }
-import ./testing/pages { headline, open_with, stage_dates }
+import ./testing/pages { headline, open_with, replan, stage_dates }
 import ./testing/samples { cottage, date, with_walls_up }
 
 with test_tabs
@@ -9,12 +9,8 @@ with test_tabs
 test "each rainy pause before the back wing's roof says to check its tarpaulins" {
   set_time_limit(120s)
   tab = open_tab("/")
-  tab.click("Record progress")
-  tab.click(css("dialog label", text: "Back wing walls"))
-  tab.type("Money in hand that day (KSh)", "240000")
-  for button in ["Pin and replan", "Rains", "Back wing walls has a temporary cover", "Plan"] {
-    tab.click(button)
-  }
+  replan(tab, ticks: ["Back wing walls"], in_hand: 240_000)
+  for button in ["Rains", "Back wing walls has a temporary cover", "Plan"] { tab.click(button) }
 
   expect stage_dates(tab).size == 6 and headline(tab) == "Move in on 3 April 2028"
   expect tab.texts(css("li:has(.pause.wet) .dates"))

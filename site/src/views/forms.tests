@@ -1,6 +1,6 @@
 import test_tabs { BrowserTab, css, open_tab }
 import ../rules/house { House, Lot }
-import ../testing/pages { enter, open_with }
+import ../testing/pages { enter, money_field, open_with }
 import ../testing/samples { cottage, date, stones }
 
 with test_tabs
@@ -144,7 +144,7 @@ fn screens() -> List<Screen> {
       save: "Pin and replan",
       fields: [
         ("Replan from", any_date),
-        ("Money in hand that day (KSh)", money),
+        (money_field, money),
         ("What's left of Stone bought on 1 Jan 2000", count),
       ],
       detour: ["Foundation"],

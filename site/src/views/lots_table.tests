@@ -1,6 +1,6 @@
 import json
 import test_tabs { BrowserTab, css, open_tab }
-import ../testing/pages { headline, open_with }
+import ../testing/pages { headline, open_with, replan }
 import ../testing/samples { bags, cottage, ordered_stones, stones }
 
 with test_tabs
@@ -48,9 +48,7 @@ test "a lot shows its arrival while that's still to come, and keeps it through a
   tab.type("Bought on", "2026-12-20")
   tab.click("Save")
   expect lots_shown(tab) == ["Stone Arrives 2 Jan 2027|600 × piece|20 Dec 2026|"]
-  tab.click("Record progress")
-  tab.type("Replan from", "2027-01-02")
-  tab.click("Pin and replan")
+  replan(tab, from: "2027-01-02")
   expect lots_shown(tab) == ["Stone|600 × piece|20 Dec 2026|"]
 }
 
@@ -85,9 +83,7 @@ test "a lot can't be dated after the plan's first day" {
 
 test "the plan's first day can't be put before a lot was bought" {
   tab = open_prices([bags(25, "2026-12-23")])
-  tab.click("Record progress")
-  tab.type("Replan from", "2026-12-22")
-  tab.click("Pin and replan")
+  replan(tab, from: "2026-12-22")
   expect tab.has_text(css(".toast"), "for a plan that begins on 22 Dec 2026.")
   expect tab.is_disabled("Undo")
 }

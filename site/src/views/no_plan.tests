@@ -1,6 +1,6 @@
 import test_tabs { css }
 import ../rules/house { House, Pin }
-import ../testing/pages { enter, headline, move_status, open_with, stage_dates }
+import ../testing/pages { enter, headline, move_status, open_with, replan, stage_dates }
 import ../testing/samples {
   bags, cement, cottage, date, open_walls, ordered_stones, stones, with_delivery, with_walls_up,
 }
@@ -9,10 +9,7 @@ with test_tabs
 
 test "walls pinned without money for the roof get a warning in place of a plan" {
   tab = open_with(cottage())
-  tab.click("Record progress")
-  tab.click("Walls")
-  tab.type("Money in hand that day (KSh)", "1000")
-  tab.click("Pin and replan")
+  replan(tab, ticks: ["Walls"], in_hand: 1_000)
   expect move_status(tab) == "No safe plan" and stage_dates(tab).is_empty()
   expect tab.texts(css(".urgent li")) == ["“Walls” needs “Roof”."]
   expect tab.is_visible(
@@ -30,10 +27,7 @@ test "walls pinned without money for the roof get a warning in place of a plan" 
 
 test "finding exactly the shortfall brings the plan back" {
   tab = open_with(cottage())
-  tab.click("Record progress")
-  tab.click("Walls")
-  tab.type("Money in hand that day (KSh)", "15000")
-  tab.click("Pin and replan")
+  replan(tab, ticks: ["Walls"], in_hand: 15_000)
   expect stage_dates(tab)[0] == "1 – 10 Apr 2027"
   expect tab.has_text(css("#stage-1 .alert"), "Rain may fall on Walls")
 }
@@ -143,22 +137,12 @@ test "a house with no jobs shows how to begin" {
 
 test "a temporary cover that's no longer needed doesn't protect the work a second time" {
   tab = open_with(House { ..cottage(), savings: 0, incomes: [], builds_with_rent: false })
-  for button in [
-    "Record progress",
-    "Walls",
-    "Pin and replan",
-    "We've put a temporary cover on it",
-  ] {
-    tab.click(button)
-  }
+  replan(tab, ticks: ["Walls"])
+  tab.click("We've put a temporary cover on it")
 
   // The tarpaulins come off as the roof goes on. Then the walls turn out to need their paint too.
-  for button in [
-    "Record progress", "Roof", "Pin and replan", "Rains", "Unmark Walls", "Mark a job",
-  ] {
-    tab.click(button)
-  }
-
+  replan(tab, ticks: ["Roof"])
+  for button in ["Rains", "Unmark Walls", "Mark a job"] { tab.click(button) }
   tab.type("Rain would harm", "Walls")
   tab.type("Until this is done", "Paint")
   tab.click("Save")

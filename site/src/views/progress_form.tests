@@ -1,18 +1,18 @@
 import test_tabs { css, open_tab }
 import ../rules/house { House, Pin }
-import ../testing/pages { headline, open_with, stage_dates }
+import ../testing/pages {
+  fill_in_progress, headline, money_field, open_with, replan, stage_dates, suggests,
+}
 import ../testing/samples { cottage, date, income, with_pinned }
 
 with test_tabs
-
-const money = "Money in hand that day (KSh)"
 
 test "pinning a stage replans from today, with the money that should be left" {
   tab = open_with(cottage())
   tab.click("Pin stage 1 as finished")
   expect tab.is_checked("Foundation") and not tab.is_checked("Walls")
   expect tab.value("Replan from") == "2027-03-01"
-  expect tab.has_text(css(".expected"), "you have KSh 50,000.")
+  expect suggests(tab, "50,000")
   tab.click("Pin and replan")
   expect tab.texts(css(".pinned")) == ["Finished: Foundation"]
   expect stage_dates(tab) == ["1 Jun – 5 Jul 2027", "6 – 10 Jul 2027"]
@@ -20,13 +20,13 @@ test "pinning a stage replans from today, with the money that should be left" {
 
   // Doing it again neither pays for the job twice nor counts the salary twice.
   tab.click("Record progress")
-  expect tab.has_text(css(".expected"), "you have KSh 50,000.")
+  expect suggests(tab, "50,000")
 }
 
 test "the money that's really there replaces what was expected" {
   tab = open_with(cottage())
   tab.click("Pin stage 1 as finished")
-  tab.type(money, "0")
+  tab.type(money_field, "0")
   tab.click("Pin and replan")
   expect headline(tab) == "Move in on 5 August 2027"
   tab.click("Undo")
@@ -46,20 +46,16 @@ test "ticks follow the order of the jobs, both ways" {
 
 test "going back to an earlier date takes off the money that has come since" {
   tab = open_with(cottage())
-  tab.click("Record progress")
-  tab.click("Pin and replan")
-  tab.click("Record progress")
-  tab.type("Replan from", "2027-02-15")
-  expect tab.has_text(css(".expected"), "you have KSh 55,000.")
+  replan(tab)
+  fill_in_progress(tab, from: "2027-02-15")
+  expect suggests(tab, "55,000")
 }
 
 test "going back to an earlier date takes off the rent that has been saved since" {
   // The family is home, and all that it has is the rent of March and April.
   house = House { ..cottage(), start: date("2027-04-10"), savings: 10_000, incomes: [] }
   tab = open_with(with_pinned(house, 3))
-  tab.click("Record progress")
-  tab.type("Replan from", "2027-02-10")
-  tab.click("Pin and replan")
+  replan(tab, from: "2027-02-10")
   expect stage_dates(tab) == ["1 – 5 Apr 2027"]
 }
 
@@ -70,7 +66,7 @@ test "once the roof is pinned the family is home, and saves its rent from then o
   expect headline(tab) == "Karibu nyumbani. You can live here now."
   tab.click("Pin stage 1 as finished")
   tab.type("Replan from", "2027-04-10")
-  expect tab.has_text(css(".expected"), "you have KSh 20,000.")
+  expect suggests(tab, "20,000")
   tab.click("Pin and replan")
   expect tab.texts(css(".figures dt + dd")) == ["KSh 140,000", "KSh 0", "Done"]
 }
@@ -82,7 +78,7 @@ test "jobs that cost more than was expected by that day are said to, and can sti
   expect tab.has_text(css(".expected"), "Check the date")
   expect not tab.has_text(css("dialog"), "KSh 0")
   tab.type("Replan from", "2027-08-04")
-  expect tab.has_text(css(".expected"), "you have KSh 205,500.")
+  expect suggests(tab, "205,500")
 
   tab.type("Replan from", "2027-03-01")
   tab.click("Pin and replan")
@@ -102,9 +98,8 @@ test "unticking a pinned job says that its cost isn't added back" {
   tab = open_with(cottage())
   tab.click("Pin stage 1 as finished")
   tab.click("Pin and replan")
-  tab.click("Record progress")
-  tab.click("Foundation")
-  expect tab.has_text(css(".expected"), "you have KSh 50,000.")
+  fill_in_progress(tab, ticks: ["Foundation"])
+  expect suggests(tab, "50,000")
   expect tab.has_text(css("dialog"), "leaves out the KSh 30,000 that the unticked jobs were pinned")
 }
 
@@ -123,8 +118,7 @@ test "the form gives the sum that a cash book would, and saves the nearest that 
   set_time_limit(300s)
   savings = if is_rich { 100_000_000 - thousands * 1_000 } else { thousands * 1_000 }
   tab = open_with(House { ..cottage(), savings, incomes: [income(25_000, "2025-01-01", :monthly)] })
-  tab.click("Record progress")
-  tab.type("Replan from", "{if is_year_before { 2026 } else { 2027 }}-{month.zero_pad(2)}-15")
+  fill_in_progress(tab, from: "{if is_year_before { 2026 } else { 2027 }}-{month.zero_pad(2)}-15")
   if ticked > 0 {
     tab.click(["Foundation", "Walls", "Roof", "Paint"][ticked - 1])
   }
@@ -155,8 +149,7 @@ test "the form's sum is all that the family could have, or else it says what's l
   (pinned, ticked, months) = (each(0, 2, 3), each(1, 3), each(0, 2))
   house = with_pinned(House { ..cottage(), savings: 200_000, incomes: [] }, pinned, cost: 7_000)
   tab = open_with(house)
-  tab.click("Record progress")
-  tab.type("Replan from", "2027-0{1 + months}-15")
+  fill_in_progress(tab, from: "2027-0{1 + months}-15")
   for index, job in house.jobs {
     if tab.is_checked(job.name) != (index < ticked) { tab.click(job.name) }
   }

@@ -1,5 +1,5 @@
 import test_tabs { css }
-import ../testing/pages { move_status, open_with, stage_dates }
+import ../testing/pages { move_status, open_with, replan, stage_dates }
 import ../testing/samples { cottage }
 
 with test_tabs
@@ -39,6 +39,6 @@ test "a mark is said to set the order, unless its cover is already pinned" {
   expect tab.has_text(css("main"), "such as a ceiling, should rest on the roof instead.")
   expect tab.has_text(css(".sets-order"), "“Roof” won't begin until this is finished.")
 
-  for button in ["Record progress", "Roof", "Pin and replan"] { tab.click(button) }
+  replan(tab, ticks: ["Roof"])
   expect tab.count(css(".sets-order")) == 0
 }

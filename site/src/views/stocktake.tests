@@ -1,5 +1,7 @@
 import test_tabs { BrowserTab, css }
-import ../testing/pages { headline, open_with, stage_dates }
+import ../testing/pages {
+  fill_in_progress, headline, money_field, open_with, stage_dates, suggests,
+}
 import ../testing/samples { cottage, stones }
 
 with test_tabs
@@ -8,8 +10,7 @@ const stone_count = "What's left of Stone bought on 1 Jun 2026"
 
 fn with_walls_ticked() -> BrowserTab {
   tab = open_with(House { ..cottage(), savings: 74_000, lots: [stones(620)] })
-  tab.click("Record progress")
-  tab.click("Walls")
+  fill_in_progress(tab, ticks: ["Walls"])
   tab
 }
 
@@ -21,7 +22,7 @@ fn lots_shown(tab: BrowserTab) -> List<Text> {
 test "the form shows what should be left, and doesn't charge for what was taken" {
   tab = with_walls_ticked()
   expect tab.texts(css(".count small")) == ["20 × piece should be left"]
-  expect tab.has_text(css(".expected"), "you have KSh 64,000.")
+  expect suggests(tab, "64,000")
   tab.click("Pin and replan")
   expect tab.texts(css(".figures dt + dd"))[0] == "KSh 90,000"
   expect lots_shown(tab)
@@ -31,7 +32,7 @@ test "the form shows what should be left, and doesn't charge for what was taken"
 test "a corrected count is saved, outlasts a change of ticks, and leaves the sum alone" {
   tab = with_walls_ticked()
   tab.type(stone_count, "700")
-  expect tab.has_text(css(".expected"), "you have KSh 64,000.")
+  expect suggests(tab, "64,000")
   tab.click("Walls")
   expect tab.texts(css(".count small")) == ["620 × piece should be left"]
   tab.click("Pin and replan")
@@ -43,8 +44,7 @@ test "an emptied lot goes, and unticking its job doesn't bring it back" {
   tab.click("Roof")
   tab.click("Pin and replan")
   expect lots_shown(tab).is_empty()
-  tab.click("Record progress")
-  tab.click("Walls")
+  fill_in_progress(tab, ticks: ["Walls"])
   expect tab.is_visible("Unticking a job puts nothing back on the site.")
   tab.click("Pin and replan")
   expect lots_shown(tab).is_empty() and tab.count(css("dialog")) == 0
@@ -61,7 +61,7 @@ test "bags bought since come off the sum and go to the roof, and one undo takes 
   tab = with_walls_ticked()
   before = tab.stored(:local, "house")
   add_cement(tab, "5", "2027-02-20")
-  expect tab.has_text(css(".expected"), "you have KSh 59,000.")
+  expect suggests(tab, "59,000")
   tab.click("Pin and replan")
   expect tab.texts(css(".figures dt + dd"))[0] == "KSh 90,000"
   expect stage_dates(tab)[0] == "1 – 10 Mar 2027" and tab.count(css(".spoilage")) == 0
@@ -105,13 +105,13 @@ test "new lots that cost more than there was are said to, until they're taken of
   add_cement(tab, "65", "2027-02-20")
   expect tab.has_text(css(".expected"), "The ticked jobs and the new lots cost KSh 1,000 more than")
   tab.click("Take off lot 1")
-  expect tab.has_text(css(".expected"), "you have KSh 64,000.")
+  expect suggests(tab, "64,000")
 }
 
 test "a mistyped count or sum isn't saved as the suggested one after a lot is added" {
   set_time_limit(120s)
   tab = with_walls_ticked()
-  field = each(stone_count, "Money in hand that day (KSh)")
+  field = each(stone_count, money_field)
   tab.type(field, "plenty")
   for button in ["Add a new lot", "Take off lot 1", "Pin and replan"] { tab.click(button) }
   expect tab.is_disabled("Undo")
