@@ -1,289 +1,27 @@
-// Plans generated houses, and lives through each plan a day at a time. The diary shares no code
-// with the planner or with the rules that approve its plans.
-import ../materials
+// What holds for the plans of generated houses.
 import ../obstacles
 import ../progress
 import ../report
 import ../rules/calendar { Date, Day, Rains }
 import ../rules/changes
-import ../rules/house {
-  Begun, House, Income, Job, JobId, Lot, LotId, Material, MaterialId, Needs, Pin, Repeat, Room,
-  RoomId, Use,
-}
+import ../rules/house { House, Job, JobId, MaterialId, Pin, Room, RoomId, Use }
 import ../rules/plan { approve }
 import ../rules/schedule { Schedule }
 import ../rules/shopping
 import ../rules/stage { Stage }
 import ../scene
+import ../testing/diary { live_through, money_in }
+import ../testing/generators {
+  Few, LotSeed, Pick, Seed, house_from, never_spoiling, slow_house, with_arrivals, with_begun,
+  with_deliveries, with_lots, with_pins, without_rings, without_shared_needs,
+}
+import ../testing/models {
+  can_cover_pinned_work, jobs_awaited, moved_on, standing_rooms, within_reach,
+}
 import ../testing/plans { plan_of }
-import ../testing/samples { cottage, date, income, job }
+import ../testing/samples { cottage }
 import ./first_rooms
 import ./planner
-
-type Few = Int where 0 <= it <= 3
-type Pick = Int where 0 <= it <= 9
-
-data JobSeed {
-  days: Pick,
-  labour: Pick,
-  uses: [(Few, Few); 3],
-  rests_on: (Pick, Pick),
-  cover: Pick?,
-  room: Few,
-  can_wait: Bool,
-  done: Pick,
-}
-
-data IncomeSeed { amount: Pick, month: Pick, day: Few, repeat: Repeat, until: Pick? }
-
-data Seed {
-  jobs: [JobSeed; 8],
-  rooms: [(Few, Bool, Bool); 3],
-  needs: (Few, Bool, Bool),
-  rains: Rains,
-  savings: Pick,
-  monthly: Pick,
-  shelf_life: Pick,
-  start: Pick,
-  other_incomes: [IncomeSeed; 2],
-  rent: Pick,
-  builds_with_rent: Bool,
-}
-
-// It first comes on a 1st or near a month's end, which may be before the plan begins.
-fn income_from(seed: IncomeSeed, id: Int) -> Income {
-  month = date("2026-11-01").plus_months(seed.month) else panic("too late")
-  first = month.with_day([1, 29, 30, 31][seed.day])
-  Income {
-    id,
-    name: "Income {id}",
-    amount: seed.amount * 11_000,
-    first,
-    repeat: seed.repeat,
-    until: if seed.until is some(months) {
-      Date.of(first.plus_months(months) else first)
-    } else {
-      none
-    },
-  }
-}
-
-fn job_from(seed: JobSeed, id: Int) -> Job {
-  Job {
-    ..job(
-      id,
-      "Job {id}",
-      1 + seed.days * 6,
-      seed.labour * 9_000,
-      [seed.rests_on.0, seed.rests_on.1].filter(it => it < id).map(it => Int(it)),
-    ),
-    uses: seed.uses
-      .filter(it => it.1 > 0)
-      .map(((kind, quantity)) => Use { material: MaterialId(kind % 3 + 1), quantity }),
-    covered_by: if seed.cover is some(other) and other < 8 and other != id {
-      JobId(other)
-    } else {
-      none
-    },
-    room: if seed.room < 3 { RoomId(seed.room) } else { none },
-    can_wait: seed.can_wait,
-    pin: if seed.done == 7 { Pin { cost: 0 } } else { none },
-  }
-}
-
-fn house_from(seed: Seed) -> House {
-  var house = House {
-    ..cottage(),
-    start: date("2027-01-01").plus_days(seed.start * 30) else panic("too late"),
-    savings: seed.savings * 20_000,
-    incomes: [
-      income(seed.monthly * 7_000, "2027-01-28", :monthly),
-      income_from(seed.other_incomes[0], 2),
-      income_from(seed.other_incomes[1], 3),
-    ],
-    rent: seed.rent * 2_500,
-    builds_with_rent: seed.builds_with_rent,
-    rains: seed.rains,
-    needs: Needs { beds: seed.needs.0, kitchen: seed.needs.1, toilet: seed.needs.2 },
-    rooms: [],
-    jobs: List.filled_by(8, id => job_from(seed.jobs[id], id)).reversed(),
-  }
-
-  house.materials[0].shelf_life = 90 - seed.shelf_life * 6
-  house.materials.push(Material {
-    id: MaterialId(3),
-    name: "Lime",
-    unit: "",
-    price: 730,
-    shelf_life: 70 - seed.shelf_life * 3,
-  })
-
-  for id, (sleeps, has_kitchen, has_toilet) in seed.rooms {
-    house.rooms.push(Room { id: RoomId(id), name: "Room {id}", sleeps, has_kitchen, has_toilet })
-  }
-
-  house
-}
-
-data LotSeed { kind: Few, quantity: Pick, age: Pick }
-
-// The materials are made dear, so that the lots decide when there's money enough.
-fn with_lots(take house: House, seeds: [LotSeed]) -> House {
-  for edit material in house.materials { material.price = 6_000 + material.price * 5 }
-  for id, seed in seeds {
-    house.lots.push(Lot {
-      id: LotId(id),
-      material: MaterialId(seed.kind % 3 + 1),
-      quantity: 1 + seed.quantity,
-      bought: house.start.plus_days(-5 * seed.age) else panic("too early"),
-    })
-  }
-
-  house
-}
-
-// The stone never spoils, and takes longest. The others may outlast their shelf lives.
-fn with_deliveries(take house: House, picks: [Pick]) -> House {
-  for index, pick in picks {
-    house.materials[index].delivery_days = pick * [4, 10, 2][index]
-  }
-
-  house
-}
-
-// Drawn marks often make a ring, which leaves little to plan. These ones can't.
-fn without_rings(take house: House) -> House {
-  for edit it in house.jobs {
-    if it.covered_by is some(cover) and Int(cover) < Int(it.id) { it.covered_by = none }
-  }
-
-  house
-}
-
-fn has_its_turn(house: House, it: Job, finished: Set<JobId>) -> Bool {
-  it.rests_on.all(id => finished.has(id))
-    and house.jobs.all(other => other.covered_by != it.id or finished.has(other.id))
-}
-
-// The jobs that are pinned, or that could be built and covered if there were money for it.
-fn within_reach(house: House) -> Set<JobId> {
-  var reached = Set.of(house.jobs.filter(it => it.pin is not none).map(it => it.id))
-  unfinished = house.jobs.filter(it => it.pin is none)
-  while unfinished.first_where(it => not reached.has(it.id) and has_its_turn(house, it, reached))
-      is some(next) {
-    reached.add(next.id)
-  }
-
-  for _ in unfinished {
-    for it in unfinished {
-      if not has_its_turn(house, it, reached) or not reached.has(it.covered_by else it.id) {
-        reached.swap_remove(it.id)
-      }
-    }
-  }
-
-  reached
-}
-
-fn can_cover_pinned_work(house: House) -> Bool {
-  reached = within_reach(house)
-  house.jobs.all(it => it.pin?.is_sheltered != false or reached.has(it.covered_by else it.id))
-}
-
-// What the family is paid on a day after the first, and what it no longer has to pay its landlord.
-fn money_in(house: House, move_day: Day?, day: Day) -> Int {
-  (today, tomorrow) = (calendar.date_of(day), calendar.date_of(day + 1))
-  paying = house.incomes.filter(it => {
-    is_its_day = today.day == it.first.day or (today.day < it.first.day and tomorrow.day == 1)
-    is_its_day and it.first <= today and today <= (it.until else today) and match it.repeat {
-      :once => today == it.first
-      :monthly => true
-      :quarterly => today.month % 3 == it.first.month % 3
-      :yearly => today.month == it.first.month
-    }
-  })
-
-  saves_rent = house.builds_with_rent and today.day == 1 and day > (move_day else day)
-  paying.sum(it => it.amount) + if saves_rent { house.rent } else { 0 }
-}
-
-// One of anything that's on the site, with the date that the list gave for it.
-data Bag { material: Material, bought: Day, use_by: Day? }
-
-fn Bag.is_good_on(self, day: Day) -> Bool {
-  is_good = day - @bought < (@material.shelf_life else Int.max_value())
-  expect is_good == (day <= (@use_by else day))
-  is_good
-}
-
-// Takes one of the oldest that's good on this day, if there's any.
-fn take_one(house: House, edit on_site: List<Lot>, material: MaterialId, day: Day) -> Lot? {
-  shelf_life = house.materials[Int(material) - 1].shelf_life else Int.max_value()
-  oldest = try on_site
-    .filter(lot => lot.material == material and day - calendar.day_of(lot.bought) < shelf_life)
-    .min_by(lot => calendar.day_of(lot.bought))
-  on_site.remove(try on_site.find(oldest))
-}
-
-fn live_through(schedule: Schedule) {
-  house = schedule.house
-  steps = schedule.stages.flat_map(stage => stage.steps)
-  deliveries = schedule.stages.flat_map(stage => materials.deliveries(house, stage))
-  var done = Set.of(house.jobs.filter(it => it.pin is not none).map(it => it.id))
-  var cash: Int = house.savings, bags = List<Bag>()
-
-  // Each lot is here once for every piece that's left of it.
-  var on_site = house.lots.flat_map(lot => List.filled(lot.quantity, lot))
-
-  for day in house.first_day()..(steps.last()?.from else house.first_day()) + 430 {
-    if day > house.first_day() { cash += money_in(house, schedule.move?.day, day) }
-    for delivery in deliveries {
-      if delivery.day != day { continue }
-      for line in delivery.lines {
-        material = house.materials[Int(line.material.id) - 1]
-        cash -= line.quantity * material.price
-        bags.grow_by(line.quantity, Bag { material, bought: day, use_by: materials.use_by(line) })
-      }
-    }
-
-    working = steps.filter(step => step.from <= day < step.from + step.job.days)
-    expect working.size <= 1
-    if working.first() is some(step) {
-      expect step.job.rests_on.all(id => done.has(id))
-      expect house.jobs.all(it => it.covered_by != step.job.id or done.has(it.id))
-      if day == step.from { cash -= step.job.labour }
-      if day == step.from + step.job.days - 1 {
-        expect done.add(step.job.id)
-        var taken = List<Lot>()
-        for use in step.job.uses {
-          for _ in 0..use.quantity {
-            if take_one(house, edit on_site, use.material, day) is some(lot) {
-              taken.push(lot)
-              continue
-            }
-
-            oldest_good = bags.find_where(
-              bag => bag.material.id == use.material
-                and bag.bought + bag.material.delivery_days <= step.from
-                and bag.is_good_on(day)
-            )
-            _ = bags.remove(oldest_good else panic("there's none that's fresh"))
-          }
-        }
-
-        expect taken.all(lot => calendar.day_of(lot.arrives else lot.bought) <= step.from)
-        expect taken == step.sources.taken.flat_map(it => List.filled(it.quantity, it.lot))
-      }
-    } else if house.rains.months.has(calendar.date_of(day).month) {
-      standing = house.jobs.filter(it => done.has(it.id) or it.begun?.is_sheltered == false)
-      expect standing.all(it => it.covered_by.map(cover => done.has(cover)) else true)
-    }
-
-    expect cash >= 0
-  }
-
-  expect bags.is_empty()
-}
 
 test "every proposal is approved, and can be lived through" (seed: Seed) {
   set_time_limit(120s)
@@ -386,43 +124,6 @@ test "where only time counts, no other rooms could be ready sooner" (seed: Seed)
   expect plan.schedule.move.map(move => move.day - house.first_day()) == quickest
 }
 
-// The room's own jobs and the shared ones, with the covers of all that those lead to.
-fn jobs_awaited(house: House, room: RoomId) -> List<Job> {
-  var awaited = house.jobs.filter(it => not it.can_wait and (it.room else room) == room)
-  var beneath = Set.of(awaited.map(it => it.id))
-  for _ in house.jobs {
-    for it in house.jobs {
-      if not beneath.has(it.id) { continue }
-      beneath.extend(it.rests_on)
-      if house.jobs.first_where(other => other.id == it.covered_by) is some(cover) {
-        beneath.add(cover.id)
-        if not awaited.has(cover) { awaited.push(cover) }
-      }
-    }
-  }
-
-  awaited
-}
-
-// Few seeds pin much by themselves. This pins the first jobs, which the others rest on.
-fn with_pins(take house: House, pinned: Int, is_sheltered: Bool) -> House {
-  for edit it in house.jobs {
-    if Int(it.id) < pinned { it.pin = Pin { cost: 0, is_sheltered } }
-  }
-
-  changes.drop_idle_shelters(edit house)
-  house
-}
-
-// A shared job that can't wait would make every room count.
-fn without_shared_needs(take house: House) -> House {
-  for edit it in house.jobs {
-    if it.room is none { it.can_wait = true }
-  }
-
-  house
-}
-
 fn expect_built(schedule: Schedule, rooms: [RoomId], day: Int) {
   steps = schedule.stages.flat_map(stage => stage.steps)
   finished = steps.filter(step => step.from + step.job.days <= day).map(step => step.job.id)
@@ -475,19 +176,6 @@ test "adding a room that doesn't count changes no stage, sum or date" (
   } else {
     expect after == before
   }
-}
-
-// A job may come to rest on unfinished work after it's begun, so any marked one may be drawn.
-fn with_begun(take house: House, picks: [Pick], is_sheltered: Bool) -> House {
-  marked = house.jobs.filter(it => it.pin is none and it.covered_by is not none).map(it => it.id)
-  for edit it in house.jobs {
-    if picks.any(pick => marked.get(pick % max(1, marked.size)) == it.id) {
-      it.begun = Begun { is_sheltered }
-    }
-  }
-
-  changes.drop_idle_shelters(edit house)
-  house
 }
 
 test "with begun work too, every proposal is approved and can be lived through" (
@@ -613,11 +301,6 @@ test "the sum that's missing for a move is just what brings one" (seed: Seed, sh
   expect not has_a_move(House { ..house, savings: missing - 1 })
 }
 
-fn never_spoiling(take house: House) -> House {
-  for edit material in house.materials { material.shelf_life = none }
-  house
-}
-
 test "with lots, the sum that's missing for a cover is enough, and exact if none can spoil" (
   seed: Seed,
   lots: [LotSeed; 5],
@@ -653,23 +336,6 @@ test "with lots, the sum that's missing for a move is enough, and exact if none 
   expect can_spoil or not has_a_move(House { ..house, savings: house.savings + missing - 1 })
 }
 
-fn standing_rooms(house: House) -> List<RoomId> {
-  house.rooms.map(room => room.id).filter(id => {
-    jobs = jobs_awaited(house, id)
-    not jobs.is_empty() and jobs.all(it => it.pin is not none)
-  })
-}
-
-// The plan's first day, if the family can already live in the house.
-fn moved_on(house: House) -> Day? {
-  if house.would_meet_needs(standing_rooms(house)) { house.first_day() } else { none }
-}
-
-// The materials are dear either way, so that it matters when they're paid for.
-fn slow_house(seed: Seed, lots: [LotSeed], days: [Pick]) -> House {
-  with_deliveries(with_lots(without_rings(house_from(seed)), lots), days)
-}
-
 test "with deliveries too, every proposal is approved and can be lived through" (
   seed: Seed,
   lots: [LotSeed; 5],
@@ -685,15 +351,6 @@ test "with deliveries too, every proposal is approved and can be lived through" 
     :in_danger(_) => expect not house.standing_open().is_empty()
     :refused(breach) => panic("the proposal breaks the rule on {breach.name}")
   }
-}
-
-// Each lot is on its way if a load that's bought on its day would be.
-fn with_arrivals(take house: House) -> House {
-  for edit lot in house.lots {
-    lot.arrives = lot.bought.plus_days(house.materials[Int(lot.material) - 1].delivery_days)
-  }
-
-  house
 }
 
 test "with lots on their way too, every proposal is approved and can be lived through" (
