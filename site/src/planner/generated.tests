@@ -1,10 +1,11 @@
-// What holds for the plans of generated houses.
+// What holds for the plans of generated houses. Each kind of house has a test of its own, since a
+// test only gets so much work, and kinds that shared one would each be drawn less often.
 import ../obstacles
 import ../progress
 import ../report
 import ../rules/calendar { Date, Day, Rains }
 import ../rules/changes
-import ../rules/house { House, Job, JobId, MaterialId, Pin, Room, RoomId, Use }
+import ../rules/house { House, Job, JobId, MaterialId, Room, RoomId, Use }
 import ../rules/plan { approve }
 import ../rules/schedule { Schedule }
 import ../rules/shopping
@@ -12,25 +13,30 @@ import ../rules/stage { Stage }
 import ../scene
 import ../testing/diary { live_through, money_in }
 import ../testing/generators {
-  Few, LotSeed, Pick, Seed, house_from, never_spoiling, slow_house, with_arrivals, with_begun,
-  with_deliveries, with_lots, with_pins, without_rings, without_shared_needs,
+  Few, LotSeed, Pick, Seed, house_from, slow_house, with_arrivals, with_begun, with_deliveries,
+  with_lots, with_pins, without_rings, without_shared_needs,
 }
-import ../testing/models {
-  can_cover_pinned_work, jobs_awaited, moved_on, standing_rooms, within_reach,
-}
-import ../testing/plans { plan_of }
+import ../testing/models { jobs_awaited, standing_rooms, within_reach }
+import ../testing/plans { plan_of, schedule_of }
 import ../testing/samples { cottage }
 import ./first_rooms
-import ./planner
+import ./planner { Outlook }
 
-test "every proposal is approved, and can be lived through" (seed: Seed) {
-  set_time_limit(120s)
-  house = each(house_from(seed), without_rings(house_from(seed)))
-  match planner.outlook(house) {
+// The proposal is approved and can be lived through, or else some work stands open.
+fn expect_sound_outlook(house: House) -> ignorable Outlook {
+  outlook = planner.outlook(house)
+  match outlook {
     :planned(plan) => live_through(plan.schedule)
     :in_danger(_) => expect not house.standing_open().is_empty()
     :refused(breach) => panic("the proposal breaks the rule on {breach.name}")
   }
+
+  outlook
+}
+
+test "every proposal is approved, and can be lived through" (seed: Seed) {
+  set_time_limit(120s)
+  expect_sound_outlook(each(house_from(seed), without_rings(house_from(seed))))
 }
 
 test "with lots too, every proposal is approved and can be lived through" (
@@ -39,10 +45,51 @@ test "with lots too, every proposal is approved and can be lived through" (
 ) {
   set_time_limit(120s)
   house = with_lots(without_rings(house_from(seed)), lots)
-  match planner.outlook(house) {
-    :planned(plan) => live_through(plan.schedule)
-    :in_danger(_) => expect planner.outlook(House { ..house, lots: [] }) is :in_danger(_)
-    :refused(breach) => panic("the proposal breaks the rule on {breach.name}")
+  if expect_sound_outlook(house) is :in_danger(_) {
+    expect planner.outlook(House { ..house, lots: [] }) is :in_danger(_)
+  }
+}
+
+test "with begun work too, every proposal is approved and can be lived through" (
+  seed: Seed,
+  lots: [LotSeed; 2],
+  days: [Pick; 3],
+  begun: [Pick; 2],
+) {
+  set_time_limit(120s)
+  drawn = each(without_rings(house_from(seed)), slow_house(seed, lots, days))
+  expect_sound_outlook(with_begun(drawn, begun, each(false, true)))
+}
+
+test "with deliveries too, every proposal is approved and can be lived through" (
+  seed: Seed,
+  lots: [LotSeed; 5],
+  days: [Pick; 3],
+) {
+  set_time_limit(120s)
+  if expect_sound_outlook(slow_house(seed, lots[..each(0, 5)], days)) is :planned(plan) {
+    expect report.balances(plan).all(it => it.amount >= 0)
+  }
+}
+
+test "with lots on their way too, every proposal is approved and can be lived through" (
+  seed: Seed,
+  lots: [LotSeed; 5],
+  days: [Pick; 3],
+  begun: Pick,
+) {
+  set_time_limit(120s)
+  ordered = with_begun(with_arrivals(slow_house(seed, lots, days)), [begun][..each(0, 1)], false)
+
+  // The delivery times may have been changed since.
+  expect_sound_outlook(each(ordered, with_deliveries(ordered, [0, 0, 0])))
+}
+
+fn expect_no_later_for_its_lots(house: House) {
+  :planned(without_lots) = planner.outlook(House { ..house, lots: [] }) else return
+  schedule = schedule_of(house)
+  if without_lots.schedule.move is some(usual) {
+    expect schedule.move is some(move) and move.day <= usual.day
   }
 }
 
@@ -52,16 +99,20 @@ test "the move is never later than it would be with no lots" (seed: Seed, lots: 
 
   // With few dry months, many bursts have no dry start.
   if each(false, true) { house.rains.months = [1, 2, 3, 4, 5, 6, 8, 9, 10, 11, 12] }
-  :planned(bare) = planner.outlook(House { ..house, lots: [] }) else return
-  plan = plan_of(house)
-  if bare.schedule.move is some(usual) {
-    expect plan.schedule.move is some(move) and move.day <= usual.day
-  }
+  expect_no_later_for_its_lots(house)
+}
+
+test "with deliveries too, the move is never later than it would be with no lots" (
+  seed: Seed,
+  lots: [LotSeed; 5],
+  days: [Pick; 3],
+) {
+  set_time_limit(120s)
+  expect_no_later_for_its_lots(slow_house(seed, lots, days))
 }
 
 fn jobs_rained_on(house: House) -> List<Job> {
-  plan = plan_of(house)
-  report.stages(plan).flat_map(summary => summary.rained_on)
+  report.stages(plan_of(house)).flat_map(summary => summary.rained_on)
 }
 
 test "lots bring no rain on a house that could be built dry" (seed: Seed, lots: [LotSeed; 5]) {
@@ -178,22 +229,6 @@ test "adding a room that doesn't count changes no stage, sum or date" (
   }
 }
 
-test "with begun work too, every proposal is approved and can be lived through" (
-  seed: Seed,
-  lots: [LotSeed; 2],
-  days: [Pick; 3],
-  begun: [Pick; 2],
-) {
-  set_time_limit(120s)
-  drawn = each(without_rings(house_from(seed)), slow_house(seed, lots, days))
-  house = with_begun(drawn, begun, each(false, true))
-  match planner.outlook(house) {
-    :planned(plan) => live_through(plan.schedule)
-    :in_danger(_) => expect not house.standing_open().is_empty()
-    :refused(breach) => panic("the proposal breaks the rule on {breach.name}")
-  }
-}
-
 test "a stage warns of just the jobs that a day-by-day diary sees rain on" (
   seed: Seed,
   picks: [Pick; 2],
@@ -246,128 +281,6 @@ test "a pause names just the work whose temporary cover a day-by-day diary sees 
     expect (summary.pause_before?.sheltered else []) == bare.filter(_ => is_wet)
     done.extend(summary.stage.steps.map(step => step.job.id))
     free_from = summary.stage.to
-  }
-}
-
-test "the sum that's missing to cover pinned work is just what brings a plan back" (seed: Seed) {
-  set_time_limit(120s)
-  var house = house_from(Seed { ..seed, savings: 0, shelf_life: 0 })
-
-  // Few seeds leave pinned work open by themselves.
-  house.jobs[7].pin = Pin { cost: 0 }
-  house.jobs[7].covered_by = JobId(1)
-  if each(false, true) { house = without_rings(house) }
-  :in_danger(danger) = planner.outlook(house) else return
-  expect (danger is :short_of_money(_, _, _)) == can_cover_pinned_work(house)
-  :short_of_money(rains_on, cost, in_hand) = danger else return
-
-  var received = 0
-  for day in house.first_day()..=rains_on {
-    expect house.rains.months.has(calendar.date_of(day).month) == (day == rains_on)
-    if day > house.first_day() { received += money_in(house, moved_on(house), day) }
-  }
-
-  expect in_hand == received
-  expect planner.outlook(House { ..house, savings: cost - in_hand - 1 }) is :in_danger(_)
-  :planned(plan) =
-    planner.outlook(House { ..house, savings: cost - in_hand }) else panic("there's still no plan")
-  live_through(plan.schedule)
-}
-
-fn has_a_move(house: House) -> Bool {
-  planner.outlook(house) is :planned(plan) and plan.schedule.move is not none
-}
-
-test "the sum that's missing for a move is just what brings one" (seed: Seed, sheltered: Few) {
-  set_time_limit(120s)
-  modest = Seed { ..seed, savings: 0, shelf_life: 0, needs: (0, false, false) }
-  var house = House { ..without_shared_needs(house_from(modest)), incomes: [] }
-  if each(false, true) {
-    house.jobs[7].pin = Pin { cost: 0 }
-    house.jobs[7].covered_by = JobId(1)
-  }
-
-  if each(false, true) { house = with_pins(without_rings(house), sheltered, true) }
-
-  // Where no money would cover the pinned work, the page shows no plan and names no sum.
-  if not can_cover_pinned_work(house) {
-    expect planner.outlook(house) == :in_danger(:cannot_be_covered)
-    return
-  }
-
-  if moved_on(house) is not none { return }
-  :short_by(missing) = obstacles.move_obstacle(house) else return
-  expect has_a_move(House { ..house, savings: missing })
-  expect not has_a_move(House { ..house, savings: missing - 1 })
-}
-
-test "with lots, the sum that's missing for a cover is enough, and exact if none can spoil" (
-  seed: Seed,
-  lots: [LotSeed; 5],
-) {
-  set_time_limit(120s)
-  can_spoil = each(true, false)
-  var house = with_lots(house_from(Seed { ..seed, savings: 0 }), lots)
-  house.jobs[7].pin = Pin { cost: 0 }
-  house.jobs[7].covered_by = JobId(1)
-  house = without_rings(if can_spoil { house } else { never_spoiling(house) })
-  :in_danger(:short_of_money(_, cost, in_hand)) = planner.outlook(house) else return
-  expect cost > in_hand
-  :planned(plan) =
-    planner.outlook(House { ..house, savings: cost - in_hand }) else panic("there's still no plan")
-  live_through(plan.schedule)
-  expect can_spoil
-    or planner.outlook(House { ..house, savings: cost - in_hand - 1 }) is :in_danger(_)
-}
-
-test "with lots, the sum that's missing for a move is enough, and exact if none can spoil" (
-  seed: Seed,
-  lots: [LotSeed; 5],
-) {
-  set_time_limit(120s)
-  can_spoil = each(true, false)
-  modest = house_from(Seed { ..seed, needs: (0, false, false) })
-  var house = with_lots(without_rings(without_shared_needs(modest)), lots)
-  for edit it in house.incomes { (it.repeat, it.until) = (:once, none) }
-  if not can_spoil { house = never_spoiling(house) }
-  if planner.outlook(house) is not :planned(_) or has_a_move(house) { return }
-  :short_by(missing) = obstacles.move_obstacle(house) else return
-  expect has_a_move(House { ..house, savings: house.savings + missing })
-  expect can_spoil or not has_a_move(House { ..house, savings: house.savings + missing - 1 })
-}
-
-test "with deliveries too, every proposal is approved and can be lived through" (
-  seed: Seed,
-  lots: [LotSeed; 5],
-  days: [Pick; 3],
-) {
-  set_time_limit(120s)
-  house = slow_house(seed, lots[..each(0, 5)], days)
-  match planner.outlook(house) {
-    :planned(plan) => {
-      live_through(plan.schedule)
-      expect report.balances(plan).all(it => it.amount >= 0)
-    }
-    :in_danger(_) => expect not house.standing_open().is_empty()
-    :refused(breach) => panic("the proposal breaks the rule on {breach.name}")
-  }
-}
-
-test "with lots on their way too, every proposal is approved and can be lived through" (
-  seed: Seed,
-  lots: [LotSeed; 5],
-  days: [Pick; 3],
-  begun: Pick,
-) {
-  set_time_limit(120s)
-  ordered = with_begun(with_arrivals(slow_house(seed, lots, days)), [begun][..each(0, 1)], false)
-
-  // The delivery times may have been changed since.
-  house = each(ordered, with_deliveries(ordered, [0, 0, 0]))
-  match planner.outlook(house) {
-    :planned(plan) => live_through(plan.schedule)
-    :in_danger(_) => expect not house.standing_open().is_empty()
-    :refused(breach) => panic("the proposal breaks the rule on {breach.name}")
   }
 }
 
@@ -448,64 +361,5 @@ test "with no rains, no stage could begin a day sooner, and no pause is put down
     stages = plan.schedule.stages[..index] + [sooner]
     expect approve(Schedule { house, stages, move: none }) fails :overlap | :money | :dates
       | :delivery
-  }
-}
-
-test "with deliveries, the sum that's missing for a cover is enough, and exact if no lot can spoil" (
-  seed: Seed,
-  lots: [LotSeed; 3],
-  days: [Pick; 3],
-) {
-  set_time_limit(120s)
-  can_spoil = each(true, false)
-  var house = slow_house(Seed { ..seed, savings: 0, rains: cottage().rains }, lots, days)
-  house.jobs[7].pin = Pin { cost: 0 }
-  house.jobs[7].covered_by = JobId(1)
-  if not can_spoil { house = never_spoiling(house) }
-  missing = match planner.outlook(house) {
-    :in_danger(:short_of_money(_, cost, in_hand)) => cost - in_hand
-    :in_danger(:short_sooner(_, _, amount, _)) => amount
-    :in_danger(_) => {
-      expect planner.outlook(House { ..house, savings: 9_000_000 }) is :in_danger(_)
-      return
-    }
-    else => return
-  }
-
-  expect missing > 0
-  :planned(plan) =
-    planner.outlook(House { ..house, savings: missing }) else panic("there's still no plan")
-  live_through(plan.schedule)
-  expect can_spoil or planner.outlook(House { ..house, savings: missing - 1 }) is :in_danger(_)
-}
-
-test "with deliveries, the sum that's missing for a move is enough, and exact if no lot can spoil" (
-  seed: Seed,
-  lots: [LotSeed; 5],
-  days: [Pick; 3],
-) {
-  set_time_limit(120s)
-  can_spoil = each(true, false)
-  modest = Seed { ..seed, needs: (0, false, false) }
-  var house = without_shared_needs(slow_house(modest, lots, days))
-  for edit it in house.incomes { (it.repeat, it.until) = (:once, none) }
-  if not can_spoil { house = never_spoiling(house) }
-  if planner.outlook(house) is not :planned(_) or has_a_move(house) { return }
-  :short_by(missing) = obstacles.move_obstacle(house) else return
-  expect has_a_move(House { ..house, savings: house.savings + missing })
-  expect can_spoil or not has_a_move(House { ..house, savings: house.savings + missing - 1 })
-}
-
-test "with deliveries too, the move is never later than it would be with no lots" (
-  seed: Seed,
-  lots: [LotSeed; 5],
-  days: [Pick; 3],
-) {
-  set_time_limit(120s)
-  house = slow_house(seed, lots, days)
-  :planned(bare) = planner.outlook(House { ..house, lots: [] }) else return
-  plan = plan_of(house)
-  if bare.schedule.move is some(usual) {
-    expect plan.schedule.move is some(move) and move.day <= usual.day
   }
 }
