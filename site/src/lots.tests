@@ -1,5 +1,5 @@
 import test_tabs { BrowserTab, css }
-import ./rules/house { Pin }
+import ./rules/house
 import ./testing/pages { headline, open_with, rows }
 import ./testing/samples { bags, cottage, day, stockpiled_example, stones, with_walls_up }
 

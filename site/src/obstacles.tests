@@ -1,4 +1,4 @@
-import ./rules/house { JobId, Needs, Pin, RoomId, Use }
+import ./rules/house { Needs, RoomId, Use }
 import ./testing/samples { bags, cottage, job, stone, stones, with_walls_up }
 
 // Only the bedroom, which sleeps 2, has jobs.

@@ -1,5 +1,5 @@
 import ./planner/planner
-import ./rules/house { Pin }
+import ./rules/house
 import ./testing/plans { plan_of }
 import ./testing/samples {
   bags, cottage, date, day, income, ordered_stones, stones, with_pinned, with_walls_up,

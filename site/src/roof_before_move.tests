@@ -1,6 +1,6 @@
 // A room waits for the real cover of each marked job that it needs.
 import test_tabs { BrowserTab, css, open_tab }
-import ./rules/house { House, JobId, Pin }
+import ./rules/house { House, JobId }
 import ./testing/pages {
   fill_in_progress, headline, move_status, open_with, replan, stage_dates, suggests,
 }

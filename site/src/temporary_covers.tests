@@ -1,6 +1,6 @@
 // The page can't know how long a tarpaulin lasts, so it doesn't call a pause under one safe.
 import test_tabs { css, open_tab }
-import ./rules/house { House, JobId, Pin }
+import ./rules/house { House, JobId }
 import ./testing/pages { headline, open_with, replan, stage_dates }
 import ./testing/samples { cottage, date, with_walls_up }
 

@@ -1,4 +1,4 @@
-import ../rules/house { Pin }
+import ../rules/house
 import ../testing/samples { cottage, job, with_pinned }
 
 fn names(found: [Bundle]) -> List<Text> {

@@ -1,7 +1,7 @@
 // Plans for houses whose materials take time to deliver, as worked out by hand.
 import ../obstacles
 import ../report
-import ../rules/house { House, Job, JobId, Lot, Pin, Use }
+import ../rules/house { House, Job, JobId, Lot, Use }
 import ../rules/shopping
 import ../testing/plans { move_of, plan_of, schedule_of, stages_of }
 import ../testing/samples {

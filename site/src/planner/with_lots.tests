@@ -1,7 +1,7 @@
 // Plans for houses that have materials on the site, as worked out by hand.
 import ../example
-import ../rules/house { House, Lot, LotId, Pin }
-import ../rules/schedule { Schedule }
+import ../rules/house { House, Lot }
+import ../rules/schedule
 import ../testing/plans { move_of, schedule_of, stages_of }
 import ../testing/samples {
   bags, cottage, date, day, income, stockpiled_example, stones, with_pinned, with_walls_up,

@@ -2,7 +2,7 @@ import ../testing/samples {
   bags, cement, cottage, date, day, ordered_stones, stone, stones, with_delivery, with_pinned,
   with_walls_up,
 }
-import ./house { House, Pin, RoomId }
+import ./house { House, RoomId }
 import ./schedule { Move }
 import ./stock { Pile, piles_of }
 

@@ -1,5 +1,5 @@
 import ../testing/samples { cottage, date, day, with_pinned, with_walls_up }
-import ./house { House, Pin }
+import ./house { House }
 import ./plan
 
 // The warning on a stage of the cottage's last jobs, with those before them pinned.

@@ -1,6 +1,6 @@
 import test_tabs { BrowserTab, css }
 import ../example
-import ../rules/house { Job, Pin }
+import ../rules/house { Job }
 import ../testing/pages { move_status, open_with, rows }
 import ../testing/samples { cottage, date, job, with_pinned }
 

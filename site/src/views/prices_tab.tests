@@ -1,6 +1,6 @@
 import json
 import test_tabs { BrowserTab, css, open_tab }
-import ../rules/house { Pin }
+import ../rules/house
 import ../testing/pages { enter, headline, move_status, open_with, rows }
 import ../testing/samples { cottage, with_pinned }
 
