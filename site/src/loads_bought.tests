@@ -1,7 +1,7 @@
 // Loads that the old plan's lists had the family buy before it replans.
 import test_tabs { BrowserTab, css }
 import ./rules/house { House, Use }
-import ./testing/pages { fill_in_progress, headline, money_field, open_with, suggests }
+import ./testing/pages { fill_in_progress, headline, money_field, open_with, stage_dates, suggests }
 import ./testing/samples { cottage, slow_cottage, stone }
 
 with test_tabs
@@ -97,4 +97,21 @@ test "a ticked load follows the jobs and the date, and leaves a typed sum alone"
   tab.type(money_field, "45000")
   tab.click("Pin and replan")
   expect tab.texts(css("#stage-1 .price > *")) == ["KSh 39,000", "leaves KSh 6,000"]
+}
+
+test "the loads for walls that we've begun come off the sum, and aren't bought again" {
+  set_time_limit(120s)
+  tab = open_with(House { ..cottage(), savings: 200_000 })
+  fill_in_progress(tab, from: "2027-01-23", ticks: ["Foundation", "We've begun Walls"])
+  expect loads(tab) == [
+    "Stone: 620 × piece, bought on 1 Jan 2027 for KSh 31,000",
+    "Cement: 10 × bag, bought on 22 Jan 2027 for KSh 10,000",
+  ]
+  expect suggests(tab, "170,000")
+  for load in loads(tab) { tab.click(load) }
+  expect suggests(tab, "129,000")
+  tab.click("Pin and replan")
+  expect stage_dates(tab)[0] == "23 Jan – 26 Feb 2027"
+  expect tab.texts(css("#stage-1 .price > *")) == ["KSh 59,000", "leaves KSh 70,000"]
+  expect headline(tab) == "Move in on 27 February 2027"
 }

@@ -10,15 +10,14 @@ import ../rules/stage { Stage }
 import ../rules/stock
 import ../testing/plans { first_steps, first_warning, schedule_of }
 import ../testing/samples {
-  cottage, date, day, example_on, income, job, slow_cottage, stone, with_delivery,
+  cottage, date, day, example_on, income, job, material_named, slow_cottage, stone, with_delivery,
 }
 import ../wording
 import ./planner
 
 fn with_two_open(start: Str, savings: Int = 240_000) -> House {
   house = example_on(start, ["Front wing trusses", "Back wing trenches"], savings)
-  mabati = house.materials.first_where(it => it.name == "Mabati") else panic("there's no mabati")
-  with_delivery(house, mabati.id, 14)
+  with_delivery(house, material_named(house, "Mabati"), 14)
 }
 
 test "the trenches are filled while the mabati is on its way, so nothing gets wet" {

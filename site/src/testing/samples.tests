@@ -136,9 +136,12 @@ pub fn example_on(start: Str, pinned: [Str], savings: Int) -> House {
   house
 }
 
+pub fn material_named(house: House, name: Str) -> MaterialId {
+  house.materials.first_where(it => it.name == name)?.id else panic("there's no {name}")
+}
+
 fn lot_of(house: House, name: Str, quantity: Int) -> Lot {
-  material = house.materials.first_where(it => it.name == name) else panic("there's no {name}")
-  Lot { ..stones(quantity), id: LotId(quantity), material: material.id }
+  Lot { ..stones(quantity), id: LotId(quantity), material: material_named(house, name) }
 }
 
 pub fn stockpiled_example() -> House {

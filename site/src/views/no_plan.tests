@@ -1,8 +1,9 @@
 import test_tabs { css }
-import ../rules/house { House, Pin }
-import ../testing/pages { enter, headline, move_status, open_with, replan, stage_dates }
+import ../rules/house { House }
+import ../testing/pages { enter, headline, job_dates, move_status, open_with, replan, stage_dates }
 import ../testing/samples {
-  bags, cement, cottage, date, open_walls, ordered_stones, stones, with_delivery, with_walls_up,
+  bags, cement, cottage, date, example_on, income, material_named, open_walls, ordered_stones,
+  stones, with_delivery, with_walls_up,
 }
 
 with test_tabs
@@ -147,4 +148,66 @@ test "a temporary cover that's no longer needed doesn't protect the work a secon
   tab.type("Until this is done", "Paint")
   tab.click("Save")
   expect move_status(tab) == "No safe plan" and not tab.is_checked("Walls has a temporary cover")
+}
+
+test "in the rains, the shortfall allows for a lot, and just that sum roofs the walls at once" {
+  house =
+    with_walls_up(House { ..cottage(), start: date("2027-04-10"), incomes: [], lots: [stones(10)] })
+  tab = open_with(house)
+  expect move_status(tab) == "No safe plan"
+  expect tab.is_visible(
+    "The rains are here. Covering it costs KSh 39,500, and you're KSh 9,500 short. That allows for what's on the site, unless it would spoil by then."
+  )
+
+  funded = open_with(House { ..house, savings: 39_500 })
+  expect job_dates(funded)[0] == "Roof: 10 – 19 Apr 2027"
+  expect funded.has_text(css("#stage-1 .alert"), "Rain may fall on Walls during this stage.")
+}
+
+test "a roof whose cement can't outlast its delivery leaves no safe plan, and a day less is waited for" {
+  house = with_walls_up(House { ..cottage(), savings: 200_000 })
+  tab = open_with(with_delivery(house, cement, 21))
+  expect move_status(tab) == "No safe plan" and tab.is_visible("Go to Jobs")
+  expect tab.has_text(
+    css(".urgent"),
+    "Covering it takes a job that lasts longer than its materials keep, counting their delivery.",
+  )
+
+  quicker = open_with(with_delivery(house, cement, 20))
+  expect quicker.texts(css(".pause")) == ["Pause 3 weeks for a delivery."]
+  expect quicker.texts(css(".buying")) == ["Buying starts on 1 Jan 2027"]
+  expect job_dates(quicker)[0] == "Roof: 21 – 30 Jan 2027"
+}
+
+test "of two materials that are both too slow for their covers, the slower is named" {
+  (mabati, ballast, slower) = each((30, 45, "Ballast"), (45, 30, "Mabati"))
+  var house = example_on("2027-02-25", ["Front wing trusses", "Back wing trenches"], 240_000)
+  house = with_delivery(house, material_named(house, "Mabati"), mabati)
+  tab = open_with(with_delivery(house, material_named(house, "Ballast"), ballast))
+  expect move_status(tab) == "No safe plan"
+  expect tab.has_text(css(".urgent"), "{slower} takes 45 days to deliver")
+}
+
+test "walls under a temporary cover, with no money at all, get no stage and no pause" {
+  house = House { ..cottage(), savings: 0, incomes: [] }
+  tab = open_with(with_walls_up(house, is_sheltered: true))
+  expect headline(tab) == "No moving day yet" and tab.has_text(css(".lead"), "KSh 40,000 short")
+  expect tab.is_visible("No stage can begin yet.") and tab.count(css(".pause")) == 0
+  expect tab.is_visible("Not planned yet")
+  expect tab.texts(css(".left-out li div"))
+    == ["Roof", "Paint"].map(name => "{name} The money runs out before its turn.")
+}
+
+// README.md gives this as a limit.
+test "near the 25-year limit, the sum that's missing for the move isn't enough" {
+  house = House {
+    ..cottage(),
+    start: date("2027-05-01"),
+    savings: 0,
+    incomes: [income(400, "2027-02-01", :monthly)],
+  }
+
+  expect open_with(house).has_text(css(".lead"), "KSh 10,400 short")
+  expect open_with(House { ..house, savings: 10_400 }).texts(css(".lead"))
+    == ["It would be more than 25 years away."]
 }

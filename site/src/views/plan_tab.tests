@@ -1,9 +1,9 @@
 import json
 import test_tabs { css }
 import ../rules/calendar { Rains }
-import ../rules/house { House, JobId, Pin }
+import ../rules/house { House, JobId }
 import ../testing/pages { headline, open_with, stage_dates }
-import ../testing/samples { cottage, date, with_pinned }
+import ../testing/samples { cottage, date, income, with_pinned }
 
 with test_tabs
 
@@ -38,6 +38,14 @@ test "the figures count the rent that an early move saves" {
 test "a pause is put down to the weather alone only if the money is there all through it" {
   tab = open_with(House { ..cottage(), start: date("2027-04-01"), savings: 130_000 })
   expect tab.texts(css(".pause"))[0].starts_with("Pause 6 weeks for drier weather.")
+}
+
+test "a pause of years gives its length, and all the rains that fall in it" {
+  tab = open_with(House { ..cottage(), incomes: [income(3_500, "2027-02-01", :monthly)] })
+  expect tab.texts(css("li:has(#stage-2) .pause"))
+    == ["Pause 2 years 4 months to save up. The site sits safely through 8 months of rains."]
+  expect tab.texts(css(".steps .name")) == ["Foundation", "Walls", "Roof", "Paint"]
+  expect stage_dates(tab) == ["1 – 21 Jan 2027", "1 Jun – 5 Jul 2029", "1 – 5 Aug 2029"]
 }
 
 test "a bare plot isn't said to sit safely, but pinned work is" {

@@ -51,6 +51,17 @@ test "going back to an earlier date takes off the money that has come since" {
   expect suggests(tab, "55,000")
 }
 
+test "if that leaves less than nothing, the form says so, and an empty field means nothing in hand" {
+  tab = open_with(House { ..cottage(), start: date("2027-03-01") })
+  fill_in_progress(tab, from: "2027-01-01")
+  expect tab.has_text(
+    css(".expected"),
+    "Taking off the money expected since that day leaves you KSh 20,000 short.",
+  )
+  tab.click("Pin and replan")
+  expect stage_dates(tab) == ["1 – 21 Mar 2027", "1 Jul – 4 Aug 2027", "5 – 9 Aug 2027"]
+}
+
 test "going back to an earlier date takes off the rent that has been saved since" {
   // The family is home, and all that it has is the rent of March and April.
   house = House { ..cottage(), start: date("2027-04-10"), savings: 10_000, incomes: [] }
