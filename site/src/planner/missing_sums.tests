@@ -10,7 +10,7 @@ import ../testing/generators {
 import ../testing/models { can_cover_pinned_work, moved_on }
 import ../testing/plans { schedule_of }
 import ../testing/samples { cottage }
-import ./planner
+import ./planner { Shortfall }
 
 fn with_more(house: House, amount: Int) -> House {
   House { ..house, savings: house.savings + amount }
@@ -35,8 +35,8 @@ test "the sum that's missing to cover pinned work is just what brings a plan bac
   var house = with_open_work(house_from(Seed { ..seed, savings: 0, shelf_life: 0 }))
   if each(false, true) { house = without_rings(house) }
   :in_danger(danger) = planner.outlook(house) else return
-  expect (danger is :short_of_money(_, _, _)) == can_cover_pinned_work(house)
-  :short_of_money(rains_on, cost, in_hand) = danger else return
+  expect (danger is :short_of_money(_)) == can_cover_pinned_work(house)
+  :short_of_money(Shortfall { rains_on, cost, missing, needed_on }) = danger else return
 
   var received = 0
   for day in house.first_day()..=rains_on {
@@ -44,8 +44,8 @@ test "the sum that's missing to cover pinned work is just what brings a plan bac
     if day > house.first_day() { received += money_in(house, moved_on(house), day) }
   }
 
-  expect in_hand == received
-  expect_sum_brings_a_plan(house, cost - in_hand)
+  expect missing == cost - received and needed_on == rains_on
+  expect_sum_brings_a_plan(house, missing)
 }
 
 fn open_and_penniless(drawn: House, can_spoil: Bool) -> House {
@@ -60,8 +60,8 @@ test "with lots, the sum that's missing for a cover is enough, and exact if none
   set_time_limit(120s)
   can_spoil = each(true, false)
   house = open_and_penniless(with_lots(without_rings(house_from(seed)), lots), can_spoil)
-  :in_danger(:short_of_money(_, cost, in_hand)) = planner.outlook(house) else return
-  expect_sum_brings_a_plan(house, cost - in_hand, is_exact: not can_spoil)
+  :in_danger(:short_of_money(shortfall)) = planner.outlook(house) else return
+  expect_sum_brings_a_plan(house, shortfall.missing, is_exact: not can_spoil)
 }
 
 test "with deliveries, the sum that's missing for a cover is enough, and exact if no lot can spoil" (
@@ -74,16 +74,11 @@ test "with deliveries, the sum that's missing for a cover is enough, and exact i
   drawn = slow_house(Seed { ..seed, rains: cottage().rains }, lots, days)
   house = open_and_penniless(drawn, can_spoil)
   :in_danger(danger) = planner.outlook(house) else return
-  missing = match danger {
-    :short_of_money(_, cost, in_hand) => cost - in_hand
-    :short_sooner(_, _, amount, _) => amount
-    else => {
-      expect planner.outlook(with_more(house, 9_000_000)) is :in_danger(_)
-      return
-    }
+  if danger is :short_of_money(shortfall) {
+    expect_sum_brings_a_plan(house, shortfall.missing, is_exact: not can_spoil)
+  } else {
+    expect planner.outlook(with_more(house, 9_000_000)) is :in_danger(_)
   }
-
-  expect_sum_brings_a_plan(house, missing, is_exact: not can_spoil)
 }
 
 fn has_a_move(house: House) -> Bool {

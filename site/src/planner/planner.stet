@@ -14,11 +14,13 @@ import ./dependencies { Bundle, workable }
 import ./first_rooms { work_for }
 import ./timing { Burst, Site }
 
+// What the covers cost, and how much of that isn't there in time. It's needed on the day that the
+// rains begin, or sooner if the materials have to be ordered ahead or taken before they spoil.
+pub data Shortfall { rains_on: Day, cost: Int, missing: Int, needed_on: Day }
+
 // Pinned or begun work stands open, and no plan can cover it before the rains.
 pub type Danger =
-  | short_of_money(rains_on: Day, cost: Int, in_hand: Int)
-  // The money is needed before the rains are here, for the materials to be there in time.
-  | short_sooner(rains_on: Day, cost: Int, missing: Int, needed_on: Day)
+  | short_of_money(Shortfall)
   | late_delivery(rains_on: Day, material: Material)
   | late_lot(rains_on: Day, lot: Lot)
   | cannot_be_covered
@@ -216,7 +218,7 @@ fn Draft.cover_start(self, burst: Burst) -> Day? {
 
   // It costs most on the last day that it could begin, so that price is enough for any other.
   last = @last_chance(burst, rains_on)
-  if @shortfall(last, rains_on) is some(danger) { fail danger }
+  if @shortfall(last, rains_on) is some(shortfall) { fail Danger.short_of_money(shortfall) }
   last.from
 }
 
@@ -224,8 +226,7 @@ fn Draft.cover_start(self, burst: Burst) -> Day? {
 // the slowest load.
 fn Danger.gravity(self) -> (Int, Int) {
   match self {
-    :short_of_money(_, cost, in_hand) => (0, cost - in_hand)
-    :short_sooner(_, _, missing, _) => (0, missing)
+    :short_of_money(shortfall) => (0, shortfall.missing)
     :late_delivery(_, material) => (1, -material.delivery_days)
     :late_lot(_, _) => (2, 0)
     :cannot_be_covered => (3, 0)
@@ -259,15 +260,13 @@ fn Draft.last_chance(self, burst: Burst, rains_on: Day) -> Stage {
 }
 
 // The least that would pay for a first stage, and the first day that any of it is missed.
-fn Draft.shortfall(self, stage: Stage, rains_on: Day) -> Danger? {
+fn Draft.shortfall(self, stage: Stage, rains_on: Day) -> Shortfall? {
   outlays = shopping.outlays(@house, stage)
   gaps = outlays
     .map(it => (it.day, funds.total_by(outlays, it.day) - funds.total_by(@site.payments, it.day)))
     .filter(((_, gap)) => gap > 0)
   (needed_on, missing) = (try gaps.map(it => it.0).min(), try gaps.map(it => it.1).max())
-  cost = stage.cost(@house)
-  if needed_on < rains_on { return :short_sooner(rains_on, cost, missing, needed_on) }
-  :short_of_money(rains_on, cost, cost - missing)
+  Shortfall { rains_on, cost: stage.cost(@house), missing, needed_on }
 }
 
 data Route { rooms: List<RoomId>, order: List<Bundle>, finish: Day? }

@@ -1,5 +1,5 @@
 import ../rules/house { Begun, Job, Needs, Pin, Room }
-import ../testing/plans { schedule_of, stages_of }
+import ../testing/plans { schedule_of, short_of, stages_of }
 import ../testing/samples { cottage, date, day, income, job, with_pinned, with_walls_up }
 
 fn with_low_salary(savings: Int) -> House {
@@ -75,8 +75,7 @@ test "pinned walls are roofed as soon as there's money" {
 
 test "there's no plan while pinned walls can't be roofed before the rains" {
   house = with_low_salary(9_999)
-  expect outlook(with_walls_up(house))
-    == :in_danger(:short_of_money(day("2027-04-01"), 40_000, 39_999))
+  expect outlook(with_walls_up(house)) == short_of(40_000, missing: 1, rains_on: "2027-04-01")
   expect stages_of(with_walls_up(house, is_sheltered: true))[0] == "1 – 10 May 2027: Roof: 40,000"
 }
 
@@ -106,7 +105,7 @@ test "a roof that's already pinned covers walls that come later, even in the rai
 test "a roof over pinned walls waits for the other walls that it covers, and so needs their money" {
   var house = with_walls_up(with_low_salary(10_000))
   house.jobs.push(Job { ..job(5, "Store walls", 5, 7_000), covered_by: JobId(3), can_wait: true })
-  expect outlook(house) == :in_danger(:short_of_money(day("2027-04-01"), 47_000, 40_000))
+  expect outlook(house) == short_of(47_000, missing: 7_000, rains_on: "2027-04-01")
   expect stages_of(House { ..house, savings: 47_000 })[0]
     == "1 – 15 Jan 2027: Store walls, Roof: 47,000"
 }
@@ -121,7 +120,7 @@ test "begun walls are carried on with at once, even into the rains, and at their
   house = with_walls_begun("2027-03-20", false)
   expect stages_of(house)[0] == "20 Mar – 23 Apr 2027: Walls, Roof: 100,000"
   expect outlook(House { ..house, savings: 99_999 })
-    == :in_danger(:short_of_money(day("2027-04-01"), 100_000, 99_999))
+    == short_of(100_000, missing: 1, rains_on: "2027-04-01")
 }
 
 test "begun walls under a temporary cover wait for a dry season, and then get their roof" {

@@ -8,7 +8,7 @@ import ../rules/plan { approve }
 import ../rules/schedule { Schedule }
 import ../rules/stage { Stage }
 import ../rules/stock
-import ../testing/plans { first_steps, first_warning, schedule_of }
+import ../testing/plans { first_steps, first_warning, schedule_of, short_of }
 import ../testing/samples {
   cottage, date, day, example_on, income, job, material_named, slow_cottage, stone, with_delivery,
 }
@@ -30,7 +30,7 @@ test "the trenches are filled while the mabati is on its way, so nothing gets we
 test "what's missing is what the best order needs" {
   // The roof costs 57,150 and the footings 58,700, and a salary of 24,000 comes on the 28th.
   expect planner.outlook(with_two_open("2027-02-17", savings: 0))
-    == :in_danger(:short_of_money(day("2027-03-01"), 115_850, 24_000))
+    == short_of(115_850, missing: 91_850, rains_on: "2027-03-01")
 }
 
 test "there's a plan even when the mabati can't come until the rains" {
@@ -150,8 +150,7 @@ test "with several covers, the sum that's missing is just what brings a plan bac
   house = house_from(Seed { ..seed, savings: 0 })
   missing = match planner.outlook(house) {
     :planned(_) => return
-    :in_danger(:short_of_money(_, cost, in_hand)) => cost - in_hand
-    :in_danger(:short_sooner(_, _, amount, _)) => amount
+    :in_danger(:short_of_money(shortfall)) => shortfall.missing
     else => {
       expect planner.outlook(House { ..house, savings: 9_000_000 }) is :in_danger(_)
       return

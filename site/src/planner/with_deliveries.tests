@@ -3,7 +3,7 @@ import ../obstacles
 import ../report
 import ../rules/house { House, Job, JobId, Lot, Use }
 import ../rules/shopping
-import ../testing/plans { move_of, plan_of, schedule_of, stages_of }
+import ../testing/plans { move_of, plan_of, schedule_of, short_of, stages_of }
 import ../testing/samples {
   bags, cement, cottage, date, day, income, job, open_walls, ordered_stones, slow_cottage, stone,
   stones, tempted_by_bags, with_delivery, with_pinned,
@@ -144,11 +144,11 @@ test "there's no plan while pinned walls can't have their roof delivered before 
 test "the sum that's missing for a cover counts only the money that's in time for its orders" {
   var house = House { ..open_walls(400, 7), incomes: [income(50_000, "2027-03-26", :once)] }
   expect planner.outlook(house)
-    == :in_danger(:short_sooner(day("2027-04-01"), 40_000, 600, day("2027-03-25")))
+    == short_of(40_000, missing: 600, rains_on: "2027-04-01", needed_on: "2027-03-25")
   house.savings = 1_000
   expect stages_of(house)[0] == "26 Mar – 4 Apr 2027: Roof: 40,000"
   house.incomes.clear()
-  expect planner.outlook(house) == :in_danger(:short_of_money(day("2027-04-01"), 40_000, 1_000))
+  expect planner.outlook(house) == short_of(40_000, missing: 39_000, rains_on: "2027-04-01")
 }
 
 test "a cover that relies on the site needs its money while its lot is still good" {
@@ -156,7 +156,7 @@ test "a cover that relies on the site needs its money while its lot is still goo
   expect planner.outlook(house) == :in_danger(:cannot_be_covered)
   (house.lots, house.incomes) = ([bags(3, "2027-03-01")], [income(9_000, "2027-03-22", :once)])
   expect planner.outlook(house)
-    == :in_danger(:short_sooner(day("2027-04-01"), 37_000, 1_000, day("2027-03-21")))
+    == short_of(37_000, missing: 1_000, rains_on: "2027-04-01", needed_on: "2027-03-21")
   expect stages_of(House { ..house, savings: 37_000 })[0] == "1 – 10 Mar 2027: Roof: 37,000"
 }
 

@@ -2,7 +2,7 @@
 import ../example
 import ../rules/house { House, Lot }
 import ../rules/schedule
-import ../testing/plans { move_of, schedule_of, stages_of }
+import ../testing/plans { move_of, schedule_of, short_of, stages_of }
 import ../testing/samples {
   bags, cottage, date, day, income, stockpiled_example, stones, with_pinned, with_walls_up,
 }
@@ -90,7 +90,7 @@ test "a cover is priced for the day that its money comes" {
     lots: [stones(20), bags(3, "2027-03-01")],
   })
 
-  expect planner.outlook(house) == :in_danger(:short_of_money(day("2027-04-01"), 39_000, 35_000))
+  expect planner.outlook(house) == short_of(39_000, missing: 4_000, rains_on: "2027-04-01")
   expect stages_of(House { ..house, savings: 14_000 })[0] == "1 – 10 Apr 2027: Roof: 39,000"
 
   // With no more money to come, it can still be done at once, while the bags are good.

@@ -1,10 +1,11 @@
 // Plans a house, and reads the plan back as text.
-import ../planner/planner
+import ../planner/planner { Outlook, Shortfall }
 import ../report
 import ../rules/house { House }
 import ../rules/plan { Plan }
 import ../rules/schedule { Schedule }
 import ../wording
+import ./samples { day }
 
 pub fn plan_of(house: House) -> Plan {
   :planned(found) = planner.outlook(house) else panic("there's no plan")
@@ -33,4 +34,15 @@ pub fn first_steps(house: House) -> List<Text> {
 // The jobs that the first stage warns of rain on.
 pub fn first_warning(house: House) -> List<Text> {
   report.stages(plan_of(house))[0].rained_on.map(job => job.name)
+}
+
+// The outlook when money is missing for a cover. It's needed as the rains begin, unless a day is
+// given.
+pub fn short_of(cost: Int, missing: Int, rains_on: Str, needed_on: Str? = none) -> Outlook {
+  :in_danger(:short_of_money(Shortfall {
+    rains_on: day(rains_on),
+    cost,
+    missing,
+    needed_on: day(needed_on else rains_on),
+  }))
 }

@@ -3,7 +3,7 @@ import icons { Icon }
 import ../materials
 import ../navigation { Tab }
 import ../obstacles
-import ../planner/planner { Danger }
+import ../planner/planner { Danger, Shortfall }
 import ../rules/calendar { Day }
 import ../rules/changes
 import ../rules/house { House, Job }
@@ -69,13 +69,7 @@ pub view DangerNotice(house: House, danger: Danger) {
       }
     </ul>
     match danger {
-      :short_of_money(rains_on, cost, in_hand) => <p>
-        <Shortfall house={house} rains_on={rains_on} cost={cost} missing={cost - in_hand}/>
-      </p>
-      :short_sooner(rains_on, cost, missing, needed_on) => <p>
-        <Shortfall house={house} rains_on={rains_on} cost={cost} missing={missing}/>
-        " It has to be found by {wording.date(needed_on)}, for the materials to be there in time."
-      </p>
+      :short_of_money(shortfall) => <MissingMoney house={house} shortfall={shortfall}/>
       :late_delivery(rains_on, material) => <p>
         "{coming_rains(house, rains_on)} {material.name} takes {material.delivery_days.with_noun("day", "days")} to deliver, "
         "which is too long to cover it in time."
@@ -120,12 +114,19 @@ fn coming_rains(house: House, rains_on: Day) -> Text {
   "The rains begin on {wording.date(rains_on)}."
 }
 
-view Shortfall(house: House, rains_on: Day, cost: Int, missing: Int) {
-  "{coming_rains(house, rains_on)} Covering it costs {shillings(cost)}, and you're "
-  <strong>"{shillings(missing)} short"</strong> "."
-  if not house.lots.is_empty() {
-    " That allows for what's on the site, unless it would spoil by then."
-  }
+view MissingMoney(house: House, shortfall: Shortfall) {
+  Shortfall { rains_on, cost, missing, needed_on } = shortfall
+
+  <p>
+    "{coming_rains(house, rains_on)} Covering it costs {shillings(cost)}, and you're "
+    <strong>"{shillings(missing)} short"</strong> "."
+    if not house.lots.is_empty() {
+      " That allows for what's on the site, unless it would spoil by then."
+    }
+    if needed_on < rains_on {
+      " It has to be found by {wording.date(needed_on)}, for the materials to be there in time."
+    }
+  </p>
 }
 
 pub view LeftOut(house: House, jobs: List<Job>) {
