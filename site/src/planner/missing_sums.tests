@@ -10,7 +10,8 @@ import ../testing/generators {
 import ../testing/models { can_cover_pinned_work, moved_on }
 import ../testing/plans { schedule_of }
 import ../testing/samples { cottage }
-import ./planner { Shortfall }
+import ./covers { Shortfall }
+import ./planner
 
 fn with_more(house: House, amount: Int) -> House {
   House { ..house, savings: house.savings + amount }

@@ -1,4 +1,5 @@
 import ../rules/house { Begun, Job, Needs, Pin, Room }
+import ../rules/schedule { Move }
 import ../testing/plans { schedule_of, short_of, stages_of }
 import ../testing/samples { cottage, date, day, income, job, with_pinned, with_walls_up }
 

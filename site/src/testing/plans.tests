@@ -1,5 +1,6 @@
 // Plans a house, and reads the plan back as text.
-import ../planner/planner { Outlook, Shortfall }
+import ../planner/covers { Shortfall }
+import ../planner/planner { Outlook }
 import ../report
 import ../rules/house { House }
 import ../rules/plan { Plan }

@@ -3,7 +3,7 @@ import icons { Icon }
 import ../materials
 import ../navigation { Tab }
 import ../obstacles
-import ../planner/planner { Danger, Shortfall }
+import ../planner/covers { Danger, Shortfall }
 import ../rules/calendar { Day }
 import ../rules/changes
 import ../rules/house { House, Job }
