@@ -4,6 +4,7 @@ import ./planner/first_rooms
 import ./planner/planner
 import ./rules/funds
 import ./rules/house { House, Job, JobId, Material, Room, Shillings }
+import ./rules/open_work
 import ./rules/stage { spoils_too_soon }
 import ./rules/stock
 import ./wording { shillings }
@@ -39,7 +40,7 @@ pub fn move_obstacle(house: House) -> MoveObstacle {
 
 fn money_obstacle(house: House, ruled_out: [JobId]) -> MoveObstacle {
   // Open work is covered whichever rooms come first, which can change which are the cheapest.
-  covering = dependencies.commitments(house, house.standing_open().filter_map(job => job.cover()))
+  covering = dependencies.commitments(house, open_work.covers_needed(house))
   if ruled_out.any(id => covering.has(id)) { return :impossible_job }
   bundles = dependencies.bundles(house, ruled_out: ruled_out)
   costs = first_rooms.candidates(house, bundles).map(rooms => {

@@ -11,6 +11,7 @@ import ./planner/planner
 import ./rules/calendar { Date, Day }
 import ./rules/changes
 import ./rules/house { House }
+import ./rules/open_work
 import ./rules/shopping
 import ./rules/stage { Stage }
 
@@ -36,12 +37,12 @@ pub live is_blank = @house.rooms.is_empty() or @house.jobs.is_empty()
 tested claim changes.is_sound(@house)
 
 // After every event in a page test, no temporary cover is on record that may have been taken off.
-tested claim changes.has_no_idle_shelter(@house)
+tested claim open_work.has_no_idle_shelter(@house)
 
 // After every event in a page test, the plan is for the house as it now is, and wasn't refused.
 tested claim match @outlook {
   :planned(plan) => plan.schedule.house == @house
-  :in_danger(_) => not @house.standing_open().is_empty()
+  :in_danger(_) => not open_work.standing_open(@house).is_empty()
   :refused(_) => false
 }
 
@@ -91,10 +92,10 @@ pub fn read_house(text: Str) -> House? {
     changes.fits_together(found) and changes.has_real_lots(found)
   }
 
-  claim if result is some(found) { changes.has_no_idle_shelter(found) }
+  claim if result is some(found) { open_work.has_no_idle_shelter(found) }
 
   var found = try json.try_decode<House>(text)
-  changes.drop_idle_shelters(edit found)
+  open_work.drop_idle_shelters(edit found)
   if changes.is_sound(found) { found } else { none }
 }
 
@@ -108,7 +109,7 @@ pub fn change(make_change: fn(edit House) fails changes.Refusal) -> ignorable Bo
   var next = copy @house
   {
     make_change(edit next)
-    changes.drop_idle_shelters(edit next)
+    open_work.drop_idle_shelters(edit next)
     changes.verify(next)
     changes.verify_rings(@house, next)
   } catch refusal {

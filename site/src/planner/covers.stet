@@ -3,6 +3,7 @@
 import ../rules/calendar { Day }
 import ../rules/funds
 import ../rules/house { House, Job, JobId, Lot, Material }
+import ../rules/open_work
 import ../rules/shopping
 import ../rules/stage { Stage, too_slow_for }
 import ../rules/stock { Pile }
@@ -24,7 +25,7 @@ pub type Danger =
 // Work that's already open can't wait for a dry season, so its covers begin as soon as they're paid
 // for. If that never happens, it's harmless only where there are no rains.
 pub fn cover_open_work(edit draft: Draft) {
-  if draft.house.standing_open().is_empty() { return }
+  if open_work.standing_open(draft.house).is_empty() { return }
   ways = ways_to_cover(draft)
   if ways.first() is some(best) {
     draft.add_stage(Burst.of(draft.house, best), best.from)
@@ -36,7 +37,7 @@ pub fn cover_open_work(edit draft: Draft) {
 // The first stages that would cover the open work in time, driest first, and then earliest.
 pub fn ways_to_cover(draft: Draft) -> List<Stage> {
   house = draft.house
-  work = commitments(house, house.standing_open().filter_map(job => job.cover()))
+  work = commitments(house, open_work.covers_needed(house))
   if work.is_empty() { return [] }
   listed = workable(draft.left.filter(it => it.is_in(work))).flat_map(it => it.jobs)
   if listed.size < work.size { fail Danger.cannot_be_covered }
@@ -134,7 +135,7 @@ const most_to_shuffle = 4
 fn sequences_to_try(house: House, listed: [Job]) -> List<List<Job>> {
   is_awaited = house.lots.any(lot => lot.arrival_after(house.first_day()) is not none)
   if not house.has_deliveries() and not is_awaited { return [copy listed] }
-  needed = Set.of(house.standing_open().filter_map(job => job.cover()))
+  needed = Set.of(open_work.covers_needed(house))
   covers = listed.map(job => job.id).filter(id => needed.has(id))
 
   // The sequence with no lots is tried too, so that having one never loses a plan.
@@ -179,8 +180,10 @@ fn turn_of(job: Job, groups: [Set<JobId>]) -> Int {
 
 // The rainy days that fall on open work in a first stage, counted once for each job that's open.
 fn wet_days(house: House, stage: Stage) -> Int {
-  opened = house.standing_open().map(job => (job.cover(), stage.from))
-    + stage.steps.filter(it => not it.job.stands_bare()).map(it => (it.job.cover(), it.from))
+  opened = open_work.standing_open(house).map(job => (job.covered_by, stage.from))
+    + stage.steps
+      .filter(it => not open_work.stands_bare(it.job))
+      .map(it => (it.job.covered_by, it.from))
   opened.sum(((cover, from)) => {
     step = stage.steps.first_where(it => it.job.id == cover) else return 0
     house.rains.days_between(from, step.to())

@@ -12,7 +12,7 @@ pub fn commitments(house: House, ids: [JobId]) -> Set<JobId> {
     job = house.job(id) else continue
     if job.is_done() or not found.add(id) { continue }
     waiting.extend(house.prerequisites(job))
-    if job.cover() is some(cover) { waiting.push(cover) }
+    if job.covered_by is some(cover) { waiting.push(cover) }
   }
 
   found

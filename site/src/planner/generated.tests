@@ -6,6 +6,7 @@ import ../report
 import ../rules/calendar { Date, Day, Rains }
 import ../rules/changes
 import ../rules/house { House, Job, JobId, MaterialId, Room, RoomId, Use }
+import ../rules/open_work
 import ../rules/plan { approve }
 import ../rules/schedule { Schedule }
 import ../rules/shopping
@@ -27,7 +28,7 @@ fn expect_sound_outlook(house: House) -> ignorable Outlook {
   outlook = planner.outlook(house)
   match outlook {
     :planned(plan) => live_through(plan.schedule)
-    :in_danger(_) => expect not house.standing_open().is_empty()
+    :in_danger(_) => expect not open_work.standing_open(house).is_empty()
     :refused(breach) => panic("the proposal breaks the rule on {breach.name}")
   }
 

@@ -74,7 +74,7 @@ fn quickest_route(draft: Draft) -> Route? {
 // Besides the family's sequence, it can pay to catch a dry season by leaving all else for later, or
 // to get slow, cheap jobs done while saving for the dear ones.
 fn sequences_to_try(house: House, listed: [Bundle]) -> List<List<Bundle>> {
-  vulnerable = listed.filter(bundle => bundle.jobs.any(job => job.cover() is not none))
+  vulnerable = listed.filter(bundle => bundle.jobs.any(job => job.covered_by is not none))
   [
     workable(copy listed),
     workable(listed.sorted_by(bundle => not vulnerable.any(it => bundle.is_in(it.commitments)))),

@@ -26,7 +26,7 @@ pub type Burst {
 pub fn Burst.new(house: House, jobs: [Job]) -> Burst {
   var openings = List<Opening>(), days = 0
   for index, job in jobs {
-    if jobs[index..].find_where(later => later.id == job.cover()) is some(distance) {
+    if jobs[index..].find_where(later => later.id == job.covered_by) is some(distance) {
       openings.push(Opening {
         from: days,
         to: days + jobs[index..=index + distance].sum(it => it.days),

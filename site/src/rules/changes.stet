@@ -277,47 +277,6 @@ pub fn mark_vulnerable(edit house: House, id: JobId, cover: JobId?) {
   if edit house.jobs.first_where(job => job.id == id) is some(job) { job.covered_by = cover }
 }
 
-// Says whether the work that stands open has been protected for now.
-pub fn set_sheltered(edit house: House, ids: [JobId], is_sheltered: Bool) {
-  for edit job in house.jobs {
-    if not ids.has(job.id) { continue }
-    if edit job.pin is some(pin) { pin.is_sheltered = is_sheltered }
-    if edit job.begun is some(begun) { begun.is_sheltered = is_sheltered }
-  }
-}
-
-// A temporary cover is only on record while its work waits for the real one. So whenever work comes
-// to stand open, the family has to say afresh that it's protected.
-pub fn has_no_idle_shelter(house: House) -> Bool {
-  house.jobs.filter(job => job.is_sheltered()).all(job => {
-    job.covered_by is some(cover) and house.jobs.all(it => it.id != cover or it.pin is none)
-  })
-}
-
-pub fn drop_idle_shelters(edit house: House) {
-  claim has_no_idle_shelter(house)
-
-  // This follows every change, so it mustn't touch anything else, or put a cover on.
-  claim house == House { ..old house, jobs: house.jobs } and house.jobs.size == old house.jobs.size
-  claim every index, job in old house.jobs {
-    house.jobs[index] == job
-      or house.jobs[index] == Job {
-        ..job,
-        pin: job.pin.map(pin => Pin { cost: pin.cost }),
-        begun: job.begun.map(_ => Begun {}),
-      }
-  }
-
-  house.jobs = house.jobs.map(job => {
-    is_waiting = job.covered_by is some(cover) and not house.is_done(cover)
-    Job {
-      ..job,
-      pin: job.pin.map(pin => Pin { ..pin, is_sheltered: pin.is_sheltered and is_waiting }),
-      begun: job.begun.map(it => Begun { is_sheltered: it.is_sheltered and is_waiting }),
-    }
-  })
-}
-
 // Where the building stands on a date.
 pub data Progress {
   date: Date,

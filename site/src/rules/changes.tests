@@ -1,5 +1,6 @@
 import ../testing/samples { bags, cottage, date, job, stone, stones }
 import ./house { Use }
+import ./open_work
 
 test "a house whose parts don't fit is refused" {
   verify(cottage())
@@ -78,7 +79,7 @@ test "a job stays begun through an edit, unlike its copy, and loses its tarpauli
   walls = Job { ..house.jobs[1], room: RoomId(1) }
   progress = Progress { ..last_recorded(house), done: [JobId(1)], begun: [walls.id] }
   record_progress(edit house, progress, last_recorded(cottage()))
-  set_sheltered(edit house, [walls.id], true)
+  open_work.set_sheltered(edit house, [walls.id], true)
   put_job(edit house, walls, cottage().jobs[1])
   record_progress(edit house, progress, progress)
   expect house.jobs[1].begun == Begun { is_sheltered: true }

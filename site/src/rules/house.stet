@@ -90,15 +90,12 @@ pub table Part | label: Str {
   other        | "Something else"
 }
 
-// The record of a finished job. Its cost no longer follows the prices.
-pub data Pin {
-  cost: Int,
-  // The family has protected the work for now, as with a tarpaulin.
-  is_sheltered: Bool = false,
-}
+// The record of a finished job. Its cost no longer follows the prices. What `is_sheltered` means,
+// here and in Begun, is in open_work.stet.
+pub data Pin { cost: Int, is_sheltered: Bool = false }
 
 // The record of a job that's begun but not finished. The page can't know how much of it is done, so
-// it's still planned whole. A temporary cover comes off when the builders go back to it.
+// it's still planned whole.
 pub data Begun { is_sheltered: Bool = false }
 
 pub data Job {
@@ -125,18 +122,6 @@ pub fn Job.is_done(self) -> Bool { @pin is not none }
 
 // Whether any of it stands on the site as the plan begins.
 pub fn Job.is_standing(self) -> Bool { @pin is not none or @begun is not none }
-
-// Whether what stands of it has a temporary cover.
-pub fn Job.is_sheltered(self) -> Bool {
-  if @pin is some(pin) { pin.is_sheltered } else { @begun?.is_sheltered == true }
-}
-
-pub fn Job.stands_bare(self) -> Bool { @is_standing() and not @is_sheltered() }
-
-// The job that has to be done before this one, once it's built, can sit in the rain.
-pub fn Job.cover(self) -> JobId? {
-  if @pin is some(pin) and pin.is_sheltered { none } else { @covered_by }
-}
 
 pub table Repeat | label: Str           | months: Int? {
   once           | "Once"               | none
@@ -257,11 +242,6 @@ pub fn House.cost(self, job: Job) -> Int {
   claim result == job.labour + materials_cost(self, job.uses)
 
   job.labour + @supplies(job.uses).sum(supply => supply.cost())
-}
-
-// The finished and begun jobs that stand open to the weather as the plan begins.
-pub fn House.standing_open(self) -> List<Job> {
-  @jobs.filter(job => job.stands_bare() and job.cover() is some(cover) and not @is_done(cover))
 }
 
 // The page can't know what a room really takes, so it only counts one that the move would wait for

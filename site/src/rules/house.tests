@@ -5,18 +5,6 @@ test "a job costs its labour and its materials" {
   expect house.jobs.map(job => house.cost(job)) == [30_000, 60_000, 40_000, 10_000]
 }
 
-test "finished walls stand open until they're roofed or sheltered" {
-  var house = cottage()
-  expect house.standing_open().is_empty()
-  house.jobs[1].pin = Pin { cost: 1 }
-  expect house.standing_open().map(job => job.name) == ["Walls"]
-  house.jobs[1].pin = Pin { cost: 1, is_sheltered: true }
-  expect house.standing_open().is_empty()
-  house.jobs[1].pin = Pin { cost: 1 }
-  house.jobs[2].pin = Pin { cost: 1 }
-  expect house.standing_open().is_empty()
-}
-
 test "rooms can be lived in only if they meet every need" {
   var house = cottage()
   house.needs = Needs { beds: 3, kitchen: true, toilet: true }

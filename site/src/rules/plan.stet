@@ -4,6 +4,7 @@ import ./calendar { Day, is_rainy }
 import ./funds
 import ./money_due { received_by }
 import ./house { JobId, Lot, holds_up, meets_needs }
+import ./open_work
 import ./schedule { Schedule, is_built, is_exposed, is_finished, is_pause, spent_by }
 import ./shopping
 import ./stage {
@@ -314,7 +315,7 @@ fn is_weatherproof(schedule: Schedule) -> Bool {
 fn covers_new_work(schedule: Schedule) -> Bool {
   schedule.stages.all(stage => {
     stage.steps.all(
-      step => step.job.cover().map(id => schedule.has_finished(id, stage.to)) else true
+      step => step.job.covered_by.map(id => schedule.has_finished(id, stage.to)) else true
     )
   })
 }
@@ -322,12 +323,12 @@ fn covers_new_work(schedule: Schedule) -> Bool {
 // Work that already stands open has to be covered by the first stage, with no rain before that.
 fn covers_standing_work(schedule: Schedule) -> Bool {
   house = schedule.house
-  open = house.standing_open()
-  if open.is_empty() { return true }
+  covers = open_work.covers_needed(house)
+  if covers.is_empty() { return true }
   proof calendar.rains_come_again(house.rains, house.start)
   first = schedule.stages.first() else return house.rains.months.is_empty()
   house.rains.first_between(house.first_day(), first.from) is none
-    and open.all(job => job.cover().map(id => schedule.has_finished(id, first.to)) else true)
+    and covers.all(id => schedule.has_finished(id, first.to))
 }
 
 fn is_fresh(schedule: Schedule) -> Bool {

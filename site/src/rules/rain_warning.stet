@@ -3,6 +3,7 @@
 import time
 import ./calendar { Day, is_rainy }
 import ./house { Job }
+import ./open_work { is_sheltered, standing_open, stands_bare }
 import ./plan { Plan, is_only_step }
 import ./schedule { Schedule, is_begun, is_finished }
 import ./stage { Stage, Step }
@@ -24,13 +25,13 @@ pub spec fn gets_wet_in(schedule: Schedule, job: Job, stage: Stage) -> Bool {
 // Rain falls in this span on finished or half-built work that has only a temporary cover.
 pub spec fn relies_on_shelter(schedule: Schedule, job: Job, from: Day, to: Day) -> Bool {
   cover = job.covered_by else return false
-  is_sheltered = if job.pin is some(pin) {
+  has_shelter = if job.pin is some(pin) {
     pin.is_sheltered
   } else {
     job.begun?.is_sheltered == true
   }
 
-  is_sheltered and any day in from..to {
+  has_shelter and any day in from..to {
     is_rainy(schedule.house.rains, day) and not is_finished(schedule, cover, day)
   }
 }
@@ -42,7 +43,7 @@ pub fn sheltered_between(schedule: Schedule, from: Day, to: Day) -> List<Job> {
 
   first_rain = schedule.house.rains.first_between(from, to) else return []
   schedule.house.jobs.filter(job => {
-    job.is_sheltered()
+    is_sheltered(job)
       and job.covered_by is some(cover)
       and not schedule.has_finished(cover, first_rain)
   })
@@ -58,9 +59,9 @@ pub fn rained_on(plan: Plan, stage: Stage) -> List<Job> {
     plan.schedule.house.jobs.has(job) and gets_wet_in(plan.schedule, job, stage)
   }
 
-  already_open = plan.schedule.house.standing_open()
+  already_open = standing_open(plan.schedule.house)
     .map(job => Step { job, from: stage.from, sources: Sources {} })
-  steps = already_open + stage.steps.filter(step => not step.job.stands_bare())
+  steps = already_open + stage.steps.filter(step => not stands_bare(step.job))
   prove every job in plan.schedule.house.jobs {
     if gets_wet_in(plan.schedule, job, stage) {
       any step in steps { step.job == job }
@@ -83,11 +84,7 @@ pub fn rained_on(plan: Plan, stage: Stage) -> List<Job> {
 
 fn is_rained_on(plan: Plan, stage: Stage, step: Step) -> Bool {
   proved require plan.schedule.stages.has(stage) and plan.schedule.house.jobs.has(step.job)
-  proved require if step.job.stands_bare() {
-    step.from == stage.from
-  } else {
-    stage.steps.has(step)
-  }
+  proved require if stands_bare(step.job) { step.from == stage.from } else { stage.steps.has(step) }
 
   claim result == gets_wet_in(plan.schedule, step.job, stage)
 
@@ -97,7 +94,7 @@ fn is_rained_on(plan: Plan, stage: Stage, step: Step) -> Bool {
     if stage.steps.has(step) { has_only_these_dates(plan, stage, step, day + 1) }
   }
 
-  id = step.job.cover() else return false
+  id = step.job.covered_by else return false
 
   // A stage leaves nothing open, so a job whose cover isn't in it was covered before.
   cover = stage.steps.first_where(other => other.job.id == id) else return false
@@ -113,7 +110,7 @@ fn is_rained_on(plan: Plan, stage: Stage, step: Step) -> Bool {
 // A plan does no job twice, so one step says when its job is begun and finished.
 proof fn has_only_these_dates(plan: Plan, stage: Stage, step: Step, day: Day) {
   require plan.schedule.stages.has(stage) and stage.steps.has(step)
-  claim is_begun(plan.schedule, step.job, day) == (step.job.stands_bare() or step.from < day)
+  claim is_begun(plan.schedule, step.job, day) == (stands_bare(step.job) or step.from < day)
   claim is_finished(plan.schedule, step.job.id, day) == (step.from + step.job.days <= day)
 
   prove every other in plan.schedule.stages {
@@ -129,7 +126,7 @@ proof fn has_only_these_dates(plan: Plan, stage: Stage, step: Step, day: Day) {
 proof fn is_open_or_in_stage(plan: Plan, stage: Stage, job: Job) {
   require plan.schedule.stages.has(stage) and plan.schedule.house.jobs.has(job)
   require gets_wet_in(plan.schedule, job, stage)
-  claim job.stands_bare() or any step in stage.steps { step.job == job }
+  claim stands_bare(job) or any step in stage.steps { step.job == job }
 }
 
 // Whenever rain falls on open work, it's during some stage, whose warning then names that work.

@@ -5,6 +5,7 @@ import ../rules/house {
   Begun, House, Income, Job, JobId, Lot, LotId, Material, MaterialId, Needs, Pin, Repeat, Room,
   RoomId, Use,
 }
+import ../rules/open_work
 import ./samples { cottage, date, income, job }
 
 pub type Few = Int where 0 <= it <= 3
@@ -172,7 +173,7 @@ pub fn with_pins(take house: House, pinned: Int, is_sheltered: Bool) -> House {
     if Int(it.id) < pinned { it.pin = Pin { cost: 0, is_sheltered } }
   }
 
-  changes.drop_idle_shelters(edit house)
+  open_work.drop_idle_shelters(edit house)
   house
 }
 
@@ -185,7 +186,7 @@ pub fn with_begun(take house: House, picks: [Pick], is_sheltered: Bool) -> House
     }
   }
 
-  changes.drop_idle_shelters(edit house)
+  open_work.drop_idle_shelters(edit house)
   house
 }
 

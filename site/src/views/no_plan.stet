@@ -7,6 +7,7 @@ import ../planner/covers { Danger, Shortfall }
 import ../rules/calendar { Day }
 import ../rules/changes
 import ../rules/house { House, Job }
+import ../rules/open_work
 import ../state
 import ../wording { shillings }
 
@@ -52,8 +53,8 @@ view StartStep(tab: Tab, is_done: Bool, text: Str) {
 }
 
 pub view DangerNotice(house: House, danger: Danger) {
-  open = house.standing_open()
-  ring = obstacles.ring_in_the_way(house, open.filter_map(job => job.cover()))
+  open = open_work.standing_open(house)
+  ring = obstacles.ring_in_the_way(house, open_work.covers_needed(house))
 
   <section class="notice panel urgent" role="alert">
     <Icon name={icons.cloud_rain_wind}/>
@@ -63,7 +64,7 @@ pub view DangerNotice(house: House, danger: Danger) {
     </h1>
     <ul>
       for job in open {
-        if job.cover() is some(id) and house.job(id) is some(cover) {
+        if job.covered_by is some(id) and house.job(id) is some(cover) {
           <li>"“{job.name}” needs “{cover.name}”."</li>
         }
       }
@@ -101,7 +102,9 @@ pub view DangerNotice(house: House, danger: Danger) {
         <button class="primary" on.click={navigation.show(:money)}>"Go to Money"</button>
       }
       <button
-        on.click={state.change(it => changes.set_sheltered(edit it, open.map(job => job.id), true))}
+        on.click={state.change(
+          it => open_work.set_sheltered(edit it, open.map(job => job.id), true)
+        )}
       >
         "We've put a temporary cover on it"
       </button>

@@ -3,6 +3,7 @@ import icons { Icon }
 import time
 import ../rules/changes
 import ../rules/house { House, Job, JobId }
+import ../rules/open_work
 import ../state
 import ../wording
 import ./forms { AddButton, FormDialog, Intro }
@@ -78,8 +79,8 @@ view Mark(job: Job) {
         <input
           type="checkbox"
           aria-label="{job.name} has a temporary cover"
-          checked={job.is_sheltered()}
-          on.change={state.change(it => changes.set_sheltered(edit it, [job.id], checked))}
+          checked={open_work.is_sheltered(job)}
+          on.change={state.change(it => open_work.set_sheltered(edit it, [job.id], checked))}
         />
         "Has a temporary cover"
       </label>

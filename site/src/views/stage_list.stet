@@ -3,6 +3,7 @@ import icons { Icon }
 import ../navigation
 import ../report { Pause, StageReport }
 import ../rules/house { House, Job }
+import ../rules/open_work
 import ../wording { shillings }
 import ./materials_dialog { MaterialsDialog }
 
@@ -56,7 +57,7 @@ view StandingWork(house: House) {
 }
 
 fn names_of(jobs: [Job]) -> Text {
-  wording.list(jobs.map(job => if job.is_sheltered() {
+  wording.list(jobs.map(job => if open_work.is_sheltered(job) {
     "{job.name} (under a temporary cover)"
   } else {
     job.name
@@ -120,7 +121,7 @@ view StageCard(house: House, summary: StageReport) {
         <li>
           <span class="name">
             {step.job.name}
-            if step.job.cover() is some(id) and house.job(id) is some(cover) {
+            if step.job.covered_by is some(id) and house.job(id) is some(cover) {
               <Icon
                 name={icons.umbrella}
                 role="img"
