@@ -180,12 +180,5 @@ fn turn_of(job: Job, groups: [Set<JobId>]) -> Int {
 
 // The rainy days that fall on open work in a first stage, counted once for each job that's open.
 fn wet_days(house: House, stage: Stage) -> Int {
-  opened = open_work.standing_open(house).map(job => (job.covered_by, stage.from))
-    + stage.steps
-      .filter(it => not open_work.stands_bare(it.job))
-      .map(it => (it.job.covered_by, it.from))
-  opened.sum(((cover, from)) => {
-    step = stage.steps.first_where(it => it.job.id == cover) else return 0
-    house.rains.days_between(from, step.to())
-  })
+  open_work.openings(house, stage).sum(it => it.wet_days(house, stage))
 }

@@ -5,7 +5,9 @@
 // real cover is built, however late. A begun job is planned whole, so its shelter comes off when
 // the builders go back to it, and its stage has to go on to the real cover like that of any new
 // work.
+import ./calendar { Day }
 import ./house { Begun, House, Job, JobId, Pin }
+import ./stage { Stage }
 
 // A shelter is saved in the job's Pin or Begun, so that it goes when that record does. Read it and
 // change it through these two functions.
@@ -36,6 +38,24 @@ pub fn standing_open(house: House) -> List<Job> {
 // The real covers of those jobs.
 pub fn covers_needed(house: House) -> List<JobId> {
   standing_open(house).filter_map(job => job.covered_by)
+}
+
+// A job that may be open during a stage, and the day of that stage from which it would be.
+pub data Opening { job: Job, from: Day }
+
+// What already stands open is open from a stage's first day, and other work from its own.
+pub fn openings(house: House, stage: Stage) -> List<Opening> {
+  standing_open(house).map(job => Opening { job, from: stage.from })
+    + stage.steps
+      .filter(it => not stands_bare(it.job))
+      .map(it => Opening { job: it.job, from: it.from })
+}
+
+// The rainy days that fall on it before its cover is finished. A stage leaves nothing open, so a
+// job whose cover isn't in the stage was covered before.
+pub fn Opening.wet_days(self, house: House, stage: Stage) -> Int {
+  cover = stage.steps.first_where(it => it.job.id == @job.covered_by) else return 0
+  house.rains.days_between(@from, cover.to())
 }
 
 // Says whether these jobs have been protected for now.

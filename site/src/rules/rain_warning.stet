@@ -3,11 +3,10 @@
 import time
 import ./calendar { Day, is_rainy }
 import ./house { Job }
-import ./open_work { is_sheltered, standing_open, stands_bare }
+import ./open_work { Opening, is_sheltered, stands_bare }
 import ./plan { Plan, is_only_step }
 import ./schedule { Schedule, is_begun, is_finished }
 import ./stage { Stage, Step }
-import ./stock { Sources }
 
 // Rain falls on vulnerable work that has been begun, even that morning, and isn't yet covered.
 pub spec fn gets_wet(schedule: Schedule, job: Job, day: Day) -> Bool {
@@ -59,52 +58,49 @@ pub fn rained_on(plan: Plan, stage: Stage) -> List<Job> {
     plan.schedule.house.jobs.has(job) and gets_wet_in(plan.schedule, job, stage)
   }
 
-  already_open = standing_open(plan.schedule.house)
-    .map(job => Step { job, from: stage.from, sources: Sources {} })
-  steps = already_open + stage.steps.filter(step => not stands_bare(step.job))
+  openings = open_work.openings(plan.schedule.house, stage)
   prove every job in plan.schedule.house.jobs {
     if gets_wet_in(plan.schedule, job, stage) {
-      any step in steps { step.job == job }
+      any opening in openings { opening.job == job }
     }
   } by {
     is_open_or_in_stage(plan, stage, job)
   }
 
   var found = List<Job>()
-  for index, step in steps {
-    invariant every it in steps[..index] {
+  for index, opening in openings {
+    invariant every it in openings[..index] {
       if gets_wet_in(plan.schedule, it.job, stage) { found.has(it.job) }
     }
 
-    if is_rained_on(plan, stage, step) { found.push(step.job) }
+    if is_rained_on(plan, stage, opening) { found.push(opening.job) }
   }
 
   found
 }
 
-fn is_rained_on(plan: Plan, stage: Stage, step: Step) -> Bool {
-  proved require plan.schedule.stages.has(stage) and plan.schedule.house.jobs.has(step.job)
-  proved require if stands_bare(step.job) { step.from == stage.from } else { stage.steps.has(step) }
-
-  claim result == gets_wet_in(plan.schedule, step.job, stage)
-
-  prove every day in stage.from..stage.to {
-    is_begun(plan.schedule, step.job, day + 1) == (step.from <= day)
-  } by {
-    if stage.steps.has(step) { has_only_these_dates(plan, stage, step, day + 1) }
+fn is_rained_on(plan: Plan, stage: Stage, opening: Opening) -> Bool {
+  proved require plan.schedule.stages.has(stage) and plan.schedule.house.jobs.has(opening.job)
+  proved require if stands_bare(opening.job) {
+    opening.from == stage.from
+  } else {
+    any step in stage.steps { step.job == opening.job and step.from == opening.from }
   }
 
-  id = step.job.covered_by else return false
+  claim result == gets_wet_in(plan.schedule, opening.job, stage)
 
-  // A stage leaves nothing open, so a job whose cover isn't in it was covered before.
-  cover = stage.steps.first_where(other => other.job.id == id) else return false
-  prove every day in stage.from..stage.to {
-    is_finished(plan.schedule, id, day) == (cover.from + cover.job.days <= day)
+  // The job's own step says when it's begun, and its cover's step says when that's finished.
+  prove every step in stage.steps {
+    every day in stage.from..stage.to {
+      is_begun(plan.schedule, step.job, day + 1) == (stands_bare(step.job) or step.from <= day)
+        and is_finished(plan.schedule, step.job.id, day) == (step.from + step.job.days <= day)
+    }
   } by {
-    has_only_these_dates(plan, stage, cover, day)
+    has_only_these_dates(plan, stage, step, day + 1)
+    has_only_these_dates(plan, stage, step, day)
   }
 
-  plan.schedule.house.rains.days_between(step.from, cover.to()) > 0
+  opening.wet_days(plan.schedule.house, stage) > 0
 }
 
 // A plan does no job twice, so one step says when its job is begun and finished.
