@@ -1,11 +1,11 @@
 // Says why a plan has no moving day, or no date for a job.
-import ./planner/dependencies { could_be_supplied, relies_on_site }
+import ./planner/dependencies
 import ./planner/first_rooms
 import ./planner/planner
 import ./rules/funds
 import ./rules/house { House, Job, JobId, Material, Room, Shillings }
 import ./rules/open_work
-import ./rules/stage { spoils_too_soon }
+import ./rules/shelf_life { keeps_if_done_first, wont_keep_if_all_bought }
 import ./rules/stock
 import ./wording { shillings }
 
@@ -30,7 +30,10 @@ pub fn move_obstacle(house: House) -> MoveObstacle {
 
   // A job that relies on the site may come too late for its lot, however much money there is.
   hopeful = money_obstacle(house, [])
-  doubtful = house.jobs.filter(job => relies_on_site(house, job) and could_be_supplied(house, job))
+  doubtful = house.jobs.filter(job => {
+    wont_keep_if_all_bought(house, job) is not none and keeps_if_done_first(house, job)
+  })
+
   if doubtful.is_empty() or (hopeful is :short_by(amount) and has_move_with(house, amount)) {
     return hopeful
   }
@@ -114,23 +117,26 @@ pub fn spoils_in_delivery(material: Material, job: Job) -> Text {
 // This is for one of the jobs that the plan leaves out.
 pub fn why_left_out(house: House, job: Job, left_out: [Job]) -> Text {
   if ring_in_the_way(house, [job.id]) is some(ring) { return "It can't go ahead while {ring}" }
-  if house.supplies(job.uses).first_where(it => not it.material.keeps_for(job.days))
-      is some(supply) {
-    return "{supply.material.name} won't keep for its {job.days} days. Split it into shorter jobs."
-  }
-
-  if spoils_too_soon(house, job, job.uses) is some(material) {
-    return spoils_in_delivery(material, job)
-      + if could_be_supplied(house, job) {
+  match wont_keep_if_all_bought(house, job) {
+    some(:for_the_job(material)) =>
+      "{material.name} won't keep for its {job.days} days. Split it into shorter jobs."
+    some(:with_delivery(material)) => spoils_in_delivery(material, job)
+      + if keeps_if_done_first(house, job) {
         " So it has to come from the site, and that or the money runs out before its turn."
       } else {
         " Split it into shorter jobs, or find a quicker supplier."
       }
+    none => why_kept_waiting(house, job, left_out)
   }
+}
 
+// This is for a job whose own materials would keep.
+fn why_kept_waiting(house: House, job: Job, left_out: [Job]) -> Text {
   needed = dependencies.commitments(house, [job.id])
-  if left_out.first_where(it => needed.has(it.id) and relies_on_site(house, it)) is some(other) {
-    return "It can't go ahead without “{other.name}”."
+  for other in left_out {
+    if needed.has(other.id) and wont_keep_if_all_bought(house, other) is not none {
+      return "It can't go ahead without “{other.name}”."
+    }
   }
 
   "The money runs out before its turn."

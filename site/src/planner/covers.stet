@@ -4,6 +4,7 @@ import ../rules/calendar { Day }
 import ../rules/funds
 import ../rules/house { House, Job, JobId, Lot, Material }
 import ../rules/open_work
+import ../rules/shelf_life
 import ../rules/shopping
 import ../rules/stage { Stage, too_slow_for }
 import ../rules/stock { Pile }
@@ -56,7 +57,7 @@ pub fn ways_to_cover(draft: Draft) -> List<Stage> {
   }
 
   if ways.is_empty() and dangers.min_by(it => it.gravity()) is some(danger) { fail danger }
-  ways.sorted_by(it => (not can_supply(house, it), wet_days(house, it), it.from))
+  ways.sorted_by(it => (not has_its_materials(house, it), wet_days(house, it), it.from))
 }
 
 // Of the dangers of several sequences, the family is told of the least sum that would do, or else
@@ -76,7 +77,9 @@ fn cover_start(draft: Draft, burst: Burst) -> Day? {
   today = house.first_day()
   start = draft.site.paid_start(burst, day => day)
   rains_on = house.rains.first_between(today, today + calendar.days_in_year) else return start
-  if start is some(day) and day <= rains_on and can_supply(house, draft.stage_for(burst, day)) {
+  if start is some(day)
+      and day <= rains_on
+      and has_its_materials(house, draft.stage_for(burst, day)) {
     return day
   }
 
@@ -89,19 +92,18 @@ fn cover_start(draft: Draft, burst: Burst) -> Day? {
   last.from
 }
 
-fn can_supply(house: House, stage: Stage) -> Bool {
-  stage.steps.all(step => {
-    step.gets_fresh_loads(house)
-      and too_slow_for(house, step) is none
-      and step.lot_awaited_on(step.from) is none
-  })
+// Whether every job's materials would be there as it begins, and keep until it ends.
+fn has_its_materials(house: House, stage: Stage) -> Bool {
+  stage.steps.all(
+    step => step.is_delivered_in_time(house) and shelf_life.keeps_as_planned(house, step)
+  )
 }
 
 // The latest that a cover could begin, if there were money for it.
 fn last_chance(draft: Draft, burst: Burst, rains_on: Day) -> Stage {
   for from in reverse draft.house.first_day()..=rains_on {
     stage = draft.stage_for(burst, from)
-    if can_supply(draft.house, stage) { return stage }
+    if has_its_materials(draft.house, stage) { return stage }
   }
 
   for step in draft.stage_for(burst, rains_on).steps {

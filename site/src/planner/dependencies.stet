@@ -1,8 +1,6 @@
 // Which jobs need which, and so where a stage is able to end.
-import ../rules/calendar { Day }
 import ../rules/house { House, Job, JobId }
-import ../rules/stage { can_stay_fresh, spoils_too_soon }
-import ../rules/stock { Pile }
+import ../rules/shelf_life
 
 // These jobs and all that they commit the family to: what comes before them, what has to cover
 // them, and so on from those. Finished jobs are left out.
@@ -41,27 +39,11 @@ pub data Bundle { jobs: List<Job>, commitments: Set<JobId> }
 
 pub fn Bundle.is_in(self, ids: Set<JobId>) -> Bool { ids.has(@jobs[0].id) }
 
-// Whether no load of some material could last for this job, so that it has to come from the site.
-pub fn relies_on_site(house: House, job: Job) -> Bool {
-  spoils_too_soon(house, job, job.uses) is not none
-}
-
-// Whether a job's materials would last for it, if it came first and had its pick of the lots.
-pub fn could_be_supplied(house: House, job: Job) -> Bool {
-  not relies_on_site(house, job)
-    or is_supplied_from(house, stock.piles_of(house), job, house.first_day())
-}
-
-pub fn is_supplied_from(house: House, take piles: List<Pile>, job: Job, from: Day) -> Bool {
-  bought = stock.draw(edit piles, job.uses, from + job.days - 1).bought
-  can_stay_fresh(house, job) and spoils_too_soon(house, job, bought) is none
-}
-
 // Splits the unfinished work into the smallest bundles. A job that's ruled out or can never be done
 // safely is left out, and so is every job that commits the family to one.
 pub fn bundles(house: House, ruled_out: [JobId] = []) -> List<Bundle> {
   jobs = in_building_order(house)
-    .filter(job => not ruled_out.has(job.id) and could_be_supplied(house, job))
+    .filter(job => not ruled_out.has(job.id) and shelf_life.keeps_if_done_first(house, job))
   possible = Set.of(jobs.map(job => job.id))
   var found = List<Bundle>()
   for job in jobs {

@@ -2,6 +2,7 @@
 // two ways in which that can go wrong: a later move, and a job that comes too late for its lot.
 import ../rules/calendar { Day }
 import ../rules/house { JobId }
+import ../rules/shelf_life
 import ../rules/stage { Stage }
 import ../rules/stock
 import ./covers
@@ -54,7 +55,7 @@ fn add_no_later(edit draft: Draft, bookings: [(Burst, Day)]) {
 pub fn too_late_for_their_lots(draft: Draft) -> List<JobId> {
   house = draft.house
   steps = draft.stages.flat_map(stage => stage.steps)
-  at = steps.find_where(step => not step.gets_fresh_loads(house)) else return []
+  at = steps.find_where(step => not shelf_life.keeps_as_planned(house, step)) else return []
   first = steps[at].job.id
   var piles = stock.piles_of(house), from = house.first_day()
   for step in steps[..at] {
@@ -65,6 +66,6 @@ pub fn too_late_for_their_lots(draft: Draft) -> List<JobId> {
 
   [first]
     + steps[at + 1..]
-      .filter(step => not dependencies.is_supplied_from(house, copy piles, step.job, from))
+      .filter(step => not shelf_life.keeps_if_done_from(house, step.job, from, copy piles))
       .map(step => step.job.id)
 }

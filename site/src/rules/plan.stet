@@ -6,11 +6,9 @@ import ./money_due { received_by }
 import ./house { JobId, Lot, holds_up, meets_needs }
 import ./open_work
 import ./schedule { Schedule, is_built, is_exposed, is_finished, is_pause, spent_by }
+import ./shelf_life { fits_shelf_lives, keeps_as_planned, outlasts_delivery }
 import ./shopping
-import ./stage {
-  Stage, Step, can_stay_fresh, fits_shelf_lives, gets_what_it_lists, has_time_for_delivery,
-  outlasts_delivery, taken_from, too_slow_for,
-}
+import ./stage { Stage, Step, gets_what_it_lists, has_time_for_delivery, taken_from }
 import ./stock { Sources, amount_in, amount_taken, share_of }
 
 pub type Plan { pub readonly schedule: Schedule }
@@ -285,11 +283,9 @@ fn has_stray_date(schedule: Schedule) -> Bool {
 }
 
 fn is_delivered(schedule: Schedule) -> Bool {
-  schedule.stages.all(stage => {
-    stage.steps.all(step => {
-      too_slow_for(schedule.house, step) is none and step.lot_awaited_on(step.from) is none
-    })
-  })
+  claim result == (waits_for_deliveries(schedule) and waits_for_lots(schedule))
+
+  schedule.stages.all(stage => stage.steps.all(step => step.is_delivered_in_time(schedule.house)))
 }
 
 fn is_in_order(schedule: Schedule) -> Bool {
@@ -332,10 +328,7 @@ fn covers_standing_work(schedule: Schedule) -> Bool {
 }
 
 fn is_fresh(schedule: Schedule) -> Bool {
-  house = schedule.house
-  schedule.stages.all(stage => {
-    stage.steps.all(step => can_stay_fresh(house, step.job) and step.gets_fresh_loads(house))
-  })
+  schedule.stages.all(stage => stage.steps.all(step => keeps_as_planned(schedule.house, step)))
 }
 
 fn is_supplied(schedule: Schedule) -> Bool {

@@ -2,7 +2,8 @@
 import ./calendar { Day }
 import ./funds { Payment, sum_by }
 import ./house { House, JobId, Material, Supply, materials_cost, quantity_used }
-import ./stage { Stage, Step, outlasts_delivery, price_of }
+import ./shelf_life { outlasts_delivery }
+import ./stage { Stage, Step, price_of }
 
 // One material for one job.
 pub data Purchase { day: Day, supply: Supply, step: Step }

@@ -1,5 +1,4 @@
 import ../testing/samples { cement, cottage, day, stone, stones, with_delivery }
-import ./stage { can_stay_fresh }
 import ./stock
 
 // The walls take 25 days and the roof 10 more, so the roof's cement would be 35 days old.
@@ -21,14 +20,6 @@ test "cement that would spoil waits for its job, and stone doesn't" {
 
 test "cement that just lasts comes in one load" {
   expect list_with(35) == ["2027-06-01 Cement 13", "2027-06-01 Stone 620"]
-}
-
-test "a job can't outlast its own cement" {
-  var house = cottage()
-  house.jobs[0].days = 30
-  expect can_stay_fresh(house, house.jobs[0])
-  house.jobs[0].days = 31
-  expect not can_stay_fresh(house, house.jobs[0])
 }
 
 test "a second load serves the jobs after it too" {

@@ -1,7 +1,7 @@
 // A stage is one burst of work: jobs done one after another, with no idle day between them.
 import time
 import ./calendar { Day }
-import ./house { House, Job, Lot, Material, MaterialId, Use, materials_cost }
+import ./house { House, Job, Lot, Material, MaterialId, materials_cost }
 import ./stock { Pile, Portion, Sources }
 
 pub data Step { job: Job, from: Day, sources: Sources }
@@ -82,45 +82,6 @@ pub spec fn gets_what_it_lists(step: Step) -> Bool {
   }
 }
 
-// Whether each of a job's materials, bought on its first day, is still good on its last.
-pub fn can_stay_fresh(house: House, job: Job) -> Bool {
-  claim result == fits_shelf_lives(house, job)
-
-  house.supplies(job.uses).all(supply => supply.material.keeps_for(job.days))
-}
-
-// The same, as the claims put it.
-pub spec fn fits_shelf_lives(house: House, job: Job) -> Bool {
-  every use in job.uses {
-    if house.materials.first_where(it => it.id == use.material)?.shelf_life is some(limit) {
-      job.days <= limit
-    }
-  }
-}
-
-// The first of what's bought for a job that would spoil before its last day, even if it's ordered
-// just in time.
-pub fn spoils_too_soon(house: House, job: Job, bought: [Use]) -> Material? {
-  house.supplies(bought)
-    .first_where(it => not it.material.keeps_for(it.material.delivery_days + job.days))?.material
-}
-
-pub fn Step.gets_fresh_loads(self, house: House) -> Bool {
-  claim result == outlasts_delivery(house, self)
-
-  spoils_too_soon(house, @job, @sources.bought) is none
-}
-
-// The same, as the claims put it.
-pub spec fn outlasts_delivery(house: House, step: Step) -> Bool {
-  every use in step.sources.bought {
-    if house.materials.first_where(it => it.id == use.material) is some(material)
-        and material.shelf_life is some(limit) {
-      material.delivery_days + step.job.days <= limit
-    }
-  }
-}
-
 // The first material that can't be there as the job begins, even if it's bought on the plan's first
 // day.
 pub fn too_slow_for(house: House, step: Step) -> Material? {
@@ -137,4 +98,9 @@ pub spec fn has_time_for_delivery(house: House, step: Step) -> Bool {
       time.epoch_day(house.start) + material.delivery_days <= step.from
     }
   }
+}
+
+// Whether all that's bought or taken for it can be there as it begins.
+pub fn Step.is_delivered_in_time(self, house: House) -> Bool {
+  too_slow_for(house, self) is none and @lot_awaited_on(@from) is none
 }

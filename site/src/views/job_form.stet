@@ -8,7 +8,7 @@ import ../rules/house {
   Days, Job, JobId, MaterialId, Part, Quantity, RoomId, Shillings, Use, days_wanted,
   quantity_wanted, shillings_wanted,
 }
-import ../rules/stage { spoils_too_soon }
+import ../rules/shelf_life
 import ../state
 import ../wording { shillings }
 import ./forms { FormDialog, MaterialOptions, NameField, Wanted }
@@ -218,15 +218,14 @@ view Summary(job: Job, pinned_cost: Int?) {
   if pinned_cost is some(cost) {
     <p class="job-total">"It's pinned as finished, at " <strong>{shillings(cost)}</strong></p>
   } else {
-    if state.house.supplies(job.uses).first_where(it => not it.material.keeps_for(job.days))
-        is some(supply) {
-      <p class="alert warning">
-        "{supply.material.name} won't keep for {job.days} days. Split this into shorter jobs, or it can't be planned."
+    match shelf_life.wont_keep_if_all_bought(state.house, job) {
+      some(:for_the_job(material)) => <p class="alert warning">
+        "{material.name} won't keep for {job.days} days. Split this into shorter jobs, or it can't be planned."
       </p>
-    } else if spoils_too_soon(state.house, job, job.uses) is some(material) {
-      <p class="alert warning">
+      some(:with_delivery(material)) => <p class="alert warning">
         "{obstacles.spoils_in_delivery(material, job)} This can only be planned if it takes all of that from the site."
       </p>
+      none => {}
     }
     <p class="job-total">
       "With its materials, it costs " <strong>{shillings(state.house.cost(job))}</strong>
