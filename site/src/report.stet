@@ -1,34 +1,18 @@
 // The figures that the page shows about a plan.
-import time
+import ./pauses {
+  Pause, blames_money_rightly, blames_only_a_real_load, names_its_shelters, pauses_before_stages,
+}
 import ./planner/first_rooms
 import ./rules/calendar { Day }
-import ./rules/funds { Payment }
-import ./rules/house { House, Job, Room }
+import ./rules/funds
+import ./rules/house { House, Job, JobId, Room }
 import ./rules/money_due { received_by }
 import ./rules/plan { Plan }
-import ./rules/rain_warning { gets_wet_in, rained_on, relies_on_shelter, sheltered_between }
+import ./rules/rain_warning { gets_wet_in, rained_on }
 import ./rules/schedule { Schedule, spent_by }
 import ./rules/shopping { is_first_day_ahead }
 import ./rules/stage { Stage, price_of }
 import ./rules/stock
-
-// Why a stage doesn't begin as soon as the builders are free.
-pub table Reason  | label: Str {
-  saving          | "to save up"
-  weather         | "for drier weather"
-  both            | "to save up, and then for drier weather"
-  delivery        | "for a delivery"
-  saving_to_order | "to save up, and then for a delivery"
-  later_order     | "to leave the money for a later stage's order"
-}
-
-pub data Pause {
-  days: Int,
-  rainy_days: Int,
-  reason: Reason,
-  // The work that only a temporary cover keeps out of this pause's rain.
-  sheltered: List<Job>,
-}
 
 pub data StageReport {
   key number: Int,
@@ -59,37 +43,18 @@ pub fn stages(plan: Plan) -> List<StageReport> {
     is_first_day_ahead(plan.schedule.house, it.stage, it.buying_starts)
   }
 
-  // A pause is put down to the weather or a delivery alone just if the money for this stage and
-  // those before it is there as the pause begins, and the planner didn't hold it back.
   claim every index, it in result {
+    if it.pause_before is some(pause) { blames_money_rightly(plan.schedule, index, pause) }
+  }
+
+  claim every it in result {
     if it.pause_before is some(pause) {
-      (pause.reason is :weather | :delivery)
-        == (not plan.schedule.held_back.has(it.stage.from)
-          and has_money_for(plan.schedule, index, it.stage.from - pause.days))
+      blames_only_a_real_load(plan.schedule.house, it.stage, pause)
     }
   }
 
-  // It's only put down to a delivery if a load is bought before the stage begins, or a lot arrives
-  // just as a job there needs it.
   claim every it in result {
-    if it.pause_before?.reason is some(:delivery | :saving_to_order) {
-      it.buying_starts is not none or any step in it.stage.steps {
-        any portion in step.sources.taken {
-          portion.lot.arrives is some(date) and time.epoch_day(date) >= step.from
-        }
-      }
-    }
-  }
-
-  // A pause names just the work that would get wet in it if its temporary cover failed.
-  claim every it in result {
-    if it.pause_before is some(pause) {
-      every job: Job {
-        pause.sheltered.has(job)
-          == (plan.schedule.house.jobs.has(job)
-            and relies_on_shelter(plan.schedule, job, it.stage.from - pause.days, it.stage.from))
-      }
-    }
+    if it.pause_before is some(pause) { names_its_shelters(plan.schedule, it.stage, pause) }
   }
 
   claim every it in result {
@@ -101,75 +66,29 @@ pub fn stages(plan: Plan) -> List<StageReport> {
   schedule = plan.schedule
   house = schedule.house
   (payments, outlays) = (schedule.payments(), schedule.outlays())
+  pauses = pauses_before_stages(schedule, payments)
   work = house.rooms.map(room => (room, first_rooms.work_for(house, [room.id])))
-  var reports = List<StageReport>(), free_from = house.first_day()
-  var earlier_outlays = List<Payment>(), total_cost = 0
+  var reports = List<StageReport>()
   for index, stage in schedule.stages {
-    invariant total_cost == schedule.stages[..index].sum(it => price_of(house, it))
-
-    cost = stage.cost(house)
-    total_cost += cost
-    ahead = shopping.paid_ahead(house, stage)
-    waits_for_load = is_ordered_at_once(house, payments, earlier_outlays, ahead)
-      or stage.steps.any(step => step.lot_awaited_on(step.from - 1) is not none)
-    reason: Reason = if schedule.held_back.has(stage.from) {
-      :later_order
-    } else if funds.total_by(payments, free_from) >= total_cost {
-      if waits_for_load { :delivery } else { :weather }
-    } else if funds.total_by(payments, stage.from - 1) >= total_cost {
-      if waits_for_load { :saving_to_order } else { :both }
-    } else {
-      :saving
-    }
-
-    pause = Pause {
-      days: stage.from - free_from,
-      rainy_days: house.rains.days_between(free_from, stage.from),
-      reason,
-      sheltered: sheltered_between(schedule, free_from, stage.from),
-    }
-
-    finished = work.filter(((_, ids)) => {
-      ids.all(id => schedule.has_finished(id, stage.to))
-        and stage.steps.any(it => ids.has(it.job.id))
-    })
-
     reports.push(StageReport {
       number: index + 1,
       stage,
-      cost,
+      cost: stage.cost(house),
       left_over: funds.total_by(payments, stage.from) - funds.total_by(outlays, stage.from),
       buying_starts: shopping.first_day_ahead(house, stage),
-      pause_before: if pause.days > 0 { pause } else { none },
+      pause_before: pauses[index],
       rained_on: rained_on(plan, stage),
-      rooms_finished: finished.map(it => it.0),
+      rooms_finished: work.filter(it => finishes(schedule, stage, it.1)).map(it => it.0),
       ends_with_move: schedule.move?.day == stage.to,
     })
-
-    free_from = stage.to
-    earlier_outlays.append(shopping.outlays(house, stage))
   }
 
   reports
 }
 
-spec fn has_money_for(schedule: Schedule, index: Int, day: Day) -> Bool {
-  schedule.stages[..index + 1].sum(stage => price_of(schedule.house, stage))
-    <= received_by(schedule.house, schedule.move?.day, day)
-}
-
-// Whether some load that's bought ahead of a stage couldn't be bought a day sooner, so that the
-// stage couldn't begin a day sooner either.
-fn is_ordered_at_once(
-  house: House,
-  payments: [Payment],
-  earlier_outlays: [Payment],
-  ahead: [Payment],
-) -> Bool {
-  ahead.any(load => {
-    in_hand = funds.total_by(payments, load.day - 1) - funds.total_by(earlier_outlays, load.day - 1)
-    load.day == house.first_day() or in_hand < funds.total_by(ahead, load.day)
-  })
+// Whether a stage does the last of this work.
+fn finishes(schedule: Schedule, stage: Stage, work: Set<JobId>) -> Bool {
+  work.all(id => schedule.has_finished(id, stage.to)) and stage.steps.any(it => work.has(it.job.id))
 }
 
 // What the unfinished jobs cost at today's prices, less what the plan takes from the site.

@@ -1,3 +1,4 @@
+import time
 import ./materials
 import ./planner/planner
 import ./rules/calendar { Date, Rains }

@@ -1,7 +1,8 @@
 // The stages in order, with the pauses between them.
 import icons { Icon }
 import ../navigation
-import ../report { Pause, StageReport }
+import ../pauses { Pause }
+import ../report { StageReport }
 import ../rules/house { House, Job }
 import ../rules/open_work
 import ../wording { shillings }
