@@ -3,10 +3,84 @@ import ./planner/first_rooms
 import ./rules/calendar { Date, Day }
 import ./rules/changes { last_recorded }
 import ./rules/funds
-import ./rules/house { House, Job, JobId, Lot, LotId, Quantity, Shillings, Use }
+import ./rules/house { House, Job, JobId, Lot, LotId, MaterialId, Quantity, Shillings, Use }
 import ./rules/shopping { Line }
 import ./rules/stage { Stage }
 import ./rules/stock { Count, Pile }
+
+// What the old plan makes of the form's date and its ticked jobs.
+pub data Review {
+  unfinished: List<Unfinished>,
+  piles: List<Pile>,
+  // What its lists had bought for the unticked jobs.
+  loads: List<Line>,
+  // What should be in hand, if nothing has been bought for the site.
+  balance: Int,
+  // The balance leaves out these two.
+  may_have_saved_rent: Bool,
+  cost_unpinned: Int,
+}
+
+// `stages` is the house's plan, if it has one.
+pub fn review(house: House, stages: [Stage], date: Date, done: [JobId]) -> Review {
+  piles = expected_piles(house, stages, date, done)
+  Review {
+    unfinished: maybe_begun(house, stages, date, done),
+    loads: shopping.loads_before(house, stages, calendar.day_of(date), done),
+    balance: expected_balance(house, date, done, piles),
+    piles,
+    may_have_saved_rent: may_have_saved_rent(house, date, done),
+    cost_unpinned: cost_unpinned(house, done),
+  }
+}
+
+// A load keeps its tick while ticking a job changes how much of it is left.
+pub data LoadKey { day: Day, material: MaterialId }
+
+pub fn key_of(load: Line) -> LoadKey { LoadKey { day: load.day, material: load.material.id } }
+
+// The money in hand, once what the family has bought for the site is taken off.
+pub data Reckoning {
+  // The lots that the ticked loads become.
+  load_lots: List<Lot>,
+  unticked_loads: List<Line>,
+  has_new_lots: Bool,
+  // It's below nothing if more was spent than there was.
+  expected: Int,
+}
+
+// `added` is the lots that were entered by hand. The ids of the others count up from `first_id`.
+pub fn Review.reckon(
+  self,
+  house: House,
+  ticked: [LoadKey],
+  added: [Use],
+  first_id: Int,
+) -> Reckoning {
+  load_lots = lots_from(@loads.filter(it => ticked.has(key_of(it))), first_id)
+  bought = load_lots.map(lot => Use { material: lot.material, quantity: lot.quantity }) + added
+  Reckoning {
+    load_lots,
+    unticked_loads: @loads.filter(it => not ticked.has(key_of(it))),
+    has_new_lots: not bought.is_empty(),
+    expected: @balance - house.supplies(bought).sum(it => it.cost()),
+  }
+}
+
+// The nearest sum that a plan can begin with.
+pub fn Reckoning.suggested(self) -> Shillings { Shillings(@expected.clamp(0, 100_000_000)) }
+
+// What the form blames if less than nothing is expected.
+pub type Culprit = earlier_date | ticked_jobs | new_lots | ticked_jobs_and_new_lots
+
+// `pinned` is the jobs that were already ticked when the form opened.
+pub fn Reckoning.culprit(self, done: [JobId], pinned: [JobId]) -> Culprit {
+  if not @has_new_lots {
+    return if done.is_empty() { :earlier_date } else { :ticked_jobs }
+  }
+
+  if done.all(id => pinned.has(id)) { :new_lots } else { :ticked_jobs_and_new_lots }
+}
 
 // If a job is finished, so is all that it rests on.
 pub fn with_done(house: House, done: [JobId], ids: [JobId]) -> List<JobId> {
@@ -29,7 +103,7 @@ pub data Unfinished {
 
 // The vulnerable jobs that could have been begun or that the plan had begun before this date, and
 // any that's on record as begun, so that it can be taken back.
-pub fn maybe_begun(house: House, stages: [Stage], date: Date, done: [JobId]) -> List<Unfinished> {
+fn maybe_begun(house: House, stages: [Stage], date: Date, done: [JobId]) -> List<Unfinished> {
   steps = stages.flat_map(stage => stage.steps).filter(step => step.from < calendar.day_of(date))
   house.jobs.filter(job => not done.has(job.id)).filter_map(job => {
     if job.begun is not none { return Unfinished { job, planned_from: none, waits_for: [] } }
@@ -42,9 +116,9 @@ pub fn maybe_begun(house: House, stages: [Stage], date: Date, done: [JobId]) -> 
   })
 }
 
-// What should be left of each lot on a date. `stages` is the house's plan, if it has one. All the
-// newly finished jobs take what that gave them first, so that none takes what another was given.
-pub fn expected_piles(house: House, stages: [Stage], date: Date, done: [JobId]) -> List<Pile> {
+// What should be left of each lot on a date. All the newly finished jobs take what that gave them
+// first, so that none takes what another was given.
+fn expected_piles(house: House, stages: [Stage], date: Date, done: [JobId]) -> List<Pile> {
   steps = stages.flat_map(stage => stage.steps).filter(step => done.has(step.job.id))
   given = steps.flat_map(step => step.sources.taken)
   var piles = stock.piles_of(house)
@@ -76,7 +150,7 @@ const largest_lot: Quantity = 100_000
 
 // The lots that these loads become, whose ids count up from `first_id`. A load that's too large for
 // one lot makes several.
-pub fn lots_from(loads: [Line], first_id: Int) -> List<Lot> {
+fn lots_from(loads: [Line], first_id: Int) -> List<Lot> {
   var lots = List<Lot>()
   for load in loads {
     var left = load.quantity
@@ -98,37 +172,28 @@ pub fn lots_from(loads: [Line], first_id: Int) -> List<Lot> {
 }
 
 // What should be in hand on a date, if all the money came as expected and the newly finished jobs
-// cost what they were priced at, less what they took from the `piles`. What has been `bought` for
-// the site comes off too. It's below nothing if all that cost more than there was.
-pub fn expected_balance(
-  house: House,
-  date: Date,
-  done: [JobId],
-  piles: [Pile],
-  bought: [Use] = [],
-) -> Int {
+// cost what they were priced at, less what they took from the `piles`. It's below nothing if
+// that was more than there was.
+fn expected_balance(house: House, date: Date, done: [JobId], piles: [Pile]) -> Int {
   spent =
     house.jobs.filter(job => done.has(job.id) and not job.is_done()).sum(job => house.cost(job))
   taken = piles.sum(pile => (pile.lot.quantity - pile.left) * pile.price)
-  before_spending(house, date, done) - spent + taken - house.supplies(bought).sum(it => it.cost())
+  before_spending(house, date, done) - spent + taken
 }
 
 // What the unticked jobs were pinned at. The expected balance doesn't add that back, since the
 // money may have been spent all the same, or may never have been in the plan.
-pub fn cost_unpinned(house: House, done: [JobId]) -> Int {
+fn cost_unpinned(house: House, done: [JobId]) -> Int {
   house.jobs.filter(job => not done.has(job.id)).sum(job => job.pin?.cost else 0)
 }
 
 // Whether the family may have moved in and saved some rent, which the expected balance doesn't
 // have.
-pub fn may_have_saved_rent(house: House, date: Date, done: [JobId]) -> Bool {
+fn may_have_saved_rent(house: House, date: Date, done: [JobId]) -> Bool {
   is_home_with(house, done)
     and not is_home_with(house, last_recorded(house).done)
     and received(house, true, date) > received(house, false, date)
 }
-
-// The nearest sum that a plan can begin with.
-pub fn savings_for(balance: Int) -> Shillings { Shillings(balance.clamp(0, 100_000_000)) }
 
 // The page doesn't know which day the family really moved on, so any doubt about the rent goes
 // against the sum.

@@ -5,7 +5,7 @@ import ../progress
 import ../report
 import ../rules/calendar { Date, Day, Rains }
 import ../rules/changes
-import ../rules/house { House, Job, JobId, MaterialId, Room, RoomId, Use }
+import ../rules/house { House, Job, JobId, MaterialId, Room, RoomId }
 import ../rules/open_work
 import ../rules/plan { approve }
 import ../rules/schedule { Schedule }
@@ -304,14 +304,12 @@ test "a family that has followed its plan, and ticks every load, is told just wh
   for day in house.first_day() + 1..=today { cash += money_in(house, none, day) }
 
   done = changes.last_recorded(house).done + finished.map(it => it.job.id)
-  loads = shopping.loads_before(house, stages, today, done)
-  piles = progress.expected_piles(house, stages, on, done)
-  new_lots = progress.lots_from(loads, 100)
-  bought = new_lots.map(lot => Use { material: lot.material, quantity: lot.quantity })
-  expect progress.expected_balance(house, on, done, piles, bought: bought) == cash
+  review = progress.review(house, stages, on, done)
+  reckoning = review.reckon(house, review.loads.map(progress.key_of), [], 100)
+  expect reckoning.expected == cash
 
   // Each lot comes when the list said that it would.
-  expect new_lots.all(lot => {
+  expect reckoning.load_lots.all(lot => {
     lines.any(line => {
       line.material.id == lot.material
         and line.day == calendar.day_of(lot.bought)

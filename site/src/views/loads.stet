@@ -1,14 +1,8 @@
 // The part of Record progress that names what the old plan had the family buy.
 import ../materials
-import ../rules/calendar { Day }
-import ../rules/house { MaterialId }
+import ../progress { LoadKey, key_of }
 import ../rules/shopping { Line }
 import ../wording { shillings }
-
-// A load keeps its tick while ticking a job changes how much of it is left.
-pub data LoadKey { day: Day, material: MaterialId }
-
-pub fn key_of(load: Line) -> LoadKey { LoadKey { day: load.day, material: load.material.id } }
 
 fn describe(load: Line) -> Text {
   arrival = load.arrival().map(day => ", to arrive on {wording.date(day)}") else ""

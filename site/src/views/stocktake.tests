@@ -2,7 +2,7 @@ import test_tabs { BrowserTab, css }
 import ../testing/pages {
   fill_in_progress, headline, money_field, open_with, stage_dates, suggests,
 }
-import ../testing/samples { cottage, stones }
+import ../testing/samples { cottage, stones, with_pinned }
 
 with test_tabs
 
@@ -106,6 +106,15 @@ test "new lots that cost more than there was are said to, until they're taken of
   expect tab.has_text(css(".expected"), "The ticked jobs and the new lots cost KSh 1,000 more than")
   tab.click("Take off lot 1")
   expect suggests(tab, "64,000")
+}
+
+test "new lots are blamed alone if no job is newly ticked" {
+  tab = open_with(with_pinned(cottage(), each(0, 1)))
+  fill_in_progress(tab)
+  add_cement(tab, "81", "2027-02-20")
+  expect tab.texts(css(".expected")) == [
+    "The new lots cost KSh 1,000 more than the money expected by that day. Check the date and the ticks, or type what you really have. An empty field means nothing in hand.",
+  ]
 }
 
 test "a mistyped count or sum isn't saved as the suggested one after a lot is added" {
