@@ -61,7 +61,7 @@ test "a pause for money or the weather isn't put down to a delivery alone" {
     .starts_with("Pause 9 weeks for drier weather.")
 }
 
-test "a stage that's held back for a later one's order says so" {
+test "a stage that's put off for a later one's order says so" {
   incomes: List<Income> = [
     income(40_000, "2027-06-01", :once),
     Income { ..income(90_000, "2027-08-01", :once), id: 2 },

@@ -24,7 +24,7 @@ test "its lists have the days and the sums that they had before there were deliv
   example = house(time.Date { year: 2027, month: 3, day: 1 })
   plan = plan_of(example)
   expect plan.schedule.stages.map(stage => {
-    materials.deliveries(example, stage)
+    materials.shopping_days(example, stage)
       .map(it => "{wording.date(it.day)}: {it.lines.sum(line => line.cost())}")
       .join(", ")
   })

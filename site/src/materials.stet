@@ -7,18 +7,18 @@ import ./rules/stock
 import ./wording { shillings }
 
 // All that's bought on one day.
-pub data Delivery { key day: Day, lines: List<Line> }
+pub data ShoppingDay { key day: Day, lines: List<Line> }
 
-pub fn deliveries(house: House, stage: Stage) -> List<Delivery> {
+pub fn shopping_days(house: House, stage: Stage) -> List<ShoppingDay> {
   // Each line of the list is there once, under its own day.
   claim result.flat_map(it => it.lines) == shopping.materials_list(house, stage)
-  claim every delivery in result {
-    every line in delivery.lines { line.day == delivery.day }
+  claim every shopping_day in result {
+    every line in shopping_day.lines { line.day == shopping_day.day }
   }
 
   claim every later in 1..result.size { result[later - 1].day < result[later].day }
 
-  var found = List<Delivery>()
+  var found = List<ShoppingDay>()
   lines = shopping.materials_list(house, stage)
   for index, line in lines {
     invariant found.flat_map(it => it.lines) == lines[..index]
@@ -27,7 +27,7 @@ pub fn deliveries(house: House, stage: Stage) -> List<Delivery> {
     if found.last()?.day == line.day {
       found[found.size - 1].lines.push(line)
     } else {
-      found.push(Delivery { day: line.day, lines: [line] })
+      found.push(ShoppingDay { day: line.day, lines: [line] })
     }
   }
 
@@ -104,8 +104,9 @@ pub proof fn lasts_for_its_job(purchase: Purchase, line: Line) {
   }
 }
 
-spec fn order_for(delivery: Delivery) -> [u8] {
-  "\nBuy on {wording.date(delivery.day)}\n".bytes + delivery.lines.flat_map(line => entry_for(line))
+spec fn section_for(shopping_day: ShoppingDay) -> [u8] {
+  "\nBuy on {wording.date(shopping_day.day)}\n".bytes
+    + shopping_day.lines.flat_map(line => entry_for(line))
 }
 
 spec fn entry_for(line: Line) -> [u8] {
@@ -126,12 +127,12 @@ spec fn entry_for(line: Line) -> [u8] {
 pub fn as_message(house: House, number: Int, stage: Stage) -> Text {
   claim result
     == "{house.name}: materials for stage {number}\n".bytes
-      + deliveries(house, stage).flat_map(it => order_for(it))
+      + shopping_days(house, stage).flat_map(it => section_for(it))
 
   var message = "{house.name}: materials for stage {number}\n"
-  for delivery in deliveries(house, stage) {
-    message.add("\nBuy on {wording.date(delivery.day)}\n")
-    for line in delivery.lines { message.add(entry(line)) }
+  for shopping_day in shopping_days(house, stage) {
+    message.add("\nBuy on {wording.date(shopping_day.day)}\n")
+    for line in shopping_day.lines { message.add(entry(line)) }
   }
 
   message

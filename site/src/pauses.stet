@@ -73,7 +73,7 @@ pub fn pauses_before_stages(schedule: Schedule, payments: [Payment]) -> List<Pau
       pauses.push(Pause {
         days: stage.from - free_from,
         rainy_days: house.rains.days_between(free_from, stage.from),
-        reason: reason_for(schedule.held_back.has(stage.from), funded, is_load_awaited),
+        reason: reason_for(schedule.put_off_for_order.has(stage.from), funded, is_load_awaited),
         sheltered: sheltered_between(schedule, free_from, stage.from),
       })
     } else {
@@ -110,12 +110,14 @@ fn waits_for_load(
 }
 
 // A pause is put down to the weather or a delivery alone just if the money for its stage and those
-// before it is there as the pause begins, and the planner didn't hold it back.
+// before it is there as the pause begins, and the planner didn't put the stage off for a later
+// one's order.
 pub spec fn blames_money_rightly(schedule: Schedule, index: Int, pause: Pause) -> Bool {
   stage = schedule.stages.get(index) else return false
   cost = schedule.stages[..index + 1].sum(it => price_of(schedule.house, it))
   has_money = cost <= received_by(schedule.house, schedule.move?.day, stage.from - pause.days)
-  (pause.reason is :weather | :delivery) == (has_money and not schedule.held_back.has(stage.from))
+  (pause.reason is :weather | :delivery)
+    == (has_money and not schedule.put_off_for_order.has(stage.from))
 }
 
 // It's only put down to a delivery if a load is bought before the stage begins, or a lot arrives

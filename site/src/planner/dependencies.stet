@@ -20,17 +20,17 @@ pub fn commitments(house: House, ids: [JobId]) -> Set<JobId> {
 // that wait for each other in a ring are left out, and so are those that wait for them.
 pub fn in_building_order(house: House) -> List<Job> {
   var built = Set.of(house.jobs.filter(job => job.is_done()).map(job => job.id))
-  var order = List<Job>()
+  var sequence = List<Job>()
   jobs = house.jobs.map(job => (job, house.prerequisites(job)))
   loop {
     (next, _) = jobs.first_where(
       ((job, earlier)) => not built.has(job.id) and earlier.all(id => built.has(id))
     ) else break
     built.add(next.id)
-    order.push(next)
+    sequence.push(next)
   }
 
-  order
+  sequence
 }
 
 // Jobs that have to be in the same stage, such as walls and their roof, because each commits the
@@ -59,14 +59,14 @@ pub fn bundles(house: House, ruled_out: [JobId] = []) -> List<Bundle> {
   found
 }
 
-// Keeps the bundles in the preferred order, except that each waits for those that it depends on.
+// Keeps the bundles in the preferred sequence, except that each waits for those that it depends on.
 pub fn workable(take preferred: List<Bundle>) -> List<Bundle> {
-  var order = List<Bundle>()
+  var sequence = List<Bundle>()
   while not preferred.is_empty() {
     is_free =
       preferred.find_where(bundle => preferred.count(other => other.is_in(bundle.commitments)) == 1)
-    order.push(preferred.remove(is_free else panic("bundles can't depend on each other")))
+    sequence.push(preferred.remove(is_free else panic("bundles can't depend on each other")))
   }
 
-  order
+  sequence
 }

@@ -18,7 +18,8 @@ pub type Draft {
   pub readonly left: List<Bundle>,
   pub readonly stages: List<Stage> = [],
   pub readonly move: Move? = none,
-  pub held_back: List<Day> = [],
+  // The first day of each stage that waits so as to leave the money for a later one's order.
+  pub put_off_for_order: List<Day> = [],
   // Some work can never be paid for. The plan stops there, so that no money goes on work that could
   // wait.
   pub is_out_of_money: Bool = false,
@@ -41,8 +42,8 @@ pub fn Draft.new(house: House, ruled_out: [JobId]) -> Draft {
 }
 
 pub fn Draft.schedule(take self) -> Schedule {
-  Draft { house, stages, move, held_back, .. } = take self
-  Schedule { house, stages, move, held_back }
+  Draft { house, stages, move, put_off_for_order, .. } = take self
+  Schedule { house, stages, move, put_off_for_order }
 }
 
 pub fn Draft.move_into(edit self, rooms: [RoomId]) {

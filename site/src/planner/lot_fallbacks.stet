@@ -43,7 +43,7 @@ fn add_no_later(edit draft: Draft, bookings: [(Burst, Day)]) {
     if draft.site.can_keep([(burst, soonest)] + bookings[index + 1..]) {
       draft.add_stage(burst, soonest)
     } else {
-      draft.held_back.push(booked)
+      draft.put_off_for_order.push(booked)
       draft.add_stage(burst, booked)
     }
   }

@@ -27,7 +27,7 @@ test "the trenches are filled while the mabati is on its way, so nothing gets we
   expect first_warning(house).is_empty()
 }
 
-test "what's missing is what the best order needs" {
+test "what's missing is what the best sequence needs" {
   // The roof costs 57,150 and the footings 58,700, and a salary of 24,000 comes on the 28th.
   expect planner.outlook(with_two_open("2027-02-17", savings: 0))
     == short_of(115_850, missing: 91_850, rains_on: "2027-03-01")
@@ -82,7 +82,7 @@ fn house_from(seed: Seed) -> House {
   house
 }
 
-// The covers in the order that their loads can arrive, on the first day that keeps every rule.
+// The covers, taken as their loads can arrive, on the first day that keeps every rule.
 fn by_arrival(house: House, seeds: [CoverSeed]) -> Stage? {
   ids = List.filled_by(seeds.size, id => id).sorted_by(id => {
     seeds[id].delivery * match seeds[id].supply {
@@ -115,7 +115,7 @@ fn rain_on_open_work(house: House, stage: Stage) -> Int {
   total
 }
 
-test "the plan is as dry as the covers are in the order of their loads, and safe if they are" (
+test "the plan is as dry as taking the covers as their loads arrive, and safe if that is" (
   seed: Seed,
 ) {
   set_time_limit(120s)
@@ -132,7 +132,7 @@ test "the plan is as dry as the covers are in the order of their loads, and safe
   }
 }
 
-test "a drier order isn't taken if a lot would then have put off the move" {
+test "a drier sequence isn't taken if a lot would then have put off the move" {
   cover = CoverSeed { days: 0, delivery: 2, price: 0, is_begun: true, supply: :to_buy }
   var seed = Seed { covers: [cover; 6], count: 2, start: 1, savings: 1, salary: 0 }
   seed.covers[0] = CoverSeed { ..cover, is_begun: false, supply: :on_its_way }

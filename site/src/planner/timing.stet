@@ -338,8 +338,8 @@ fn is_fair_join(before: [Booking], after: [Booking]) -> Bool {
     and not wastes_more(before[before.size - 1], after[after.size - 1])
 }
 
-// The same jobs come in the same order either way, so they only leave more of a lot if they've come
-// too late for it.
+// The same jobs come in the same sequence either way, so they only leave more of a lot if they've
+// come too late for it.
 fn wastes_more(before: Booking, after: Booking) -> Bool {
   for index, left in after.left {
     if left > before.left[index] { return true }

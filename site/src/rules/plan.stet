@@ -3,7 +3,7 @@ import time
 import ./calendar { Day, is_rainy }
 import ./funds
 import ./money_due { received_by }
-import ./house { JobId, Lot, holds_up, meets_needs }
+import ./house { JobId, Lot, meets_needs }
 import ./open_work
 import ./schedule { Schedule, is_built, is_exposed, is_finished, is_pause, spent_by }
 import ./shelf_life { fits_shelf_lives, keeps_as_planned, outlasts_delivery }
@@ -27,7 +27,7 @@ pub type Plan { pub readonly schedule: Schedule }
   claim supplies_what_is_listed(@schedule)
   claim overdraws_no_lot(@schedule)
   claim takes_nothing_spoiled(@schedule)
-  claim moves_into_finished_rooms(@schedule)
+  claim moves_into_enough_rooms(@schedule)
   claim moves_only_into_built_rooms(@schedule)
 
 // Every step is one of the house's jobs, just as it was entered, and pinned work isn't done again.
@@ -167,15 +167,14 @@ spec fn takes_nothing_spoiled(schedule: Schedule) -> Bool {
   }
 }
 
-// The family isn't told to give up its rented home before the new one is ready.
-spec fn moves_into_finished_rooms(schedule: Schedule) -> Bool {
+// The family isn't told to give up its rented home for rooms that don't meet its needs.
+spec fn moves_into_enough_rooms(schedule: Schedule) -> Bool {
   move = schedule.move else return true
-  meets_needs(schedule.house, move.rooms) and every job in schedule.house.jobs {
-    if any room in move.rooms { holds_up(job, room) } { is_finished(schedule, job.id, move.day) }
-  }
+  meets_needs(schedule.house, move.rooms)
 }
 
-// Nor is it sent to a room that nothing builds, or that depends on work without its real cover.
+// Nor is it sent to a room that's unfinished, that nothing builds, or that depends on work without
+// its real cover.
 spec fn moves_only_into_built_rooms(schedule: Schedule) -> Bool {
   move = schedule.move else return true
   not move.rooms.is_empty() and every room in move.rooms { is_built(schedule, room, move.day) }
@@ -216,7 +215,7 @@ pub fn approve(take schedule: Schedule) -> Plan {
       and supplies_what_is_listed(schedule)
       and overdraws_no_lot(schedule)
       and takes_nothing_spoiled(schedule)
-      and moves_into_finished_rooms(schedule)
+      and moves_into_enough_rooms(schedule)
       and moves_only_into_built_rooms(schedule))
 
   if has_stray_job(schedule) { fail Breach.stray_job }

@@ -5,15 +5,16 @@ import ./calendar { Day, is_rainy }
 import ./house { Job }
 import ./open_work { Opening, is_sheltered, stands_bare }
 import ./plan { Plan, is_only_step }
-import ./schedule { Schedule, is_begun, is_finished }
+import ./schedule { Schedule, counts_as_standing, is_finished }
 import ./stage { Stage, Step }
 
-// Rain falls on vulnerable work that has been begun, even that morning, and isn't yet covered.
+// Rain falls on vulnerable work that stands, even if only since that morning, and isn't yet
+// covered.
 pub spec fn gets_wet(schedule: Schedule, job: Job, day: Day) -> Bool {
   cover = job.covered_by else return false
   if job.pin is some(pin) and pin.is_sheltered { return false }
   is_rainy(schedule.house.rains, day)
-    and is_begun(schedule, job, day + 1)
+    and counts_as_standing(schedule, job, day + 1)
     and not is_finished(schedule, cover, day)
 }
 
@@ -89,10 +90,11 @@ fn is_rained_on(plan: Plan, stage: Stage, opening: Opening) -> Bool {
 
   claim result == gets_wet_in(plan.schedule, opening.job, stage)
 
-  // The job's own step says when it's begun, and its cover's step says when that's finished.
+  // The job's own step says when it starts, and its cover's step says when that's finished.
   prove every step in stage.steps {
     every day in stage.from..stage.to {
-      is_begun(plan.schedule, step.job, day + 1) == (stands_bare(step.job) or step.from <= day)
+      counts_as_standing(plan.schedule, step.job, day + 1)
+          == (stands_bare(step.job) or step.from <= day)
         and is_finished(plan.schedule, step.job.id, day) == (step.from + step.job.days <= day)
     }
   } by {
@@ -103,10 +105,11 @@ fn is_rained_on(plan: Plan, stage: Stage, opening: Opening) -> Bool {
   opening.wet_days(plan.schedule.house, stage) > 0
 }
 
-// A plan does no job twice, so one step says when its job is begun and finished.
+// A plan does no job twice, so one step says when its job starts and is finished.
 proof fn has_only_these_dates(plan: Plan, stage: Stage, step: Step, day: Day) {
   require plan.schedule.stages.has(stage) and stage.steps.has(step)
-  claim is_begun(plan.schedule, step.job, day) == (stands_bare(step.job) or step.from < day)
+  claim counts_as_standing(plan.schedule, step.job, day)
+    == (stands_bare(step.job) or step.from < day)
   claim is_finished(plan.schedule, step.job.id, day) == (step.from + step.job.days <= day)
 
   prove every other in plan.schedule.stages {

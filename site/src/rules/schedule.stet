@@ -16,7 +16,7 @@ pub data Schedule {
   stages: List<Stage>,
   move: Move?,
   // The first day of each stage that waits so as to leave the money for a later stage's order.
-  held_back: List<Day> = [],
+  put_off_for_order: List<Day> = [],
 }
 
 pub fn Schedule.payments(self) -> List<Payment> { funds.payments(@house, @move?.day) }
@@ -54,9 +54,10 @@ pub spec fn is_finished(schedule: Schedule, id: JobId, day: Day) -> Bool {
     }
 }
 
-// Whether a job has been begun as this day dawns. Half-built work that's under a temporary cover
-// only counts once the builders go back to it.
-pub spec fn is_begun(schedule: Schedule, job: Job, day: Day) -> Bool {
+// Whether any of a job stands as this day dawns, because it's pinned, it's begun, or a stage has
+// started it. Begun work that's under a temporary cover only counts once the builders go back to
+// it.
+pub spec fn counts_as_standing(schedule: Schedule, job: Job, day: Day) -> Bool {
   job.pin is not none or job.begun?.is_sheltered == false or any stage in schedule.stages {
     any step in stage.steps { step.job == job and step.from < day }
   }
@@ -86,7 +87,7 @@ pub spec fn is_built(schedule: Schedule, room: RoomId, day: Day) -> Bool {
 pub spec fn is_exposed(schedule: Schedule, job: Job, day: Day) -> Bool {
   cover = job.covered_by else return false
   if job.pin is some(pin) and pin.is_sheltered { return false }
-  is_begun(schedule, job, day) and not is_finished(schedule, cover, day)
+  counts_as_standing(schedule, job, day) and not is_finished(schedule, cover, day)
 }
 
 pub spec fn is_pause(schedule: Schedule, day: Day) -> Bool {

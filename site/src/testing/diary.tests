@@ -43,7 +43,7 @@ fn take_one(house: House, edit on_site: List<Lot>, material: MaterialId, day: Da
 pub fn live_through(schedule: Schedule) {
   house = schedule.house
   steps = schedule.stages.flat_map(stage => stage.steps)
-  deliveries = schedule.stages.flat_map(stage => materials.deliveries(house, stage))
+  shopping_days = schedule.stages.flat_map(stage => materials.shopping_days(house, stage))
   var done = Set.of(house.jobs.filter(it => it.pin is not none).map(it => it.id))
   var cash: Int = house.savings, bags = List<Bag>()
 
@@ -52,9 +52,9 @@ pub fn live_through(schedule: Schedule) {
 
   for day in house.first_day()..(steps.last()?.from else house.first_day()) + 430 {
     if day > house.first_day() { cash += money_in(house, schedule.move?.day, day) }
-    for delivery in deliveries {
-      if delivery.day != day { continue }
-      for line in delivery.lines {
+    for shopping_day in shopping_days {
+      if shopping_day.day != day { continue }
+      for line in shopping_day.lines {
         material = house.materials[Int(line.material.id) - 1]
         cash -= line.quantity * material.price
         bags.grow_by(line.quantity, Bag { material, bought: day, use_by: materials.use_by(line) })

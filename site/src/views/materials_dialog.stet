@@ -4,7 +4,7 @@ import icons { Icon }
 import extra/data_table
 import widgets/dialog
 import widgets/toasts
-import ../materials { Delivery }
+import ../materials { ShoppingDay }
 import ../report { StageReport }
 import ../rules/calendar
 import ../rules/house { House, Lot }
@@ -52,7 +52,7 @@ action copy_list(message: Text) {
 }
 
 pub view MaterialsDialog(house: House, summary: StageReport, on.close) {
-  live deliveries = materials.deliveries(house, summary.stage)
+  live shopping_days = materials.shopping_days(house, summary.stage)
   live taken = materials.from_the_site(house, summary.stage)
   live bill = materials.bill(house, summary.stage)
 
@@ -63,11 +63,14 @@ pub view MaterialsDialog(house: House, summary: StageReport, on.close) {
   >
     <h2>"Materials for stage {summary.number}"</h2>
     <p class="muted">"{house.name}, {wording.span(summary.stage.from, summary.stage.to)}"</p>
-    if @deliveries.is_empty() {
+    if @shopping_days.is_empty() {
       <p class="empty">"There's nothing to buy for this stage."</p>
     }
-    for delivery in @deliveries {
-      <DeliveryTable delivery={delivery} is_held_back={delivery.day > summary.stage.from}/>
+    for shopping_day in @shopping_days {
+      <ShoppingTable
+        shopping_day={shopping_day}
+        is_held_back={shopping_day.day > summary.stage.from}
+      />
     }
     if not @taken.is_empty() { <SiteTable house={house} taken={@taken}/> }
     <dl class="totals">
@@ -89,7 +92,7 @@ pub view MaterialsDialog(house: House, summary: StageReport, on.close) {
     </dl>
     <footer class="buttons">
       <button
-        disabled={@deliveries.is_empty()}
+        disabled={@shopping_days.is_empty()}
         on.click={copy_list(materials.as_message(house, summary.number, summary.stage))}
       >
         <Icon name={icons.clipboard}/>"Copy as a message"
@@ -100,9 +103,9 @@ pub view MaterialsDialog(house: House, summary: StageReport, on.close) {
   </dialog.Dialog>
 }
 
-view DeliveryTable(delivery: Delivery, is_held_back: Bool) {
-  live title = "Buy on {wording.date(delivery.day)}"
-  live rows = delivery.lines.map(line => Row {
+view ShoppingTable(shopping_day: ShoppingDay, is_held_back: Bool) {
+  live title = "Buy on {wording.date(shopping_day.day)}"
+  live rows = shopping_day.lines.map(line => Row {
     id: Int(line.material.id),
     material: line.material.name,
     arrival: line.arrival().map(day => "Arrives {wording.date(day)}") else "",

@@ -1,4 +1,5 @@
-// The money in hand over time, which builds up in each pause and drops as a stage begins.
+// The money in hand over time, which builds up as it comes in. It drops as a load is bought ahead
+// of its stage, and by the rest of the stage's cost as that begins.
 import ../report { Balance }
 import ../rules/calendar { Day }
 import ../wording
