@@ -1,324 +1,318 @@
 # Haba na Haba: house building in stages
 
-*Haba na haba hujaza kibaba*: little by little fills the measure.
+*Haba na haba hujaza kibaba* means "little by little fills the measure".
 
-This page is for a Kenyan family that builds its house as the money comes in. It divides the work
-into stages that can be paid for, each ending where the site can sit through the rains, and picks the
-rooms to finish first so that the family can stop renting. It has no server. The house is kept in
-the browser, and **clearing the browser's data loses it**. **Save a copy** keeps it in a file.
+This page is for a Kenyan family that builds its house as the money comes in. The family enters its
+rooms, its money, the rainy months and its **jobs**, which are pieces of work such as a floor or a
+roof. The page groups the jobs into **stages**, which are bursts of work that can be paid for, and
+that each end where the site can sit through the rains. It picks the rooms to finish first, so that
+the family can move in and stop renting, and it gives a materials list for each stage.
 
-It's written in Stet, whose pages are experimental. This one has only been tried in Chromium.
+There is no server. The house is kept in the browser, so **clearing the browser's data loses it**.
+To keep it in a file, press the folder button and then **Save a copy**.
 
-    stet run --watch    # serves it at http://127.0.0.1:8080, with Node 22.15 or later
-    stet prove          # proves the claims
-    stet test           # runs the tests, some of which need Chromium
-    stet release        # writes the site to site/dist
+## Running it
 
-## Using it
+You need Stet, and Node 22.15 or later. Some of the tests also need Chromium.
 
-It opens on an example, whose prices and quantities are only illustrative. Change that, or press
-**Start our own**.
+    stet run --watch    # This serves the page at http://127.0.0.1:8080.
+    stet test           # This runs the tests.
+    stet prove          # This proves the rules that are called proved below.
+    stet release        # This writes the site to site/dist.
 
-1. **Rooms:** add the rooms, and say what you need before you can move in.
-2. **Jobs:** give each its days, labour and materials, and say what it rests on.
-3. **Prices:** keep the prices up to date, give perishables a shelf life, say how long each material
-   takes to deliver, and enter what's already on the site.
-4. **Money:** enter what's in hand, what's expected, and the rent.
-5. **Rains:** choose the rainy months, and mark each job that can't sit in the rain until another
-   covers it.
-6. **Plan:** read the stages, and copy or print each one's materials list. When work is finished,
-   **Record progress** pins it and replans from the money that you really have. If the ticked jobs
-   cost more than the money expected by that day, it says by how much. An empty field then means
-   KSh 0. The sum that it suggests leaves out rent saved since the move and the cost of an unticked
-   job, and says so, since too high a guess would begin a stage without its money.
+## A first plan
 
-Every change replans at once, shows what it did to the moving day, and can be undone. A number or
-a date that's refused gets a sentence that says what its field takes. A form isn't saved if another tab
-has changed what it's for since it opened, or while **Rests on** holds text that hasn't been picked from
-its list.
+On a first visit, the page shows an example house whose prices are only illustrative. These steps
+replace it with a very small one, and they give the same sums on any day.
 
-**A room counts only if the move would wait for at least one job for it,** pinned or not. That's a
-job of its own or a shared job, not marked "We can move in without it". A room that doesn't count
-gives no beds, kitchen or toilet, is never called ready, and is marked "Needs a job". If the family
-can't move without it, there's no moving day and no saved rent, and the plan names the rooms that
-would help. "Whole house finished" keeps its date. To enter a room that already stands, give it a job
-and pin that. **The page trusts that the jobs entered are all that a room takes,** so one small job is
-enough to make a room count.
+1. Press **Start our own**. On a later visit, press the folder button and **Start an empty house**.
+2. Under **Rooms**, press **Add a room**. Name it Bedsitter, say that it can sleep 2, and save it.
+3. Under **Jobs**, press **Add a job**. Name it Floor, and give it 10 days and 5000 for labour.
+   Press **Add a material**, choose Cement, give 10 as the quantity, and save the job.
+4. Open **Plan**. It says that you are KSh 13,500 short.
+5. Under **Money**, type 20000 as the money in hand, and go back to **Plan**. There is now one
+   stage, which begins today, costs KSh 13,500 and leaves KSh 6,500. You move in 10 days from today.
+6. Press **Materials list**. It has you buy 10 bags of cement today for KSh 8,500. You can print the
+   list, or copy it as a message for the hardware shop.
 
-**A mark also sets the order.** No planned cover begins until every job that it covers is finished or
-pinned. So work that belongs under a roof, such as a ceiling, should rest on the roof instead. A cover
-that's already pinned still covers later work.
+## The words that the page uses
 
-**Jobs can't be made to wait for each other in a ring,** through any mix of marks and resting. Such an
-edit is refused, with a sentence that names one of them. A pinned job waits for nothing, so unpinning
-one can be refused too. A house that was saved with a ring still opens and can be changed. The jobs in
-the ring, and the work that depends on them, go under "Not planned yet" with that reason.
+- A job **rests on** the jobs that have to come before it. It belongs to one room, or is **shared**.
+- A job is **marked** if rain would harm it until another job, its **cover**, is finished. Walls are
+  covered by a roof. Marked work is **open** from its start until then, unless it has a **temporary
+  cover**, such as a tarpaulin.
+- A job is **pinned** once the family has recorded it as finished. A marked job can also be recorded
+  as **begun**, which means that it is half built.
+- The **first day** is the day that the plan starts from, and **the move** is the day that the
+  family moves in. A **pause** is a wait between stages, or before the first.
+- A material's **shelf life** is how many days it keeps, counting the day of buying as the first.
+- A **load** is some of one material that a list has you buy on one day. It is paid for that day,
+  and arrives 0 to 90 days later. An **early load** is bought before its stage begins.
+- A **lot** is some of one material that is already paid for, such as stone that's piled on the
+  site.
+- Jobs are in a **ring** if they wait for each other, so that none of them can start.
 
-**A room also waits for the real cover of every marked job that it needs,** or that those jobs rest on
-however indirectly, pinned or not. Such a cover is then needed in its turn. Neither "We can move in
-without it" nor a temporary cover excuses it. Until it's finished, the room isn't ready, and it gives
-no move and no saved rent. Open work that a room doesn't need, as in another wing, doesn't hold it up.
+## Planning your own house
 
-**The page can't know how long a tarpaulin lasts.** A temporary cover keeps the rain off, as far as the
-plan knows, until the real cover is pinned, even for years, and that cover isn't hurried. So each rainy
-pause that relies on one names that work, and says to check its cover.
+1. Under **Rooms**, add the rooms, and say what you need before you can move in.
+2. Under **Jobs**, give each job its days, labour and materials, and say what it rests on.
+3. Under **Prices**, give each material's price, shelf life and days to deliver, and enter your
+   lots.
+4. Under **Money**, enter what is in hand, what is expected, and the rent.
+5. Under **Rains**, choose the rainy months and mark the jobs. A cover comes after what it covers,
+   so work that belongs under a roof, such as a ceiling, should rest on the roof instead.
+6. As the work goes on, press **Record progress**. Tick the finished jobs and give the money that
+   you really have, and the page plans again from the day that you choose.
 
-**A start that keeps all open work dry is waited for,** if there's one within a year of the money.
-**Where none is dry, a day of rain on one open job is worth 30 days of waiting.** Of the starts that are
-paid for, the plan takes the best by that measure, and the earliest on a tie. Work that's already open
-doesn't wait. A stage may still be joined to the next, as under "Where the brief was silent", if that
-lets in no more rain.
+Every change gives a new plan at once, shows what it did to the move, and can be undone.
 
-### Work that's under way
+## The rules
 
-**Record progress can say that a marked job is begun,** once all that it waits for is ticked. It asks by
-name about each unticked one that the old plan had begun before the day replanned from, but ticks nothing
-itself. A job stays begun until it's pinned or that's taken back, whatever else is changed.
+A rule that is **proved** holds for every house. One that is **only tested** has been tried on
+chosen or generated houses. A search proposes each plan, and a proved check accepts it if, and only
+if, its stages and its move keep the proved rules below. It is only tested that the search's
+proposals pass. One that failed would give a notice and no plan.
 
-**Begun work stands open, just as pinned work does.** It's covered first, or there's no safe plan, and it
-can be given a temporary cover. That cover comes off when the builders go back to the job, so it's
-timed like new work, and goes on to its real cover. Pinning the job forgets its temporary cover.
+The proofs trust what was entered, and Stet's own calendar. They don't show that the search always
+gives an answer, that its plan is the earliest or the driest, or that it's right to find no safe
+plan. All that the page draws is only tested.
 
-**The page can't know how much is done, so a begun job is planned whole,** at its full days and price.
-To plan only what's left, split the job and pin the part that's finished.
+### Order and dates
 
-### Materials on the site
+These rules are proved.
 
-**A lot** is a material, a whole quantity and the day it was bought, which can't be after the plan's
-first day. Its "Use by" follows the material's current shelf life, counting the day of buying as the
-first. Entering one under Prices leaves the money in hand alone. A material can't be removed while it
-has a lot.
+- A plan is for the house that the search was given, unchanged.
+- No job starts until all that it rests on, and all that it covers, is finished or pinned.
+- One job is done at a time. None is done twice, and pinned work isn't planned again.
+- No stage or move comes before the first day, and no stage begins over 25 years of 365 days after
+  it.
 
-**In date order, each planned job takes all that it can** from the lots that stay good through its last
-day, oldest first, and only the rest is bought. Waiting can spoil a lot, so a stage is priced for the
-dates that it really gets. No stage is put off to join another if more of any lot would then spoil. No
-work goes into the rains to save a lot, and the move is never later than it would be with no lots,
-but for two cases under Deliveries.
+These rules are only tested.
 
-**The page shows** what each stage takes in its list, though not in the copied message, and beside each
-lot. Plan warns of what has spoiled by the plan's first day, or will before its last. "Still to buy",
-"Still to build" and the chart leave out what the plan takes. Jobs with no date keep their full price.
-
-**A sum that's said to be missing** is always enough, and is exact if no lot has a shelf life. The sum
-for a cover counts the lots that would last if it began as the rains do. The sum for the move counts a
-perishable lot no further than the jobs that already have dates take it.
-
-**Record progress** shows what should be left of each lot, for the family to correct, and an emptied
-lot goes. The newly ticked jobs take what the plan gave them. Then they take the rest of what they list,
-oldest first, from the lots that are still good on the day replanned from. The suggested sum doesn't
-charge for any of that, and correcting a count doesn't change it. Lots bought since can be added there.
-They come off the sum at today's price, and the ticked jobs take nothing from them. A job is pinned at
-its full price, and unticking it puts nothing back on the site.
-
-### Deliveries
-
-**A material takes from 0 to 90 days to deliver.** A load is paid for on the day that it's bought, and
-arrives that many days later. It keeps its usual day if that gets it there by the first day of the first
-job that it's for, and is otherwise bought just early enough. That may be before its stage, even during
-an earlier one, but it stays on its own stage's list and in its cost. The stage's card then says when
-buying starts. What's taken from the site needs no delivery.
-
-**The money for an early load has to be there on the day that it's bought,** without taking any that an
-earlier stage needs. The rest of the stage's cost has to be there on its first day, and its list gives
-both sums. Nothing is bought before the plan's first day. Work begins later where it has to, and a pause
-that's only for a delivery says so. A wait that the rains make longer is put down to the weather.
-
-**Shelf life runs from the day of buying, so the days of delivery use some of it.** If an early load
-wouldn't last for a later job, that job gets a load of its own, by the same rule. A job that no load
-could last for is planned only if, on the dates that it gets, it takes all of that material from the
-site. Otherwise it goes under "Not planned yet" with that reason.
-
-**A delivery doesn't excuse leaving work open in the rains.** If its cover can't be delivered for
-in time, there's no safe plan, and the page names the material. If the cover's money is needed before
-the rains begin, as for an order, the page gives that day.
-
-**Where open work needs several covers, they're taken in the driest safe order that's found,** and the
-earliest on a tie. A cover goes with the work that it needs. If any load takes time, the planner tries the
-family's own order, and every order of up to four covers. With more than four, it adds only the order in
-which each one's last load can arrive, so a drier or a safe order may be missed. The sum that's said to
-be missing is the least that any of those orders needs. They're all done in one stage, with no pause
-between them. A drier order that only a lot allows isn't taken if the move would then be later than with
-no lots.
-
-**A lot can let a stage begin sooner, and take the money for a later stage's order.** If that would put
-off the move, the stages up to the move are those of the house with no lots, and one that has to wait
-for such an order says so. In one case a lot that's on the site can still put off the move: it supplies
-a perishable's first job, so the early load is bought later and lasts for more jobs, whose money is then
-needed with it.
-
-**Record progress names each load that the old plan had bought** for unticked jobs before the day
-replanned from, with its day and cost. One tick makes it a lot, bought on that day, and takes it off the
-suggested sum. Nothing is ticked for the family. A load that's left unticked is still counted as money in
-hand, as the form says, and the new plan buys it again.
-
-**Such a lot keeps its arrival,** whatever becomes of its material's days to deliver, and Prices shows that
-until the plan's first day reaches it. It's taken oldest first like any other, by whichever job comes
-first, and that job waits for it. So it can put off the move if its material has since become quicker to
-get, or leave no safe plan. A newly ticked job takes from it before it arrives only what the plan gave it.
-
-**A lot that's entered by hand is taken to be there.** If it's really an order, the plan may begin a job
-before it comes. If a ticked load comes early, remove its lot and enter it by hand.
-
-## The rules that it keeps
-
-The planner only proposes. Each proposal is checked before it's shown (site/src/rules/plan.stet).
-
-### Proved
-
-A proposal passes that check if, and only if, it keeps these rules. So every plan that's shown keeps
-them. **That doesn't make it the earliest or the driest plan, or prove that "no safe plan" is right.**
-
-- **Money.** On no day has more been spent than has come in. A load that's bought before its stage
-  counts on the day that its list gives, and all the rest of a stage's cost on its first day. What has
-  come in is the money in hand, each income on its own dates, and any rent that goes into the building,
-  from the 1st of the month after the move. A planned job costs its labour and what's bought for it, at
-  the entered prices.
-- **Order.** No planned job begins until each job that it rests on, and each job that it covers, is
-  finished or pinned. One job is done at a time, no job is done twice, and pinned work isn't planned
-  again.
-- **Dates.** No stage or move comes before the plan's first day, and no stage begins over 25 years
-  (of 365 days) after it. No job begins before what's bought for it could have been delivered, or before
-  a lot that it takes from arrives.
-- **Rain.** Every stage ends with nothing vulnerable left open. On a rainy day when nobody is
-  working, nothing vulnerable is open, and that includes the wait before the first stage and all the
-  time after the last. Pinned or begun work is open from the plan's first day. Pinned work that the
-  family says has a temporary cover counts as covered, as does such begun work until the builders go
-  back to it, and work whose cover is already pinned. Rain may still fall on open work during a stage.
-- **Shelf life.** No planned job lasts longer than its materials keep, counting the days of delivery
-  for those that are bought.
-- **Lots.** What a job takes and buys is exactly what it lists. All that's taken is from the house's
-  own lots, and none gives more than it holds. No job is given material that's bought after it begins,
-  or that spoils before its last day.
-- **The move.** The chosen rooms meet the family's needs. The move waits for at least one job for
-  each of them. By the moving day all such jobs are finished, and so is every real cover that those
-  rooms wait for.
-
-These are proved of what goes into a plan, and of what's worked out from it:
-
-- **The house.** The planner's plan is for the house that it was given, unchanged. A house that's
-  read from a file or from storage has no two jobs, rooms or materials with the same id, and no job
-  that names a missing one. Nor has it a temporary cover on work that isn't waiting for a real one,
-  or a lot that shares an id, is of a missing material or is dated after the plan's first day.
-- **Changes.** Recording progress pins just the ticked jobs, each at its cost when it was first ticked.
-  It leaves begun just the other jobs that are said to be, and changes nothing else but the date, the
-  money in hand and the lots. Neither that nor saving a job leaves pinned work resting on unfinished
-  work, unless the house already had some. Saving a room, a job, a material, an income or a lot writes
-  over nothing but the version that its form says it opened with, and saving a lot changes nothing but
-  the lots.
-- **Oldest first.** Of the lots that a job is offered, it empties the older good ones before it touches
-  a newer one or buys any. That it's offered all that's left and will last for it is only tested.
-- **What becomes of a lot.** "From the site", and each stage's share beside a lot, are just what that
-  stage takes. The rest is said to spoil if, and only if, it won't keep until the plan's last day. The
-  date that's given is its last good day.
-- **The materials list.** All that's bought for a job has arrived by the day it begins, and is within
-  its shelf life up to the job's last day. Nothing is bought before the plan's first day, or before its
-  money has come. A load is only bought before its stage so as to arrive on the very day that a job
-  there needs it, and a card's "Buying starts" is the first such day. The list has just those amounts,
-  under just those days, earliest first, and an arrival is the days to deliver after its day.
-- **Loads already bought.** The loads that are found for Record progress are just what the plan's lists
-  buy before that day for unticked jobs. Making a ticked one a lot, with its arrival, is only tested.
-- **The sums.** The list plus the labour is the stage's cost, which is what the money rule counts.
-  What a stage "leaves" is what has come in by its first day less what has been spent, and is never below
-  nothing.
-- **"Use by"** is the last day of the shelf life, counting the day of buying as the first. It's never
-  before the last day of a job that the line is bought for.
-- **The copied message** is the materials list, line for line, with each amount, cost and arrival. How
-  a date is spelled in it is only tested.
-- **The rain warning.** A stage warns of a job if, and only if, rain falls on it while it's open
-  during that stage. From the plan's first day on, rain falls on open work at no other time.
-- **What a pause says.** It names a job if, and only if, rain falls in that pause while the job has just
-  a temporary cover. It only blames the weather or a delivery alone if the next stage's money is already
-  there, and only blames a delivery if that stage buys something ahead or waits for a lot. The rest of
-  its reason is only tested. So is that each wait before a stage is shown as a pause, with the right
-  length. No pause is shown after the last stage.
-- **Ready rooms.** A room is only worked out to be ready, for Rooms or for the drawing, if the move
-  would wait for some job for it, and all such jobs and the real covers that it waits for are
-  finished by that day.
-
-**The proofs trust what was entered:** that pinned work is done, that no other is under way unless it's
-said to be begun, that each lot is really on the site or comes on its day, and that the money in hand is
-really there.
-
-The proofs stop short of what's drawn on the screen. They rest on Stet's own calendar, and don't show
-that the planner always gives an answer.
-
-### Only tested
-
-- That the planner's proposals pass the check, and leave out no job that can be done and paid for. The
-  check runs on every replan, so a bad proposal would give a notice, and no plan. Plans for generated
-  houses are also lived through a day at a time, by a test that works out its own pay days and keeps
-  its own cash, lots and materials.
-- That the page gives the planner the house as it now is, that each change leaves the house's parts
-  fitting together, and that a temporary cover is forgotten once its work has a real one. These are
-  checked after every event in every page test. On the page, each change is checked for fit before
-  it's saved, which includes the dates of its lots.
-- That an edit is refused if it makes a new ring, that a house with an old one opens, and that just
-  the jobs which a ring holds up are put down to it.
-- That what rested on a removed job comes to rest on what that did, and that a cover rests on a copied
-  job if it rests on the original.
-- That vulnerable work gets the first dry start that's paid for, or else the best for rain and waiting.
-- That the sums which are said to be missing for open work and for the move are enough, and exact if no
-  lot can spoil. REVIEWS.md has a case of a sum that's too low.
-- That lots never put off the move, but for the two cases above, or bring work into the rains, and that
-  no join lets more spoil.
-- That a load keeps its usual day whenever that's in time, and is split only where it would spoil. That
-  a stage waits no longer for its loads than it has to, which is tried with no rains or lots.
-- That several covers are at least as dry as in the order that their loads can arrive, and have a plan if
-  that order is safe.
-- That a house with no delivery times keeps its stages, dates, sums and lists.
-- What Record progress says should be left of each lot, and that an emptied lot goes.
-- Which jobs Record progress offers as begun, and that no other change ends a job's being begun.
-- That no form, undo or redo loses what another tab has saved, and that the sum which Record progress
-  suggests counts no money twice, and is what a family that followed its plan has once it ticks each load.
-- That a stage only "finishes" a room that's built and covered, and that adding a room that doesn't
-  count, and that the family can move in without, changes no stage, sum or date.
-- That the move is early. The planner tries the six cheapest sets of rooms that it finds, both at
-  full price and allowing for lots that can't spoil, each in three orders. An earlier day may exist,
-  as where a stage could wait so that a later one's load is ordered first.
-- The page's other figures, such as "Still to buy", "Still to build", "Rent saved", the chart and the
-  sum in Record progress.
-- That a form either saves what's typed in each field that it shows, or stays open and says why. Money
-  that's changed to come once has no last date, so that field goes.
-- All that the page draws, and its forms, saving and undo.
-
-REVIEWS.md is a record of its day. Where it differs from the rules here, these hold, and the owner accepts
-its other findings as limits.
-
-## Where the brief was silent
-
-- If pinned or begun work stands open and can't be covered before the rains, there's no safe plan, so
-  none is proposed. The page says how much money is missing, or names the ring that's in the way, and
-  lets the family record a temporary cover.
-- If no dry season is long enough, or open work needs covering at once, the builders work through
-  the rain without a pause, and the stage carries a warning.
-- One job is done at a time, in calendar days.
-- A job that lasts longer than its materials keep isn't planned, nor is work that depends on it.
-- The page asks for a replan after 30 days, or once the first day of a stage or of its buying has gone by.
-- A payment dated on or before the plan's first day is taken to be part of the money in hand, and so
-  is any rent saved by then.
-- Rent can go into the building from the 1st of the month after the move. "Rent saved" counts the
-  months from the move to the end of this plan.
-- Work that can wait comes after the move, unless no rooms could ever meet the family's needs. The
-  plan stops at the first stage that the money never reaches, and none begins over 25 years ahead.
-- Prices are today's, with no inflation. A pinned job keeps the cost that it was priced at.
-- Jobs shows each job's full price, with a note of how much of that the plan takes from the site.
-- A lot holds up to 100,000, as a job's quantities do. Lots that were bought on the same day are taken
-  in the order that they were entered. Jobs aren't reordered to save a lot, and a spoiled lot stays,
-  with its warning, until it's removed or counted as 0.
+- The plan stops at the first stage that the money never reaches. It leaves out no other job that
+  can be done, and each job without a date goes under "Not planned yet" with the reason.
+- Work that can wait comes after the move, unless no rooms could ever meet the family's needs.
 - A stage under three weeks long may wait up to 120 days in all to join later ones, and a longer one
-  up to 14, if that delays neither the move nor the end, and lets no more spoil.
-- Pinned work can't be made to rest on an unfinished job. In a house that was saved that way, the
-  plan doesn't wait for what's beneath the pin, but a room still waits for its real covers.
-- When a room is given another's jobs, a cover that rests on one of them comes to rest on its copy
-  too. If that cover is already finished, the copy is refused. Any other unfinished cover waits
-  for the copies that it covers, and other jobs don't wait for them.
+  up to 14. A join never delays the move or the end, lets in more rain, or lets more of a lot spoil.
+
+### Money
+
+These rules are proved.
+
+- On no day has more been spent than has come in. An early load counts on the day that it's bought,
+  and the rest of a stage's cost counts on the day that the stage begins.
+- What comes in is the money in hand, each income on its own dates, and, if the family chooses, the
+  rent from the 1st of the month after the move. A payment that's dated up to the first day is taken
+  to be in hand already.
+- A stage costs its labour and its materials list, at the entered prices. What it "leaves" is what
+  has come in by the day that it begins, less what has been spent.
+
+These rules are only tested.
+
+- A sum that's said to be missing, for a cover or for the move, is enough, except as the limits
+  below say. It is exact if no lot can spoil. For a cover, it counts the lots that would last if the
+  work began as the rains do. For the move, it counts a lot that spoils only as far as jobs with
+  dates take it.
+- "Still to buy", "Still to build" and the chart leave out what the plan takes from lots. Jobs shows
+  full prices, with a note of what is taken. "Rent saved" counts the months from the move to the
+  plan's end.
+
+### Rain
+
+These rules are proved.
+
+- Every stage ends with nothing open, and nothing is open on a rainy day when nobody is working.
+  That includes the wait before the first stage, and all the time after the last.
+- Pinned or begun work is open from the first day. A temporary cover protects pinned work until its
+  real cover is built, and begun work until the builders go back to it.
+- Rain may fall on open work during a stage. The stage warns of just the jobs that it falls on.
+- A pause names just the jobs that only a temporary cover keeps out of its rain.
+
+These rules are only tested.
+
+- Marked work waits for a dry start, if there is one within a year of its money. Where none is dry,
+  a day of rain on one open job is worth 30 days of waiting. The plan takes the best paid-for start
+  by that measure, and the earliest on a tie. No work goes into the rains to save a lot.
+- Work that is already open doesn't wait for dry weather. Its covers are all built in the first
+  stage, in the driest safe sequence that is found, and the earliest on a tie.
+- If that stage can't begin by the time the rains do, there is no safe plan. The page names the
+  least money that any sequence lacks, and the day if it's needed before the rains, or else what is
+  in the way. The family can then record a temporary cover, which is forgotten once the real one is
+  pinned.
+
+### Materials
+
+These rules are proved.
+
+- What a job takes from lots and what is bought for it add up to just what it lists. No lot gives
+  more than it holds.
+- All of it has arrived when the job starts, and keeps until the job's last day. Days of delivery
+  use up shelf life, and nothing is bought before the first day.
+- Of the lots that a job is offered, it empties the older good ones before it touches a newer one or
+  buys.
+- An early load arrives on the very day that a job needs it, and stays on its own stage's list. The
+  stage's "Buying starts" is the day of its first early load.
+- The list has just the stage's loads, earliest first, with the right arrival and "Use by". The
+  copied message is that list, line for line, although how it spells a date is only tested.
+- "From the site", and each stage's share beside a lot, are just what that stage takes. The rest of
+  a lot is said to spoil if, and only if, it won't keep until the plan's last day, and its last good
+  day is given.
+
+These rules are only tested.
+
+- Each job in turn is offered all that is left and will last for it, so a stage is priced for the
+  dates that it really gets. Lots of one day go as they were entered, and jobs aren't reordered to
+  save a lot.
+- A load is bought as its stage begins, or just early enough for its first job, and serves each
+  later job that it lasts for. The next job gets a fresh load. With no rains or lots, no stage could
+  begin sooner.
+- A job that is too long for a material isn't planned, nor is work that depends on it. If the
+  material would keep but for its delivery, the job is planned only if it takes all of that from
+  lots.
+- Lots don't put off the move, except as the limits below say. If they would, the stages up to the
+  move are those of the house with no lots, even if that gives up a drier sequence of covers. A
+  stage that then waits, to leave the money for a later one's load, says so.
+
+### The move
+
+These rules are proved.
+
+- The rooms that are chosen meet the family's needs, and are ready by the move.
+- A room counts only if the move would wait for some job for it, pinned or not. That's a job of its
+  own or a shared one, which isn't ticked "We can move in without it".
+- A room is ready only if it counts and all such jobs are finished. It also waits for the real cover
+  of every marked job that those depend on, however indirectly. Neither that tick nor a temporary
+  cover excuses such a cover. Open work that the room doesn't depend on, as in another wing, doesn't
+  hold it up.
+
+These rules are only tested.
+
+- The move is early. The search tries the six cheapest sets of rooms that it finds, both at full
+  price and allowing for lots that can't spoil, and it tries each set in three sequences.
+- A stage only "finishes" a room that is ready. A room that doesn't count is labelled "Needs a job",
+  and changes no stage, sum or date unless the family can't move without it. Then there is no move,
+  and the plan names the rooms that would help. To enter a room that already stands, give it a job
+  and pin that.
+
+### Pauses
+
+It is proved that a pause blames only the weather or a delivery just when its stage's money is
+already there and isn't being left for a later load. It is also proved that a pause blames a
+delivery only if its stage has an early load or waits for a lot. The rest of its reason is only
+tested, as is that each wait is shown with the right length. A wait that the rains make longer is
+put down to the weather.
+
+### Recording progress
+
+These rules are proved.
+
+- Just the ticked jobs are pinned, each at its full price when it was first ticked. Just the other
+  jobs that are said to be begun are left begun, and pinning one forgets its temporary cover.
+  Nothing else changes but the first day, the money in hand and the lots.
+- Neither this nor saving a job leaves pinned work resting on unfinished work, unless the house
+  already had some.
+- The loads that are found for the form are just those that the old plan bought for unticked jobs
+  before the new first day.
+
+These rules are only tested.
+
+- The page asks for progress after 30 days, or once the day to begin a stage or its buying has gone
+  by.
+- A marked job can be said to be begun once all that it waits for is ticked, and the form asks about
+  each one that the old plan had started. It stays begun until it's pinned or that is taken back.
+- The form suggests the money in hand, and counts none of it twice. It says that this leaves out
+  rent saved since the move and the cost of a job that's unpinned. If the sum is below nothing, the
+  form says by how much, and an empty field means KSh 0.
+- A load that the family ticks becomes a lot, and comes off that sum. An unticked one stays in the
+  sum and is bought again. Other new lots come off at today's price, and the ticked jobs take
+  nothing from them.
+- A ticked load keeps its day of arrival. It's taken like any other lot, and the job that takes it
+  waits.
+- The form shows what should be left of each lot. Newly ticked jobs take what the plan gave them,
+  and then the rest of what they list from the oldest lots that have arrived and are still good. The
+  sum doesn't charge for that, and correcting a count doesn't change it. An emptied lot goes, and
+  unticking a job puts nothing back.
+
+### Editing and saving
+
+These rules are proved.
+
+- A house that is read from a file or from the browser has no two jobs, rooms, materials or lots
+  with one id, and no job or lot that names a missing thing. No lot is dated after the first day,
+  and no temporary cover is on work that isn't waiting for a real one.
+- Saving a room, job, material, income or lot writes over nothing but the version that its form says
+  it opened with. Saving a lot changes nothing but the lots, so it leaves the money in hand alone.
+
+These rules are only tested.
+
+- Every edit leaves the house fitting together in the same way, and the plan is for the house as it
+  now is. No form, undo or redo loses what another tab has saved.
+- A form saves what is typed in each field that it shows, or stays open and says why, as when
+  **Rests on** holds text that wasn't picked. Money that is changed to come once loses its last
+  date.
+- An edit is refused if it makes a new ring, which unpinning can do too. A house that was saved with
+  a ring still opens and can be changed. So can one with pinned work on an unfinished job, and its
+  plan doesn't wait for what is beneath the pin.
+- What rested on a removed job comes to rest on what that did. A material can't be removed while a
+  job or a lot has it. A spoiled lot stays, with its warning, until it's removed or counted as 0.
+- When a room is given copies of another's jobs, a cover that rests on an original rests on its copy
+  too. The copying is refused if that cover is pinned.
+
+## Limits
+
+**The search can miss a better plan.**
+
+- More money, lower prices or fewer needs can put off the move by months.
+- A lot can put off the move in two cases, and that can cost a season. It may supply a job whose
+  early load is then bought later and serves more jobs, so that their money is needed sooner. Or it
+  may still be on its way when its material has become quicker to get, which can even leave no safe
+  plan. If such a lot comes early, remove it and enter it by hand.
+- If any load takes time, the search tries every sequence of up to four covers. With more, it tries
+  only the family's sequence and the one in which their loads can arrive, so it may miss a drier or
+  a safe one.
+- Near the 25-year limit, the sum that is said to be missing for the move may not be enough. With
+  that sum in hand, the page can still say that the move is more than 25 years away.
+
+**The page knows only what it is told.**
+
+- Money that comes early is counted twice, once in hand and once on its date, unless its income is
+  changed.
+- Prices are today's, with no inflation, and days are calendar days. A lot holds up to 100,000.
+- The jobs that are entered are taken to be all that a room needs. So one small shared job makes
+  every room count, even one that nothing builds.
+- A begun job is planned whole, at its full days and price. To plan only what is left, split the job
+  and pin the finished part.
+- A lot that is entered by hand is taken to be on the site. If it's really still to come, a job may
+  be planned before it arrives, and a danger from the rains may be hidden.
+- A temporary cover is trusted even for years, and its real cover isn't hurried. Only pauses say to
+  check it, and none is shown after the last stage, so there may be no reminder if the real cover
+  has no date.
+- A cover that is already pinned counts as covering later work, even if it is another wing's roof.
+- Removing a marked job loses the order that its mark set.
+- Only covers wait for a room's copied jobs, so copied walls can come after a shared beam that sits
+  on them.
+
+**The page has only been tried in Chromium,** and Stet's pages are experimental.
+
+- Some browser languages, such as German, French and South African English, have "250,000" refused.
+  Type 250000 instead.
+- On a phone, a long materials list opens scrolled past its title.
 
 ## The code
 
-In site/src, rules/ has the house and the proved rules, planner/ has the search, and views/ has the
-page. state.stet saves the house, and the other files beside it work out what the views show.
+The code is in site/src.
 
-It uses Stet's look, tables, sortable list, undo, tabs, dialogs, toasts, tooltips, MultiSelect, file
-button, notices and icons. It leaves out the menus, since naming, saving and opening a house needed a
-field and a file button, and so a dialog. The drawing, the calendar and the chart are by hand, as Stet
-has no part for them.
+- rules/ has the house and the proved rules. plan.stet is the check on each proposal, open_work.stet
+  says what is open, and shelf_life.stet says what keeps.
+- planner/ has the search. planner.stet heads for the move, covers.stet covers open work, and
+  lot_fallbacks.stet stops lots from making a plan worse.
+- views/ has the page. state.stet saves the house, and the files beside it work out what the views
+  show.
+- testing/ has all that the tests share. Its diary lives through a plan a day at a time. The diary,
+  the models and the spec functions repeat the rules on purpose, so don't merge them with the code
+  that they check.
+
+The page uses Stet's look, tables, sortable list, undo, tabs, dialogs, toasts, tooltips,
+MultiSelect, file button, notices and icons. It leaves out the menus, since naming, saving and
+opening a house needed a field and a file button, and so a dialog. The drawing, the calendar and the
+chart are made by hand, as Stet has no part for them.

@@ -1,9 +1,10 @@
 import clock { FakeClock }
-import test_tabs { BrowserTab, css, open_tab }
+import test_tabs { BrowserTab, css, open_tab, wait }
 import ./example
 import ./rules/house { House, Job, JobId, Room, RoomId }
-import ./testing/pages { enter, headline, open_with }
-import ./testing/samples { cottage, date, stockpiled_example }
+import ./testing/pages { enter, headline, open_with, stage_dates }
+import ./testing/samples { cottage, date, day, stockpiled_example }
+import ./wording
 
 with test_tabs
 
@@ -34,6 +35,41 @@ test "a family goes from an empty page to a moving day" {
   enter(tab, "In hand on 1 Mar 2027 (KSh)", "90000")
   tab.click("Plan")
   expect headline(tab) == "Move in on 31 March 2027"
+}
+
+// The days are in the rains, in a dry season, at a year's end and on a leap day.
+test "the README's first plan gives the same sums on any day" {
+  set_time_limit(120s)
+  later = each(0, 130, 305, 365)
+  today = day("2027-03-01") + later
+  tab = open_tab("/")
+  tab.hide()
+  wait(24h * later)
+  tab.show()
+  for button in ["Start our own", "Rooms", "Add a room"] { tab.click(button) }
+  tab.type("Name", "Bedsitter")
+  tab.type("People it can sleep", "2")
+  for button in ["Save", "Jobs", "Add a job"] { tab.click(button) }
+  tab.type("Name", "Floor")
+  tab.type("Days, including curing", "10")
+  tab.type("Labour and other costs (KSh)", "5000")
+  tab.click("Add a material")
+  tab.type("Material 1", "Cement (50 kg bag)")
+  tab.type("Quantity 1", "10")
+  for button in ["Save", "Plan"] { tab.click(button) }
+  expect tab.has_text(css(".lead"), "KSh 13,500 short")
+
+  tab.click("Money")
+  enter(tab, "In hand on {wording.date(today)} (KSh)", "20000")
+  tab.click("Plan")
+  expect stage_dates(tab) == [wording.span(today, today + 10)]
+  expect tab.texts(css(".price > *")) == ["KSh 13,500", "leaves KSh 6,500"]
+  expect headline(tab) == "Move in on {wording.long_date(today + 10)}"
+
+  tab.click("Materials list for stage 1")
+  tab.click("Copy as a message")
+  expect tab.copied()
+    == "Our house: materials for stage 1\n\nBuy on {wording.date(today)}\n- Cement: 10 × 50 kg bag, KSh 8,500\n"
 }
 
 fn slow_example() -> House {
